@@ -1,0 +1,14 @@
+# Notes
+
+## Open questions about the spec
+- **May a range have several bounds on one side?** The spec only says "sums and multiples". The triangle rule `|a - b| <= s <= a + b`, and a cut such as `m <= min(l, 2)`, need more than one, so a range may have several and an index has to meet them all.
+- **How do two sets of bounds line up when the data is carried over?** By position: the first index is the first index in both, whatever it's called. Both have the same number of indexes.
+- **What does a newly allowed tuple hold?** A value that the caller gives. Values at tuples that are no longer allowed are dropped.
+
+## Rules that must always hold
+1. Every allowed tuple has a slot, and shares it with no other tuple.
+2. There are no holes: every slot belongs to an allowed tuple, and the reverse lookup names that tuple.
+3. A tuple outside the bounds is refused, and a refused write changes nothing.
+4. The runs cover every slot once, in order, and each says truly which tuples it holds.
+5. Changing the bounds keeps the value at every tuple that's allowed both before and after.
+6. Bounds whose numbers are too large are refused. They never wrap around into a wrong layout.
