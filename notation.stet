@@ -1,0 +1,133 @@
+// Reads bounds that are written as on paper, such as "-l <= m <= l".
+//
+//     line  = lows ("<=" | "<") name ("<=" | "<") highs
+//     lows  = sum | "max(" sum {"," sum} ")"
+//     highs = sum | "min(" sum {"," sum} ")"
+//     sum   = term {("+" | "-") term}
+//     term  = factor {"*" factor}, with at most one name
+//     factor = {"+" | "-"} (digits | name)
+import ./bounds { Axis, Bound }
+
+must not panic
+
+pub type Mistake =
+  | not_a_range
+  | not_a_sum(Text)
+  | bad_name(Text)
+  | repeated_name(Text)
+  | unknown_name(Text)
+  | number_too_large
+
+pub data NotationError { line: Text, mistake: Mistake }
+
+NotationError is Shown {
+  fn text(self) -> Text {
+    reason = match @mistake {
+      :not_a_range => "a range is written as `low <= name <= high`"
+      :not_a_sum(sum) => "`{sum}` isn't a sum of whole numbers and multiples of indexes"
+      :bad_name(name) => "`{name}` isn't a name"
+      :repeated_name(name) => "there's already an index called `{name}`"
+      :unknown_name(name) => "`{name}` isn't an earlier index"
+      :number_too_large => "a number doesn't fit in an Int"
+    }
+
+    "in `{@line}`: {reason}"
+  }
+}
+
+const name_bytes = ascii_set_where(c => c is 'a'..='z' | 'A'..='Z' | '0'..='9' | '_' | '\'')
+
+// Reads one line for each index, outermost first.
+pub fn parse_axes(lines: [Str]) -> List<Axis> fails NotationError {
+  var names = List<Str>(), axes = List<Axis>()
+  for line in lines {
+    (name, axis) = parse_line(line, names) catch mistake { fail NotationError { line, mistake } }
+    names.push(name)
+    axes.push(axis)
+  }
+
+  axes
+}
+
+fn parse_line(line: Str, names: [Str]) -> (Str, Axis) {
+  from line
+
+  [left, middle, right] = line.split('<').list() else fail Mistake.not_a_range
+  name = middle.trim_prefix("=").trim()
+  if not is_name(name) { fail Mistake.bad_name(name) }
+  if names.has(name) { fail Mistake.repeated_name(name) }
+
+  // Indexes are whole numbers, so `<` is `<=` with the bound moved in by one.
+  lows = parse_side(left, "max", if middle.starts_with("=") { 0 } else { 1 }, names)
+  highs =
+    parse_side(right.trim_prefix("="), "min", if right.starts_with("=") { 0 } else { -1 }, names)
+  (name, Axis { lows, highs })
+}
+
+fn is_name(word: Str) -> Bool {
+  word.get(0) is some(first) and first.is_letter() and word.bytes.all(c => name_bytes.has(c))
+}
+
+fn parse_side(side: Str, function: Str, margin: Int, names: [Str]) -> List<Bound> {
+  sums = arguments_of(side, function) else return [parse_sum(side, margin, names)]
+  sums.split(',').map(sum => parse_sum(sum, margin, names))
+}
+
+// Returns what's between the parentheses, if the text is a call of that function.
+fn arguments_of(text: Str, function: Str) -> Str? {
+  from text
+
+  rest = try text.trim().strip_prefix(function)
+  (try rest.trim().strip_prefix("(")).strip_suffix(")")
+}
+
+// Reads a sum, and adds `margin` to it.
+fn parse_sum(sum: Str, margin: Int, names: [Str]) -> Bound {
+  var constant = margin, multiples = List.filled(names.size, 0), rest = sum.trim()
+  loop {
+    term = take_term(edit rest, names) else fail Mistake.not_a_sum(sum.trim())
+    edit total = if term.index is some(index) { multiples[index] } else { constant }
+    total = total.checked_add(term.multiple) else fail Mistake.number_too_large
+
+    // A sign is left for the next term to read.
+    if rest.is_empty() { return Bound { constant, multiples } }
+    if rest[0] is not '+' | '-' { fail Mistake.not_a_sum(sum.trim()) }
+  }
+}
+
+// A multiple of an index, or with no index, a constant.
+type Term { multiple: Int, index: Size? }
+
+// Takes a term off the front of `rest`. Signs may repeat, so that a negative number can be
+// interpolated anywhere, as in "l - {shift}".
+fn take_term(edit rest: Str, names: [Str]) -> Term? {
+  claim if succeeds and result is some(term) and term.index is some(index) { index < names.size }
+
+  var term = Term { multiple: 1, index: none }
+  loop {
+    var is_negative = false
+    while rest.get(0) is some(sign) and sign is '+' | '-' {
+      if sign == '-' { is_negative = not is_negative }
+      rest = rest[1..].trim_start()
+    }
+
+    end = rest.skip(0, name_bytes)
+    word = try rest.slice(0, end)
+    rest = (try rest.slice(end, rest.size)).trim_start()
+
+    var number: u64 = 1
+    if is_name(word) and term.index is none {
+      term.index = names.find(word) else fail Mistake.unknown_name(word)
+    } else if not word.is_empty() and word.bytes.all(c => c.is_digit()) {
+      number = word.to_u64() else fail Mistake.number_too_large
+    } else {
+      return none
+    }
+
+    product = i128(term.multiple) * number
+    term.multiple =
+      Int.of(if is_negative { -product } else { product }) else fail Mistake.number_too_large
+
+    rest = (rest.strip_prefix("*") else return term).trim_start()
+  }
+}
