@@ -3,9 +3,13 @@
 pub module
 
 import ./bounds
+import ./layout
 import ./notation
+import ./tables
 
 pub type Axis = bounds.Axis
 pub type Bound = bounds.Bound
+pub type Layout<rank> = layout.Layout<rank>
+pub type LayoutError = tables.LayoutError
 pub type Mistake = notation.Mistake
 pub type NotationError = notation.NotationError

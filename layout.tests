@@ -1,0 +1,132 @@
+import ./bounds { Bound }
+import ./model { allowed_tuples, neighbors, random_axes }
+
+const most = Int.max_value()
+const least = Int.min_value()
+
+fn expect_same_as_model<rank>(axes: [Axis; rank]) {
+  layout = Layout.new(axes)
+  tuples = allowed_tuples(axes)
+  expect layout.size == tuples.size
+
+  var offsets = Map<[Int; rank], Int>()
+  for offset, tuple in tuples {
+    expect layout.offset(tuple) == offset
+    offsets[tuple] = offset
+  }
+
+  for tuple in tuples + [[0; rank]] {
+    for other in neighbors(tuple) { expect layout.offset(other) == offsets.get(other) }
+  }
+}
+
+fn axes_of<rank>(lines: [Str; rank]) -> [Axis; rank] {
+  axes = parse_axes(lines)
+  arrays.filled_by<rank, Axis>(at => axes[at])
+}
+
+test "random bounds agree with the model" (_run: u64) {
+  expect_same_as_model(random_axes<1>())
+  expect_same_as_model(random_axes<2>())
+  expect_same_as_model(random_axes<3>())
+  expect_same_as_model(random_axes<4>())
+  expect_same_as_model(random_axes<5>())
+}
+
+test "familiar shapes agree with the model" {
+  expect_same_as_model(axes_of(["0 <= n <= 2", "0 <= l <= 5", "-l <= m <= l"]))
+  expect_same_as_model(axes_of(["0 <= a < 6", "0 <= b <= a", "0 <= c <= b", "0 <= d <= c"]))
+  expect_same_as_model(axes_of(["0 <= a <= 6", "0 <= b <= 6 - a", "0 <= c <= 6 - a - b"]))
+  expect_same_as_model(axes_of([
+    "0 <= a <= 4",
+    "0 <= b <= 4",
+    "max(a - b, b - a) <= s <= min(a + b, 5)",
+    "-s <= t <= s",
+  ]))
+}
+
+test "prefixes that lead nowhere take no slots" {
+  // Only every third a has a tuple.
+  expect_same_as_model(axes_of(["-7 <= a <= 7", "-4 <= b <= 4", "max(a, 3*b) <= c <= min(a, 3*b)"]))
+  expect_same_as_model(axes_of(["0 <= a <= 3", "0 <= b <= 3", "1 <= c <= 0"]))
+  expect_same_as_model(axes_of(["1 <= a <= 0", "0 <= b <= a"]))
+}
+
+test "spherical harmonics are at l*l + l + m" {
+  layout = Layout.parse(["0 <= l <= 40", "-l <= m <= l"])
+  for l in 0..=40 {
+    for m in -l..=l { expect layout.offset([l, m]) == l * l + l + m }
+  }
+}
+
+test "an axis that no bound uses adds nothing to the tables" {
+  layout = Layout.parse(["0 <= n < 1000000000", "0 <= l < 100", "-l <= m <= l", "1 <= k <= 3"])
+  expect layout.size == 30_000_000_000_000 and layout.table_entries() == 103
+  expect layout.offset([999_999_999, 99, 99, 3]) == layout.size - 1
+}
+
+test "ranges that overlap share their entries" {
+  chain = Layout.parse(["0 <= a < 1000", "0 <= b <= a", "0 <= c <= b", "0 <= d <= c"])
+  simplex = Layout.parse([
+    "0 <= a < 1000",
+    "0 <= b < 1000 - a",
+    "0 <= c < 1000 - a - b",
+    "0 <= d < 1000 - a - b - c",
+  ])
+
+  for layout in [chain, simplex] {
+    expect layout.size == 1000 * 1001 * 1002 * 1003 / 24 and layout.table_entries() == 3001
+  }
+}
+
+test "the gaps between ranges take no entries" {
+  axes = axes_of(["0 <= a <= 2", "1000000*a <= b <= 1000000*a + 1", "b <= c <= b + 1"])
+  expect Layout.new(axes).table_entries() == 10
+  expect_same_as_model(axes)
+}
+
+test "indexes may be at the ends of Int" {
+  layout = Layout.parse(["{most - 1} <= a <= {most}", "-1 - a <= b <= {least + 1}"])
+  expect layout.size == 3
+  expect layout.offset([most - 1, least + 1]) == 0
+  expect layout.offset([most, least]) == 1
+  expect layout.offset([most, most]) is none and layout.offset([least, least]) is none
+}
+
+test "the largest size is the largest Int" {
+  expect Layout.parse(["1 <= a <= {most}"]).offset([most]) == most - 1
+  expect Layout.parse(["0 <= a <= {most}"]) fails LayoutError.too_many_tuples
+  expect Layout.parse(["0 <= a <= 1", "a <= b < {most}"]) fails LayoutError.too_many_tuples
+  expect Layout.parse([
+    "{least} <= a <= {most}",
+    "1 <= b <= {most}",
+  ]) fails LayoutError.too_many_tuples
+  expect Layout.parse(["{least} <= a <= {most}", "1 <= b <= 0"]).size == 0
+}
+
+test "a bound that overflows is refused" {
+  expect Layout.parse([
+    "0 <= a <= 2",
+    "{most}*a <= b <= {most}*a",
+  ]) fails LayoutError.bound_overflows
+}
+
+test "the caller can limit the tables" {
+  expect Layout.parse(["0 <= a < 9", "0 <= b <= a"], 10).table_entries() == 10
+  expect Layout.parse(["0 <= a < 9", "0 <= b <= a"], 9) fails LayoutError.tables_too_large(9)
+  expect Layout.parse(
+    ["{least} <= a <= {most}", "a <= b <= a"],
+    9,
+  ) fails LayoutError.tables_too_large(9)
+}
+
+test "an axis needs both bounds, in terms of earlier indexes" {
+  fixed = Axis { lows: [Bound {}], highs: [Bound { constant: 3, multiples: [0, 0, 0] }] }
+  expect Layout.new([fixed, fixed]).size == 16
+  expect Layout.new([fixed, Axis { ..fixed, lows: [] }]) fails :unbounded(1)
+  expect Layout.new([Axis { ..fixed, highs: [] }, fixed]) fails :unbounded(0)
+  expect Layout.new([
+    fixed,
+    Axis { ..fixed, lows: [Bound { multiples: [0, 1] }] },
+  ]) fails :not_earlier(1)
+}
