@@ -51,3 +51,47 @@ pub fn Layout.offset(self, tuple: [Int; rank]) -> Int? {
 
   offset
 }
+
+// Returns the tuple at an offset, or none if the offset isn't in `0..size`.
+pub fn Layout.tuple(self, offset: Int) -> [Int; rank]? {
+  require rank >= 1
+
+  if offset < 0 or offset >= @size { return none }
+
+  // `rest` counts from the first tuple under the current node.
+  var tuple = [0; rank], at = 0, rest = offset
+  for axis in 0..rank - 1 {
+    node = @levels[axis].nodes[at]
+    if node.stride > 0 {
+      tuple[axis] = node.low + rest / node.stride
+      rest %= node.stride
+      at = node.first
+    } else {
+      counts = @levels[axis + 1].counts
+      target = counts[node.first] + rest
+      step = last_at_most(counts[node.first..=node.first + (node.high - node.low)], target)
+      tuple[axis] = node.low + step
+      at = node.first + step
+      rest = target - counts[at]
+    }
+  }
+
+  tuple[rank - 1] = @levels[rank - 1].nodes[at].low + rest
+  tuple
+}
+
+// Finds the last of some sorted counts that's at most `target`. An empty node has the same count as
+// the one after it, so taking the last passes over those.
+fn last_at_most(counts: [Int], target: Int) -> Size {
+  require counts.size > 0
+
+  // The number of passes doesn't depend on the target, and the choice in each isn't a branch.
+  var base = 0, size = counts.size
+  while size > 1 {
+    half = size / 2
+    base += half * Int(counts[base + half] <= target)
+    size -= half
+  }
+
+  base
+}

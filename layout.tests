@@ -11,9 +11,11 @@ fn expect_same_as_model<rank>(axes: [Axis; rank]) {
 
   var offsets = Map<[Int; rank], Int>()
   for offset, tuple in tuples {
-    expect layout.offset(tuple) == offset
+    expect layout.offset(tuple) == offset and layout.tuple(offset) == tuple
     offsets[tuple] = offset
   }
+
+  for offset in [least, -1, tuples.size, most] { expect layout.tuple(offset) is none }
 
   for tuple in tuples + [[0; rank]] {
     for other in neighbors(tuple) { expect layout.offset(other) == offsets.get(other) }
@@ -63,6 +65,7 @@ test "an axis that no bound uses adds nothing to the tables" {
   layout = Layout.parse(["0 <= n < 1000000000", "0 <= l < 100", "-l <= m <= l", "1 <= k <= 3"])
   expect layout.size == 30_000_000_000_000 and layout.table_entries() == 103
   expect layout.offset([999_999_999, 99, 99, 3]) == layout.size - 1
+  expect layout.tuple(layout.size - 1) == [999_999_999, 99, 99, 3]
 }
 
 test "ranges that overlap share their entries" {
@@ -89,7 +92,7 @@ test "indexes may be at the ends of Int" {
   layout = Layout.parse(["{most - 1} <= a <= {most}", "-1 - a <= b <= {least + 1}"])
   expect layout.size == 3
   expect layout.offset([most - 1, least + 1]) == 0
-  expect layout.offset([most, least]) == 1
+  expect layout.offset([most, least]) == 1 and layout.tuple(1) == [most, least]
   expect layout.offset([most, most]) is none and layout.offset([least, least]) is none
 }
 
@@ -129,4 +132,18 @@ test "an axis needs both bounds, in terms of earlier indexes" {
     fixed,
     Axis { ..fixed, lows: [Bound { multiples: [0, 1] }] },
   ]) fails :not_earlier(1)
+}
+
+test "an offset survives a round trip in a layout that's nearly as large as an Int" (seed: u64) {
+  layout = Layout.parse(["0 <= a < 200", "0 <= n < 6000000000000", "0 <= b <= a", "0 <= c <= b"])
+  expect layout.size == 8_120_400_000_000_000_000
+
+  for offset in [
+    Int(seed % u64(layout.size)),
+    Int(seed *% 0x9e37_79b9_7f4a_7c15 % u64(layout.size)),
+  ] {
+    [a, n, b, c] = try layout.tuple(offset)
+    expect 0 <= c <= b <= a < 200 and 0 <= n < 6_000_000_000_000
+    expect layout.offset([a, n, b, c]) == offset
+  }
 }
