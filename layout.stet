@@ -38,18 +38,23 @@ pub fn Layout.parse(lines: [Str; rank], max_table_entries: Size = no_limit) -> L
 pub fn Layout.table_entries(self) -> Int { @levels.sum(level => level.nodes.size) }
 
 // Returns a tuple's offset, or none if it's outside the bounds.
-pub fn Layout.offset(self, tuple: [Int; rank]) -> Int? {
-  var at = 0, offset = 0
-  for axis in 0..rank {
+pub fn Layout.offset(self, tuple: [Int; rank]) -> Int? { (try @follow(tuple)).shifts }
+
+// Where a prefix leads: a node of the next level, and the offset of that node's first tuple less
+// the node's running count. A whole tuple leads to a count of 0, so there `shifts` is its offset.
+type Place { at: Int, shifts: Int }
+
+inline fn Layout.follow(self, prefix: [Int]) -> Place? {
+  var at = 0, shifts = 0
+  for axis, index in prefix {
     node = @levels[axis].nodes[at]
-    index = tuple[axis]
     if index < node.low or index > node.high { return none }
     step = index - node.low
-    offset += node.shift + step * node.stride
-    at = node.first + if node.stride == 0 { step } else { 0 }
+    shifts += node.shift + step * node.stride
+    at = node.child(step)
   }
 
-  offset
+  Place { at, shifts }
 }
 
 // Returns the tuple at an offset, or none if the offset isn't in `0..size`.
@@ -69,7 +74,7 @@ pub fn Layout.tuple(self, offset: Int) -> [Int; rank]? {
     } else {
       counts = @levels[axis + 1].counts
       target = counts[node.first] + rest
-      step = last_at_most(counts[node.first..=node.first + (node.high - node.low)], target)
+      step = last_at_most(counts[node.first..=node.last_child()], target)
       tuple[axis] = node.low + step
       at = node.first + step
       rest = target - counts[at]
@@ -94,4 +99,84 @@ fn last_at_most(counts: [Int], target: Int) -> Size {
   }
 
   base
+}
+
+// The offsets `offset..offset + size`, of which there's at least one.
+pub data Block { offset: Int, size: Int }
+
+// Returns the offsets of all the tuples that begin with these indexes, or none if no tuple does.
+pub fn Layout.block(self, prefix: [Int]) -> Block? {
+  if prefix.size > rank { return none }
+  Place { at, shifts } = try @follow(prefix)
+  if prefix.size == rank { return Block { offset: shifts, size: 1 } }
+
+  counts = @levels[prefix.size].counts
+  size = counts[at + 1] - counts[at]
+  if size == 0 { none } else { Block { offset: shifts + counts[at], size } }
+}
+
+// All the tuples that differ from `first` in the last index alone. The one at `offset + k` has a
+// last index that's k more than that of `first`. A run is never empty.
+pub data Run<rank> { first: [Int; rank], offset: Int, size: Int }
+
+// Returns the run whose tuples begin with these indexes, or none if no tuple does.
+pub fn Layout.run(self, prefix: [Int; rank - 1]) -> Run<rank>? {
+  require rank >= 1
+
+  Place { at, shifts } = try @follow(prefix)
+  node = @levels[rank - 1].nodes[at]
+  if node.low > node.high { return none }
+
+  var first = [node.low; rank]
+  for axis, index in prefix { first[axis] = index }
+  Run { first, offset: shifts + node.shift, size: node.high - node.low + 1 }
+}
+
+// Goes through every run, in the order of their offsets.
+pub fn Layout.runs(self) -> Runs<rank> {
+  require rank >= 1
+
+  Runs { layout: self, first: [0; rank], path: [0; rank], ends: [0; rank] }
+}
+
+// `first` is the previous run's first tuple, and `path` has its node in each level. `ends` has the
+// offset at which each of those nodes, below the root, runs out of tuples.
+pub type Runs<rank> {
+  layout: read Layout<rank>,
+  first: [Int; rank],
+  path: [Int; rank],
+  ends: [Int; rank],
+  offset: Int = 0,
+} where rank >= 1
+
+pub Runs<rank> is Iterator {
+  inline fn next(edit self) -> Run<rank>? {
+    if @offset == @layout.size { return none }
+
+    // As in an odometer, the outermost index whose child has run out goes up, and the rest start
+    // over.
+    var starts_over = @offset == 0
+    for axis in 0..rank - 1 {
+      if @ends[axis + 1] != @offset { continue }
+      node = @layout.levels[axis].nodes[@path[axis]]
+      counts = @layout.levels[axis + 1].counts
+      var step = if starts_over { 0 } else { @first[axis] - node.low + 1 }
+      var child = node.child(step)
+      if counts[child + 1] == counts[child] {
+        step += last_at_most(counts[child..=node.last_child()], counts[child])
+        child = node.child(step)
+      }
+
+      @first[axis] = node.low + step
+      @path[axis + 1] = child
+      @ends[axis + 1] = @offset + (counts[child + 1] - counts[child])
+      starts_over = true
+    }
+
+    last = @layout.levels[rank - 1].nodes[@path[rank - 1]]
+    @first[rank - 1] = last.low
+    run = Run { first: @first, offset: @offset, size: last.high - last.low + 1 }
+    @offset += run.size
+    run
+  }
 }

@@ -20,6 +20,43 @@ fn expect_same_as_model<rank>(axes: [Axis; rank]) {
   for tuple in tuples + [[0; rank]] {
     for other in neighbors(tuple) { expect layout.offset(other) == offsets.get(other) }
   }
+
+  expect_runs_of(tuples, layout)
+  expect_blocks_of(tuples, layout)
+}
+
+fn expect_runs_of<rank>(tuples: [[Int; rank]], layout: Layout<rank>) {
+  var runs = Map<List<Int>, Run<rank>>()
+  for offset, tuple in tuples {
+    runs.get_or_insert(tuple[..rank - 1], Run { first: tuple, offset, size: 0 }).size += 1
+  }
+
+  expect layout.runs().list() == runs.values()
+  for start in runs.values().map(run => run.first) + [[0; rank]] {
+    for tuple in neighbors(start) {
+      var prefix = [0; rank - 1]
+      prefix.copy_from(tuple[..rank - 1])
+      expect layout.run(prefix) == runs.get(prefix[..])
+    }
+  }
+}
+
+fn expect_blocks_of<rank>(tuples: [[Int; rank]], layout: Layout<rank>) {
+  var blocks = Map<List<Int>, Block>()
+  for offset, tuple in tuples {
+    for size in 0..=rank {
+      blocks.get_or_insert(tuple[..size], Block { offset, size: 0 }).size += 1
+    }
+  }
+
+  for prefix, block in blocks {
+    expect layout.block(prefix) == block
+    for index in [least, -2, 0, 1, 5, most] {
+      expect layout.block(prefix + [index]) == blocks.get(prefix + [index])
+    }
+  }
+
+  expect (layout.block([]) is none) == tuples.is_empty()
 }
 
 fn axes_of<rank>(lines: [Str; rank]) -> [Axis; rank] {
@@ -93,6 +130,7 @@ test "indexes may be at the ends of Int" {
   expect layout.size == 3
   expect layout.offset([most - 1, least + 1]) == 0
   expect layout.offset([most, least]) == 1 and layout.tuple(1) == [most, least]
+  expect layout.runs().map(run => run.first) == [[most - 1, least + 1], [most, least]]
   expect layout.offset([most, most]) is none and layout.offset([least, least]) is none
 }
 
@@ -146,4 +184,9 @@ test "an offset survives a round trip in a layout that's nearly as large as an I
     expect 0 <= c <= b <= a < 200 and 0 <= n < 6_000_000_000_000
     expect layout.offset([a, n, b, c]) == offset
   }
+}
+
+test "runs skip prefixes that lead nowhere, without visiting each" {
+  layout = Layout.parse(["0 <= n < 20000", "-10000 <= a <= 10000", "max(a, -a) <= b <= 0"])
+  expect layout.runs().count() == 20_000
 }

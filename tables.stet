@@ -23,6 +23,13 @@ pub data Node {
   shift: Int = 0,
 }
 
+// Where the child for the index `low + step` is, in the next level.
+pub fn Node.child(self, step: Int) -> Int {
+  @first + if @stride == 0 { step } else { 0 }
+}
+
+pub fn Node.last_child(self) -> Int { @child(@high - @low) }
+
 // `counts[at]` is the number of tuples under the nodes before `at`, and the last count is the
 // total. That's at most the size of the layout, since each node stands for a different prefix.
 pub data Level { nodes: List<Node>, counts: List<Int> }
