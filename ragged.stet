@@ -2,11 +2,13 @@
 
 pub module
 
+import ./array
 import ./bounds
 import ./layout
 import ./notation
 import ./tables
 
+pub type Array<T: Owned, rank> = array.Array<T, rank>
 pub type Axis = bounds.Axis
 pub type Block = layout.Block
 pub type Bound = bounds.Bound
@@ -14,5 +16,7 @@ pub type Layout<rank> = layout.Layout<rank>
 pub type LayoutError = tables.LayoutError
 pub type Mistake = notation.Mistake
 pub type NotationError = notation.NotationError
+pub type OutOfBounds = array.OutOfBounds
 pub type Run<rank> = layout.Run<rank>
 pub type Runs<rank> = layout.Runs<rank>
+pub type WrongSize = array.WrongSize

@@ -1,0 +1,102 @@
+// Keeps a value for each tuple of a layout.
+import ./layout { Layout }
+
+pub type Array<T: Owned, rank> { pub readonly layout: Layout<rank>, slots: List<T> }
+  claim @slots.size == @layout.size
+
+pub data OutOfBounds { tuple: List<Int> }
+
+OutOfBounds is Shown {
+  fn text(self) -> Text { "the tuple {@tuple} is outside the array's bounds" }
+}
+
+pub data WrongSize { expected: Int, given: Int }
+
+WrongSize is Shown {
+  fn text(self) -> Text {
+    "the layout has {@expected} slots, but there are {@given} values"
+  }
+}
+
+pub fn Array.filled<T: Owned + Copy, rank>(take layout: Layout<rank>, value: T) -> Array<T, rank> {
+  slots = List.filled(layout.size, value)
+  Array { layout, slots }
+}
+
+// Calls `value_at` once for each tuple, in order.
+pub fn Array.filled_by<T: Owned, rank, E>(
+  take layout: Layout<rank>,
+  value_at: fn([Int; rank]) -> T fails E,
+) -> Array<T, rank> fails E {
+  require rank >= 1
+
+  var slots = List<T>()
+  slots.reserve_exact(layout.size)
+  for run in layout.runs() {
+    var tuple = copy run.first
+    for step in 0..run.size {
+      tuple[rank - 1] = run.first[rank - 1] + step
+      slots.push(value_at(tuple))
+    }
+  }
+
+  assemble(layout, slots)
+}
+
+// Takes values that are already in the layout's order, such as those that `values` gave.
+pub fn Array.from_values(take layout: Layout<rank>, take values: List<T>) -> Array<T, rank>
+    fails WrongSize {
+  claim fails == (old values.size != old layout.size)
+  claim if succeeds { identical(result.slots, old values) }
+
+  if values.size != layout.size { fail WrongSize { expected: layout.size, given: values.size } }
+  Array { layout, slots: values }
+}
+
+// For slots that were made run by run.
+fn assemble<T: Owned, rank>(take layout: Layout<rank>, take slots: List<T>) -> Array<T, rank> {
+  Array.from_values(layout, slots) catch _ { panic("the runs cover the layout") }
+}
+
+// Returns the value at a tuple, or none if it's outside the bounds. This, `block` and `values` lend
+// the array's own values, which can be edited in place if the array can.
+pub fn Array.get(self, tuple: [Int; rank]) -> edit T? { @slots[try @layout.offset(tuple)] }
+
+pub fn Array.set(edit self, tuple: [Int; rank], take value: T) fails OutOfBounds {
+  claim fails == (@layout.offset(tuple) is none)
+  claim if fails { identical(self, old self) }
+  claim if succeeds { identical(@get(tuple), some(old value)) }
+  claim identical(@layout, old @layout)
+  claim every at in 0..@slots.size {
+    @layout.offset(tuple) == at or identical(@slots[at], (old @slots)[at])
+  }
+
+  offset = @layout.offset(tuple) else fail OutOfBounds { tuple: copy tuple[..] }
+  @slots[offset] = value
+}
+
+// All the values, by offset.
+pub fn Array.values(self) -> edit [T] { @slots[..] }
+
+// The values of all the tuples that begin with these indexes, or none if no tuple does.
+pub fn Array.block(self, prefix: [Int]) -> edit [T]? {
+  block = try @layout.block(prefix)
+  @slots[block.offset..block.offset + block.size]
+}
+
+// Calls `visit` with each run's first tuple and its values, in order, until a call fails.
+pub fn Array.each_run<T: Owned, rank, E>(self, visit: fn([Int; rank], [T]) fails E) fails E {
+  require rank >= 1
+
+  for run in @layout.runs() { visit(run.first, @slots[run.offset..run.offset + run.size]) }
+}
+
+// Like `each_run`, but `visit` may change the values.
+pub fn Array.edit_runs<T: Owned, rank, E>(edit self, visit: fn([Int; rank], edit [T]) fails E)
+    fails E {
+  require rank >= 1
+
+  for run in @layout.runs() {
+    visit(run.first, edit @slots[run.offset..run.offset + run.size])
+  }
+}

@@ -1,0 +1,63 @@
+import sim
+import ./model { allowed_tuples, neighbors, random_axes }
+
+fn harmonics(max_l: Int) -> Layout<2> { Layout.parse(["0 <= l <= {max_l}", "-l <= m <= l"]) }
+
+test "an array behaves like a Map whose keys are the allowed tuples" (_run: u64) {
+  axes = random_axes<3>()
+  tuples = allowed_tuples(axes)
+  var array = Array.filled_by(Layout.new(axes), tuple => "{tuple}")
+  var expected = Map.of(tuples, tuple => (tuple, "{tuple}"))
+  expect array.values() == expected.values()
+
+  for write in 0..20 {
+    near = neighbors(tuples.get(Sim.below(tuples.size)) else [0; 3])
+    tuple = near[Sim.below(near.size)]
+    if expected.has(tuple) {
+      array.set(tuple, "write {write}")
+      expected[tuple] = "write {write}"
+    } else {
+      expect array.set(tuple, "refused") fails OutOfBounds { .. }
+    }
+
+    expect array.get(tuple) == expected.get(tuple)
+    expect array.values() == expected.values()
+  }
+}
+
+test "values can be edited in place" {
+  var array = Array.filled(harmonics(2), 0)
+  if edit array.get([1, -1]) is some(value) { value += 7 }
+  if edit array.block([2]) is some(values) { values.fill(2) }
+  array.values()[0] = 1
+  expect array.values() == [1, 7, 0, 0, 2, 2, 2, 2, 2]
+  expect array.block([3]) is none
+}
+
+test "each run comes with its first tuple" {
+  var array = Array.filled(harmonics(2), 0), seen = List<Text>()
+  array.edit_runs(([l, first_m], edit values) => {
+    for step in 0..values.size { values[step] = 10 * l + first_m + step }
+  })
+
+  array.each_run((first, values) => seen.push("{first} {values}"))
+  expect seen == ["[0, 0] [0]", "[1, -1] [9, 10, 11]", "[2, -2] [18, 19, 20, 21, 22]"]
+}
+
+data Stop { l: Int }
+
+test "a visit stops at its first failure" {
+  array = Array.filled(harmonics(3), 0)
+  expect array.each_run(([l, _], _) => if l > 0 { fail Stop { l } }) fails Stop { l: 1 }
+}
+
+test "a list of values has to fit the layout exactly" {
+  expect Array.from_values(harmonics(1), [5, 6, 7, 8]).get([1, 0]) == 7
+  expect Array.from_values(harmonics(1), [5, 6, 7]) fails WrongSize { expected: 4, given: 3 }
+}
+
+test "a refusal names the tuple" {
+  var array = Array.filled(harmonics(1), 0.0), message = ""
+  array.set([1, 2], 1.0) catch e { message = "{e}" }
+  expect message == "the tuple [1, 2] is outside the array's bounds"
+}
