@@ -35,7 +35,7 @@ pub fn Array.filled_by<T: Owned, rank, E>(
   for run in layout.runs() {
     var tuple = copy run.first
     for step in 0..run.size {
-      tuple[rank - 1] = run.first[rank - 1] + step
+      tuple[rank - 1] = run.low() + step
       slots.push(value_at(tuple))
     }
   }
@@ -99,4 +99,33 @@ pub fn Array.edit_runs<T: Owned, rank, E>(edit self, visit: fn([Int; rank], edit
   for run in @layout.runs() {
     visit(run.first, edit @slots[run.offset..run.offset + run.size])
   }
+}
+
+// Returns an array with other bounds, which may be tighter in some places and wider in others. Each
+// tuple that both allow keeps its value, and each new one gets `fill`.
+pub fn Array.with_layout<T: Owned + Copy, rank>(
+  self,
+  take layout: Layout<rank>,
+  fill: T,
+) -> Array<T, rank> {
+  require rank >= 1
+
+  // Each new slot is written once, in order, and what's kept of a run is copied in one piece.
+  var slots = List<T>(), prefix = [0; rank - 1]
+  slots.reserve_exact(layout.size)
+  for run in layout.runs() {
+    for axis in 0..rank - 1 { prefix[axis] = run.first[axis] }
+    if @layout.run(prefix) is some(source) {
+      low = max(run.low(), source.low())
+      high = min(run.high(), source.high())
+      if low <= high {
+        slots.grow_to(run.offset_of(low), fill)
+        slots.extend(@slots[source.offset_of(low)..=source.offset_of(high)])
+      }
+    }
+
+    slots.grow_to(run.offset + run.size, fill)
+  }
+
+  assemble(layout, slots)
 }

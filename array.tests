@@ -1,5 +1,6 @@
 import sim
-import ./model { allowed_tuples, neighbors, random_axes }
+import ./bounds { Axis }
+import ./model { allowed_tuples, is_allowed, neighbors, random_axes }
 
 fn harmonics(max_l: Int) -> Layout<2> { Layout.parse(["0 <= l <= {max_l}", "-l <= m <= l"]) }
 
@@ -60,4 +61,52 @@ test "a refusal names the tuple" {
   var array = Array.filled(harmonics(1), 0.0), message = ""
   array.set([1, 2], 1.0) catch e { message = "{e}" }
   expect message == "the tuple [1, 2] is outside the array's bounds"
+}
+
+fn expect_carried<rank>(before: [Axis; rank], after: [Axis; rank]) {
+  array = Array.filled_by(Layout.new(before), tuple => "{tuple}")
+  expected =
+    allowed_tuples(after).map(tuple => if is_allowed(before, tuple) { "{tuple}" } else { "new" })
+  expect array.with_layout(Layout.new(after), "new").values() == expected
+}
+
+// Unrelated bounds share few tuples, so this also tries some that only moved a little.
+fn expect_carried_at_random<rank>() {
+  axes = random_axes<rank>()
+  var moved = copy axes
+  for edit axis in moved {
+    axis.lows[0].constant += Sim.below(3) - 1
+    axis.highs[0].constant += Sim.below(3) - 1
+  }
+
+  expect_carried(axes, moved)
+  expect_carried(moved, axes)
+  expect_carried(axes, random_axes<rank>())
+}
+
+test "changing the bounds keeps each value that both allow" (_run: u64) {
+  expect_carried_at_random<1>()
+  expect_carried_at_random<2>()
+  expect_carried_at_random<3>()
+  expect_carried_at_random<4>()
+}
+
+test "wider bounds lose nothing, and tighter ones forget what they drop" {
+  array = Array.from_values(harmonics(1), [1, 2, 3, 4])
+  square = array.with_layout(Layout.parse(["0 <= l <= 2", "-1 <= m <= 1"]), 0)
+  expect square.values() == [0, 1, 0, 2, 3, 4, 0, 0, 0]
+  expect square.with_layout(harmonics(1), 9).values() == [1, 2, 3, 4]
+
+  half = array.with_layout(Layout.parse(["0 <= l <= 1", "0 <= m <= l"]), 0)
+  expect half.with_layout(harmonics(1), 9).values() == [1, 9, 3, 4]
+}
+
+test "data can be carried between the ends of Int, and through empty bounds" {
+  (least, most) = (Int.min_value(), Int.max_value())
+  top = Array.from_values(Layout.parse(["{most - 1} <= a <= {most}"]), [1, 2])
+  expect top.with_layout(Layout.parse(["{most - 2} <= a <= {most}"]), 0).values() == [0, 1, 2]
+  expect top.with_layout(Layout.parse(["{least} <= a <= {least}"]), 0).values() == [0]
+
+  empty = top.with_layout(Layout.parse(["1 <= a <= 0"]), 0)
+  expect empty.values().is_empty() and empty.with_layout(top.layout, 7).values() == [7, 7]
 }

@@ -119,6 +119,26 @@ pub fn Layout.block(self, prefix: [Int]) -> Block? {
 // last index that's k more than that of `first`. A run is never empty.
 pub data Run<rank> { first: [Int; rank], offset: Int, size: Int }
 
+// The least and the greatest value of the last index.
+pub fn Run.low(self) -> Int {
+  require rank >= 1
+
+  @first[rank - 1]
+}
+
+pub fn Run.high(self) -> Int {
+  require rank >= 1
+
+  @low() + (@size - 1)
+}
+
+// The offset of the tuple that has this last index.
+pub fn Run.offset_of(self, index: Int) -> Int {
+  require rank >= 1, @low() <= index <= @high()
+
+  @offset + (index - @low())
+}
+
 // Returns the run whose tuples begin with these indexes, or none if no tuple does.
 pub fn Layout.run(self, prefix: [Int; rank - 1]) -> Run<rank>? {
   require rank >= 1
