@@ -1,0 +1,37 @@
+// Keeps a frequency for each of the Earth's modes of vibration. A mode has an overtone n, a degree
+// l and an order m from -l to l. The numbers are made up.
+import ragged { Array, Layout }
+
+fn modes(max_l: Int) -> Layout<3> {
+  Layout.parse(["0 <= n <= 3", "0 <= l <= {max_l} - 2*n", "-l <= m <= l"])
+}
+
+fn main() {
+  layout = modes(20)
+  Console.print("{layout.size} modes, where a rectangular array would have {4 * 21 * 41} slots")
+  Console.print("The tables have {layout.table_entries()} entries")
+
+  // Tuples and offsets convert both ways.
+  if layout.offset([1, 2, -1]) is some(offset) { Console.print("[1, 2, -1] is at {offset}") }
+  if layout.tuple(1000) is some(tuple) { Console.print("Offset 1000 holds {tuple}") }
+
+  var millihertz = Array.filled_by(layout, ([n, l, _]) => 0.1 + 0.4 * F64(n) + 0.1 * F64(l))
+  millihertz.set([0, 2, 3], 1.0) catch e { Console.print("Refused: {e}") }
+
+  // The Earth's rotation splits each degree's frequency by order. A run is a plain slice.
+  millihertz.edit_runs(([_, _, first_m], edit values) => {
+    for step in 0..values.size { values[step] += 0.005 * F64(first_m + step) }
+  })
+
+  print_degree_two("After splitting", millihertz)
+
+  // These bounds have more degrees, and fewer orders.
+  narrow = Layout.parse(["0 <= n <= 3", "0 <= l <= 40", "max(-l, -1) <= m <= min(l, 1)"])
+  print_degree_two("With m from -1 to 1", millihertz.with_layout(narrow, 0.0))
+}
+
+fn print_degree_two(title: Str, millihertz: Array<F64, 3>) {
+  if millihertz.block([0, 2]) is some(values) {
+    Console.print("{title}, [0, 2] has {values.map(value => value.to_fixed(3)).join(" ")}")
+  }
+}
