@@ -34,11 +34,20 @@ pub fn Layout.parse(lines: [Str; rank], max_table_entries: Size = no_limit) -> L
   Layout.new(axes, max_table_entries)
 }
 
-// The size of the tables. An entry takes 48 bytes.
+// The size of the tables. An entry takes about 64 bytes.
 pub fn Layout.table_entries(self) -> Int { @levels.sum(level => level.nodes.size) }
 
 // Returns a tuple's offset, or none if it's outside the bounds.
-pub fn Layout.offset(self, tuple: [Int; rank]) -> Int? { (try @follow(tuple)).shifts }
+pub fn Layout.offset(self, tuple: [Int; rank]) -> Int? {
+  require rank >= 1
+
+  // The last axis always has a stride of 1, and no children to find.
+  Place { at, shifts } = try @follow(tuple[..rank - 1])
+  node = @levels[rank - 1].nodes[at]
+  index = tuple[rank - 1]
+  if index < node.low or index > node.high { return none }
+  shifts + node.shift + (index - node.low)
+}
 
 // Where a prefix leads: a node of the next level, and the offset of that node's first tuple less
 // the node's running count. A whole tuple leads to a count of 0, so there `shifts` is its offset.
@@ -68,37 +77,21 @@ pub fn Layout.tuple(self, offset: Int) -> [Int; rank]? {
   for axis in 0..rank - 1 {
     node = @levels[axis].nodes[at]
     if node.stride > 0 {
-      tuple[axis] = node.low + rest / node.stride
-      rest %= node.stride
+      step = rest / node.stride
+      tuple[axis] = node.low + step
+      rest -= step * node.stride
       at = node.first
     } else {
-      counts = @levels[axis + 1].counts
-      target = counts[node.first] + rest
-      step = last_at_most(counts[node.first..=node.last_child()], target)
-      tuple[axis] = node.low + step
-      at = node.first + step
-      rest = target - counts[at]
+      below = @levels[axis + 1]
+      count = below.counts[node.first] + rest
+      at = below.node_with(count)
+      tuple[axis] = node.low + (at - node.first)
+      rest = count - below.counts[at]
     }
   }
 
   tuple[rank - 1] = @levels[rank - 1].nodes[at].low + rest
   tuple
-}
-
-// Finds the last of some sorted counts that's at most `target`. An empty node has the same count as
-// the one after it, so taking the last passes over those.
-fn last_at_most(counts: [Int], target: Int) -> Size {
-  require counts.size > 0
-
-  // The number of passes doesn't depend on the target, and the choice in each isn't a branch.
-  var base = 0, size = counts.size
-  while size > 1 {
-    half = size / 2
-    base += half * Int(counts[base + half] <= target)
-    size -= half
-  }
-
-  base
 }
 
 // The offsets `offset..offset + size`, of which there's at least one.
@@ -183,8 +176,8 @@ pub Runs<rank> is Iterator {
       var step = if starts_over { 0 } else { @first[axis] - node.low + 1 }
       var child = node.child(step)
       if counts[child + 1] == counts[child] {
-        step += last_at_most(counts[child..=node.last_child()], counts[child])
-        child = node.child(step)
+        child = @layout.levels[axis + 1].node_with(counts[child])
+        step = child - node.first
       }
 
       @first[axis] = node.low + step

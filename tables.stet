@@ -28,11 +28,46 @@ pub fn Node.child(self, step: Int) -> Int {
   @first + if @stride == 0 { step } else { 0 }
 }
 
-pub fn Node.last_child(self) -> Int { @child(@high - @low) }
-
 // `counts[at]` is the number of tuples under the nodes before `at`, and the last count is the
 // total. That's at most the size of the layout, since each node stands for a different prefix.
-pub data Level { nodes: List<Node>, counts: List<Int> }
+pub type Level {
+  pub readonly nodes: List<Node>,
+  pub readonly counts: List<Int>,
+  guide: Guide = Guide {},
+}
+
+// Cuts a level's tuples into equal buckets of `1 << bits`, at most two for each node. `starts` has
+// the node that each bucket starts in, and then the last node.
+type Guide { starts: List<Size> = [], bits: Int = 0 } where 0 <= bits < 63
+
+fn Guide.new(counts: [Int]) -> Guide {
+  node_count = counts.size - 1
+  total = counts[node_count]
+  if total == 0 { return Guide {} }
+
+  bits = (total / (2 * node_count)).bit_width()
+  var starts = List<Size>(), at = 0
+  for bucket in 0..=(total - 1) >> bits {
+    while counts[at + 1] <= bucket << bits { at += 1 }
+    starts.push(at)
+  }
+
+  starts.push(node_count - 1)
+  Guide { starts, bits }
+}
+
+// Finds the node that has the level's tuple number `count`, which is never an empty one.
+pub inline fn Level.node_with(self, count: Int) -> Int {
+  // It's usually the bucket's first node or the next, and that choice doesn't take a branch.
+  bucket = count >> @guide.bits
+  var at: Int = @guide.starts[bucket]
+  at += Int(@counts[at + 1] <= count)
+  if @counts[at + 1] <= count {
+    at += @counts[at + 1..=@guide.starts[bucket + 1]].partition_point(start => start <= count)
+  }
+
+  at
+}
 
 // An axis is given by its position, counting from 0.
 pub type LayoutError =
@@ -80,6 +115,7 @@ pub fn build_levels(axes: [Axis], max_entries: Size) -> List<Level> fails Layout
     is_strided = direction_of(axes, index).all(multiple => multiple == 0)
     below = count_tuples(edit levels[index].nodes, below, is_strided)
     levels[index].counts = below
+    levels[index].guide = Guide.new(below)
   }
 
   levels
