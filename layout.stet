@@ -153,7 +153,7 @@ pub fn Layout.runs(self) -> Runs<rank> {
 }
 
 // `first` is the previous run's first tuple, and `path` has its node in each level. `ends` has the
-// offset at which each of those nodes, below the root, runs out of tuples.
+// offset at which each of those nodes runs out of tuples, and starts as zeros.
 pub type Runs<rank> {
   layout: read Layout<rank>,
   first: [Int; rank],
@@ -164,26 +164,12 @@ pub type Runs<rank> {
 
 pub Runs<rank> is Iterator {
   inline fn next(edit self) -> Run<rank>? {
-    if @offset == @layout.size { return none }
-
-    // As in an odometer, the outermost index whose child has run out goes up, and the rest start
-    // over.
-    var starts_over = @offset == 0
-    for axis in 0..rank - 1 {
-      if @ends[axis + 1] != @offset { continue }
-      node = @layout.levels[axis].nodes[@path[axis]]
-      counts = @layout.levels[axis + 1].counts
-      var step = if starts_over { 0 } else { @first[axis] - node.low + 1 }
-      var child = node.child(step)
-      if counts[child + 1] == counts[child] {
-        child = @layout.levels[axis + 1].node_with(counts[child])
-        step = child - node.first
-      }
-
-      @first[axis] = node.low + step
-      @path[axis + 1] = child
-      @ends[axis + 1] = @offset + (counts[child + 1] - counts[child])
-      starts_over = true
+    // Usually just the last index but one goes up.
+    if rank >= 2 and @offset < @ends[rank - 2] {
+      @advance(rank - 2, starts_over: false)
+    } else {
+      if @offset == @layout.size { return none }
+      @carry()
     }
 
     last = @layout.levels[rank - 1].nodes[@path[rank - 1]]
@@ -192,4 +178,32 @@ pub Runs<rank> is Iterator {
     @offset += run.size
     run
   }
+}
+
+// As in an odometer, the outermost index whose child has run out goes up, and the rest start over.
+inline fn Runs.carry(edit self) {
+  @ends[0] = @layout.size
+  var starts_over = @offset == 0
+  for axis in 0..rank - 1 {
+    if @ends[axis + 1] == @offset {
+      @advance(axis, starts_over)
+      starts_over = true
+    }
+  }
+}
+
+// Moves an index to its first or its next value that has any tuples.
+inline fn Runs.advance(edit self, axis: Int, starts_over: Bool) {
+  node = @layout.levels[axis].nodes[@path[axis]]
+  below = @layout.levels[axis + 1]
+  var step = if starts_over { 0 } else { @first[axis] - node.low + 1 }
+  var child = node.child(step)
+  if below.counts[child + 1] == below.counts[child] {
+    child = below.node_with(below.counts[child])
+    step = child - node.first
+  }
+
+  @first[axis] = node.low + step
+  @path[axis + 1] = child
+  @ends[axis + 1] = @offset + (below.counts[child + 1] - below.counts[child])
 }
