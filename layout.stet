@@ -1,5 +1,4 @@
 // Converts between tuples of indexes and offsets.
-import arrays
 import ./bounds { Axis }
 import ./notation { NotationError, parse_axes }
 import ./tables { LayoutError, Level, build_levels }
@@ -17,12 +16,9 @@ pub fn Layout.new(axes: [Axis; rank], max_table_entries: Size = no_limit) -> Lay
     fails LayoutError {
   require rank >= 1
 
-  built = build_levels(axes, max_table_entries)
-  size = built[0].counts[1]
-  Layout {
-    levels: arrays.from_list<rank, Level>(built) else panic("there's a level for each axis"),
-    size,
-  }
+  levels = build_levels(axes, max_table_entries)
+  size = levels[0].counts[1]
+  Layout { levels, size }
 }
 
 // Like `new`, with each axis written as a line such as "-l <= m <= l".
@@ -30,8 +26,7 @@ pub fn Layout.parse(lines: [Str; rank], max_table_entries: Size = no_limit) -> L
     fails NotationError | LayoutError {
   require rank >= 1
 
-  axes = arrays.from_list<rank, Axis>(parse_axes(lines)) else panic("there's an axis for each line")
-  Layout.new(axes, max_table_entries)
+  Layout.new(parse_axes(lines), max_table_entries)
 }
 
 // The size of the tables. An entry takes about 64 bytes.

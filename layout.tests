@@ -59,11 +59,6 @@ fn expect_blocks_of<rank>(tuples: [[Int; rank]], layout: Layout<rank>) {
   expect (layout.block([]) is none) == tuples.is_empty()
 }
 
-fn axes_of<rank>(lines: [Str; rank]) -> [Axis; rank] {
-  axes = parse_axes(lines)
-  arrays.filled_by<rank, Axis>(at => axes[at])
-}
-
 test "random bounds agree with the model" (_run: u64) {
   expect_same_as_model(random_axes<1>())
   expect_same_as_model(random_axes<2>())
@@ -73,10 +68,10 @@ test "random bounds agree with the model" (_run: u64) {
 }
 
 test "familiar shapes agree with the model" {
-  expect_same_as_model(axes_of(["0 <= n <= 2", "0 <= l <= 5", "-l <= m <= l"]))
-  expect_same_as_model(axes_of(["0 <= a < 6", "0 <= b <= a", "0 <= c <= b", "0 <= d <= c"]))
-  expect_same_as_model(axes_of(["0 <= a <= 6", "0 <= b <= 6 - a", "0 <= c <= 6 - a - b"]))
-  expect_same_as_model(axes_of([
+  expect_same_as_model(parse_axes(["0 <= n <= 2", "0 <= l <= 5", "-l <= m <= l"]))
+  expect_same_as_model(parse_axes(["0 <= a < 6", "0 <= b <= a", "0 <= c <= b", "0 <= d <= c"]))
+  expect_same_as_model(parse_axes(["0 <= a <= 6", "0 <= b <= 6 - a", "0 <= c <= 6 - a - b"]))
+  expect_same_as_model(parse_axes([
     "0 <= a <= 4",
     "0 <= b <= 4",
     "max(a - b, b - a) <= s <= min(a + b, 5)",
@@ -86,9 +81,13 @@ test "familiar shapes agree with the model" {
 
 test "prefixes that lead nowhere take no slots" {
   // Only every third a has a tuple.
-  expect_same_as_model(axes_of(["-7 <= a <= 7", "-4 <= b <= 4", "max(a, 3*b) <= c <= min(a, 3*b)"]))
-  expect_same_as_model(axes_of(["0 <= a <= 3", "0 <= b <= 3", "1 <= c <= 0"]))
-  expect_same_as_model(axes_of(["1 <= a <= 0", "0 <= b <= a"]))
+  expect_same_as_model(parse_axes([
+    "-7 <= a <= 7",
+    "-4 <= b <= 4",
+    "max(a, 3*b) <= c <= min(a, 3*b)",
+  ]))
+  expect_same_as_model(parse_axes(["0 <= a <= 3", "0 <= b <= 3", "1 <= c <= 0"]))
+  expect_same_as_model(parse_axes(["1 <= a <= 0", "0 <= b <= a"]))
 }
 
 test "spherical harmonics are at l*l + l + m" {
@@ -120,7 +119,7 @@ test "ranges that overlap share their entries" {
 }
 
 test "the gaps between ranges take no entries" {
-  axes = axes_of(["0 <= a <= 2", "1000000*a <= b <= 1000000*a + 1", "b <= c <= b + 1"])
+  axes = parse_axes(["0 <= a <= 2", "1000000*a <= b <= 1000000*a + 1", "b <= c <= b + 1"])
   expect Layout.new(axes).table_entries() == 10
   expect_same_as_model(axes)
 }

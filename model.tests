@@ -1,5 +1,4 @@
 // A slow and obvious version of the spec, and random bounds to try it on.
-import arrays
 import sim
 import ./bounds { Axis, Bound }
 
@@ -31,7 +30,11 @@ pub fn allowed_tuples<rank>(axes: [Axis; rank]) -> List<[Int; rank]> {
     })
   }
 
-  prefixes.map(tuple => arrays.filled_by<rank, Int>(at => tuple[at]))
+  prefixes.map(indexes => {
+    var tuple = [0; rank]
+    tuple.copy_from(indexes)
+    tuple
+  })
 }
 
 // Each tuple that's one step from this one, or far from it along one axis.
@@ -49,7 +52,11 @@ pub fn neighbors<rank>(tuple: [Int; rank]) -> List<[Int; rank]> {
 }
 
 // Small bounds, with a mix of rectangular, dependent, shifted and empty ranges.
-pub fn random_axes<rank>() -> [Axis; rank] { arrays.filled_by<rank, Axis>(at => random_axis(at)) }
+pub fn random_axes<rank>() -> [Axis; rank] {
+  var axes = [Axis { lows: [], highs: [] }; rank]
+  for at in 0..rank { axes[at] = random_axis(at) }
+  axes
+}
 
 fn random_axis(earlier: Size) -> Axis {
   low = random_bound(earlier, -2)

@@ -38,12 +38,12 @@ NotationError is Shown {
 const name_bytes = ascii_set_where(c => c is 'a'..='z' | 'A'..='Z' | '0'..='9' | '_' | '\'')
 
 // Reads one line for each index, outermost first.
-pub fn parse_axes(lines: [Str]) -> List<Axis> fails NotationError {
-  var names = List<Str>(), axes = List<Axis>()
-  for line in lines {
+pub fn parse_axes<rank>(lines: [Str; rank]) -> [Axis; rank] fails NotationError {
+  var names = List<Str>(), axes = [Axis { lows: [], highs: [] }; rank]
+  for at, line in lines {
     (name, axis) = parse_line(line, names) catch mistake { fail NotationError { line, mistake } }
     names.push(name)
-    axes.push(axis)
+    axes[at] = axis
   }
 
   axes

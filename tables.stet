@@ -89,14 +89,15 @@ LayoutError is Shown {
   }
 }
 
-pub fn build_levels(axes: [Axis], max_entries: Size) -> List<Level> fails LayoutError {
+pub fn build_levels<rank>(axes: [Axis; rank], max_entries: Size) -> [Level; rank]
+    fails LayoutError {
   check_axes(axes)
 
   // Going inward finds the nodes. The root's state is the constants alone.
   constants = axes.flat_map(axis => (axis.lows + axis.highs).map(bound => i128(bound.constant)))
   var lines = Lines { direction: List.filled(constants.size, 0), origins: [constants] }
   var stretches: List<Stretch> = [Stretch { line: 0, from: 0, to: 0 }]
-  var levels = List<Level>(), entries: i128 = 0
+  var levels = [Level { nodes: [], counts: [] }; rank], entries: i128 = 0
   for index, axis in axes {
     node_count = stretches.sum(stretch => stretch.size())
     entries += node_count
@@ -105,13 +106,13 @@ pub fn build_levels(axes: [Axis], max_entries: Size) -> List<Level> fails Layout
     var next = Lines { direction: direction_of(axes, index) }
     var (nodes, windows) = make_nodes(axis, lines, stretches, Int(node_count), edit next)
     stretches = merge(windows, edit nodes) else fail :tables_too_large(max_entries)
-    levels.push(Level { nodes, counts: [] })
+    levels[index].nodes = nodes
     lines = next
   }
 
   // Going outward counts the tuples. Under the last axis, each index is one tuple.
   var below: List<Int> = [0, 1]
-  for index in reverse 0..axes.size {
+  for index in reverse 0..rank {
     is_strided = direction_of(axes, index).all(multiple => multiple == 0)
     below = count_tuples(edit levels[index].nodes, below, is_strided)
     levels[index].counts = below
