@@ -1,3 +1,89 @@
 # ragged
 
-Arrays whose inner index ranges depend on the outer indexes. SPEC.md says what it's for.
+A Stet package for arrays whose inner index ranges depend on the outer indexes, such as the Earth's modes of vibration, where the order m runs from -l to l. It stores them with no holes, and converts between tuples and offsets through small counting tables.
+
+Add it to your project with `stet add PATH/TO/ragged local/ragged`, and then:
+
+```stet
+import local/ragged { Array, Layout }
+
+fn main() {
+  modes = Layout.parse(["0 <= n <= 3", "0 <= l <= 20", "-l <= m <= l"])
+  Console.print("{modes.size}")  // 1764
+  if modes.offset([1, 2, -1]) is some(offset) { Console.print("{offset}") }  // 446
+  if modes.tuple(446) is some(tuple) { Console.print("{tuple}") }  // [1, 2, -1]
+
+  var amplitudes = Array.filled(modes, 0.0)
+  amplitudes.set([1, 2, -1], 0.5)  // This would fail for [1, 2, 3].
+
+  // A run is a plain slice, along the last index.
+  amplitudes.edit_runs(([_, l, _], edit values) => {
+    for edit value in values { value *= F64(2 * l + 1) }
+  })
+
+  // Carry the data into bounds with more degrees and fewer orders. New tuples get 0.
+  bounds = Layout.parse(["0 <= n <= 3", "0 <= l <= 40", "max(-l, -1) <= m <= min(l, 1)"])
+  narrow = amplitudes.with_layout(bounds, 0.0)
+  if narrow.get([1, 2, -1]) is some(value) { Console.print("{value}") }  // 2.5
+}
+```
+
+demo/main.stet is a longer program to start from.
+
+## Bounds
+Write a line for each index, outermost first, as `low <= name <= high`. Either `<=` may be `<`. A bound is a sum of whole numbers and multiples of earlier indexes, such as `2*l - n + 1`, with no parentheses or division. For several bounds at once, write `max(…)` on the left or `min(…)` on the right, as in `max(a - b, b - a) <= s <= a + b`. To use a number of your own, interpolate it: `"0 <= l <= {max_l}"`.
+
+Tuples are stored in order, with the last index moving fastest. The number of indexes is part of the type, as in `Layout<3>` and `Array<F64, 3>`, and is at least 1.
+
+## Calls
+| Layout | What it does |
+|-|-|
+| `Layout.parse(lines)` | Builds the tables. It fails with a `NotationError` or a `LayoutError`. |
+| `Layout.new(axes)` | The same, from `Axis` and `Bound` records in place of text. |
+| `size`, `table_entries()` | The number of tuples, and the size of the tables. |
+| `offset(tuple)`, `tuple(offset)` | Convert each way, or return none outside the bounds. |
+| `runs()`, `run(prefix)` | Every run along the last index, or the one after these other indexes. A `Run` has `first`, `offset`, `size`, `low()`, `high()` and `offset_of(index)`. |
+| `block(prefix)` | The `offset` and `size` of all the tuples that begin with a prefix of any length. |
+
+A Layout holds no values, so it can also locate records in a file or in lists of your own.
+
+| Array | What it does |
+|-|-|
+| `Array.filled(layout, value)`, `Array.filled_by(layout, f)` | Make an array from one value, or from a function of the tuple. |
+| `Array.from_values(layout, list)` | Takes a list that's in order already. It fails with `WrongSize`. |
+| `get(tuple)` | The value, which you can edit in place, or none. |
+| `set(tuple, value)` | Stores a value. It fails with `OutOfBounds`. |
+| `values()`, `block(prefix)` | All the values, or those under a prefix, as a slice that you can edit. |
+| `each_run(f)`, `edit_runs(f)` | Call `f` with each run's first tuple and its slice. |
+| `with_layout(layout, fill)` | A new array with other bounds. Indexes are matched by position, and not by name. |
+| `layout` | The array's Layout. |
+
+## Speed and memory
+These times are from bench/main.stet, on one core of a shared x86-64 machine, and vary by up to 2x.
+
+| | Modes: 3 indexes, 10 million tuples | Triangle rule: 5 indexes, 28 million |
+|-|-|-|
+| Table entries | 502 | 3,905 |
+| Building them | 20 µs | 400 µs |
+| `offset`, at random | 8 ns (a formula for just these bounds takes 2) | 14 ns |
+| `tuple`, at random | 10 ns | 30 ns |
+| Stepping to the next run | 5 ns | 6 ns |
+| `with_layout`, for each value | 2 ns | 12 ns, since its runs hold only 3 |
+
+The tables need an entry, of about 64 bytes, for each different way that the earlier indexes can set the later bounds. An index that no bound uses needs none, however long it is. One that a bound does use needs at least one for each of its values, even those that lead to no tuple, so the tables of a long, narrow band can outweigh its data. Ten million entries took a second to build, and 840 MB at the peak.
+
+Tables that don't fit in memory stop the program, as any list would. If the bounds come from outside, pass `max_table_entries` to `parse` or `new`, which then fail before they pass it, and look at `size` before you make an Array.
+
+## What's proved, and what's tested
+Proved, for arrays of Int with 1, 3 and 16 indexes:
+- An array has exactly as many values as its layout's `size`, and `from_values` takes a list, unchanged, exactly when it has that many.
+- `set` is refused exactly when `offset` returns none, and then changes nothing. Otherwise `get` returns the new value, and only the slot that `offset` names has changed. That `offset` names the right slot is only tested.
+- Turning the lines of text into bounds can't panic. That they mean what's written is only tested.
+
+Only tested, against a plain listing of the allowed tuples, on random bounds with up to five indexes and on chosen extremes:
+- Each allowed tuple has one slot, each slot has one tuple, and other tuples are refused.
+- Runs and blocks hold the tuples that they say.
+- `with_layout` keeps the value at each tuple that both bounds allow (with up to four indexes).
+- Bounds whose sums or whose size don't fit in an Int are refused.
+
+The tables' own indexing and arithmetic are checked at run time, so a bug there would panic, and not wrap around or read out of range.

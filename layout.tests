@@ -189,3 +189,62 @@ test "runs skip prefixes that lead nowhere, without visiting each" {
   layout = Layout.parse(["0 <= n < 20000", "-10000 <= a <= 10000", "max(a, -a) <= b <= 0"])
   expect layout.runs().count() == 20_000
 }
+
+test "tables that no list could hold are refused" {
+  far_apart = "{1 << 60}*a <= b <= {1 << 60}*a + {1 << 58}"
+  expect Layout.parse(["0 <= a <= 1", far_apart, "b <= c <= b"]) fails LayoutError.tables_too_large(
+    no_limit
+  )
+}
+
+// The tuples of axes that each allow `low` and `low + 1`, worked out in i128. It's none if a bound
+// passes the ends of Int as its terms are added.
+fn pairs_from(lows: [Bound]) -> List<List<Int>>? {
+  var prefixes: List<List<Int>> = [[]]
+  for low in lows {
+    var longer = List<List<Int>>()
+    for prefix in prefixes {
+      for extra in 0..=1 {
+        var index = low.constant + extra
+        for at, multiple in low.multiples {
+          index = try Int.of(i128(multiple) * prefix[at] + index)
+        }
+
+        longer.push(prefix + [index])
+      }
+    }
+
+    prefixes = longer
+  }
+
+  prefixes
+}
+
+type BelowMost = Int where it < Int.max_value()
+
+test "huge numbers are laid out exactly, or refused if a sum overflows" (
+  constants: [BelowMost; 3],
+  multiples: [Int; 3],
+) {
+  lows = [
+    Bound { constant: constants[0] },
+    Bound { constant: constants[1], multiples: [multiples[0]] },
+    Bound { constant: constants[2], multiples: [multiples[1], multiples[2]] },
+  ]
+
+  axes = [pair_axis(lows[0]), pair_axis(lows[1]), pair_axis(lows[2])]
+  if pairs_from(lows) is some(tuples) {
+    layout = Layout.new(axes)
+    expect layout.size == 8
+    for offset, indexes in tuples {
+      tuple = [indexes[0], indexes[1], indexes[2]]
+      expect layout.offset(tuple) == offset and layout.tuple(offset) == tuple
+    }
+  } else {
+    expect Layout.new(axes) fails :bound_overflows
+  }
+}
+
+fn pair_axis(low: Bound) -> Axis {
+  Axis { lows: [low], highs: [Bound { ..low, constant: low.constant + 1 }] }
+}
