@@ -1,3 +1,4 @@
+import sim
 import ./bounds { Bound }
 import ./model { allowed_tuples, neighbors, random_axes }
 
@@ -65,6 +66,28 @@ test "random bounds agree with the model" (_run: u64) {
   expect_same_as_model(random_axes<3>())
   expect_same_as_model(random_axes<4>())
   expect_same_as_model(random_axes<5>())
+}
+
+// Moves the last index so that its values lie around `middle`.
+fn moved_to<rank>(take axes: [Axis; rank], middle: Int) -> [Axis; rank] {
+  for edit bound in axes[rank - 1].lows { bound.constant += middle }
+  for edit bound in axes[rank - 1].highs { bound.constant += middle }
+  axes
+}
+
+test "bounds near and past the ends of a 32-bit cell agree with the model" (_run: u64) {
+  middle = sim.one_of([1 << 31, -(1 << 31), 1 << 50])
+  expect_same_as_model(moved_to(random_axes<1>(), middle))
+  expect_same_as_model(moved_to(random_axes<2>(), middle))
+  expect_same_as_model(moved_to(random_axes<3>(), middle))
+  expect_same_as_model(moved_to(random_axes<4>(), middle))
+}
+
+test "sizes on each side of a 32-bit cell's limit are exact" {
+  size = (1 << 31) + each(-2..=2)
+  layout = Layout.parse(["0 <= a <= 1", "a <= b <= {size - 2} - {size - 3}*a"])
+  expect layout.size == size and layout.offset([1, 1]) == size - 1
+  expect layout.tuple(size - 2) == [0, size - 2] and layout.tuple(size - 1) == [1, 1]
 }
 
 test "familiar shapes agree with the model" {

@@ -6,14 +6,14 @@ import ./array
 import ./bounds
 import ./layout
 import ./notation
-import ./tables
+import ./building
 
 pub type Array<T: Owned, rank> = array.Array<T, rank>
 pub type Axis = bounds.Axis
 pub type Block = layout.Block
 pub type Bound = bounds.Bound
 pub type Layout<rank> = layout.Layout<rank>
-pub type LayoutError = tables.LayoutError
+pub type LayoutError = building.LayoutError
 pub type Mistake = notation.Mistake
 pub type NotationError = notation.NotationError
 pub type OutOfBounds = array.OutOfBounds

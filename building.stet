@@ -1,0 +1,261 @@
+// Builds the counting tables, which have a level for each axis.
+//
+// A prefix is the first few indexes of a tuple. All that it means to the later axes is what it adds
+// to each of their bounds, and we call that list of sums its state. Prefixes with equal states are
+// followed by the same indexes, so a level has one node for each state, and not for each prefix.
+//
+// As an index counts up, the next state moves along a straight line. The next level keeps the
+// states of each line in order, so a node's children are side by side, and nodes whose ranges
+// overlap on a line share them. One running count over that level then serves every parent.
+import ./bounds { Axis }
+import ./counted { Entry }
+import ./tables { Draft, Node }
+
+// The entry for a prefix that no tuple begins with.
+const empty_node = Node<Int> { low: 0, high: -1, first: 0, stride: 0, shift: 0 }
+
+type Nodes = List<Entry<Node<Int>, Int>>
+
+// An axis is given by its position, counting from 0.
+pub type LayoutError =
+  | unbounded(Size)
+  | not_earlier(Size)
+  | bound_overflows
+  | too_many_tuples
+  | tables_too_large(Size)
+
+LayoutError is Shown {
+  fn text(self) -> Text {
+    match self {
+      :unbounded(axis) => "axis {axis} needs both a lower and an upper bound"
+      :not_earlier(axis) => "a bound of axis {axis} uses an index that doesn't come before it"
+      :bound_overflows => "a bound's sum doesn't fit in an Int"
+      :too_many_tuples => "the number of tuples doesn't fit in an Int"
+      :tables_too_large(limit) => "the tables need more entries than max_table_entries, {limit}"
+    }
+  }
+}
+
+// The tables, with the number of their entries and of the tuples that they allow.
+pub data Built { draft: Draft, entries: Int, size: Int }
+
+pub fn build(axes: [Axis], max_entries: Size) -> Built fails LayoutError {
+  require axes.size >= 1
+
+  check_axes(axes)
+
+  // Going inward finds the nodes. The root's state is the constants alone.
+  constants = axes.flat_map(axis => (axis.lows + axis.highs).map(bound => i128(bound.constant)))
+  var lines = Lines { direction: List.filled(constants.size, 0), origins: [constants] }
+  var stretches: List<Stretch> = [Stretch { line: 0, from: 0, to: 0 }]
+  var levels = List<Nodes>(), entries = 0
+  for index in 0..axes.size - 1 {
+    node_count = count_states(stretches, edit entries, max_entries)
+    var next = Lines { direction: direction_of(axes, index) }
+    var (nodes, windows) = make_nodes(axes[index], lines, stretches, node_count, edit next)
+    stretches = merge(windows, edit nodes) else fail :tables_too_large(max_entries)
+    levels.push(nodes)
+    lines = next
+  }
+
+  row_count = count_states(stretches, edit entries, max_entries)
+  rows = make_rows(axes[axes.size - 1], lines, stretches, row_count)
+
+  // Going outward counts the tuples.
+  var size = rows[row_count].start
+  for index in reverse 0..levels.size {
+    is_strided = direction_of(axes, index).all(multiple => multiple == 0)
+    size = if index == levels.size - 1 {
+      count_tuples(edit levels[index], is_strided, at => rows[at].start)
+    } else {
+      levels.edit_two(index, index + 1, (edit nodes, edit below) => {
+        count_tuples(edit nodes, is_strided, at => below[at].start)
+      })
+    }
+  }
+
+  Built { draft: Draft { levels, rows }, entries, size }
+}
+
+// Returns the number of states in a level, and adds it to `entries`.
+fn count_states(stretches: [Stretch], edit entries: Int, max_entries: Size) -> Int
+    fails LayoutError {
+  count = stretches.sum(stretch => stretch.size())
+  if count > max_entries - entries { fail :tables_too_large(max_entries) }
+  entries += Int(count)
+  Int(count)
+}
+
+fn check_axes(axes: [Axis]) fails LayoutError {
+  for index, axis in axes {
+    if axis.lows.is_empty() or axis.highs.is_empty() { fail :unbounded(index) }
+    for bound in axis.lows + axis.highs {
+      for used, multiple in bound.multiples {
+        if used >= index and multiple != 0 { fail :not_earlier(index) }
+      }
+    }
+  }
+}
+
+// What each bound of the later axes gains when this index goes up by one.
+fn direction_of(axes: [Axis], index: Size) -> List<Int> {
+  axes[index + 1..].flat_map(axis => (axis.lows + axis.highs).map(b => b.multiple_of(index)))
+}
+
+// Parallel lines of states. The state at position t of a line is its origin plus t * direction.
+type Lines {
+  direction: List<Int>,
+  origins: List<List<i128>> = [],
+  by_origin: Map<List<i128>, Size> = Map(),
+}
+
+// The positions `from..=to` of a line.
+type Stretch { line: Size, from: i128, to: i128 }
+
+fn Stretch.size(self) -> i128 { @to - @from + 1 }
+
+// The states that a node's indexes lead to.
+type Window { children: Stretch, parent: Size }
+
+// Makes a node for each state in the stretches, and finds its children on the next level's lines.
+fn make_nodes(
+  axis: Axis,
+  lines: Lines,
+  stretches: [Stretch],
+  node_count: Int,
+  edit next: Lines,
+) -> (Nodes, List<Window>) fails LayoutError {
+  var nodes = Nodes(), windows = List<Window>()
+  nodes.reserve_exact(node_count + 1)
+
+  highs_end = axis.lows.size + axis.highs.size
+  var state = List.filled(lines.direction.size, 0)
+  var origin = List.filled(next.direction.size, i128(0))
+  for stretch in stretches {
+    for step in 0..Int(stretch.size()) {
+      lines.write_state(stretch.line, stretch.from + step, edit state)
+      (low, high) = range_of(axis, state)
+      if low <= high {
+        children = next.place(state[highs_end..], low, high, edit origin)
+        windows.push(Window { children, parent: nodes.size })
+      }
+
+      nodes.push(Entry { start: 0, item: Node { ..empty_node, low, high } })
+    }
+  }
+
+  nodes.push(Entry { start: 0, item: empty_node })
+  (nodes, windows)
+}
+
+// A state has this axis's lower bounds, its upper ones, and then those of the later axes.
+inline fn range_of(axis: Axis, state: [Int]) -> (Int, Int) {
+  lows_end = axis.lows.size
+  low = state[..lows_end].max() else panic("an axis has a lower bound")
+  high = state[lows_end..lows_end + axis.highs.size].min() else panic("an axis has an upper bound")
+  (low, high)
+}
+
+// Makes a row for each state of the last axis.
+fn make_rows(
+  axis: Axis,
+  lines: Lines,
+  stretches: [Stretch],
+  row_count: Int,
+) -> List<Entry<Int, Int>> fails LayoutError {
+  // A sum that overflows does so at an end of its stretch, and is reported before any total is.
+  var state = List.filled(lines.direction.size, 0)
+  for stretch in stretches {
+    for end in [stretch.from, stretch.to] { lines.write_state(stretch.line, end, edit state) }
+  }
+
+  var rows = List<Entry<Int, Int>>(), total = 0
+  rows.reserve_exact(row_count + 1)
+  for stretch in stretches {
+    lines.write_state(stretch.line, stretch.from, edit state)
+    for step in 0..Int(stretch.size()) {
+      if step > 0 {
+        for at, slope in lines.direction { state[at] += slope }
+      }
+
+      (low, high) = range_of(axis, state)
+      rows.push(Entry { start: total, item: if low <= high { low } else { 0 } })
+      total = Int.of(total + max(i128(high) - low + 1, 0)) else fail :too_many_tuples
+    }
+  }
+
+  rows.push(Entry { start: total, item: 0 })
+  rows
+}
+
+fn Lines.write_state(self, line: Size, position: i128, edit state: [Int]) fails LayoutError {
+  for at, start in @origins[line] {
+    state[at] = Int.of(start + position * @direction[at]) else fail :bound_overflows
+  }
+}
+
+// Finds the stretch that has `sums + index * direction` for each index in `low..=high`, and adds
+// its line if that's new. `origin` is scratch space.
+fn Lines.place(edit self, sums: [Int], low: Int, high: Int, edit origin: [i128]) -> Stretch {
+  // Every state on a line has to give the same origin, so step back until one chosen sum is less
+  // than a step from 0. Choosing the one that moves fastest keeps the others small.
+  var position: i128 = 0, from: i128 = 0, to: i128 = 0
+  if @direction.find_max_by(multiple => i128(multiple).abs()) is some(at) and @direction[at] != 0 {
+    position = i128(sums[at]).floor_div(@direction[at])
+    (from, to) = (position + low, position + high)
+  }
+
+  for at, sum in sums { origin[at] = sum - position * @direction[at] }
+
+  line = @by_origin.get_or_insert(origin, @origins.size)
+  if line == @origins.size { @origins.push(copy origin) }
+  Stretch { line, from, to }
+}
+
+// Joins the windows that overlap, which leaves each state of the next level in just one stretch,
+// and points each node at its first child. Returns none if there are more states than a list can
+// hold.
+fn merge(take windows: List<Window>, edit nodes: Nodes) -> List<Stretch>? {
+  windows.sort_by(window => (window.children.line, window.children.from))
+
+  var stretches = List<Stretch>(), state_count: i128 = 0
+  for Window { children, parent } in windows {
+    if edit stretches.last() is some(last)
+        and last.line == children.line
+        and children.from <= last.to {
+      nodes[parent].item.first = try Size.of(state_count - (last.to - children.from + 1))
+      state_count += max(children.to - last.to, 0)
+      last.to = max(last.to, children.to)
+    } else {
+      nodes[parent].item.first = try Size.of(state_count)
+      state_count += children.size()
+      stretches.push(children)
+    }
+  }
+
+  stretches
+}
+
+// Fills in each node's count, stride and shift, given the counts of the next level, and returns the
+// total. That's at most the size of the layout, since each node stands for a different prefix.
+fn count_tuples(edit nodes: Nodes, is_strided: Bool, below: fn(Int) -> Int) -> Int
+    fails LayoutError {
+  var total = 0
+  for edit entry in nodes {
+    entry.start = total
+    edit node = entry.item
+    width = i128(node.high) - node.low + 1
+    var size: i128 = 0
+    if width > 0 and is_strided {
+      node.stride = below(node.first + 1) - below(node.first)
+      size = width * node.stride
+    } else if width > 0 {
+      size = below(Int(node.first + width)) - below(node.first)
+    }
+
+    if size == 0 { node = empty_node } else { node.shift = total - below(node.first) }
+    total = Int.of(total + size) else fail :too_many_tuples
+  }
+
+  total
+}
