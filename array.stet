@@ -60,13 +60,13 @@ fn assemble<T: Owned, rank>(take layout: Layout<rank>, take slots: List<T>) -> A
 
 // Returns the value at a tuple, or none if it's outside the bounds. This, `block` and `values` lend
 // the array's own values, which can be edited in place if the array can.
-pub fn Array.get(self, tuple: [Int; rank]) -> edit T? {
+pub inline fn Array.get(self, tuple: [Int; rank]) -> edit T? {
   require rank >= 1
 
   @slots[try @layout.offset(tuple)]
 }
 
-pub fn Array.set(edit self, tuple: [Int; rank], take value: T) fails OutOfBounds {
+pub inline fn Array.set(edit self, tuple: [Int; rank], take value: T) fails OutOfBounds {
   require rank >= 1
   claim fails == (@layout.offset(tuple) is none)
   claim if fails { identical(self, old self) }

@@ -11,10 +11,7 @@ import ./bounds { Axis }
 import ./counted { Entry }
 import ./tables { Draft, Node }
 
-// The entry for a prefix that no tuple begins with.
-const empty_node = Node<Int> { low: 0, high: -1, first: 0, stride: 0, shift: 0 }
-
-type Nodes = List<Entry<Node<Int>, Int>>
+type Nodes = List<Entry<Node, Int>>
 
 // An axis is given by its position, counting from 0.
 pub type LayoutError =
@@ -36,10 +33,7 @@ LayoutError is Shown {
   }
 }
 
-// The tables, with the number of their entries and of the tuples that they allow.
-pub data Built { draft: Draft, entries: Int, size: Int }
-
-pub fn build(axes: [Axis], max_entries: Size) -> Built fails LayoutError {
+pub fn build(axes: [Axis], max_entries: Size) -> Draft fails LayoutError {
   require axes.size >= 1
 
   check_axes(axes)
@@ -74,7 +68,7 @@ pub fn build(axes: [Axis], max_entries: Size) -> Built fails LayoutError {
     }
   }
 
-  Built { draft: Draft { levels, rows }, entries, size }
+  Draft { levels, rows, entries, size }
 }
 
 // Returns the number of states in a level, and adds it to `entries`.
@@ -140,11 +134,11 @@ fn make_nodes(
         windows.push(Window { children, parent: nodes.size })
       }
 
-      nodes.push(Entry { start: 0, item: Node { ..empty_node, low, high } })
+      nodes.push(Entry { start: 0, item: Node { low, high } })
     }
   }
 
-  nodes.push(Entry { start: 0, item: empty_node })
+  nodes.push(Entry { start: 0, item: Node {} })
   (nodes, windows)
 }
 
@@ -253,7 +247,7 @@ fn count_tuples(edit nodes: Nodes, is_strided: Bool, below: fn(Int) -> Int) -> I
       size = below(Int(node.first + width)) - below(node.first)
     }
 
-    if size == 0 { node = empty_node } else { node.shift = total - below(node.first) }
+    if size == 0 { node = Node {} } else { node.shift = total - below(node.first) }
     total = Int.of(total + size) else fail :too_many_tuples
   }
 

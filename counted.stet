@@ -1,5 +1,7 @@
 // A list of items with a running count of their tuples, which can be searched by that count.
 
+import hint
+
 // How the tables store a number. They use i32 if all of theirs fit, which halves their size, and
 // lets the compiler see that a lookup's sums can't overflow.
 pub trait Cell: Plain {
@@ -73,6 +75,7 @@ pub inline fn Counted.find(self, count: Int) -> Int {
 
 // Does the same for an entry that's known to be at `from` or later.
 fn Counted.search(self, count: Int, from: Int) -> Int {
+  hint.no_inline()
   last = @guide[(count >> @bits) + 1].int()
   from + @entries[from + 1..=last].partition_point(entry => entry.start.int() <= count)
 }

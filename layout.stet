@@ -1,8 +1,11 @@
 // Converts between tuples of indexes and offsets.
+import hint
 import ./bounds { Axis }
 import ./notation { NotationError, parse_axes }
 import ./building { LayoutError, build }
-import ./tables { Found, Row, Tables }
+import ./flat { Flat }
+import ./rows { Row, RowPlace }
+import ./tables { Tables }
 
 // No list can be longer than this.
 const no_limit = 1 << 56
@@ -11,7 +14,7 @@ const no_limit = 1 << 56
 // fastest.
 pub type Layout<rank> { tables: AnyTables<rank>, entries: Int, pub readonly size: Int }
 
-type AnyTables<rank> = narrow(Tables<i32, rank>) | wide(Tables<Int, rank>)
+type AnyTables<rank> = flat(Flat<rank>) | general(Tables<rank>)
 
 // Lays out the tuples that these axes allow, outermost first. The tables take as much memory as
 // they need, so pass `max_table_entries` if the bounds come from outside.
@@ -19,13 +22,14 @@ pub fn Layout.new(axes: [Axis; rank], max_table_entries: Size = no_limit) -> Lay
     fails LayoutError {
   require rank >= 1
 
-  built = build(axes, max_table_entries)
-  tables: AnyTables<rank> = match Tables<i32, rank>.of(built.draft) {
-    some(narrow) => :narrow(narrow)
-    none => :wide(Tables<Int, rank>.of(built.draft) else panic("the draft's numbers are Ints"))
+  draft = build(axes, max_table_entries)
+  tables: AnyTables<rank> = if Flat<rank>.of(draft) is some(flat) {
+    :flat(flat)
+  } else {
+    :general(Tables.new(draft))
   }
 
-  Layout { tables, entries: built.entries, size: built.size }
+  Layout { tables, entries: draft.entries, size: draft.size }
 }
 
 // Like `new`, with each axis written as a line such as "-l <= m <= l".
@@ -44,9 +48,25 @@ pub inline fn Layout.offset(self, tuple: [Int; rank]) -> Int? {
   require rank >= 1
 
   match @tables {
-    :narrow(tables) => tables.offset(tuple)
-    :wide(tables) => tables.offset(tuple)
+    :flat(flat) => (try flat.row_after(tuple[..rank - 1])).count_at(tuple[rank - 1])
+    :general(tables) => general_offset(tables, one_by_one(tuple))
   }
+}
+
+// This and `general_tuple` keep their code out of a caller's loops.
+fn general_offset<rank>(tables: Tables<rank>, tuple: [Int; rank]) -> Int? {
+  require rank >= 1
+
+  hint.no_inline()
+  (try tables.row_after(tuple[..rank - 1])).count_at(tuple[rank - 1])
+}
+
+// Copies a tuple an index at a time. A call that isn't inlined needs its tuples in memory, and with
+// this the inlined paths beside it can keep theirs in registers.
+inline fn one_by_one<rank>(tuple: [Int; rank]) -> [Int; rank] {
+  var copied = [0; rank]
+  for axis in 0..rank { copied[axis] = tuple[axis] }
+  copied
 }
 
 // Returns the tuple at an offset, or none if the offset isn't in `0..size`.
@@ -54,22 +74,45 @@ pub inline fn Layout.tuple(self, offset: Int) -> [Int; rank]? {
   require rank >= 1
 
   if offset < 0 or offset >= @size { return none }
-  @find(offset).tuple
+
+  var tuple = [0; rank]
+  _ = @find(offset, edit tuple)
+  one_by_one(tuple)
 }
 
-inline fn Layout.find(self, offset: Int) -> Found<rank> {
+inline fn Layout.find(self, offset: Int, edit tuple: [Int; rank]) -> RowPlace {
   require rank >= 1
 
   match @tables {
-    :narrow(tables) => tables.find(offset)
-    :wide(tables) => tables.find(offset)
+    :flat(flat) => flat.find(i32(offset), edit tuple)
+    :general(tables) => {
+      var found = [0; rank]
+      place = general_tuple(tables, offset, edit found)
+      for axis in 0..rank { tuple[axis] = found[axis] }
+      place
+    }
   }
+}
+
+fn general_tuple<rank>(tables: Tables<rank>, offset: Int, edit tuple: [Int; rank]) -> RowPlace {
+  require rank >= 1
+
+  hint.no_inline()
+  tables.find(offset, edit tuple)
 }
 
 inline fn Layout.row(self, at: Int) -> Row {
   match @tables {
-    :narrow(tables) => tables.row(at)
-    :wide(tables) => tables.row(at)
+    :flat(flat) => flat.rows.row(at)
+    :general(tables) => tables.rows.row(at)
+  }
+}
+
+// Returns the row that follows all but the last index, with its offset as its `start`.
+inline fn Layout.row_after(self, prefix: [Int]) -> Row? {
+  match @tables {
+    :flat(flat) => flat.row_after(prefix)
+    :general(tables) => tables.row_after(prefix)
   }
 }
 
@@ -79,18 +122,22 @@ pub data Block { offset: Int, size: Int }
 // Returns the offsets of all the tuples that begin with these indexes, or none if no tuple does.
 pub fn Layout.block(self, prefix: [Int]) -> Block? {
   if prefix.size > rank { return none }
-  if rank >= 1 and prefix.size == rank {
-    var tuple = [0; rank]
-    tuple.copy_from(prefix)
-    return Block { offset: try @offset(tuple), size: 1 }
+
+  if rank >= 1 and prefix.size >= rank - 1 {
+    row = try @row_after(prefix[..rank - 1])
+    if prefix.size == rank {
+      return Block { offset: try row.count_at(prefix[rank - 1]), size: 1 }
+    }
+
+    return if row.size == 0 { none } else { Block { offset: row.start, size: row.size } }
   }
 
-  (offset, size) = try match @tables {
-    :narrow(tables) => tables.under(prefix)
-    :wide(tables) => tables.under(prefix)
+  (start, end) = try match @tables {
+    :flat(flat) => flat.under(prefix)
+    :general(tables) => tables.under(prefix)
   }
 
-  if size == 0 { none } else { Block { offset, size } }
+  if start == end { none } else { Block { offset: start, size: end - start } }
 }
 
 // All the tuples that differ from `first` in the last index alone. The one at `offset + k` has a
@@ -121,11 +168,7 @@ pub fn Run.offset_of(self, index: Int) -> Int {
 pub fn Layout.run(self, prefix: [Int; rank - 1]) -> Run<rank>? {
   require rank >= 1
 
-  row = try match @tables {
-    :narrow(tables) => tables.row_after(prefix)
-    :wide(tables) => tables.row_after(prefix)
-  }
-
+  row = try @row_after(prefix)
   if row.size == 0 { return none }
 
   var first = [row.low; rank]
@@ -137,31 +180,35 @@ pub fn Layout.run(self, prefix: [Int; rank - 1]) -> Run<rank>? {
 pub fn Layout.runs(self) -> Runs<rank> {
   require rank >= 1
 
-  Runs { layout: self, previous: Found { tuple: [0; rank], row: 0, row_step: 0, last_sibling: 0 } }
+  Runs { layout: self, first: [0; rank] }
 }
 
-// `previous` is the previous run's first tuple, and `offset` is where that run ends.
-pub type Runs<rank> { layout: read Layout<rank>, previous: Found<rank>, offset: Int = 0 }
-  where rank >= 1
+// `first` and `place` are those of the previous run, and `offset` is where that run ends.
+pub type Runs<rank> {
+  layout: read Layout<rank>,
+  first: [Int; rank],
+  place: RowPlace = RowPlace {},
+  offset: Int = 0,
+} where rank >= 1
 
 pub Runs<rank> is Iterator {
   inline fn next(edit self) -> Run<rank>? {
     // Usually the next run is the previous one's sibling. Otherwise its offset says which it is.
     var size = 0
-    if rank >= 2 and @previous.tuple[rank - 2] < @previous.last_sibling {
-      @previous.tuple[rank - 2] += 1
-      @previous.row += @previous.row_step
-      row = @layout.row(@previous.row)
-      (@previous.tuple[rank - 1], size) = (row.low, row.size)
+    if rank >= 2 and @first[rank - 2] < @place.last_sibling {
+      @first[rank - 2] += 1
+      @place.at += @place.step
+      row = @layout.row(@place.at)
+      (@first[rank - 1], size) = (row.low, row.size)
     }
 
     if size == 0 {
       if @offset == @layout.size { return none }
-      @previous = @layout.find(@offset)
-      size = @layout.row(@previous.row).size
+      @place = @layout.find(@offset, edit @first)
+      size = @layout.row(@place.at).size
     }
 
-    run = Run { first: @previous.tuple, offset: @offset, size }
+    run = Run { first: one_by_one(@first), offset: @offset, size }
     @offset += size
     run
   }

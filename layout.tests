@@ -81,6 +81,14 @@ test "bounds near and past the ends of a 32-bit cell agree with the model" (_run
   expect_same_as_model(moved_to(random_axes<2>(), middle))
   expect_same_as_model(moved_to(random_axes<3>(), middle))
   expect_same_as_model(moved_to(random_axes<4>(), middle))
+  expect_same_as_model(moved_to(random_axes<5>(), middle))
+}
+
+test "the flat form is only used while it's nearly as small as the shared one" {
+  small = Layout.parse(["0 <= n < 1000", "0 <= l <= 1", "-l <= m <= l"])
+  large = Layout.parse(["0 <= n < 1100", "0 <= l <= 1", "-l <= m <= l"])
+  expect small.tables is :flat(_) and large.tables is :general(_)
+  for offset in 0..small.size { expect large.tuple(offset) == small.tuple(offset) }
 }
 
 test "sizes on each side of a 32-bit cell's limit are exact" {

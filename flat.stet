@@ -1,0 +1,160 @@
+// A faster form of the tables, for a layout whose numbers fit in 32 bits, and that has few sheets.
+//
+// A sheet is all the tuples that agree in all but their last two indexes. Here each sheet has an
+// entry of its own, and so does each shorter prefix, while the rows are still shared. So a lookup
+// adds nothing up until it reaches its sheet, and a reverse lookup goes straight there.
+import ./counted { Counted, Entry }
+import ./rows { Row, RowPlace, Rows }
+import ./tables { Draft, Node, Place }
+
+// An axis's range after one prefix. An index leads to the next level's entry `base + index`.
+type Fork { low: i32 = 0, high: i32 = -1, base: i32 = 0 }
+
+inline fn Fork.child(self, index: Int) -> Int? {
+  if index < @low or index > @high { return none }
+  Int(@base) + index
+}
+
+// `fork` leads to the sheet's rows, and `shift` turns their running count into an offset.
+type Sheet<rank> { prefix: [i32; max(rank - 2, 0)], fork: Fork = Fork {}, shift: i32 = 0 }
+
+pub type Flat<rank> {
+  // The first axis's fork, and those of the others that come before the sheets.
+  root: Fork,
+  forks: [List<Fork>; max(rank - 3, 0)],
+  // Their running count is the offset.
+  sheets: Counted<Sheet<rank>, i32>,
+  // If the last axis's bounds don't use the index before it, a sheet repeats its first row.
+  repeats_rows: Bool,
+  pub readonly rows: Rows<i32>,
+}
+
+// The forks and sheets may outnumber the entries of the shared tables by this many.
+const spare_entries = 1024
+
+// A prefix, and where it leads in the shared tables.
+type Path<rank> { prefix: [i32; max(rank - 2, 0)], place: Place }
+
+// Returns none if the layout doesn't suit this form.
+pub fn Flat.of(draft: Draft) -> Flat<rank>? {
+  if i32.of(draft.size) is none { return none }
+
+  var root = Fork {}, forks = [List<Fork>(); max(rank - 3, 0)]
+  var paths: List<Path<rank>> = [Path { prefix: [0; max(rank - 2, 0)], place: Place {} }]
+  var room = draft.entries + spare_entries
+  for axis in 0..rank - 2 {
+    var longer = List<Path<rank>>()
+    for Path { prefix, place } in paths {
+      node = draft.levels[axis][place.at].item
+      fork = try fork_of(node, longer.size)
+      if axis == 0 { root = fork } else { forks[axis - 1].push(fork) }
+
+      room -= node.high - node.low + 1
+      if room < 0 { return none }
+      for index in node.low..=node.high {
+        var path = Path<rank> { prefix, place: node.child(place.shifts, index - node.low) }
+        path.prefix[axis] = i32(index)
+        longer.push(path)
+      }
+    }
+
+    paths = longer
+  }
+
+  var sheets = List<Entry<Sheet<rank>, Int>>(), repeats_rows = false
+  if rank >= 2 {
+    for Path { prefix, place } in paths {
+      Entry { start, item: node } = draft.levels[rank - 2][place.at]
+      shift = try i32.of(place.shifts + node.shift)
+      sheet = Sheet<rank> { prefix, fork: try fork_of(node, node.first), shift }
+      sheets.push(Entry { start: place.shifts + start, item: sheet })
+      if node.stride > 0 { repeats_rows = true }
+    }
+
+    sheets.push(Entry { start: draft.size, item: Sheet { prefix: [0; max(rank - 2, 0)] } })
+  }
+
+  Flat {
+    root,
+    forks,
+    sheets: if rank < 2 {
+      Counted()
+    } else {
+      try Counted<Sheet<rank>, i32>.of(sheets, sheet => some(sheet))
+    },
+    repeats_rows,
+    rows: try Rows<i32>.of(draft.rows),
+  }
+}
+
+fn fork_of(node: Node, first: Int) -> Fork? {
+  low = try i32.of(node.low)
+  Fork { low, high: try i32.of(node.high), base: try i32.of(first - low) }
+}
+
+inline fn Flat.fork(self, axis: Int, at: Int) -> Fork {
+  if axis == 0 { @root } else { @forks[axis - 1][at] }
+}
+
+// Returns the fork or the sheet that a prefix leads to.
+inline fn Flat.follow(self, prefix: [Int]) -> Int? {
+  var at = 0
+  for axis, index in prefix { at = try @fork(axis, at).child(index) }
+  at
+}
+
+// Returns the row that follows all but the last index, with its offset as its `start`.
+pub inline fn Flat.row_after(self, prefix: [Int]) -> Row? {
+  if rank < 2 { return @rows.row(0) }
+
+  sheet = @sheets.entries[try @follow(prefix[..rank - 2])].item
+  at = try sheet.fork.child(prefix[rank - 2])
+  if @repeats_rows {
+    step = prefix[rank - 2] - sheet.fork.low
+    row = @rows.row(at - step)
+    return Row { ..row, start: sheet.shift + row.start + step * row.size }
+  }
+
+  row = @rows.row(at)
+  Row { ..row, start: sheet.shift + row.start }
+}
+
+// Returns the offsets at which a prefix's tuples start and end. It leaves out two indexes or more.
+pub fn Flat.under(self, prefix: [Int]) -> (Int, Int)? {
+  // In each level, what's under the prefix is the entries `from..to`.
+  var from = try @follow(prefix)
+  var to = from + 1
+  for axis in prefix.size..rank - 2 {
+    if from == to { return none }
+    (first, last) = (@fork(axis, from), @fork(axis, to - 1))
+    (from, to) = (Int(first.base) + first.low, Int(last.base) + last.high + 1)
+  }
+
+  (@sheets.start(from), @sheets.start(to))
+}
+
+// Writes the tuple at an offset that's in range.
+pub inline fn Flat.find(self, offset: i32, edit tuple: [Int; rank]) -> RowPlace {
+  require rank >= 1
+
+  if rank < 2 {
+    tuple[0] = @rows.row(0).low + offset
+    return RowPlace {}
+  }
+
+  Entry { start, item: sheet } = @sheets.entries[if rank == 2 { 0 } else { @sheets.find(offset) }]
+  for axis in 0..rank - 2 { tuple[axis] = sheet.prefix[axis] }
+
+  Fork { low, high, base } = sheet.fork
+  if @repeats_rows {
+    row = @rows.row(Int(base) + low)
+    tuple[rank - 2] = low + (Int(offset) - start) / row.size
+    tuple[rank - 1] = row.low + (Int(offset) - start) % row.size
+    return RowPlace { at: Int(base) + low, step: 0, last_sibling: high }
+  }
+
+  (at, index) = @rows.find(Int(offset) - sheet.shift)
+  tuple[rank - 2] = at - base
+  tuple[rank - 1] = index
+  RowPlace { at, step: 1, last_sibling: high }
+}
