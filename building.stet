@@ -9,6 +9,7 @@
 // overlap on a line share them. One running count over that level then serves every parent.
 import ./bounds { Axis }
 import ./counted { Entry }
+import ./rows { Band, DraftRows }
 import ./tables { Draft, Node }
 
 type Nodes = List<Entry<Node, Int>>
@@ -56,11 +57,11 @@ pub fn build(axes: [Axis], max_entries: Size) -> Draft fails LayoutError {
   rows = make_rows(axes[axes.size - 1], lines, stretches, row_count)
 
   // Going outward counts the tuples.
-  var size = rows[row_count].start
+  var size = rows.start(row_count)
   for index in reverse 0..levels.size {
     is_strided = direction_of(axes, index).all(multiple => multiple == 0)
     size = if index == levels.size - 1 {
-      count_tuples(edit levels[index], is_strided, at => rows[at].start)
+      count_tuples(edit levels[index], is_strided, at => rows.start(at))
     } else {
       levels.edit_two(index, index + 1, (edit nodes, edit below) => {
         count_tuples(edit nodes, is_strided, at => below[at].start)
@@ -150,36 +151,111 @@ inline fn range_of(axis: Axis, state: [Int]) -> (Int, Int) {
   (low, high)
 }
 
-// Makes a row for each state of the last axis.
-fn make_rows(
-  axis: Axis,
-  lines: Lines,
-  stretches: [Stretch],
-  row_count: Int,
-) -> List<Entry<Int, Int>> fails LayoutError {
+// Makes a row for each state of the last axis, and keeps the longest steady stretch as the band.
+fn make_rows(axis: Axis, lines: Lines, stretches: [Stretch], row_count: Int) -> DraftRows
+    fails LayoutError {
   // A sum that overflows does so at an end of its stretch, and is reported before any total is.
-  var state = List.filled(lines.direction.size, 0)
-  for stretch in stretches {
-    for end in [stretch.from, stretch.to] { lines.write_state(stretch.line, end, edit state) }
-  }
-
-  var rows = List<Entry<Int, Int>>(), total = 0
-  rows.reserve_exact(row_count + 1)
-  for stretch in stretches {
-    lines.write_state(stretch.line, stretch.from, edit state)
-    for step in 0..Int(stretch.size()) {
-      if step > 0 {
-        for at, slope in lines.direction { state[at] += slope }
-      }
-
-      (low, high) = range_of(axis, state)
-      rows.push(Entry { start: total, item: if low <= high { low } else { 0 } })
-      total = Int.of(total + max(i128(high) - low + 1, 0)) else fail :too_many_tuples
+  var state = List.filled(lines.direction.size, 0), steady = Steady {}, band_stretch = 0
+  for at, stretch in stretches {
+    for end in [stretch.to, stretch.from] { lines.write_state(stretch.line, end, edit state) }
+    least = max(least_band_rows(row_count), steady.count + 1)
+    if stretch.size() >= least {
+      found = longest_steady(axis, state, lines.direction, Int(stretch.size()))
+      if found.count >= least { (steady, band_stretch) = (found, at) }
     }
   }
 
-  rows.push(Entry { start: total, item: 0 })
-  rows
+  var listed = List<Entry<Int, Int>>(), total = 0, band: Band<Int>? = none
+  listed.reserve_exact(row_count - steady.count + 1)
+  for at, stretch in stretches {
+    if steady.count == 0 or at != band_stretch {
+      list_rows(axis, lines, stretch, edit state, edit listed, edit total)
+      continue
+    }
+
+    from = stretch.from + steady.first
+    before = Stretch { ..stretch, to: from - 1 }
+    list_rows(axis, lines, before, edit state, edit listed, edit total)
+
+    lines.write_state(stretch.line, from, edit state)
+    band = band_of(range_of(axis, state), steady, listed.size, total)
+
+    after = Stretch { ..stretch, from: from + steady.count }
+    list_rows(axis, lines, after, edit state, edit listed, edit total)
+  }
+
+  listed.push(Entry { start: total, item: 0 })
+  found = band else band_of((0, 0), Steady {}, row_count, total)
+  if total.checked_add(found.end - found.start) is none { fail :too_many_tuples }
+  DraftRows { listed, band: found }
+}
+
+// Adds an entry for each state of a stretch, which may be empty. `state` is scratch space.
+fn list_rows(
+  axis: Axis,
+  lines: Lines,
+  stretch: Stretch,
+  edit state: [Int],
+  edit listed: List<Entry<Int, Int>>,
+  edit total: Int,
+) fails LayoutError {
+  for step in 0..Int(stretch.size()) {
+    if step == 0 {
+      lines.write_state(stretch.line, stretch.from, edit state)
+    } else {
+      for at, slope in lines.direction { state[at] += slope }
+    }
+
+    (low, high) = range_of(axis, state)
+    listed.push(Entry { start: total, item: if low <= high { low } else { 0 } })
+    total = Int.of(total + max(i128(high) - low + 1, 0)) else fail :too_many_tuples
+  }
+}
+
+// The band whose first row has this range, number and running count.
+fn band_of(range: (Int, Int), steady: Steady, from: Int, start: Int) -> Band<Int>
+    fails LayoutError {
+  (low, high) = range
+  size = Int.of(i128(high) - low + 1) else fail :too_many_tuples
+  end = Int.of(start + i128(size) * steady.count) else fail :too_many_tuples
+  Band { from, to: from + steady.count, start, end, low, slope: steady.slope, size }
+}
+
+// Lookups have to branch on whether they're in the band. That pays if nearly all of them are, or if
+// the band's entries would crowd the cache.
+fn least_band_rows(row_count: Int) -> Int { min(row_count - row_count / 8, 1 << 16) }
+
+// The `count` states from number `first` of a stretch, along which both ends of a range that isn't
+// empty go up by `slope`.
+type Steady { first: Int = 0, count: Int = 0, slope: Int = 0 }
+
+// Looks in the `size` states that begin with `state`. The rows are steady wherever the greatest
+// lower bound and the least upper one have the same slope, so this tries each such pair.
+fn longest_steady(axis: Axis, state: [Int], slopes: [Int], size: Int) -> Steady {
+  var longest = Steady {}
+  for low in 0..axis.lows.size {
+    for high in axis.lows.size..state.size {
+      if slopes[low] != slopes[high] or state[low] > state[high] { continue }
+
+      // Each other bound has to be no tighter, so its `slack + step * gain` can't be negative.
+      var first: i128 = 0, last = i128(size) - 1
+      for other in 0..state.size {
+        (lesser, greater) = if other < axis.lows.size { (other, low) } else { (high, other) }
+        slack = i128(state[greater]) - state[lesser]
+        gain = i128(slopes[greater]) - slopes[lesser]
+        if gain > 0 { first = max(first, -slack.floor_div(gain)) }
+        if gain < 0 { last = min(last, slack.floor_div(-gain)) }
+        if gain == 0 and slack < 0 { last = -1 }
+      }
+
+      // A lookup multiplies the slope by a step, and that has to fit in an Int.
+      if last - first >= longest.count and Int.of((last - first) * slopes[low]) is not none {
+        longest = Steady { first: Int(first), count: Int(last - first + 1), slope: slopes[low] }
+      }
+    }
+  }
+
+  longest
 }
 
 fn Lines.write_state(self, line: Size, position: i128, edit state: [Int]) fails LayoutError {

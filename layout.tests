@@ -1,6 +1,6 @@
 import sim
 import ./bounds { Bound }
-import ./model { allowed_tuples, neighbors, random_axes }
+import ./model { allowed_tuples, entry_count, neighbors, random_axes, random_band }
 
 const most = Int.max_value()
 const least = Int.min_value()
@@ -8,7 +8,7 @@ const least = Int.min_value()
 fn expect_same_as_model<rank>(axes: [Axis; rank]) {
   layout = Layout.new(axes)
   tuples = allowed_tuples(axes)
-  expect layout.size == tuples.size
+  expect layout.size == tuples.size and layout.table_entries() == entry_count(axes)
 
   var offsets = Map<[Int; rank], Int>()
   for offset, tuple in tuples {
@@ -82,6 +82,55 @@ test "bounds near and past the ends of a 32-bit cell agree with the model" (_run
   expect_same_as_model(moved_to(random_axes<3>(), middle))
   expect_same_as_model(moved_to(random_axes<4>(), middle))
   expect_same_as_model(moved_to(random_axes<5>(), middle))
+}
+
+test "random bands agree with the model" (_run: u64) {
+  middle = sim.one_of([0, 0, 1 << 31, 1 << 50])
+  expect_same_as_model(moved_to(random_band<2>(), middle))
+  expect_same_as_model(moved_to(random_band<3>(), middle))
+}
+
+test "a band takes no time or memory for its length" {
+  rows = each(2_000_000, 1_000_000_000_000)
+  layout = Layout.parse(["0 <= i < {rows}", "max(0, i - 2) <= j <= min({rows - 1}, i + 2)"])
+  expect layout.size == 5 * rows - 6 and layout.table_entries() == rows + 1
+
+  for i in [2, 3, rows / 2, rows - 3, rows - 2] {
+    expect layout.offset([i, i - 2]) == 5 * i - 3 and layout.tuple(5 * i - 3) == [i, i - 2]
+    expect layout.offset([i, i - 3]) is none and layout.offset([i, i + 3]) is none
+  }
+
+  expect layout.tuple(layout.size - 1) == [rows - 1, rows - 1]
+}
+
+test "a band may be one of several, and a small part of its layout" {
+  rows = 70_000
+  layout = Layout.parse(["0 <= w <= 2", "0 <= i < {rows}", "max(0, i - w) <= j <= i + w"])
+  var offset = 0
+  for w in 0..=2 {
+    for i in 0..rows {
+      first = [w, i, max(0, i - w)]
+      if i < 4 or i % 997 == 0 or i >= rows - 4 {
+        expect layout.offset(first) == offset and layout.tuple(offset) == first
+      }
+
+      offset += i + w - first[2] + 1
+    }
+  }
+
+  expect layout.size == offset
+}
+
+test "a band may cross more than half of Int" {
+  expect_same_as_model(parse_axes(["-3 <= i <= 3", "{1 << 61}*i <= j <= {1 << 61}*i + 1"]))
+}
+
+test "a band with too many tuples is refused" {
+  expect Layout.parse([
+    "0 <= i < {1 << 40}",
+    "i <= j < i + {1 << 23}",
+  ]) fails LayoutError.too_many_tuples
+  expect Layout.parse(["0 <= i < {1 << 40}", "i <= j < i + {1 << 22}"]).size == 1 << 62
 }
 
 test "the flat form is only used while it's nearly as small as the shared one" {

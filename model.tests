@@ -18,23 +18,41 @@ pub fn is_allowed(axes: [Axis], tuple: [Int]) -> Bool {
 // Every allowed tuple, in order.
 pub fn allowed_tuples<rank>(axes: [Axis; rank]) -> List<[Int; rank]> {
   var prefixes: List<List<Int>> = [[]]
-  for axis in axes {
-    prefixes = prefixes.flat_map(prefix => {
-      var longer = List<List<Int>>()
-      for index in value_of(axis.lows[0], prefix)..=value_of(axis.highs[0], prefix) {
-        candidate = prefix + [index]
-        if is_allowed(axes, candidate) { longer.push(candidate) }
-      }
-
-      longer
-    })
-  }
+  for at in 0..rank { prefixes = extended(prefixes, axes, at) }
 
   prefixes.map(indexes => {
     var tuple = [0; rank]
     tuple.copy_from(indexes)
     tuple
   })
+}
+
+// Adds each allowed index of axis `at` to each prefix.
+fn extended(prefixes: [List<Int>], axes: [Axis], at: Size) -> List<List<Int>> {
+  prefixes.flat_map(prefix => {
+    var longer = List<List<Int>>()
+    for index in value_of(axes[at].lows[0], prefix)..=value_of(axes[at].highs[0], prefix) {
+      candidate = prefix + [index]
+      if is_allowed(axes, candidate) { longer.push(candidate) }
+    }
+
+    longer
+  })
+}
+
+// The tables have an entry for each different way that an allowed prefix sets the later bounds.
+pub fn entry_count(axes: [Axis]) -> Int {
+  var prefixes: List<List<Int>> = [[]], count = 0
+  for at in 0..axes.size {
+    later = axes[at..].flat_map(axis => axis.lows + axis.highs)
+    zeros = List.filled(axes.size, 0)
+    count += Set.of(
+      prefixes.map(prefix => later.map(bound => value_of(bound, prefix + zeros)))
+    ).size
+    prefixes = extended(prefixes, axes, at)
+  }
+
+  count
 }
 
 // Each tuple that's one step from this one, or far from it along one axis.
@@ -79,4 +97,29 @@ fn random_axis(earlier: Size) -> Axis {
 fn random_bound(earlier: Size, least_constant: Int) -> Bound {
   multiples = List.filled_by(earlier, _ => sim.one_of([0, 0, 0, 0, 1, 1, -1, -1, 2, -2, 3]))
   Bound { constant: least_constant + Sim.below(4), multiples }
+}
+
+// A long band along the last two indexes, which other bounds may cut off at either end.
+pub fn random_band<rank>() -> [Axis; rank] {
+  require rank >= 2
+
+  var axes = random_axes<rank>()
+  from = Sim.below(20) - 10
+  to = from + 30 + Sim.below(30)
+  axes[rank - 2] = Axis { lows: [Bound { constant: from }], highs: [Bound { constant: to }] }
+
+  var slopes = List.filled(rank - 1, 0)
+  if rank > 2 and Sim.below(2) == 0 { slopes[rank - 3] = 1 }
+  slope = Sim.below(5) - 2
+  slopes[rank - 2] = slope
+  var band = Axis {
+    lows: [Bound { constant: -Sim.below(3), multiples: slopes }],
+    highs: [Bound { constant: Sim.below(3), multiples: slopes }],
+  }
+
+  (least, most) = (min(slope * from, slope * to), max(slope * from, slope * to))
+  if Sim.below(3) > 0 { band.lows.push(Bound { constant: least + Sim.below(6) - 3 }) }
+  if Sim.below(3) > 0 { band.highs.push(Bound { constant: most + Sim.below(6) - 3 }) }
+  axes[rank - 1] = band
+  axes
 }

@@ -1,4 +1,5 @@
 // The last level of the tables, which has the last axis's range after each kind of prefix.
+import hint
 import ./counted { Cell, Counted, Entry }
 
 // The indexes `low..low + size`, and the running count at the first. An empty row's `low` is 0.
@@ -10,25 +11,84 @@ pub inline fn Row.count_at(self, index: Int) -> Int? {
   @start + (index - @low)
 }
 
-// An entry only stores its row's `low`, since the counts give its size.
-pub type Rows<N: Cell> { stored: Counted<N, N> }
+// A stretch of rows that need no entries, since they all have one size, and each starts `slope`
+// indexes after the one before. They're the rows `from..to`, and the counts `start..end`.
+pub data Band<N: Cell> { from: N, to: N, start: N, end: N, low: N, slope: N, size: N }
+
+fn Band.stored<N: Cell>(band: Band<Int>) -> Band<N>? {
+  Band {
+    from: try N.holding(band.from),
+    to: try N.holding(band.to),
+    start: try N.holding(band.start),
+    end: try N.holding(band.end),
+    low: try N.holding(band.low),
+    slope: try N.holding(band.slope),
+    size: try N.holding(band.size),
+  }
+}
+
+inline fn Band.row(self, step: Int) -> Row {
+  Row {
+    low: @low.int() + step * @slope.int(),
+    start: @start.int() + step * @size.int(),
+    size: @size.int(),
+  }
+}
+
+// `listed` has the rows before and after the band, and its counts leave the band out. An entry only
+// stores its row's `low`, since the counts give its size. If there's no band, an empty one comes
+// after all the rows.
+pub type Rows<N: Cell> { listed: Counted<N, N>, band: Band<N> }
+
+pub data DraftRows { listed: List<Entry<Int, Int>>, band: Band<Int> }
+
+// The running count at a row, or the total if `at` is the number of rows.
+pub fn DraftRows.start(self, at: Int) -> Int {
+  if at <= @band.from { return @listed[at].start }
+  if at <= @band.to { return @band.start + (at - @band.from) * @band.size }
+  @listed[at - (@band.to - @band.from)].start + (@band.end - @band.start)
+}
 
 // Returns none if some number doesn't fit in an N.
-pub fn Rows.of(entries: [Entry<Int, Int>]) -> Rows<N>? {
-  Rows { stored: try Counted<N, N>.of(entries, low => N.holding(low)) }
+pub fn Rows.of(draft: DraftRows) -> Rows<N>? {
+  band = try Band<N>.stored(draft.band)
+  Rows { listed: try Counted<N, N>.of(draft.listed, low => N.holding(low)), band }
 }
 
 pub inline fn Rows.row(self, at: Int) -> Row {
-  end = @stored.start(at + 1)
-  Entry { start, item: low } = @stored.entries[at]
+  if at < @band.from.int() { return @listed_row(at) }
+  if at < @band.to.int() { return @band.row(at - @band.from.int()) }
+
+  row = @listed_row(at - (@band.to.int() - @band.from.int()))
+  Row { ..row, start: row.start + (@band.end.int() - @band.start.int()) }
+}
+
+inline fn Rows.listed_row(self, at: Int) -> Row {
+  end = @listed.start(at + 1)
+  Entry { start, item: low } = @listed.entries[at]
   Row { low: low.int(), start: start.int(), size: end - start.int() }
 }
 
 // Returns the row that has tuple number `count`, and that tuple's last index.
 pub inline fn Rows.find(self, count: Int) -> (Int, Int) {
-  at = @stored.find(count)
-  Entry { start, item: low } = @stored.entries[at]
+  if count < @band.start.int() { return @find_listed(count) }
+  if count >= @band.end.int() { return @find_after_band(count) }
+
+  step = (count - @band.start.int()) / @band.size.int()
+  row = @band.row(step)
+  (@band.from.int() + step, row.low + (count - row.start))
+}
+
+inline fn Rows.find_listed(self, count: Int) -> (Int, Int) {
+  at = @listed.find(count)
+  Entry { start, item: low } = @listed.entries[at]
   (at, low.int() + (count - start.int()))
+}
+
+fn Rows.find_after_band(self, count: Int) -> (Int, Int) {
+  hint.no_inline()
+  (at, index) = @find_listed(count - (@band.end.int() - @band.start.int()))
+  (at + (@band.to.int() - @band.from.int()), index)
 }
 
 // Where a tuple's row is. That row's siblings, which differ in the last index but one, come `step`

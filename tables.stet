@@ -5,7 +5,7 @@
 // whose children are in the next level. A level's running count numbers the tuples under its
 // entries, and the first level's count is the offset.
 import ./counted { Counted, Entry }
-import ./rows { Row, RowPlace, Rows }
+import ./rows { DraftRows, Row, RowPlace, Rows }
 
 // An axis's range after some prefix. If no tuple begins with that prefix, the range is empty.
 pub data Node {
@@ -34,12 +34,7 @@ pub inline fn Node.child(self, shifts: Int, step: Int) -> Place {
 }
 
 // The tables as they're built, before their form is chosen. `entries` counts the nodes and rows.
-pub data Draft {
-  levels: List<List<Entry<Node, Int>>>,
-  rows: List<Entry<Int, Int>>,
-  entries: Int,
-  size: Int,
-}
+pub data Draft { levels: List<List<Entry<Node, Int>>>, rows: DraftRows, entries: Int, size: Int }
 
 pub type Tables<rank> {
   levels: [Counted<Node, Int>; max(rank - 1, 0)],
