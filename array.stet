@@ -1,5 +1,5 @@
 // Keeps a value for each tuple of a layout.
-import ./layout { Layout }
+import ./layout { Layout, Run }
 
 pub type Array<T: Owned, rank> { pub readonly layout: Layout<rank>, slots: List<T> }
   claim @slots.size == @layout.size
@@ -32,13 +32,13 @@ pub fn Array.filled_by<T: Owned, rank, E>(
 
   var slots = List<T>()
   slots.reserve_exact(layout.size)
-  for run in layout.runs() {
+  layout.each_run(run => {
     var tuple = copy run.first
-    for step in 0..run.size {
-      tuple[rank - 1] = run.low() + step
+    for index in run.low()..=run.high() {
+      tuple[rank - 1] = index
       slots.push(value_at(tuple))
     }
-  }
+  })
 
   assemble(layout, slots)
 }
@@ -93,7 +93,10 @@ pub fn Array.block(self, prefix: [Int]) -> edit [T]? {
 pub fn Array.each_run<T: Owned, rank, E>(self, visit: fn([Int; rank], [T]) fails E) fails E {
   require rank >= 1
 
-  for run in @layout.runs() { visit(run.first, @slots[run.offset..run.offset + run.size]) }
+  @layout.each_run(run => {
+    prefetch_past(@slots, run)
+    visit(run.first, @slots[run.offset..run.offset + run.size])
+  })
 }
 
 // Like `each_run`, but `visit` may change the values.
@@ -101,8 +104,19 @@ pub fn Array.edit_runs<T: Owned, rank, E>(edit self, visit: fn([Int; rank], edit
     fails E {
   require rank >= 1
 
-  for run in @layout.runs() {
+  @layout.each_run(run => {
+    prefetch_past(@slots, run)
     visit(run.first, edit @slots[run.offset..run.offset + run.size])
+  })
+}
+
+// The processor is slow to see that short runs go through memory in order, so ask for the values of
+// a later one. The numbers suit values of 8 bytes, which are 8 to a cache line.
+inline fn prefetch_past<T: Owned, rank>(slots: [T], run: Run<rank>) {
+  ahead = run.offset + 512
+  slots.prefetch(ahead)
+  if run.size > 8 {
+    for line in 1..5 { slots.prefetch(ahead + 8 * line) }
   }
 }
 

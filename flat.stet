@@ -150,11 +150,11 @@ pub inline fn Flat.find(self, offset: i32, edit tuple: [Int; rank]) -> RowPlace 
     row = @rows.row(Int(base) + low)
     tuple[rank - 2] = low + (Int(offset) - start) / row.size
     tuple[rank - 1] = row.low + (Int(offset) - start) % row.size
-    return RowPlace { at: Int(base) + low, step: 0, last_sibling: high }
+    return RowPlace { at: Int(base) + low, step: 0, siblings: high - tuple[rank - 2] }
   }
 
   (at, index) = @rows.find(Int(offset) - sheet.shift)
   tuple[rank - 2] = at - base
   tuple[rank - 1] = index
-  RowPlace { at, step: 1, last_sibling: high }
+  RowPlace { at, step: 1, siblings: high - tuple[rank - 2] }
 }

@@ -4,7 +4,7 @@ import ./bounds { Axis }
 import ./notation { NotationError, parse_axes }
 import ./building { LayoutError, build }
 import ./flat { Flat }
-import ./rows { Row, RowPlace }
+import ./rows { Row, RowPlace, Strip }
 import ./tables { Tables }
 
 // No list can be longer than this.
@@ -101,10 +101,10 @@ fn general_tuple<rank>(tables: Tables<rank>, offset: Int, edit tuple: [Int; rank
   tables.find(offset, edit tuple)
 }
 
-inline fn Layout.row(self, at: Int) -> Row {
+inline fn Layout.strip(self, place: RowPlace, offset: Int) -> Strip {
   match @tables {
-    :flat(flat) => flat.rows.row(at)
-    :general(tables) => tables.rows.row(at)
+    :flat(flat) => flat.rows.strip(place, offset)
+    :general(tables) => tables.rows.strip(place, offset)
   }
 }
 
@@ -180,36 +180,81 @@ pub fn Layout.run(self, prefix: [Int; rank - 1]) -> Run<rank>? {
 pub fn Layout.runs(self) -> Runs<rank> {
   require rank >= 1
 
-  Runs { layout: self, first: [0; rank] }
+  Runs { strips: @strips() }
 }
 
-// `first` and `place` are those of the previous run, and `offset` is where that run ends.
-pub type Runs<rank> {
-  layout: read Layout<rank>,
-  first: [Int; rank],
-  place: RowPlace = RowPlace {},
-  offset: Int = 0,
-} where rank >= 1
+// The next run is number `step` of `strip`, if it has that many.
+pub type Runs<rank> { strips: Strips<rank>, strip: Strip = Strip {}, step: Int = 0 } where rank >= 1
 
 pub Runs<rank> is Iterator {
   inline fn next(edit self) -> Run<rank>? {
-    // Usually the next run is the previous one's sibling. Otherwise its offset says which it is.
-    var size = 0
-    if rank >= 2 and @first[rank - 2] < @place.last_sibling {
-      @first[rank - 2] += 1
-      @place.at += @place.step
-      row = @layout.row(@place.at)
-      (@first[rank - 1], size) = (row.low, row.size)
-    }
-
-    if size == 0 {
-      if @offset == @layout.size { return none }
-      @place = @layout.find(@offset, edit @first)
-      size = @layout.row(@place.at).size
-    }
-
-    run = Run { first: one_by_one(@first), offset: @offset, size }
-    @offset += size
+    if @step == @strip.count { (@strip, @step) = (try @strips.next(), 0) }
+    run = @strips.run(@strip, @step)
+    @step += 1
     run
   }
+}
+
+// Calls `visit` with each run, in order. It's quicker than a loop over `runs()`.
+internal inline fn Layout.each_run<rank, E>(self, visit: fn(Run<rank>) fails E) fails E {
+  require rank >= 1
+
+  var strips = @strips()
+  while strips.next() is some(strip) {
+    for step in 0..strip.count { visit(strips.run(strip, step)) }
+  }
+}
+
+inline fn Layout.strips(self) -> Strips<rank> {
+  require rank >= 1
+
+  Strips { layout: self, first: [0; rank] }
+}
+
+// Goes through the strips. `first` and `place` are those of the latest one, which has `count` runs
+// and ends at `offset`.
+type Strips<rank> {
+  layout: read Layout<rank>,
+  first: [Int; rank],
+  place: RowPlace = RowPlace {},
+  count: Int = 1,
+  offset: Int = 0,
+} where rank >= 1
+
+inline fn Strips.next(edit self) -> Strip? {
+  // Usually the next run is a sibling of the last one. Otherwise its offset says which it is.
+  var strip = Strip {}
+  if rank >= 2 and @count <= @place.siblings {
+    @first[rank - 2] += @count
+    @place.at += @count * @place.step
+    @place.siblings -= @count
+    strip = @layout.strip(@place, @offset)
+  }
+
+  if strip.size == 0 {
+    if @offset == @layout.size { return none }
+    (@first, @place, strip) = @layout.strip_at(@offset)
+  }
+
+  @count = strip.count
+  @offset += strip.count * strip.size
+  strip
+}
+
+// Returns the strip that starts at an offset, with its first tuple and its row.
+fn Layout.strip_at(self, offset: Int) -> ([Int; rank], RowPlace, Strip) {
+  require rank >= 1
+
+  hint.no_inline()
+  var first = [0; rank]
+  place = @find(offset, edit first)
+  (first, place, @strip(place, offset))
+}
+
+// Returns a run of the latest strip.
+inline fn Strips.run(self, strip: Strip, step: Int) -> Run<rank> {
+  var first = copy @first
+  if rank >= 2 { first[rank - 2] += step }
+  first[rank - 1] = strip.low + step * strip.slope
+  Run { first, offset: strip.offset + step * strip.size, size: strip.size }
 }

@@ -91,6 +91,20 @@ fn Rows.find_after_band(self, count: Int) -> (Int, Int) {
   (at + (@band.to.int() - @band.from.int()), index)
 }
 
-// Where a tuple's row is. That row's siblings, which differ in the last index but one, come `step`
-// rows apart, until that index reaches `last_sibling`.
-pub data RowPlace { at: Int = 0, step: Int = 0, last_sibling: Int = 0 }
+// Where a tuple's row is. After it come `siblings` more that differ only in the last index but one,
+// and they're `step` rows apart.
+pub data RowPlace { at: Int = 0, step: Int = 0, siblings: Int = 0 }
+
+// `count` runs of one size, side by side. Each one's last index but one is 1 more than that of the
+// run before it, and its last index starts `slope` later.
+pub data Strip { low: Int = 0, offset: Int = 0, size: Int = 0, count: Int = 0, slope: Int = 0 }
+
+// The longest strip that's known to start at a row, which is at this offset.
+pub inline fn Rows.strip(self, place: RowPlace, offset: Int) -> Strip {
+  row = @row(place.at)
+  strip = Strip { low: row.low, offset, size: row.size, count: 1 }
+  if place.step == 0 { return Strip { ..strip, count: place.siblings + 1 } }
+  if place.at < @band.from.int() or place.at >= @band.to.int() { return strip }
+  count = min(place.siblings + 1, @band.to.int() - place.at)
+  Strip { ..strip, count, slope: @band.slope.int() }
+}

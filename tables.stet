@@ -80,7 +80,7 @@ pub fn Tables.under(self, prefix: [Int]) -> (Int, Int)? {
 pub inline fn Tables.find(self, offset: Int, edit tuple: [Int; rank]) -> RowPlace {
   require rank >= 1
 
-  var at = 0, count = offset, parent = Node {}
+  var at = 0, count = offset, place = RowPlace {}
   for axis in 0..rank - 1 {
     Entry { start, item: node } = @levels[axis].entries[at]
     var step = 0
@@ -95,10 +95,10 @@ pub inline fn Tables.find(self, offset: Int, edit tuple: [Int; rank]) -> RowPlac
     }
 
     tuple[axis] = node.low + step
-    parent = node
+    place = RowPlace { at, step: Int(node.stride == 0), siblings: node.high - tuple[axis] }
   }
 
   row = @rows.row(at)
   tuple[rank - 1] = row.low + (count - row.start)
-  RowPlace { at, step: Int(parent.stride == 0), last_sibling: parent.high }
+  place
 }
