@@ -1,5 +1,7 @@
 // Keeps a value for each tuple of a layout.
+import parallel
 import ./layout { Layout, Run }
+import ./moves { cuts_of, each_move }
 
 pub type Array<T: Owned, rank> { pub readonly layout: Layout<rank>, slots: List<T> }
   claim @slots.size == @layout.size
@@ -129,22 +131,37 @@ pub fn Array.with_layout<T: Owned + Copy, rank>(
 ) -> Array<T, rank> {
   require rank >= 1
 
-  // Each new slot is written once, in order, and what's kept of a run is copied in one piece.
-  var slots = List<T>(), prefix = [0; rank - 1]
-  slots.reserve_exact(layout.size)
-  for run in layout.runs() {
-    for axis in 0..rank - 1 { prefix[axis] = run.first[axis] }
-    if @layout.run(prefix) is some(source) {
-      low = max(run.low(), source.low())
-      high = min(run.high(), source.high())
-      if low <= high {
-        slots.grow_to(run.offset_of(low), fill)
-        slots.extend(@slots[source.offset_of(low)..=source.offset_of(high)])
+  @carried(layout, fill, part_size)
+}
+
+// How many slots a core takes at once. For values of 8 bytes, that's one huge page.
+const part_size = 1 << 18
+
+fn Array.carried<T: Owned + Copy, rank>(
+  self,
+  take layout: Layout<rank>,
+  fill: T,
+  part: Int,
+) -> Array<T, rank> {
+  require rank >= 1, part >= 1
+
+  var slots = List.filled(layout.size, fill)
+  cuts = cuts_of(layout, part)
+  parallel.parts(edit slots, cuts, (k, edit values) => {
+    each_move(@layout, layout, cuts[k], cuts[k + 1], move => {
+      for piece in 0..move.count {
+        from = move.from + piece * move.from_step
+        to = move.to - cuts[k] + piece * move.to_step
+        copy_values(@slots[from..from + move.size], edit values[to..to + move.size])
       }
-    }
+    })
+  })
 
-    slots.grow_to(run.offset + run.size, fill)
-  }
+  Array { layout, slots }
+}
 
-  assemble(layout, slots)
+inline fn copy_values<T: Owned + Copy>(from: [T], edit to: [T]) {
+  require from.size == to.size
+
+  for at, value in from { to[at] = value }
 }

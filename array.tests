@@ -1,6 +1,6 @@
 import sim
 import ./bounds { Axis }
-import ./model { allowed_tuples, is_allowed, neighbors, random_axes }
+import ./model { allowed_tuples, is_allowed, neighbors, random_axes, random_band }
 
 fn harmonics(max_l: Int) -> Layout<2> { Layout.parse(["0 <= l <= {max_l}", "-l <= m <= l"]) }
 
@@ -67,12 +67,15 @@ fn expect_carried<rank>(before: [Axis; rank], after: [Axis; rank]) {
   array = Array.filled_by(Layout.new(before), tuple => "{tuple}")
   expected =
     allowed_tuples(after).map(tuple => if is_allowed(before, tuple) { "{tuple}" } else { "new" })
-  expect array.with_layout(Layout.new(after), "new").values() == expected
+  layout = Layout.new(after)
+  expect array.with_layout(layout, "new").values() == expected
+
+  // A large array is carried in parts.
+  expect array.carried(layout, "new", 1 + Sim.below(20)).values() == expected
 }
 
 // Unrelated bounds share few tuples, so this also tries some that only moved a little.
-fn expect_carried_at_random<rank>() {
-  axes = random_axes<rank>()
+fn expect_carried_at_random<rank>(axes: [Axis; rank], unrelated: [Axis; rank]) {
   var moved = copy axes
   for edit axis in moved {
     axis.lows[0].constant += Sim.below(3) - 1
@@ -81,14 +84,19 @@ fn expect_carried_at_random<rank>() {
 
   expect_carried(axes, moved)
   expect_carried(moved, axes)
-  expect_carried(axes, random_axes<rank>())
+  expect_carried(axes, unrelated)
 }
 
 test "changing the bounds keeps each value that both allow" (_run: u64) {
-  expect_carried_at_random<1>()
-  expect_carried_at_random<2>()
-  expect_carried_at_random<3>()
-  expect_carried_at_random<4>()
+  expect_carried_at_random(random_axes<1>(), random_axes<1>())
+  expect_carried_at_random(random_axes<2>(), random_axes<2>())
+  expect_carried_at_random(random_axes<3>(), random_axes<3>())
+  expect_carried_at_random(random_axes<4>(), random_axes<4>())
+}
+
+test "so does changing a band's bounds" (_run: u64) {
+  expect_carried_at_random(random_band<2>(), random_band<2>())
+  expect_carried_at_random(random_band<3>(), random_band<3>())
 }
 
 test "wider bounds lose nothing, and tighter ones forget what they drop" {

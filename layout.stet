@@ -109,7 +109,7 @@ inline fn Layout.strip(self, place: RowPlace, offset: Int) -> Strip {
 }
 
 // Returns the row that follows all but the last index, with its offset as its `start`.
-inline fn Layout.row_after(self, prefix: [Int]) -> Row? {
+internal inline fn Layout.row_after(self, prefix: [Int]) -> Row? {
   match @tables {
     :flat(flat) => flat.row_after(prefix)
     :general(tables) => tables.row_after(prefix)
@@ -180,7 +180,7 @@ pub fn Layout.run(self, prefix: [Int; rank - 1]) -> Run<rank>? {
 pub fn Layout.runs(self) -> Runs<rank> {
   require rank >= 1
 
-  Runs { strips: @strips() }
+  Runs { strips: @strips(0, @size) }
 }
 
 // The next run is number `step` of `strip`, if it has that many.
@@ -199,29 +199,33 @@ pub Runs<rank> is Iterator {
 internal inline fn Layout.each_run<rank, E>(self, visit: fn(Run<rank>) fails E) fails E {
   require rank >= 1
 
-  var strips = @strips()
+  var strips = @strips(0, @size)
   while strips.next() is some(strip) {
     for step in 0..strip.count { visit(strips.run(strip, step)) }
   }
 }
 
-inline fn Layout.strips(self) -> Strips<rank> {
+// Goes through the runs at `start..end`, which are offsets between runs.
+internal inline fn Layout.strips(self, start: Int, end: Int) -> Strips<rank> {
   require rank >= 1
 
-  Strips { layout: self, first: [0; rank] }
+  Strips { layout: self, first: [0; rank], offset: start, end }
 }
 
-// Goes through the strips. `first` and `place` are those of the latest one, which has `count` runs
+// `first` and `place` are those of the latest strip, which has `count` runs
 // and ends at `offset`.
-type Strips<rank> {
+internal type Strips<rank> {
   layout: read Layout<rank>,
   first: [Int; rank],
   place: RowPlace = RowPlace {},
   count: Int = 1,
-  offset: Int = 0,
+  offset: Int,
+  end: Int,
 } where rank >= 1
 
-inline fn Strips.next(edit self) -> Strip? {
+internal inline fn Strips.next(edit self) -> Strip? {
+  if @offset == @end { return none }
+
   // Usually the next run is a sibling of the last one. Otherwise its offset says which it is.
   var strip = Strip {}
   if rank >= 2 and @count <= @place.siblings {
@@ -231,18 +235,24 @@ inline fn Strips.next(edit self) -> Strip? {
     strip = @layout.strip(@place, @offset)
   }
 
-  if strip.size == 0 {
-    if @offset == @layout.size { return none }
-    (@first, @place, strip) = @layout.strip_at(@offset)
-  }
+  if strip.size == 0 { (@first, @place, strip) = @layout.strip_at(@offset) }
 
+  if strip.count * strip.size > @end - @offset { strip.count = (@end - @offset) / strip.size }
   @count = strip.count
   @offset += strip.count * strip.size
   strip
 }
 
-// Returns the strip that starts at an offset, with its first tuple and its row.
-fn Layout.strip_at(self, offset: Int) -> ([Int; rank], RowPlace, Strip) {
+// Returns the offset of the run that has this offset.
+internal fn Layout.run_start(self, offset: Int) -> Int {
+  require rank >= 1
+
+  (tuple, _, strip) = @strip_at(offset)
+  offset - (tuple[rank - 1] - strip.low)
+}
+
+// Returns the tuple at an offset, its row, and the strip that starts there if a run does.
+internal fn Layout.strip_at(self, offset: Int) -> ([Int; rank], RowPlace, Strip) {
   require rank >= 1
 
   hint.no_inline()
@@ -252,7 +262,7 @@ fn Layout.strip_at(self, offset: Int) -> ([Int; rank], RowPlace, Strip) {
 }
 
 // Returns a run of the latest strip.
-inline fn Strips.run(self, strip: Strip, step: Int) -> Run<rank> {
+internal inline fn Strips.run(self, strip: Strip, step: Int) -> Run<rank> {
   var first = copy @first
   if rank >= 2 { first[rank - 2] += step }
   first[rank - 1] = strip.low + step * strip.slope
