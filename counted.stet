@@ -70,7 +70,10 @@ pub inline fn Counted.find(self, count: Int) -> Int {
   // It's usually the bucket's first entry or the next, and that choice doesn't take a branch.
   var at = @guide[count >> @bits].int()
   at += Int(@start(at + 1) <= count)
-  if @start(at + 1) <= count { @search(count, at + 1) } else { at }
+  if @start(at + 1) > count { return at }
+
+  hint.cold_path()
+  @search(count, at + 1)
 }
 
 // Does the same for an entry that's known to be at `from` or later.

@@ -68,6 +68,7 @@ pub fn Flat.of(draft: Draft) -> Flat<rank>? {
       shift = try i32.of(place.shifts + node.shift)
       sheet = Sheet<rank> { prefix, fork: try fork_of(node, node.first), shift }
       sheets.push(Entry { start: place.shifts + start, item: sheet })
+      if rank == 2 { root = sheet.fork }
       if node.stride > 0 { repeats_rows = true }
     }
 
@@ -103,20 +104,28 @@ inline fn Flat.follow(self, prefix: [Int]) -> Int? {
   at
 }
 
-// Returns the row that follows all but the last index, with its offset as its `start`.
-pub inline fn Flat.row_after(self, prefix: [Int]) -> Row? {
-  if rank < 2 { return @rows.row(0) }
+// Calls `use` with the row that follows all but the last index, with its offset as its `start`.
+pub inline fn Flat.with_row_after<rank, R>(self, prefix: [Int], use: fn(Row) -> R?) -> R? {
+  if rank < 2 { return use(@rows.row(0)) }
 
-  sheet = @sheets.entries[try @follow(prefix[..rank - 2])].item
+  sheet = @sheet(try @follow(prefix[..rank - 2])).item
   at = try sheet.fork.child(prefix[rank - 2])
   if @repeats_rows {
     step = prefix[rank - 2] - sheet.fork.low
     row = @rows.row(at - step)
-    return Row { ..row, start: sheet.shift + row.start + step * row.size }
+    return use(row.shifted(sheet.shift + step * row.size))
   }
 
-  row = @rows.row(at)
-  Row { ..row, start: sheet.shift + row.start }
+  @rows.with_row(at, row => use(row.shifted(sheet.shift)))
+}
+
+// With two indexes, the root is the only sheet.
+inline fn Flat.sheet(self, at: Int) -> Entry<Sheet<rank>, i32> {
+  if rank == 2 {
+    Entry { start: 0, item: Sheet<rank> { prefix: [0; max(rank - 2, 0)], fork: @root } }
+  } else {
+    @sheets.entries[at]
+  }
 }
 
 // Returns the offsets at which a prefix's tuples start and end. It leaves out two indexes or more.
@@ -142,7 +151,7 @@ pub inline fn Flat.find(self, offset: i32, edit tuple: [Int; rank]) -> RowPlace 
     return RowPlace {}
   }
 
-  Entry { start, item: sheet } = @sheets.entries[if rank == 2 { 0 } else { @sheets.find(offset) }]
+  Entry { start, item: sheet } = @sheet(if rank == 2 { 0 } else { @sheets.find(offset) })
   for axis in 0..rank - 2 { tuple[axis] = sheet.prefix[axis] }
 
   Fork { low, high, base } = sheet.fork

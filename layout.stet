@@ -48,8 +48,11 @@ pub inline fn Layout.offset(self, tuple: [Int; rank]) -> Int? {
   require rank >= 1
 
   match @tables {
-    :flat(flat) => (try flat.row_after(tuple[..rank - 1])).count_at(tuple[rank - 1])
-    :general(tables) => general_offset(tables, one_by_one(tuple))
+    :flat(flat) => flat.with_row_after(tuple[..rank - 1], row => row.count_at(tuple[rank - 1]))
+    :general(tables) => {
+      hint.cold_path()
+      general_offset(tables, one_by_one(tuple))
+    }
   }
 }
 
@@ -86,6 +89,7 @@ inline fn Layout.find(self, offset: Int, edit tuple: [Int; rank]) -> RowPlace {
   match @tables {
     :flat(flat) => flat.find(i32(offset), edit tuple)
     :general(tables) => {
+      hint.cold_path()
       var found = [0; rank]
       place = general_tuple(tables, offset, edit found)
       for axis in 0..rank { tuple[axis] = found[axis] }
@@ -111,7 +115,7 @@ inline fn Layout.strip(self, place: RowPlace, offset: Int) -> Strip {
 // Returns the row that follows all but the last index, with its offset as its `start`.
 internal inline fn Layout.row_after(self, prefix: [Int]) -> Row? {
   match @tables {
-    :flat(flat) => flat.row_after(prefix)
+    :flat(flat) => flat.with_row_after(prefix, row => some(row))
     :general(tables) => tables.row_after(prefix)
   }
 }

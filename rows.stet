@@ -5,6 +5,8 @@ import ./counted { Cell, Counted, Entry }
 // The indexes `low..low + size`, and the running count at the first. An empty row's `low` is 0.
 pub data Row { low: Int, start: Int, size: Int }
 
+pub inline fn Row.shifted(self, shift: Int) -> Row { Row { ..self, start: @start + shift } }
+
 // Returns the running count at one of the row's indexes, or none for any other index.
 pub inline fn Row.count_at(self, index: Int) -> Int? {
   if index < @low or index > @low + (@size - 1) { return none }
@@ -55,18 +57,22 @@ pub fn Rows.of(draft: DraftRows) -> Rows<N>? {
   Rows { listed: try Counted<N, N>.of(draft.listed, low => N.holding(low)), band }
 }
 
-pub inline fn Rows.row(self, at: Int) -> Row {
-  if at < @band.from.int() { return @listed_row(at) }
-  if at < @band.to.int() { return @band.row(at - @band.from.int()) }
+pub inline fn Rows.row(self, at: Int) -> Row { @with_row(at, row => row) }
 
+// Calls `use` with a row. Each kind of row gets its own copy of that code, in which the compiler
+// still knows how large the numbers can be.
+pub inline fn Rows.with_row<N: Cell, R>(self, at: Int, use: fn(Row) -> R) -> R {
+  if at < @band.from.int() { return use(@listed_row(at)) }
+  if at < @band.to.int() { return use(@band.row(at - @band.from.int())) }
+
+  hint.cold_path()
   row = @listed_row(at - (@band.to.int() - @band.from.int()))
-  Row { ..row, start: row.start + (@band.end.int() - @band.start.int()) }
+  use(row.shifted(@band.end.int() - @band.start.int()))
 }
 
 inline fn Rows.listed_row(self, at: Int) -> Row {
-  end = @listed.start(at + 1)
   Entry { start, item: low } = @listed.entries[at]
-  Row { low: low.int(), start: start.int(), size: end - start.int() }
+  Row { low: low.int(), start: start.int(), size: @listed.start(at + 1) - start.int() }
 }
 
 // Returns the row that has tuple number `count`, and that tuple's last index.

@@ -65,8 +65,7 @@ inline fn Tables.follow(self, prefix: [Int]) -> Place? {
 // Returns the row that follows all but the last index, with its offset as its `start`.
 pub inline fn Tables.row_after(self, prefix: [Int]) -> Row? {
   Place { at, shifts } = try @follow(prefix)
-  row = @rows.row(at)
-  Row { ..row, start: shifts + row.start }
+  @rows.row(at).shifted(shifts)
 }
 
 // Returns the offsets at which a prefix's tuples start and end. It leaves out two indexes or more.
