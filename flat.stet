@@ -130,6 +130,8 @@ inline fn Flat.sheet(self, at: Int) -> Entry<Sheet<rank>, i32> {
 
 // Returns the offsets at which a prefix's tuples start and end. It leaves out two indexes or more.
 pub fn Flat.under(self, prefix: [Int]) -> (Int, Int)? {
+  require prefix.size <= rank - 2
+
   // In each level, what's under the prefix is the entries `from..to`.
   var from = try @follow(prefix)
   var to = from + 1

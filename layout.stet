@@ -127,21 +127,21 @@ pub data Block { offset: Int, size: Int }
 pub fn Layout.block(self, prefix: [Int]) -> Block? {
   if prefix.size > rank { return none }
 
-  if rank >= 1 and prefix.size >= rank - 1 {
-    row = try @row_after(prefix[..rank - 1])
-    if prefix.size == rank {
-      return Block { offset: try row.count_at(prefix[rank - 1]), size: 1 }
+  if rank >= 2 and prefix.size <= rank - 2 {
+    (start, end) = try match @tables {
+      :flat(flat) => flat.under(prefix)
+      :general(tables) => tables.under(prefix)
     }
 
+    return if start == end { none } else { Block { offset: start, size: end - start } }
+  }
+
+  row = try @row_after(prefix[..max(rank - 1, 0)])
+  if prefix.size < rank {
     return if row.size == 0 { none } else { Block { offset: row.start, size: row.size } }
   }
 
-  (start, end) = try match @tables {
-    :flat(flat) => flat.under(prefix)
-    :general(tables) => tables.under(prefix)
-  }
-
-  if start == end { none } else { Block { offset: start, size: end - start } }
+  Block { offset: try row.count_at(prefix[prefix.size - 1]), size: 1 }
 }
 
 // All the tuples that differ from `first` in the last index alone. The one at `offset + k` has a

@@ -43,7 +43,8 @@ pub type Tables<rank> {
 
 pub fn Tables.new(draft: Draft) -> Tables<rank> {
   var levels = [Counted<Node, Int>(); max(rank - 1, 0)]
-  for axis, nodes in draft.levels {
+  for axis in 0..rank - 1 {
+    nodes = draft.levels[axis]
     levels[axis] =
       Counted<Node, Int>.of(nodes, node => some(node)) else panic("an Int holds any count")
   }
@@ -70,6 +71,8 @@ pub inline fn Tables.row_after(self, prefix: [Int]) -> Row? {
 
 // Returns the offsets at which a prefix's tuples start and end. It leaves out two indexes or more.
 pub fn Tables.under(self, prefix: [Int]) -> (Int, Int)? {
+  require prefix.size <= rank - 2
+
   Place { at, shifts } = try @follow(prefix)
   level = @levels[prefix.size]
   (shifts + level.start(at), shifts + level.start(at + 1))
