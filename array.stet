@@ -145,19 +145,37 @@ fn Array.carried<T: Owned + Copy, rank>(
 ) -> Array<T, rank> {
   require rank >= 1, part >= 1
 
+  if layout.size <= part or rank == 1 { return @carried_in_order(layout, fill) }
+
   var slots = List.filled(layout.size, fill)
   cuts = cuts_of(layout, part)
   parallel.parts(edit slots, cuts, (k, edit values) => {
-    each_move(@layout, layout, cuts[k], cuts[k + 1], move => {
-      for piece in 0..move.count {
-        from = move.from + piece * move.from_step
-        to = move.to - cuts[k] + piece * move.to_step
-        copy_values(@slots[from..from + move.size], edit values[to..to + move.size])
-      }
-    })
+    start = cuts[k]
+    each_move(@layout, layout, start, cuts[k + 1], move => move.each_piece((from, to) => {
+      copy_values(@slots[from..from + move.size], edit values[to - start..to - start + move.size])
+    }))
   })
 
   Array { layout, slots }
+}
+
+// With only one part there's no need to fill the slots first, so each is written once.
+fn Array.carried_in_order<T: Owned + Copy, rank>(
+  self,
+  take layout: Layout<rank>,
+  fill: T,
+) -> Array<T, rank> {
+  require rank >= 1
+
+  var slots = List<T>()
+  slots.reserve_exact(layout.size)
+  each_move(@layout, layout, 0, layout.size, move => move.each_piece((from, to) => {
+    slots.grow_to(to, fill)
+    slots.extend(@slots[from..from + move.size])
+  }))
+
+  slots.grow_to(layout.size, fill)
+  assemble(layout, slots)
 }
 
 inline fn copy_values<T: Owned + Copy>(from: [T], edit to: [T]) {

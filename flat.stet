@@ -144,8 +144,13 @@ pub fn Flat.under(self, prefix: [Int]) -> (Int, Int)? {
   (@sheets.start(from), @sheets.start(to))
 }
 
-// Writes the tuple at an offset that's in range.
-pub inline fn Flat.find(self, offset: i32, edit tuple: [Int; rank]) -> RowPlace {
+// Writes the tuple at an offset that's in range, and which sheet it's in.
+pub inline fn Flat.find(
+  self,
+  offset: i32,
+  edit tuple: [Int; rank],
+  edit sheet_at: Int,
+) -> RowPlace {
   require rank >= 1
 
   if rank < 2 {
@@ -153,7 +158,8 @@ pub inline fn Flat.find(self, offset: i32, edit tuple: [Int; rank]) -> RowPlace 
     return RowPlace {}
   }
 
-  Entry { start, item: sheet } = @sheet(if rank == 2 { 0 } else { @sheets.find(offset) })
+  sheet_at = if rank == 2 { 0 } else { @sheets.find(offset) }
+  Entry { start, item: sheet } = @sheet(sheet_at)
   for axis in 0..rank - 2 { tuple[axis] = sheet.prefix[axis] }
 
   Fork { low, high, base } = sheet.fork
@@ -168,4 +174,18 @@ pub inline fn Flat.find(self, offset: i32, edit tuple: [Int; rank]) -> RowPlace 
   tuple[rank - 2] = at - base
   tuple[rank - 1] = index
   RowPlace { at, step: 1, siblings: high - tuple[rank - 2] }
+}
+
+// Moves a tuple on to the first row of the next sheet, or returns none if that sheet is empty.
+pub inline fn Flat.next_sheet(self, edit tuple: [Int; rank], edit sheet_at: Int) -> RowPlace? {
+  require rank >= 3
+
+  sheet_at += 1
+  sheet = @sheet(sheet_at).item
+  Fork { low, high, base } = sheet.fork
+  if low > high { return none }
+
+  for axis in 0..rank - 2 { tuple[axis] = sheet.prefix[axis] }
+  tuple[rank - 2] = low
+  RowPlace { at: Int(base) + low, step: Int(not @repeats_rows), siblings: Int(high) - low }
 }

@@ -49,10 +49,7 @@ pub inline fn Layout.offset(self, tuple: [Int; rank]) -> Int? {
 
   match @tables {
     :flat(flat) => flat.with_row_after(tuple[..rank - 1], row => row.count_at(tuple[rank - 1]))
-    :general(tables) => {
-      hint.cold_path()
-      general_offset(tables, one_by_one(tuple))
-    }
+    :general(tables) => general_offset(tables, one_by_one(tuple))
   }
 }
 
@@ -78,31 +75,22 @@ pub inline fn Layout.tuple(self, offset: Int) -> [Int; rank]? {
 
   if offset < 0 or offset >= @size { return none }
 
-  var tuple = [0; rank]
-  _ = @find(offset, edit tuple)
+  var tuple = [0; rank], sheet = 0
+  match @tables {
+    :flat(flat) => _ = flat.find(i32(offset), edit tuple, edit sheet)
+    :general(tables) => tuple = one_by_one(general_tuple(tables, offset))
+  }
+
   one_by_one(tuple)
 }
 
-inline fn Layout.find(self, offset: Int, edit tuple: [Int; rank]) -> RowPlace {
-  require rank >= 1
-
-  match @tables {
-    :flat(flat) => flat.find(i32(offset), edit tuple)
-    :general(tables) => {
-      hint.cold_path()
-      var found = [0; rank]
-      place = general_tuple(tables, offset, edit found)
-      for axis in 0..rank { tuple[axis] = found[axis] }
-      place
-    }
-  }
-}
-
-fn general_tuple<rank>(tables: Tables<rank>, offset: Int, edit tuple: [Int; rank]) -> RowPlace {
+fn general_tuple<rank>(tables: Tables<rank>, offset: Int) -> [Int; rank] {
   require rank >= 1
 
   hint.no_inline()
-  tables.find(offset, edit tuple)
+  var tuple = [0; rank], path = [0; rank]
+  _ = tables.find(offset, edit tuple, edit path)
+  tuple
 }
 
 inline fn Layout.strip(self, place: RowPlace, offset: Int) -> Strip {
@@ -213,16 +201,20 @@ internal inline fn Layout.each_run<rank, E>(self, visit: fn(Run<rank>) fails E) 
 internal inline fn Layout.strips(self, start: Int, end: Int) -> Strips<rank> {
   require rank >= 1
 
-  Strips { layout: self, first: [0; rank], offset: start, end }
+  Strips { layout: self, cursor: Cursor { tuple: [0; rank], path: [0; rank] }, offset: start, end }
 }
 
-// `first` and `place` are those of the latest strip, which has `count` runs
-// and ends at `offset`.
+// A tuple, and its node in each level. Flat tables only need its sheet, which is `path[0]`.
+type Cursor<rank> { tuple: [Int; rank], path: [Int; rank] }
+
+// The cursor is in the latest strip's sheet. That strip has `count` runs and ends at `offset`, and
+// its first run has the row `place`, and `index` as its last index but one.
 internal type Strips<rank> {
   layout: read Layout<rank>,
-  first: [Int; rank],
+  cursor: Cursor<rank>,
   place: RowPlace = RowPlace {},
-  count: Int = 1,
+  index: Int = 0,
+  count: Int = 0,
   offset: Int,
   end: Int,
 } where rank >= 1
@@ -230,45 +222,68 @@ internal type Strips<rank> {
 internal inline fn Strips.next(edit self) -> Strip? {
   if @offset == @end { return none }
 
-  // Usually the next run is a sibling of the last one. Otherwise its offset says which it is.
+  // The next run is nearly always a sibling of the last one, or the first of the next sheet.
   var strip = Strip {}
-  if rank >= 2 and @count <= @place.siblings {
-    @first[rank - 2] += @count
+  if 0 < @count <= @place.siblings {
+    @index += @count
     @place.at += @count * @place.step
     @place.siblings -= @count
     strip = @layout.strip(@place, @offset)
+  } else if rank >= 3 and @count > 0 and @layout.next_sheet(edit @cursor) is some(place) {
+    (@place, @index) = (place, @cursor.tuple[rank - 2])
+    strip = @layout.strip(@place, @offset)
   }
 
-  if strip.size == 0 { (@first, @place, strip) = @layout.strip_at(@offset) }
+  // If that's empty, a search by offset skips all the empty ones.
+  if strip.size == 0 {
+    (@place, strip) = @layout.seek(@offset, edit @cursor)
+    if rank >= 2 { @index = @cursor.tuple[rank - 2] }
+  }
 
-  if strip.count * strip.size > @end - @offset { strip.count = (@end - @offset) / strip.size }
+  if strip.count > 1 and strip.count * strip.size > @end - @offset {
+    strip.count = (@end - @offset) / strip.size
+  }
+
   @count = strip.count
   @offset += strip.count * strip.size
   strip
 }
 
-// Returns the offset of the run that has this offset.
-internal fn Layout.run_start(self, offset: Int) -> Int {
-  require rank >= 1
-
-  (tuple, _, strip) = @strip_at(offset)
-  offset - (tuple[rank - 1] - strip.low)
+// Returns a run of the latest strip.
+internal inline fn Strips.run(self, strip: Strip, step: Int) -> Run<rank> {
+  var first = [strip.low + step * strip.slope; rank]
+  for axis in 0..rank - 2 { first[axis] = @cursor.tuple[axis] }
+  if rank >= 2 { first[rank - 2] = @index + step }
+  Run { first, offset: strip.offset + step * strip.size, size: strip.size }
 }
 
-// Returns the tuple at an offset, its row, and the strip that starts there if a run does.
-internal fn Layout.strip_at(self, offset: Int) -> ([Int; rank], RowPlace, Strip) {
+inline fn Layout.next_sheet(self, edit cursor: Cursor<rank>) -> RowPlace? {
+  require rank >= 3
+
+  match @tables {
+    :flat(flat) => flat.next_sheet(edit cursor.tuple, edit cursor.path[0])
+    :general(tables) => tables.next_sheet(edit cursor.tuple, edit cursor.path)
+  }
+}
+
+// Puts the cursor at an offset. Returns its row, and the strip that starts there if a run does.
+fn Layout.seek(self, offset: Int, edit cursor: Cursor<rank>) -> (RowPlace, Strip) {
   require rank >= 1
 
   hint.no_inline()
-  var first = [0; rank]
-  place = @find(offset, edit first)
-  (first, place, @strip(place, offset))
+  place = match @tables {
+    :flat(flat) => flat.find(i32(offset), edit cursor.tuple, edit cursor.path[0])
+    :general(tables) => tables.find(offset, edit cursor.tuple, edit cursor.path)
+  }
+
+  (place, @strip(place, offset))
 }
 
-// Returns a run of the latest strip.
-internal inline fn Strips.run(self, strip: Strip, step: Int) -> Run<rank> {
-  var first = copy @first
-  if rank >= 2 { first[rank - 2] += step }
-  first[rank - 1] = strip.low + step * strip.slope
-  Run { first, offset: strip.offset + step * strip.size, size: strip.size }
+// Returns the strip that starts at the run that has this offset.
+internal fn Layout.strip_at(self, offset: Int) -> Strip {
+  require rank >= 1
+
+  var cursor = Cursor { tuple: [0; rank], path: [0; rank] }
+  (_, strip) = @seek(offset, edit cursor)
+  Strip { ..strip, offset: offset - (cursor.tuple[rank - 1] - strip.low) }
 }

@@ -13,12 +13,14 @@ pub data Move {
 }
 
 // Cuts a layout's offsets, between runs, into parts of about `part_size`. Part k is
-// `cuts[k]..cuts[k + 1]`, and may be empty if a run is longer than that.
+// `cuts[k]..cuts[k + 1]`.
 pub fn cuts_of<rank>(layout: Layout<rank>, part_size: Int) -> List<Int> {
   require rank >= 1, part_size >= 1
 
-  var cuts = List.filled_by(layout.size.ceil_div(part_size), k => layout.run_start(k * part_size))
+  var cuts =
+    List.filled_by(layout.size.ceil_div(part_size), k => layout.strip_at(k * part_size).offset)
   cuts.push(layout.size)
+  cuts.dedup()
   cuts
 }
 
@@ -53,7 +55,7 @@ pub inline fn each_move<rank>(
 
       // If the runs after these slope alike, they overlap in the same way.
       if step < strip.count {
-        (_, _, other) = source.strip_at(row.start)
+        other = source.strip_at(row.start)
         if other.slope == strip.slope {
           count = min(strip.count - step + 1, other.count)
           move = move.repeated(count, row.size, run.size)
@@ -71,6 +73,11 @@ pub inline fn each_move<rank>(
   }
 
   if pending.size > 0 { visit(pending) }
+}
+
+// Calls `visit` with the old offset and the new one of each piece.
+pub inline fn Move.each_piece(self, visit: fn(Int, Int)) {
+  for piece in 0..@count { visit(@from + piece * @from_step, @to + piece * @to_step) }
 }
 
 fn Move.repeated(self, count: Int, from_step: Int, to_step: Int) -> Move {

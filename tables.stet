@@ -78,29 +78,74 @@ pub fn Tables.under(self, prefix: [Int]) -> (Int, Int)? {
   (shifts + level.start(at), shifts + level.start(at + 1))
 }
 
-// Writes the tuple at an offset that's in range.
-pub inline fn Tables.find(self, offset: Int, edit tuple: [Int; rank]) -> RowPlace {
+// Writes the tuple at an offset that's in range, and the node that it passes in each level.
+pub inline fn Tables.find(
+  self,
+  offset: Int,
+  edit tuple: [Int; rank],
+  edit path: [Int; rank],
+) -> RowPlace {
   require rank >= 1
 
   var at = 0, count = offset, place = RowPlace {}
-  for axis in 0..rank - 1 {
-    Entry { start, item: node } = @levels[axis].entries[at]
-    var step = 0
-    if node.stride > 0 {
-      step = (count - start) / node.stride
-      count -= step * node.stride + node.shift
-      at = node.first
-    } else {
-      count -= node.shift
-      at = if axis == rank - 2 { @rows.find(count).0 } else { @levels[axis + 1].find(count) }
-      step = at - node.first
-    }
+  for axis in 0..rank - 2 {
+    path[axis] = at
+    (tuple[axis], at) =
+      descend(@levels[axis].entries[at], edit count, n => @levels[axis + 1].find(n))
+  }
 
-    tuple[axis] = node.low + step
-    place = RowPlace { at, step: Int(node.stride == 0), siblings: node.high - tuple[axis] }
+  if rank >= 2 {
+    path[rank - 2] = at
+    sheet = @levels[rank - 2].entries[at]
+    (tuple[rank - 2], at) = descend(sheet, edit count, n => @rows.find(n).0)
+    place = sheet.item.row_place(at, tuple[rank - 2])
   }
 
   row = @rows.row(at)
   tuple[rank - 1] = row.low + (count - row.start)
   place
+}
+
+// Returns the index and the child under which a node has the level's tuple number `count`, and
+// turns `count` into the next level's number for it. `find` searches that level.
+inline fn descend(entry: Entry<Node, Int>, edit count: Int, find: fn(Int) -> Int) -> (Int, Int) {
+  Entry { start, item: node } = entry
+  if node.stride > 0 {
+    step = (count - start) / node.stride
+    count -= step * node.stride + node.shift
+    return (node.low + step, node.first)
+  }
+
+  count -= node.shift
+  child = find(count)
+  (node.low + (child - node.first), child)
+}
+
+inline fn Node.row_place(self, at: Int, index: Int) -> RowPlace {
+  RowPlace { at, step: Int(@stride == 0), siblings: @high - index }
+}
+
+// Moves a tuple and its path on to the first row of the next sheet, which there has to be. Returns
+// none if the next prefix leads nowhere.
+pub inline fn Tables.next_sheet(
+  self,
+  edit tuple: [Int; rank],
+  edit path: [Int; rank],
+) -> RowPlace? {
+  require rank >= 3
+
+  // As in an odometer, the innermost index that can go up does so, and the later ones start over.
+  var raised = rank - 3
+  while tuple[raised] == @levels[raised].entries[path[raised]].item.high { raised -= 1 }
+  tuple[raised] += 1
+
+  var node = @levels[raised].entries[path[raised]].item
+  var at: Int = node.first + if node.stride == 0 { tuple[raised] - node.low } else { 0 }
+  for axis in raised + 1..rank - 1 {
+    node = @levels[axis].entries[at].item
+    if node.low > node.high { return none }
+    (tuple[axis], path[axis], at) = (node.low, at, node.first)
+  }
+
+  node.row_place(at, node.low)
 }
