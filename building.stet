@@ -122,6 +122,7 @@ fn make_nodes(
 ) -> (Nodes, List<Window>) fails LayoutError {
   var nodes = Nodes(), windows = List<Window>()
   nodes.reserve_exact(node_count + 1)
+  windows.reserve_exact(node_count)
 
   highs_end = axis.lows.size + axis.highs.size
   var state = List.filled(lines.direction.size, 0)

@@ -51,6 +51,7 @@ pub fn Flat.of(draft: Draft) -> Flat<rank>? {
 
       room -= node.high - node.low + 1
       if room < 0 { return none }
+      longer.reserve(node.high - node.low + 1)
       for index in node.low..=node.high {
         var path = Path<rank> { prefix, place: node.child(place.shifts, index - node.low) }
         path.prefix[axis] = i32(index)
@@ -63,6 +64,7 @@ pub fn Flat.of(draft: Draft) -> Flat<rank>? {
 
   var sheets = List<Entry<Sheet<rank>, Int>>(), repeats_rows = false
   if rank >= 2 {
+    sheets.reserve_exact(paths.size + 1)
     for Path { prefix, place } in paths {
       Entry { start, item: node } = draft.levels[rank - 2][place.at]
       shift = try i32.of(place.shifts + node.shift)

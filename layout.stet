@@ -49,7 +49,7 @@ pub inline fn Layout.offset(self, tuple: [Int; rank]) -> Int? {
 
   match @tables {
     :flat(flat) => flat.with_row_after(tuple[..rank - 1], row => row.count_at(tuple[rank - 1]))
-    :general(tables) => general_offset(tables, one_by_one(tuple))
+    :general(tables) => general_offset(tables, tuple)
   }
 }
 
@@ -61,14 +61,6 @@ fn general_offset<rank>(tables: Tables<rank>, tuple: [Int; rank]) -> Int? {
   (try tables.row_after(tuple[..rank - 1])).count_at(tuple[rank - 1])
 }
 
-// Copies a tuple an index at a time. A call that isn't inlined needs its tuples in memory, and with
-// this the inlined paths beside it can keep theirs in registers.
-inline fn one_by_one<rank>(tuple: [Int; rank]) -> [Int; rank] {
-  var copied = [0; rank]
-  for axis in 0..rank { copied[axis] = tuple[axis] }
-  copied
-}
-
 // Returns the tuple at an offset, or none if the offset isn't in `0..size`.
 pub inline fn Layout.tuple(self, offset: Int) -> [Int; rank]? {
   require rank >= 1
@@ -78,10 +70,10 @@ pub inline fn Layout.tuple(self, offset: Int) -> [Int; rank]? {
   var tuple = [0; rank], sheet = 0
   match @tables {
     :flat(flat) => _ = flat.find(i32(offset), edit tuple, edit sheet)
-    :general(tables) => tuple = one_by_one(general_tuple(tables, offset))
+    :general(tables) => return general_tuple(tables, offset)
   }
 
-  one_by_one(tuple)
+  tuple
 }
 
 fn general_tuple<rank>(tables: Tables<rank>, offset: Int) -> [Int; rank] {
