@@ -1,7 +1,5 @@
 // A list of items with a running count of their tuples, which can be searched by that count.
 
-import hint
-
 // How the tables store a number. They use i32 if all of theirs fit, which halves their size, and
 // lets the compiler see that a lookup's sums can't overflow.
 pub trait Cell: Plain {
@@ -72,13 +70,11 @@ pub inline fn Counted.find(self, count: Int) -> Int {
   at += Int(@start(at + 1) <= count)
   if @start(at + 1) > count { return at }
 
-  hint.cold_path()
   @search(count, at + 1)
 }
 
 // Does the same for an entry that's known to be at `from` or later.
 fn Counted.search(self, count: Int, from: Int) -> Int {
-  hint.no_inline()
   last = @guide[(count >> @bits) + 1].int()
   from + @entries[from + 1..=last].partition_point(entry => entry.start.int() <= count)
 }

@@ -1,5 +1,4 @@
 // Converts between tuples of indexes and offsets.
-import hint
 import ./bounds { Axis }
 import ./notation { NotationError, parse_axes }
 import ./building { LayoutError, build }
@@ -40,7 +39,8 @@ pub fn Layout.parse(lines: [Str; rank], max_table_entries: Size = no_limit) -> L
   Layout.new(parse_axes(lines), max_table_entries)
 }
 
-// The size of the tables. An entry takes at most 64 bytes.
+// The size of the tables. An entry takes up to about 64 bytes, and the rows of a band are counted
+// though they take none.
 pub fn Layout.table_entries(self) -> Int { @entries }
 
 // Returns a tuple's offset, or none if it's outside the bounds.
@@ -53,11 +53,10 @@ pub inline fn Layout.offset(self, tuple: [Int; rank]) -> Int? {
   }
 }
 
-// This and `general_tuple` keep their code out of a caller's loops.
+// This and `general_tuple` aren't `inline`, which keeps a caller's loops smaller.
 fn general_offset<rank>(tables: Tables<rank>, tuple: [Int; rank]) -> Int? {
   require rank >= 1
 
-  hint.no_inline()
   (try tables.row_after(tuple[..rank - 1])).count_at(tuple[rank - 1])
 }
 
@@ -79,7 +78,6 @@ pub inline fn Layout.tuple(self, offset: Int) -> [Int; rank]? {
 fn general_tuple<rank>(tables: Tables<rank>, offset: Int) -> [Int; rank] {
   require rank >= 1
 
-  hint.no_inline()
   var tuple = [0; rank], path = [0; rank]
   _ = tables.find(offset, edit tuple, edit path)
   tuple
@@ -117,11 +115,11 @@ pub fn Layout.block(self, prefix: [Int]) -> Block? {
   }
 
   row = try @row_after(prefix[..max(rank - 1, 0)])
-  if prefix.size < rank {
-    return if row.size == 0 { none } else { Block { offset: row.start, size: row.size } }
+  if rank >= 1 and prefix.size == rank {
+    return Block { offset: try row.count_at(prefix[rank - 1]), size: 1 }
   }
 
-  Block { offset: try row.count_at(prefix[prefix.size - 1]), size: 1 }
+  if row.size == 0 { none } else { Block { offset: row.start, size: row.size } }
 }
 
 // All the tuples that differ from `first` in the last index alone. The one at `offset + k` has a
@@ -262,7 +260,6 @@ inline fn Layout.next_sheet(self, edit cursor: Cursor<rank>) -> RowPlace? {
 fn Layout.seek(self, offset: Int, edit cursor: Cursor<rank>) -> (RowPlace, Strip) {
   require rank >= 1
 
-  hint.no_inline()
   place = match @tables {
     :flat(flat) => flat.find(i32(offset), edit cursor.tuple, edit cursor.path[0])
     :general(tables) => tables.find(offset, edit cursor.tuple, edit cursor.path)

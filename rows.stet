@@ -1,5 +1,4 @@
 // The last level of the tables, which has the last axis's range after each kind of prefix.
-import hint
 import ./counted { Cell, Counted, Entry }
 
 // The indexes `low..low + size`, and the running count at the first. An empty row's `low` is 0.
@@ -65,7 +64,6 @@ pub inline fn Rows.with_row<N: Cell, R>(self, at: Int, use: fn(Row) -> R) -> R {
   if at < @band.from.int() { return use(@listed_row(at)) }
   if at < @band.to.int() { return use(@band.row(at - @band.from.int())) }
 
-  hint.cold_path()
   row = @listed_row(at - (@band.to.int() - @band.from.int()))
   use(row.shifted(@band.end.int() - @band.start.int()))
 }
@@ -92,7 +90,6 @@ inline fn Rows.find_listed(self, count: Int) -> (Int, Int) {
 }
 
 fn Rows.find_after_band(self, count: Int) -> (Int, Int) {
-  hint.no_inline()
   (at, index) = @find_listed(count - (@band.end.int() - @band.start.int()))
   (at + (@band.to.int() - @band.from.int()), index)
 }
