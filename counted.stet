@@ -44,8 +44,14 @@ pub fn Counted.of<Item: Plain, N: Cell, Draft: Plain>(
     entries.push(Entry { start: try N.holding(draft.start), item: try store(draft.item) })
   }
 
-  entry_count = drafts.size - 1
-  total = drafts[entry_count].start
+  Counted.guided(entries)
+}
+
+// Adds the guide to entries that are in their cells already. Returns none if it doesn't fit in
+// them.
+pub fn Counted.guided(take entries: List<Entry<Item, N>>) -> Counted<Item, N>? {
+  entry_count = entries.size - 1
+  total = entries[entry_count].start.int()
   if total == 0 { return Counted<Item, N> { entries } }
 
   bits = (total / (2 * entry_count)).bit_width()
@@ -53,7 +59,7 @@ pub fn Counted.of<Item: Plain, N: Cell, Draft: Plain>(
   var guide = List<N>(), at = 0
   guide.reserve_exact(last_bucket + 2)
   for bucket in 0..=last_bucket {
-    while drafts[at + 1].start <= bucket << bits { at += 1 }
+    while entries[at + 1].start.int() <= bucket << bits { at += 1 }
     guide.push(try N.holding(at))
   }
 

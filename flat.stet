@@ -37,7 +37,7 @@ type Path<rank> { prefix: [i32; max(rank - 2, 0)], place: Place }
 
 // Returns none if the layout doesn't suit this form.
 pub fn Flat.of(draft: Draft) -> Flat<rank>? {
-  if i32.of(draft.size) is none { return none }
+  size = try i32.of(draft.size)
 
   var root = Fork {}, forks = [List<Fork>(); max(rank - 3, 0)]
   var paths: List<Path<rank>> = [Path { prefix: [0; max(rank - 2, 0)], place: Place {} }]
@@ -62,29 +62,25 @@ pub fn Flat.of(draft: Draft) -> Flat<rank>? {
     paths = longer
   }
 
-  var sheets = List<Entry<Sheet<rank>, Int>>(), repeats_rows = false
+  var sheets = List<Entry<Sheet<rank>, i32>>(), repeats_rows = false
   if rank >= 2 {
     sheets.reserve_exact(paths.size + 1)
     for Path { prefix, place } in paths {
       Entry { start, item: node } = draft.levels[rank - 2][place.at]
       shift = try i32.of(place.shifts + node.shift)
       sheet = Sheet<rank> { prefix, fork: try fork_of(node, node.first), shift }
-      sheets.push(Entry { start: place.shifts + start, item: sheet })
+      sheets.push(Entry { start: i32(place.shifts + start), item: sheet })
       if rank == 2 { root = sheet.fork }
       if node.stride > 0 { repeats_rows = true }
     }
-
-    sheets.push(Entry { start: draft.size, item: Sheet { prefix: [0; max(rank - 2, 0)] } })
   }
+
+  sheets.push(Entry { start: size, item: Sheet { prefix: [0; max(rank - 2, 0)] } })
 
   Flat {
     root,
     forks,
-    sheets: if rank < 2 {
-      Counted()
-    } else {
-      try Counted<Sheet<rank>, i32>.of(sheets, sheet => some(sheet))
-    },
+    sheets: if rank < 2 { Counted() } else { try Counted.guided(sheets) },
     repeats_rows,
     rows: try Rows<i32>.of(draft.rows),
   }
