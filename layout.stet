@@ -165,15 +165,19 @@ pub fn Layout.runs(self) -> Runs<rank> {
   Runs { strips: @strips(0, @size) }
 }
 
-// The next run is number `step` of `strip`, if it has that many.
+// `strip` is the latest one that had several runs, and `step` of them have been returned.
 pub type Runs<rank> { strips: Strips<rank>, strip: Strip = Strip {}, step: Int = 0 } where rank >= 1
 
 pub Runs<rank> is Iterator {
   inline fn next(edit self) -> Run<rank>? {
-    if @step == @strip.count { (@strip, @step) = (try @strips.next(), 0) }
-    run = @strips.run(@strip, @step)
-    @step += 1
-    run
+    if @step < @strip.count {
+      @step += 1
+      return @strips.run(@strip, @step - 1)
+    }
+
+    strip = try @strips.next()
+    if strip.count > 1 { (@strip, @step) = (strip, 1) }
+    @strips.run(strip, 0)
   }
 }
 
@@ -212,7 +216,17 @@ internal type Strips<rank> {
 internal inline fn Strips.next(edit self) -> Strip? {
   if @offset == @end { return none }
 
-  // The next run is nearly always a sibling of the last one, or the first of the next sheet.
+  // Most strips are one run, in the row after the last one's.
+  if @layout.tables is :flat(flat) and flat.rows.next_listed(@place) is some(row) {
+    strip = Strip { low: row.low, offset: @offset, size: row.size, count: 1 }
+    @index += 1
+    @place.at += 1
+    @place.siblings -= 1
+    @offset += row.size
+    return strip
+  }
+
+  // Otherwise the next run is nearly always some other sibling, or the first of the next sheet.
   var strip = Strip {}
   if 0 < @count <= @place.siblings {
     @index += @count

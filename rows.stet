@@ -111,3 +111,10 @@ pub inline fn Rows.strip(self, place: RowPlace, offset: Int) -> Strip {
   count = min(place.siblings + 1, @band.to.int() - place.at)
   Strip { ..strip, count, slope: @band.slope.int() }
 }
+
+// Returns the row's next sibling, if that's the next listed row before the band, and isn't empty.
+pub inline fn Rows.next_listed(self, place: RowPlace) -> Row? {
+  if place.siblings == 0 or place.step == 0 or place.at >= @band.from.int() - 1 { return none }
+  row = @listed_row(place.at + 1)
+  if row.size > 0 { row } else { none }
+}
