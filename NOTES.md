@@ -16,6 +16,7 @@
 ## Other rules that a user would notice
 - A range whose low end is above its high end is empty, and isn't an error. Its prefix gets no slots and no run, and a whole layout may have a size of 0.
 - `block` and `run` return none for a prefix that no allowed tuple begins with, so they never return anything empty.
+- `table_entries()`, and the limit on it, depend on the bounds alone, and not on how the tables are stored. Flat tables have at most 1,024 more entries for the earlier indexes than that count.
 - A bound is added up from its constant, through its terms in the order of the indexes. If any of those sums doesn't fit in an Int, for any prefix that the earlier ranges allow, the bounds are refused.
 - An index's name is an ASCII letter followed by letters, digits, `_` or `'`, and no two indexes share one.
 - A multiple needs its `*`, so `2l` is refused.

@@ -59,18 +59,26 @@ A Layout holds no values, so it can also locate records in a file or in lists of
 | `layout` | The array's Layout. |
 
 ## Speed and memory
-These times are from bench/main.stet, on one core of a shared x86-64 machine, and vary by up to 2x.
+These times are from bench/job/main.stet, with F64 values, on a shared x86-64 machine with four cores. They vary by up to 2x. bench/main.stet times single calls.
 
-| | Modes: 3 indexes, 10 million tuples | Triangle rule: 5 indexes, 28 million |
-|-|-|-|
-| Table entries | 502 | 3,905 |
-| Building them | 20 µs | 400 µs |
-| `offset`, at random | 8 ns (a formula for just these bounds takes 2) | 14 ns |
-| `tuple`, at random | 10 ns | 30 ns |
-| Stepping to the next run | 5 ns | 6 ns |
-| `with_layout`, for each value | 2 ns | 12 ns, since its runs hold only 3 |
+| | Modes: 3 indexes, 10 million tuples | Couplings: 5 indexes, 14 million | Band: 2 million rows of 5 |
+|-|-|-|-|
+| Table entries | 502 | 72,059 | 2,000,001, of which 5 are stored |
+| Building them | 15 µs | 4 ms | 20 µs |
+| `filled_by`, for each value | 1.3 ns | 2 ns | 2 ns |
+| `get` or `set`, at random | 28 ns | 48 ns | 23 ns |
+| `get` or `set`, in nested loops | 5 ns | 9 ns | 5 ns |
+| `tuple`, at random | 9 ns | 16 ns | 5 ns |
+| `edit_runs`, for each value | 1.1 ns | 0.9 ns | 0.8 ns |
+| `with_layout`, for each value | 0.6 ns | 0.8 ns | 0.8 ns |
 
-The tables need an entry, of about 64 bytes, for each different way that the earlier indexes can set the later bounds. An index that no bound uses needs none, however long it is. One that a bound does use needs at least one for each of its values, even those that lead to no tuple, so the tables of a long, narrow band can outweigh its data. Ten million entries took a second to build, and 840 MB at the peak.
+`with_layout` uses all the cores for a large array with two indexes or more, and takes about three times as long on one. The old array and the new one are both in memory while it runs. Everything else uses one core.
+
+The tables have an entry for each different way that the earlier indexes can set the later bounds. An index that no bound uses needs none, however long it is. One that a bound does use needs at least one for each of its values, even those that lead to no tuple. An entry takes 8 to 32 bytes for the last index, and up to about 64 for the others. Ten million took 0.25 s to build and 410 MB at the peak for the last index, and 1.3 s and 940 MB for another.
+
+Two kinds of layout do better:
+- **A band.** If a long stretch of the last index's ranges all have one size and move steadily, as `i - 2 <= j <= i + 2` does, they take no time or memory. That's for one stretch in a layout. `table_entries()` and `max_table_entries` still count them.
+- **A layout that fits in 32 bits,** in its size and its indexes, and that has at most about a thousand more prefixes than entries, not counting its last two indexes. It gets flat tables, as all three above do. Other layouts' lookups take two or three times as long.
 
 Tables that don't fit in memory stop the program, as any list would. If the bounds come from outside, pass `max_table_entries` to `parse` or `new`, which then fail before they pass it, and look at `size` before you make an Array.
 
@@ -80,10 +88,11 @@ Proved, for arrays of Int with 1, 3 and 16 indexes:
 - `set` is refused exactly when `offset` returns none, and then changes nothing. Otherwise `get` returns the new value, and only the slot that `offset` names has changed. That `offset` names the right slot is only tested.
 - Turning the lines of text into bounds can't panic. That they mean what's written is only tested.
 
-Only tested, against a plain listing of the allowed tuples, on random bounds with up to five indexes and on chosen extremes:
+Only tested, against a plain listing of the allowed tuples, on random bounds with up to five indexes, on random bands and on chosen extremes:
 - Each allowed tuple has one slot, each slot has one tuple, and other tuples are refused.
 - Runs and blocks hold the tuples that they say.
-- `with_layout` keeps the value at each tuple that both bounds allow (with up to four indexes).
+- `with_layout` keeps the value at each tuple that both bounds allow (with up to four indexes). Those tests run its parts in turn. test/job.sh runs them on several cores, for the three arrays above, and compares checksums.
+- `table_entries()` counts the entries as described above.
 - Bounds whose sums or whose size don't fit in an Int are refused.
 
 The tables' own indexing and arithmetic are checked at run time, so a bug there would panic, and not wrap around or read out of range.
