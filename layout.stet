@@ -21,8 +21,16 @@ pub fn Layout.new(axes: [Axis; rank], max_table_entries: Size = no_limit) -> Lay
     fails LayoutError {
   require rank >= 1
 
-  draft = build(axes, max_table_entries)
-  tables: AnyTables<rank> = if Flat<rank>.of(draft) is some(flat) {
+  Layout.built(axes, max_table_entries, may_be_flat: true)
+}
+
+// Tests turn `may_be_flat` off, to try the shared tables on small bounds too.
+internal fn Layout.built(axes: [Axis; rank], max_entries: Size, may_be_flat: Bool) -> Layout<rank>
+    fails LayoutError {
+  require rank >= 1
+
+  draft = build(axes, max_entries)
+  tables: AnyTables<rank> = if may_be_flat and Flat<rank>.of(draft) is some(flat) {
     :flat(flat)
   } else {
     :general(Tables.new(draft))

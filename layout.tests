@@ -1,15 +1,25 @@
 import sim
 import ./bounds { Bound }
-import ./model { allowed_tuples, entry_count, neighbors, random_axes, random_band }
+import ./forms { both_forms }
+import ./model {
+  allowed_tuples, entry_count, moved_by, neighbors, random_axes, random_band, random_distances,
+}
 
 const most = Int.max_value()
 const least = Int.min_value()
 
 fn expect_same_as_model<rank>(axes: [Axis; rank]) {
-  layout = Layout.new(axes)
   tuples = allowed_tuples(axes)
-  expect layout.size == tuples.size and layout.table_entries() == entry_count(axes)
+  entries = entry_count(axes)
+  for layout in both_forms(axes) {
+    expect layout.size == tuples.size and layout.table_entries() == entries
+    expect_offsets_of(tuples, layout)
+    expect_runs_of(tuples, layout)
+    expect_blocks_of(tuples, layout)
+  }
+}
 
+fn expect_offsets_of<rank>(tuples: [[Int; rank]], layout: Layout<rank>) {
   var offsets = Map<[Int; rank], Int>()
   for offset, tuple in tuples {
     expect layout.offset(tuple) == offset and layout.tuple(offset) == tuple
@@ -21,9 +31,6 @@ fn expect_same_as_model<rank>(axes: [Axis; rank]) {
   for tuple in tuples + [[0; rank]] {
     for other in neighbors(tuple) { expect layout.offset(other) == offsets.get(other) }
   }
-
-  expect_runs_of(tuples, layout)
-  expect_blocks_of(tuples, layout)
 }
 
 fn expect_runs_of<rank>(tuples: [[Int; rank]], layout: Layout<rank>) {
@@ -88,6 +95,25 @@ test "random bands agree with the model" (_run: u64) {
   middle = sim.one_of([0, 0, 1 << 31, 1 << 50])
   expect_same_as_model(moved_to(random_band<2>(), middle))
   expect_same_as_model(moved_to(random_band<3>(), middle))
+}
+
+test "any index may be near or past the ends of a 32-bit cell" (_run: u64) {
+  expect_same_as_model(moved_by(random_axes<2>(), random_distances<2>()))
+  expect_same_as_model(moved_by(random_axes<3>(), random_distances<3>()))
+  expect_same_as_model(moved_by(random_axes<4>(), random_distances<4>()))
+  expect_same_as_model(moved_by(random_axes<5>(), random_distances<5>()))
+}
+
+test "so may any index of a band" (_run: u64) {
+  expect_same_as_model(moved_by(random_band<2>(), random_distances<2>()))
+  expect_same_as_model(moved_by(random_band<3>(), random_distances<3>()))
+}
+
+test "each index can end on either side of a 32-bit cell's limits" {
+  axes = parse_axes(["0 <= a <= 2", "0 <= b <= 2", "0 <= c <= b", "0 <= d <= 2"])
+  var distances = [0; 4]
+  distances[each(0..4)] = each(1 << 31, -(1 << 31)) + each(-4..=4)
+  expect_same_as_model(moved_by(axes, distances))
 }
 
 test "a band takes no time or memory for its length" {

@@ -123,3 +123,28 @@ pub fn random_band<rank>() -> [Axis; rank] {
   axes[rank - 1] = band
   axes
 }
+
+// The bounds that allow each of these bounds' tuples with `distances` added to it.
+pub fn moved_by<rank>(take axes: [Axis; rank], distances: [Int; rank]) -> [Axis; rank] {
+  for at, edit axis in axes {
+    for edit bound in axis.lows { bound.constant = moved_constant(bound, at, distances) }
+    for edit bound in axis.highs { bound.constant = moved_constant(bound, at, distances) }
+  }
+
+  axes
+}
+
+fn moved_constant(bound: Bound, at: Size, distances: [Int]) -> Int {
+  bound.constant + distances[at] - value_of(Bound { ..bound, constant: 0 }, distances)
+}
+
+// Moves some of the indexes to where they may or may not fit in 32 bits, or far beyond that.
+pub fn random_distances<rank>() -> [Int; rank] {
+  var distances = [0; rank]
+  for _ in 0..1 + Sim.below(rank) {
+    place = sim.one_of([1 << 31, 1 << 31, -(1 << 31), -(1 << 31), 1 << 30, 1 << 50, -(1 << 50)])
+    distances[Sim.below(rank)] = place + Sim.below(25) - 12
+  }
+
+  distances
+}
