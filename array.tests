@@ -1,6 +1,10 @@
 import sim
 import ./bounds { Axis }
-import ./model { allowed_tuples, is_allowed, neighbors, random_axes, random_band }
+import ./forms { both_forms }
+import ./model {
+  allowed_tuples, is_allowed, moved_by, neighbors, random_axes, random_band, random_distances,
+}
+import ./notation { parse_axes }
 
 fn harmonics(max_l: Int) -> Layout<2> { Layout.parse(["0 <= l <= {max_l}", "-l <= m <= l"]) }
 
@@ -63,15 +67,20 @@ test "a refusal names the tuple" {
   expect message == "the tuple [1, 2] is outside the array's bounds"
 }
 
+// Carries an array from each form of table to each.
 fn expect_carried<rank>(before: [Axis; rank], after: [Axis; rank]) {
-  array = Array.filled_by(Layout.new(before), tuple => "{tuple}")
   expected =
     allowed_tuples(after).map(tuple => if is_allowed(before, tuple) { "{tuple}" } else { "new" })
-  layout = Layout.new(after)
-  expect array.with_layout(layout, "new").values() == expected
+  targets = both_forms(after)
+  for source in both_forms(before) {
+    array = Array.filled_by(source, tuple => "{tuple}")
+    for target in targets {
+      expect array.with_layout(target, "new").values() == expected
 
-  // A large array is carried in parts.
-  expect array.carried(layout, "new", 1 + Sim.below(20)).values() == expected
+      // A large array is carried in parts.
+      expect array.carried(target, "new", 1 + Sim.below(20)).values() == expected
+    }
+  }
 }
 
 // Unrelated bounds share few tuples, so this also tries some that only moved a little.
@@ -92,11 +101,38 @@ test "changing the bounds keeps each value that both allow" (_run: u64) {
   expect_carried_at_random(random_axes<2>(), random_axes<2>())
   expect_carried_at_random(random_axes<3>(), random_axes<3>())
   expect_carried_at_random(random_axes<4>(), random_axes<4>())
+  expect_carried_at_random(random_axes<5>(), random_axes<5>())
 }
 
 test "so does changing a band's bounds" (_run: u64) {
   expect_carried_at_random(random_band<2>(), random_band<2>())
   expect_carried_at_random(random_band<3>(), random_band<3>())
+}
+
+fn expect_carried_far_away<rank>(axes: [Axis; rank], unrelated: [Axis; rank]) {
+  distances = random_distances<rank>()
+  expect_carried_at_random(moved_by(axes, distances), moved_by(unrelated, distances))
+}
+
+test "so does changing bounds near and past the ends of a 32-bit cell" (_run: u64) {
+  expect_carried_far_away(random_axes<1>(), random_axes<1>())
+  expect_carried_far_away(random_axes<2>(), random_axes<2>())
+  expect_carried_far_away(random_axes<3>(), random_axes<3>())
+  expect_carried_far_away(random_axes<4>(), random_axes<4>())
+  expect_carried_far_away(random_band<2>(), random_band<2>())
+  expect_carried_far_away(random_band<3>(), random_band<3>())
+}
+
+// Rows of one size, each of which starts `slope` after the one before.
+fn sloping(slope: Int, width: Int) -> [Axis; 2] {
+  parse_axes(["-6 <= i <= 6", "{slope}*i <= j < {slope}*i + {width}"])
+}
+
+test "bands that cross keep just the values where they meet" (_run: u64) {
+  expect_carried(
+    sloping(Sim.below(5) - 2, 1 + Sim.below(9)),
+    sloping(Sim.below(5) - 2, 1 + Sim.below(9)),
+  )
 }
 
 test "wider bounds lose nothing, and tighter ones forget what they drop" {
