@@ -2,7 +2,8 @@ import sim
 import ./bounds { Bound }
 import ./forms { both_forms }
 import ./model {
-  allowed_tuples, entry_count, moved_by, neighbors, random_axes, random_band, random_distances,
+  allowed_ranges, allowed_tuples, random_uneven, entry_count, moved_by, neighbors, random_axes,
+  random_band, random_distances,
 }
 
 const most = Int.max_value()
@@ -116,6 +117,42 @@ test "each index can end on either side of a 32-bit cell's limits" {
   expect_same_as_model(moved_by(axes, distances))
 }
 
+// For layouts that are too large to list. It tries both ends of each run, and one tuple inside.
+fn expect_same_ranges_as_model<rank>(axes: [Axis; rank]) {
+  var runs = List<Run<rank>>(), size = 0
+  for range in allowed_ranges(axes) {
+    run = Run { first: range.first, offset: size, size: range.high - range.first[rank - 1] + 1 }
+    runs.push(run)
+    size += run.size
+  }
+
+  seed = Sim.below(1 << 40)
+  for layout in both_forms(axes) {
+    expect layout.size == size and layout.runs().list() == runs
+    for run in runs {
+      for step in [-1, 0, seed % run.size, run.size - 1, run.size] {
+        var tuple = copy run.first
+        tuple[rank - 1] += step
+        if 0 <= step < run.size {
+          offset = run.offset + step
+          expect layout.offset(tuple) == offset and layout.tuple(offset) == tuple
+        } else {
+          expect layout.offset(tuple) is none
+        }
+      }
+    }
+  }
+}
+
+test "large, uneven tables agree with the model" (_run: u64) {
+  match Sim.below(4) {
+    0 => expect_same_ranges_as_model(random_uneven<2>(2000))
+    1 => expect_same_ranges_as_model(random_uneven<3>(50))
+    2 => expect_same_ranges_as_model(random_uneven<4>(14))
+    else => expect_same_ranges_as_model(random_uneven<5>(8))
+  }
+}
+
 test "a band takes no time or memory for its length" {
   rows = each(2_000_000, 1_000_000_000_000)
   layout = Layout.parse(["0 <= i < {rows}", "max(0, i - 2) <= j <= min({rows - 1}, i + 2)"])
@@ -157,6 +194,20 @@ test "a band with too many tuples is refused" {
     "i <= j < i + {1 << 23}",
   ]) fails LayoutError.too_many_tuples
   expect Layout.parse(["0 <= i < {1 << 40}", "i <= j < i + {1 << 22}"]).size == 1 << 62
+}
+
+test "the rows after a band count toward the largest size" {
+  // The band has 2^20 rows of 2^43 - 1 tuples, and then one row has `extra`.
+  rows = 1 << 20
+  width = (1 << 43) - 1
+  extra = rows + each(-1, 0)
+  line = "0 <= j < min({width}, {width} - {width - extra}*i)"
+  if extra < rows {
+    layout = Layout.parse(["-{rows} < i <= 1", line])
+    expect layout.size == most and layout.tuple(most - 1) == [1, extra - 1]
+  } else {
+    expect Layout.parse(["-{rows} < i <= 1", line]) fails LayoutError.too_many_tuples
+  }
 }
 
 test "the flat form is only used while it's nearly as small as the shared one" {

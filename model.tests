@@ -148,3 +148,50 @@ pub fn random_distances<rank>() -> [Int; rank] {
 
   distances
 }
+
+// The last index's range after one prefix. It's never empty.
+pub data Range<rank> { first: [Int; rank], high: Int }
+
+// Every allowed tuple, in order, for bounds whose last index has too many values to list.
+pub fn allowed_ranges<rank>(axes: [Axis; rank]) -> List<Range<rank>> {
+  require rank >= 1
+
+  var prefixes: List<List<Int>> = [[]]
+  for at in 0..rank - 1 { prefixes = extended(prefixes, axes, at) }
+
+  prefixes.filter_map(prefix => {
+    low = try axes[rank - 1].lows.map(bound => value_of(bound, prefix)).max()
+    high = try axes[rank - 1].highs.map(bound => value_of(bound, prefix)).min()
+    if low > high { return none }
+
+    var first = [0; rank]
+    first.copy_from(prefix + [low])
+    Range { first, high }
+  })
+}
+
+// Bounds with up to `width` values for each index but the last. The last one's range is empty for
+// many prefixes, short for others and very long for a few, so that a search by offset has to pass
+// over many entries.
+pub fn random_uneven<rank>(width: Int) -> [Axis; rank] {
+  require rank >= 2
+
+  var axes = [Axis { lows: [], highs: [] }; rank]
+  for at in 0..rank - 1 {
+    low = Bound { ..random_bound(at, 0), constant: -Sim.below(width) }
+    high = Bound { ..low, constant: low.constant + width / 2 + Sim.below(width / 2) }
+    axes[at] = Axis { lows: [low], highs: [high] }
+    if at > 0 and Sim.below(2) == 0 { axes[at].highs.push(random_bound(at, width / 4)) }
+  }
+
+  low = random_bound(rank - 1, -2)
+  steepness = sim.one_of([1, 1, 30, 1000, 1 << 35])
+  multiples = random_bound(rank - 1, 0).multiples.map(multiple => multiple * steepness)
+  high = Bound { constant: steepness * (Sim.below(width) - width / 4), multiples }
+  axes[rank - 1] = Axis { lows: [low], highs: [high] }
+  if Sim.below(2) == 0 {
+    axes[rank - 1].highs.push(Bound { ..low, constant: low.constant + steepness * Sim.below(9) })
+  }
+
+  axes
+}
