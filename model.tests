@@ -2,7 +2,7 @@
 import sim
 import ./bounds { Axis, Bound }
 
-fn value_of(bound: Bound, earlier: [Int]) -> Int {
+pub fn value_of(bound: Bound, earlier: [Int]) -> Int {
   var value = bound.constant
   for at, multiple in bound.multiples { value += multiple * earlier[at] }
   value

@@ -1,3 +1,6 @@
+import sim
+import ./model { value_of }
+
 // Reads a line that comes after the indexes a and b.
 fn third(line: Str) -> Axis { parse_axes(["0 <= a <= 1", "0 <= b <= 1", line])[2] }
 
@@ -67,4 +70,126 @@ test "a number that doesn't fit is refused" {
 test "an error quotes its line" {
   error = NotationError { line: "0 <= m <= l", mistake: :unknown_name("l") }
   expect "{error}" == "in `0 <= m <= l`: `l` isn't an earlier index"
+}
+
+// The rest of this file checks that a line means what's written, without reading its text back.
+
+const earlier_names = ["l", "l'", "max", "min_2"]
+
+// A piece of a line, and the number that it stands for.
+type Written { text: Text, value: Int }
+
+fn spaces() -> Str { sim.one_of(["", "", " ", " ", "  ", "\t"]) }
+
+// `earlier` has the values of the earlier indexes.
+fn random_factor(earlier: [Int], is_name: Bool) -> Written {
+  at = Sim.below(earlier.size)
+  number = sim.one_of([0, 1, 2, 3, 10, 107])
+  var factor = if is_name {
+    Written { text: earlier_names[at], value: earlier[at] }
+  } else {
+    Written { text: number.zero_pad(1 + Sim.below(2)), value: number }
+  }
+
+  for _ in 0..sim.one_of([0, 0, 0, 1, 1, 2, 3]) {
+    (sign, multiple) = sim.one_of([("+", 1), ("-", -1)])
+    factor = Written { text: "{sign}{spaces()}{factor.text}", value: multiple * factor.value }
+  }
+
+  factor
+}
+
+fn random_term(earlier: [Int]) -> Written {
+  count = 1 + Sim.below(3)
+  name_at = Sim.below(count + 1)
+  var term = random_factor(earlier, name_at == 0)
+  for at in 1..count {
+    factor = random_factor(earlier, name_at == at)
+    term.text.add("{spaces()}*{spaces()}{factor.text}")
+    term.value *= factor.value
+  }
+
+  term
+}
+
+fn random_sum(earlier: [Int]) -> Written {
+  var sum = random_term(earlier)
+  for _ in 0..Sim.below(4) {
+    term = random_term(earlier)
+    (sign, multiple) = sim.one_of([("+", 1), ("-", -1)])
+    sum.text.add("{spaces()}{sign}{spaces()}{term.text}")
+    sum.value += multiple * term.value
+  }
+
+  Written { ..sum, text: "{spaces()}{sum.text}{spaces()}" }
+}
+
+fn random_side(earlier: [Int], function: Str) -> Written {
+  if Sim.below(2) == 0 { return random_sum(earlier) }
+
+  sums = List.filled_by(1 + Sim.below(3), _ => random_sum(earlier))
+  arguments = sums.map(sum => copy sum.text).join(",")
+  values = sums.map(sum => sum.value).sorted()
+  Written {
+    text: "{spaces()}{function}{spaces()}({arguments}){spaces()}",
+    value: if function == "max" { values[values.size - 1] } else { values[0] },
+  }
+}
+
+test "a line allows just the indexes that make it true" (_run: u64) {
+  for _ in 0..10 {
+    earlier = List.filled_by(earlier_names.size, _ => Sim.below(2001) - 1000)
+    (low, high) = (random_side(earlier, "max"), random_side(earlier, "min"))
+    (left, right) = (sim.one_of(["<", "<="]), sim.one_of(["<", "<="]))
+    line = "{low.text}{left}{spaces()}x{spaces()}{right}{high.text}"
+    axis = parse_axes(["0<=l<=0", "0<=l'<=0", "0<=max<=0", "0<=min_2<=0", line])[4]
+
+    for x in [low.value - 1, low.value, low.value + 1, high.value - 1, high.value, high.value + 1] {
+      expect axis.lows.all(bound => value_of(bound, earlier) <= x)
+        == if left == "<" { low.value < x } else { low.value <= x }
+      expect axis.highs.all(bound => x <= value_of(bound, earlier))
+        == if right == "<" { x < high.value } else { x <= high.value }
+    }
+  }
+}
+
+// Follows the grammar from the top down, by splitting at the last operator of the loosest kind. It
+// returns the words' value where a is 101 and b is 10,007, and how many names a term has at most.
+fn evaluate(words: [Str]) -> (Int, Int)? {
+  for operators in [["+", "-"], ["*", "*"]] {
+    for at in reverse 1..words.size {
+      if not operators.has(words[at]) or words[at - 1] is "+" | "-" | "*" { continue }
+      (left, left_names) = try evaluate(words[..at])
+      (right, right_names) = try evaluate(words[at + 1..])
+      return match words[at] {
+        "+" => (left + right, max(left_names, right_names))
+        "-" => (left - right, max(left_names, right_names))
+        else => (left * right, left_names + right_names)
+      }
+    }
+  }
+
+  match words {
+    ["a"] => (101, 1)
+    ["b"] => (10_007, 1)
+    ["3"] => (3, 0)
+    ["+", ..] => evaluate(words[1..])
+    ["-", ..] => evaluate(words[1..]).map(((value, names)) => (-value, names))
+    else => none
+  }
+}
+
+test "any five words or fewer are read as arithmetic has them, or refused" {
+  choices: [Str; 6] = ["a", "b", "3", "+", "-", "*"]
+  for size in 0..=5 {
+    for number in 0..choices.size.pow(size) {
+      words = List.filled_by(size, at => choices[number / choices.size.pow(at) % choices.size])
+      sum = words.join(" ")
+      if evaluate(words) is some((value, names)) and names <= 1 {
+        expect third("0 <= c <= {sum}").highs.map(high => value_of(high, [101, 10_007])) == [value]
+      } else {
+        expect mistake_in("0 <= c <= {sum}") == :not_a_sum(sum)
+      }
+    }
+  }
 }
