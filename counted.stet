@@ -5,6 +5,7 @@
 pub trait Cell: Plain {
   int(self) -> Int
   holding(number: Int) -> Self?
+    claim if result is some(cell) { cell.int() == number }
 }
 
 pub i32 is Cell {
@@ -30,6 +31,26 @@ pub type Counted<Item: Plain, N: Cell> {
   guide: List<N> = [],
   bits: Shift = 0,
 }
+  claim every bucket in 0..@guide.size - 1 {
+    has_tuple(@entries, @guide[bucket].int(), bucket << @bits)
+  }
+  claim if total_of(@entries) > 0 {
+    @guide.size == ((total_of(@entries) - 1) >> @bits) + 2
+      and @guide[@guide.size - 1].int() == @entries.size - 2
+  }
+
+// Whether tuple number `count` is in this entry.
+pub spec fn has_tuple<Item: Plain, N: Cell>(
+  entries: [Entry<Item, N>],
+  at: Int,
+  count: Int,
+) -> Bool {
+  0 <= at < entries.size - 1 and entries[at].start.int() <= count < entries[at + 1].start.int()
+}
+
+pub spec fn total_of<Item: Plain, N: Cell>(entries: [Entry<Item, N>]) -> Int {
+  if entries.size == 0 { 0 } else { entries[entries.size - 1].start.int() }
+}
 
 pub fn Counted.new() -> Counted<Item, N> { Counted<Item, N> {} }
 
@@ -38,6 +59,14 @@ pub fn Counted.of<Item: Plain, N: Cell, Draft: Plain>(
   drafts: [Entry<Draft, Int>],
   store: fn(Draft) -> Item?,
 ) -> Counted<Item, N>? {
+  require drafts.size > 0, drafts[0].start == 0
+  claim if result is some(counted) {
+    counted.entries.size == drafts.size and every at, draft in drafts {
+      counted.entries[at].start.int() == draft.start
+        and identical(store(draft.item), some(counted.entries[at].item))
+    }
+  }
+
   var entries = List<Entry<Item, N>>()
   entries.reserve_exact(drafts.size)
   for draft in drafts {
@@ -50,6 +79,9 @@ pub fn Counted.of<Item: Plain, N: Cell, Draft: Plain>(
 // Adds the guide to entries that are in their cells already. Returns none if it doesn't fit in
 // them.
 pub fn Counted.guided(take entries: List<Entry<Item, N>>) -> Counted<Item, N>? {
+  require entries.size > 0, entries[0].start.int() == 0
+  claim if result is some(counted) { identical(counted.entries, entries) }
+
   entry_count = entries.size - 1
   total = entries[entry_count].start.int()
   if total == 0 { return Counted<Item, N> { entries } }
@@ -59,7 +91,16 @@ pub fn Counted.guided(take entries: List<Entry<Item, N>>) -> Counted<Item, N>? {
   var guide = List<N>(), at = 0
   guide.reserve_exact(last_bucket + 2)
   for bucket in 0..=last_bucket {
-    while entries[at + 1].start.int() <= bucket << bits { at += 1 }
+    invariant guide.size == bucket and 0 <= at < entries.size
+    invariant entries[at].start.int() <= bucket << bits
+    invariant every done in 0..guide.size { has_tuple(entries, guide[done].int(), done << bits) }
+
+    while entries[at + 1].start.int() <= bucket << bits {
+      invariant 0 <= at < entries.size and entries[at].start.int() <= bucket << bits
+
+      at += 1
+    }
+
     guide.push(try N.holding(at))
   }
 
@@ -71,6 +112,8 @@ pub inline fn Counted.start(self, at: Int) -> Int { @entries[at].start.int() }
 
 // Finds the entry that has tuple number `count`, which is never an empty one.
 pub inline fn Counted.find(self, count: Int) -> Int {
+  claim if 0 <= count < total_of(@entries) { has_tuple(@entries, result, count) }
+
   // It's usually the bucket's first entry or the next, and that choice doesn't take a branch.
   var at = @guide[count >> @bits].int()
   at += Int(@start(at + 1) <= count)
