@@ -39,6 +39,13 @@ pub type Counted<Item: Plain, N: Cell> {
       and @guide[@guide.size - 1].int() == @entries.size - 2
   }
 
+// Whether the running count starts at 0, and never goes down.
+pub spec fn is_rising<Item: Plain>(entries: [Entry<Item, Int>]) -> Bool {
+  entries.size > 0 and entries[0].start == 0 and every after in 0..entries.size {
+    every before in 0..after { entries[before].start <= entries[after].start }
+  }
+}
+
 // Whether tuple number `count` is in this entry.
 pub spec fn has_tuple<Item: Plain, N: Cell>(
   entries: [Entry<Item, N>],

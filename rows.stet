@@ -1,5 +1,5 @@
 // The last level of the tables, which has the last axis's range after each kind of prefix.
-import ./counted { Cell, Counted, Entry }
+import ./counted { Cell, Counted, Entry, is_rising }
 
 // The indexes `low..low + size`, and the running count at the first. An empty row's `low` is 0.
 pub data Row { low: Int, start: Int, size: Int }
@@ -28,6 +28,16 @@ fn Band.stored<N: Cell>(band: Band<Int>) -> Band<N>? {
   }
 }
 
+spec fn Band.holds(self, band: Band<Int>) -> Bool {
+  @from.int() == band.from
+    and @to.int() == band.to
+    and @start.int() == band.start
+    and @end.int() == band.end
+    and @low.int() == band.low
+    and @slope.int() == band.slope
+    and @size.int() == band.size
+}
+
 inline fn Band.row(self, step: Int) -> Row {
   Row {
     low: @low.int() + step * @slope.int(),
@@ -39,24 +49,78 @@ inline fn Band.row(self, step: Int) -> Row {
 // `listed` has the rows before and after the band, and its counts leave the band out. An entry only
 // stores its row's `low`, since the counts give its size. If there's no band, an empty one comes
 // after all the rows.
-pub type Rows<N: Cell> { listed: Counted<N, N>, band: Band<N> }
-
 pub data DraftRows { listed: List<Entry<Int, Int>>, band: Band<Int> }
 
+pub spec fn DraftRows.is_sound(self) -> Bool {
+  is_rising(@listed)
+    and 0 <= @band.from <= @band.to
+    and @band.from < @listed.size
+    and @band.start == @listed[@band.from].start
+    and @band.size > 0
+    and @band.end == @band.start + (@band.to - @band.from) * @band.size
+}
+
+pub spec fn DraftRows.count(self) -> Int { @listed.size - 1 + (@band.to - @band.from) }
+
 // The running count at a row, or the total if `at` is the number of rows.
+pub spec fn DraftRows.start_of(self, at: Int) -> Int {
+  if at <= @band.from { return @listed.get(at)?.start else 0 }
+  if at <= @band.to { return @band.start + (at - @band.from) * @band.size }
+  (@listed.get(at - (@band.to - @band.from))?.start else 0) + (@band.end - @band.start)
+}
+
+pub spec fn DraftRows.size_of(self, at: Int) -> Int { @start_of(at + 1) - @start_of(at) }
+
+pub spec fn DraftRows.low_of(self, at: Int) -> Int {
+  if at < @band.from { return @listed.get(at)?.item else 0 }
+  if at < @band.to { return @band.low + (at - @band.from) * @band.slope }
+  @listed.get(at - (@band.to - @band.from))?.item else 0
+}
+
+pub proof fn starts_rise(rows: DraftRows, before: Int, after: Int) {
+  require rows.is_sound(), 0 <= before <= after <= rows.count()
+  claim 0 <= rows.start_of(before) <= rows.start_of(after)
+}
+
 pub fn DraftRows.start(self, at: Int) -> Int {
+  claim result == @start_of(at)
+  claim if @is_sound() { 0 <= at <= @count() }
+
   if at <= @band.from { return @listed[at].start }
   if at <= @band.to { return @band.start + (at - @band.from) * @band.size }
   @listed[at - (@band.to - @band.from)].start + (@band.end - @band.start)
 }
 
+// A draft's rows, in cells of type N.
+pub type Rows<N: Cell> {
+  listed: Counted<N, N>,
+  band: Band<N>,
+  pub readonly draft: ProofOnly<DraftRows>,
+}
+  claim @band.holds(@draft.band)
+  claim @listed.entries.size == @draft.listed.size and every at, entry in @draft.listed {
+    @listed.entries[at].start.int() == entry.start and @listed.entries[at].item.int() == entry.item
+  }
+
 // Returns none if some number doesn't fit in an N.
 pub fn Rows.of(draft: DraftRows) -> Rows<N>? {
+  claim if result is some(rows) { identical(rows.draft, draft) }
+
   band = try Band<N>.stored(draft.band)
-  Rows { listed: try Counted<N, N>.of(draft.listed, low => N.holding(low)), band }
+  listed = try Counted<N, N>.of(draft.listed, low => N.holding(low))
+  Rows { listed, band, draft: proof_only(draft) }
 }
 
-pub inline fn Rows.row(self, at: Int) -> Row { @with_row(at, row => row) }
+// Whether this is row number `at`, with `shift` added to its running count.
+pub spec fn DraftRows.has_row(self, at: Int, row: Row, shift: Int) -> Bool {
+  row.low == @low_of(at) and row.start == @start_of(at) + shift and row.size == @size_of(at)
+}
+
+pub inline fn Rows.row(self, at: Int) -> Row {
+  claim if @draft.is_sound() { @draft.has_row(at, result, 0) }
+
+  @with_row(at, row => row)
+}
 
 // Calls `use` with a row. Each kind of row gets its own copy of that code, in which the compiler
 // still knows how large the numbers can be.
@@ -75,6 +139,13 @@ inline fn Rows.listed_row(self, at: Int) -> Row {
 
 // Returns the row that has tuple number `count`, and that tuple's last index.
 pub inline fn Rows.find(self, count: Int) -> (Int, Int) {
+  claim if @draft.is_sound() and 0 <= count < @draft.start_of(@draft.count()) {
+    (at, index) = result
+    0 <= at < @draft.count()
+      and @draft.start_of(at) <= count < @draft.start_of(at + 1)
+      and index == @draft.low_of(at) + (count - @draft.start_of(at))
+  }
+
   if count < @band.start.int() { return @find_listed(count) }
   if count >= @band.end.int() { return @find_after_band(count) }
 
