@@ -7,8 +7,10 @@
 // As an index counts up, the next state moves along a straight line. The next level keeps the
 // states of each line in order, so a node's children are side by side, and nodes whose ranges
 // overlap on a line share them. One running count over that level then serves every parent.
+part proofs/states
+
 import ./bounds { Axis }
-import ./counted { Entry }
+import ./counted { Entry, is_rising }
 import ./rows { Band, DraftRows }
 import ./tables { Draft, Node }
 
@@ -103,6 +105,8 @@ type Lines {
   origins: List<List<i128>> = [],
   by_origin: Map<List<i128>, Size> = Map(),
 }
+  claim every origin in @origins { origin.size == @direction.size }
+  claim every origin, line in @by_origin { line < @origins.size and @origins[line] == origin }
 
 // The positions `from..=to` of a line.
 type Stretch { line: Size, from: i128, to: i128 }
@@ -146,6 +150,8 @@ fn make_nodes(
 
 // A state has this axis's lower bounds, its upper ones, and then those of the later axes.
 inline fn range_of(axis: Axis, state: [Int]) -> (Int, Int) {
+  claim result.0 == low_in(axis, state) and result.1 == high_in(axis, state)
+
   lows_end = axis.lows.size
   low = state[..lows_end].max() else panic("an axis has a lower bound")
   high = state[lows_end..lows_end + axis.highs.size].min() else panic("an axis has an upper bound")
@@ -155,68 +161,137 @@ inline fn range_of(axis: Axis, state: [Int]) -> (Int, Int) {
 // Makes a row for each state of the last axis, and keeps the longest steady stretch as the band.
 fn make_rows(axis: Axis, lines: Lines, stretches: [Stretch], row_count: Int) -> DraftRows
     fails LayoutError {
-  // A sum that overflows does so at an end of its stretch, and is reported before any total is.
-  var state = List.filled(lines.direction.size, 0), steady = Steady {}, band_stretch = 0
-  for at, stretch in stretches {
-    for end in [stretch.to, stretch.from] { lines.write_state(stretch.line, end, edit state) }
-    least = max(least_band_rows(row_count), steady.count + 1)
-    if stretch.size() >= least {
-      found = longest_steady(axis, state, lines.direction, Int(stretch.size()))
-      if found.count >= least { (steady, band_stretch) = (found, at) }
-    }
+  claim if succeeds {
+    result.is_sound() and has_rows_for(result, axis, lines, points(stretches))
   }
 
-  var listed = List<Entry<Int, Int>>(), total = 0, band: Band<Int>? = none
-  listed.reserve_exact(row_count - steady.count + 1)
-  for at, stretch in stretches {
-    if steady.count == 0 or at != band_stretch {
-      list_rows(axis, lines, stretch, edit state, edit listed, edit total)
-      continue
-    }
-
-    from = stretch.from + steady.first
-    before = Stretch { ..stretch, to: from - 1 }
-    list_rows(axis, lines, before, edit state, edit listed, edit total)
-
-    lines.write_state(stretch.line, from, edit state)
-    band = band_of(range_of(axis, state), steady, listed.size, total)
-
-    after = Stretch { ..stretch, from: from + steady.count }
-    list_rows(axis, lines, after, edit state, edit listed, edit total)
+  (at, steady) = find_band(axis, lines, stretches, row_count)
+  var listed: List<Entry<Int, Int>> = [Entry { start: 0, item: 0 }]
+  listed.reserve_exact(row_count - steady.count)
+  if steady.count == 0 {
+    list_rows(axis, lines, stretches, edit listed, proof_only([]))
+    band = band_of((0, 0), steady, listed)
+    return DraftRows { listed, band }
   }
 
-  listed.push(Entry { start: total, item: 0 })
-  found = band else band_of((0, 0), Steady {}, row_count, total)
-  if total.checked_add(found.end - found.start) is none { fail :too_many_tuples }
-  DraftRows { listed, band: found }
+  stretch = stretches[at]
+  from = stretch.from + steady.first
+  before = Stretch { ..stretch, to: from - 1 }
+  after = Stretch { ..stretch, from: from + steady.count }
+  spec earlier = points(stretches[..at]) + before.points()
+  spec later = after.points() + points(stretches[at + 1..])
+  spec banded = Stretch { ..stretch, from, to: after.from - 1 }.points()
+  prove points(stretches) == earlier + banded + later by {
+    points_join(stretches[..at + 1], stretches[at + 1..])
+    prove stretch.points() == before.points() + banded + after.points()
+  }
+
+  list_rows(axis, lines, stretches[..at], edit listed, proof_only([]))
+  list_rows(axis, lines, [before], edit listed, proof_only(points(stretches[..at])))
+
+  var state = List.filled(lines.direction.size, 0)
+  lines.write_state(stretch.line, from, edit state)
+  (low, high) = range_of(axis, state)
+  proof steady_from(axis, lines, stretch, steady, low, high)
+  band = band_of((low, high), steady, listed)
+
+  list_rows(axis, lines, [after], edit listed, proof_only(earlier))
+  list_rows(axis, lines, stretches[at + 1..], edit listed, proof_only(earlier + after.points()))
+  if listed[listed.size - 1].start.checked_add(band.end - band.start) is none {
+    fail :too_many_tuples
+  }
+
+  rows = DraftRows { listed, band }
+  proof band_fits_in(rows, axis, lines, earlier, banded, later)
+  rows
 }
 
-// Adds an entry for each state of a stretch, which may be empty. `state` is scratch space.
+// Returns the stretch that has the band, and where in it that is. With no band, its count is 0.
+fn find_band(axis: Axis, lines: Lines, stretches: [Stretch], row_count: Int) -> (Size, Steady)
+    fails LayoutError {
+  claim if succeeds { may_be_band(axis, lines, stretches, result.0, result.1) }
+
+  // A sum that overflows does so at an end of its stretch, and is reported before any total is.
+  var state = List.filled(lines.direction.size, 0), steady = Steady {}, band_at: Size = 0
+  for at, stretch in stretches {
+    invariant state.size == lines.direction.size
+    invariant may_be_band(axis, lines, stretches, band_at, steady)
+
+    lines.write_state(stretch.line, stretch.to, edit state)
+    lines.write_state(stretch.line, stretch.from, edit state)
+    needed = max(least_band_rows(row_count), steady.count + 1)
+    if stretch.size() >= needed {
+      found = longest_steady(axis, state, lines.direction, Int(stretch.size()))
+      if found.count >= needed { (steady, band_at) = (found, at) }
+    }
+  }
+
+  (band_at, steady)
+}
+
+// Adds an entry for each state of the stretches, which may be empty. `listed` ends with a blank
+// entry, and `earlier` has the states of the others.
 fn list_rows(
   axis: Axis,
   lines: Lines,
-  stretch: Stretch,
-  edit state: [Int],
+  stretches: [Stretch],
   edit listed: List<Entry<Int, Int>>,
-  edit total: Int,
+  earlier: ProofOnly<List<Point>>,
 ) fails LayoutError {
-  for step in 0..Int(stretch.size()) {
-    if step == 0 {
-      lines.write_state(stretch.line, stretch.from, edit state)
-    } else {
-      for at, slope in lines.direction { state[at] += slope }
-    }
+  proved require lists(listed, axis, lines, earlier)
+  claim if succeeds { lists(listed, axis, lines, earlier + points(stretches)) }
+  claim if succeeds { keeps_starts(old listed, listed) }
 
-    (low, high) = range_of(axis, state)
-    listed.push(Entry { start: total, item: if low <= high { low } else { 0 } })
-    total = Int.of(total + max(i128(high) - low + 1, 0)) else fail :too_many_tuples
+  var state = List.filled(lines.direction.size, 0)
+  for at, stretch in stretches {
+    invariant state.size == lines.direction.size and keeps_starts(old listed, listed)
+    invariant lists(listed, axis, lines, earlier + points(stretches[..at]))
+
+    spec done = earlier + points(stretches[..at])
+    for step in 0..Int(stretch.size()) {
+      invariant state.size == lines.direction.size and keeps_starts(old listed, listed)
+      invariant step == 0 or state == lines.state(stretch.points()[step - 1])
+      invariant lists(listed, axis, lines, done + stretch.points()[..step])
+
+      if step == 0 {
+        lines.write_state(stretch.line, stretch.from, edit state)
+      } else {
+        advance(edit state, lines.direction)
+      }
+
+      prove state == lines.state(stretch.points()[step])
+      (low, high) = range_of(axis, state)
+      spec shorter = listed
+      edit blank = listed[listed.size - 1]
+      blank.item = if low <= high { low } else { 0 }
+      total = Int.of(blank.start + max(i128(high) - low + 1, 0)) else fail :too_many_tuples
+      listed.push(Entry { start: total, item: 0 })
+      proof one_more_row(
+        shorter,
+        listed,
+        axis,
+        lines,
+        done + stretch.points()[..step],
+        stretch.points()[step],
+        low,
+        high,
+      )
+    }
   }
 }
 
-// The band whose first row has this range, number and running count.
-fn band_of(range: (Int, Int), steady: Steady, from: Int, start: Int) -> Band<Int>
+inline fn advance(edit state: [Int], direction: [Int]) {
+  claim if state.size == direction.size { state == advanced(old state, direction, 1) }
+
+  for at, slope in direction { state[at] += slope }
+}
+
+// The band that follows the listed rows, and whose first row has this range.
+fn band_of(range: (Int, Int), steady: Steady, listed: [Entry<Int, Int>]) -> Band<Int>
     fails LayoutError {
   (low, high) = range
+  from = listed.size - 1
+  start = listed[from].start
   size = Int.of(i128(high) - low + 1) else fail :too_many_tuples
   end = Int.of(start + i128(size) * steady.count) else fail :too_many_tuples
   Band { from, to: from + steady.count, start, end, low, slope: steady.slope, size }
@@ -233,25 +308,24 @@ type Steady { first: Int = 0, count: Int = 0, slope: Int = 0 }
 // Looks in the `size` states that begin with `state`. The rows are steady wherever the greatest
 // lower bound and the least upper one have the same slope, so this tries each such pair.
 fn longest_steady(axis: Axis, state: [Int], slopes: [Int], size: Int) -> Steady {
+  require state.size == slopes.size == axis.lows.size + axis.highs.size
+  claim result.count == 0 or is_steady(axis, state, slopes, size, result)
+
   var longest = Steady {}
   for low in 0..axis.lows.size {
+    invariant longest.count == 0 or is_steady(axis, state, slopes, size, longest)
+
     for high in axis.lows.size..state.size {
+      invariant longest.count == 0 or is_steady(axis, state, slopes, size, longest)
+
       if slopes[low] != slopes[high] or state[low] > state[high] { continue }
 
-      // Each other bound has to be no tighter, so its `slack + step * gain` can't be negative.
-      var first: i128 = 0, last = i128(size) - 1
-      for other in 0..state.size {
-        (lesser, greater) = if other < axis.lows.size { (other, low) } else { (high, other) }
-        slack = i128(state[greater]) - state[lesser]
-        gain = i128(slopes[greater]) - slopes[lesser]
-        if gain > 0 { first = max(first, -slack.floor_div(gain)) }
-        if gain < 0 { last = min(last, slack.floor_div(-gain)) }
-        if gain == 0 and slack < 0 { last = -1 }
-      }
+      (first, last) = steps_where_tightest(axis, state, slopes, low, high, size)
 
       // A lookup multiplies the slope by a step, and that has to fit in an Int.
       if last - first >= longest.count and Int.of((last - first) * slopes[low]) is not none {
         longest = Steady { first: Int(first), count: Int(last - first + 1), slope: slopes[low] }
+        proof tightest_is_steady(axis, state, slopes, low, high, size, longest)
       }
     }
   }
@@ -259,7 +333,45 @@ fn longest_steady(axis: Axis, state: [Int], slopes: [Int], size: Int) -> Steady 
   longest
 }
 
+// Returns the first and the last step at which no bound is tighter than numbers `low` and `high`.
+fn steps_where_tightest(
+  axis: Axis,
+  state: [Int],
+  slopes: [Int],
+  low: Size,
+  high: Size,
+  size: Int,
+) -> (i128, i128) {
+  require low < state.size, high < state.size, state.size == slopes.size
+  claim 0 <= result.0 and result.1 < max(size, 0)
+  claim every step in result.0..=result.1 {
+    are_tightest(axis, advanced(state, slopes, step), low, high, state.size)
+  }
+
+  // Each other bound's `slack + step * gain` can't be negative.
+  var first: i128 = 0, last = i128(size) - 1
+  for other in 0..state.size {
+    invariant 0 <= first and last < max(size, 0)
+    invariant every step in first..=last {
+      are_tightest(axis, advanced(state, slopes, step), low, high, other)
+    }
+
+    (lesser, greater) = if other < axis.lows.size { (other, low) } else { (high, other) }
+    slack = i128(state[greater]) - state[lesser]
+    gain = i128(slopes[greater]) - slopes[lesser]
+    if gain > 0 { first = max(first, -slack.floor_div(gain)) }
+    if gain < 0 { last = min(last, slack.floor_div(-gain)) }
+    if gain == 0 and slack < 0 { last = -1 }
+    prove every step in first..=last { slack + step * gain >= 0 }
+  }
+
+  (first, last)
+}
+
 fn Lines.write_state(self, line: Size, position: i128, edit state: [Int]) fails LayoutError {
+  claim line < @origins.size
+  claim if succeeds and state.size == @direction.size { state == @state(Point { line, position }) }
+
   for at, start in @origins[line] {
     state[at] = Int.of(start + position * @direction[at]) else fail :bound_overflows
   }
@@ -268,6 +380,8 @@ fn Lines.write_state(self, line: Size, position: i128, edit state: [Int]) fails 
 // Finds the stretch that has `sums + index * direction` for each index in `low..=high`, and adds
 // its line if that's new. `origin` is scratch space.
 fn Lines.place(edit self, sums: [Int], low: Int, high: Int, edit origin: [i128]) -> Stretch {
+  require sums.size == origin.size == @direction.size
+
   // Every state on a line has to give the same origin, so step back until one chosen sum is less
   // than a step from 0. Choosing the one that moves fastest keeps the others small.
   var position: i128 = 0, from: i128 = 0, to: i128 = 0

@@ -1,0 +1,236 @@
+// What the builder's states mean, for its proofs.
+part of building
+
+spec fn bound_count(axis: Axis) -> Int { axis.lows.size + axis.highs.size }
+
+spec fn greatest(sums: [Int]) -> Int {
+  opaque
+
+  claim every sum in sums { sum <= result }
+  claim sums.size == 0 or sums.has(result)
+
+  last = sums.last() else return 0
+  if sums.size == 1 { last } else { max(greatest(sums[..sums.size - 1]), last) }
+}
+
+spec fn least(sums: [Int]) -> Int {
+  opaque
+
+  claim every sum in sums { sum >= result }
+  claim sums.size == 0 or sums.has(result)
+
+  last = sums.last() else return 0
+  if sums.size == 1 { last } else { min(least(sums[..sums.size - 1]), last) }
+}
+
+// The ends of an axis's range, whose bounds' sums are at the front of this state.
+spec fn low_in(axis: Axis, state: [Int]) -> Int {
+  opaque
+
+  greatest(state[..min(axis.lows.size, state.size)])
+}
+
+spec fn high_in(axis: Axis, state: [Int]) -> Int {
+  opaque
+
+  least(state[min(axis.lows.size, state.size)..min(bound_count(axis), state.size)])
+}
+
+// Whether the indexes `low..=high`, which may be none, are those that the state allows.
+spec fn has_range(axis: Axis, state: [Int], low: Int, high: Int) -> Bool {
+  if low > high { return low_in(axis, state) > high_in(axis, state) }
+  low == low_in(axis, state) and high == high_in(axis, state)
+}
+
+// Whether none of the first `count` bounds is tighter than `low` or `high`, on its side.
+spec fn are_tightest(axis: Axis, state: [Int], low: Int, high: Int, count: Int) -> Bool {
+  0 <= low < state.size and 0 <= high < state.size and every other in 0..min(count, state.size) {
+    if other < axis.lows.size { state[other] <= state[low] } else { state[high] <= state[other] }
+  }
+}
+
+proof fn tightest_bounds(axis: Axis, state: [Int], low: Int, high: Int) {
+  require low < axis.lows.size <= high, state.size == bound_count(axis)
+  require are_tightest(axis, state, low, high, state.size)
+  claim low_in(axis, state) == state[low] and high_in(axis, state) == state[high]
+}
+
+// The state that's some steps further along a line.
+spec fn advanced(state: [Int], direction: [Int], steps: Int) -> [Int] {
+  claim result.size == state.size
+  claim every at in 0..min(state.size, direction.size) {
+    result[at] == state[at] + steps * direction[at]
+  }
+
+  range_list(0, state.size).map(at => state[at] + steps * (direction.get(at) else 0))
+}
+
+spec data Point { line: Int, position: Int }
+
+spec fn Stretch.points(self) -> [Point] {
+  claim result.size == max(@to - @from + 1, 0)
+  claim every step in 0..result.size {
+    result[step] == Point { line: @line, position: @from + step }
+  }
+
+  range_list(@from, @to + 1).map(position => Point { line: @line, position })
+}
+
+// A level's states are numbered in the order of its stretches. This is where each one is.
+spec fn points(stretches: [Stretch]) -> [Point] {
+  last = stretches.last() else return []
+  points(stretches[..stretches.size - 1]) + last.points()
+}
+
+proof fn points_join(earlier: [Stretch], later: [Stretch]) {
+  claim points(earlier + later) == points(earlier) + points(later)
+}
+
+spec fn Lines.state(self, point: Point) -> [Int] {
+  if point.line < 0 or point.line >= @origins.size { return [] }
+  advanced(@origins[point.line], @direction, point.position)
+}
+
+// Whether each row has the range that its state gives it.
+spec fn has_rows_for(rows: DraftRows, axis: Axis, lines: Lines, points: [Point]) -> Bool {
+  rows.count() == points.size and every at, point in points {
+    has_range(axis, lines.state(point), rows.low_of(at), rows.low_of(at) + rows.size_of(at) - 1)
+  }
+}
+
+// The same, for the rows that are listed.
+spec fn lists(listed: [Entry<Int, Int>], axis: Axis, lines: Lines, points: [Point]) -> Bool {
+  is_rising(listed) and listed.size == points.size + 1 and every at, point in points {
+    Entry { start, item: low } = listed[at]
+    has_range(axis, lines.state(point), low, low + listed[at + 1].start - start - 1)
+  }
+}
+
+spec fn keeps_starts(shorter: [Entry<Int, Int>], longer: [Entry<Int, Int>]) -> Bool {
+  shorter.size <= longer.size and every at, entry in shorter { longer[at].start == entry.start }
+}
+
+proof fn one_more_row(
+  shorter: [Entry<Int, Int>],
+  listed: [Entry<Int, Int>],
+  axis: Axis,
+  lines: Lines,
+  points: [Point],
+  point: Point,
+  low: Int,
+  high: Int,
+) {
+  require lists(shorter, axis, lines, points), has_range(axis, lines.state(point), low, high)
+  require listed.size == shorter.size + 1, keeps_starts(shorter, listed)
+  require every at in 0..points.size { listed[at].item == shorter[at].item }
+  require low > high or listed[points.size].item == low
+  require listed[points.size + 1].start == listed[points.size].start + max(high - low + 1, 0)
+  claim lists(listed, axis, lines, points + [point])
+}
+
+proof fn band_fits_in(
+  rows: DraftRows,
+  axis: Axis,
+  lines: Lines,
+  earlier: [Point],
+  banded: [Point],
+  later: [Point],
+) {
+  spec band = rows.band
+
+  require rows.is_sound(), lists(rows.listed, axis, lines, earlier + later)
+  require band.from == earlier.size, band.to == band.from + banded.size
+  require every step, point in banded {
+    low = band.low + step * band.slope
+    has_range(axis, lines.state(point), low, low + band.size - 1)
+  }
+
+  claim has_rows_for(rows, axis, lines, earlier + banded + later)
+}
+
+spec fn may_be_band(
+  axis: Axis,
+  lines: Lines,
+  stretches: [Stretch],
+  at: Int,
+  steady: Steady,
+) -> Bool {
+  if steady.count == 0 { return true }
+  Stretch { line, from, to } = stretches.get(at) else return false
+  is_steady(
+    axis,
+    lines.state(Point { line, position: from }),
+    lines.direction,
+    to - from + 1,
+    steady,
+  )
+}
+
+// The range of the first steady state gives those of the others.
+proof fn steady_from(
+  axis: Axis,
+  lines: Lines,
+  stretch: Stretch,
+  steady: Steady,
+  low: Int,
+  high: Int,
+) {
+  spec from = stretch.from + steady.first
+
+  require steady.count != 0, may_be_band(axis, lines, [stretch], 0, steady)
+  require has_range(axis, lines.state(Point { line: stretch.line, position: from }), low, high)
+
+  claim low <= high
+  claim every step in 0..steady.count {
+    state = lines.state(Point { line: stretch.line, position: from + step })
+    has_range(axis, state, low + step * steady.slope, high + step * steady.slope)
+  }
+
+  spec start = lines.state(Point { line: stretch.line, position: stretch.from })
+  prove advanced(start, lines.direction, steady.first)
+    == lines.state(Point { line: stretch.line, position: from })
+  prove every step in 0..steady.count {
+    advanced(start, lines.direction, steady.first + step)
+      == lines.state(Point { line: stretch.line, position: from + step })
+  }
+}
+
+// Whether the ranges of the steady states are as a band would have them.
+spec fn is_steady(axis: Axis, state: [Int], slopes: [Int], size: Int, steady: Steady) -> Bool {
+  first = advanced(state, slopes, steady.first)
+  (low, high) = (low_in(axis, first), high_in(axis, first))
+  0 <= steady.first < steady.first + steady.count <= size
+    and low <= high
+    and every step in 0..steady.count {
+      moved = advanced(state, slopes, steady.first + step)
+      has_range(axis, moved, low + step * steady.slope, high + step * steady.slope)
+    }
+}
+
+proof fn tightest_is_steady(
+  axis: Axis,
+  state: [Int],
+  slopes: [Int],
+  low: Int,
+  high: Int,
+  size: Int,
+  steady: Steady,
+) {
+  require state.size == slopes.size == bound_count(axis),
+    0 <= low < axis.lows.size <= high < state.size
+  require slopes[low] == slopes[high] == steady.slope, state[low] <= state[high]
+  require 0 <= steady.first, steady.count > 0, steady.first + steady.count <= size
+  require every step in steady.first..steady.first + steady.count {
+    are_tightest(axis, advanced(state, slopes, step), low, high, state.size)
+  }
+
+  claim is_steady(axis, state, slopes, size, steady)
+
+  tightest_bounds(axis, advanced(state, slopes, steady.first), low, high)
+  prove every step in 0..steady.count {
+    moved = advanced(state, slopes, steady.first + step)
+    low_in(axis, moved) == moved[low] and high_in(axis, moved) == moved[high]
+  } by {
+    tightest_bounds(axis, advanced(state, slopes, steady.first + step), low, high)
+  }
+}
