@@ -7,7 +7,7 @@
 // As an index counts up, the next state moves along a straight line. The next level keeps the
 // states of each line in order, so a node's children are side by side, and nodes whose ranges
 // overlap on a line share them. One running count over that level then serves every parent.
-part proofs/states
+part proofs/states, proofs/levels
 
 import ./bounds { Axis }
 import ./counted { Entry, is_rising }
@@ -49,10 +49,10 @@ pub fn build(axes: [Axis], max_entries: Size) -> Draft fails LayoutError {
   for index in 0..axes.size - 1 {
     node_count = count_states(stretches, edit entries, max_entries)
     var next = Lines { direction: direction_of(axes, index) }
-    var (nodes, windows) = make_nodes(axes[index], lines, stretches, node_count, edit next)
-    stretches = merge(windows, edit nodes) else fail :tables_too_large(max_entries)
+    (nodes, next_stretches) = make_level(axes[index], lines, stretches, node_count, edit next)
+      else fail :tables_too_large(max_entries)
     levels.push(nodes)
-    lines = next
+    (lines, stretches) = (next, next_stretches)
   }
 
   row_count = count_states(stretches, edit entries, max_entries)
@@ -116,6 +116,46 @@ fn Stretch.size(self) -> i128 { @to - @from + 1 }
 // The states that a node's indexes lead to.
 type Window { children: Stretch, parent: Size }
 
+// Returns a node for each state in the stretches, and the stretches of the next level. It's none if
+// those have more states than a list can hold.
+fn make_level(
+  axis: Axis,
+  lines: Lines,
+  stretches: [Stretch],
+  node_count: Int,
+  edit next: Lines,
+) -> (Nodes, List<Stretch>)? fails LayoutError {
+  claim next.direction == old next.direction
+  claim if succeeds and result is some((nodes, below)) {
+    links(
+      nodes,
+      axis,
+      States { lines, points: points(stretches) },
+      States { lines: next, points: points(below) },
+    )
+  }
+
+  var (nodes, windows) = make_nodes(axis, lines, stretches, node_count, edit next)
+  spec unmerged = windows
+  below = try merge(windows, edit nodes)
+  spec states = States { lines, points: points(stretches) }
+  spec next_states = States { lines: next, points: points(below) }
+  prove every window in unmerged {
+    every index in nodes[window.parent].item.low..=nodes[window.parent].item.high {
+      leads_to(
+        nodes[window.parent].item,
+        index,
+        later_sums(axis, states.get(window.parent)),
+        next_states,
+      )
+    }
+  } by {
+    window_leads(window, nodes, later_sums(axis, states.get(window.parent)), next_states, index)
+  }
+
+  (nodes, below)
+}
+
 // Makes a node for each state in the stretches, and finds its children on the next level's lines.
 fn make_nodes(
   axis: Axis,
@@ -124,6 +164,15 @@ fn make_nodes(
   node_count: Int,
   edit next: Lines,
 ) -> (Nodes, List<Window>) fails LayoutError {
+  spec states = States { lines, points: points(stretches) }
+  claim next.direction == old next.direction
+  claim if succeeds {
+    (nodes, windows) = result
+    nodes.size == states.points.size + 1
+      and has_nodes_for(nodes, axis, states, states.points.size)
+      and has_windows_for(windows, axis, states, states.points.size, next)
+  }
+
   var nodes = Nodes(), windows = List<Window>()
   nodes.reserve_exact(node_count + 1)
   windows.reserve_exact(node_count)
@@ -131,15 +180,31 @@ fn make_nodes(
   highs_end = axis.lows.size + axis.highs.size
   var state = List.filled(lines.direction.size, 0)
   var origin = List.filled(next.direction.size, i128(0))
-  for stretch in stretches {
+  for at, stretch in stretches {
+    invariant state.size == lines.direction.size and next.direction == old next.direction
+    invariant nodes.size == points(stretches[..at]).size
+    invariant has_nodes_for(nodes, axis, states, nodes.size)
+    invariant has_windows_for(windows, axis, states, nodes.size, next)
+
+    proof points_join(stretches[..at + 1], stretches[at + 1..])
     for step in 0..Int(stretch.size()) {
+      invariant state.size == lines.direction.size and next.direction == old next.direction
+      invariant nodes.size == points(stretches[..at]).size + step
+      invariant has_nodes_for(nodes, axis, states, nodes.size)
+      invariant has_windows_for(windows, axis, states, nodes.size, next)
+
       lines.write_state(stretch.line, stretch.from + step, edit state)
+      prove state == states.get(nodes.size)
       (low, high) = range_of(axis, state)
       if low <= high {
+        spec before = next
+        spec fewer = windows
         children = next.place(state[highs_end..], low, high, edit origin)
         windows.push(Window { children, parent: nodes.size })
+        proof one_more_window(fewer, windows[windows.size - 1], axis, states, before, next)
       }
 
+      prove has_windows_for(windows, axis, states, nodes.size + 1, next)
       nodes.push(Entry { start: 0, item: Node { low, high } })
     }
   }
@@ -381,6 +446,8 @@ fn Lines.write_state(self, line: Size, position: i128, edit state: [Int]) fails 
 // its line if that's new. `origin` is scratch space.
 fn Lines.place(edit self, sums: [Int], low: Int, high: Int, edit origin: [i128]) -> Stretch {
   require sums.size == origin.size == @direction.size
+  claim @direction == old @direction and (old @origins).is_prefix_of(@origins)
+  claim @has_children(result, sums, low, high)
 
   // Every state on a line has to give the same origin, so step back until one chosen sum is less
   // than a step from 0. Choosing the one that moves fastest keeps the others small.
@@ -401,10 +468,29 @@ fn Lines.place(edit self, sums: [Int], low: Int, high: Int, edit origin: [i128])
 // and points each node at its first child. Returns none if there are more states than a list can
 // hold.
 fn merge(take windows: List<Window>, edit nodes: Nodes) -> List<Stretch>? {
+  proved require has_one_each(windows)
+  proved require every window in windows { window.children.from <= window.children.to }
+  claim differ_only_in_first(old nodes, nodes)
+  claim if result is some(stretches) {
+    every window in windows { is_placed(window, nodes, points(stretches)) }
+  }
+
   windows.sort_by(window => (window.children.line, window.children.from))
+  prove has_one_each(windows)
 
   var stretches = List<Stretch>(), state_count: i128 = 0
-  for Window { children, parent } in windows {
+  for at, Window { children, parent } in windows {
+    invariant differ_only_in_first(old nodes, nodes)
+    invariant state_count == points(stretches).size
+    invariant every done in 0..at { is_placed(windows[done], nodes, points(stretches)) }
+    invariant if stretches.last() is some(last) {
+      at > 0
+        and last.line == windows[at - 1].children.line
+        and last.from <= windows[at - 1].children.from <= last.to
+    }
+
+    spec before = stretches
+    spec nodes_before = nodes
     if edit stretches.last() is some(last)
         and last.line == children.line
         and children.from <= last.to {
@@ -415,6 +501,13 @@ fn merge(take windows: List<Window>, edit nodes: Nodes) -> List<Stretch>? {
       nodes[parent].item.first = try Size.of(state_count)
       state_count += children.size()
       stretches.push(children)
+    }
+
+    prove points(before).is_prefix_of(points(stretches))
+    prove is_placed(windows[at], nodes, points(stretches))
+    prove every done in 0..at {
+      windows[done] == windows[at]
+        or nodes.get(windows[done].parent) == nodes_before.get(windows[done].parent)
     }
   }
 
