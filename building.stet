@@ -7,12 +7,11 @@
 // As an index counts up, the next state moves along a straight line. The next level keeps the
 // states of each line in order, so a node's children are side by side, and nodes whose ranges
 // overlap on a line share them. One running count over that level then serves every parent.
-part proofs/states, proofs/levels
+part draft, proofs/states, proofs/levels
 
-import ./bounds { Axis }
+import ./bounds { Axis, Bound }
 import ./counted { Entry, is_rising }
-import ./rows { Band, DraftRows }
-import ./tables { Draft, Node }
+import ./rows { Band, DraftRows, starts_rise }
 
 type Nodes = List<Entry<Node, Int>>
 
@@ -41,37 +40,62 @@ pub fn build(axes: [Axis], max_entries: Size) -> Draft fails LayoutError {
 
   check_axes(axes)
 
-  // Going inward finds the nodes. The root's state is the constants alone.
-  constants = axes.flat_map(axis => (axis.lows + axis.highs).map(bound => i128(bound.constant)))
+  var (levels, rows, entries) = find_entries(axes, max_entries)
+
+  // Going outward counts the tuples.
+  for index in reverse 0..levels.size {
+    invariant levels.size == axes.size - 1
+    invariant every level in index..levels.size {
+      is_counted(levels[level], starts_in(levels, rows, level + 1))
+    }
+
+    invariant every level in 0..index { is_uncounted(levels[level]) }
+    invariant starts_in(levels, rows, 0).size == 2
+
+    spec before = levels
+    is_strided = direction_of(axes, index).all(multiple => multiple == 0)
+    count_tuples(edit levels[index], is_strided, levels[index + 1..], rows)
+    prove starts_in(before[index + 1..], rows, 0) == starts_in(levels, rows, index + 1)
+    prove every level in index + 1..=levels.size {
+      starts_in(levels, rows, level) == starts_in(before, rows, level)
+    }
+  }
+
+  size = start_in(levels, rows, 1)
+  Draft { levels, rows, entries, size }
+}
+
+// Going inward finds the nodes and the rows. It also returns how many there are.
+fn find_entries(axes: [Axis], max_entries: Size) -> (List<Nodes>, DraftRows, Int)
+    fails LayoutError {
+  require axes.size >= 1
+  claim if succeeds {
+    (levels, rows, _) = result
+    levels.size == axes.size - 1
+      and rows.is_sound()
+      and starts_in(levels, rows, 0).size == 2
+      and every nodes in levels { is_uncounted(nodes) }
+  }
+
+  // The root's state is the constants alone.
+  constants = bounds_of(axes).map(bound => i128(bound.constant))
   var lines = Lines { direction: List.filled(constants.size, 0), origins: [constants] }
   var stretches: List<Stretch> = [Stretch { line: 0, from: 0, to: 0 }]
   var levels = List<Nodes>(), entries = 0
   for index in 0..axes.size - 1 {
+    invariant levels.size == index and every nodes in levels { is_uncounted(nodes) }
+    invariant if index == 0 { points(stretches).size == 1 } else { levels[0].size == 2 }
+
     node_count = count_states(stretches, edit entries, max_entries)
     var next = Lines { direction: direction_of(axes, index) }
-    (nodes, next_stretches) = make_level(axes[index], lines, stretches, node_count, edit next)
+    (nodes, below) = make_level(axes[index], lines, stretches, node_count, edit next)
       else fail :tables_too_large(max_entries)
     levels.push(nodes)
-    (lines, stretches) = (next, next_stretches)
+    (lines, stretches) = (next, below)
   }
 
   row_count = count_states(stretches, edit entries, max_entries)
-  rows = make_rows(axes[axes.size - 1], lines, stretches, row_count)
-
-  // Going outward counts the tuples.
-  var size = rows.start(row_count)
-  for index in reverse 0..levels.size {
-    is_strided = direction_of(axes, index).all(multiple => multiple == 0)
-    size = if index == levels.size - 1 {
-      count_tuples(edit levels[index], is_strided, at => rows.start(at))
-    } else {
-      levels.edit_two(index, index + 1, (edit nodes, edit below) => {
-        count_tuples(edit nodes, is_strided, at => below[at].start)
-      })
-    }
-  }
-
-  Draft { levels, rows, entries, size }
+  (levels, make_rows(axes[axes.size - 1], lines, stretches, row_count), entries)
 }
 
 // Returns the number of states in a level, and adds it to `entries`.
@@ -96,8 +120,11 @@ fn check_axes(axes: [Axis]) fails LayoutError {
 
 // What each bound of the later axes gains when this index goes up by one.
 fn direction_of(axes: [Axis], index: Size) -> List<Int> {
-  axes[index + 1..].flat_map(axis => (axis.lows + axis.highs).map(b => b.multiple_of(index)))
+  bounds_of(axes[index + 1..]).map(bound => bound.multiple_of(index))
 }
+
+// A state has a sum for each of these.
+fn bounds_of(axes: [Axis]) -> List<Bound> { axes.flat_map(axis => axis.lows + axis.highs) }
 
 // Parallel lines of states. The state at position t of a line is its origin plus t * direction.
 type Lines {
@@ -514,26 +541,58 @@ fn merge(take windows: List<Window>, edit nodes: Nodes) -> List<Stretch>? {
   stretches
 }
 
-// Fills in each node's count, stride and shift, given the counts of the next level, and returns the
-// total. That's at most the size of the layout, since each node stands for a different prefix.
-fn count_tuples(edit nodes: Nodes, is_strided: Bool, below: fn(Int) -> Int) -> Int
+// Fills in each node's count, stride and shift, given the levels below it. The total is at most the
+// size of the layout, since each node stands for a different prefix.
+fn count_tuples(edit nodes: Nodes, is_strided: Bool, levels: [Nodes], rows: DraftRows)
     fails LayoutError {
-  var total = 0
-  for edit entry in nodes {
-    entry.start = total
-    edit node = entry.item
-    width = i128(node.high) - node.low + 1
-    var size: i128 = 0
-    if width > 0 and is_strided {
-      node.stride = below(node.first + 1) - below(node.first)
-      size = width * node.stride
-    } else if width > 0 {
-      size = below(Int(node.first + width)) - below(node.first)
-    }
+  spec below = starts_in(levels, rows, 0)
+  proved require is_uncounted(nodes), rows.is_sound()
+  proved require levels.size == 0 or is_rising(levels[0])
+  claim nodes.size == old nodes.size
+  claim if succeeds { is_counted(nodes, below) }
 
-    if size == 0 { node = Node {} } else { node.shift = total - below(node.first) }
-    total = Int.of(total + size) else fail :too_many_tuples
+  prove every after in 0..below.size {
+    every before in 0..after { below[before] <= below[after] }
+  } by {
+    if levels.size == 0 { starts_rise(rows, before, after) }
   }
 
-  total
+  var total = 0
+  nodes[0].start = 0
+  for at in 0..nodes.size - 1 {
+    invariant nodes.size == old nodes.size and nodes[at].start == total
+    invariant is_rising(nodes[..=at]) and has_strides(nodes, at, is_strided)
+    invariant every done in 0..at {
+      nodes[done].item.adds_up(nodes[done].start, nodes[done + 1].start, below)
+    }
+
+    invariant every later in at..nodes.size { nodes[later].item == (old nodes)[later].item }
+
+    edit node = nodes[at].item
+    width = i128(node.high) - node.low + 1
+    var size: i128 = 0
+    if width > 0 {
+      first = start_in(levels, rows, node.first)
+      if is_strided {
+        node.stride = start_in(levels, rows, node.first + 1) - first
+        size = width * node.stride
+      } else {
+        size = start_in(levels, rows, Int(node.first + width)) - first
+      }
+
+      node.shift = total - first
+    }
+
+    if size == 0 { node = Node {} }
+    prove size >= 0 and node.adds_up(total, total + size, below)
+    total = Int.of(total + size) else fail :too_many_tuples
+    nodes[at + 1].start = total
+  }
+}
+
+// The running count at an entry of the first of these levels, or at a row if there are none.
+inline fn start_in(levels: [Nodes], rows: DraftRows, at: Int) -> Int {
+  claim if rows.is_sound() { starts_in(levels, rows, 0).get(at) == result }
+
+  if levels.first() is some(nodes) { nodes[at].start } else { rows.start(at) }
 }

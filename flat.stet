@@ -3,9 +3,9 @@
 // A sheet is all the tuples that agree in all but their last two indexes. Here each sheet has an
 // entry of its own, and so does each shorter prefix, while the rows are still shared. So a lookup
 // adds nothing up until it reaches its sheet, and a reverse lookup goes straight there.
+import ./building { Draft, Node, Place }
 import ./counted { Counted, Entry }
 import ./rows { Row, RowPlace, Rows }
-import ./tables { Draft, Node, Place }
 
 // An axis's range after one prefix. An index leads to the next level's entry `base + index`.
 type Fork { low: i32 = 0, high: i32 = -1, base: i32 = 0 }

@@ -1,40 +1,8 @@
 // Counting tables that suit any bounds, and the lookups in them. building.stet says how they're
 // made, and flat.stet has a faster form that suits most.
-//
-// Each axis has a level. The last level's entries are rows, and those of the others are nodes,
-// whose children are in the next level. A level's running count numbers the tuples under its
-// entries, and the first level's count is the offset.
+import ./building { Draft, Node, Place }
 import ./counted { Counted, Entry }
-import ./rows { DraftRows, Row, RowPlace, Rows }
-
-// An axis's range after some prefix. If no tuple begins with that prefix, the range is empty.
-pub data Node {
-  low: Int = 0,
-  high: Int = -1,
-  // Where the child for `low` is, in the next level.
-  first: Size = 0,
-  // If no later bound uses this axis, all of its indexes have the same child, and this is that
-  // child's size. Otherwise each has a child of its own, and this is 0.
-  stride: Int = 0,
-  // The running count at this node, less that at its first child. Along a path from the root these
-  // add up to the number of tuples that the path has passed over, apart from those in strides.
-  shift: Int = 0,
-}
-
-// Where a prefix leads: an entry of the next level, and the offset of that entry's first tuple less
-// its running count.
-pub data Place { at: Int = 0, shifts: Int = 0 }
-
-// Returns where the index `low + step` leads, given the `shifts` of the node's own place.
-pub inline fn Node.child(self, shifts: Int, step: Int) -> Place {
-  Place {
-    at: @first + if @stride == 0 { step } else { 0 },
-    shifts: shifts + (@shift + step * @stride),
-  }
-}
-
-// The tables as they're built, before their form is chosen. `entries` counts the nodes and rows.
-pub data Draft { levels: List<List<Entry<Node, Int>>>, rows: DraftRows, entries: Int, size: Int }
+import ./rows { Row, RowPlace, Rows }
 
 pub type Tables<rank> {
   levels: [Counted<Node, Int>; max(rank - 1, 0)],
@@ -98,7 +66,7 @@ pub inline fn Tables.find(
     path[rank - 2] = at
     sheet = @levels[rank - 2].entries[at]
     (tuple[rank - 2], at) = descend(sheet, edit count, n => @rows.find(n).0)
-    place = sheet.item.row_place(at, tuple[rank - 2])
+    place = row_place(sheet.item, at, tuple[rank - 2])
   }
 
   row = @rows.row(at)
@@ -121,8 +89,8 @@ inline fn descend(entry: Entry<Node, Int>, edit count: Int, find: fn(Int) -> Int
   (node.low + (child - node.first), child)
 }
 
-inline fn Node.row_place(self, at: Int, index: Int) -> RowPlace {
-  RowPlace { at, step: Int(@stride == 0), siblings: @high - index }
+inline fn row_place(node: Node, at: Int, index: Int) -> RowPlace {
+  RowPlace { at, step: Int(node.stride == 0), siblings: node.high - index }
 }
 
 // Moves a tuple and its path on to the first row of the next sheet, which there has to be. Returns
@@ -147,5 +115,5 @@ pub inline fn Tables.next_sheet(
     (tuple[axis], path[axis], at) = (node.low, at, node.first)
   }
 
-  node.row_place(at, node.low)
+  row_place(node, at, node.low)
 }

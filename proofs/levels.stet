@@ -135,3 +135,7 @@ proof fn window_leads(
 
   claim leads_to(node, index, sums, next)
 }
+
+spec fn is_uncounted(nodes: [Entry<Node, Int>]) -> Bool {
+  nodes.size > 0 and every at in 0..nodes.size - 1 { nodes[at].item.stride == 0 }
+}

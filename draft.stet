@@ -1,0 +1,93 @@
+// The counting tables as they're built, before their form is chosen.
+//
+// Each axis has a level. The last level's entries are rows, and those of the others are nodes,
+// whose children are in the next level. A level's running count numbers the tuples under its
+// entries, and the first level's count is the offset.
+part of building
+
+// An axis's range after some prefix. If no tuple begins with that prefix, the range is empty.
+pub data Node {
+  low: Int = 0,
+  high: Int = -1,
+  // Where the child for `low` is, in the next level.
+  first: Size = 0,
+  // If no later bound uses this axis, all of its indexes have the same child, and this is that
+  // child's size. Otherwise each has a child of its own, and this is 0.
+  stride: Int = 0,
+  // The running count at this node, less that at its first child. Along a path from the root these
+  // add up to the number of tuples that the path has passed over, apart from those in strides.
+  shift: Int = 0,
+}
+
+// Where a prefix leads: an entry of the next level, and the offset of that entry's first tuple less
+// its running count.
+pub data Place { at: Int = 0, shifts: Int = 0 }
+
+// Returns where the index `low + step` leads, given the `shifts` of the node's own place.
+pub inline fn Node.child(self, shifts: Int, step: Int) -> Place {
+  Place {
+    at: @first + if @stride == 0 { step } else { 0 },
+    shifts: shifts + (@shift + step * @stride),
+  }
+}
+
+// `entries` counts the nodes and rows.
+pub type Draft {
+  pub readonly levels: List<List<Entry<Node, Int>>>,
+  pub readonly rows: DraftRows,
+  pub readonly entries: Int,
+  pub readonly size: Int,
+}
+  claim @rows.is_sound()
+  claim every level, nodes in @levels { is_counted(nodes, starts_in(@levels, @rows, level + 1)) }
+  claim starts_in(@levels, @rows, 0) == [0, @size]
+
+// A level's running count at each entry, and then its total.
+pub spec fn starts_in(levels: [List<Entry<Node, Int>>], rows: DraftRows, level: Int) -> [Int] {
+  opaque
+
+  claim if 0 <= level < levels.size {
+    result.size == levels[level].size
+      and every at in 0..result.size { result[at] == levels[level][at].start }
+  }
+
+  claim if level == levels.size {
+    result.size == max(rows.count() + 1, 0)
+      and every at in 0..result.size { result[at] == rows.start_of(at) }
+  }
+
+  if levels.get(level) is some(nodes) { return nodes.map(entry => entry.start) }
+  range_list(0, rows.count() + 1).map(at => rows.start_of(at))
+}
+
+// Whether a level's counts add up those of the next, which are `below`.
+spec fn is_counted(nodes: [Entry<Node, Int>], below: [Int]) -> Bool {
+  is_rising(nodes)
+    and (every at in 0..nodes.size - 1 {
+      nodes[at].item.adds_up(nodes[at].start, nodes[at + 1].start, below)
+    })
+    and (has_strides(nodes, nodes.size - 1, true) or has_strides(nodes, nodes.size - 1, false))
+}
+
+// Either all of a level's nodes that aren't empty have a stride, or none does.
+pub spec fn has_strides(nodes: [Entry<Node, Int>], count: Int, is_strided: Bool) -> Bool {
+  every at in 0..min(count, nodes.size) {
+    node = nodes[at].item
+    node.low > node.high or (node.stride > 0) == is_strided
+  }
+}
+
+pub spec fn Node.adds_up(self, start: Int, end: Int, below: [Int]) -> Bool {
+  if @low > @high { return self == Node {} and start == end }
+
+  width = @high - @low + 1
+  last = @first + if @stride == 0 { width } else { 1 }
+  if last >= below.size or start >= end or @shift != start - below[@first] { return false }
+
+  size = below[last] - below[@first]
+  if @stride == 0 {
+    end - start == size
+  } else {
+    @stride > 0 and @stride == size and end - start == width * @stride
+  }
+}
