@@ -7,7 +7,7 @@
 // As an index counts up, the next state moves along a straight line. The next level keeps the
 // states of each line in order, so a node's children are side by side, and nodes whose ranges
 // overlap on a line share them. One running count over that level then serves every parent.
-part draft, proofs/states, proofs/levels
+part draft, branches, proofs/states, proofs/levels, proofs/order
 
 import ./bounds { Axis, Bound }
 import ./counted { Entry, is_rising }

@@ -1,0 +1,77 @@
+// What a draft means, as a tree of prefixes. The claims on the lookups are in these terms.
+part of building
+
+// The tuples that begin with one prefix. They have the offsets `start..end`, and their next index
+// is in `low..=high`. The prefix leads to entry `at` of its level.
+pub spec data Branch { at: Int, start: Int, end: Int, low: Int, high: Int }
+
+// Whether each index of the prefix is in the range that those before it lead to.
+pub spec fn Draft.leads(self, prefix: [Int]) -> Bool {
+  index = prefix.last() else return true
+  earlier = prefix[..prefix.size - 1]
+  earlier.size <= @levels.size
+    and @leads(earlier)
+    and @branch(earlier).low <= index <= @branch(earlier).high
+}
+
+pub spec fn Draft.branch(self, prefix: [Int]) -> Branch {
+  index = prefix.last() else return @branch_at(0, 0, 0)
+  @child(prefix.size - 1, @branch(prefix[..prefix.size - 1]), index)
+}
+
+pub spec fn Draft.child(self, level: Int, parent: Branch, index: Int) -> Branch {
+  opaque
+
+  step = index - parent.low
+  if level >= @levels.size {
+    return Branch {
+      at: 0,
+      start: parent.start + step,
+      end: parent.start + step + 1,
+      low: 0,
+      high: -1,
+    }
+  }
+
+  Node { first, stride, .. } = @node(level, parent.at)
+  if stride > 0 {
+    return @branch_at(level + 1, first, parent.start + step * stride)
+  }
+
+  passed = @start(level + 1, first + step) - @start(level + 1, first)
+  @branch_at(level + 1, first + step, parent.start + passed)
+}
+
+pub spec fn Draft.branch_at(self, level: Int, at: Int, start: Int) -> Branch {
+  size = @start(level, at + 1) - @start(level, at)
+  if level < @levels.size {
+    Branch { at, start, end: start + size, low: @node(level, at).low, high: @node(level, at).high }
+  } else {
+    Branch {
+      at,
+      start,
+      end: start + size,
+      low: @rows.low_of(at),
+      high: @rows.low_of(at) + size - 1,
+    }
+  }
+}
+
+// The number of entries in a level.
+pub spec fn Draft.count(self, level: Int) -> Int { starts_in(@levels, @rows, level).size - 1 }
+
+pub spec fn Draft.start(self, level: Int, at: Int) -> Int {
+  starts_in(@levels, @rows, level).get(at) else 0
+}
+
+pub spec fn Draft.node(self, level: Int, at: Int) -> Node {
+  nodes = @levels.get(level) else return Node {}
+  nodes.get(at)?.item else Node {}
+}
+
+// Whether this is the branch at some entry of the level, for some offset.
+pub spec fn Draft.is_branch(self, level: Int, branch: Branch) -> Bool {
+  0 <= level <= @levels.size
+    and 0 <= branch.at < @count(level)
+    and branch == @branch_at(level, branch.at, branch.start)
+}

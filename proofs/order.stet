@@ -1,0 +1,128 @@
+// A branch's children share out its offsets in order, so no two tuples have the same one.
+part of building
+
+pub proof fn counts_rise(draft: Draft, level: Int, before: Int, after: Int) {
+  require 0 <= level <= draft.levels.size, 0 <= before <= after <= draft.count(level)
+  claim 0 <= draft.start(level, before) <= draft.start(level, after)
+
+  if level == draft.levels.size { starts_rise(draft.rows, before, after) }
+}
+
+pub proof fn node_adds_up(draft: Draft, level: Int, at: Int) {
+  require 0 <= level < draft.levels.size, 0 <= at < draft.count(level)
+  claim draft.node(level, at).adds_up(
+    draft.start(level, at),
+    draft.start(level, at + 1),
+    starts_in(draft.levels, draft.rows, level + 1),
+  )
+}
+
+pub proof fn child_is_inside(draft: Draft, level: Int, parent: Branch, index: Int) {
+  spec child = draft.child(level, parent, index)
+
+  require draft.is_branch(level, parent), parent.low <= index <= parent.high
+
+  claim level == draft.levels.size or draft.is_branch(level + 1, child)
+  claim parent.start <= child.start <= child.end <= parent.end
+  claim index > parent.low or child.start == parent.start
+  claim child.end
+    == if index == parent.high { parent.end } else { draft.child(level, parent, index + 1).start }
+
+  if level < draft.levels.size {
+    node_adds_up(draft, level, parent.at)
+    node = draft.node(level, parent.at)
+    if node.stride == 0 {
+      counts_rise(draft, level + 1, node.first, child.at)
+      counts_rise(draft, level + 1, child.at, child.at + 1)
+      counts_rise(draft, level + 1, child.at + 1, node.first + node.high - node.low + 1)
+    }
+  }
+}
+
+pub proof fn children_are_in_order(
+  draft: Draft,
+  level: Int,
+  parent: Branch,
+  before: Int,
+  after: Int,
+) {
+  require draft.is_branch(level, parent), parent.low <= before < after <= parent.high
+  decreases after - before
+  claim draft.child(level, parent, before).end <= draft.child(level, parent, after).start
+
+  child_is_inside(draft, level, parent, before)
+  child_is_inside(draft, level, parent, before + 1)
+  if before + 1 < after {
+    children_are_in_order(draft, level, parent, before + 1, after)
+  }
+}
+
+pub proof fn branch_is_sound(draft: Draft, prefix: [Int]) {
+  spec branch = draft.branch(prefix)
+
+  require draft.leads(prefix)
+
+  claim prefix.size > draft.levels.size or draft.is_branch(prefix.size, branch)
+  claim 0 <= branch.start <= branch.end <= draft.size
+  claim if prefix.size > draft.levels.size {
+    branch.end == branch.start + 1
+  } else {
+    (branch.start == branch.end) == (branch.low > branch.high)
+  }
+
+  if prefix.last() is some(index) {
+    earlier = prefix[..prefix.size - 1]
+    branch_is_sound(draft, earlier)
+    child_is_inside(draft, earlier.size, draft.branch(earlier), index)
+  } else {
+    counts_rise(draft, 0, 0, 1)
+  }
+
+  if prefix.size < draft.levels.size { node_adds_up(draft, prefix.size, branch.at) }
+}
+
+// What's under a prefix is under each shorter one too.
+pub proof fn branch_is_inside(draft: Draft, prefix: [Int], size: Int) {
+  require draft.leads(prefix), 0 <= size <= prefix.size
+  claim draft.leads(prefix[..size])
+  claim draft.branch(prefix[..size]).start <= draft.branch(prefix).start
+  claim draft.branch(prefix).end <= draft.branch(prefix[..size]).end
+
+  if size < prefix.size {
+    earlier = prefix[..prefix.size - 1]
+    branch_is_inside(draft, earlier, size)
+    branch_is_sound(draft, earlier)
+    child_is_inside(draft, earlier.size, draft.branch(earlier), prefix[earlier.size])
+  }
+}
+
+// Whether `a` comes first in a dictionary's order, with the last index moving fastest.
+pub spec fn comes_before(a: [Int], b: [Int]) -> Bool {
+  if a.size == 0 or a.size != b.size { return false }
+  last = a.size - 1
+  comes_before(a[..last], b[..last]) or (a[..last] == b[..last] and a[last] < b[last])
+}
+
+pub proof fn branches_are_in_order(draft: Draft, a: [Int], b: [Int]) {
+  require draft.leads(a), draft.leads(b), a.size == b.size
+  claim a == b or comes_before(a, b) or comes_before(b, a)
+  claim if comes_before(a, b) { draft.branch(a).end <= draft.branch(b).start }
+  claim if comes_before(b, a) { draft.branch(b).end <= draft.branch(a).start }
+
+  if a.size > 0 {
+    last = a.size - 1
+    branches_are_in_order(draft, a[..last], b[..last])
+    branch_is_inside(draft, a, last)
+    branch_is_inside(draft, b, last)
+    branch_is_sound(draft, a[..last])
+    if a[..last] == b[..last] and a[last] != b[last] {
+      children_are_in_order(
+        draft,
+        last,
+        draft.branch(a[..last]),
+        min(a[last], b[last]),
+        max(a[last], b[last]),
+      )
+    }
+  }
+}
