@@ -8,3 +8,33 @@ pub fn Bound.multiple_of(self, index: Size) -> Int { @multiples.get(index) else 
 
 // One index's range. The index is at least each of `lows`, and at most each of `highs`.
 pub data Axis { lows: List<Bound>, highs: List<Bound> }
+
+// The rest of this file says what the bounds mean, in exact arithmetic, for the claims.
+
+// The bound's value, given the indexes that come before its own.
+pub spec fn Bound.value_after(self, earlier: [Int]) -> Int {
+  index = earlier.last() else return @constant
+  at = earlier.size - 1
+  @value_after(earlier[..at]) + index * (@multiples.get(at) else 0)
+}
+
+pub spec fn Axis.admits(self, earlier: [Int], index: Int) -> Bool {
+  (every low in @lows { low.value_after(earlier) <= index })
+    and every high in @highs { index <= high.value_after(earlier) }
+}
+
+// Whether each index of a tuple, or of a prefix, is within its bounds.
+pub spec fn allows(axes: [Axis], tuple: [Int]) -> Bool {
+  tuple.size <= axes.size and every at, index in tuple { axes[at].admits(tuple[..at], index) }
+}
+
+// Whether each axis has a bound on both sides, and those only use earlier indexes.
+pub spec fn are_well_formed(axes: [Axis]) -> Bool {
+  every at, axis in axes { axis.is_well_formed(at) }
+}
+
+pub spec fn Axis.is_well_formed(self, at: Int) -> Bool {
+  @lows.size > 0 and @highs.size > 0 and every bound in @lows + @highs {
+    every used, multiple in bound.multiples { used < at or multiple == 0 }
+  }
+}

@@ -5,6 +5,13 @@ part of building
 // is in `low..=high`. The prefix leads to entry `at` of its level.
 pub spec data Branch { at: Int, start: Int, end: Int, low: Int, high: Int }
 
+// Whether the tuples that have a path are just those that the bounds allow.
+pub spec fn Draft.lays_out(self, axes: [Axis]) -> Bool {
+  @levels.size == axes.size - 1 and every tuple: List<Int> {
+    if tuple.size == axes.size { @leads(tuple) == allows(axes, tuple) }
+  }
+}
+
 // Whether each index of the prefix is in the range that those before it lead to.
 pub spec fn Draft.leads(self, prefix: [Int]) -> Bool {
   index = prefix.last() else return true

@@ -7,9 +7,9 @@
 // As an index counts up, the next state moves along a straight line. The next level keeps the
 // states of each line in order, so a node's children are side by side, and nodes whose ranges
 // overlap on a line share them. One running count over that level then serves every parent.
-part draft, branches, proofs/states, proofs/levels, proofs/order
+part draft, branches, proofs/states, proofs/levels, proofs/order, proofs/meaning
 
-import ./bounds { Axis, Bound }
+import ./bounds { Axis, Bound, allows, are_well_formed }
 import ./counted { Entry, is_rising }
 import ./rows { Band, DraftRows, starts_rise }
 
@@ -37,23 +37,20 @@ LayoutError is Shown {
 
 pub fn build(axes: [Axis], max_entries: Size) -> Draft fails LayoutError {
   require axes.size >= 1
+  claim if succeeds { are_well_formed(axes) and result.lays_out(axes) }
 
   check_axes(axes)
-
-  var (levels, rows, entries) = find_entries(axes, max_entries)
+  var (levels, rows, entries, states) = find_entries(axes, max_entries)
+  spec found = levels
 
   // Going outward counts the tuples.
   for index in reverse 0..levels.size {
-    invariant levels.size == axes.size - 1
-    invariant every level in index..levels.size {
-      is_counted(levels[level], starts_in(levels, rows, level + 1))
-    }
-
-    invariant every level in 0..index { is_uncounted(levels[level]) }
-    invariant starts_in(levels, rows, 0).size == 2
+    invariant are_counted(found, states, levels, rows, index)
+    invariant every level in 0..index { levels[level] == found[level] }
 
     spec before = levels
     is_strided = direction_of(axes, index).all(multiple => multiple == 0)
+    prove is_strided == states[index + 1].lines.are_still()
     count_tuples(edit levels[index], is_strided, levels[index + 1..], rows)
     prove starts_in(before[index + 1..], rows, 0) == starts_in(levels, rows, index + 1)
     prove every level in index + 1..=levels.size {
@@ -62,29 +59,29 @@ pub fn build(axes: [Axis], max_entries: Size) -> Draft fails LayoutError {
   }
 
   size = start_in(levels, rows, 1)
-  Draft { levels, rows, entries, size }
+  draft = Draft { levels, rows, entries, size }
+  proof paths_are_the_allowed(draft, axes, found, states)
+  draft
 }
 
-// Going inward finds the nodes and the rows. It also returns how many there are.
-fn find_entries(axes: [Axis], max_entries: Size) -> (List<Nodes>, DraftRows, Int)
-    fails LayoutError {
+// Going inward finds the nodes and the rows. It also returns how many there are, and their states.
+fn find_entries(
+  axes: [Axis],
+  max_entries: Size,
+) -> (List<Nodes>, DraftRows, Int, ProofOnly<List<States>>) fails LayoutError {
   require axes.size >= 1
-  claim if succeeds {
-    (levels, rows, _) = result
-    levels.size == axes.size - 1
-      and rows.is_sound()
-      and starts_in(levels, rows, 0).size == 2
-      and every nodes in levels { is_uncounted(nodes) }
-  }
+  claim if succeeds { is_found(axes, result.0, result.1, result.3) }
 
   // The root's state is the constants alone.
   constants = bounds_of(axes).map(bound => i128(bound.constant))
   var lines = Lines { direction: List.filled(constants.size, 0), origins: [constants] }
   var stretches: List<Stretch> = [Stretch { line: 0, from: 0, to: 0 }]
   var levels = List<Nodes>(), entries = 0
+  spec var states: [States] = [States { lines, points: points(stretches) }]
+  prove states[0].get(0) == sums_after(axes, [])
   for index in 0..axes.size - 1 {
-    invariant levels.size == index and every nodes in levels { is_uncounted(nodes) }
-    invariant if index == 0 { points(stretches).size == 1 } else { levels[0].size == 2 }
+    invariant levels.size == index and are_linked(axes, levels, states)
+    invariant identical(states[index], States { lines, points: points(stretches) })
 
     node_count = count_states(stretches, edit entries, max_entries)
     var next = Lines { direction: direction_of(axes, index) }
@@ -92,10 +89,12 @@ fn find_entries(axes: [Axis], max_entries: Size) -> (List<Nodes>, DraftRows, Int
       else fail :tables_too_large(max_entries)
     levels.push(nodes)
     (lines, stretches) = (next, below)
+    spec states = states + [States { lines, points: points(stretches) }]
   }
 
   row_count = count_states(stretches, edit entries, max_entries)
-  (levels, make_rows(axes[axes.size - 1], lines, stretches, row_count), entries)
+  rows = make_rows(axes[axes.size - 1], lines, stretches, row_count)
+  (levels, rows, entries, proof_only(states))
 }
 
 // Returns the number of states in a level, and adds it to `entries`.
@@ -108,6 +107,8 @@ fn count_states(stretches: [Stretch], edit entries: Int, max_entries: Size) -> I
 }
 
 fn check_axes(axes: [Axis]) fails LayoutError {
+  claim succeeds == are_well_formed(axes)
+
   for index, axis in axes {
     if axis.lows.is_empty() or axis.highs.is_empty() { fail :unbounded(index) }
     for bound in axis.lows + axis.highs {
@@ -120,11 +121,18 @@ fn check_axes(axes: [Axis]) fails LayoutError {
 
 // What each bound of the later axes gains when this index goes up by one.
 fn direction_of(axes: [Axis], index: Size) -> List<Int> {
+  require index < axes.size
+  claim result == slopes_of(axes, index)
+
   bounds_of(axes[index + 1..]).map(bound => bound.multiple_of(index))
 }
 
 // A state has a sum for each of these.
-fn bounds_of(axes: [Axis]) -> List<Bound> { axes.flat_map(axis => axis.lows + axis.highs) }
+fn bounds_of(axes: [Axis]) -> List<Bound> {
+  claim result == all_bounds(axes)
+
+  axes.flat_map(axis => axis.lows + axis.highs)
+}
 
 // Parallel lines of states. The state at position t of a line is its origin plus t * direction.
 type Lines {
@@ -550,6 +558,9 @@ fn count_tuples(edit nodes: Nodes, is_strided: Bool, levels: [Nodes], rows: Draf
   proved require levels.size == 0 or is_rising(levels[0])
   claim nodes.size == old nodes.size
   claim if succeeds { is_counted(nodes, below) }
+  claim if succeeds {
+    are_kept(old nodes, nodes, nodes.size - 1, is_strided, below)
+  }
 
   prove every after in 0..below.size {
     every before in 0..after { below[before] <= below[after] }
@@ -566,6 +577,7 @@ fn count_tuples(edit nodes: Nodes, is_strided: Bool, levels: [Nodes], rows: Draf
       nodes[done].item.adds_up(nodes[done].start, nodes[done + 1].start, below)
     }
 
+    invariant are_kept(old nodes, nodes, at, is_strided, below)
     invariant every later in at..nodes.size { nodes[later].item == (old nodes)[later].item }
 
     edit node = nodes[at].item
