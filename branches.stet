@@ -82,3 +82,39 @@ pub spec fn Draft.is_branch(self, level: Int, branch: Branch) -> Bool {
     and 0 <= branch.at < @count(level)
     and branch == @branch_at(level, branch.at, branch.start)
 }
+
+// The offset of a tuple's slot, or none if it has no path.
+pub spec fn Draft.slot(self, tuple: [Int]) -> Int? {
+  if @leads(tuple) { @branch(tuple).start } else { none }
+}
+
+// Whether this is the row that follows all but the last index, with its offset as its `start`.
+pub spec fn Draft.has_row(self, prefix: [Int], found: Row?) -> Bool {
+  row = found else return not @leads(prefix)
+  Branch { start, end, low, .. } = @branch(prefix)
+  @leads(prefix) and row.low == low and row.start == start and row.size == end - start
+}
+
+// Whether these are the offsets at which a prefix's tuples start and end. None means it has none.
+pub spec fn Draft.has_span(self, prefix: [Int], found: (Int, Int)?) -> Bool {
+  Branch { start, end, .. } = @branch(prefix)
+  span = found else return not @leads(prefix) or start == end
+  @leads(prefix) and span.0 == start and span.1 == end
+}
+
+// Whether the prefix leads to this place.
+pub spec fn Draft.has_place(self, prefix: [Int], place: Place) -> Bool {
+  @leads(prefix)
+    and place.at == @branch(prefix).at
+    and place.shifts == @branch(prefix).start - @start(prefix.size, place.at)
+}
+
+// Whether the row that follows all but the last index is at this place.
+pub spec fn Draft.has_row_place(self, prefix: [Int], place: RowPlace) -> Bool {
+  index = prefix.last() else return place == RowPlace {}
+  sheet = @branch(prefix[..prefix.size - 1])
+  @leads(prefix)
+    and place.at == @branch(prefix).at
+    and place.step == (if @node(prefix.size - 1, sheet.at).stride == 0 { 1 } else { 0 })
+    and place.siblings == sheet.high - index
+}

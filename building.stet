@@ -11,7 +11,7 @@ part draft, branches, proofs/states, proofs/levels, proofs/order, proofs/meaning
 
 import ./bounds { Axis, Bound, allows, are_well_formed }
 import ./counted { Entry, is_rising }
-import ./rows { Band, DraftRows, starts_rise }
+import ./rows { Band, DraftRows, Row, RowPlace, starts_rise }
 
 type Nodes = List<Entry<Node, Int>>
 

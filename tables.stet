@@ -1,29 +1,52 @@
 // Counting tables that suit any bounds, and the lookups in them. building.stet says how they're
 // made, and flat.stet has a faster form that suits most.
-import ./building { Draft, Node, Place }
+import ./building {
+  Draft, Node, Place, branch_is_sound, child_place, dead_end, slot_in_row, is_under, descends,
+}
 import ./counted { Counted, Entry }
 import ./rows { Row, RowPlace, Rows }
 
 pub type Tables<rank> {
   levels: [Counted<Node, Int>; max(rank - 1, 0)],
   pub readonly rows: Rows<Int>,
+  pub readonly draft: ProofOnly<Draft>,
 }
+  claim @draft.levels.size == @levels.size and identical(@rows.draft, @draft.rows)
+  claim every axis, level in @levels { level.entries == @draft.levels[axis] }
 
 pub fn Tables.new(draft: Draft) -> Tables<rank> {
+  require draft.levels.size == max(rank - 1, 0)
+  claim identical(result.draft, draft)
+
   var levels = [Counted<Node, Int>(); max(rank - 1, 0)]
   for axis in 0..rank - 1 {
+    invariant every done in 0..axis { levels[done].entries == draft.levels[done] }
+
     nodes = draft.levels[axis]
     levels[axis] =
       Counted<Node, Int>.of(nodes, node => some(node)) else panic("an Int holds any count")
   }
 
-  Tables { levels, rows: Rows<Int>.of(draft.rows) else panic("an Int holds any row") }
+  rows = Rows<Int>.of(draft.rows) else panic("an Int holds any row")
+  Tables { levels, rows, draft: proof_only(draft) }
 }
 
 inline fn Tables.follow(self, prefix: [Int]) -> Place? {
+  claim if prefix.size < rank {
+    if result is some(place) { @draft.has_place(prefix, place) } else { not @draft.leads(prefix) }
+  }
+
   var place = Place {}
   for axis, index in prefix {
+    invariant @draft.has_place(prefix[..axis], place)
+
     node = @levels[axis].entries[place.at].item
+    proof {
+      child_place(@draft, prefix[..axis], place, index)
+      dead_end(@draft, prefix, axis + 1)
+    }
+
+    prove prefix[..axis] + [index] == prefix[..axis + 1]
     if index < node.low or index > node.high { return none }
     place = node.child(place.shifts, index - node.low)
   }
@@ -33,17 +56,28 @@ inline fn Tables.follow(self, prefix: [Int]) -> Place? {
 
 // Returns the row that follows all but the last index, with its offset as its `start`.
 pub inline fn Tables.row_after(self, prefix: [Int]) -> Row? {
+  claim if prefix.size == rank - 1 { @draft.has_row(prefix, result) }
+
   Place { at, shifts } = try @follow(prefix)
+  proof if prefix.size == rank - 1 { branch_is_sound(@draft, prefix) }
   @rows.row(at).shifted(shifts)
 }
 
 // Returns the offsets at which a prefix's tuples start and end. It leaves out two indexes or more.
 pub fn Tables.under(self, prefix: [Int]) -> (Int, Int)? {
   require prefix.size <= rank - 2
+  claim @draft.has_span(prefix, result)
 
   Place { at, shifts } = try @follow(prefix)
+  proof branch_is_sound(@draft, prefix)
   level = @levels[prefix.size]
   (shifts + level.start(at), shifts + level.start(at + 1))
+}
+
+// Whether `path` has the node that the tuple passes in each of the first `count` levels.
+pub spec fn is_path(draft: Draft, tuple: [Int], path: [Int], count: Int) -> Bool {
+  count <= tuple.size == path.size
+    and every axis in 0..count { path[axis] == draft.branch(tuple[..axis]).at }
 }
 
 // Writes the tuple at an offset that's in range, and the node that it passes in each level.
@@ -54,23 +88,48 @@ pub inline fn Tables.find(
   edit path: [Int; rank],
 ) -> RowPlace {
   require rank >= 1
+  spec is_in_range = 0 <= offset < @draft.size
+  claim if is_in_range { @draft.slot(tuple) == offset }
+  claim if is_in_range { @draft.has_row_place(tuple[..rank - 1], result) }
+  claim if is_in_range { is_path(@draft, tuple, path, rank - 1) }
 
   var at = 0, count = offset, place = RowPlace {}
+  spec var prefix: [Int] = []
   for axis in 0..rank - 2 {
+    invariant tuple[..axis] == prefix
+    invariant if is_in_range { is_under(@draft, prefix, offset, at, count) }
+    invariant if is_in_range {
+      every done in 0..axis { path[done] == @draft.branch(prefix[..done]).at }
+    }
+
+    spec (parent, parent_count) = (at, count)
     path[axis] = at
     (tuple[axis], at) =
       descend(@levels[axis].entries[at], edit count, n => @levels[axis + 1].find(n))
+    proof if is_in_range {
+      descends(@draft, prefix, offset, parent, parent_count, tuple[axis], at, count)
+    }
+
+    spec prefix = prefix + [tuple[axis]]
   }
 
   if rank >= 2 {
+    spec (parent, parent_count) = (at, count)
     path[rank - 2] = at
     sheet = @levels[rank - 2].entries[at]
     (tuple[rank - 2], at) = descend(sheet, edit count, n => @rows.find(n).0)
+    proof if is_in_range {
+      descends(@draft, prefix, offset, parent, parent_count, tuple[rank - 2], at, count)
+    }
+
+    spec prefix = prefix + [tuple[rank - 2]]
     place = row_place(sheet.item, at, tuple[rank - 2])
   }
 
   row = @rows.row(at)
   tuple[rank - 1] = row.low + (count - row.start)
+  prove tuple[..rank - 1] == prefix
+  proof if is_in_range { slot_in_row(@draft, tuple) }
   place
 }
 

@@ -126,3 +126,99 @@ pub proof fn branches_are_in_order(draft: Draft, a: [Int], b: [Int]) {
     }
   }
 }
+
+// `Node.child` takes the same step as a path does.
+pub proof fn child_place(draft: Draft, prefix: [Int], place: Place, index: Int) {
+  spec node = draft.node(prefix.size, place.at)
+  spec child = draft.branch(prefix + [index])
+
+  require prefix.size < draft.levels.size, draft.has_place(prefix, place)
+
+  claim draft.leads(prefix + [index]) == (node.low <= index <= node.high)
+  claim if node.low <= index <= node.high {
+    step = index - node.low
+    child.at == node.first + (if node.stride == 0 { step } else { 0 })
+      and child.start - draft.start(prefix.size + 1, child.at)
+        == place.shifts + node.shift + step * node.stride
+  }
+
+  branch_is_sound(draft, prefix)
+  node_adds_up(draft, prefix.size, place.at)
+}
+
+// A prefix that has no path can't be extended to one that has.
+pub proof fn dead_end(draft: Draft, prefix: [Int], size: Int) {
+  require 0 <= size <= prefix.size
+  claim draft.leads(prefix[..size]) or not draft.leads(prefix)
+}
+
+// A tuple's slot follows from its row.
+pub proof fn slot_in_row(draft: Draft, tuple: [Int]) {
+  require tuple.size == draft.levels.size + 1
+
+  spec (prefix, index) = (tuple[..tuple.size - 1], tuple[tuple.size - 1])
+  spec row = draft.branch(prefix)
+  claim if draft.leads(prefix) {
+    draft.is_branch(prefix.size, row) and row.high - row.low + 1 == row.end - row.start
+  }
+
+  claim draft.leads(tuple) == (draft.leads(prefix) and row.low <= index <= row.high)
+  claim draft.branch(tuple).start == row.start + (index - row.low)
+  claim if draft.leads(tuple) { 0 <= draft.branch(tuple).start < draft.size }
+
+  if draft.leads(prefix) { branch_is_sound(draft, prefix) }
+}
+
+// Whether an offset is under a prefix, which leads to entry `at`, and is tuple number `count` of
+// that level.
+pub spec fn is_under(draft: Draft, prefix: [Int], offset: Int, at: Int, count: Int) -> Bool {
+  branch = draft.branch(prefix)
+  draft.leads(prefix)
+    and at == branch.at
+    and branch.start <= offset < branch.end
+    and count - draft.start(prefix.size, at) == offset - branch.start
+}
+
+// One step of the search by offset, which takes `index` to the entry `child`.
+pub proof fn descends(
+  draft: Draft,
+  prefix: [Int],
+  offset: Int,
+  at: Int,
+  count: Int,
+  index: Int,
+  child: Int,
+  child_count: Int,
+) {
+  spec level = prefix.size
+  spec node = draft.node(level, at)
+  spec step = index - node.low
+
+  require level < draft.levels.size, is_under(draft, prefix, offset, at, count)
+  require if node.stride > 0 {
+    step == (count - draft.start(level, at)) / node.stride
+      and child == node.first
+      and child_count == count - step * node.stride - node.shift
+  } else {
+    child == node.first + step
+      and child_count == count - node.shift
+      and if 0 <= child_count < draft.start(level + 1, draft.count(level + 1)) {
+        0 <= child < draft.count(level + 1)
+          and draft.start(level + 1, child) <= child_count < draft.start(level + 1, child + 1)
+      }
+  }
+
+  claim is_under(draft, prefix + [index], offset, child, child_count)
+
+  branch_is_sound(draft, prefix)
+  node_adds_up(draft, level, at)
+  if node.stride == 0 {
+    end = node.first + node.high - node.low + 1
+    counts_rise(draft, level + 1, node.first, end)
+    counts_rise(draft, level + 1, end, draft.count(level + 1))
+    if child < node.first { counts_rise(draft, level + 1, child + 1, node.first) }
+    if child >= end { counts_rise(draft, level + 1, end, child) }
+  }
+
+  prove node.low <= index <= node.high
+}
