@@ -510,6 +510,8 @@ fn merge(take windows: List<Window>, edit nodes: Nodes) -> List<Stretch>? {
     every window in windows { is_placed(window, nodes, points(stretches)) }
   }
 
+  claim if result is not none and windows is [only] { nodes[only.parent].item.first == 0 }
+
   windows.sort_by(window => (window.children.line, window.children.from))
   prove has_one_each(windows)
 
@@ -517,6 +519,12 @@ fn merge(take windows: List<Window>, edit nodes: Nodes) -> List<Stretch>? {
   for at, Window { children, parent } in windows {
     invariant differ_only_in_first(old nodes, nodes)
     invariant state_count == points(stretches).size
+    invariant if at == 0 {
+      stretches.is_empty()
+    } else {
+      at > 1 or nodes[windows[0].parent].item.first == 0
+    }
+
     invariant every done in 0..at { is_placed(windows[done], nodes, points(stretches)) }
     invariant if stretches.last() is some(last) {
       at > 0

@@ -41,6 +41,7 @@ pub type Draft {
   claim @rows.is_sound()
   claim every level, nodes in @levels { is_counted(nodes, starts_in(@levels, @rows, level + 1)) }
   claim starts_in(@levels, @rows, 0) == [0, @size]
+  claim @levels.is_empty() or @levels[0][0].item.first == 0
 
 // A level's running count at each entry, and then its total.
 pub spec fn starts_in(levels: [List<Entry<Node, Int>>], rows: DraftRows, level: Int) -> [Int] {
@@ -61,7 +62,7 @@ pub spec fn starts_in(levels: [List<Entry<Node, Int>>], rows: DraftRows, level: 
 }
 
 // Whether a level's counts add up those of the next, which are `below`.
-spec fn is_counted(nodes: [Entry<Node, Int>], below: [Int]) -> Bool {
+pub spec fn is_counted(nodes: [Entry<Node, Int>], below: [Int]) -> Bool {
   is_rising(nodes)
     and (every at in 0..nodes.size - 1 {
       nodes[at].item.adds_up(nodes[at].start, nodes[at + 1].start, below)

@@ -3,7 +3,12 @@
 // A sheet is all the tuples that agree in all but their last two indexes. Here each sheet has an
 // entry of its own, and so does each shorter prefix, while the rows are still shared. So a lookup
 // adds nothing up until it reaches its sheet, and a reverse lookup goes straight there.
-import ./building { Draft, Node, Place }
+part proofs/flat
+
+import ./building {
+  Draft, Node, Place, branch_is_sound, child_is_inside, child_place, dead_end, descends,
+  has_strides, node_adds_up, slot_in_row,
+}
 import ./counted { Counted, Entry }
 import ./rows { Row, RowPlace, Rows }
 
@@ -27,7 +32,16 @@ pub type Flat<rank> {
   // If the last axis's bounds don't use the index before it, a sheet repeats its first row.
   repeats_rows: Bool,
   pub readonly rows: Rows<i32>,
+  // The draft that it was made from, and the prefix of each fork and each sheet.
+  pub readonly draft: ProofOnly<Draft>,
+  prefixes: ProofOnly<List<Prefixes>>,
 }
+  claim @draft.levels.size == max(rank - 1, 0) and identical(@rows.draft, @draft.rows)
+  claim @prefixes.size == max(rank - 1, 1) and are_linked(@draft, @root, @forks, @prefixes)
+  claim if rank >= 2 {
+    has_sheets(@draft, @sheets.entries, @prefixes[rank - 2], @repeats_rows)
+      and (rank > 2 or @root == @sheets.entries[0].item.fork)
+  }
 
 // The forks and sheets may outnumber the entries of the shared tables by this many.
 const spare_entries = 1024
@@ -37,53 +51,151 @@ type Path<rank> { prefix: [i32; max(rank - 2, 0)], place: Place }
 
 // Returns none if the layout doesn't suit this form.
 pub fn Flat.of(draft: Draft) -> Flat<rank>? {
+  require draft.levels.size == max(rank - 1, 0)
+  claim if result is some(flat) { identical(flat.draft, draft) }
+
   size = try i32.of(draft.size)
 
   var root = Fork {}, forks = [List<Fork>(); max(rank - 3, 0)]
   var paths: List<Path<rank>> = [Path { prefix: [0; max(rank - 2, 0)], place: Place {} }]
   var room = draft.entries + spare_entries
+  spec var prefixes: [Prefixes] = [prefixes_of(paths, 0)]
   for axis in 0..rank - 2 {
-    var longer = List<Path<rank>>()
-    for Path { prefix, place } in paths {
-      node = draft.levels[axis][place.at].item
-      fork = try fork_of(node, longer.size)
-      if axis == 0 { root = fork } else { forks[axis - 1].push(fork) }
+    invariant prefixes.size == axis + 1 and prefixes[axis] == prefixes_of(paths, axis)
+    invariant are_linked(draft, root, forks, prefixes) and are_placed(draft, paths, axis)
 
-      room -= node.high - node.low + 1
-      if room < 0 { return none }
-      longer.reserve(node.high - node.low + 1)
-      for index in node.low..=node.high {
-        var path = Path<rank> { prefix, place: node.child(place.shifts, index - node.low) }
-        path.prefix[axis] = i32(index)
-        longer.push(path)
-      }
-    }
-
+    (level, longer) = try extend(draft, axis, paths, edit room)
+    if axis == 0 { root = level[0] } else { forks[axis - 1] = level }
     paths = longer
+    spec prefixes = prefixes + [prefixes_of(paths, axis + 1)]
   }
 
-  var sheets = List<Entry<Sheet<rank>, i32>>(), repeats_rows = false
+  var sheets = Counted<Sheet<rank>, i32>(), repeats_rows = false
   if rank >= 2 {
-    sheets.reserve_exact(paths.size + 1)
-    for Path { prefix, place } in paths {
-      Entry { start, item: node } = draft.levels[rank - 2][place.at]
-      shift = try i32.of(place.shifts + node.shift)
-      sheet = Sheet<rank> { prefix, fork: try fork_of(node, node.first), shift }
-      sheets.push(Entry { start: i32(place.shifts + start), item: sheet })
-      if rank == 2 { root = sheet.fork }
-      if node.stride > 0 { repeats_rows = true }
-    }
+    nodes = draft.levels[rank - 2]
+    repeats_rows = nodes[..nodes.size - 1].any(entry => entry.item.stride > 0)
+    sheets = try Counted.guided(try sheets_of(draft, paths, size))
+    if rank == 2 { root = sheets.entries[0].item.fork }
   }
 
-  sheets.push(Entry { start: size, item: Sheet { prefix: [0; max(rank - 2, 0)] } })
-
+  rows = try Rows<i32>.of(draft.rows)
   Flat {
     root,
     forks,
-    sheets: if rank < 2 { Counted() } else { try Counted.guided(sheets) },
+    sheets,
     repeats_rows,
-    rows: try Rows<i32>.of(draft.rows),
+    rows,
+    draft: proof_only(draft),
+    prefixes: proof_only(prefixes),
   }
+}
+
+// Returns a fork for each path, and the paths that are one index longer. They use up `room`.
+fn extend<rank>(
+  draft: Draft,
+  axis: Size,
+  paths: [Path<rank>],
+  edit room: Int,
+) -> (List<Fork>, List<Path<rank>>)? {
+  spec before = prefixes_of(paths, axis)
+  require axis < rank - 2
+  proved require draft.levels.size == rank - 1
+  proved require are_placed(draft, paths, axis), before.cover(draft, draft.size)
+  claim if result is some((forks, longer)) {
+    after = prefixes_of(longer, axis + 1)
+    are_placed(draft, longer, axis + 1)
+      and after.cover(draft, draft.size)
+      and forks.size == paths.size
+      and lead_on(draft, forks, before, after)
+  }
+
+  var forks = List<Fork>(), longer = List<Path<rank>>()
+  for at, Path { prefix, place } in paths {
+    invariant forks.size == at and are_placed(draft, longer, axis + 1)
+    invariant prefixes_of(longer, axis + 1).cover(draft, before.offset(draft, at))
+    invariant lead_on(draft, forks, before, prefixes_of(longer, axis + 1))
+
+    node = draft.levels[axis][place.at].item
+    fork = try fork_of(node, longer.size)
+    room -= node.high - node.low + 1
+    if room < 0 { return none }
+
+    spec earlier = prefixes_of(longer, axis + 1)
+    extend_path(draft, axis, prefix, place, edit longer)
+    proof one_more_fork(draft, forks, fork, before, earlier, prefixes_of(longer, axis + 1))
+    forks.push(fork)
+  }
+
+  (forks, longer)
+}
+
+// Adds a path for each index that can follow the prefix.
+inline fn extend_path<rank>(
+  draft: Draft,
+  axis: Size,
+  prefix: [i32; max(rank - 2, 0)],
+  place: Place,
+  edit longer: List<Path<rank>>,
+) {
+  require axis < rank - 2
+  proved require draft.levels.size == rank - 1
+  proved require draft.has_place(indexes(prefix, axis), place), are_placed(draft, longer, axis + 1)
+  claim are_placed(draft, longer, axis + 1)
+  claim adds_children(
+    prefixes_of(old longer, axis + 1),
+    prefixes_of(longer, axis + 1),
+    indexes(prefix, axis),
+    draft.node(axis, place.at).low,
+    draft.node(axis, place.at).high + 1,
+  )
+
+  node = draft.levels[axis][place.at].item
+  longer.reserve(node.high - node.low + 1)
+  for index in node.low..node.high + 1 {
+    invariant are_placed(draft, longer, axis + 1)
+    invariant adds_children(
+      prefixes_of(old longer, axis + 1),
+      prefixes_of(longer, axis + 1),
+      indexes(prefix, axis),
+      node.low,
+      index,
+    )
+
+    var path = Path<rank> { prefix, place: node.child(place.shifts, index - node.low) }
+    path.prefix[axis] = i32(index)
+    prove indexes(path.prefix, axis + 1) == indexes(prefix, axis) + [index]
+    proof child_place(draft, indexes(prefix, axis), place, index)
+    longer.push(path)
+  }
+}
+
+// Returns an entry for each path's sheet, and then a blank one.
+fn sheets_of<rank>(draft: Draft, paths: [Path<rank>], size: i32) -> List<Entry<Sheet<rank>, i32>>? {
+  require rank >= 2
+  proved require draft.levels.size == rank - 1, are_placed(draft, paths, rank - 2)
+  claim if result is some(sheets) {
+    sheets.size == paths.size + 1
+      and sheets[paths.size].start == size
+      and sheets[paths.size].item.fork == Fork {}
+      and every at, path in paths { is_sheet(draft, sheets[at], indexes(path.prefix, rank - 2)) }
+  }
+
+  var sheets = List<Entry<Sheet<rank>, i32>>()
+  sheets.reserve_exact(paths.size + 1)
+  for at, Path { prefix, place } in paths {
+    invariant sheets.size == at
+    invariant every done in 0..at {
+      is_sheet(draft, sheets[done], indexes(paths[done].prefix, rank - 2))
+    }
+
+    Entry { start, item: node } = draft.levels[rank - 2][place.at]
+    shift = try i32.of(place.shifts + node.shift)
+    sheet = Sheet<rank> { prefix, fork: try fork_of(node, node.first), shift }
+    sheets.push(Entry { start: i32(place.shifts + start), item: sheet })
+  }
+
+  sheets.push(Entry { start: size, item: Sheet { prefix: [0; max(rank - 2, 0)] } })
+  sheets
 }
 
 fn fork_of(node: Node, first: Int) -> Fork? {

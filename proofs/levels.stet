@@ -50,6 +50,7 @@ spec fn has_windows_for(
   next: Lines,
 ) -> Bool {
   has_one_each(windows)
+    and windows.size <= count
     and (every window in windows {
       state = states.get(window.parent)
       (low, high) = (low_in(axis, state), high_in(axis, state))
@@ -107,6 +108,7 @@ spec fn differ_only_in_first(before: [Entry<Node, Int>], after: [Entry<Node, Int
 spec fn links(nodes: [Entry<Node, Int>], axis: Axis, states: States, next: States) -> Bool {
   nodes.size == states.points.size + 1
     and has_nodes_for(nodes, axis, states, states.points.size)
+    and (nodes.size != 2 or nodes[0].item.low > nodes[0].item.high or nodes[0].item.first == 0)
     and every at in 0..states.points.size {
       every index in nodes[at].item.low..=nodes[at].item.high {
         leads_to(nodes[at].item, index, later_sums(axis, states.get(at)), next)
