@@ -6,8 +6,8 @@
 part proofs/flat
 
 import ./building {
-  Draft, Node, Place, branch_is_sound, child_is_inside, child_place, dead_end, descends,
-  has_strides, node_adds_up, slot_in_row,
+  Draft, Node, Place, branch_is_sound, child_is_inside, child_place, dead_end, counts_rise,
+  descends, has_strides, node_adds_up, slot_in_row,
 }
 import ./counted { Counted, Entry }
 import ./rows { Row, RowPlace, Rows }
@@ -204,21 +204,51 @@ fn fork_of(node: Node, first: Int) -> Fork? {
 }
 
 inline fn Flat.fork(self, axis: Int, at: Int) -> Fork {
+  claim if 0 <= axis < rank - 2 and @prefixes[axis].items.get(at) is some(prefix) {
+    result.leads_on(@draft, prefix, @prefixes[axis + 1])
+  }
+
+  claim axis == 0 or 0 <= at < @prefixes[axis].items.size
+
   if axis == 0 { @root } else { @forks[axis - 1][at] }
 }
 
 // Returns the fork or the sheet that a prefix leads to.
 inline fn Flat.follow(self, prefix: [Int]) -> Int? {
+  claim if prefix.size <= rank - 2 {
+    if result is some(at) {
+      @prefixes[prefix.size].has(at, prefix)
+    } else {
+      not @draft.leads(prefix)
+    }
+  }
+
   var at = 0
-  for axis, index in prefix { at = try @fork(axis, at).child(index) }
+  for axis, index in prefix {
+    invariant prefix.size > rank - 2 or @prefixes[axis].has(at, prefix[..axis])
+
+    proof dead_end(@draft, prefix, axis + 1)
+    prove prefix[..axis] + [index] == prefix[..axis + 1]
+    at = try @fork(axis, at).child(index)
+  }
+
   at
 }
 
 // Calls `use` with the row that follows all but the last index, with its offset as its `start`.
 pub inline fn Flat.with_row_after<rank, R>(self, prefix: [Int], use: fn(Row) -> R?) -> R? {
+  claim if prefix.size == rank - 1 and not @draft.leads(prefix) { result is none }
+  claim if prefix.size == rank - 1 and @draft.leads(prefix) {
+    any row: Row { @draft.has_row(prefix, row) and identical(result, use(row)) }
+  }
+
   if rank < 2 { return use(@rows.row(0)) }
 
-  sheet = @sheet(try @follow(prefix[..rank - 2])).item
+  proof if prefix.size == rank - 1 { dead_end(@draft, prefix, rank - 2) }
+  sheet_at = try @follow(prefix[..rank - 2])
+  entry = @sheet(sheet_at)
+  sheet = entry.item
+  proof if prefix.size == rank - 1 { row_in_sheet(@draft, entry, @repeats_rows, prefix) }
   at = try sheet.fork.child(prefix[rank - 2])
   if @repeats_rows {
     step = prefix[rank - 2] - sheet.fork.low
@@ -231,6 +261,9 @@ pub inline fn Flat.with_row_after<rank, R>(self, prefix: [Int], use: fn(Row) -> 
 
 // With two indexes, the root is the only sheet.
 inline fn Flat.sheet(self, at: Int) -> Entry<Sheet<rank>, i32> {
+  claim if rank > 2 or (rank == 2 and at == 0) { @sheets.entries.get(at) == result }
+
+  proof if rank == 2 { node_adds_up(@draft, 0, 0) }
   if rank == 2 {
     Entry { start: 0, item: Sheet<rank> { prefix: [0; max(rank - 2, 0)], fork: @root } }
   } else {
@@ -241,17 +274,27 @@ inline fn Flat.sheet(self, at: Int) -> Entry<Sheet<rank>, i32> {
 // Returns the offsets at which a prefix's tuples start and end. It leaves out two indexes or more.
 pub fn Flat.under(self, prefix: [Int]) -> (Int, Int)? {
   require prefix.size <= rank - 2
+  claim @draft.has_span(prefix, result)
 
   // In each level, what's under the prefix is the entries `from..to`.
   var from = try @follow(prefix)
   var to = from + 1
   for axis in prefix.size..rank - 2 {
+    invariant 0 <= from <= @prefixes[axis].items.size and 0 <= to <= @prefixes[axis].items.size
+    invariant @prefixes[axis].offset(@draft, from) == @draft.branch(prefix).start
+    invariant @prefixes[axis].offset(@draft, to) == @draft.branch(prefix).end
+
     if from == to { return none }
     (first, last) = (@fork(axis, from), @fork(axis, to - 1))
     (from, to) = (Int(first.base) + first.low, Int(last.base) + last.high + 1)
   }
 
   (@sheets.start(from), @sheets.start(to))
+}
+
+// Whether a tuple is in this sheet.
+pub spec fn Flat.is_sheet_of(self, tuple: [Int], at: Int) -> Bool {
+  rank < 2 or (tuple.size == rank and @prefixes[rank - 2].has(at, tuple[..rank - 2]))
 }
 
 // Writes the tuple at an offset that's in range, and which sheet it's in.
@@ -262,27 +305,45 @@ pub inline fn Flat.find(
   edit sheet_at: Int,
 ) -> RowPlace {
   require rank >= 1
+  spec is_in_range = 0 <= offset < @draft.size
+  claim if is_in_range { @draft.slot(tuple) == Int(offset) }
+  claim if is_in_range { @draft.has_row_place(tuple[..rank - 1], result) }
+  claim if is_in_range { @is_sheet_of(tuple, sheet_at) }
 
   if rank < 2 {
     tuple[0] = @rows.row(0).low + offset
+    proof slot_in_row(@draft, tuple)
     return RowPlace {}
   }
 
   sheet_at = if rank == 2 { 0 } else { @sheets.find(offset) }
-  Entry { start, item: sheet } = @sheet(sheet_at)
+  entry = @sheet(sheet_at)
+  Entry { start, item: sheet } = entry
   for axis in 0..rank - 2 { tuple[axis] = sheet.prefix[axis] }
+  spec prefix = indexes(sheet.prefix, rank - 2)
+  prove tuple[..rank - 2] == prefix
+  prove if is_in_range {
+    @prefixes[rank - 2].has(sheet_at, prefix)
+      and is_sheet(@draft, entry, prefix)
+      and @draft.leads(prefix)
+      and start <= offset < @draft.branch(prefix).end
+  }
 
   Fork { low, high, base } = sheet.fork
   if @repeats_rows {
     row = @rows.row(Int(base) + low)
     tuple[rank - 2] = low + (Int(offset) - start) / row.size
     tuple[rank - 1] = row.low + (Int(offset) - start) % row.size
+    prove tuple[..rank - 2] == prefix
+    proof if is_in_range { found_in_repeats(@draft, entry, offset, tuple) }
     return RowPlace { at: Int(base) + low, step: 0, siblings: high - tuple[rank - 2] }
   }
 
   (at, index) = @rows.find(Int(offset) - sheet.shift)
   tuple[rank - 2] = at - base
   tuple[rank - 1] = index
+  prove tuple[..rank - 2] == prefix
+  proof if is_in_range { found_in_rows(@draft, entry, offset, tuple) }
   RowPlace { at, step: 1, siblings: high - tuple[rank - 2] }
 }
 

@@ -4,6 +4,10 @@ part of flat
 // The prefixes of one size that have a path, in order.
 spec data Prefixes { items: [[Int]] }
 
+spec fn Prefixes.has(self, at: Int, prefix: [Int]) -> Bool {
+  0 <= at < @items.size and @items[at] == prefix
+}
+
 // Where the tuples under prefix number `at` should start.
 spec fn Prefixes.offset(self, draft: Draft, at: Int) -> Int {
   previous = @items.get(at - 1) else return 0
@@ -144,11 +148,135 @@ spec fn has_sheets<rank>(
   prefixes: Prefixes,
   repeats_rows: Bool,
 ) -> Bool {
-  nodes = draft.levels.last() else return false
   count = prefixes.items.size
-  has_strides(nodes, nodes.size - 1, repeats_rows)
+  repeats(draft, repeats_rows)
     and sheets.size == count + 1
     and sheets[count].start == draft.size
     and sheets[count].item.fork == Fork {}
     and every at, prefix in prefixes.items { is_sheet(draft, sheets[at], prefix) }
+}
+
+spec fn repeats(draft: Draft, repeats_rows: Bool) -> Bool {
+  nodes = draft.levels.last() else return false
+  has_strides(nodes, nodes.size - 1, repeats_rows)
+}
+
+// Where a sheet has the row that follows all but the last index.
+proof fn row_in_sheet<rank>(
+  draft: Draft,
+  entry: Entry<Sheet<rank>, i32>,
+  repeats_rows: Bool,
+  prefix: [Int],
+) {
+  require rank >= 2, prefix.size == draft.levels.size == rank - 1
+
+  spec (earlier, index) = (prefix[..rank - 2], prefix[rank - 2])
+  spec (fork, shift) = (entry.item.fork, entry.item.shift)
+  spec row = draft.branch(prefix)
+
+  require draft.leads(earlier), is_sheet(draft, entry, earlier), repeats(draft, repeats_rows)
+
+  claim draft.leads(prefix) == (fork.low <= index <= fork.high)
+  claim if draft.leads(prefix) {
+    size = draft.rows.size_of(row.at)
+    row.at == fork.base + (if repeats_rows { Int(fork.low) } else { index })
+      and 0 <= row.at < draft.rows.count()
+      and row.start
+        == draft.rows.start_of(row.at)
+          + shift
+          + (if repeats_rows { (index - fork.low) * size } else { 0 })
+      and row.end == row.start + size
+      and row.low == draft.rows.low_of(row.at)
+      and (draft.node(rank - 2, draft.branch(earlier).at).stride > 0) == repeats_rows
+  }
+
+  branch_is_sound(draft, earlier)
+  node_adds_up(draft, rank - 2, draft.branch(earlier).at)
+}
+
+spec fn is_in_sheet<rank>(
+  draft: Draft,
+  entry: Entry<Sheet<rank>, i32>,
+  offset: Int,
+  tuple: [Int],
+) -> Bool {
+  rank >= 2
+    and tuple.size == rank
+    and draft.levels.size == rank - 1
+    and draft.leads(tuple[..rank - 2])
+    and is_sheet(draft, entry, tuple[..rank - 2])
+    and entry.start <= offset < draft.branch(tuple[..rank - 2]).end
+}
+
+// The search by offset, in a sheet that repeats its first row.
+proof fn found_in_repeats<rank>(
+  draft: Draft,
+  entry: Entry<Sheet<rank>, i32>,
+  offset: Int,
+  tuple: [Int],
+) {
+  spec (low, high, base) = (entry.item.fork.low, entry.item.fork.high, entry.item.fork.base)
+  spec size = draft.rows.size_of(base + low)
+
+  require is_in_sheet(draft, entry, offset, tuple), repeats(draft, true), size != 0
+  require tuple[rank - 2] == low + (offset - entry.start) / size
+  require tuple[rank - 1] == draft.rows.low_of(base + low) + (offset - entry.start) % size
+
+  claim draft.slot(tuple) == offset
+  claim draft.has_row_place(tuple[..rank - 1], RowPlace {
+    at: base + low,
+    step: 0,
+    siblings: high - tuple[rank - 2],
+  })
+
+  branch_is_sound(draft, tuple[..rank - 2])
+  node_adds_up(draft, rank - 2, draft.branch(tuple[..rank - 2]).at)
+  prove size > 0 and offset - entry.start < (high - low + 1) * size
+  prove low <= tuple[rank - 2] <= high
+  row_in_sheet(draft, entry, true, tuple[..rank - 1])
+  slot_in_row(draft, tuple)
+}
+
+// The same, in a sheet that has a row for each index.
+proof fn found_in_rows<rank>(
+  draft: Draft,
+  entry: Entry<Sheet<rank>, i32>,
+  offset: Int,
+  tuple: [Int],
+) {
+  require is_in_sheet(draft, entry, offset, tuple), repeats(draft, false)
+
+  spec (high, base) = (entry.item.fork.high, entry.item.fork.base)
+  spec (at, count) = (base + tuple[rank - 2], offset - entry.item.shift)
+
+  require if 0 <= count < draft.rows.start_of(draft.rows.count()) {
+    0 <= at < draft.rows.count()
+      and draft.rows.start_of(at) <= count < draft.rows.start_of(at + 1)
+      and tuple[rank - 1] == draft.rows.low_of(at) + (count - draft.rows.start_of(at))
+  }
+
+  claim draft.slot(tuple) == offset
+  claim draft.has_row_place(tuple[..rank - 1], RowPlace {
+    at,
+    step: 1,
+    siblings: high - tuple[rank - 2],
+  })
+
+  prefix = tuple[..rank - 2]
+  sheet = draft.branch(prefix)
+  branch_is_sound(draft, prefix)
+  node_adds_up(draft, rank - 2, sheet.at)
+  descends(
+    draft,
+    prefix,
+    offset,
+    sheet.at,
+    offset - sheet.start + draft.start(rank - 2, sheet.at),
+    tuple[rank - 2],
+    at,
+    count,
+  )
+  prove prefix + [tuple[rank - 2]] == tuple[..rank - 1]
+  row_in_sheet(draft, entry, false, tuple[..rank - 1])
+  slot_in_row(draft, tuple)
 }
