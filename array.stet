@@ -1,5 +1,6 @@
 // Keeps a value for each tuple of a layout.
 import parallel
+import ./building { slots_differ }
 import ./layout { Layout, Run }
 import ./moves { cuts_of, each_move }
 
@@ -70,12 +71,25 @@ pub inline fn Array.get(self, tuple: [Int; rank]) -> edit T? {
 
 pub inline fn Array.set(edit self, tuple: [Int; rank], take value: T) fails OutOfBounds {
   require rank >= 1
+  claim fails == not @layout.allows(tuple)
   claim fails == (@layout.offset(tuple) is none)
   claim if fails { identical(self, old self) }
   claim if succeeds { identical(@get(tuple), some(old value)) }
+  claim every other: [Int; rank] {
+    other == tuple or identical(@get(other), (old self).get(other))
+  }
+
   claim identical(@layout, old @layout)
   claim every at in 0..@slots.size {
     @layout.offset(tuple) == at or identical(@slots[at], (old @slots)[at])
+  }
+
+  prove every other: [Int; rank] {
+    other == tuple
+      or @layout.draft().slot(other) is none
+      or @layout.draft().slot(other) != @layout.draft().slot(tuple)
+  } by {
+    slots_differ(@layout.draft(), other, tuple)
   }
 
   offset = @layout.offset(tuple) else fail OutOfBounds { tuple: copy tuple[..] }

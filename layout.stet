@@ -1,7 +1,7 @@
 // Converts between tuples of indexes and offsets.
-import ./bounds { Axis }
+import ./bounds { Axis, allows, are_well_formed }
 import ./notation { NotationError, parse_axes }
-import ./building { LayoutError, build }
+import ./building { Draft, LayoutError, branch_is_sound, build, slot_in_row }
 import ./flat { Flat }
 import ./rows { Row, RowPlace, Strip }
 import ./tables { Tables }
@@ -11,15 +11,39 @@ const no_limit = 1 << 56
 
 // Numbers the allowed tuples of `rank` indexes from 0, in order, with the last index moving
 // fastest.
-pub type Layout<rank> { tables: AnyTables<rank>, entries: Int, pub readonly size: Int }
+pub type Layout<rank> {
+  tables: AnyTables<rank>,
+  entries: Int,
+  pub readonly size: Int,
+  pub readonly axes: ProofOnly<List<Axis>>,
+}
+  claim @axes.size == rank and @tables.draft().lays_out(@axes) and @size == @tables.draft().size
 
 type AnyTables<rank> = flat(Flat<rank>) | general(Tables<rank>)
+
+spec fn AnyTables.draft(self) -> Draft {
+  match self {
+    :flat(flat) => flat.draft
+    :general(tables) => tables.draft
+  }
+}
+
+// The tables as they were built. Whichever form they're kept in, lookups give this one's answers.
+internal spec fn Layout.draft(self) -> Draft {
+  claim result.levels.size == rank - 1 and result.size == @size
+
+  @tables.draft()
+}
+
+// Whether the bounds that the layout was made from allow this tuple.
+pub spec fn Layout.allows(self, tuple: [Int; rank]) -> Bool { allows(@axes, tuple) }
 
 // Lays out the tuples that these axes allow, outermost first. The tables take as much memory as
 // they need, so pass `max_table_entries` if the bounds come from outside.
 pub fn Layout.new(axes: [Axis; rank], max_table_entries: Size = no_limit) -> Layout<rank>
     fails LayoutError {
   require rank >= 1
+  claim if succeeds { result.axes == axes[..] and are_well_formed(axes) }
 
   Layout.built(axes, max_table_entries, may_be_flat: true)
 }
@@ -28,6 +52,7 @@ pub fn Layout.new(axes: [Axis; rank], max_table_entries: Size = no_limit) -> Lay
 internal fn Layout.built(axes: [Axis; rank], max_entries: Size, may_be_flat: Bool) -> Layout<rank>
     fails LayoutError {
   require rank >= 1
+  claim if succeeds { result.axes == axes[..] and are_well_formed(axes) }
 
   draft = build(axes, max_entries)
   tables: AnyTables<rank> = if may_be_flat and Flat<rank>.of(draft) is some(flat) {
@@ -36,13 +61,14 @@ internal fn Layout.built(axes: [Axis; rank], max_entries: Size, may_be_flat: Boo
     :general(Tables.new(draft))
   }
 
-  Layout { tables, entries: draft.entries, size: draft.size }
+  Layout { tables, entries: draft.entries, size: draft.size, axes: proof_only(axes) }
 }
 
 // Like `new`, with each axis written as a line such as "-l <= m <= l".
 pub fn Layout.parse(lines: [Str; rank], max_table_entries: Size = no_limit) -> Layout<rank>
     fails NotationError | LayoutError {
   require rank >= 1
+  claim if succeeds { result.axes == parse_axes(lines)[..] }
 
   Layout.new(parse_axes(lines), max_table_entries)
 }
@@ -54,7 +80,11 @@ pub fn Layout.table_entries(self) -> Int { @entries }
 // Returns a tuple's offset, or none if it's outside the bounds.
 pub inline fn Layout.offset(self, tuple: [Int; rank]) -> Int? {
   require rank >= 1
+  claim (result is not none) == @allows(tuple)
+  claim if result is some(offset) { 0 <= offset < @size }
+  claim result == @draft().slot(tuple)
 
+  proof slot_in_row(@draft(), tuple)
   match @tables {
     :flat(flat) => flat.with_row_after(tuple[..rank - 1], row => row.count_at(tuple[rank - 1]))
     :general(tables) => general_offset(tables, tuple)
@@ -64,13 +94,17 @@ pub inline fn Layout.offset(self, tuple: [Int; rank]) -> Int? {
 // This and `general_tuple` aren't `inline`, which keeps a caller's loops smaller.
 fn general_offset<rank>(tables: Tables<rank>, tuple: [Int; rank]) -> Int? {
   require rank >= 1
+  claim result == tables.draft.slot(tuple)
 
+  proof slot_in_row(tables.draft, tuple)
   (try tables.row_after(tuple[..rank - 1])).count_at(tuple[rank - 1])
 }
 
 // Returns the tuple at an offset, or none if the offset isn't in `0..size`.
 pub inline fn Layout.tuple(self, offset: Int) -> [Int; rank]? {
   require rank >= 1
+  claim (result is not none) == (0 <= offset < @size)
+  claim if result is some(tuple) { @allows(tuple) and @draft().slot(tuple) == offset }
 
   if offset < 0 or offset >= @size { return none }
 
@@ -85,6 +119,7 @@ pub inline fn Layout.tuple(self, offset: Int) -> [Int; rank]? {
 
 fn general_tuple<rank>(tables: Tables<rank>, offset: Int) -> [Int; rank] {
   require rank >= 1
+  claim if 0 <= offset < tables.draft.size { tables.draft.slot(result) == offset }
 
   var tuple = [0; rank], path = [0; rank]
   _ = tables.find(offset, edit tuple, edit path)
@@ -100,6 +135,8 @@ inline fn Layout.strip(self, place: RowPlace, offset: Int) -> Strip {
 
 // Returns the row that follows all but the last index, with its offset as its `start`.
 internal inline fn Layout.row_after(self, prefix: [Int]) -> Row? {
+  claim if prefix.size == rank - 1 { @draft().has_row(prefix, result) }
+
   match @tables {
     :flat(flat) => flat.with_row_after(prefix, row => some(row))
     :general(tables) => tables.row_after(prefix)
@@ -111,7 +148,18 @@ pub data Block { offset: Int, size: Int }
 
 // Returns the offsets of all the tuples that begin with these indexes, or none if no tuple does.
 pub fn Layout.block(self, prefix: [Int]) -> Block? {
+  spec branch = @draft().branch(prefix)
+  claim (result is not none) == (@draft().leads(prefix) and branch.start < branch.end)
+  claim if result is some(block) {
+    block.offset == branch.start and block.offset + block.size == branch.end
+  }
+
   if prefix.size > rank { return none }
+
+  proof {
+    if @draft().leads(prefix) { branch_is_sound(@draft(), prefix) }
+    if prefix.size == rank { slot_in_row(@draft(), prefix) }
+  }
 
   if rank >= 2 and prefix.size <= rank - 2 {
     (start, end) = try match @tables {
@@ -154,11 +202,23 @@ pub fn Run.offset_of(self, index: Int) -> Int {
   @offset + (index - @low())
 }
 
+// Whether this is one of the layout's runs. proved.stet says what follows from that.
+pub spec fn Layout.has_run(self, run: Run<rank>) -> Bool {
+  require rank >= 1
+
+  row = Row { low: run.first[rank - 1], start: run.offset, size: run.size }
+  run.size > 0 and @draft().has_row(run.first[..rank - 1], row)
+}
+
 // Returns the run whose tuples begin with these indexes, or none if no tuple does.
 pub fn Layout.run(self, prefix: [Int; rank - 1]) -> Run<rank>? {
   require rank >= 1
+  spec branch = @draft().branch(prefix)
+  claim (result is not none) == (@draft().leads(prefix) and branch.start < branch.end)
+  claim if result is some(run) { run.first[..rank - 1] == prefix[..] and @has_run(run) }
 
   row = try @row_after(prefix)
+  proof branch_is_sound(@draft(), prefix)
   if row.size == 0 { return none }
 
   var first = [row.low; rank]

@@ -222,3 +222,31 @@ pub proof fn descends(
 
   prove node.low <= index <= node.high
 }
+
+pub proof fn slots_differ(draft: Draft, a: [Int], b: [Int]) {
+  require a.size == b.size == draft.levels.size + 1
+  claim if draft.slot(a) is some(slot_a) and draft.slot(b) is some(slot_b) {
+    (slot_a == slot_b) == (a == b) and (slot_a < slot_b) == comes_before(a, b)
+  }
+
+  if draft.leads(a) and draft.leads(b) {
+    branches_are_in_order(draft, a, b)
+    branch_is_sound(draft, a)
+    branch_is_sound(draft, b)
+  }
+}
+
+// A tuple's slot is under a prefix just if the tuple begins with it.
+pub proof fn slot_is_under(draft: Draft, tuple: [Int], prefix: [Int]) {
+  require draft.leads(tuple), tuple.size == draft.levels.size + 1
+
+  spec branch = draft.branch(prefix)
+  claim prefix.is_prefix_of(tuple)
+    == (draft.leads(prefix) and branch.start <= draft.branch(tuple).start < branch.end)
+
+  branch_is_sound(draft, tuple)
+  if prefix.size <= tuple.size {
+    branch_is_inside(draft, tuple, prefix.size)
+    if draft.leads(prefix) { branches_are_in_order(draft, prefix, tuple[..prefix.size]) }
+  }
+}
