@@ -118,3 +118,10 @@ pub spec fn Draft.has_row_place(self, prefix: [Int], place: RowPlace) -> Bool {
     and place.step == (if @node(prefix.size - 1, sheet.at).stride == 0 { 1 } else { 0 })
     and place.siblings == sheet.high - index
 }
+
+// Whether a tuple's row is at this place, and starts where an earlier tuple's sheet ends.
+pub spec fn Draft.follows_sheet(self, earlier: [Int], tuple: [Int], place: RowPlace) -> Bool {
+  earlier.size == tuple.size >= 2
+    and @has_row_place(tuple[..tuple.size - 1], place)
+    and @branch(tuple[..tuple.size - 1]).start == @branch(earlier[..tuple.size - 2]).end
+}

@@ -7,11 +7,11 @@
 // As an index counts up, the next state moves along a straight line. The next level keeps the
 // states of each line in order, so a node's children are side by side, and nodes whose ranges
 // overlap on a line share them. One running count over that level then serves every parent.
-part draft, branches, proofs/states, proofs/levels, proofs/order, proofs/meaning
+part draft, branches, proofs/states, proofs/levels, proofs/order, proofs/meaning, proofs/runs
 
 import ./bounds { Axis, Bound, allows, are_well_formed }
 import ./counted { Entry, is_rising }
-import ./rows { Band, DraftRows, Row, RowPlace, starts_rise }
+import ./rows { Band, DraftRows, Row, RowPlace, Strip, starts_rise }
 
 type Nodes = List<Entry<Node, Int>>
 

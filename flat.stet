@@ -6,8 +6,8 @@
 part proofs/flat
 
 import ./building {
-  Draft, Node, Place, branch_is_sound, child_is_inside, child_place, dead_end, counts_rise,
-  descends, has_strides, node_adds_up, slot_in_row,
+  Draft, Node, Place, branch_is_sound, child_follows, child_is_inside, child_place, dead_end,
+  counts_rise, descends, has_strides, node_adds_up, slot_in_row,
 }
 import ./counted { Counted, Entry }
 import ./rows { Row, RowPlace, Rows }
@@ -350,13 +350,27 @@ pub inline fn Flat.find(
 // Moves a tuple on to the first row of the next sheet, or returns none if that sheet is empty.
 pub inline fn Flat.next_sheet(self, edit tuple: [Int; rank], edit sheet_at: Int) -> RowPlace? {
   require rank >= 3
+  claim if @is_sheet_of(old tuple, old sheet_at) and result is some(place) {
+    @is_sheet_of(tuple, sheet_at) and @draft.follows_sheet(old tuple, tuple, place)
+  }
 
+  spec is_in_sheet = @is_sheet_of(tuple, sheet_at)
   sheet_at += 1
-  sheet = @sheet(sheet_at).item
+  entry = @sheet(sheet_at)
+  sheet = entry.item
   Fork { low, high, base } = sheet.fork
   if low > high { return none }
 
   for axis in 0..rank - 2 { tuple[axis] = sheet.prefix[axis] }
   tuple[rank - 2] = low
+  spec prefix = indexes(sheet.prefix, rank - 2)
+  prove tuple[..rank - 2] == prefix and tuple[..rank - 1] == prefix + [low]
+  proof if is_in_sheet {
+    prove @prefixes[rank - 2].has(sheet_at, prefix) and is_sheet(@draft, entry, prefix)
+    child_follows(@draft, prefix, low)
+    row_in_sheet(@draft, entry, @repeats_rows, tuple[..rank - 1])
+    node_adds_up(@draft, rank - 2, @draft.branch(prefix).at)
+  }
+
   RowPlace { at: Int(base) + low, step: Int(not @repeats_rows), siblings: Int(high) - low }
 }

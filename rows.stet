@@ -173,8 +173,25 @@ pub data RowPlace { at: Int = 0, step: Int = 0, siblings: Int = 0 }
 // run before it, and its last index starts `slope` later.
 pub data Strip { low: Int = 0, offset: Int = 0, size: Int = 0, count: Int = 0, slope: Int = 0 }
 
+pub spec fn DraftRows.is_in_strip(self, at: Int, strip: Strip, step: Int) -> Bool {
+  @size_of(at) == strip.size and @low_of(at) == strip.low + step * strip.slope
+}
+
+// Whether the strip has the row at this place, and some of its siblings. It only has more than one
+// if they're the same row, or in the band.
+pub spec fn DraftRows.has_strip(self, place: RowPlace, strip: Strip) -> Bool {
+  1 <= strip.count <= place.siblings + 1
+    and (strip.count == 1 or place.step == 0 or place.at >= @band.from)
+    and every step in 0..strip.count { @is_in_strip(place.at + step * place.step, strip, step) }
+}
+
 // The longest strip that's known to start at a row, which is at this offset.
 pub inline fn Rows.strip(self, place: RowPlace, offset: Int) -> Strip {
+  claim result.offset == offset
+  claim if @draft.is_sound() and 0 <= place.step <= 1 and place.siblings >= 0 {
+    @draft.has_strip(place, result)
+  }
+
   row = @row(place.at)
   strip = Strip { low: row.low, offset, size: row.size, count: 1 }
   if place.step == 0 { return Strip { ..strip, count: place.siblings + 1 } }
@@ -185,6 +202,14 @@ pub inline fn Rows.strip(self, place: RowPlace, offset: Int) -> Strip {
 
 // Returns the row's next sibling, if that's the next listed row before the band, and isn't empty.
 pub inline fn Rows.next_listed(self, place: RowPlace) -> Row? {
+  claim if @draft.is_sound() and result is some(row) {
+    @draft.has_row(place.at + 1, row, 0)
+      and row.size > 0
+      and place.siblings != 0
+      and place.step != 0
+      and place.at + 1 < @draft.band.from
+  }
+
   if place.siblings == 0 or place.step == 0 or place.at >= @band.from.int() - 1 { return none }
   row = @listed_row(place.at + 1)
   if row.size > 0 { row } else { none }

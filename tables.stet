@@ -1,7 +1,8 @@
 // Counting tables that suit any bounds, and the lookups in them. building.stet says how they're
 // made, and flat.stet has a faster form that suits most.
 import ./building {
-  Draft, Node, Place, branch_is_sound, child_place, dead_end, slot_in_row, is_under, descends,
+  Draft, Node, Place, branch_is_sound, child_follows, child_place, dead_end, slot_in_row, is_under,
+  descends,
 }
 import ./counted { Counted, Entry }
 import ./rows { Row, RowPlace, Rows }
@@ -160,19 +161,55 @@ pub inline fn Tables.next_sheet(
   edit path: [Int; rank],
 ) -> RowPlace? {
   require rank >= 3
+  spec is_in_sheet =
+    @draft.leads((old tuple)[..rank - 2]) and is_path(@draft, old tuple, old path, rank - 1)
+  spec end = @draft.branch((old tuple)[..rank - 2]).end
+  claim if is_in_sheet and result is some(place) {
+    is_path(@draft, tuple, path, rank - 1) and @draft.follows_sheet(old tuple, tuple, place)
+  }
 
   // As in an odometer, the innermost index that can go up does so, and the later ones start over.
   var raised = rank - 3
-  while tuple[raised] == @levels[raised].entries[path[raised]].item.high { raised -= 1 }
+  while tuple[raised] == @levels[raised].entries[path[raised]].item.high {
+    invariant -1 <= raised <= rank - 3
+    invariant if is_in_sheet {
+      @draft.leads(tuple[..raised + 1]) and @draft.branch(tuple[..raised + 1]).end == end
+    }
+
+    prove tuple[..raised] + [tuple[raised]] == tuple[..raised + 1]
+    proof if is_in_sheet { child_follows(@draft, tuple[..raised], tuple[raised]) }
+    raised -= 1
+  }
+
+  spec var prefix: [Int] = tuple[..raised] + [tuple[raised] + 1]
+  prove tuple[..raised] + [tuple[raised]] == tuple[..raised + 1]
+  proof if is_in_sheet { child_follows(@draft, tuple[..raised], tuple[raised] + 1) }
+  prove if is_in_sheet {
+    every axis in 0..=raised { path[axis] == @draft.branch(prefix[..axis]).at }
+  }
+
   tuple[raised] += 1
 
   var node = @levels[raised].entries[path[raised]].item
   var at: Int = node.first + if node.stride == 0 { tuple[raised] - node.low } else { 0 }
   for axis in raised + 1..rank - 1 {
+    invariant tuple[..axis] == prefix
+    invariant if is_in_sheet {
+      @draft.leads(prefix)
+        and at == @draft.branch(prefix).at
+        and @draft.branch(prefix).start == end
+        and node == @draft.node(axis - 1, path[axis - 1])
+        and (axis == raised + 1 or prefix[axis - 1] == node.low)
+        and every done in 0..axis { path[done] == @draft.branch(prefix[..done]).at }
+    }
+
     node = @levels[axis].entries[at].item
     if node.low > node.high { return none }
+    proof if is_in_sheet { child_follows(@draft, prefix, node.low) }
     (tuple[axis], path[axis], at) = (node.low, at, node.first)
+    spec prefix = prefix + [node.low]
   }
 
+  proof if is_in_sheet { child_follows(@draft, prefix[..rank - 2], node.low) }
   row_place(node, at, node.low)
 }

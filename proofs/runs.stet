@@ -1,0 +1,172 @@
+// How rows follow one another, for the proofs of the walk over the runs.
+part of building
+
+// The prefix whose last index is `step` more.
+pub spec fn sibling(prefix: [Int], step: Int) -> [Int] {
+  opaque
+
+  claim result.size == prefix.size and (step != 0 or result == prefix)
+  claim if prefix.last() is some(index) {
+    result[..prefix.size - 1] == prefix[..prefix.size - 1]
+      and result[prefix.size - 1] == index + step
+  }
+
+  index = prefix.last() else return prefix
+  prefix[..prefix.size - 1] + [index + step]
+}
+
+// Whether the row after this prefix is number `step` of the strip.
+pub spec fn Draft.is_in_strip(self, prefix: [Int], strip: Strip, step: Int) -> Bool {
+  row = @branch(prefix)
+  prefix.size == @levels.size
+    and @leads(prefix)
+    and row.start == strip.offset + step * strip.size
+    and row.end == row.start + strip.size
+    and row.low == strip.low + step * strip.slope
+}
+
+// Whether the strip's rows are those after this prefix and its next siblings.
+pub spec fn Draft.has_strip(self, prefix: [Int], strip: Strip) -> Bool {
+  strip.count >= 1
+    and @is_in_strip(prefix, strip, 0)
+    and every step in 0..strip.count { @is_in_strip(sibling(prefix, step), strip, step) }
+}
+
+// Whether an offset is between runs, or at either end.
+pub spec fn Draft.is_cut(self, offset: Int) -> Bool {
+  opaque
+
+  0 <= offset <= @size and every prefix: List<Int> {
+    if prefix.size == @levels.size and @leads(prefix) {
+      not (@branch(prefix).start < offset < @branch(prefix).end)
+    }
+  }
+}
+
+pub proof fn ends_are_cuts(draft: Draft) {
+  claim draft.is_cut(0) and draft.is_cut(draft.size)
+
+  branch_is_sound(draft, [])
+  prove every prefix: List<Int> {
+    if draft.leads(prefix) {
+      0 <= draft.branch(prefix).start and draft.branch(prefix).end <= draft.size
+    }
+  } by {
+    branch_is_sound(draft, prefix)
+  }
+}
+
+proof fn indexes_fit(draft: Draft, prefix: [Int]) {
+  require draft.leads(prefix), prefix.size <= draft.levels.size
+  claim every index in prefix { Int.min_value() <= index <= Int.max_value() }
+
+  if prefix.size > 0 {
+    indexes_fit(draft, prefix[..prefix.size - 1])
+    branch_is_sound(draft, prefix[..prefix.size - 1])
+  }
+}
+
+// A row starts and ends at cuts, and has none inside.
+pub proof fn row_is_between_cuts(draft: Draft, prefix: [Int], offset: Int) {
+  spec row = draft.branch(prefix)
+
+  require draft.leads(prefix), prefix.size == draft.levels.size
+
+  claim draft.is_cut(row.start)
+    and draft.is_cut(row.end)
+    and 0 <= row.start <= row.end <= draft.size
+  claim if draft.is_cut(offset) { offset <= row.start or row.end <= offset }
+
+  indexes_fit(draft, prefix)
+  branch_is_sound(draft, prefix)
+  prove every other: List<Int> {
+    if other.size == prefix.size and draft.leads(other) {
+      other == prefix
+        or draft.branch(other).end <= row.start
+        or row.end <= draft.branch(other).start
+    }
+  } by {
+    branches_are_in_order(draft, prefix, other)
+  }
+}
+
+// Where a later sibling's row is. It starts where the one before it ends.
+pub proof fn sibling_place(draft: Draft, prefix: [Int], place: RowPlace, step: Int) {
+  spec row = draft.branch(sibling(prefix, step))
+
+  require prefix.size == draft.levels.size,
+    draft.has_row_place(prefix, place),
+    0 <= step <= place.siblings
+
+  claim draft.leads(sibling(prefix, step)) and draft.is_branch(prefix.size, row)
+  claim row.at == place.at + step * place.step
+  claim step == 0 or row.start == draft.branch(sibling(prefix, step - 1)).end
+  claim if step == place.siblings {
+    row.end == draft.branch(prefix[..max(prefix.size - 1, 0)]).end
+  }
+
+  branch_is_sound(draft, prefix)
+  if prefix.last() is some(index) {
+    level = prefix.size - 1
+    sheet = draft.branch(prefix[..level])
+    branch_is_sound(draft, prefix[..level])
+    node_adds_up(draft, level, sheet.at)
+    child_is_inside(draft, level, sheet, index + step)
+    if step > 0 { child_is_inside(draft, level, sheet, index + step - 1) }
+  }
+}
+
+proof fn row_is_in_strip(draft: Draft, prefix: [Int], place: RowPlace, strip: Strip, step: Int) {
+  require prefix.size == draft.levels.size, draft.has_row_place(prefix, place)
+  require draft.rows.has_strip(place, strip), strip.offset == draft.branch(prefix).start
+  require 0 <= step < strip.count
+  claim draft.is_in_strip(sibling(prefix, step), strip, step)
+
+  sibling_place(draft, prefix, place, step)
+  prove draft.rows.is_in_strip(place.at + step * place.step, strip, step)
+  if step > 0 { row_is_in_strip(draft, prefix, place, strip, step - 1) }
+}
+
+// What the rows say of a strip is true of the prefixes that lead to them.
+pub proof fn strip_is_true(draft: Draft, prefix: [Int], place: RowPlace, strip: Strip) {
+  require prefix.size == draft.levels.size, draft.has_row_place(prefix, place)
+  require draft.rows.has_strip(place, strip), strip.offset == draft.branch(prefix).start
+  claim draft.has_strip(prefix, strip)
+
+  row_is_in_strip(draft, prefix, place, strip, 0)
+  prove every step in 0..strip.count { draft.is_in_strip(sibling(prefix, step), strip, step) } by {
+    row_is_in_strip(draft, prefix, place, strip, step)
+  }
+}
+
+// A cut that's inside a strip comes after a whole number of its runs.
+pub proof fn cut_in_strip(draft: Draft, prefix: [Int], strip: Strip, cut: Int) {
+  require draft.has_strip(prefix, strip), strip.size > 0, draft.is_cut(cut), strip.offset < cut
+  claim strip.offset + strip.size <= cut
+
+  row_is_between_cuts(draft, prefix, cut)
+}
+
+// The first child starts where its parent does, and the last one ends where it does.
+pub proof fn child_follows(draft: Draft, prefix: [Int], index: Int) {
+  spec (parent, child) = (draft.branch(prefix), draft.branch(prefix + [index]))
+  spec node = draft.node(prefix.size, parent.at)
+
+  require draft.leads(prefix), prefix.size < draft.levels.size
+
+  claim parent.low == node.low
+    and parent.high == node.high
+    and 0 <= parent.at < draft.count(prefix.size)
+  claim if node.low <= index <= node.high {
+    draft.leads(prefix + [index])
+      and child.at == node.first + (if node.stride == 0 { index - node.low } else { 0 })
+      and child.start
+        == (if index == node.low { parent.start } else { draft.branch(prefix + [index - 1]).end })
+      and (index < node.high or child.end == parent.end)
+  }
+
+  branch_is_sound(draft, prefix)
+  node_adds_up(draft, prefix.size, parent.at)
+  if node.low <= index <= node.high { child_is_inside(draft, prefix.size, parent, index) }
+  if node.low < index <= node.high { child_is_inside(draft, prefix.size, parent, index - 1) }
+}
