@@ -3,10 +3,14 @@ part strips
 
 import ./bounds { Axis, allows, are_well_formed }
 import ./notation { NotationError, parse_axes }
-import ./building { Draft, LayoutError, branch_is_sound, build, slot_in_row }
+import ./building {
+  Draft, LayoutError, branch_is_sound, build, cut_in_strip, ends_are_cuts, next_sibling,
+  row_is_between_cuts, sibling, sibling_place, strip_has_offset, strip_at_offset, strip_is_true,
+  strip_ends_at_cut, slot_in_row,
+}
 import ./flat { Flat }
 import ./rows { Row, RowPlace, Strip }
-import ./tables { Tables }
+import ./tables { Tables, is_path }
 
 // No list can be longer than this.
 const no_limit = 1 << 56

@@ -177,11 +177,15 @@ pub spec fn DraftRows.is_in_strip(self, at: Int, strip: Strip, step: Int) -> Boo
   @size_of(at) == strip.size and @low_of(at) == strip.low + step * strip.slope
 }
 
-// Whether the strip has the row at this place, and some of its siblings. It only has more than one
-// if they're the same row, or in the band.
+// A strip has more than one row only if they're the same row, or in the band.
+pub spec fn DraftRows.may_have_strip(self, place: RowPlace, count: Int) -> Bool {
+  1 <= count <= place.siblings + 1 and (count == 1 or place.step == 0 or place.at >= @band.from)
+}
+
+// Whether the strip has the row at this place, and some of its siblings.
 pub spec fn DraftRows.has_strip(self, place: RowPlace, strip: Strip) -> Bool {
-  1 <= strip.count <= place.siblings + 1
-    and (strip.count == 1 or place.step == 0 or place.at >= @band.from)
+  @may_have_strip(place, strip.count)
+    and @is_in_strip(place.at, strip, 0)
     and every step in 0..strip.count { @is_in_strip(place.at + step * place.step, strip, step) }
 }
 

@@ -4,15 +4,35 @@ part of layout
 // Goes through every run, in the order of their offsets.
 pub fn Layout.runs(self) -> Runs<rank> {
   require rank >= 1
+  claim result.offset() == 0 and identical(result.layout(), self)
 
+  proof ends_are_cuts(@draft())
   Runs { strips: @strips(0, @size) }
 }
 
 // `strip` is the latest one that had several runs, and `step` of them have been returned.
 pub type Runs<rank> { strips: Strips<rank>, strip: Strip = Strip {}, step: Int = 0 } where rank >= 1
+  claim @strips.is_on_track() and @strips.end == @strips.layout.size
+  claim @step >= @strip.count or (@step > 0 and @strips.has_latest(@strip))
+
+pub spec fn Runs.layout(self) -> Layout<rank> { @strips.layout }
+
+// Where the next run starts.
+pub spec fn Runs.offset(self) -> Int {
+  if @step < @strip.count { @strip.offset + @step * @strip.size } else { @strips.offset }
+}
 
 pub Runs<rank> is Iterator {
   inline fn next(edit self) -> Run<rank>? {
+    claim identical(@layout(), (old self).layout())
+    claim if result is some(run) {
+      @layout().has_run(run)
+        and run.offset == (old self).offset()
+        and @offset() == run.offset + run.size
+    } else {
+      (old self).offset() == @offset() == @layout().size
+    }
+
     if @step < @strip.count {
       @step += 1
       return @strips.run(@strip, @step - 1)
@@ -37,6 +57,8 @@ internal inline fn Layout.each_run<rank, E>(self, visit: fn(Run<rank>) fails E) 
 // Goes through the runs at `start..end`, which are offsets between runs.
 internal inline fn Layout.strips(self, start: Int, end: Int) -> Strips<rank> {
   require rank >= 1
+  claim identical(result.layout, self) and result.offset == start and result.end == end
+  claim if @draft().is_cut(start) and @draft().is_cut(end) and start <= end { result.is_on_track() }
 
   Strips { layout: self, cursor: Cursor { tuple: [0; rank], path: [0; rank] }, offset: start, end }
 }
@@ -47,17 +69,58 @@ type Cursor<rank> { tuple: [Int; rank], path: [Int; rank] }
 // The cursor is in the latest strip's sheet. That strip has `count` runs and ends at `offset`, and
 // its first run has the row `place`, and `index` as its last index but one.
 internal type Strips<rank> {
-  layout: read Layout<rank>,
+  pub readonly layout: read Layout<rank>,
   cursor: Cursor<rank>,
   place: RowPlace = RowPlace {},
   index: Int = 0,
   count: Int = 0,
-  offset: Int,
-  end: Int,
+  pub readonly offset: Int,
+  pub readonly end: Int,
 } where rank >= 1
 
+// All but the last index of the latest strip's first run.
+internal spec fn Strips.prefix(self) -> [Int] {
+  if rank >= 2 { @cursor.tuple[..rank - 2] + [@index] } else { [] }
+}
+
+internal spec fn Strips.is_on_track(self) -> Bool {
+  draft = @layout.draft()
+  if not (draft.is_cut(@offset) and draft.is_cut(@end) and @offset <= @end) { return false }
+  if @count == 0 { return @place.siblings == 0 }
+
+  @layout.has_cursor(@cursor)
+    and draft.has_row_place(@prefix(), @place)
+    and draft.rows.may_have_strip(@place, @count)
+    and @offset == draft.branch(sibling(@prefix(), @count - 1)).end
+}
+
+internal spec fn Strips.has_latest(self, strip: Strip) -> Bool {
+  @layout.draft().has_strip(@prefix(), strip)
+    and strip.size > 0
+    and @offset == strip.offset + strip.count * strip.size
+}
+
+spec fn Layout.has_cursor(self, cursor: Cursor<rank>) -> Bool {
+  require rank >= 1
+
+  match @tables {
+    :flat(flat) => flat.is_sheet_of(cursor.tuple, cursor.path[0])
+    :general(tables) => is_path(tables.draft, cursor.tuple, cursor.path, rank - 1)
+  }
+}
+
 internal inline fn Strips.next(edit self) -> Strip? {
+  spec was_on_track = (old self).is_on_track()
+  claim identical(@layout, old @layout) and @end == old @end
+  claim if result is none { @offset == old @offset == @end }
+  claim if was_on_track { @is_on_track() }
+  claim if was_on_track and result is some(strip) {
+    @has_latest(strip) and strip.offset == old @offset
+  }
+
   if @offset == @end { return none }
+
+  spec (draft, earlier, earlier_place) = (@layout.draft(), @prefix(), @place)
 
   // Most strips are one run, in the row after the last one's.
   if @layout.tables is :flat(flat) and flat.rows.next_listed(@place) is some(row) {
@@ -66,6 +129,13 @@ internal inline fn Strips.next(edit self) -> Strip? {
     @place.at += 1
     @place.siblings -= 1
     @offset += row.size
+    proof if was_on_track {
+      next_sibling(draft, earlier, earlier_place, 1, @prefix(), @place)
+      strip_is_true(draft, @prefix(), @place, strip)
+      cut_in_strip(draft, @prefix(), strip, @end)
+      strip_ends_at_cut(draft, @prefix(), strip)
+    }
+
     return strip
   }
 
@@ -76,28 +146,66 @@ internal inline fn Strips.next(edit self) -> Strip? {
     @place.at += @count * @place.step
     @place.siblings -= @count
     strip = @layout.strip(@place, @offset)
+    proof if was_on_track {
+      next_sibling(draft, earlier, earlier_place, @count, @prefix(), @place)
+    }
   } else if rank >= 3 and @count > 0 and @layout.next_sheet(edit @cursor) is some(place) {
+    proof if was_on_track { sibling_place(draft, earlier, earlier_place, @count - 1) }
     (@place, @index) = (place, @cursor.tuple[rank - 2])
+    prove @prefix() == @cursor.tuple[..rank - 1]
     strip = @layout.strip(@place, @offset)
   }
+
+  prove if was_on_track and strip.size != 0 { @starts_next(strip) }
 
   // If that's empty, a search by offset skips all the empty ones.
   if strip.size == 0 {
     (@place, strip) = @layout.seek(@offset, edit @cursor)
     if rank >= 2 { @index = @cursor.tuple[rank - 2] }
+    prove @prefix() == @cursor.tuple[..rank - 1]
+    proof if was_on_track { strip_at_offset(draft, @cursor.tuple, @place, strip) }
+  }
+
+  prove if was_on_track { @starts_next(strip) and strip.size != 0 }
+  proof if was_on_track {
+    strip_is_true(draft, @prefix(), @place, strip)
+    branch_is_sound(draft, @prefix())
+    cut_in_strip(draft, @prefix(), strip, @end)
   }
 
   if strip.count > 1 and strip.count * strip.size > @end - @offset {
     strip.count = (@end - @offset) / strip.size
   }
 
+  prove if was_on_track {
+    strip.count >= 1 and strip.count * strip.size <= @end - @offset
+  }
+
+  prove if was_on_track {
+    draft.has_strip(@prefix(), strip) and draft.rows.may_have_strip(@place, strip.count)
+  }
+
+  proof if was_on_track { strip_ends_at_cut(draft, @prefix(), strip) }
   @count = strip.count
   @offset += strip.count * strip.size
   strip
 }
 
+// Whether the cursor and the place have moved on to this strip, which starts at `offset`.
+spec fn Strips.starts_next(self, strip: Strip) -> Bool {
+  draft = @layout.draft()
+  @layout.has_cursor(@cursor)
+    and draft.has_row_place(@prefix(), @place)
+    and draft.rows.has_strip(@place, strip)
+    and strip.offset == @offset == draft.branch(@prefix()).start
+}
+
 // Returns a run of the latest strip.
 internal inline fn Strips.run(self, strip: Strip, step: Int) -> Run<rank> {
+  claim result.first[..rank - 1] == sibling(@prefix(), step)
+  claim result.offset == strip.offset + step * strip.size and result.size == strip.size
+  claim if @has_latest(strip) and 0 <= step < strip.count { @layout.has_run(result) }
+
   var first = [strip.low + step * strip.slope; rank]
   for axis in 0..rank - 2 { first[axis] = @cursor.tuple[axis] }
   if rank >= 2 { first[rank - 2] = @index + step }
@@ -106,6 +214,11 @@ internal inline fn Strips.run(self, strip: Strip, step: Int) -> Run<rank> {
 
 inline fn Layout.next_sheet(self, edit cursor: Cursor<rank>) -> RowPlace? {
   require rank >= 3
+  claim if @has_cursor(old cursor)
+      and @draft().leads((old cursor).tuple[..rank - 2])
+      and result is some(place) {
+    @has_cursor(cursor) and @draft().follows_sheet((old cursor).tuple, cursor.tuple, place)
+  }
 
   match @tables {
     :flat(flat) => flat.next_sheet(edit cursor.tuple, edit cursor.path[0])
@@ -116,6 +229,14 @@ inline fn Layout.next_sheet(self, edit cursor: Cursor<rank>) -> RowPlace? {
 // Puts the cursor at an offset. Returns its row, and the strip that starts there if a run does.
 fn Layout.seek(self, offset: Int, edit cursor: Cursor<rank>) -> (RowPlace, Strip) {
   require rank >= 1
+  claim result.1.offset == offset
+  claim if 0 <= offset < @size {
+    (place, strip) = result
+    @draft().slot(cursor.tuple) == offset
+      and @has_cursor(cursor)
+      and @draft().has_row_place(cursor.tuple[..rank - 1], place)
+      and @draft().rows.has_strip(place, strip)
+  }
 
   place = match @tables {
     :flat(flat) => flat.find(i32(offset), edit cursor.tuple, edit cursor.path[0])
@@ -128,13 +249,24 @@ fn Layout.seek(self, offset: Int, edit cursor: Cursor<rank>) -> (RowPlace, Strip
 // Returns the strip that starts at the run that has this offset.
 internal fn Layout.strip_at(self, offset: Int) -> Strip {
   require rank >= 1
+  claim if 0 <= offset < @size { @draft().has_strip_at(offset, result) }
 
   var cursor = Cursor { tuple: [0; rank], path: [0; rank] }
-  (_, strip) = @seek(offset, edit cursor)
-  Strip { ..strip, offset: offset - (cursor.tuple[rank - 1] - strip.low) }
+  (place, found) = @seek(offset, edit cursor)
+  strip = Strip { ..found, offset: offset - (cursor.tuple[rank - 1] - found.low) }
+  proof if 0 <= offset < @size {
+    strip_at_offset(@draft(), cursor.tuple, place, found)
+    strip_is_true(@draft(), cursor.tuple[..rank - 1], place, strip)
+    strip_has_offset(@draft(), cursor.tuple[..rank - 1], strip, offset)
+  }
+
+  strip
 }
 
 inline fn Layout.strip(self, place: RowPlace, offset: Int) -> Strip {
+  claim result.offset == offset
+  claim if 0 <= place.step <= 1 and place.siblings >= 0 { @draft().rows.has_strip(place, result) }
+
   match @tables {
     :flat(flat) => flat.rows.strip(place, offset)
     :general(tables) => tables.rows.strip(place, offset)

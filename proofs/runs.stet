@@ -36,6 +36,8 @@ pub spec fn Draft.has_strip(self, prefix: [Int], strip: Strip) -> Bool {
 pub spec fn Draft.is_cut(self, offset: Int) -> Bool {
   opaque
 
+  claim if result { 0 <= offset <= @size }
+
   0 <= offset <= @size and every prefix: List<Int> {
     if prefix.size == @levels.size and @leads(prefix) {
       not (@branch(prefix).start < offset < @branch(prefix).end)
@@ -116,6 +118,25 @@ pub proof fn sibling_place(draft: Draft, prefix: [Int], place: RowPlace, step: I
   }
 }
 
+pub proof fn next_sibling(
+  draft: Draft,
+  prefix: [Int],
+  place: RowPlace,
+  step: Int,
+  next: [Int],
+  next_place: RowPlace,
+) {
+  require prefix.size == draft.levels.size,
+    draft.has_row_place(prefix, place),
+    0 < step <= place.siblings
+  require next == sibling(prefix, step), next_place.at == place.at + step * place.step
+  require next_place.step == place.step, next_place.siblings == place.siblings - step
+  claim draft.has_row_place(next, next_place)
+  claim draft.branch(next).start == draft.branch(sibling(prefix, step - 1)).end
+
+  sibling_place(draft, prefix, place, step)
+}
+
 proof fn row_is_in_strip(draft: Draft, prefix: [Int], place: RowPlace, strip: Strip, step: Int) {
   require prefix.size == draft.levels.size, draft.has_row_place(prefix, place)
   require draft.rows.has_strip(place, strip), strip.offset == draft.branch(prefix).start
@@ -139,12 +160,65 @@ pub proof fn strip_is_true(draft: Draft, prefix: [Int], place: RowPlace, strip: 
   }
 }
 
-// A cut that's inside a strip comes after a whole number of its runs.
+// No cut is inside a strip's first run.
 pub proof fn cut_in_strip(draft: Draft, prefix: [Int], strip: Strip, cut: Int) {
   require draft.has_strip(prefix, strip), strip.size > 0, draft.is_cut(cut), strip.offset < cut
   claim strip.offset + strip.size <= cut
 
   row_is_between_cuts(draft, prefix, cut)
+}
+
+pub proof fn strip_ends_at_cut(draft: Draft, prefix: [Int], strip: Strip) {
+  spec end = strip.offset + strip.count * strip.size
+
+  require draft.has_strip(prefix, strip)
+
+  claim end == draft.branch(sibling(prefix, strip.count - 1)).end and draft.is_cut(end)
+
+  prove draft.is_in_strip(sibling(prefix, strip.count - 1), strip, strip.count - 1)
+  row_is_between_cuts(draft, sibling(prefix, strip.count - 1), 0)
+}
+
+// A search finds the row that has an offset, and that row starts there if the offset is a cut.
+pub proof fn strip_at_offset(draft: Draft, tuple: [Int], place: RowPlace, strip: Strip) {
+  require tuple.size == draft.levels.size + 1, draft.slot(tuple) == strip.offset
+
+  spec prefix = tuple[..tuple.size - 1]
+  spec row = draft.branch(prefix)
+
+  require draft.has_row_place(prefix, place), draft.rows.has_strip(place, strip)
+
+  claim row.start == strip.offset - (tuple[prefix.size] - strip.low)
+  claim row.start <= strip.offset < row.end == row.start + strip.size
+  claim if draft.is_cut(strip.offset) { row.start == strip.offset }
+
+  slot_in_row(draft, tuple)
+  row_is_between_cuts(draft, prefix, strip.offset)
+}
+
+// Whether the strip starts with the run that has this offset.
+pub spec fn Draft.has_strip_at(self, offset: Int, strip: Strip) -> Bool {
+  @is_cut(strip.offset) and strip.offset <= offset and every prefix: List<Int> {
+    if prefix.size == @levels.size
+        and @leads(prefix)
+        and @branch(prefix).start <= offset < @branch(prefix).end {
+      @has_strip(prefix, strip)
+    }
+  }
+}
+
+pub proof fn strip_has_offset(draft: Draft, prefix: [Int], strip: Strip, offset: Int) {
+  require draft.has_strip(prefix, strip), strip.offset <= offset < strip.offset + strip.size
+  claim draft.has_strip_at(offset, strip)
+
+  row_is_between_cuts(draft, prefix, offset)
+  prove every other: List<Int> {
+    if other.size == prefix.size and draft.leads(other) {
+      other == prefix or not (draft.branch(other).start <= offset < draft.branch(other).end)
+    }
+  } by {
+    branches_are_in_order(draft, prefix, other)
+  }
 }
 
 // The first child starts where its parent does, and the last one ends where it does.
