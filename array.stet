@@ -2,7 +2,7 @@
 import parallel
 import ./building { slots_differ }
 import ./layout { Layout, Run }
-import ./moves { cuts_of, each_move }
+import ./moves { Moves, cuts_of }
 
 pub type Array<T: Owned, rank> { pub readonly layout: Layout<rank>, slots: List<T> }
   claim @slots.size == @layout.size
@@ -163,14 +163,26 @@ fn Array.carried<T: Owned + Copy, rank>(
 
   var slots = List.filled(layout.size, fill)
   cuts = cuts_of(layout, part)
-  parallel.parts(edit slots, cuts, (k, edit values) => {
-    start = cuts[k]
-    each_move(@layout, layout, start, cuts[k + 1], move => move.each_piece((from, to) => {
-      copy_values(@slots[from..from + move.size], edit values[to - start..to - start + move.size])
-    }))
-  })
-
+  parallel.parts(edit slots, cuts, (k, edit values) => @carry_part(layout, cuts[k], edit values))
   Array { layout, slots }
+}
+
+// Copies in the values for the target's slots from `start` on. The others are left as they are.
+fn Array.carry_part<T: Owned + Copy, rank>(
+  self,
+  target: Layout<rank>,
+  start: Int,
+  edit values: [T],
+) {
+  require rank >= 1
+
+  var moves = Moves.new(@layout, target, start, start + values.size)
+  while moves.next() is some(move) {
+    for piece in 0..move.count {
+      (from, to) = move.piece(piece)
+      copy_values(@slots[from..from + move.size], edit values[to - start..to - start + move.size])
+    }
+  }
 }
 
 // With only one part there's no need to fill the slots first, so each is written once.
@@ -183,10 +195,14 @@ fn Array.carried_in_order<T: Owned + Copy, rank>(
 
   var slots = List<T>()
   slots.reserve_exact(layout.size)
-  each_move(@layout, layout, 0, layout.size, move => move.each_piece((from, to) => {
-    slots.grow_to(to, fill)
-    slots.extend(@slots[from..from + move.size])
-  }))
+  var moves = Moves.new(@layout, layout, 0, layout.size)
+  while moves.next() is some(move) {
+    for piece in 0..move.count {
+      (from, to) = move.piece(piece)
+      slots.grow_to(to, fill)
+      slots.extend(@slots[from..from + move.size])
+    }
+  }
 
   slots.grow_to(layout.size, fill)
   assemble(layout, slots)

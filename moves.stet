@@ -1,5 +1,11 @@
 // Works out where values go when their layout changes.
-import ./layout { Layout }
+part proofs/moves
+
+import ./building {
+  Draft, ends_are_cuts, indexes_fit, row_is_between_cuts, sibling, slot_in_row, tuple_at_slot,
+}
+import ./layout { Layout, Run, Strips }
+import ./rows { Strip }
 
 // `count` pieces of `size` values. The first goes from the old offset `from` to the new one `to`,
 // and each of the others is `from_step` and `to_step` further on.
@@ -12,77 +18,188 @@ pub data Move {
   to_step: Int = 0,
 }
 
+// Returns the old offset and the new one of a piece.
+pub inline fn Move.piece(self, piece: Int) -> (Int, Int) {
+  (@from + piece * @from_step, @to + piece * @to_step)
+}
+
 // Cuts a layout's offsets, between runs, into parts of about `part_size`. Part k is
 // `cuts[k]..cuts[k + 1]`.
 pub fn cuts_of<rank>(layout: Layout<rank>, part_size: Int) -> List<Int> {
   require rank >= 1, part_size >= 1
+  claim result.size > 0 and result[0] == 0 and result[result.size - 1] == layout.size
+  claim every cut in result { layout.draft().is_cut(cut) }
 
-  var cuts =
-    List.filled_by(layout.size.ceil_div(part_size), k => layout.strip_at(k * part_size).offset)
+  proof ends_are_cuts(layout.draft())
+  var cuts: List<Int> = [0]
+  for offset in part_size..layout.size by part_size {
+    invariant cuts.size > 0 and cuts[0] == 0 and every cut in cuts { layout.draft().is_cut(cut) }
+
+    cut = layout.strip_at(offset).offset
+    if cut != cuts.last() { cuts.push(cut) }
+  }
+
   cuts.push(layout.size)
-  cuts.dedup()
   cuts
 }
 
-// Calls `visit`, in order, with moves that cover each tuple that both layouts allow, among the
-// target's runs at `start..end`.
-pub inline fn each_move<rank>(
+// Gives moves, in order, that cover each tuple that both layouts allow, among some of the target's
+// runs. It has looked at `step` runs of `strip`, and is holding back the `pending` move.
+internal type Moves<rank> {
+  source: read Layout<rank>,
+  strips: Strips<rank>,
+  strip: Strip = Strip {},
+  step: Int = 0,
+  pending: Move = Move {},
+  // The moves that it has given account for the target's offsets up to here.
+  pub readonly done: ProofOnly<Int>,
+} where rank >= 1
+
+// For the target's runs at `start..end`.
+internal inline fn Moves.new(
   source: Layout<rank>,
   target: Layout<rank>,
   start: Int,
   end: Int,
-  visit: fn(Move),
-) {
+) -> Moves<rank> {
   require rank >= 1
+  claim result.done == start
+  claim if target.draft().is_cut(start) and target.draft().is_cut(end) and start <= end {
+    result.is_on_track(Carry { source: source.draft(), target: target.draft() }, end)
+  }
 
-  // Pieces that touch in both layouts are joined, since one long copy is quicker.
-  var strips = target.strips(start, end), pending = Move {}
-  while strips.next() is some(strip) {
-    var step = 0
-    while step < strip.count {
-      run = strips.run(strip, step)
-      step += 1
-      row = source.row_after(run.first[..rank - 1]) else continue
-      low = max(run.low(), row.low)
-      high = min(run.high(), row.low + (row.size - 1))
-      if low > high { continue }
+  Moves { source, strips: target.strips(start, end), done: proof_only(start) }
+}
 
-      var move = Move {
-        from: row.start + (low - row.low),
-        to: run.offset_of(low),
-        size: high - low + 1,
-      }
+internal spec fn Moves.carry(self) -> Carry {
+  Carry { source: @source.draft(), target: @strips.layout.draft() }
+}
 
-      // If the runs after these slope alike, they overlap in the same way.
-      if step < strip.count {
-        other = source.strip_at(row.start)
-        if other.slope == strip.slope {
-          count = min(strip.count - step + 1, other.count)
-          move = move.repeated(count, row.size, run.size)
-          step += count - 1
-        }
-      }
+// Where the next run to look at starts.
+spec fn Moves.offset(self) -> Int {
+  if @step < @strip.count { @strip.offset + @step * @strip.size } else { @strips.offset }
+}
 
-      if pending.touches(move) {
-        pending.size += move.size
-      } else {
-        if pending.size > 0 { visit(pending) }
-        pending = copy move
-      }
+internal spec fn Moves.is_on_track(self, carry: Carry, end: Int) -> Bool {
+  identical(carry, @carry())
+    and @strips.is_on_track()
+    and @strips.end == end
+    and @offset() <= end
+    and (@step >= @strip.count or (@step >= 0 and @strips.has_latest(@strip)))
+    and carry.is_covered(@pending, @done, @offset())
+}
+
+internal inline fn Moves.next(edit self) -> Move? {
+  spec carry = (old self).carry()
+  spec end = (old self).strips.end
+  spec was_on_track = (old self).is_on_track(carry, end)
+  claim if was_on_track {
+    if result is some(move) {
+      @is_on_track(carry, end) and carry.has_move(move, old @done) and @done == move.end() <= end
+    } else {
+      carry.is_gap(old @done, end)
     }
   }
 
-  if pending.size > 0 { visit(pending) }
+  loop {
+    invariant @done == old @done and (not was_on_track or @is_on_track(carry, end))
+
+    spec start = @offset()
+    if @step >= @strip.count {
+      @strip = @strips.next() else break
+      @step = 0
+    }
+
+    run = @strips.run(@strip, @step)
+    (move, runs) =
+      overlap(@source, run, @strip.count - @step, @strip.slope, proof_only(carry.target))
+    proof if was_on_track {
+      rest_of_strip(carry.target, @strips.prefix(), @strip, @step)
+      prove run.offset == start
+    }
+
+    @step += runs
+    prove if was_on_track { @offset() == start + runs * run.size <= end }
+    prove if was_on_track { carry.is_covered(move, start, @offset()) }
+    proof if was_on_track { moves_follow(carry, @pending, move, @done, start, @offset()) }
+    if move.size == 0 { continue }
+
+    // Pieces that touch in both layouts are joined, since one long copy is quicker.
+    if @pending.size > 0 and @pending.touches(move) {
+      spec before = @pending
+      @pending.size += move.size
+      proof if was_on_track {
+        moves_join(carry, before, move, @pending, @done, start, @offset())
+      }
+
+      continue
+    }
+
+    ready = replace(edit @pending, move)
+    if ready.size > 0 {
+      @done = proof_only(if was_on_track { ready.end() } else { 0 })
+      return ready
+    }
+  }
+
+  ready = replace(edit @pending, Move {})
+  if ready.size == 0 { return none }
+  @done = proof_only(if was_on_track { ready.end() } else { 0 })
+  ready
 }
 
-// Calls `visit` with the old offset and the new one of each piece.
-pub inline fn Move.each_piece(self, visit: fn(Int, Int)) {
-  for piece in 0..@count { visit(@from + piece * @from_step, @to + piece * @to_step) }
-}
+// Returns the move into a run, which has a size of 0 if the source has none of its tuples. The run
+// is the first of `count` in a strip with this slope, and this also says how many the move is for.
+inline fn overlap<rank>(
+  source: Layout<rank>,
+  run: Run<rank>,
+  count: Int,
+  slope: Int,
+  target: ProofOnly<Draft>,
+) -> (Move, Int) {
+  require rank >= 1
+  spec carry = Carry { source: source.draft(), target }
+  spec prefix = run.first[..rank - 1]
+  spec strip = Rest { low: run.first[rank - 1], offset: run.offset, size: run.size, count, slope }
+  spec is_true = strip.is_in(target, prefix)
+  claim if is_true {
+    (move, runs) = result
+    1 <= runs <= count and carry.is_covered(move, run.offset, run.offset + runs * run.size)
+  }
 
-fn Move.repeated(self, count: Int, from_step: Int, to_step: Int) -> Move {
-  if @size == from_step == to_step { return Move { ..self, size: @size * count } }
-  Move { ..self, count, from_step, to_step }
+  proof if is_true { row_sources(carry, prefix) }
+  row = source.row_after(run.first[..rank - 1]) else return (Move {}, 1)
+  low = max(run.low(), row.low)
+  high = min(run.high(), row.low + (row.size - 1))
+  if low > high { return (Move {}, 1) }
+
+  move = Move { from: row.start + (low - row.low), to: run.offset_of(low), size: high - low + 1 }
+  proof if is_true { one_piece(carry, move, run.offset, run.offset + run.size) }
+  if count == 1 { return (move, 1) }
+
+  // If the runs after these slope alike, they overlap in the same way.
+  other = source.strip_at(row.start)
+  if other.slope != slope { return (move, 1) }
+
+  runs = min(count, other.count)
+  pieces = Move { ..move, count: runs, from_step: row.size, to_step: run.size }
+  proof if is_true {
+    indexes_fit(carry.source, prefix)
+    row_is_between_cuts(carry.source, prefix, 0)
+    prove carry.source.has_strip(prefix, other)
+    strips_overlap(carry, prefix, other, strip, pieces)
+  }
+
+  if move.size != row.size or move.size != run.size { return (pieces, runs) }
+
+  // Whole runs make one long piece.
+  whole = Move { ..move, size: move.size * runs }
+  proof if is_true {
+    pieces_join(carry, pieces, runs)
+    one_piece(carry, whole, run.offset, run.offset + runs * run.size)
+  }
+
+  (whole, runs)
 }
 
 fn Move.touches(self, next: Move) -> Bool {

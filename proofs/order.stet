@@ -250,3 +250,54 @@ pub proof fn slot_is_under(draft: Draft, tuple: [Int], prefix: [Int]) {
     if draft.leads(prefix) { branches_are_in_order(draft, prefix, tuple[..prefix.size]) }
   }
 }
+
+// The first `size` indexes of the tuple at an offset, found by trying each index in turn.
+pub spec fn Draft.prefix_at(self, offset: Int, size: Int) -> [Int] {
+  if size <= 0 { return [] }
+
+  earlier = @prefix_at(offset, size - 1)
+  earlier + [@index_at(size - 1, @branch(earlier), offset, @branch(earlier).high)]
+}
+
+spec fn Draft.index_at(self, level: Int, parent: Branch, offset: Int, most: Int) -> Int {
+  decreases most - parent.low
+
+  if most <= parent.low or @child(level, parent, most).start <= offset { return most }
+  @index_at(level, parent, offset, most - 1)
+}
+
+proof fn index_is_found(
+  draft: Draft,
+  level: Int,
+  parent: Branch,
+  offset: Int,
+  index: Int,
+  most: Int,
+) {
+  require draft.is_branch(level, parent), parent.low <= index <= most <= parent.high
+  require draft.child(level, parent, index).start <= offset < draft.child(level, parent, index).end
+  decreases most - index
+  claim draft.index_at(level, parent, offset, most) == index
+
+  if index < most {
+    children_are_in_order(draft, level, parent, index, most)
+    index_is_found(draft, level, parent, offset, index, most - 1)
+  }
+}
+
+pub proof fn tuple_at_slot(draft: Draft, tuple: [Int], size: Int) {
+  spec slot = draft.branch(tuple).start
+
+  require draft.leads(tuple), tuple.size == draft.levels.size + 1, 0 <= size <= tuple.size
+
+  claim draft.prefix_at(slot, size) == tuple[..size]
+
+  if size > 0 {
+    parent = draft.branch(tuple[..size - 1])
+    tuple_at_slot(draft, tuple, size - 1)
+    branch_is_sound(draft, tuple)
+    branch_is_inside(draft, tuple, size)
+    branch_is_sound(draft, tuple[..size - 1])
+    index_is_found(draft, size - 1, parent, slot, tuple[size - 1], parent.high)
+  }
+}

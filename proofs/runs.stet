@@ -58,7 +58,7 @@ pub proof fn ends_are_cuts(draft: Draft) {
   }
 }
 
-proof fn indexes_fit(draft: Draft, prefix: [Int]) {
+pub proof fn indexes_fit(draft: Draft, prefix: [Int]) {
   require draft.leads(prefix), prefix.size <= draft.levels.size
   claim every index in prefix { Int.min_value() <= index <= Int.max_value() }
 
