@@ -1,8 +1,8 @@
 // Keeps a value for each tuple of a layout.
 import parallel
-import ./building { slots_differ }
+import ./building { ends_are_cuts, slot_in_row, slots_differ, tuple_at_slot }
 import ./layout { Layout, Run }
-import ./moves { Moves, cuts_of }
+import ./moves { Carry, Moves, cuts_of }
 
 pub type Array<T: Owned, rank> { pub readonly layout: Layout<rank>, slots: List<T> }
   claim @slots.size == @layout.size
@@ -50,7 +50,9 @@ pub fn Array.filled_by<T: Owned, rank, E>(
 pub fn Array.from_values(take layout: Layout<rank>, take values: List<T>) -> Array<T, rank>
     fails WrongSize {
   claim fails == (old values.size != old layout.size)
-  claim if succeeds { identical(result.slots, old values) }
+  claim if succeeds {
+    identical(result.slots, old values) and identical(result.layout, old layout)
+  }
 
   if values.size != layout.size { fail WrongSize { expected: layout.size, given: values.size } }
   Array { layout, slots: values }
@@ -144,8 +146,40 @@ pub fn Array.with_layout<T: Owned + Copy, rank>(
   fill: T,
 ) -> Array<T, rank> {
   require rank >= 1
+  claim identical(result.layout, layout)
+  claim every tuple: [Int; rank] {
+    if layout.offset(tuple) returns some(_) and @layout.offset(tuple) returns _ {
+      identical(result.get(tuple), if @layout.allows(tuple) { @get(tuple) } else { some(fill) })
+    }
+  }
 
-  @carried(layout, fill, part_size)
+  spec target = layout
+  array = @carried(layout, fill, part_size)
+  prove every tuple: [Int; rank] {
+    if target.draft().slot(tuple) is some(to) {
+      0 <= to < target.size and @carry_to(target).source_of(to) == @layout.draft().slot(tuple)
+    }
+  } by {
+    slot_in_row(target.draft(), tuple)
+    tuple_at_slot(target.draft(), tuple, rank)
+  }
+
+  array
+}
+
+spec fn Array.carry_to(self, target: Layout<rank>) -> Carry {
+  Carry { source: @layout.draft(), target: target.draft() }
+}
+
+// Whether this is the value that belongs at an offset of the target.
+spec fn Array.gives(self, target: Layout<rank>, to: Int, value: T, fill: T) -> Bool {
+  from = @carry_to(target).source_of(to) else return identical(value, fill)
+  0 <= from < @slots.size and identical(value, @slots[from])
+}
+
+// Whether the first `count` slots have the values that belong in them.
+spec fn Array.fills(self, target: Layout<rank>, slots: [T], count: Int, fill: T) -> Bool {
+  count <= slots.size and every to in 0..count { @gives(target, to, slots[to], fill) }
 }
 
 // How many slots a core takes at once. For values of 8 bytes, that's one huge page.
@@ -158,12 +192,21 @@ fn Array.carried<T: Owned + Copy, rank>(
   part: Int,
 ) -> Array<T, rank> {
   require rank >= 1, part >= 1
+  claim identical(result.layout, layout) and @fills(layout, result.slots, layout.size, fill)
 
   if layout.size <= part or rank == 1 { return @carried_in_order(layout, fill) }
 
   var slots = List.filled(layout.size, fill)
   cuts = cuts_of(layout, part)
-  parallel.parts(edit slots, cuts, (k, edit values) => @carry_part(layout, cuts[k], edit values))
+  parallel.parts(edit slots, cuts, (k, edit values) => {
+    invariant slots.size == layout.size
+      and 0 <= k < cuts.size
+      and @fills(layout, slots, cuts[k], fill)
+    invariant every to in cuts[k]..slots.size { identical(slots[to], fill) }
+
+    @carry_part(layout, cuts[k], edit values)
+  })
+
   Array { layout, slots }
 }
 
@@ -175,12 +218,48 @@ fn Array.carry_part<T: Owned + Copy, rank>(
   edit values: [T],
 ) {
   require rank >= 1
+  spec carry = @carry_to(target)
+  spec end = start + old values.size
+  spec is_cut = target.draft().is_cut(start) and target.draft().is_cut(end)
+  claim if is_cut { @fills_part(target, start, old values, values, end) }
 
   var moves = Moves.new(@layout, target, start, start + values.size)
+  spec var done = start
   while moves.next() is some(move) {
+    invariant if is_cut {
+      moves.is_on_track(carry, end)
+        and moves.done == done
+        and @fills_part(target, start, old values, values, done)
+    }
+
     for piece in 0..move.count {
+      invariant if is_cut {
+        @fills_part(target, start, old values, values, move.end_of(piece, done))
+      }
+
+      prove if is_cut { carry.has_piece(move, done, piece) }
       (from, to) = move.piece(piece)
       copy_values(@slots[from..from + move.size], edit values[to - start..to - start + move.size])
+    }
+
+    spec done = move.end()
+  }
+}
+
+// Whether a part has its values up to the offset `done`, and is otherwise as it was `before`.
+spec fn Array.fills_part(
+  self,
+  target: Layout<rank>,
+  start: Int,
+  before: [T],
+  values: [T],
+  done: Int,
+) -> Bool {
+  values.size == before.size and start <= done and every at, value in values {
+    if start + at < done {
+      @gives(target, start + at, value, before[at])
+    } else {
+      identical(value, before[at])
     }
   }
 }
@@ -192,12 +271,22 @@ fn Array.carried_in_order<T: Owned + Copy, rank>(
   fill: T,
 ) -> Array<T, rank> {
   require rank >= 1
+  claim identical(result.layout, layout) and @fills(layout, result.slots, layout.size, fill)
 
+  spec carry = @carry_to(layout)
+  proof ends_are_cuts(layout.draft())
   var slots = List<T>()
   slots.reserve_exact(layout.size)
   var moves = Moves.new(@layout, layout, 0, layout.size)
   while moves.next() is some(move) {
+    invariant moves.is_on_track(carry, layout.size) and moves.done == slots.size
+    invariant @fills(layout, slots, slots.size, fill)
+
+    spec done = slots.size
     for piece in 0..move.count {
+      invariant slots.size == move.end_of(piece, done) and @fills(layout, slots, slots.size, fill)
+
+      prove carry.has_piece(move, done, piece)
       (from, to) = move.piece(piece)
       slots.grow_to(to, fill)
       slots.extend(@slots[from..from + move.size])
@@ -210,6 +299,7 @@ fn Array.carried_in_order<T: Owned + Copy, rank>(
 
 inline fn copy_values<T: Owned + Copy>(from: [T], edit to: [T]) {
   require from.size == to.size
+  claim identical(to, from)
 
   for at, value in from { to[at] = value }
 }
