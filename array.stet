@@ -148,7 +148,7 @@ pub fn Array.with_layout<T: Owned + Copy, rank>(
   require rank >= 1
   claim identical(result.layout, layout)
   claim every tuple: [Int; rank] {
-    if layout.offset(tuple) returns some(_) and @layout.offset(tuple) returns _ {
+    if layout.allows(tuple) {
       identical(result.get(tuple), if @layout.allows(tuple) { @get(tuple) } else { some(fill) })
     }
   }

@@ -11,7 +11,7 @@ part draft, branches, proofs/states, proofs/levels, proofs/order, proofs/meaning
 
 import ./bounds { Axis, Bound, allows, are_well_formed }
 import ./counted { Entry, is_rising }
-import ./rows { Band, DraftRows, Row, RowPlace, Strip, starts_rise }
+import ./rows { Band, DraftRows, Row, RowPlace, Strip, ends_fit, fits, row_fits, starts_rise }
 
 type Nodes = List<Entry<Node, Int>>
 
@@ -262,7 +262,9 @@ inline fn range_of(axis: Axis, state: [Int]) -> (Int, Int) {
 fn make_rows(axis: Axis, lines: Lines, stretches: [Stretch], row_count: Int) -> DraftRows
     fails LayoutError {
   claim if succeeds {
-    result.is_sound() and has_rows_for(result, axis, lines, points(stretches))
+    result.is_sound()
+      and result.is_in_range()
+      and has_rows_for(result, axis, lines, points(stretches))
   }
 
   (at, steady) = find_band(axis, lines, stretches, row_count)
@@ -301,6 +303,7 @@ fn make_rows(axis: Axis, lines: Lines, stretches: [Stretch], row_count: Int) -> 
     fail :too_many_tuples
   }
 
+  if listed.size - 1 + steady.count != row_count { panic("there's a row for each state") }
   rows = DraftRows { listed, band }
   proof band_fits_in(rows, axis, lines, earlier, banded, later)
   rows
@@ -394,6 +397,13 @@ fn band_of(range: (Int, Int), steady: Steady, listed: [Entry<Int, Int>]) -> Band
   start = listed[from].start
   size = Int.of(i128(high) - low + 1) else fail :too_many_tuples
   end = Int.of(start + i128(size) * steady.count) else fail :too_many_tuples
+
+  // These fit if both ends of the stretch do, and a lookup relies on it.
+  rise = max(steady.count - 1, 0) * steady.slope
+  if low.checked_add(rise) is none or high.checked_add(rise) is none {
+    panic("the band's last row fits")
+  }
+
   Band { from, to: from + steady.count, start, end, low, slope: steady.slope, size }
 }
 

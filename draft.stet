@@ -38,7 +38,7 @@ pub type Draft {
   pub readonly entries: Int,
   pub readonly size: Int,
 }
-  claim @rows.is_sound()
+  claim @rows.is_sound() and @rows.is_in_range()
   claim every level, nodes in @levels { is_counted(nodes, starts_in(@levels, @rows, level + 1)) }
   claim starts_in(@levels, @rows, 0) == [0, @size]
   claim @levels.is_empty() or @levels[0][0].item.first == 0

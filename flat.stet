@@ -215,17 +215,17 @@ inline fn Flat.fork(self, axis: Int, at: Int) -> Fork {
 
 // Returns the fork or the sheet that a prefix leads to.
 inline fn Flat.follow(self, prefix: [Int]) -> Int? {
-  claim if prefix.size <= rank - 2 {
-    if result is some(at) {
-      @prefixes[prefix.size].has(at, prefix)
-    } else {
-      not @draft.leads(prefix)
-    }
+  require prefix.size <= rank - 2
+  claim never panics
+  claim if result is some(at) {
+    @prefixes[prefix.size].has(at, prefix)
+  } else {
+    not @draft.leads(prefix)
   }
 
   var at = 0
   for axis, index in prefix {
-    invariant prefix.size > rank - 2 or @prefixes[axis].has(at, prefix[..axis])
+    invariant @prefixes[axis].has(at, prefix[..axis])
 
     proof dead_end(@draft, prefix, axis + 1)
     prove prefix[..axis] + [index] == prefix[..axis + 1]
@@ -237,18 +237,19 @@ inline fn Flat.follow(self, prefix: [Int]) -> Int? {
 
 // Calls `use` with the row that follows all but the last index, with its offset as its `start`.
 pub inline fn Flat.with_row_after<rank, R>(self, prefix: [Int], use: fn(Row) -> R?) -> R? {
-  claim if prefix.size == rank - 1 and not @draft.leads(prefix) { result is none }
-  claim if prefix.size == rank - 1 and @draft.leads(prefix) {
+  require prefix.size == max(rank - 1, 0)
+  claim if not @draft.leads(prefix) { result is none }
+  claim if @draft.leads(prefix) {
     any row: Row { @draft.has_row(prefix, row) and identical(result, use(row)) }
   }
 
   if rank < 2 { return use(@rows.row(0)) }
 
-  proof if prefix.size == rank - 1 { dead_end(@draft, prefix, rank - 2) }
+  proof dead_end(@draft, prefix, rank - 2)
   sheet_at = try @follow(prefix[..rank - 2])
   entry = @sheet(sheet_at)
   sheet = entry.item
-  proof if prefix.size == rank - 1 { row_in_sheet(@draft, entry, @repeats_rows, prefix) }
+  proof row_in_sheet(@draft, entry, @repeats_rows, prefix)
   at = try sheet.fork.child(prefix[rank - 2])
   if @repeats_rows {
     step = prefix[rank - 2] - sheet.fork.low

@@ -86,6 +86,7 @@ pub fn Layout.table_entries(self) -> Int { @entries }
 // Returns a tuple's offset, or none if it's outside the bounds.
 pub inline fn Layout.offset(self, tuple: [Int; rank]) -> Int? {
   require rank >= 1
+  claim never panics
   claim (result is not none) == @allows(tuple)
   claim if result is some(offset) { 0 <= offset < @size }
   claim result == @draft().slot(tuple)
@@ -100,6 +101,7 @@ pub inline fn Layout.offset(self, tuple: [Int; rank]) -> Int? {
 // This and `general_tuple` aren't `inline`, which keeps a caller's loops smaller.
 fn general_offset<rank>(tables: Tables<rank>, tuple: [Int; rank]) -> Int? {
   require rank >= 1
+  claim never panics
   claim result == tables.draft.slot(tuple)
 
   proof slot_in_row(tables.draft, tuple)
@@ -134,7 +136,8 @@ fn general_tuple<rank>(tables: Tables<rank>, offset: Int) -> [Int; rank] {
 
 // Returns the row that follows all but the last index, with its offset as its `start`.
 internal inline fn Layout.row_after(self, prefix: [Int]) -> Row? {
-  claim if prefix.size == rank - 1 { @draft().has_row(prefix, result) }
+  require prefix.size == max(rank - 1, 0)
+  claim @draft().has_row(prefix, result)
 
   match @tables {
     :flat(flat) => flat.with_row_after(prefix, row => some(row))

@@ -60,6 +60,26 @@ pub spec fn DraftRows.is_sound(self) -> Bool {
     and @band.end == @band.start + (@band.to - @band.from) * @band.size
 }
 
+pub spec fn fits(number: Int) -> Bool { Int.min_value() <= number <= Int.max_value() }
+
+// Whether each row's last index fits in an Int, even if the row is empty.
+pub spec fn ends_fit(listed: [Entry<Int, Int>]) -> Bool {
+  every at in 0..listed.size - 1 {
+    fits(listed[at].item + (listed[at + 1].start - listed[at].start) - 1)
+  }
+}
+
+// Whether the numbers that a lookup works out fit in an Int.
+pub spec fn DraftRows.is_in_range(self) -> Bool {
+  rise = (@band.to - @band.from - 1) * @band.slope
+  ends_fit(@listed)
+    and fits(@count())
+    and fits(@start_of(@count()))
+    and fits(@band.low + @band.size - 1)
+    and (@band.from == @band.to
+      or (fits(rise) and fits(@band.low + rise) and fits(@band.low + rise + @band.size - 1)))
+}
+
 pub spec fn DraftRows.count(self) -> Int { @listed.size - 1 + (@band.to - @band.from) }
 
 // The running count at a row, or the total if `at` is the number of rows.
@@ -80,6 +100,16 @@ pub spec fn DraftRows.low_of(self, at: Int) -> Int {
 pub proof fn starts_rise(rows: DraftRows, before: Int, after: Int) {
   require rows.is_sound(), 0 <= before <= after <= rows.count()
   claim 0 <= rows.start_of(before) <= rows.start_of(after)
+}
+
+pub proof fn row_fits(rows: DraftRows, at: Int) {
+  require rows.is_sound(), rows.is_in_range(), 0 <= at < rows.count()
+  claim 0 <= rows.start_of(at) <= rows.start_of(at + 1) <= Int.max_value()
+  claim fits(rows.low_of(at)) and fits(rows.low_of(at) + rows.size_of(at) - 1)
+  claim if rows.band.from <= at < rows.band.to { fits((at - rows.band.from) * rows.band.slope) }
+
+  starts_rise(rows, at, at + 1)
+  starts_rise(rows, at + 1, rows.count())
 }
 
 pub fn DraftRows.start(self, at: Int) -> Int {
@@ -125,6 +155,10 @@ pub inline fn Rows.row(self, at: Int) -> Row {
 // Calls `use` with a row. Each kind of row gets its own copy of that code, in which the compiler
 // still knows how large the numbers can be.
 pub inline fn Rows.with_row<N: Cell, R>(self, at: Int, use: fn(Row) -> R) -> R {
+  proof if @draft.is_sound() and @draft.is_in_range() and 0 <= at < @draft.count() {
+    row_fits(@draft, at)
+  }
+
   if at < @band.from.int() { return use(@listed_row(at)) }
   if at < @band.to.int() { return use(@band.row(at - @band.from.int())) }
 

@@ -1,8 +1,8 @@
 // Counting tables that suit any bounds, and the lookups in them. building.stet says how they're
 // made, and flat.stet has a faster form that suits most.
 import ./building {
-  Draft, Node, Place, branch_is_sound, child_follows, child_place, dead_end, slot_in_row, is_under,
-  descends,
+  Draft, Node, Place, branch_is_sound, child_fits, child_follows, child_place, dead_end,
+  slot_in_row, is_under, descends,
 }
 import ./counted { Counted, Entry }
 import ./rows { Row, RowPlace, Rows }
@@ -33,14 +33,19 @@ pub fn Tables.new(draft: Draft) -> Tables<rank> {
 }
 
 inline fn Tables.follow(self, prefix: [Int]) -> Place? {
-  claim if prefix.size < rank {
-    if result is some(place) { @draft.has_place(prefix, place) } else { not @draft.leads(prefix) }
+  require prefix.size <= @levels.size
+  claim never panics
+  claim if result is some(place) {
+    @draft.has_place(prefix, place)
+  } else {
+    not @draft.leads(prefix)
   }
 
   var place = Place {}
   for axis, index in prefix {
     invariant @draft.has_place(prefix[..axis], place)
 
+    proof child_fits(@draft, prefix[..axis], place, index)
     node = @levels[axis].entries[place.at].item
     proof {
       child_place(@draft, prefix[..axis], place, index)
@@ -57,10 +62,12 @@ inline fn Tables.follow(self, prefix: [Int]) -> Place? {
 
 // Returns the row that follows all but the last index, with its offset as its `start`.
 pub inline fn Tables.row_after(self, prefix: [Int]) -> Row? {
-  claim if prefix.size == rank - 1 { @draft.has_row(prefix, result) }
+  require prefix.size == @levels.size
+  claim never panics
+  claim @draft.has_row(prefix, result)
 
   Place { at, shifts } = try @follow(prefix)
-  proof if prefix.size == rank - 1 { branch_is_sound(@draft, prefix) }
+  proof branch_is_sound(@draft, prefix)
   @rows.row(at).shifted(shifts)
 }
 

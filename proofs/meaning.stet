@@ -51,6 +51,7 @@ spec fn is_found(axes: [Axis], levels: [Nodes], rows: DraftRows, states: [States
   axes.size == levels.size + 1
     and are_linked(axes, levels, states)
     and rows.is_sound()
+    and rows.is_in_range()
     and has_rows_for(rows, axes[levels.size], states[levels.size].lines, states[levels.size].points)
 }
 

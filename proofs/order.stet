@@ -146,6 +146,47 @@ pub proof fn child_place(draft: Draft, prefix: [Int], place: Place, index: Int) 
   node_adds_up(draft, prefix.size, place.at)
 }
 
+// None of the numbers in that step overflows.
+pub proof fn child_fits(draft: Draft, prefix: [Int], place: Place, index: Int) {
+  spec node = draft.node(prefix.size, place.at)
+  spec step = index - node.low
+
+  require prefix.size < draft.levels.size, draft.has_place(prefix, place)
+
+  claim 0 <= place.at < draft.count(prefix.size)
+  claim if node.low <= index <= node.high {
+    fits(step)
+      and fits(step * node.stride)
+      and fits(node.shift + step * node.stride)
+      and fits(place.shifts + node.shift + step * node.stride)
+      and (node.stride > 0 or fits(node.first + step))
+  }
+
+  branch_is_sound(draft, prefix)
+  node_adds_up(draft, prefix.size, place.at)
+  child_place(draft, prefix, place, index)
+  if node.low <= index <= node.high {
+    level = prefix.size + 1
+    child = draft.branch(prefix + [index])
+    branch_is_sound(draft, prefix + [index])
+    counts_fit(draft, level, node.first)
+    counts_fit(draft, level, child.at)
+    counts_fit(draft, prefix.size, place.at)
+    counts_fit(draft, prefix.size, place.at + 1)
+    prove node.stride == 0
+      or step
+        <= step * node.stride
+        < draft.start(prefix.size, place.at + 1) - draft.start(prefix.size, place.at)
+  }
+}
+
+pub proof fn counts_fit(draft: Draft, level: Int, at: Int) {
+  require 0 <= level <= draft.levels.size, 0 <= at <= draft.count(level)
+  claim 0 <= draft.start(level, at) <= Int.max_value() and fits(draft.count(level))
+
+  counts_rise(draft, level, at, draft.count(level))
+}
+
 // A prefix that has no path can't be extended to one that has.
 pub proof fn dead_end(draft: Draft, prefix: [Int], size: Int) {
   require 0 <= size <= prefix.size
@@ -165,8 +206,14 @@ pub proof fn slot_in_row(draft: Draft, tuple: [Int]) {
   claim draft.leads(tuple) == (draft.leads(prefix) and row.low <= index <= row.high)
   claim draft.branch(tuple).start == row.start + (index - row.low)
   claim if draft.leads(tuple) { 0 <= draft.branch(tuple).start < draft.size }
+  claim if draft.leads(prefix) {
+    fits(row.low) and fits(row.high) and 0 <= row.start <= row.end <= draft.size
+  }
 
-  if draft.leads(prefix) { branch_is_sound(draft, prefix) }
+  if draft.leads(prefix) {
+    branch_is_sound(draft, prefix)
+    row_fits(draft.rows, row.at)
+  }
 }
 
 // Whether an offset is under a prefix, which leads to entry `at`, and is tuple number `count` of

@@ -100,10 +100,13 @@ spec fn has_rows_for(rows: DraftRows, axis: Axis, lines: Lines, points: [Point])
 
 // The same, for the rows that are listed.
 spec fn lists(listed: [Entry<Int, Int>], axis: Axis, lines: Lines, points: [Point]) -> Bool {
-  is_rising(listed) and listed.size == points.size + 1 and every at, point in points {
-    Entry { start, item: low } = listed[at]
-    has_range(axis, lines.state(point), low, low + listed[at + 1].start - start - 1)
-  }
+  is_rising(listed)
+    and ends_fit(listed)
+    and listed.size == points.size + 1
+    and every at, point in points {
+      Entry { start, item: low } = listed[at]
+      has_range(axis, lines.state(point), low, low + listed[at + 1].start - start - 1)
+    }
 }
 
 spec fn keeps_starts(shorter: [Entry<Int, Int>], longer: [Entry<Int, Int>]) -> Bool {
@@ -123,7 +126,7 @@ proof fn one_more_row(
   require lists(shorter, axis, lines, points), has_range(axis, lines.state(point), low, high)
   require listed.size == shorter.size + 1, keeps_starts(shorter, listed)
   require every at in 0..points.size { listed[at].item == shorter[at].item }
-  require low > high or listed[points.size].item == low
+  require listed[points.size].item == (if low <= high { low } else { 0 }), fits(high)
   require listed[points.size + 1].start == listed[points.size].start + max(high - low + 1, 0)
   claim lists(listed, axis, lines, points + [point])
 }
