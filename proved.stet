@@ -1,107 +1,128 @@
-// The spec's rules, as laws about the package's own calls. `allows` is in bounds.stet, where it's
-// worked out from the bounds alone.
+// The spec's rules, as laws about the package's own calls. Each is proved to return true, for any
+// arguments. `allows` is in bounds.stet, where it's worked out from the bounds alone. The claims on
+// `Array.set`, `Array.with_layout` and `Runs.next` have the rest.
 import ./array { Array }
 import ./bounds { Axis, allows }
-import ./building { branch_is_sound, comes_before, slot_in_row, slot_is_under, slots_differ }
+import ./building {
+  LayoutError, branch_is_sound, comes_before, slot_in_row, slot_is_under, slots_differ,
+}
 import ./layout { Layout, Run }
 
-pub proof fn just_the_allowed_tuples_have_slots<rank>(
+pub fn just_the_allowed_tuples_have_slots<rank>(
   axes: [Axis; rank],
   limit: Size,
   tuple: [Int; rank],
-) {
+) -> ProofOnly<Bool> fails LayoutError {
   require rank >= 1
-  claim if Layout.new(axes, limit) returns layout and layout.offset(tuple) returns found {
-    (found is not none) == allows(axes, tuple)
-  }
+  claim if succeeds { result }
+
+  offset = Layout.new(axes, limit).offset(tuple)
+  proof_only((offset is not none) == allows(axes, tuple))
 }
 
-pub proof fn a_slot_names_its_tuple<rank>(layout: Layout<rank>, tuple: [Int; rank]) {
-  require rank >= 1
-  claim if layout.offset(tuple) returns some(offset) and layout.tuple(offset) returns found {
-    found == tuple
-  }
-
-  if layout.offset(tuple) returns some(offset) and layout.tuple(offset) returns some(found) {
-    slots_differ(layout.draft(), tuple, found)
-  }
-}
-
-pub proof fn there_are_no_holes<rank>(layout: Layout<rank>, offset: Int) {
-  require rank >= 1, 0 <= offset < layout.size
-  claim if layout.tuple(offset) returns found { found is some(tuple) and layout.allows(tuple) }
-  claim if layout.tuple(offset) returns some(tuple) and layout.offset(tuple) returns found {
-    found == offset
-  }
-}
-
-pub proof fn tuples_are_in_order_and_never_share<rank>(
-  layout: Layout<rank>,
-  a: [Int; rank],
-  b: [Int; rank],
-) {
-  require rank >= 1
-  claim if layout.offset(a) returns some(offset_a) and layout.offset(b) returns some(offset_b) {
-    (offset_a == offset_b) == (a == b) and (offset_a < offset_b) == comes_before(a, b)
-  }
-
-  slots_differ(layout.draft(), a, b)
-}
-
-// `get` lends a place, so it can't have a claim of its own.
 pub fn just_the_allowed_tuples_have_values<rank>(
   array: Array<Int, rank>,
   tuple: [Int; rank],
+) -> ProofOnly<Bool> {
+  require rank >= 1
+  claim result
+
+  value = array.get(tuple)
+  proof_only((value is not none) == array.layout.allows(tuple))
+}
+
+pub fn a_slot_names_its_tuple<rank>(layout: Layout<rank>, tuple: [Int; rank]) -> Bool {
+  require rank >= 1
+  claim result
+
+  offset = layout.offset(tuple) else return true
+  found = layout.tuple(offset) else return false
+  proof slots_differ(layout.draft(), tuple, found)
+  found == tuple
+}
+
+pub fn there_are_no_holes<rank>(layout: Layout<rank>, offset: Int) -> Bool {
+  require rank >= 1, 0 <= offset < layout.size
+  claim result
+
+  layout.tuple(offset) is some(tuple) and layout.offset(tuple) == offset
+}
+
+pub fn tuples_are_in_order_and_never_share<rank>(
+  layout: Layout<rank>,
+  a: [Int; rank],
+  b: [Int; rank],
+) -> ProofOnly<Bool> {
+  require rank >= 1
+  claim result
+
+  slot_a = layout.offset(a) else return proof_only(true)
+  slot_b = layout.offset(b) else return proof_only(true)
+  proof slots_differ(layout.draft(), a, b)
+  proof_only((slot_a == slot_b) == (a == b) and (slot_a < slot_b) == comes_before(a, b))
+}
+
+pub fn a_block_has_just_its_tuples<rank>(
+  layout: Layout<rank>,
+  prefix: [Int],
+  tuple: [Int; rank],
 ) -> Bool {
   require rank >= 1
-  claim result == array.layout.allows(tuple)
+  claim result
 
-  array.get(tuple) is not none
+  offset = layout.offset(tuple) else return true
+  proof slot_is_under(layout.draft(), tuple, prefix)
+  is_in_block =
+    layout.block(prefix) is some(block) and block.offset <= offset < block.offset + block.size
+  is_in_block == (prefix.size <= rank and tuple[..prefix.size] == prefix)
 }
 
-pub proof fn a_block_has_just_its_tuples<rank>(
-  layout: Layout<rank>,
-  prefix: List<Int>,
-  tuple: [Int; rank],
-) {
-  require rank >= 1
-  claim if layout.block(prefix) returns some(block) {
-    0 <= block.offset < block.offset + block.size <= layout.size
-  }
+pub fn a_block_has_some_slots<rank>(layout: Layout<rank>, prefix: [Int]) -> Bool {
+  claim result
 
-  claim if layout.offset(tuple) returns some(offset) and layout.block(prefix) returns found {
-    prefix.is_prefix_of(tuple)
-      == (found is some(block) and block.offset <= offset < block.offset + block.size)
-  }
-
-  if layout.draft().leads(prefix) { branch_is_sound(layout.draft(), prefix) }
-  if layout.draft().leads(tuple) { slot_is_under(layout.draft(), tuple, prefix) }
+  block = layout.block(prefix) else return true
+  proof branch_is_sound(layout.draft(), prefix)
+  0 <= block.offset < block.offset + block.size <= layout.size
 }
 
-pub proof fn a_run_has_just_its_tuples<rank>(
+// `has_run` is claimed of each run that `Layout.run` or `Runs.next` returns.
+pub fn a_run_has_just_its_tuples<rank>(
   layout: Layout<rank>,
   run: Run<rank>,
   tuple: [Int; rank],
-) {
-  require rank >= 1, layout.has_run(run), tuple[..rank - 1] == run.first[..rank - 1]
+) -> Bool {
+  require rank >= 1, tuple[..rank - 1] == run.first[..rank - 1]
+  claim if layout.has_run(run) { result }
 
-  spec step = tuple[rank - 1] - run.first[rank - 1]
-  claim if layout.offset(tuple) returns found {
-    if 0 <= step < run.size { found == run.offset + step } else { found is none }
-  }
-
-  slot_in_row(layout.draft(), tuple)
+  proof slot_in_row(layout.draft(), tuple)
+  index = tuple[rank - 1]
+  if index < run.low() or index > run.high() { return layout.offset(tuple) is none }
+  layout.offset(tuple) == run.offset_of(index)
 }
 
-pub proof fn each_tuple_has_a_run<rank>(
+pub fn each_tuple_has_a_run<rank>(
   layout: Layout<rank>,
   prefix: [Int; rank - 1],
   tuple: [Int; rank],
-) {
+) -> Bool {
   require rank >= 1, tuple[..rank - 1] == prefix[..]
-  claim if layout.offset(tuple) returns some(_) and layout.run(prefix) returns found {
-    found is not none
+  claim result
+
+  proof slot_in_row(layout.draft(), tuple)
+  layout.offset(tuple) is none or layout.run(prefix) is not none
+}
+
+pub fn the_runs_cover_every_slot_in_order<rank>(layout: Layout<rank>) -> Bool {
+  require rank >= 1
+  claim result
+
+  var runs = layout.runs(), offset = 0
+  while runs.next() is some(run) {
+    invariant identical(runs.layout(), layout) and runs.offset() == offset
+
+    if run.offset != offset or run.size <= 0 { return false }
+    offset += run.size
   }
 
-  slot_in_row(layout.draft(), tuple)
+  offset == layout.size
 }

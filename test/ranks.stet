@@ -28,5 +28,6 @@ fn main() {
   use_every_call<2>()
   use_every_call<3>()
   use_every_call<4>()
+  use_every_call<5>()
   use_every_call<16>()
 }
