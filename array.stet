@@ -199,6 +199,7 @@ fn Array.carried<T: Owned + Copy, rank>(
   var slots = List.filled(layout.size, fill)
   cuts = cuts_of(layout, part)
   parallel.parts(edit slots, cuts, (k, edit values) => {
+    // The earlier parts are done, and the others still hold the fill.
     invariant slots.size == layout.size
       and 0 <= k < cuts.size
       and @fills(layout, slots, cuts[k], fill)
@@ -280,6 +281,8 @@ fn Array.carried_in_order<T: Owned + Copy, rank>(
   var moves = Moves.new(@layout, layout, 0, layout.size)
   while moves.next() is some(move) {
     invariant moves.is_on_track(carry, layout.size) and moves.done == slots.size
+
+    // Each slot has its final value as soon as it's added.
     invariant @fills(layout, slots, slots.size, fill)
 
     spec done = slots.size

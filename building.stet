@@ -11,7 +11,7 @@ part draft, branches, proofs/states, proofs/levels, proofs/order, proofs/meaning
 
 import ./bounds { Axis, Bound, allows, are_well_formed }
 import ./counted { Entry, is_rising }
-import ./rows { Band, DraftRows, Row, RowPlace, Strip, ends_fit, fits, row_fits, starts_rise }
+import ./rows { Band, DraftRows, Row, RowPlace, Strip, ends_fit, fits, row_fits }
 
 type Nodes = List<Entry<Node, Int>>
 
@@ -50,7 +50,6 @@ pub fn build(axes: [Axis], max_entries: Size) -> Draft fails LayoutError {
 
     spec before = levels
     is_strided = direction_of(axes, index).all(multiple => multiple == 0)
-    prove is_strided == states[index + 1].lines.are_still()
     count_tuples(edit levels[index], is_strided, levels[index + 1..], rows)
     prove starts_in(before[index + 1..], rows, 0) == starts_in(levels, rows, index + 1)
     prove every level in index + 1..=levels.size {
@@ -78,7 +77,6 @@ fn find_entries(
   var stretches: List<Stretch> = [Stretch { line: 0, from: 0, to: 0 }]
   var levels = List<Nodes>(), entries = 0
   spec var states: [States] = [States { lines, points: points(stretches) }]
-  prove states[0].get(0) == sums_after(axes, [])
   for index in 0..axes.size - 1 {
     invariant levels.size == index and are_linked(axes, levels, states)
     invariant identical(states[index], States { lines, points: points(stretches) })
@@ -216,14 +214,10 @@ fn make_nodes(
   var state = List.filled(lines.direction.size, 0)
   var origin = List.filled(next.direction.size, i128(0))
   for at, stretch in stretches {
-    invariant state.size == lines.direction.size and next.direction == old next.direction
     invariant nodes.size == points(stretches[..at]).size
-    invariant has_nodes_for(nodes, axis, states, nodes.size)
-    invariant has_windows_for(windows, axis, states, nodes.size, next)
 
     proof points_join(stretches[..at + 1], stretches[at + 1..])
     for step in 0..Int(stretch.size()) {
-      invariant state.size == lines.direction.size and next.direction == old next.direction
       invariant nodes.size == points(stretches[..at]).size + step
       invariant has_nodes_for(nodes, axis, states, nodes.size)
       invariant has_windows_for(windows, axis, states, nodes.size, next)
@@ -232,14 +226,10 @@ fn make_nodes(
       prove state == states.get(nodes.size)
       (low, high) = range_of(axis, state)
       if low <= high {
-        spec before = next
-        spec fewer = windows
         children = next.place(state[highs_end..], low, high, edit origin)
         windows.push(Window { children, parent: nodes.size })
-        proof one_more_window(fewer, windows[windows.size - 1], axis, states, before, next)
       }
 
-      prove has_windows_for(windows, axis, states, nodes.size + 1, next)
       nodes.push(Entry { start: 0, item: Node { low, high } })
     }
   }
@@ -283,10 +273,7 @@ fn make_rows(axis: Axis, lines: Lines, stretches: [Stretch], row_count: Int) -> 
   spec earlier = points(stretches[..at]) + before.points()
   spec later = after.points() + points(stretches[at + 1..])
   spec banded = Stretch { ..stretch, from, to: after.from - 1 }.points()
-  prove points(stretches) == earlier + banded + later by {
-    points_join(stretches[..at + 1], stretches[at + 1..])
-    prove stretch.points() == before.points() + banded + after.points()
-  }
+  prove points(stretches) == earlier + banded + later
 
   list_rows(axis, lines, stretches[..at], edit listed, proof_only([]))
   list_rows(axis, lines, [before], edit listed, proof_only(points(stretches[..at])))
@@ -317,9 +304,6 @@ fn find_band(axis: Axis, lines: Lines, stretches: [Stretch], row_count: Int) -> 
   // A sum that overflows does so at an end of its stretch, and is reported before any total is.
   var state = List.filled(lines.direction.size, 0), steady = Steady {}, band_at: Size = 0
   for at, stretch in stretches {
-    invariant state.size == lines.direction.size
-    invariant may_be_band(axis, lines, stretches, band_at, steady)
-
     lines.write_state(stretch.line, stretch.to, edit state)
     lines.write_state(stretch.line, stretch.from, edit state)
     needed = max(least_band_rows(row_count), steady.count + 1)
@@ -347,12 +331,10 @@ fn list_rows(
 
   var state = List.filled(lines.direction.size, 0)
   for at, stretch in stretches {
-    invariant state.size == lines.direction.size and keeps_starts(old listed, listed)
     invariant lists(listed, axis, lines, earlier + points(stretches[..at]))
 
     spec done = earlier + points(stretches[..at])
     for step in 0..Int(stretch.size()) {
-      invariant state.size == lines.direction.size and keeps_starts(old listed, listed)
       invariant step == 0 or state == lines.state(stretch.points()[step - 1])
       invariant lists(listed, axis, lines, done + stretch.points()[..step])
 
@@ -364,21 +346,10 @@ fn list_rows(
 
       prove state == lines.state(stretch.points()[step])
       (low, high) = range_of(axis, state)
-      spec shorter = listed
       edit blank = listed[listed.size - 1]
       blank.item = if low <= high { low } else { 0 }
       total = Int.of(blank.start + max(i128(high) - low + 1, 0)) else fail :too_many_tuples
       listed.push(Entry { start: total, item: 0 })
-      proof one_more_row(
-        shorter,
-        listed,
-        axis,
-        lines,
-        done + stretch.points()[..step],
-        stretch.points()[step],
-        low,
-        high,
-      )
     }
   }
 }
@@ -426,8 +397,6 @@ fn longest_steady(axis: Axis, state: [Int], slopes: [Int], size: Int) -> Steady 
     invariant longest.count == 0 or is_steady(axis, state, slopes, size, longest)
 
     for high in axis.lows.size..state.size {
-      invariant longest.count == 0 or is_steady(axis, state, slopes, size, longest)
-
       if slopes[low] != slopes[high] or state[low] > state[high] { continue }
 
       (first, last) = steps_where_tightest(axis, state, slopes, low, high, size)
@@ -461,7 +430,6 @@ fn steps_where_tightest(
   // Each other bound's `slack + step * gain` can't be negative.
   var first: i128 = 0, last = i128(size) - 1
   for other in 0..state.size {
-    invariant 0 <= first and last < max(size, 0)
     invariant every step in first..=last {
       are_tightest(axis, advanced(state, slopes, step), low, high, other)
     }
@@ -523,11 +491,9 @@ fn merge(take windows: List<Window>, edit nodes: Nodes) -> List<Stretch>? {
   claim if result is not none and windows is [only] { nodes[only.parent].item.first == 0 }
 
   windows.sort_by(window => (window.children.line, window.children.from))
-  prove has_one_each(windows)
 
   var stretches = List<Stretch>(), state_count: i128 = 0
   for at, Window { children, parent } in windows {
-    invariant differ_only_in_first(old nodes, nodes)
     invariant state_count == points(stretches).size
     invariant if at == 0 {
       stretches.is_empty()
@@ -543,7 +509,6 @@ fn merge(take windows: List<Window>, edit nodes: Nodes) -> List<Stretch>? {
     }
 
     spec before = stretches
-    spec nodes_before = nodes
     if edit stretches.last() is some(last)
         and last.line == children.line
         and children.from <= last.to {
@@ -557,11 +522,6 @@ fn merge(take windows: List<Window>, edit nodes: Nodes) -> List<Stretch>? {
     }
 
     prove points(before).is_prefix_of(points(stretches))
-    prove is_placed(windows[at], nodes, points(stretches))
-    prove every done in 0..at {
-      windows[done] == windows[at]
-        or nodes.get(windows[done].parent) == nodes_before.get(windows[done].parent)
-    }
   }
 
   stretches
@@ -582,8 +542,6 @@ fn count_tuples(edit nodes: Nodes, is_strided: Bool, levels: [Nodes], rows: Draf
 
   prove every after in 0..below.size {
     every before in 0..after { below[before] <= below[after] }
-  } by {
-    if levels.size == 0 { starts_rise(rows, before, after) }
   }
 
   var total = 0
@@ -595,7 +553,6 @@ fn count_tuples(edit nodes: Nodes, is_strided: Bool, levels: [Nodes], rows: Draf
       nodes[done].item.adds_up(nodes[done].start, nodes[done + 1].start, below)
     }
 
-    invariant are_kept(old nodes, nodes, at, is_strided, below)
     invariant every later in at..nodes.size { nodes[later].item == (old nodes)[later].item }
 
     edit node = nodes[at].item

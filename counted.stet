@@ -100,6 +100,8 @@ pub fn Counted.guided(take entries: List<Entry<Item, N>>) -> Counted<Item, N>? {
   for bucket in 0..=last_bucket {
     invariant guide.size == bucket and 0 <= at < entries.size
     invariant entries[at].start.int() <= bucket << bits
+
+    // Each bucket so far names the entry that has its first tuple.
     invariant every done in 0..guide.size { has_tuple(entries, guide[done].int(), done << bits) }
 
     while entries[at + 1].start.int() <= bucket << bits {

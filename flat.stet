@@ -7,7 +7,7 @@ part proofs/flat
 
 import ./building {
   Draft, Node, Place, branch_is_sound, child_follows, child_is_inside, child_place, dead_end,
-  counts_rise, descends, has_strides, node_adds_up, slot_in_row,
+  descends, has_strides, node_adds_up, slot_in_row,
 }
 import ./counted { Counted, Entry }
 import ./rows { Row, RowPlace, Rows }
@@ -163,7 +163,6 @@ inline fn extend_path<rank>(
 
     var path = Path<rank> { prefix, place: node.child(place.shifts, index - node.low) }
     path.prefix[axis] = i32(index)
-    prove indexes(path.prefix, axis + 1) == indexes(prefix, axis) + [index]
     proof child_place(draft, indexes(prefix, axis), place, index)
     longer.push(path)
   }
@@ -182,12 +181,7 @@ fn sheets_of<rank>(draft: Draft, paths: [Path<rank>], size: i32) -> List<Entry<S
 
   var sheets = List<Entry<Sheet<rank>, i32>>()
   sheets.reserve_exact(paths.size + 1)
-  for at, Path { prefix, place } in paths {
-    invariant sheets.size == at
-    invariant every done in 0..at {
-      is_sheet(draft, sheets[done], indexes(paths[done].prefix, rank - 2))
-    }
-
+  for Path { prefix, place } in paths {
     Entry { start, item: node } = draft.levels[rank - 2][place.at]
     shift = try i32.of(place.shifts + node.shift)
     sheet = Sheet<rank> { prefix, fork: try fork_of(node, node.first), shift }
@@ -227,8 +221,6 @@ inline fn Flat.follow(self, prefix: [Int]) -> Int? {
   for axis, index in prefix {
     invariant @prefixes[axis].has(at, prefix[..axis])
 
-    proof dead_end(@draft, prefix, axis + 1)
-    prove prefix[..axis] + [index] == prefix[..axis + 1]
     at = try @fork(axis, at).child(index)
   }
 
@@ -264,7 +256,6 @@ pub inline fn Flat.with_row_after<rank, R>(self, prefix: [Int], use: fn(Row) -> 
 inline fn Flat.sheet(self, at: Int) -> Entry<Sheet<rank>, i32> {
   claim if rank > 2 or (rank == 2 and at == 0) { @sheets.entries.get(at) == result }
 
-  proof if rank == 2 { node_adds_up(@draft, 0, 0) }
   if rank == 2 {
     Entry { start: 0, item: Sheet<rank> { prefix: [0; max(rank - 2, 0)], fork: @root } }
   } else {
@@ -313,7 +304,6 @@ pub inline fn Flat.find(
 
   if rank < 2 {
     tuple[0] = @rows.row(0).low + offset
-    proof slot_in_row(@draft, tuple)
     return RowPlace {}
   }
 

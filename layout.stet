@@ -4,9 +4,8 @@ part strips
 import ./bounds { Axis, allows, are_well_formed }
 import ./notation { NotationError, parse_axes }
 import ./building {
-  Draft, LayoutError, branch_is_sound, build, cut_in_strip, ends_are_cuts, next_sibling,
-  row_is_between_cuts, sibling, sibling_place, strip_has_offset, strip_at_offset, strip_is_true,
-  strip_ends_at_cut, slot_in_row,
+  Draft, LayoutError, branch_is_sound, build, cut_in_strip, ends_are_cuts, next_sibling, sibling,
+  sibling_place, slot_in_row, strip_at_offset, strip_ends_at_cut, strip_has_offset, strip_is_true,
 }
 import ./flat { Flat }
 import ./rows { Row, RowPlace, Strip }
@@ -16,7 +15,7 @@ import ./tables { Tables, is_path }
 const no_limit = 1 << 56
 
 // Numbers the allowed tuples of `rank` indexes from 0, in order, with the last index moving
-// fastest.
+// fastest. Only proofs keep `axes`, which are the bounds that it was made from.
 pub type Layout<rank> {
   tables: AnyTables<rank>,
   entries: Int,

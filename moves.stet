@@ -1,9 +1,7 @@
 // Works out where values go when their layout changes.
 part proofs/moves
 
-import ./building {
-  Draft, ends_are_cuts, indexes_fit, row_is_between_cuts, sibling, slot_in_row, tuple_at_slot,
-}
+import ./building { Draft, ends_are_cuts, row_is_between_cuts, sibling, slot_in_row, tuple_at_slot }
 import ./layout { Layout, Run, Strips }
 import ./rows { Strip }
 
@@ -33,8 +31,6 @@ pub fn cuts_of<rank>(layout: Layout<rank>, part_size: Int) -> List<Int> {
   proof ends_are_cuts(layout.draft())
   var cuts: List<Int> = [0]
   for offset in part_size..layout.size by part_size {
-    invariant cuts.size > 0 and cuts[0] == 0 and every cut in cuts { layout.draft().is_cut(cut) }
-
     cut = layout.strip_at(offset).offset
     if cut != cuts.last() { cuts.push(cut) }
   }
@@ -80,6 +76,7 @@ spec fn Moves.offset(self) -> Int {
   if @step < @strip.count { @strip.offset + @step * @strip.size } else { @strips.offset }
 }
 
+// Whether the pending move has all that the source has for the runs seen since `done`.
 internal spec fn Moves.is_on_track(self, carry: Carry, end: Int) -> Bool {
   identical(carry, @carry())
     and @strips.is_on_track()
@@ -120,7 +117,6 @@ internal inline fn Moves.next(edit self) -> Move? {
 
     @step += runs
     prove if was_on_track { @offset() == start + runs * run.size <= end }
-    prove if was_on_track { carry.is_covered(move, start, @offset()) }
     proof if was_on_track { moves_follow(carry, @pending, move, @done, start, @offset()) }
     if move.size == 0 { continue }
 
@@ -174,7 +170,6 @@ inline fn overlap<rank>(
   if low > high { return (Move {}, 1) }
 
   move = Move { from: row.start + (low - row.low), to: run.offset_of(low), size: high - low + 1 }
-  proof if is_true { one_piece(carry, move, run.offset, run.offset + run.size) }
   if count == 1 { return (move, 1) }
 
   // If the runs after these slope alike, they overlap in the same way.
@@ -184,9 +179,7 @@ inline fn overlap<rank>(
   runs = min(count, other.count)
   pieces = Move { ..move, count: runs, from_step: row.size, to_step: run.size }
   proof if is_true {
-    indexes_fit(carry.source, prefix)
     row_is_between_cuts(carry.source, prefix, 0)
-    prove carry.source.has_strip(prefix, other)
     strips_overlap(carry, prefix, other, strip, pieces)
   }
 
@@ -194,10 +187,7 @@ inline fn overlap<rank>(
 
   // Whole runs make one long piece.
   whole = Move { ..move, size: move.size * runs }
-  proof if is_true {
-    pieces_join(carry, pieces, runs)
-    one_piece(carry, whole, run.offset, run.offset + runs * run.size)
-  }
+  proof if is_true { pieces_join(carry, pieces, runs) }
 
   (whole, runs)
 }

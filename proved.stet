@@ -3,9 +3,7 @@
 // `Array.set`, `Array.with_layout` and `Runs.next` have the rest.
 import ./array { Array }
 import ./bounds { Axis, allows }
-import ./building {
-  LayoutError, branch_is_sound, comes_before, slot_in_row, slot_is_under, slots_differ,
-}
+import ./building { LayoutError, comes_before, slot_in_row, slot_is_under, slots_differ }
 import ./layout { Layout, Run }
 
 pub fn just_the_allowed_tuples_have_slots<rank>(
@@ -81,7 +79,6 @@ pub fn a_block_has_some_slots<rank>(layout: Layout<rank>, prefix: [Int]) -> Bool
   claim result
 
   block = layout.block(prefix) else return true
-  proof branch_is_sound(layout.draft(), prefix)
   0 <= block.offset < block.offset + block.size <= layout.size
 }
 

@@ -97,19 +97,11 @@ pub spec fn DraftRows.low_of(self, at: Int) -> Int {
   @listed.get(at - (@band.to - @band.from))?.item else 0
 }
 
-pub proof fn starts_rise(rows: DraftRows, before: Int, after: Int) {
-  require rows.is_sound(), 0 <= before <= after <= rows.count()
-  claim 0 <= rows.start_of(before) <= rows.start_of(after)
-}
-
 pub proof fn row_fits(rows: DraftRows, at: Int) {
   require rows.is_sound(), rows.is_in_range(), 0 <= at < rows.count()
   claim 0 <= rows.start_of(at) <= rows.start_of(at + 1) <= Int.max_value()
   claim fits(rows.low_of(at)) and fits(rows.low_of(at) + rows.size_of(at) - 1)
   claim if rows.band.from <= at < rows.band.to { fits((at - rows.band.from) * rows.band.slope) }
-
-  starts_rise(rows, at, at + 1)
-  starts_rise(rows, at + 1, rows.count())
 }
 
 pub fn DraftRows.start(self, at: Int) -> Int {

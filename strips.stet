@@ -83,6 +83,7 @@ internal spec fn Strips.prefix(self) -> [Int] {
   if rank >= 2 { @cursor.tuple[..rank - 2] + [@index] } else { [] }
 }
 
+// Whether the fields are as the type's comment says, and both offsets are between runs.
 internal spec fn Strips.is_on_track(self) -> Bool {
   draft = @layout.draft()
   if not (draft.is_cut(@offset) and draft.is_cut(@end) and @offset <= @end) { return false }
@@ -94,6 +95,7 @@ internal spec fn Strips.is_on_track(self) -> Bool {
     and @offset == draft.branch(sibling(@prefix(), @count - 1)).end
 }
 
+// Whether this strip is true of the layout, and is the one that `next` gave last.
 internal spec fn Strips.has_latest(self, strip: Strip) -> Bool {
   @layout.draft().has_strip(@prefix(), strip)
     and strip.size > 0

@@ -1,12 +1,13 @@
 // Counting tables that suit any bounds, and the lookups in them. building.stet says how they're
 // made, and flat.stet has a faster form that suits most.
 import ./building {
-  Draft, Node, Place, branch_is_sound, child_fits, child_follows, child_place, dead_end,
-  slot_in_row, is_under, descends,
+  Draft, Node, Place, branch_is_sound, child_fits, child_follows, child_place, descends, is_under,
+  slot_in_row,
 }
 import ./counted { Counted, Entry }
 import ./rows { Row, RowPlace, Rows }
 
+// The lookups' claims say that they give the answers of `draft`, which is only kept in proofs.
 pub type Tables<rank> {
   levels: [Counted<Node, Int>; max(rank - 1, 0)],
   pub readonly rows: Rows<Int>,
@@ -21,8 +22,6 @@ pub fn Tables.new(draft: Draft) -> Tables<rank> {
 
   var levels = [Counted<Node, Int>(); max(rank - 1, 0)]
   for axis in 0..rank - 1 {
-    invariant every done in 0..axis { levels[done].entries == draft.levels[done] }
-
     nodes = draft.levels[axis]
     levels[axis] =
       Counted<Node, Int>.of(nodes, node => some(node)) else panic("an Int holds any count")
@@ -43,16 +42,10 @@ inline fn Tables.follow(self, prefix: [Int]) -> Place? {
 
   var place = Place {}
   for axis, index in prefix {
-    invariant @draft.has_place(prefix[..axis], place)
-
     proof child_fits(@draft, prefix[..axis], place, index)
     node = @levels[axis].entries[place.at].item
-    proof {
-      child_place(@draft, prefix[..axis], place, index)
-      dead_end(@draft, prefix, axis + 1)
-    }
+    proof { child_place(@draft, prefix[..axis], place, index) }
 
-    prove prefix[..axis] + [index] == prefix[..axis + 1]
     if index < node.low or index > node.high { return none }
     place = node.child(place.shifts, index - node.low)
   }
@@ -178,22 +171,16 @@ pub inline fn Tables.next_sheet(
   // As in an odometer, the innermost index that can go up does so, and the later ones start over.
   var raised = rank - 3
   while tuple[raised] == @levels[raised].entries[path[raised]].item.high {
-    invariant -1 <= raised <= rank - 3
     invariant if is_in_sheet {
       @draft.leads(tuple[..raised + 1]) and @draft.branch(tuple[..raised + 1]).end == end
     }
 
-    prove tuple[..raised] + [tuple[raised]] == tuple[..raised + 1]
     proof if is_in_sheet { child_follows(@draft, tuple[..raised], tuple[raised]) }
     raised -= 1
   }
 
   spec var prefix: [Int] = tuple[..raised] + [tuple[raised] + 1]
-  prove tuple[..raised] + [tuple[raised]] == tuple[..raised + 1]
   proof if is_in_sheet { child_follows(@draft, tuple[..raised], tuple[raised] + 1) }
-  prove if is_in_sheet {
-    every axis in 0..=raised { path[axis] == @draft.branch(prefix[..axis]).at }
-  }
 
   tuple[raised] += 1
 

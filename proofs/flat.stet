@@ -103,10 +103,6 @@ proof fn one_more_fork(
   branch_is_sound(draft, prefix)
   node_adds_up(draft, prefix.size, branch.at)
   prove every at in 0..=earlier.items.size { after.offset(draft, at) == earlier.offset(draft, at) }
-  prove every at in earlier.items.size..after.items.size {
-    draft.leads(after.items[at])
-      and draft.branch(after.items[at]) == draft.child(prefix.size, branch, at - fork.base)
-  }
 
   prove every at in earlier.items.size..after.items.size {
     draft.branch(after.items[at]).start == after.offset(draft, at)
@@ -115,7 +111,6 @@ proof fn one_more_fork(
   }
 
   if branch.low <= branch.high { child_is_inside(draft, prefix.size, branch, branch.high) }
-  prove fork.leads_on(draft, prefix, after)
 }
 
 // Whether the forks lead from the empty prefix to those of each larger size.

@@ -64,24 +64,6 @@ spec fn has_windows_for(
     }
 }
 
-proof fn one_more_window(
-  windows: [Window],
-  window: Window,
-  axis: Axis,
-  states: States,
-  before: Lines,
-  next: Lines,
-) {
-  spec state = states.get(window.parent)
-  spec (low, high) = (low_in(axis, state), high_in(axis, state))
-
-  require has_windows_for(windows, axis, states, window.parent, before)
-  require before.direction == next.direction, before.origins.is_prefix_of(next.origins)
-  require low <= high, next.has_children(window.children, later_sums(axis, state), low, high)
-
-  claim has_windows_for(windows + [window], axis, states, window.parent + 1, next)
-}
-
 spec fn has_one_each(windows: [Window]) -> Bool {
   every a in windows {
     every b in windows { a.parent != b.parent or a == b }

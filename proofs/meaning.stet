@@ -26,8 +26,6 @@ proof fn sums_follow(axes: [Axis], prefix: [Int], index: Int) {
   claim sums_after(axes, prefix + [index])
     == advanced(later_sums(axis, state), slopes_of(axes, prefix.size), index)
 
-  prove all_bounds(axes[prefix.size..])
-    == axis.lows + axis.highs + all_bounds(axes[prefix.size + 1..])
   prove state[..axis.lows.size] == axis.lows.map(bound => bound.value_after(prefix))
   prove state[axis.lows.size..bound_count(axis)]
     == axis.highs.map(bound => bound.value_after(prefix))
@@ -134,7 +132,6 @@ proof fn allowed_is_counted(
     end = node.first + next.lines.step_to(node.low, node.high) + 1
     prove leads_to(node, tuple[level], later_sums(axes[level], states[level].get(at)), next)
     prove leads_to(node, node.high, later_sums(axes[level], states[level].get(at)), next)
-    prove tuple[..level] + [tuple[level]] == tuple[..level + 1]
     allowed_is_counted(draft, axes, found, states, tuple, level + 1, child)
     prove draft.count(level + 1) == next.points.size
     counts_rise(draft, level + 1, node.first, child)
@@ -203,12 +200,10 @@ proof fn allowed_has_path(
   require 0 <= size <= tuple.size
   claim draft.leads(tuple[..size])
 
-  unfold is_made_from(draft, axes, found, states)
   if size > 0 {
     earlier = tuple[..size - 1]
     allowed_has_path(draft, axes, found, states, tuple, size - 1)
     path_is_allowed(draft, axes, found, states, earlier)
-    branch_is_sound(draft, earlier)
     allowed_is_counted(draft, axes, found, states, tuple, size - 1, draft.branch(earlier).at)
   }
 }
@@ -217,7 +212,6 @@ proof fn paths_are_the_allowed(draft: Draft, axes: [Axis], found: [Nodes], state
   require is_made_from(draft, axes, found, states)
   claim draft.lays_out(axes)
 
-  unfold is_made_from(draft, axes, found, states)
   prove every tuple: List<Int> {
     if tuple.size == axes.size { draft.leads(tuple) == allows(axes, tuple) }
   } by {

@@ -86,7 +86,6 @@ proof fn rest_of_strip(draft: Draft, prefix: [Int], strip: Strip, step: Int) {
     rest.has_row(draft, sibling(sibling(prefix, step), more), more)
   } by {
     prove sibling(sibling(prefix, step), more) == sibling(prefix, step + more)
-    prove draft.is_in_strip(sibling(prefix, step + more), strip, step + more)
   }
 }
 
@@ -107,15 +106,8 @@ proof fn row_sources(carry: Carry, prefix: [Int]) {
   } by {
     tuple = prefix + [to.low + (at - to.start)]
     slot_in_row(carry.source, tuple)
-    slot_in_row(carry.target, tuple)
     tuple_at_slot(carry.target, tuple, tuple.size)
   }
-}
-
-proof fn one_piece(carry: Carry, move: Move, start: Int, end: Int) {
-  require move.count == 1, move.size > 0, carry.is_piece(move.from, move.to, move.size)
-  require carry.is_gap(start, move.to), carry.is_gap(move.to + move.size, end)
-  claim carry.is_covered(move, start, end)
 }
 
 spec fn is_overlap(source: Strip, target: Rest, move: Move) -> Bool {
@@ -146,8 +138,6 @@ proof fn run_overlaps(
   claim carry.is_gap(start, to) and carry.is_gap(to + move.size, start + target.size)
   claim carry.is_piece(move.from + piece * move.from_step, to, move.size)
 
-  prove carry.source.is_in_strip(sibling(prefix, piece), source, piece)
-  prove target.has_row(carry.target, sibling(prefix, piece), piece)
   row_sources(carry, sibling(prefix, piece))
 }
 
@@ -162,7 +152,6 @@ proof fn strips_overlap(carry: Carry, prefix: [Int], source: Strip, target: Rest
     if piece > 0 { run_overlaps(carry, prefix, source, target, move, piece - 1) }
   }
 
-  run_overlaps(carry, prefix, source, target, move, 0)
   run_overlaps(carry, prefix, source, target, move, move.count - 1)
 }
 
@@ -188,12 +177,6 @@ proof fn moves_follow(carry: Carry, pending: Move, move: Move, done: Int, start:
   } else {
     carry.is_covered(move, gap, end)
   }
-
-  if move.size != 0 {
-    prove every piece in 0..move.count { carry.has_piece(move, gap, piece) } by {
-      prove carry.has_piece(move, start, piece)
-    }
-  }
 }
 
 proof fn moves_join(
@@ -212,6 +195,4 @@ proof fn moves_join(
     joined.to == pending.to,
     joined.size == pending.size + move.size
   claim carry.is_covered(joined, done, end)
-
-  one_piece(carry, joined, done, end)
 }

@@ -4,8 +4,6 @@ part of building
 pub proof fn counts_rise(draft: Draft, level: Int, before: Int, after: Int) {
   require 0 <= level <= draft.levels.size, 0 <= before <= after <= draft.count(level)
   claim 0 <= draft.start(level, before) <= draft.start(level, after)
-
-  if level == draft.levels.size { starts_rise(draft.rows, before, after) }
 }
 
 pub proof fn node_adds_up(draft: Draft, level: Int, at: Int) {
@@ -74,11 +72,7 @@ pub proof fn branch_is_sound(draft: Draft, prefix: [Int]) {
     earlier = prefix[..prefix.size - 1]
     branch_is_sound(draft, earlier)
     child_is_inside(draft, earlier.size, draft.branch(earlier), index)
-  } else {
-    counts_rise(draft, 0, 0, 1)
   }
-
-  if prefix.size < draft.levels.size { node_adds_up(draft, prefix.size, branch.at) }
 }
 
 // What's under a prefix is under each shorter one too.
@@ -143,7 +137,6 @@ pub proof fn child_place(draft: Draft, prefix: [Int], place: Place, index: Int) 
   }
 
   branch_is_sound(draft, prefix)
-  node_adds_up(draft, prefix.size, place.at)
 }
 
 // None of the numbers in that step overflows.
@@ -163,28 +156,15 @@ pub proof fn child_fits(draft: Draft, prefix: [Int], place: Place, index: Int) {
   }
 
   branch_is_sound(draft, prefix)
-  node_adds_up(draft, prefix.size, place.at)
-  child_place(draft, prefix, place, index)
   if node.low <= index <= node.high {
     level = prefix.size + 1
-    child = draft.branch(prefix + [index])
-    branch_is_sound(draft, prefix + [index])
     counts_fit(draft, level, node.first)
-    counts_fit(draft, level, child.at)
-    counts_fit(draft, prefix.size, place.at)
-    counts_fit(draft, prefix.size, place.at + 1)
-    prove node.stride == 0
-      or step
-        <= step * node.stride
-        < draft.start(prefix.size, place.at + 1) - draft.start(prefix.size, place.at)
   }
 }
 
 pub proof fn counts_fit(draft: Draft, level: Int, at: Int) {
   require 0 <= level <= draft.levels.size, 0 <= at <= draft.count(level)
   claim 0 <= draft.start(level, at) <= Int.max_value() and fits(draft.count(level))
-
-  counts_rise(draft, level, at, draft.count(level))
 }
 
 // A prefix that has no path can't be extended to one that has.
@@ -264,7 +244,6 @@ pub proof fn descends(
     counts_rise(draft, level + 1, node.first, end)
     counts_rise(draft, level + 1, end, draft.count(level + 1))
     if child < node.first { counts_rise(draft, level + 1, child + 1, node.first) }
-    if child >= end { counts_rise(draft, level + 1, end, child) }
   }
 
   prove node.low <= index <= node.high
@@ -276,11 +255,7 @@ pub proof fn slots_differ(draft: Draft, a: [Int], b: [Int]) {
     (slot_a == slot_b) == (a == b) and (slot_a < slot_b) == comes_before(a, b)
   }
 
-  if draft.leads(a) and draft.leads(b) {
-    branches_are_in_order(draft, a, b)
-    branch_is_sound(draft, a)
-    branch_is_sound(draft, b)
-  }
+  if draft.leads(a) and draft.leads(b) { branches_are_in_order(draft, a, b) }
 }
 
 // A tuple's slot is under a prefix just if the tuple begins with it.
@@ -291,7 +266,6 @@ pub proof fn slot_is_under(draft: Draft, tuple: [Int], prefix: [Int]) {
   claim prefix.is_prefix_of(tuple)
     == (draft.leads(prefix) and branch.start <= draft.branch(tuple).start < branch.end)
 
-  branch_is_sound(draft, tuple)
   if prefix.size <= tuple.size {
     branch_is_inside(draft, tuple, prefix.size)
     if draft.leads(prefix) { branches_are_in_order(draft, prefix, tuple[..prefix.size]) }
@@ -342,7 +316,6 @@ pub proof fn tuple_at_slot(draft: Draft, tuple: [Int], size: Int) {
   if size > 0 {
     parent = draft.branch(tuple[..size - 1])
     tuple_at_slot(draft, tuple, size - 1)
-    branch_is_sound(draft, tuple)
     branch_is_inside(draft, tuple, size)
     branch_is_sound(draft, tuple[..size - 1])
     index_is_found(draft, size - 1, parent, slot, tuple[size - 1], parent.high)

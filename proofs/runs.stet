@@ -48,7 +48,6 @@ pub spec fn Draft.is_cut(self, offset: Int) -> Bool {
 pub proof fn ends_are_cuts(draft: Draft) {
   claim draft.is_cut(0) and draft.is_cut(draft.size)
 
-  branch_is_sound(draft, [])
   prove every prefix: List<Int> {
     if draft.leads(prefix) {
       0 <= draft.branch(prefix).start and draft.branch(prefix).end <= draft.size
@@ -58,14 +57,11 @@ pub proof fn ends_are_cuts(draft: Draft) {
   }
 }
 
-pub proof fn indexes_fit(draft: Draft, prefix: [Int]) {
+proof fn indexes_fit(draft: Draft, prefix: [Int]) {
   require draft.leads(prefix), prefix.size <= draft.levels.size
   claim every index in prefix { Int.min_value() <= index <= Int.max_value() }
 
-  if prefix.size > 0 {
-    indexes_fit(draft, prefix[..prefix.size - 1])
-    branch_is_sound(draft, prefix[..prefix.size - 1])
-  }
+  if prefix.size > 0 { indexes_fit(draft, prefix[..prefix.size - 1]) }
 }
 
 // A row starts and ends at cuts, and has none inside.
@@ -155,9 +151,6 @@ pub proof fn strip_is_true(draft: Draft, prefix: [Int], place: RowPlace, strip: 
   claim draft.has_strip(prefix, strip)
 
   row_is_in_strip(draft, prefix, place, strip, 0)
-  prove every step in 0..strip.count { draft.is_in_strip(sibling(prefix, step), strip, step) } by {
-    row_is_in_strip(draft, prefix, place, strip, step)
-  }
 }
 
 // No cut is inside a strip's first run.
@@ -175,7 +168,6 @@ pub proof fn strip_ends_at_cut(draft: Draft, prefix: [Int], strip: Strip) {
 
   claim end == draft.branch(sibling(prefix, strip.count - 1)).end and draft.is_cut(end)
 
-  prove draft.is_in_strip(sibling(prefix, strip.count - 1), strip, strip.count - 1)
   row_is_between_cuts(draft, sibling(prefix, strip.count - 1), 0)
 }
 
@@ -240,7 +232,6 @@ pub proof fn child_follows(draft: Draft, prefix: [Int], index: Int) {
   }
 
   branch_is_sound(draft, prefix)
-  node_adds_up(draft, prefix.size, parent.at)
   if node.low <= index <= node.high { child_is_inside(draft, prefix.size, parent, index) }
   if node.low < index <= node.high { child_is_inside(draft, prefix.size, parent, index - 1) }
 }

@@ -49,12 +49,6 @@ spec fn are_tightest(axis: Axis, state: [Int], low: Int, high: Int, count: Int) 
   }
 }
 
-proof fn tightest_bounds(axis: Axis, state: [Int], low: Int, high: Int) {
-  require low < axis.lows.size <= high, state.size == bound_count(axis)
-  require are_tightest(axis, state, low, high, state.size)
-  claim low_in(axis, state) == state[low] and high_in(axis, state) == state[high]
-}
-
 // The state that's some steps further along a line.
 spec fn advanced(state: [Int], direction: [Int], steps: Int) -> [Int] {
   claim result.size == state.size
@@ -111,24 +105,6 @@ spec fn lists(listed: [Entry<Int, Int>], axis: Axis, lines: Lines, points: [Poin
 
 spec fn keeps_starts(shorter: [Entry<Int, Int>], longer: [Entry<Int, Int>]) -> Bool {
   shorter.size <= longer.size and every at, entry in shorter { longer[at].start == entry.start }
-}
-
-proof fn one_more_row(
-  shorter: [Entry<Int, Int>],
-  listed: [Entry<Int, Int>],
-  axis: Axis,
-  lines: Lines,
-  points: [Point],
-  point: Point,
-  low: Int,
-  high: Int,
-) {
-  require lists(shorter, axis, lines, points), has_range(axis, lines.state(point), low, high)
-  require listed.size == shorter.size + 1, keeps_starts(shorter, listed)
-  require every at in 0..points.size { listed[at].item == shorter[at].item }
-  require listed[points.size].item == (if low <= high { low } else { 0 }), fits(high)
-  require listed[points.size + 1].start == listed[points.size].start + max(high - low + 1, 0)
-  claim lists(listed, axis, lines, points + [point])
 }
 
 proof fn band_fits_in(
@@ -192,10 +168,6 @@ proof fn steady_from(
   spec start = lines.state(Point { line: stretch.line, position: stretch.from })
   prove advanced(start, lines.direction, steady.first)
     == lines.state(Point { line: stretch.line, position: from })
-  prove every step in 0..steady.count {
-    advanced(start, lines.direction, steady.first + step)
-      == lines.state(Point { line: stretch.line, position: from + step })
-  }
 }
 
 // Whether the ranges of the steady states are as a band would have them.
@@ -228,12 +200,4 @@ proof fn tightest_is_steady(
   }
 
   claim is_steady(axis, state, slopes, size, steady)
-
-  tightest_bounds(axis, advanced(state, slopes, steady.first), low, high)
-  prove every step in 0..steady.count {
-    moved = advanced(state, slopes, steady.first + step)
-    low_in(axis, moved) == moved[low] and high_in(axis, moved) == moved[high]
-  } by {
-    tightest_bounds(axis, advanced(state, slopes, steady.first + step), low, high)
-  }
 }
