@@ -49,6 +49,35 @@ test "each run comes with its first tuple" {
   expect seen == ["[0, 0] [0]", "[1, -1] [9, 10, 11]", "[2, -2] [18, 19, 20, 21, 22]"]
 }
 
+fn expect_visits<rank>(axes: [Axis; rank]) {
+  tuples = allowed_tuples(axes)
+  for layout in both_forms(axes) {
+    var array = Array.filled(layout, [0; rank]), seen = List<[Int; rank]>(), count = 0
+    array.edit_runs((first, edit values) => {
+      for step, edit value in values {
+        value = first
+        value[rank - 1] += step
+      }
+    })
+
+    array.each_run((first, values) => {
+      expect values[0] == first and array.block(first[..rank - 1]) == values
+      seen.extend(values)
+      count += 1
+    })
+
+    expect array.values() == tuples and seen == tuples and count == layout.runs().count()
+  }
+}
+
+test "the visits give each slot once, with its own tuple" (_run: u64) {
+  expect_visits(random_axes<1>())
+  expect_visits(random_axes<3>())
+  expect_visits(random_axes<5>())
+  expect_visits(random_band<2>())
+  expect_visits(random_band<3>())
+}
+
 data Stop { l: Int }
 
 test "a visit stops at its first failure" {

@@ -2,8 +2,8 @@ import sim
 import ./bounds { Bound }
 import ./forms { both_forms }
 import ./model {
-  allowed_ranges, allowed_tuples, random_uneven, entry_count, moved_by, neighbors, random_axes,
-  random_band, random_distances,
+  allowed_ranges, allowed_tuples, checked_moved_by, has_overflow, random_uneven, entry_count,
+  moved_by, neighbors, random_axes, random_band, random_distances,
 }
 
 const most = Int.max_value()
@@ -12,6 +12,8 @@ const least = Int.min_value()
 fn expect_same_as_model<rank>(axes: [Axis; rank]) {
   tuples = allowed_tuples(axes)
   entries = entry_count(axes)
+  expect Layout.new(axes, entries) succeeds
+  expect Layout.new(axes, entries - 1) fails :tables_too_large(_)
   for layout in both_forms(axes) {
     expect layout.size == tuples.size and layout.table_entries() == entries
     expect_offsets_of(tuples, layout)
@@ -108,6 +110,28 @@ test "any index may be near or past the ends of a 32-bit cell" (_run: u64) {
 test "so may any index of a band" (_run: u64) {
   expect_same_as_model(moved_by(random_band<2>(), random_distances<2>()))
   expect_same_as_model(moved_by(random_band<3>(), random_distances<3>()))
+}
+
+// Moves one index so that its values lie around an end of Int, or so that twice them do.
+fn expect_exact_or_refused<rank>(axes: [Axis; rank]) {
+  var distances = [0; rank]
+  gap = Sim.below(40)
+  distances[Sim.below(rank)] =
+    sim.one_of([most - gap, least + gap, most / 2 - gap, least / 2 + gap])
+  moved = checked_moved_by(axes, distances) else return
+  if has_overflow(moved) {
+    expect Layout.new(moved) fails :bound_overflows
+  } else {
+    expect_same_as_model(moved)
+  }
+}
+
+test "bounds at the ends of Int are refused just if a sum overflows" (_run: u64) {
+  expect_exact_or_refused(random_axes<2>())
+  expect_exact_or_refused(random_axes<3>())
+  expect_exact_or_refused(random_axes<4>())
+  expect_exact_or_refused(random_band<2>())
+  expect_exact_or_refused(random_band<3>())
 }
 
 test "each index can end on either side of a 32-bit cell's limits" {

@@ -3,9 +3,29 @@ import sim
 import ./bounds { Axis, Bound }
 
 pub fn value_of(bound: Bound, earlier: [Int]) -> Int {
+  checked_value_of(bound, earlier) else panic("the bound's sums fit")
+}
+
+// Returns none if the bound passes the ends of Int as its terms are added.
+fn checked_value_of(bound: Bound, earlier: [Int]) -> Int? {
   var value = bound.constant
-  for at, multiple in bound.multiples { value += multiple * earlier[at] }
+  for at, multiple in bound.multiples { value = try Int.of(i128(multiple) * earlier[at] + value) }
   value
+}
+
+// Whether that happens to some bound, with the terms of some allowed prefix.
+pub fn has_overflow(axes: [Axis]) -> Bool {
+  var prefixes: List<List<Int>> = [[]]
+  zeros = List.filled(axes.size, 0)
+  for at in 0..axes.size {
+    for bound in axes[at..].flat_map(axis => axis.lows + axis.highs) {
+      if prefixes.any(prefix => checked_value_of(bound, prefix + zeros) is none) { return true }
+    }
+
+    prefixes = extended(prefixes, axes, at)
+  }
+
+  false
 }
 
 pub fn is_allowed(axes: [Axis], tuple: [Int]) -> Bool {
@@ -59,7 +79,7 @@ pub fn entry_count(axes: [Axis]) -> Int {
 pub fn neighbors<rank>(tuple: [Int; rank]) -> List<[Int; rank]> {
   var found = List<[Int; rank]>()
   for at in 0..rank {
-    for index in [tuple[at] - 1, tuple[at] + 1, Int.min_value(), Int.max_value()] {
+    for index in [tuple[at] -% 1, tuple[at] +% 1, Int.min_value(), Int.max_value()] {
       var other = tuple
       other[at] = index
       found.push(other)
@@ -126,16 +146,22 @@ pub fn random_band<rank>() -> [Axis; rank] {
 
 // The bounds that allow each of these bounds' tuples with `distances` added to it.
 pub fn moved_by<rank>(take axes: [Axis; rank], distances: [Int; rank]) -> [Axis; rank] {
+  checked_moved_by(axes, distances) else panic("the constants fit")
+}
+
+pub fn checked_moved_by<rank>(take axes: [Axis; rank], distances: [Int; rank]) -> [Axis; rank]? {
   for at, edit axis in axes {
-    for edit bound in axis.lows { bound.constant = moved_constant(bound, at, distances) }
-    for edit bound in axis.highs { bound.constant = moved_constant(bound, at, distances) }
+    for edit bound in axis.lows { bound.constant = try moved_constant(bound, at, distances) }
+    for edit bound in axis.highs { bound.constant = try moved_constant(bound, at, distances) }
   }
 
   axes
 }
 
-fn moved_constant(bound: Bound, at: Size, distances: [Int]) -> Int {
-  bound.constant + distances[at] - value_of(Bound { ..bound, constant: 0 }, distances)
+fn moved_constant(bound: Bound, at: Size, distances: [Int]) -> Int? {
+  var constant = i128(bound.constant) + distances[at]
+  for used, multiple in bound.multiples { constant -= i128(multiple) * distances[used] }
+  Int.of(constant)
 }
 
 // Moves some of the indexes to where they may or may not fit in 32 bits, or far beyond that.
