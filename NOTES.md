@@ -12,6 +12,7 @@
 4. The runs cover every slot once, in order, and each says truly which tuples it holds.
 5. Changing the bounds keeps the value at every tuple that's allowed both before and after.
 6. Bounds whose numbers are too large are refused. They never wrap around into a wrong layout.
+7. A line of text allows just the indexes that make it true as arithmetic, or else it's refused.
 
 ## Other rules that a user would notice
 - A range whose low end is above its high end is empty, and isn't an error. Its prefix gets no slots and no run, and a whole layout may have a size of 0.

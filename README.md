@@ -83,16 +83,27 @@ Two kinds of layout do better:
 Tables that don't fit in memory stop the program, as any list would. If the bounds come from outside, pass `max_table_entries` to `parse` or `new`, which then fail before they pass it, and look at `size` before you make an Array.
 
 ## What's proved, and what's tested
-Proved, for arrays of Int with 1, 3 and 16 indexes:
+**Proved,** for any bounds that `Layout.new` accepts, in both forms of table, with a band or without:
+- `offset` and `get` return something for just the tuples that the bounds allow, and `set` refuses all the others. The bounds are read in exact arithmetic, so a layout is never wrong because a number wrapped around. `offset` can't panic, whatever tuple it's given.
+- No two tuples share a slot, and the slots are in the tuples' order.
+- There are no holes. `tuple` names an allowed tuple for each offset in `0..size` and for no other, and it and `offset` undo each other.
+- A `set` that's refused changes nothing. Otherwise `get` returns the new value, and every other tuple keeps its own.
+- `with_layout` keeps the value at each tuple that both bounds allow, and gives the fill to each new one.
+- `runs()` covers every slot once, in order. A run from it or from `run` holds just the tuples that it says, and so does a Layout's `block`. Neither `run` nor `block` returns none for a prefix that has a tuple.
 - An array has exactly as many values as its layout's `size`, and `from_values` takes a list, unchanged, exactly when it has that many.
-- `set` is refused exactly when `offset` returns none, and then changes nothing. Otherwise `get` returns the new value, and only the slot that `offset` names has changed. That `offset` names the right slot is only tested.
-- Turning the lines of text into bounds can't panic. That they mean what's written is only tested.
 
-Only tested, against a plain listing of the allowed tuples, on random bounds with up to five indexes, on random bands and on chosen extremes:
-- Each allowed tuple has one slot, each slot has one tuple, and other tuples are refused.
-- Runs and blocks hold the tuples that they say.
-- `with_layout` keeps the value at each tuple that both bounds allow (with up to four indexes). Those tests run its parts in turn. test/job.sh runs them on several cores, for the three arrays above, and compares checksums.
+Turning the lines of text into bounds is also proved not to panic. To review the claims, read `allows` in bounds.stet, the laws in proved.stet, and the claims on `Layout.offset`, `Layout.tuple`, `Runs.next`, `Array.set` and `Array.with_layout`. The claims on other functions, and proofs/, are steps toward those.
+
+**Where the proofs stop**
+- They're made for each number of indexes and type of value in turn. The claims on the calls are proved for Int with 1 to 5 and 16 indexes, and most of them for F64 with 2, 3 and 5. The laws that follow from them, in proved.stet, are proved with 1, 3 and 16.
+- Apart from `offset` and the reading of text, they're about calls that return. That the other calls end, and don't panic, is only tested. Their indexing and arithmetic are checked at run time, so a bug there would panic, and not wrap around or read out of range.
+- They say nothing about which bounds are accepted, so that's only tested too.
+- They assume that `with_layout` gives the same result on several cores as on one. test/carry.stet and test/job.sh try that on large arrays.
+
+**Only tested,** mostly against a plain listing of the allowed tuples:
+- A line of text means what's written. That's tried on generated lines, and on every sum of up to five words from a small set.
+- `Layout.new` accepts valid bounds, and refuses those whose sums or size don't fit in an Int, or whose tables pass `max_table_entries`.
+- `filled` and `filled_by` put the right value in each slot, and `each_run`, `edit_runs` and an Array's `block` give the right slices.
 - `table_entries()` counts the entries as described above.
-- Bounds whose sums or whose size don't fit in an Int are refused.
 
-The tables' own indexing and arithmetic are checked at run time, so a bug there would panic, and not wrap around or read out of range.
+The tests of the layouts and the carry use random bounds with up to five indexes, in both forms of table. They include bands, and any index near the limits of 32 bits. Those of the layouts also have large uneven tables, and indexes at the ends of Int.
