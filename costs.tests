@@ -1,5 +1,6 @@
 // What it costs to build a layout. No proof covers that: the claims would all hold of a builder
 // that never found a band.
+import sim
 import tasks
 import ./layout { Layout }
 
@@ -19,4 +20,28 @@ test "a band's length doesn't make room for an unused index to be listed" {
     "0 <= i <= {many} - {many}*a",
     "i <= j <= i",
   ]) == 2 * many + 2
+}
+
+// Two lengths, for where a is 0 and where it's 1.
+fn random_lengths() -> [Int; 2] {
+  lengths = [1, 1, 7, 1000, 1_000_000, 100_000_000]
+  [sim.one_of(lengths), sim.one_of(lengths)]
+}
+
+fn counting_up_to(name: Str, lengths: [Int; 2]) -> Text {
+  "0 <= {name} < {lengths[0]} + {lengths[1] - lengths[0]}*a"
+}
+
+test "bands and unused indexes take little memory, whatever their lengths" (_run: u64) {
+  for _ in 0..10 {
+    (copies, values, rows) = (sim.one_of([1, 1, 2, 50]), random_lengths(), random_lengths())
+    (slope, width) = (Sim.below(5) - 2, 1 + Sim.below(3))
+    expect size_in_little_memory([
+      "0 <= copy < {copies}",
+      "0 <= a <= 1",
+      counting_up_to("n", values),
+      counting_up_to("i", rows),
+      "{slope}*i <= j < {slope}*i + {width}",
+    ]) == copies * (values[0] * rows[0] + values[1] * rows[1]) * width
+  }
 }
