@@ -78,7 +78,7 @@ The tables have an entry for each different way that the earlier indexes can set
 
 Two kinds of layout do better:
 - **A band.** If a long stretch of the last index's ranges all have one size and move steadily, as `i - 2 <= j <= i + 2` does, they take no time or memory. That's for one stretch in a layout. `table_entries()` and `max_table_entries` still count them.
-- **A layout that fits in 32 bits,** in its size and its indexes, and that has at most about a thousand more prefixes than entries, not counting its last two indexes. It gets flat tables, as all three above do. Other layouts' lookups take two or three times as long.
+- **A layout that fits in 32 bits,** in its size and its indexes, and that has at most about a thousand more prefixes than entries, not counting its last two indexes. Here a band counts as at most 65,536 entries. It gets flat tables, as all three above do. Other layouts' lookups take two or three times as long.
 
 Tables that don't fit in memory stop the program, as any list would. If the bounds come from outside, pass `max_table_entries` to `parse` or `new`, which then fail before they pass it, and look at `size` before you make an Array.
 

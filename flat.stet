@@ -46,6 +46,10 @@ pub type Flat<rank> {
 // The forks and sheets may outnumber the entries of the shared tables by this many.
 const spare_entries = 1024
 
+// A band's rows aren't stored, so only this many count as entries here. That's still a sheet for
+// each copy of a band, if it has more rows than copies and the layout's size fits in 32 bits.
+const counted_band_rows = 1 << 16
+
 // A prefix, and where it leads in the shared tables.
 type Path<rank> { prefix: [i32; max(rank - 2, 0)], place: Place }
 
@@ -58,7 +62,8 @@ pub fn Flat.of(draft: Draft) -> Flat<rank>? {
 
   var root = Fork {}, forks = [List<Fork>(); max(rank - 3, 0)]
   var paths: List<Path<rank>> = [Path { prefix: [0; max(rank - 2, 0)], place: Place {} }]
-  var room = draft.entries + spare_entries
+  band_rows = draft.rows.band.to - draft.rows.band.from
+  var room = draft.entries - band_rows + min(band_rows, counted_band_rows) + spare_entries
   spec var prefixes: [Prefixes] = [prefixes_of(paths, 0)]
   for axis in 0..rank - 2 {
     invariant prefixes.size == axis + 1 and prefixes[axis] == prefixes_of(paths, axis)

@@ -241,6 +241,10 @@ test "the flat form is only used while it's nearly as small as the shared one" {
   for offset in 0..small.size { expect large.tuple(offset) == small.tuple(offset) }
 }
 
+test "many copies of a band still get the flat form" {
+  expect Layout.parse(["0 <= n < 46000", "0 <= i < 46000", "i <= j <= i"]).tables is :flat(_)
+}
+
 test "sizes on each side of a 32-bit cell's limit are exact" {
   size = (1 << 31) + each(-2..=2)
   layout = Layout.parse(["0 <= a <= 1", "a <= b <= {size - 2} - {size - 3}*a"])
