@@ -45,3 +45,11 @@ test "bands and unused indexes take little memory, whatever their lengths" (_run
     ]) == copies * (values[0] * rows[0] + values[1] * rows[1]) * width
   }
 }
+
+test "a band that's cut into blocks is still one band" {
+  expect size_in_little_memory([
+    "0 <= block < 100",
+    "1000000*block <= i < 1000000*block + 1000000",
+    "i - 2 <= j <= i + 2",
+  ]) == 500_000_000
+}
