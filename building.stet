@@ -477,9 +477,9 @@ fn Lines.place(edit self, sums: [Int], low: Int, high: Int, edit origin: [i128])
   Stretch { line, from, to }
 }
 
-// Joins the windows that overlap, which leaves each state of the next level in just one stretch,
-// and points each node at its first child. Returns none if there are more states than a list can
-// hold.
+// Joins the windows that overlap or touch, and points each node at its first child. That leaves
+// each state of the next level in just one stretch, and a band in one piece. Returns none if there
+// are more states than a list can hold.
 fn merge(take windows: List<Window>, edit nodes: Nodes) -> List<Stretch>? {
   proved require has_one_each(windows)
   proved require every window in windows { window.children.from <= window.children.to }
@@ -511,7 +511,7 @@ fn merge(take windows: List<Window>, edit nodes: Nodes) -> List<Stretch>? {
     spec before = stretches
     if edit stretches.last() is some(last)
         and last.line == children.line
-        and children.from <= last.to {
+        and children.from <= last.to + 1 {
       nodes[parent].item.first = try Size.of(state_count - (last.to - children.from + 1))
       state_count += max(children.to - last.to, 0)
       last.to = max(last.to, children.to)
