@@ -69,3 +69,16 @@ test "a band takes little memory, however the outer indexes divide it up" (_run:
     "{slope}*i <= j < {slope}*i + {width}",
   ]) == blocks * pieces * rows * width
 }
+
+// Fails with a `tasks.StopReport` if the tables take long to build.
+fn size_in_little_time<rank>(lines: [Str; rank], max_table_entries: Size) -> Int {
+  require rank >= 1
+
+  limits = tasks.Limits { cpu: :total(1s) }
+  tasks.isolated(limits: limits, () => Layout.parse(lines, max_table_entries).size)
+}
+
+test "a range with thousands of bounds is quick to lay out" {
+  line = "max({"0, ".repeat(2000)}0) <= a <= min({"1, ".repeat(2000)}1)"
+  expect size_in_little_time([line], 1) == 2
+}
