@@ -386,30 +386,42 @@ fn least_band_rows(row_count: Int) -> Int { min(row_count - row_count / 8, 1 << 
 // empty go up by `slope`.
 type Steady { first: Int = 0, count: Int = 0, slope: Int = 0 }
 
-// Looks in the `size` states that begin with `state`. The rows are steady wherever the greatest
-// lower bound and the least upper one have the same slope, so this tries each such pair.
+// Looks in the `size` states that begin with `state`. The rows are steady where the greatest lower
+// bound and the least upper one have the same slope. Along a line the first's slope only rises and
+// the second's only falls, so that can only be where the range stops growing.
 fn longest_steady(axis: Axis, state: [Int], slopes: [Int], size: Int) -> Steady {
   require state.size == slopes.size == axis.lows.size + axis.highs.size
   claim result.count == 0 or is_steady(axis, state, slopes, size, result)
 
-  var longest = Steady {}
-  for low in 0..axis.lows.size {
-    invariant longest.count == 0 or is_steady(axis, state, slopes, size, longest)
-
-    for high in axis.lows.size..state.size {
-      if slopes[low] != slopes[high] or state[low] > state[high] { continue }
-
-      (first, last) = steps_where_tightest(axis, state, slopes, low, high, size)
-
-      // A lookup multiplies the slope by a step, and that has to fit in an Int.
-      if last - first >= longest.count and Int.of((last - first) * slopes[low]) is not none {
-        longest = Steady { first: Int(first), count: Int(last - first + 1), slope: slopes[low] }
-        proof tightest_is_steady(axis, state, slopes, low, high, size, longest)
-      }
-    }
+  var from = 0, to = size - 1
+  while from < to {
+    middle = from + (to - from) / 2
+    (lower, upper) = tightest_at(axis, state, slopes, middle)
+    if slopes[lower] < slopes[upper] { from = middle + 1 } else { to = middle }
   }
 
-  longest
+  (low, high) = tightest_at(axis, state, slopes, from)
+  if slopes[low] != slopes[high] or state[low] > state[high] { return Steady {} }
+
+  // A lookup multiplies the slope by a step, and that has to fit in an Int.
+  (first, last) = steps_where_tightest(axis, state, slopes, low, high, size)
+  if last < first or Int.of((last - first) * slopes[low]) is none { return Steady {} }
+
+  steady = Steady { first: Int(first), count: Int(last - first + 1), slope: slopes[low] }
+  proof tightest_is_steady(axis, state, slopes, low, high, size, steady)
+  steady
+}
+
+// Returns the numbers of the greatest lower bound and the least upper one, some steps along. A tie
+// goes to the bound that will be tighter after that.
+fn tightest_at(axis: Axis, state: [Int], slopes: [Int], step: Int) -> (Size, Size) {
+  require state.size == slopes.size
+
+  sums = List.filled_by(state.size, at => (state[at] + i128(step) * slopes[at], slopes[at]))
+  lows_end = axis.lows.size
+  low = sums[..lows_end].find_max_by(sum => sum) else panic("an axis has a lower bound")
+  high = sums[lows_end..].find_min_by(sum => sum) else panic("an axis has an upper bound")
+  (low, lows_end + high)
 }
 
 // Returns the first and the last step at which no bound is tighter than numbers `low` and `high`.
