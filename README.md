@@ -90,9 +90,10 @@ Tables that don't fit in memory stop the program, as any list would. If the boun
 - A `set` that's refused changes nothing. Otherwise `get` returns the new value, and every other tuple keeps its own.
 - `with_layout` keeps the value at each tuple that both bounds allow, and gives the fill to each new one.
 - `runs()` covers every slot once, in order. A run from it or from `run` holds just the tuples that it says, and so does a Layout's `block`. Neither `run` nor `block` returns none for a prefix that has a tuple.
-- An array has exactly as many values as its layout's `size`, and `from_values` takes a list, unchanged, exactly when it has that many.
+- `values()` has exactly as many values as the layout's `size`, each at its tuple's offset, and an Array's `block` is the part of them that the Layout's `block` names.
+- `filled` puts its value in every slot. `from_values` takes a list, unchanged, exactly when it has as many values as there are slots.
 
-Turning the lines of text into bounds is also proved not to panic. To review the claims, read `allows` in bounds.stet, the laws in proved.stet, and the claims on `Layout.offset`, `Layout.tuple`, `Runs.next`, `Array.set` and `Array.with_layout`. The claims on other functions, and proofs/, are steps toward those.
+Turning the lines of text into bounds is also proved not to panic. To review the claims, read `allows` in bounds.stet, `comes_before` in proofs/order.stet, the laws in proved.stet, and the claims on `Layout.offset`, `Layout.tuple`, `Runs.next`, `Array.filled`, `Array.from_values`, `Array.set` and `Array.with_layout`. The claims on other functions, and the rest of proofs/, are steps toward those.
 
 **Where the proofs stop**
 - They're made for each number of indexes and type of value in turn. The claims on the calls are proved for Int with 1 to 5 and 16 indexes, and most of them for F64 with 2, 3 and 5. The laws that follow from them, in proved.stet, are proved with 1, 3 and 16.
@@ -103,7 +104,7 @@ Turning the lines of text into bounds is also proved not to panic. To review the
 **Only tested,** mostly against a plain listing of the allowed tuples:
 - A line of text means what's written. That's tried on generated lines, and on every sum of up to five words from a small set.
 - `Layout.new` accepts valid bounds, and refuses those whose sums or size don't fit in an Int, or whose tables pass `max_table_entries`.
-- `filled` and `filled_by` put the right value in each slot, and `each_run`, `edit_runs` and an Array's `block` give the right slices.
+- `filled_by` puts the right value in each slot, and `each_run` and `edit_runs` give the right slices.
 - `table_entries()` counts the entries as described above.
 
 The tests of the layouts and the carry use random bounds with up to five indexes, in both forms of table. They include bands, and any index near the limits of 32 bits. Those of the layouts also have large uneven tables, and indexes at the ends of Int.

@@ -22,6 +22,9 @@ WrongSize is Shown {
 }
 
 pub fn Array.filled<T: Owned + Copy, rank>(take layout: Layout<rank>, value: T) -> Array<T, rank> {
+  claim identical(result.layout, old layout)
+  claim every slot in result.values() { identical(slot, value) }
+
   slots = List.filled(layout.size, value)
   Array { layout, slots }
 }
@@ -51,7 +54,7 @@ pub fn Array.from_values(take layout: Layout<rank>, take values: List<T>) -> Arr
     fails WrongSize {
   claim fails == (old values.size != old layout.size)
   claim if succeeds {
-    identical(result.slots, old values) and identical(result.layout, old layout)
+    identical(result.values(), old values) and identical(result.layout, old layout)
   }
 
   if values.size != layout.size { fail WrongSize { expected: layout.size, given: values.size } }

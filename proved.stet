@@ -1,6 +1,7 @@
 // The spec's rules, as laws about the package's own calls. Each is proved to return true, for any
 // arguments. `allows` is in bounds.stet, where it's worked out from the bounds alone. The claims on
-// `Array.set`, `Array.with_layout` and `Runs.next` have the rest.
+// `Array.filled`, `Array.from_values`, `Array.set`, `Array.with_layout` and `Runs.next` have the
+// rest.
 import ./array { Array }
 import ./bounds { Axis, allows }
 import ./building { LayoutError, comes_before, slot_in_row, slot_is_under, slots_differ }
@@ -27,6 +28,16 @@ pub fn just_the_allowed_tuples_have_values<rank>(
 
   value = array.get(tuple)
   proof_only((value is not none) == array.layout.allows(tuple))
+}
+
+pub fn the_values_are_by_offset<rank>(array: Array<Int, rank>, tuple: [Int; rank]) -> Bool {
+  require rank >= 1
+  claim result
+
+  values = array.values()
+  if values.size != array.layout.size { return false }
+  offset = array.layout.offset(tuple) else return true
+  array.get(tuple) == values.get(offset)
 }
 
 pub fn a_slot_names_its_tuple<rank>(layout: Layout<rank>, tuple: [Int; rank]) -> Bool {
@@ -80,6 +91,13 @@ pub fn a_block_has_some_slots<rank>(layout: Layout<rank>, prefix: [Int]) -> Bool
 
   block = layout.block(prefix) else return true
   0 <= block.offset < block.offset + block.size <= layout.size
+}
+
+pub fn a_block_has_the_values_of_its_slots<rank>(array: Array<Int, rank>, prefix: [Int]) -> Bool {
+  claim result
+
+  block = array.layout.block(prefix) else return array.block(prefix) is none
+  array.block(prefix) == array.values()[block.offset..block.offset + block.size]
 }
 
 // `has_run` is claimed of each run that `Layout.run` or `Runs.next` returns.

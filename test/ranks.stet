@@ -18,6 +18,8 @@ fn use_every_call<rank>() {
     layout.run([1; rank - 1]) == layout.runs().last(),
     (rank + 1).all_below(size => layout.block(last[..size])?.size == seen >> size),
     array.with_layout(layout, 0).get(last) == -2,
+    array.block(last[..rank - 1])?.last() == -2,
+    Array.filled(layout, 3).values().sum() == 3 * seen,
   ]
 
   if checks.has(false) { panic("with {rank} indexes, the checks gave {checks}") }
