@@ -90,6 +90,7 @@ Tables that don't fit in memory stop the program, as any list would. If the boun
 - A `set` that's refused changes nothing. Otherwise `get` returns the new value, and every other tuple keeps its own.
 - `with_layout` keeps the value at each tuple that both bounds allow, and gives the fill to each new one.
 - `runs()` covers every slot once, in order. A run from it or from `run` holds just the tuples that it says, and so does a Layout's `block`. Neither `run` nor `block` returns none for a prefix that has a tuple.
+- `each_run` and `edit_runs` give every run once, in order, with its own first tuple and values. That's proved with a visitor that only reads them.
 - `values()` has exactly as many values as the layout's `size`, each at its tuple's offset, and an Array's `block` is the part of them that the Layout's `block` names.
 - `filled` puts its value in every slot. `from_values` takes a list, unchanged, exactly when it has as many values as there are slots.
 
@@ -104,7 +105,8 @@ Turning the lines of text into bounds is also proved not to panic. To review the
 **Only tested,** mostly against a plain listing of the allowed tuples:
 - A line of text means what's written. That's tried on generated lines, and on every sum of up to five words from a small set.
 - `Layout.new` accepts valid bounds, and refuses those whose sums or size don't fit in an Int, or whose tables pass `max_table_entries`.
-- `filled_by` puts the right value in each slot, and `each_run` and `edit_runs` give the right slices.
+- `filled_by` puts the right value in each slot.
+- What a visitor changes in `edit_runs` ends up in the array, and a visit stops at its first failure.
 - `table_entries()` counts the entries as described above.
 
 The tests of the layouts and the carry use random bounds with up to five indexes, in both forms of table. They include bands, and any index near the limits of 32 bits. Those of the layouts also have large uneven tables, and indexes at the ends of Int.

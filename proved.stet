@@ -141,3 +141,41 @@ pub fn the_runs_cover_every_slot_in_order<rank>(layout: Layout<rank>) -> Bool {
 
   offset == layout.size
 }
+
+pub fn the_visits_give_every_run_in_order<rank>(array: Array<Int, rank>) -> Bool {
+  require rank >= 1
+  claim result
+
+  var offset = 0, is_right = true
+  array.each_run((first, values) => {
+    invariant is_right
+
+    proof slot_in_row(array.layout.draft(), first)
+    if array.layout.offset(first) != offset or array.block(first[..rank - 1]) != values {
+      is_right = false
+    }
+
+    offset += values.size
+  })
+
+  is_right and offset == array.layout.size
+}
+
+pub fn the_edits_get_every_run_in_order<rank>(before: Array<Int, rank>) -> Bool {
+  require rank >= 1
+  claim result
+
+  var array = copy before, offset = 0, is_right = true
+  array.edit_runs((first, edit values) => {
+    invariant is_right
+
+    proof slot_in_row(before.layout.draft(), first)
+    if before.layout.offset(first) != offset or before.block(first[..rank - 1]) != values {
+      is_right = false
+    }
+
+    offset += values.size
+  })
+
+  is_right and offset == before.layout.size
+}

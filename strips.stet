@@ -48,10 +48,24 @@ pub Runs<rank> is Iterator {
 internal inline fn Layout.each_run<rank, E>(self, visit: fn(Run<rank>) fails E) fails E {
   require rank >= 1
 
+  proof ends_are_cuts(@draft())
   var strips = @strips(0, @size)
+  spec var done = 0
   while strips.next() is some(strip) {
-    for step in 0..strip.count { visit(strips.run(strip, step)) }
+    invariant strips.is_on_track() and identical(strips.layout, self) and strips.end == @size
+    invariant strips.offset == done
+
+    for step in 0..strip.count {
+      invariant done == strip.offset + step * strip.size
+
+      run = strips.run(strip, step)
+      prove @has_run(run) and run.offset == done
+      visit(run)
+      spec done += run.size
+    }
   }
+
+  prove done == @size
 }
 
 // Goes through the runs at `start..end`, which are offsets between runs.
