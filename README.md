@@ -92,9 +92,10 @@ Tables that don't fit in memory stop the program, as any list would. If the boun
 - `runs()` covers every slot once, in order. A run from it or from `run` holds just the tuples that it says, and so does a Layout's `block`. Neither `run` nor `block` returns none for a prefix that has a tuple.
 - `each_run` and `edit_runs` give every run once, in order, with its own first tuple and values. That's proved with a visitor that only reads them.
 - `values()` has exactly as many values as the layout's `size`, each at its tuple's offset, and an Array's `block` is the part of them that the Layout's `block` names.
-- `filled` puts its value in every slot. `from_values` takes a list, unchanged, exactly when it has as many values as there are slots.
+- `filled` puts its value in every slot. `filled_by` gives each tuple the function's value for it, if the function has no effects and edits nothing.
+- `from_values` takes a list, unchanged, exactly when it has as many values as there are slots.
 
-Turning the lines of text into bounds is also proved not to panic. To review the claims, read `allows` in bounds.stet, `comes_before` in proofs/order.stet, the laws in proved.stet, and the claims on `Layout.offset`, `Layout.tuple`, `Runs.next`, `Array.filled`, `Array.from_values`, `Array.set` and `Array.with_layout`. The claims on other functions, and the rest of proofs/, are steps toward those.
+Turning the lines of text into bounds is also proved not to panic. To review the claims, read `allows` in bounds.stet, `comes_before` in proofs/order.stet, the laws in proved.stet, and the claims on `Layout.offset`, `Layout.tuple`, `Runs.next`, `Array.filled`, `Array.filled_by`, `Array.from_values`, `Array.set` and `Array.with_layout`. The claims on other functions, and the rest of proofs/, are steps toward those.
 
 **Where the proofs stop**
 - They're made for each number of indexes and type of value in turn. The claims on the calls are proved for Int with 1 to 5 and 16 indexes, and most of them for F64 with 2, 3 and 5. The laws that follow from them, in proved.stet, are proved with 1, 3 and 16.
@@ -105,7 +106,7 @@ Turning the lines of text into bounds is also proved not to panic. To review the
 **Only tested,** mostly against a plain listing of the allowed tuples:
 - A line of text means what's written. That's tried on generated lines, and on every sum of up to five words from a small set.
 - `Layout.new` accepts valid bounds, and refuses those whose sums or size don't fit in an Int, or whose tables pass `max_table_entries`.
-- `filled_by` puts the right value in each slot.
+- `filled_by` calls its function once for each tuple, in order.
 - What a visitor changes in `edit_runs` ends up in the array, and a visit stops at its first failure.
 - `table_entries()` counts the entries as described above.
 

@@ -35,18 +35,60 @@ pub fn Array.filled_by<T: Owned, rank, E>(
   value_at: fn([Int; rank]) -> T fails E,
 ) -> Array<T, rank> fails E {
   require rank >= 1
+  claim if succeeds { identical(result.layout, old layout) }
+  claim if succeeds {
+    every tuple: [Int; rank] {
+      if layout.allows(tuple) {
+        value_at(tuple) returns value and identical(result.get(tuple), some(value))
+      }
+    }
+  }
 
   var slots = List<T>()
   slots.reserve_exact(layout.size)
   layout.each_run(run => {
+    invariant are_values_of(layout, slots, value_at)
+
+    prove slots.size == run.offset
     var tuple = copy run.first
     for index in run.low()..=run.high() {
+      invariant tuple[..rank - 1] == run.first[..rank - 1]
+      invariant slots.size == run.offset + (index - run.low())
+      invariant are_values_of(layout, slots, value_at)
+
       tuple[rank - 1] = index
+      proof slot_in_row(layout.draft(), tuple)
+      prove layout.draft().slot(tuple) == slots.size
+      prove every other: [Int; rank] {
+        other == tuple or layout.draft().slot(other) != slots.size
+      } by {
+        slots_differ(layout.draft(), other, tuple)
+      }
+
       slots.push(value_at(tuple))
     }
   })
 
+  prove every tuple: [Int; rank] {
+    if layout.draft().slot(tuple) is some(at) { 0 <= at < layout.size }
+  } by {
+    slot_in_row(layout.draft(), tuple)
+  }
+
   assemble(layout, slots)
+}
+
+// Whether each of the slots so far has the value for its tuple.
+spec fn are_values_of<T: Owned, rank, E>(
+  layout: Layout<rank>,
+  slots: [T],
+  value_at: fn([Int; rank]) -> T fails E,
+) -> Bool {
+  every tuple: [Int; rank] {
+    if layout.draft().slot(tuple) is some(at) and 0 <= at < slots.size {
+      value_at(tuple) returns value and identical(slots[at], value)
+    }
+  }
 }
 
 // Takes values that are already in the layout's order, such as those that `values` gave.

@@ -78,11 +78,34 @@ test "the visits give each slot once, with its own tuple" (_run: u64) {
   expect_visits(random_band<3>())
 }
 
+test "filled_by asks for each tuple's value once, in order" (_run: u64) {
+  axes = random_axes<3>()
+  for layout in both_forms(axes) {
+    var asked = List<[Int; 3]>()
+    array = Array.filled_by(layout, tuple => {
+      asked.push(tuple)
+      asked.size - 1
+    })
+
+    expect asked == allowed_tuples(axes) and array.values() == List.filled_by(asked.size, at => at)
+  }
+}
+
 data Stop { l: Int }
 
 test "a visit stops at its first failure" {
   array = Array.filled(harmonics(3), 0)
   expect array.each_run(([l, _], _) => if l > 0 { fail Stop { l } }) fails Stop { l: 1 }
+}
+
+test "an edit that fails keeps the changes so far" {
+  var array = Array.filled(harmonics(2), 0)
+  expect array.edit_runs(([l, _], edit values) => {
+    values[0] = 1
+    if l > 0 { fail Stop { l } }
+  }) fails Stop { l: 1 }
+
+  expect array.values() == [1, 1, 0, 0, 0, 0, 0, 0, 0]
 }
 
 test "a list of values has to fit the layout exactly" {

@@ -1,7 +1,7 @@
 // The spec's rules, as laws about the package's own calls. Each is proved to return true, for any
 // arguments. `allows` is in bounds.stet, where it's worked out from the bounds alone. The claims on
-// `Array.filled`, `Array.from_values`, `Array.set`, `Array.with_layout` and `Runs.next` have the
-// rest.
+// `Array.filled`, `Array.filled_by`, `Array.from_values`, `Array.set`, `Array.with_layout` and
+// `Runs.next` have the rest.
 import ./array { Array }
 import ./bounds { Axis, allows }
 import ./building { LayoutError, comes_before, slot_in_row, slot_is_under, slots_differ }
