@@ -54,7 +54,6 @@ pub fn Array.filled_by<T: Owned, rank, E>(
     for index in run.low()..=run.high() {
       invariant tuple[..rank - 1] == run.first[..rank - 1]
       invariant slots.size == run.offset + (index - run.low())
-      invariant are_values_of(layout, slots, value_at)
 
       tuple[rank - 1] = index
       proof slot_in_row(layout.draft(), tuple)
@@ -68,12 +67,6 @@ pub fn Array.filled_by<T: Owned, rank, E>(
       slots.push(value_at(tuple))
     }
   })
-
-  prove every tuple: [Int; rank] {
-    if layout.draft().slot(tuple) is some(at) { 0 <= at < layout.size }
-  } by {
-    slot_in_row(layout.draft(), tuple)
-  }
 
   assemble(layout, slots)
 }

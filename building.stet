@@ -561,6 +561,8 @@ fn count_tuples(edit nodes: Nodes, is_strided: Bool, levels: [Nodes], rows: Draf
   for at in 0..nodes.size - 1 {
     invariant nodes.size == old nodes.size and nodes[at].start == total
     invariant is_rising(nodes[..=at]) and has_strides(nodes, at, is_strided)
+
+    // Each node so far has as many tuples as its children do.
     invariant every done in 0..at {
       nodes[done].item.adds_up(nodes[done].start, nodes[done + 1].start, below)
     }

@@ -101,7 +101,6 @@ proof fn one_more_fork(
   claim after.cover(draft, branch.end) and lead_on(draft, forks + [fork], before, after)
 
   branch_is_sound(draft, prefix)
-  node_adds_up(draft, prefix.size, branch.at)
   prove every at in 0..=earlier.items.size { after.offset(draft, at) == earlier.offset(draft, at) }
 
   prove every at in earlier.items.size..after.items.size {
