@@ -40,6 +40,19 @@ pub fn the_values_are_by_offset<rank>(array: Array<Int, rank>, tuple: [Int; rank
   array.get(tuple) == values.get(offset)
 }
 
+// The claim on `filled_by` is only proved for the functions that it's passed, so this passes any.
+pub fn each_tuple_gets_its_own_value<rank>(
+  layout: Layout<rank>,
+  value_at: pure fn([Int; rank]) -> Int,
+  tuple: [Int; rank],
+) -> Bool {
+  require rank >= 1
+  claim result
+
+  array = Array.filled_by(layout, value_at)
+  layout.offset(tuple) is none or array.get(tuple) == value_at(tuple)
+}
+
 pub fn a_slot_names_its_tuple<rank>(layout: Layout<rank>, tuple: [Int; rank]) -> Bool {
   require rank >= 1
   claim result
