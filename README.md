@@ -76,11 +76,13 @@ These times are from bench/job/main.stet, with F64 values, on a shared x86-64 ma
 
 The tables have an entry for each different way that the earlier indexes can set the later bounds. An index that no bound uses needs none, however long it is. One that a bound does use needs at least one for each of its values, even those that lead to no tuple. An entry takes 8 to 32 bytes for the last index, and up to about 64 for the others. Ten million took 0.25 s to build and 410 MB at the peak for the last index, and 1.3 s and 940 MB for another.
 
+Building takes longer the more bounds there are, in proportion. It also takes more memory if the bounds skip an index, as when `i - 2 <= j <= i + 2` comes after i and then some other index. Each value of i then needs about 32 more bytes for each later bound, until the tables are built. With ten million values of i, that example took 5 s and 2.7 GB.
+
 Two kinds of layout do better:
-- **A band.** If a long stretch of the last index's ranges all have one size and move steadily, as `i - 2 <= j <= i + 2` does, they take no time or memory. That's for one stretch in a layout. `table_entries()` and `max_table_entries` still count them.
+- **A band.** If a long stretch of the last index's ranges all have one size and move steadily with the index just before it, as `i - 2 <= j <= i + 2` does, they take no time or memory. That's for one stretch in a layout, whose ranges move by less than 2^63 in all. Outer indexes may cut it into blocks. `table_entries()` and `max_table_entries` still count them.
 - **A layout that fits in 32 bits,** in its size and its indexes, and that has at most about a thousand more prefixes than entries, not counting its last two indexes. Here a band counts as at most 65,536 entries. It gets flat tables, as all three above do. Other layouts' lookups take two or three times as long.
 
-Tables that don't fit in memory stop the program, as any list would. If the bounds come from outside, pass `max_table_entries` to `parse` or `new`, which then fail before they pass it, and look at `size` before you make an Array.
+Tables that don't fit in memory stop the program, as any list would, even if the bounds would then have been refused for having too many tuples. If the bounds come from outside, pass `max_table_entries` to `parse` or `new`, which then fail before they pass it. Limit the number of bounds too, or the length of the lines, and look at `size` before you make an Array.
 
 ## What's proved, and what's tested
 **Proved,** for any bounds that `Layout.new` accepts, in both forms of table, with a band or without:
@@ -109,5 +111,6 @@ Turning the lines of text into bounds is also proved not to panic. To review the
 - `filled_by` calls its function once for each tuple, in order.
 - What a visitor changes in `edit_runs` ends up in the array, and a visit stops at its first failure.
 - `table_entries()` counts the entries as described above.
+- Bands and unused indexes take little memory, and thousands of bounds on a few entries take little time. costs.tests builds them under limits on both.
 
 The tests of the layouts and the carry use random bounds with up to five indexes, in both forms of table. They include bands, and any index near the limits of 32 bits. Those of the layouts also have large uneven tables, and indexes at the ends of Int.

@@ -78,8 +78,8 @@ pub fn Layout.parse(lines: [Str; rank], max_table_entries: Size = no_limit) -> L
   Layout.new(parse_axes(lines), max_table_entries)
 }
 
-// The size of the tables. An entry takes up to about 64 bytes, and the rows of a band are counted
-// though they take none.
+// The size of the tables. Once they're built, an entry takes up to about 64 bytes, and the rows of
+// a band are counted though they take none.
 pub fn Layout.table_entries(self) -> Int { @entries }
 
 // Returns a tuple's offset, or none if it's outside the bounds.
