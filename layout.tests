@@ -180,7 +180,7 @@ test "large, uneven tables agree with the model" (_run: u64) {
 test "a band takes no time or memory for its length" {
   rows = each(2_000_000, 1_000_000_000_000)
   layout = Layout.parse(["0 <= i < {rows}", "max(0, i - 2) <= j <= min({rows - 1}, i + 2)"])
-  expect layout.size == 5 * rows - 6 and layout.table_entries() == rows + 1
+  expect layout.size == 5 * rows - 6 and layout.table_entries() == 5
 
   for i in [2, 3, rows / 2, rows - 3, rows - 2] {
     expect layout.offset([i, i - 2]) == 5 * i - 3 and layout.tuple(5 * i - 3) == [i, i - 2]

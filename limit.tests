@@ -1,5 +1,17 @@
 // The limit on the tables: what counts toward it, and what it refuses.
+import sim
+import ./building { LayoutError }
 import ./layout { Layout }
+
+// Returns the layout, once it's seen that `entries` is the least limit that lets it through.
+fn with_least_limit<rank>(lines: [Str; rank], entries: Int) -> Layout<rank> {
+  require rank >= 1
+
+  expect Layout.parse(lines, entries - 1) fails LayoutError.tables_too_large(entries - 1)
+  layout = Layout.parse(lines, entries)
+  expect layout.table_entries() == entries
+  layout
+}
 
 test "a long band is let through by a small limit" {
   rows = "0 <= i < 1000000000"
@@ -9,4 +21,31 @@ test "a long band is let through by a small limit" {
 
   cut_off = Layout.parse([rows, "max(0, i - 2) <= j <= min(999999999, i + 2)"], 100)
   expect cut_off.size == 4_999_999_994
+}
+
+test "a band's length never counts, up to the largest that has a size" (_run: u64) {
+  // Where a is 0 there's a band, whose first rows are cut short. A few more rows lie past a gap.
+  (cut, extra) = (Sim.below(3), 1 + Sim.below(5))
+  width = cut + 1
+  length = sim.one_of([1000, 1 << 31, 1 << 40, 1 << 56, 1 << 60, Int.max_value() / width - 30])
+    + Sim.below(20)
+  sign = sim.one_of([1, -1])
+  (near, far) = ("{sign * (length + 1)}*a", "{sign * (length - 1)} + {sign * (extra + 1)}*a")
+  layout = with_least_limit(
+    [
+      "0 <= a <= 1",
+      if sign == 1 { "{near} <= i <= {far}" } else { "{far} <= i <= {near}" },
+      "max(0, {sign}*i - {cut}) <= j <= {sign}*i",
+    ],
+    3 + cut + extra,
+  )
+
+  expect layout.size == (length + extra) * width - cut * width / 2
+  for offset in [0, Sim.below(layout.size), layout.size - extra * width - 1, layout.size - 1] {
+    [a, i, j] = try layout.tuple(offset)
+    row = sign * i
+    expect if a == 0 { 0 <= row < length } else { length < row <= length + extra }
+    expect max(0, row - cut) <= j <= row and layout.offset([a, i, j]) == offset
+    expect (try layout.run([a, i])).offset_of(j) == offset
+  }
 }

@@ -60,19 +60,58 @@ fn extended(prefixes: [List<Int>], axes: [Axis], at: Size) -> List<List<Int>> {
   })
 }
 
-// The tables have an entry for each different way that an allowed prefix sets the later bounds.
+// The tables have an entry for each different way that an allowed prefix sets the later bounds,
+// apart from the rows of a band.
 pub fn entry_count(axes: [Axis]) -> Int {
   var prefixes: List<List<Int>> = [[]], count = 0
   for at in 0..axes.size {
     later = axes[at..].flat_map(axis => axis.lows + axis.highs)
     zeros = List.filled(axes.size, 0)
-    count += Set.of(
-      prefixes.map(prefix => later.map(bound => value_of(bound, prefix + zeros)))
-    ).size
+    states =
+      Set.of(prefixes.map(prefix => later.map(bound => i128(value_of(bound, prefix + zeros)))))
+
+    count += states.size
+    if 0 < at == axes.size - 1 { count -= band_rows(axes[at], at - 1, states) }
     prefixes = extended(prefixes, axes, at)
   }
 
   count
+}
+
+// A row is the values of the last axis's bounds. A band is the longest series of rows, each a step
+// of index `before` from the last, whose ranges are set by the same two parallel bounds.
+fn band_rows(axis: Axis, before: Size, rows: Set<List<i128>>) -> Int {
+  slopes = (axis.lows + axis.highs).map(bound => bound.multiple_of(before))
+  if slopes.all(slope => slope == 0) { return 0 }
+
+  var longest = 0
+  lows_end = axis.lows.size
+  for low in 0..lows_end {
+    for high in lows_end..slopes.size {
+      if slopes[low] != slopes[high] { continue }
+
+      steady = rows.filter(row => {
+        row[..lows_end].max() == row[low]
+          and row[lows_end..].min() == row[high]
+          and row[low] <= row[high]
+      })
+
+      for first in steady {
+        if steady.has(stepped(first, slopes, -1)) { continue }
+
+        var count = 1
+        while steady.has(stepped(first, slopes, count)) { count += 1 }
+        if slopes[low].checked_mul(count - 1) is not none { longest = max(longest, count) }
+      }
+    }
+  }
+
+  is_long = longest >= 65_536 or 8 * longest >= 7 * rows.size
+  if longest > 1 and is_long { longest } else { 0 }
+}
+
+fn stepped(row: [i128], slopes: [Int], steps: Int) -> List<i128> {
+  List.filled_by(row.size, at => row[at] + i128(steps) * slopes[at])
 }
 
 // Each tuple that's one step from this one, or far from it along one axis.
