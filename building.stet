@@ -11,7 +11,7 @@ part draft, branches, proofs/states, proofs/levels, proofs/order, proofs/meaning
 
 import ./bounds { Axis, Bound, allows, are_well_formed }
 import ./counted { Entry, is_rising }
-import ./rows { Band, DraftRows, Row, RowPlace, Strip, ends_fit, fits, row_fits }
+import ./rows { Band, DraftRows, Row, RowPlace, Strip, ends_fit, fits, free_rows, row_fits }
 
 type Nodes = List<Entry<Node, Int>>
 
@@ -63,7 +63,7 @@ pub fn build(axes: [Axis], max_entries: Size) -> Draft fails LayoutError {
   draft
 }
 
-// Going inward finds the nodes and the rows. It also returns how many there are, and their states.
+// Going inward finds the nodes and the rows. It also returns the count of entries, and the states.
 fn find_entries(
   axes: [Axis],
   max_entries: Size,
@@ -75,34 +75,35 @@ fn find_entries(
   constants = bounds_of(axes).map(bound => i128(bound.constant))
   var lines = Lines { direction: List.filled(constants.size, 0), origins: [constants] }
   var stretches: List<Stretch> = [Stretch { line: 0, from: 0, to: 0 }]
-  var levels = List<Nodes>(), entries = 0
+  var levels = List<Nodes>(), budget = Budget { limit: max_entries }
   spec var states: [States] = [States { lines, points: points(stretches) }]
   for index in 0..axes.size - 1 {
     invariant levels.size == index and are_linked(axes, levels, states)
     invariant identical(states[index], States { lines, points: points(stretches) })
 
-    node_count = count_states(stretches, edit entries, max_entries)
+    node_count = count_states(stretches)
+    budget.spend(node_count)
     var next = Lines { direction: direction_of(axes, index) }
-    (nodes, below) = make_level(axes[index], lines, stretches, node_count, edit next)
+    (nodes, below) = make_level(axes[index], lines, stretches, Int(node_count), edit next)
       else fail :tables_too_large(max_entries)
     levels.push(nodes)
     (lines, stretches) = (next, below)
     spec states = states + [States { lines, points: points(stretches) }]
   }
 
-  row_count = count_states(stretches, edit entries, max_entries)
-  rows = make_rows(axes[axes.size - 1], lines, stretches, row_count)
-  (levels, rows, entries, proof_only(states))
+  rows = make_rows(axes[axes.size - 1], lines, stretches, edit budget)
+  (levels, rows, budget.spent, proof_only(states))
 }
 
-// Returns the number of states in a level, and adds it to `entries`.
-fn count_states(stretches: [Stretch], edit entries: Int, max_entries: Size) -> Int
-    fails LayoutError {
-  count = stretches.sum(stretch => stretch.size())
-  if count > max_entries - entries { fail :tables_too_large(max_entries) }
-  entries += Int(count)
-  Int(count)
+// The most entries that the tables may have. Each level spends its own before it makes them.
+type Budget { limit: Size, spent: Int = 0 }
+
+fn Budget.spend(edit self, entries: i128) fails LayoutError {
+  if entries > @limit - @spent { fail :tables_too_large(@limit) }
+  @spent += Int(entries)
 }
+
+fn count_states(stretches: [Stretch]) -> i128 { stretches.sum(stretch => stretch.size()) }
 
 fn check_axes(axes: [Axis]) fails LayoutError {
   claim succeeds == are_well_formed(axes)
@@ -150,7 +151,7 @@ fn Stretch.size(self) -> i128 { @to - @from + 1 }
 type Window { children: Stretch, parent: Size }
 
 // Returns a node for each state in the stretches, and the stretches of the next level. It's none if
-// those have more states than a list can hold.
+// those have more states than an Int can number.
 fn make_level(
   axis: Axis,
   lines: Lines,
@@ -249,7 +250,7 @@ inline fn range_of(axis: Axis, state: [Int]) -> (Int, Int) {
 }
 
 // Makes a row for each state of the last axis, and keeps the longest steady stretch as the band.
-fn make_rows(axis: Axis, lines: Lines, stretches: [Stretch], row_count: Int) -> DraftRows
+fn make_rows(axis: Axis, lines: Lines, stretches: [Stretch], edit budget: Budget) -> DraftRows
     fails LayoutError {
   claim if succeeds {
     result.is_sound()
@@ -257,9 +258,15 @@ fn make_rows(axis: Axis, lines: Lines, stretches: [Stretch], row_count: Int) -> 
       and has_rows_for(result, axis, lines, points(stretches))
   }
 
+  row_count = count_states(stretches)
   (at, steady) = find_band(axis, lines, stretches, row_count)
+  budget.spend(row_count - free_rows(steady.count))
+
+  // Lookups number the rows with an Int. Only a band can have so many, and each has a tuple.
+  if Int.of(row_count) is none { fail :too_many_tuples }
+
   var listed: List<Entry<Int, Int>> = [Entry { start: 0, item: 0 }]
-  listed.reserve_exact(row_count - steady.count)
+  listed.reserve_exact(Int(row_count - steady.count))
   if steady.count == 0 {
     list_rows(axis, lines, stretches, edit listed, proof_only([]))
     band = band_of((0, 0), steady, listed)
@@ -297,7 +304,7 @@ fn make_rows(axis: Axis, lines: Lines, stretches: [Stretch], row_count: Int) -> 
 }
 
 // Returns the stretch that has the band, and where in it that is. With no band, its count is 0.
-fn find_band(axis: Axis, lines: Lines, stretches: [Stretch], row_count: Int) -> (Size, Steady)
+fn find_band(axis: Axis, lines: Lines, stretches: [Stretch], row_count: i128) -> (Size, Steady)
     fails LayoutError {
   claim if succeeds { may_be_band(axis, lines, stretches, result.0, result.1) }
 
@@ -308,7 +315,7 @@ fn find_band(axis: Axis, lines: Lines, stretches: [Stretch], row_count: Int) -> 
     lines.write_state(stretch.line, stretch.from, edit state)
     needed = max(least_band_rows(row_count), steady.count + 1)
     if stretch.size() >= needed {
-      found = longest_steady(axis, state, lines.direction, Int(stretch.size()))
+      found = longest_steady(axis, state, lines.direction, stretch.size())
       if found.count >= needed { (steady, band_at) = (found, at) }
     }
   }
@@ -367,33 +374,34 @@ fn band_of(range: (Int, Int), steady: Steady, listed: [Entry<Int, Int>]) -> Band
   from = listed.size - 1
   start = listed[from].start
   size = Int.of(i128(high) - low + 1) else fail :too_many_tuples
-  end = Int.of(start + i128(size) * steady.count) else fail :too_many_tuples
+  count = Int(steady.count)
+  end = Int.of(start + i128(size) * count) else fail :too_many_tuples
 
   // These fit if both ends of the stretch do, and a lookup relies on it.
-  rise = max(steady.count - 1, 0) * steady.slope
+  rise = max(count - 1, 0) * steady.slope
   if low.checked_add(rise) is none or high.checked_add(rise) is none {
     panic("the band's last row fits")
   }
 
-  Band { from, to: from + steady.count, start, end, low, slope: steady.slope, size }
+  Band { from, to: from + count, start, end, low, slope: steady.slope, size }
 }
 
 // Lookups have to branch on whether they're in the band. That pays if nearly all of them are, or if
 // the band's entries would crowd the cache.
-fn least_band_rows(row_count: Int) -> Int { min(row_count - row_count / 8, 1 << 16) }
+fn least_band_rows(row_count: i128) -> i128 { min(row_count - row_count / 8, 1 << 16) }
 
 // The `count` states from number `first` of a stretch, along which both ends of a range that isn't
 // empty go up by `slope`.
-type Steady { first: Int = 0, count: Int = 0, slope: Int = 0 }
+type Steady { first: i128 = 0, count: i128 = 0, slope: Int = 0 }
 
 // Looks in the `size` states that begin with `state`. The rows are steady where the greatest lower
 // bound and the least upper one have the same slope. Along a line the first's slope only rises and
 // the second's only falls, so that can only be where the range stops growing.
-fn longest_steady(axis: Axis, state: [Int], slopes: [Int], size: Int) -> Steady {
+fn longest_steady(axis: Axis, state: [Int], slopes: [Int], size: i128) -> Steady {
   require state.size == slopes.size == axis.lows.size + axis.highs.size
   claim result.count == 0 or is_steady(axis, state, slopes, size, result)
 
-  var from = 0, to = size - 1
+  var from: i128 = 0, to = size - 1
   while from < to {
     middle = from + (to - from) / 2
     (lower, upper) = tightest_at(axis, state, slopes, middle)
@@ -407,17 +415,17 @@ fn longest_steady(axis: Axis, state: [Int], slopes: [Int], size: Int) -> Steady 
   (first, last) = steps_where_tightest(axis, state, slopes, low, high, size)
   if last < first or Int.of((last - first) * slopes[low]) is none { return Steady {} }
 
-  steady = Steady { first: Int(first), count: Int(last - first + 1), slope: slopes[low] }
+  steady = Steady { first, count: last - first + 1, slope: slopes[low] }
   proof tightest_is_steady(axis, state, slopes, low, high, size, steady)
   steady
 }
 
 // Returns the numbers of the greatest lower bound and the least upper one, some steps along. A tie
 // goes to the bound that will be tighter after that.
-fn tightest_at(axis: Axis, state: [Int], slopes: [Int], step: Int) -> (Size, Size) {
+fn tightest_at(axis: Axis, state: [Int], slopes: [Int], step: i128) -> (Size, Size) {
   require state.size == slopes.size
 
-  sums = List.filled_by(state.size, at => (state[at] + i128(step) * slopes[at], slopes[at]))
+  sums = List.filled_by(state.size, at => (state[at] + step * slopes[at], slopes[at]))
   lows_end = axis.lows.size
   low = sums[..lows_end].find_max_by(sum => sum) else panic("an axis has a lower bound")
   high = sums[lows_end..].find_min_by(sum => sum) else panic("an axis has an upper bound")
@@ -431,7 +439,7 @@ fn steps_where_tightest(
   slopes: [Int],
   low: Size,
   high: Size,
-  size: Int,
+  size: i128,
 ) -> (i128, i128) {
   require low < state.size, high < state.size, state.size == slopes.size
   claim 0 <= result.0 and result.1 < max(size, 0)
@@ -440,7 +448,7 @@ fn steps_where_tightest(
   }
 
   // Each other bound's `slack + step * gain` can't be negative.
-  var first: i128 = 0, last = i128(size) - 1
+  var first: i128 = 0, last = size - 1
   for other in 0..state.size {
     invariant every step in first..=last {
       are_tightest(axis, advanced(state, slopes, step), low, high, other)
@@ -491,7 +499,7 @@ fn Lines.place(edit self, sums: [Int], low: Int, high: Int, edit origin: [i128])
 
 // Joins the windows that overlap or touch, and points each node at its first child. That leaves
 // each state of the next level in just one stretch, and a band in one piece. Returns none if there
-// are more states than a list can hold.
+// are more states than an Int can number.
 fn merge(take windows: List<Window>, edit nodes: Nodes) -> List<Stretch>? {
   proved require has_one_each(windows)
   proved require every window in windows { window.children.from <= window.children.to }
@@ -524,11 +532,11 @@ fn merge(take windows: List<Window>, edit nodes: Nodes) -> List<Stretch>? {
     if edit stretches.last() is some(last)
         and last.line == children.line
         and children.from <= last.to + 1 {
-      nodes[parent].item.first = try Size.of(state_count - (last.to - children.from + 1))
+      nodes[parent].item.first = try Position.of(state_count - (last.to - children.from + 1))
       state_count += max(children.to - last.to, 0)
       last.to = max(last.to, children.to)
     } else {
-      nodes[parent].item.first = try Size.of(state_count)
+      nodes[parent].item.first = try Position.of(state_count)
       state_count += children.size()
       stretches.push(children)
     }

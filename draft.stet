@@ -5,12 +5,15 @@
 // entries, and the first level's count is the offset.
 part of building
 
+// Where a node or a row is in its level. A band can have more rows than a list has room for.
+pub type Position = Int where it >= 0
+
 // An axis's range after some prefix. If no tuple begins with that prefix, the range is empty.
 pub data Node {
   low: Int = 0,
   high: Int = -1,
   // Where the child for `low` is, in the next level.
-  first: Size = 0,
+  first: Position = 0,
   // If no later bound uses this axis, all of its indexes have the same child, and this is that
   // child's size. Otherwise each has a child of its own, and this is 0.
   stride: Int = 0,
@@ -31,7 +34,7 @@ pub inline fn Node.child(self, shifts: Int, step: Int) -> Place {
   }
 }
 
-// `entries` counts the nodes and rows.
+// `entries` counts the nodes and rows, apart from a band's free rows.
 pub type Draft {
   pub readonly levels: List<List<Entry<Node, Int>>>,
   pub readonly rows: DraftRows,

@@ -10,7 +10,7 @@ import ./building {
   descends, has_strides, node_adds_up, slot_in_row,
 }
 import ./counted { Counted, Entry }
-import ./rows { Row, RowPlace, Rows }
+import ./rows { Row, RowPlace, Rows, free_rows }
 
 // An axis's range after one prefix. An index leads to the next level's entry `base + index`.
 type Fork { low: i32 = 0, high: i32 = -1, base: i32 = 0 }
@@ -62,8 +62,8 @@ pub fn Flat.of(draft: Draft) -> Flat<rank>? {
 
   var root = Fork {}, forks = [List<Fork>(); max(rank - 3, 0)]
   var paths: List<Path<rank>> = [Path { prefix: [0; max(rank - 2, 0)], place: Place {} }]
-  band_rows = draft.rows.band.to - draft.rows.band.from
-  var room = draft.entries - band_rows + min(band_rows, counted_band_rows) + spare_entries
+  band_rows = Int(free_rows(draft.rows.band.to - draft.rows.band.from))
+  var room = draft.entries + min(band_rows, counted_band_rows) + spare_entries
   spec var prefixes: [Prefixes] = [prefixes_of(paths, 0)]
   for axis in 0..rank - 2 {
     invariant prefixes.size == axis + 1 and prefixes[axis] == prefixes_of(paths, axis)

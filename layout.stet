@@ -78,8 +78,9 @@ pub fn Layout.parse(lines: [Str; rank], max_table_entries: Size = no_limit) -> L
   Layout.new(parse_axes(lines), max_table_entries)
 }
 
-// The size of the tables. Once they're built, an entry takes up to about 64 bytes, and the rows of
-// a band are counted though they take none.
+// The size of the tables, which is the least `max_table_entries` that lets these bounds through.
+// Once they're built, an entry takes up to about 64 bytes. A band's rows take none, and don't
+// count.
 pub fn Layout.table_entries(self) -> Int { @entries }
 
 // Returns a tuple's offset, or none if it's outside the bounds.

@@ -220,6 +220,18 @@ test "a band with too many tuples is refused" {
   expect Layout.parse(["0 <= i < {1 << 40}", "i <= j < i + {1 << 22}"]).size == 1 << 62
 }
 
+test "a band with more rows than an Int holds has too many tuples, and not too many entries" {
+  expect Layout.parse(["0 <= i <= {most}", "i <= j <= i"], 1) fails LayoutError.too_many_tuples
+  expect Layout.parse(
+    ["{least} <= i <= {most}", "max(i, {most}) <= j <= {most}"],
+    1,
+  ) fails LayoutError.too_many_tuples
+
+  longest = Layout.parse(["1 <= i <= {most}", "i <= j <= i"], 1)
+  expect longest.size == most and longest.tuple(most - 1) == [most, most]
+  expect longest.offset([most, most]) == most - 1 and longest.runs().first()?.first == [1, 1]
+}
+
 test "the rows after a band count toward the largest size" {
   // The band has 2^20 rows of 2^43 - 1 tuples, and then one row has `extra`.
   rows = 1 << 20

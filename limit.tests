@@ -21,6 +21,30 @@ test "a long band is let through by a small limit" {
 
   cut_off = Layout.parse([rows, "max(0, i - 2) <= j <= min(999999999, i + 2)"], 100)
   expect cut_off.size == 4_999_999_994
+
+  expect with_least_limit([rows, "i - 2 <= j <= i + 2"], 1).size == whole.size
+  expect with_least_limit([rows, "max(0, i - 2) <= j <= min(999999999, i + 2)"], 5).size
+    == cut_off.size
+}
+
+test "rows that aren't in a band count" {
+  expect with_least_limit(["0 <= n <= 3", "0 <= l <= 20", "-l <= m <= l"], 23).size == 1764
+  expect with_least_limit(["0 <= a < 5"], 1).size == 5
+  expect with_least_limit(["0 <= a < 5", "0 <= b < 5"], 2).size == 25
+
+  // These only look like a band, since they skip an index.
+  expect with_least_limit(["0 <= i < 100", "0 <= c < 3", "i - 2 <= j <= i + 2"], 201).size == 1500
+}
+
+test "a stretch is a band if it has 65,536 rows, or seven eighths of them all" {
+  for (before, steady, entries) in [
+    (10, 70, 11),
+    (11, 70, 82),
+    (20_000, 65_536, 20_001),
+    (20_000, 65_535, 85_536),
+  ] {
+    _ = with_least_limit(["0 <= i < {before + steady}", "0 <= j <= min(i, {before})"], entries)
+  }
 }
 
 test "a band's length never counts, up to the largest that has a size" (_run: u64) {

@@ -16,6 +16,12 @@ pub inline fn Row.count_at(self, index: Int) -> Int? {
 // indexes after the one before. They're the rows `from..to`, and the counts `start..end`.
 pub data Band<N: Cell> { from: N, to: N, start: N, end: N, low: N, slope: N, size: N }
 
+// How many of a band's rows don't count as entries. A level's only row may be kept as a band of
+// one, but that saves nothing, so it counts like any other row.
+pub fn free_rows(band_rows: i128) -> i128 {
+  if band_rows > 1 { band_rows } else { 0 }
+}
+
 fn Band.stored<N: Cell>(band: Band<Int>) -> Band<N>? {
   Band {
     from: try N.holding(band.from),
