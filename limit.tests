@@ -1,7 +1,9 @@
 // The limit on the tables: what counts toward it, and what it refuses.
 import sim
+import tasks
 import ./building { LayoutError }
 import ./layout { Layout }
+import ./notation { parse_axes }
 
 // Returns the layout, once it's seen that `entries` is the least limit that lets it through.
 fn with_least_limit<rank>(lines: [Str; rank], entries: Int) -> Layout<rank> {
@@ -72,4 +74,29 @@ test "a band's length never counts, up to the largest that has a size" (_run: u6
     expect max(0, row - cut) <= j <= row and layout.offset([a, i, j]) == offset
     expect (try layout.run([a, i])).offset_of(j) == offset
   }
+}
+
+// Fails with a `tasks.StopReport` if it takes more than a few megabytes to refuse the bounds.
+fn refusal_in_little_memory<E: Shown>(lay_out: fn() -> Int fails E) -> Text {
+  tasks.isolated(limits: tasks.Limits { memory: 16 << 20 }, () => {
+    size = lay_out() catch error { return "{error}" }
+    "accepted, with {size} tuples"
+  })
+}
+
+fn expect_refused_by_default<rank>(lines: [Str; rank]) {
+  require rank >= 1
+
+  refusal = "the tables need more entries than max_table_entries, 25000000"
+  expect refusal_in_little_memory(() => Layout.parse(lines).size) == refusal
+  expect refusal_in_little_memory(() => Layout.new(parse_axes(lines)).size) == refusal
+}
+
+test "bounds that are far too large are refused when no limit is passed" {
+  expect_refused_by_default(["0 <= a < 1000000000000", "0 <= b <= a"])
+  expect_refused_by_default(["0 <= a < 1000000000000", "0 <= b <= a", "0 <= c <= b"])
+  expect_refused_by_default(["0 <= n <= 300", "0 <= l <= 10000000000", "-l <= m <= l"])
+  expect_refused_by_default(["0 <= a < 25000000", "0 <= b <= a"])
+  expect_refused_by_default(["0 <= i < 1000000000", "0 <= c < 3", "i - 2 <= j <= i + 2"])
+  expect_refused_by_default(["0 <= i < 10000000000", "0 <= j <= min(i, 100000000)"])
 }
