@@ -1,9 +1,14 @@
 // The limit on the tables: what counts toward it, and what it refuses.
 import sim
 import tasks
+import ./bounds { Axis, Bound }
 import ./building { LayoutError }
 import ./layout { Layout }
+import ./model { entry_count }
 import ./notation { parse_axes }
+
+const few_megabytes = tasks.Limits { memory: 16 << 20 }
+const default_refusal = "the tables need more entries than max_table_entries, 25000000"
 
 // Returns the layout, once it's seen that `entries` is the least limit that lets it through.
 fn with_least_limit<rank>(lines: [Str; rank], entries: Int) -> Layout<rank> {
@@ -78,7 +83,7 @@ test "a band's length never counts, up to the largest that has a size" (_run: u6
 
 // Fails with a `tasks.StopReport` if it takes more than a few megabytes to refuse the bounds.
 fn refusal_in_little_memory<E: Shown>(lay_out: fn() -> Int fails E) -> Text {
-  tasks.isolated(limits: tasks.Limits { memory: 16 << 20 }, () => {
+  tasks.isolated(limits: few_megabytes, () => {
     size = lay_out() catch error { return "{error}" }
     "accepted, with {size} tuples"
   })
@@ -87,9 +92,8 @@ fn refusal_in_little_memory<E: Shown>(lay_out: fn() -> Int fails E) -> Text {
 fn expect_refused_by_default<rank>(lines: [Str; rank]) {
   require rank >= 1
 
-  refusal = "the tables need more entries than max_table_entries, 25000000"
-  expect refusal_in_little_memory(() => Layout.parse(lines).size) == refusal
-  expect refusal_in_little_memory(() => Layout.new(parse_axes(lines)).size) == refusal
+  expect refusal_in_little_memory(() => Layout.parse(lines).size) == default_refusal
+  expect refusal_in_little_memory(() => Layout.new(parse_axes(lines)).size) == default_refusal
 }
 
 test "bounds that are far too large are refused when no limit is passed" {
@@ -99,4 +103,35 @@ test "bounds that are far too large are refused when no limit is passed" {
   expect_refused_by_default(["0 <= a < 25000000", "0 <= b <= a"])
   expect_refused_by_default(["0 <= i < 1000000000", "0 <= c < 3", "i - 2 <= j <= i + 2"])
   expect_refused_by_default(["0 <= i < 10000000000", "0 <= j <= min(i, 100000000)"])
+}
+
+// Short ranges that move with some of the earlier indexes. The last may also grow with one.
+fn random_short_axes() -> [Axis; 4] {
+  var axes = [Axis { lows: [], highs: [] }; 4]
+  for at, edit axis in axes {
+    low = Bound { multiples: List.filled_by(at, _ => sim.one_of([0, 0, 0, 1, -1, 2])) }
+    axis = Axis { lows: [low], highs: [Bound { ..low, constant: Sim.below(2) }] }
+  }
+
+  if Sim.below(4) == 0 { axes[3].highs[0].multiples[Sim.below(3)] += 1 }
+  axes
+}
+
+fn with_length(take axes: [Axis; 4], at: Int, length: Int) -> [Axis; 4] {
+  axes[at].highs[0].constant = length - 1
+  axes
+}
+
+test "with no limit passed, a huge index is refused just if its length needs entries" (_run: u64) {
+  for _ in 0..5 {
+    (axes, at) = (random_short_axes(), Sim.below(4))
+    huge = with_length(axes, at, sim.one_of([25_000_000, 1 << 30, 1 << 40, 1 << 56]))
+    entries = entry_count(with_length(axes, at, 20))
+    if entry_count(with_length(axes, at, 30)) > entries {
+      expect refusal_in_little_memory(() => Layout.new(huge).size) == default_refusal
+    } else {
+      expect tasks.isolated(limits: few_megabytes, () => Layout.new(huge).table_entries())
+        == entries
+    }
+  }
 }
