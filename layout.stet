@@ -11,8 +11,8 @@ import ./flat { Flat }
 import ./rows { Row, RowPlace, Strip }
 import ./tables { Tables, is_path }
 
-// No list can be longer than this.
-const no_limit = 1 << 56
+// Building this many can take a few gigabytes. README.md has the figures.
+const default_max_entries = 25_000_000
 
 // Numbers the allowed tuples of `rank` indexes from 0, in order, with the last index moving
 // fastest. Only proofs keep `axes`, which are the bounds that it was made from.
@@ -43,9 +43,9 @@ internal spec fn Layout.draft(self) -> Draft {
 // Whether the bounds that the layout was made from allow this tuple.
 pub spec fn Layout.allows(self, tuple: [Int; rank]) -> Bool { allows(@axes, tuple) }
 
-// Lays out the tuples that these axes allow, outermost first. The tables take as much memory as
-// they need, so pass `max_table_entries` if the bounds come from outside.
-pub fn Layout.new(axes: [Axis; rank], max_table_entries: Size = no_limit) -> Layout<rank>
+// Lays out the tuples that these axes allow, outermost first. If the tables would need more than
+// `max_table_entries`, it fails before it takes the memory for the extra ones.
+pub fn Layout.new(axes: [Axis; rank], max_table_entries: Size = default_max_entries) -> Layout<rank>
     fails LayoutError {
   require rank >= 1
   claim if succeeds { result.axes == axes[..] and are_well_formed(axes) }
@@ -70,8 +70,10 @@ internal fn Layout.built(axes: [Axis; rank], max_entries: Size, may_be_flat: Boo
 }
 
 // Like `new`, with each axis written as a line such as "-l <= m <= l".
-pub fn Layout.parse(lines: [Str; rank], max_table_entries: Size = no_limit) -> Layout<rank>
-    fails NotationError | LayoutError {
+pub fn Layout.parse(
+  lines: [Str; rank],
+  max_table_entries: Size = default_max_entries,
+) -> Layout<rank> fails NotationError | LayoutError {
   require rank >= 1
   claim if succeeds { result.axes == parse_axes(lines)[..] }
 

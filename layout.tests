@@ -389,9 +389,9 @@ test "runs skip prefixes that lead nowhere, without visiting each" {
 
 test "tables that no list could hold are refused" {
   far_apart = "{1 << 60}*a <= b <= {1 << 60}*a + {1 << 58}"
-  expect Layout.parse(["0 <= a <= 1", far_apart, "b <= c <= b"]) fails LayoutError.tables_too_large(
-    no_limit
-  )
+  lines: [Str; 3] = ["0 <= a <= 1", far_apart, "b <= c <= b"]
+  highest_limit = 1 << 56
+  expect Layout.parse(lines, highest_limit) fails LayoutError.tables_too_large(highest_limit)
 }
 
 // The tuples of axes that each allow `low` and `low + 1`, worked out in i128. It's none if a bound

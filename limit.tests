@@ -96,6 +96,13 @@ fn expect_refused_by_default<rank>(lines: [Str; rank]) {
   expect refusal_in_little_memory(() => Layout.new(parse_axes(lines)).size) == default_refusal
 }
 
+test "a long band is accepted when no limit is passed" {
+  rows = "0 <= i < 1000000000"
+  expect Layout.parse([rows, "i - 2 <= j <= i + 2"]).size == 5_000_000_000
+  expect Layout.parse([rows, "max(0, i - 2) <= j <= min(999999999, i + 2)"]).size == 4_999_999_994
+  expect Layout.parse(["0 <= i < 10000000000", "0 <= j <= min(i, 4)"]).size == 49_999_999_990
+}
+
 test "bounds that are far too large are refused when no limit is passed" {
   expect_refused_by_default(["0 <= a < 1000000000000", "0 <= b <= a"])
   expect_refused_by_default(["0 <= a < 1000000000000", "0 <= b <= a", "0 <= c <= b"])
