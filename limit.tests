@@ -142,3 +142,16 @@ test "with no limit passed, a huge index is refused just if its length needs ent
     }
   }
 }
+
+// The range of j, with its lower bound written many times.
+fn around(middle: Str, bounds: Int) -> Text {
+  "max({"{middle} - 2, ".repeat(bounds - 1)}{middle} - 2) <= j <= {middle} + 2"
+}
+
+test "bounds that skip an index are refused before their rows take memory" {
+  // There's room for a node for each i, but for no rows.
+  last = around("i", 200)
+  expect refusal_in_little_memory(
+    () => Layout.parse(["0 <= i < 20000", "0 <= c < 3", last], 20_001).size
+  ) == "the tables need more entries than max_table_entries, 20001"
+}
