@@ -155,3 +155,18 @@ test "bounds that skip an index are refused before their rows take memory" {
     () => Layout.parse(["0 <= i < 20000", "0 <= c < 3", last], 20_001).size
   ) == "the tables need more entries than max_table_entries, 20001"
 }
+
+test "entries past the limit take no memory, however the later bounds use an index" (_run: u64) {
+  // Each later level needs an entry for every i, and the limit has room for just one of them.
+  length = 10_000 + Sim.below(1000)
+  middle = sim.one_of(["i", "-3*i", "i + a", "i - 2*b", "i + a + b + c"])
+  last = around(middle, sim.one_of([1, 30, 300]))
+  limit = 1 + length + Sim.below(100)
+  (a, b, c) = (Sim.below(3), Sim.below(3), Sim.below(3))
+  expect refusal_in_little_memory(
+    () => Layout.parse(
+      ["0 <= i < {length}", "0 <= a <= {a}", "0 <= b <= {b}", "0 <= c <= {c}", last],
+      limit,
+    ).size
+  ) == "the tables need more entries than max_table_entries, {limit}"
+}
