@@ -84,8 +84,7 @@ fn find_entries(
     node_count = count_states(stretches)
     budget.spend(node_count)
     var next = Lines { direction: direction_of(axes, index) }
-    (nodes, below) = make_level(axes[index], lines, stretches, Int(node_count), edit next)
-      else fail :tables_too_large(max_entries)
+    (nodes, below) = make_level(axes[index], lines, stretches, Int(node_count), budget, edit next)
     levels.push(nodes)
     (lines, stretches) = (next, below)
     spec states = states + [States { lines, points: points(stretches) }]
@@ -101,6 +100,12 @@ type Budget { limit: Size, spent: Int = 0 }
 fn Budget.spend(edit self, entries: i128) fails LayoutError {
   if entries > @limit - @spent { fail :tables_too_large(@limit) }
   @spent += Int(entries)
+}
+
+// Fails if the next level can't have this many separate pieces, so that no more of them are stored.
+// Each will need an entry, unless it's the band.
+fn Budget.check_pieces(self, pieces: Size) fails LayoutError {
+  if pieces - 1 > @limit - @spent { fail :tables_too_large(@limit) }
 }
 
 fn count_states(stretches: [Stretch]) -> i128 { stretches.sum(stretch => stretch.size()) }
@@ -150,17 +155,18 @@ fn Stretch.size(self) -> i128 { @to - @from + 1 }
 // The states that a node's indexes lead to.
 type Window { children: Stretch, parent: Size }
 
-// Returns a node for each state in the stretches, and the stretches of the next level. It's none if
-// those have more states than an Int can number.
+// Returns a node for each state in the stretches, and the stretches of the next level.
 fn make_level(
   axis: Axis,
   lines: Lines,
   stretches: [Stretch],
   node_count: Int,
+  budget: Budget,
   edit next: Lines,
-) -> (Nodes, List<Stretch>)? fails LayoutError {
+) -> (Nodes, List<Stretch>) fails LayoutError {
   claim next.direction == old next.direction
-  claim if succeeds and result is some((nodes, below)) {
+  claim if succeeds {
+    (nodes, below) = result
     links(
       nodes,
       axis,
@@ -169,9 +175,9 @@ fn make_level(
     )
   }
 
-  var (nodes, windows) = make_nodes(axis, lines, stretches, node_count, edit next)
+  var (nodes, windows) = make_nodes(axis, lines, stretches, node_count, budget, edit next)
   spec unmerged = windows
-  below = try merge(windows, edit nodes)
+  below = merge(windows, budget, edit nodes)
   spec states = States { lines, points: points(stretches) }
   spec next_states = States { lines: next, points: points(below) }
   prove every window in unmerged {
@@ -196,6 +202,7 @@ fn make_nodes(
   lines: Lines,
   stretches: [Stretch],
   node_count: Int,
+  budget: Budget,
   edit next: Lines,
 ) -> (Nodes, List<Window>) fails LayoutError {
   spec states = States { lines, points: points(stretches) }
@@ -228,6 +235,7 @@ fn make_nodes(
       (low, high) = range_of(axis, state)
       if low <= high {
         children = next.place(state[highs_end..], low, high, edit origin)
+        budget.check_pieces(next.origins.size)
         windows.push(Window { children, parent: nodes.size })
       }
 
@@ -498,17 +506,18 @@ fn Lines.place(edit self, sums: [Int], low: Int, high: Int, edit origin: [i128])
 }
 
 // Joins the windows that overlap or touch, and points each node at its first child. That leaves
-// each state of the next level in just one stretch, and a band in one piece. Returns none if there
-// are more states than an Int can number.
-fn merge(take windows: List<Window>, edit nodes: Nodes) -> List<Stretch>? {
+// each state of the next level in just one stretch, and a band in one piece. It fails if the
+// stretches are over the budget, or have more states than an Int can number.
+fn merge(take windows: List<Window>, budget: Budget, edit nodes: Nodes) -> List<Stretch>
+    fails LayoutError {
   proved require has_one_each(windows)
   proved require every window in windows { window.children.from <= window.children.to }
   claim differ_only_in_first(old nodes, nodes)
-  claim if result is some(stretches) {
-    every window in windows { is_placed(window, nodes, points(stretches)) }
+  claim if succeeds {
+    every window in windows { is_placed(window, nodes, points(result)) }
   }
 
-  claim if result is not none and windows is [only] { nodes[only.parent].item.first == 0 }
+  claim if succeeds and windows is [only] { nodes[only.parent].item.first == 0 }
 
   windows.sort_by(window => (window.children.line, window.children.from))
 
@@ -532,11 +541,13 @@ fn merge(take windows: List<Window>, edit nodes: Nodes) -> List<Stretch>? {
     if edit stretches.last() is some(last)
         and last.line == children.line
         and children.from <= last.to + 1 {
-      nodes[parent].item.first = try Position.of(state_count - (last.to - children.from + 1))
+      nodes[parent].item.first = Position.of(state_count - (last.to - children.from + 1))
+        else fail :tables_too_large(budget.limit)
       state_count += max(children.to - last.to, 0)
       last.to = max(last.to, children.to)
     } else {
-      nodes[parent].item.first = try Position.of(state_count)
+      budget.check_pieces(stretches.size + 1)
+      nodes[parent].item.first = Position.of(state_count) else fail :tables_too_large(budget.limit)
       state_count += children.size()
       stretches.push(children)
     }

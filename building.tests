@@ -23,3 +23,15 @@ test "the search for a band finds all the steady rows" (_run: u64) {
     expect longest_steady(axis, state, slopes, sizes.size).count == rows
   }
 }
+
+test "windows are only joined into as many stretches as there could be entries for" {
+  // One of the three might be the band, so they need two entries at least.
+  windows = List.filled_by(3, at => Window {
+    children: Stretch { line: 0, from: 2 * at, to: 2 * at },
+    parent: at,
+  })
+
+  var nodes = List.filled(4, Entry { start: 0, item: Node {} })
+  expect merge(windows, Budget { limit: 7, spent: 5 }, edit nodes).size == 3
+  expect merge(windows, Budget { limit: 7, spent: 6 }, edit nodes) fails :tables_too_large(7)
+}
