@@ -38,6 +38,7 @@ LayoutError is Shown {
 pub fn build(axes: [Axis], max_entries: Size) -> Draft fails LayoutError {
   require axes.size >= 1
   claim if succeeds { are_well_formed(axes) and result.lays_out(axes) }
+  claim if succeeds { result.entries <= max_entries }
 
   check_axes(axes)
   var (levels, rows, entries, states) = find_entries(axes, max_entries)
@@ -69,7 +70,9 @@ fn find_entries(
   max_entries: Size,
 ) -> (List<Nodes>, DraftRows, Int, ProofOnly<List<States>>) fails LayoutError {
   require axes.size >= 1
-  claim if succeeds { is_found(axes, result.0, result.1, result.3) }
+  claim if succeeds {
+    is_found(axes, result.0, result.1, result.3) and result.2 <= max_entries
+  }
 
   // The root's state is the constants alone.
   constants = bounds_of(axes).map(bound => i128(bound.constant))
@@ -78,6 +81,7 @@ fn find_entries(
   var levels = List<Nodes>(), budget = Budget { limit: max_entries }
   spec var states: [States] = [States { lines, points: points(stretches) }]
   for index in 0..axes.size - 1 {
+    invariant budget.spent <= budget.limit == max_entries
     invariant levels.size == index and are_linked(axes, levels, states)
     invariant identical(states[index], States { lines, points: points(stretches) })
 
@@ -260,6 +264,7 @@ inline fn range_of(axis: Axis, state: [Int]) -> (Int, Int) {
 // Makes a row for each state of the last axis, and keeps the longest steady stretch as the band.
 fn make_rows(axis: Axis, lines: Lines, stretches: [Stretch], edit budget: Budget) -> DraftRows
     fails LayoutError {
+  claim if succeeds { budget.spent <= budget.limit == old budget.limit }
   claim if succeeds {
     result.is_sound()
       and result.is_in_range()

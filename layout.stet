@@ -49,6 +49,7 @@ pub fn Layout.new(axes: [Axis; rank], max_table_entries: Size = default_max_entr
     fails LayoutError {
   require rank >= 1
   claim if succeeds { result.axes == axes[..] and are_well_formed(axes) }
+  claim if succeeds { result.table_entries() <= max_table_entries }
 
   Layout.built(axes, max_table_entries, may_be_flat: true)
 }
@@ -58,6 +59,7 @@ internal fn Layout.built(axes: [Axis; rank], max_entries: Size, may_be_flat: Boo
     fails LayoutError {
   require rank >= 1
   claim if succeeds { result.axes == axes[..] and are_well_formed(axes) }
+  claim if succeeds { result.table_entries() <= max_entries }
 
   draft = build(axes, max_entries)
   tables: AnyTables<rank> = if may_be_flat and Flat<rank>.of(draft) is some(flat) {
@@ -76,6 +78,7 @@ pub fn Layout.parse(
 ) -> Layout<rank> fails NotationError | LayoutError {
   require rank >= 1
   claim if succeeds { result.axes == parse_axes(lines)[..] }
+  claim if succeeds { result.table_entries() <= max_table_entries }
 
   Layout.new(parse_axes(lines), max_table_entries)
 }
