@@ -1,11 +1,7 @@
 # Notes
 
 ## Open questions about the spec
-- **May a range have several bounds on one side?** The spec only says "sums and multiples". The triangle rule `|a - b| <= s <= a + b`, and a cut such as `m <= min(l, 2)`, need more than one, so a range may have several and an index has to meet them all.
-- **How do two sets of bounds line up when the data is carried over?** By position: the first index is the first index in both, whatever it's called. Both have the same number of indexes.
-- **What does a newly allowed tuple hold?** A value that the caller gives. Values at tuples that are no longer allowed are dropped.
-- **Should `max_table_entries` have a limit by default?** It has none, since the spec gives none. So bounds such as `0 <= a < 1000000000000` and `0 <= b <= a` stop the program for lack of memory. A default would refuse them, but also large layouts that fit, until the caller raised it.
-- **Should `max_table_entries` count a band's rows, and should it bound the builder's memory?** It counts the rows though they take no memory, so a limit that lets a long band through also lets through tables that large. And it doesn't count bounds, each of which can add 32 bytes to an entry while the tables are built. The alternative is a limit in bytes, which would depend on how the tables are stored.
+None.
 
 ## Rules that must always hold
 1. Every allowed tuple has a slot, and shares it with no other tuple.
@@ -13,13 +9,20 @@
 3. A tuple outside the bounds is refused, and a refused write changes nothing.
 4. The runs cover every slot once, in order, and each says truly which tuples it holds.
 5. Changing the bounds keeps the value at every tuple that's allowed both before and after.
-6. Bounds whose numbers are too large never wrap around into a wrong layout. They're refused, unless their tables use up the memory first.
+6. Bounds whose numbers are too large are refused, in a way that the caller can catch. They never wrap around into a wrong layout.
 7. A line of text allows just the indexes that make it true as arithmetic, or else it's refused.
+8. Bounds that are otherwise valid are accepted exactly when their `table_entries()` is within the limit, and a band's length never counts against it.
 
 ## Other rules that a user would notice
+- Settled by the owner: a range may have several bounds on a side, and an index has to meet them all.
+- Settled by the owner: when data is carried over, indexes are matched by position, whatever they're called. A newly allowed tuple holds a value that the caller gives, and values at tuples that are no longer allowed are dropped. There's no carry in place.
+- Settled by the owner: the limit on the tables is in entries, and counts neither bytes nor bounds.
 - A range whose low end is above its high end is empty, and isn't an error. Its prefix gets no slots and no run, and a whole layout may have a size of 0.
 - `block` and `run` return none for a prefix that no allowed tuple begins with, so they never return anything empty.
-- `table_entries()`, and the limit on it, depend on the bounds alone, and not on how the tables are stored. Flat tables have at most 1,024 more entries for the earlier indexes than that count.
+- `table_entries()`, and the limit on it, are the same for flat tables as for shared ones. Flat tables have at most 1,024 more entries for the earlier indexes than that count, and up to 65,536 more again for a band's rows.
+- A single row is never a band, so a rectangular layout has one entry for each index.
+- Rows are numbered by an Int, so bounds with 2^63 rows or more, counting a band's and the empty ones, are too large whatever the limit. They fail with `too_many_tuples` or `tables_too_large`.
+- Bounds that are too large in several ways, such as in a sum and in their tables, may fail with the error for any of them.
 - A bound is added up from its constant, through its terms in the order of the indexes. If any of those sums doesn't fit in an Int, for any prefix that the earlier ranges allow, the bounds are refused.
 - An index's name is an ASCII letter followed by letters, digits, `_` or `'`, and no two indexes share one.
 - A multiple needs its `*`, so `2l` is refused.

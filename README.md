@@ -40,7 +40,7 @@ Tuples are stored in order, with the last index moving fastest. The number of in
 |-|-|
 | `Layout.parse(lines)` | Builds the tables. It fails with a `NotationError` or a `LayoutError`. |
 | `Layout.new(axes)` | The same, from `Axis` and `Bound` records in place of text. |
-| `size`, `table_entries()` | The number of tuples, and the size of the tables. |
+| `size`, `table_entries()` | The number of tuples, and the size of the tables, which is the least `max_table_entries` that lets these bounds through. |
 | `offset(tuple)`, `tuple(offset)` | Convert each way, or return none outside the bounds. |
 | `runs()`, `run(prefix)` | Every run along the last index, or the one after these other indexes. A `Run` has `first`, `offset`, `size`, `low()`, `high()` and `offset_of(index)`. |
 | `block(prefix)` | The `offset` and `size` of all the tuples that begin with a prefix of any length. |
@@ -63,7 +63,7 @@ These times are from bench/job/main.stet, with F64 values, on a shared x86-64 ma
 
 | | Modes: 3 indexes, 10 million tuples | Couplings: 5 indexes, 14 million | Band: 2 million rows of 5 |
 |-|-|-|-|
-| Table entries | 502 | 72,059 | 2,000,001, of which 5 are stored |
+| Table entries | 502 | 72,059 | 5 |
 | Building them | 15 µs | 4 ms | 20 µs |
 | `filled_by`, for each value | 1.3 ns | 2 ns | 2 ns |
 | `get` or `set`, at random | 28 ns | 48 ns | 23 ns |
@@ -74,15 +74,32 @@ These times are from bench/job/main.stet, with F64 values, on a shared x86-64 ma
 
 `with_layout` uses all the cores for a large array with two indexes or more, and takes about three times as long on one. The old array and the new one are both in memory while it runs. Everything else uses one core.
 
-The tables have an entry for each different way that the earlier indexes can set the later bounds. An index that no bound uses needs none, however long it is. One that a bound does use needs at least one for each of its values, even those that lead to no tuple. An entry takes 8 to 32 bytes for the last index, and up to about 64 for the others. Ten million took 0.25 s to build and 410 MB at the peak for the last index, and 1.3 s and 940 MB for another.
+The tables have an entry for each different way that the earlier indexes can set the later bounds. An index that no bound uses needs none, however long it is. One that a bound does use needs at least one for each of its values, even those that lead to no tuple. An entry takes 8 to 32 bytes for the last index, and up to about 64 for the others.
 
-Building takes longer the more bounds there are, in proportion. It also takes more memory if the bounds skip an index, as when `i - 2 <= j <= i + 2` comes after i and then some other index. Each value of i then needs about 32 more bytes for each later bound, until the tables are built. With ten million values of i, that example took 5 s and 2.7 GB.
+Building takes longer the more bounds there are, in proportion. It also takes more memory if the bounds skip an index, as when `i - 2 <= j <= i + 2` comes after i and then some other index. Each value of i then needs about 32 more bytes for each later bound, until the tables are built.
 
 Two kinds of layout do better:
-- **A band.** If a long stretch of the last index's ranges all have one size and move steadily with the index just before it, as `i - 2 <= j <= i + 2` does, they take no time or memory. That's for one stretch in a layout, whose ranges move by less than 2^63 in all. Outer indexes may cut it into blocks. `table_entries()` and `max_table_entries` still count them.
-- **A layout that fits in 32 bits,** in its size and its indexes, and that has at most about a thousand more prefixes than entries, not counting its last two indexes. Here a band counts as at most 65,536 entries. It gets flat tables, as all three above do. Other layouts' lookups take two or three times as long.
+- **A band.** If a long stretch of the last index's ranges all have one size and move steadily with the index just before it, as `i - 2 <= j <= i + 2` does, they take no time or memory, and don't count in `table_entries()` or toward `max_table_entries`. That's for a layout's longest such stretch whose ranges move by less than 2^63 in all, if it has at least 65,536 rows or seven eighths of the last index's rows. Outer indexes may cut it into blocks. Other rows are listed one by one, and count.
+- **A layout that fits in 32 bits,** in its size and its indexes, and that has at most about a thousand more prefixes than entries, not counting its last two indexes. Here up to 65,536 of a band's rows count as entries. It gets flat tables, as all three above do. Other layouts' lookups take two or three times as long.
 
-Tables that don't fit in memory stop the program, as any list would, even if the bounds would then have been refused for having too many tuples. If the bounds come from outside, pass `max_table_entries` to `parse` or `new`, which then fail before they pass it. Limit the number of bounds too, or the length of the lines, and look at `size` before you make an Array.
+## The limit on the tables
+`parse` and `new` refuse bounds that need more than `max_table_entries`, which is 25,000,000 by default. They fail with `tables_too_large`, before they take the memory for the extra entries. To raise or lower the limit, pass your own:
+
+```stet
+layout = Layout.parse(["0 <= a < 50000000", "0 <= b <= a"], max_table_entries: 60_000_000)
+```
+
+Building 25,000,000 entries takes about 1 to 3.5 GB at the peak, with two bounds for each index:
+
+| The entries are for | Time | Memory |
+|-|-|-|
+| The last index | 0.5 s | 1.1 GB |
+| An earlier index | 2.5 s | 2.7 GB |
+| Bounds that skip an index, as above | 6 s | 3.5 GB |
+
+A refusal can take about as much, if the earlier indexes' entries fit the limit and the later ones' don't. Tables that are within the limit but don't fit in memory stop the program, as any list would, so choose a limit that your machine has room for.
+
+The limit doesn't count bounds, and lines with very many of them can take far more memory than this. So if the bounds come from outside, limit their number too, or the length of the lines. Look at `size` before you make an Array.
 
 ## What's proved, and what's tested
 **Proved,** for any bounds that `Layout.new` accepts, in both forms of table, with a band or without:
@@ -96,13 +113,14 @@ Tables that don't fit in memory stop the program, as any list would, even if the
 - `values()` has exactly as many values as the layout's `size`, each at its tuple's offset, and an Array's `block` is the part of them that the Layout's `block` names.
 - `filled` puts its value in every slot. `filled_by` gives each tuple the function's value for it, if the function has no effects and edits nothing.
 - `from_values` takes a list, unchanged, exactly when it has as many values as there are slots.
+- `table_entries()` is at most `max_table_entries`. That it counts the right entries is only tested.
 
-Turning the lines of text into bounds is also proved not to panic. To review the claims, read `allows` in bounds.stet, `comes_before` in proofs/order.stet, the laws in proved.stet, and the claims on `Layout.offset`, `Layout.tuple`, `Runs.next`, `Array.filled`, `Array.filled_by`, `Array.from_values`, `Array.set` and `Array.with_layout`. The claims on other functions, and the rest of proofs/, are steps toward those.
+Turning the lines of text into bounds is also proved not to panic. To review the claims, read `allows` in bounds.stet, `comes_before` in proofs/order.stet, the laws in proved.stet, and the claims on `Layout.new`, `Layout.parse`, `Layout.offset`, `Layout.tuple`, `Runs.next`, `Array.filled`, `Array.filled_by`, `Array.from_values`, `Array.set` and `Array.with_layout`. The claims on other functions, and the rest of proofs/, are steps toward those.
 
 **Where the proofs stop**
 - They're made for each number of indexes and type of value in turn. The claims on the calls are proved for Int with 1 to 5 and 16 indexes, and most of them for F64 with 2, 3 and 5. The laws that follow from them, in proved.stet, are proved with 1, 3 and 16.
 - Apart from `offset` and the reading of text, they're about calls that return. That the other calls end, and don't panic, is only tested. Their indexing and arithmetic are checked at run time, so a bug there would panic, and not wrap around or read out of range.
-- They say nothing about which bounds are accepted, so that's only tested too.
+- They don't say that any bounds are accepted, or how much memory a refusal takes, so those are only tested too.
 - They assume that `with_layout` gives the same result on several cores as on one. test/carry.stet and test/job.sh try that on large arrays.
 
 **Only tested,** mostly against a plain listing of the allowed tuples:
@@ -110,7 +128,8 @@ Turning the lines of text into bounds is also proved not to panic. To review the
 - `Layout.new` accepts valid bounds, and refuses those whose sums or size don't fit in an Int, or whose tables pass `max_table_entries`.
 - `filled_by` calls its function once for each tuple, in order.
 - What a visitor changes in `edit_runs` ends up in the array, and a visit stops at its first failure.
-- `table_entries()` counts the entries as described above.
+- `table_entries()` counts the entries as described above, and is the least limit that lets the bounds through.
+- Bounds that are over the limit, be it the default or the caller's, are refused before the extra entries take memory. limit.tests tries that under a limit on memory, and test/limit.stet tries the default at full size.
 - Bands and unused indexes take little memory, and thousands of bounds on a few entries take little time. costs.tests builds them under limits on both.
 
 The tests of the layouts and the carry use random bounds with up to five indexes, in both forms of table. They include bands, and any index near the limits of 32 bits. Those of the layouts also have large uneven tables, and indexes at the ends of Int.
