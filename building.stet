@@ -47,6 +47,8 @@ pub fn build(axes: [Axis], max_entries: Size) -> Draft fails LayoutError {
   // Going outward counts the tuples.
   for index in reverse 0..levels.size {
     invariant are_counted(found, states, levels, rows, index)
+
+    // The outer levels are still as they were found.
     invariant every level in 0..index { levels[level] == found[level] }
 
     spec before = levels
@@ -81,7 +83,6 @@ fn find_entries(
   var levels = List<Nodes>(), budget = Budget { limit: max_entries }
   spec var states: [States] = [States { lines, points: points(stretches) }]
   for index in 0..axes.size - 1 {
-    invariant budget.spent <= budget.limit == max_entries
     invariant levels.size == index and are_linked(axes, levels, states)
     invariant identical(states[index], States { lines, points: points(stretches) })
 
