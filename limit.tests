@@ -133,8 +133,10 @@ test "with no limit passed, a huge index is refused just if its length needs ent
   for _ in 0..5 {
     (axes, at) = (random_short_axes(), Sim.below(4))
     huge = with_length(axes, at, sim.one_of([25_000_000, 1 << 30, 1 << 40, 1 << 56]))
-    entries = entry_count(with_length(axes, at, 20))
-    if entry_count(with_length(axes, at, 30)) > entries {
+
+    // The short indexes need 15 entries at most, so any more are for the values of the long one.
+    entries = entry_count(with_length(axes, at, 30))
+    if entries > 15 {
       expect refusal_in_little_memory(() => Layout.new(huge).size) == default_refusal
     } else {
       expect tasks.isolated(limits: few_megabytes, () => Layout.new(huge).table_entries())
