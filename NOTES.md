@@ -8,21 +8,24 @@ None.
 2. There are no holes: every slot belongs to an allowed tuple, and the reverse lookup names that tuple.
 3. A tuple outside the bounds is refused, and a refused write changes nothing.
 4. The runs cover every slot once, in order, and each says truly which tuples it holds.
-5. Changing the bounds keeps the value at every tuple that's allowed both before and after.
+5. Changing the bounds keeps the value at every tuple that's allowed both before and after, whatever their steps.
 6. Bounds whose numbers are too large are refused, in a way that the caller can catch. They never wrap around into a wrong layout.
 7. A line of text allows just the indexes that make it true as arithmetic, or else it's refused.
 8. Bounds that are otherwise valid are accepted exactly when their `table_entries()` is within the limit, and a band's length never counts against it.
+9. An index takes just the values in its range that meet its condition. A skipped value never has a slot, and is never taken for its neighbor.
 
 ## Other rules that a user would notice
 - Settled by the owner: a range may have several bounds on a side, and an index has to meet them all.
 - Settled by the owner: when data is carried over, indexes are matched by position, whatever they're called. A newly allowed tuple holds a value that the caller gives, and values at tuples that are no longer allowed are dropped. There's no carry in place.
 - Settled by the owner: the limit on the tables is in entries, and counts neither bytes nor bounds.
-- A range whose low end is above its high end is empty, and isn't an error. Its prefix gets no slots and no run, and a whole layout may have a size of 0.
+- A range whose low end is above its high end, or in which no value meets the condition, is empty, and isn't an error. Its prefix gets no slots and no run, and a whole layout may have a size of 0.
 - `block` and `run` return none for a prefix that no allowed tuple begins with, so they never return anything empty.
 - `table_entries()`, and the limit on it, are the same for flat tables as for shared ones. Flat tables have at most 1,024 more entries for the earlier indexes than that count, and up to 65,536 more again for a band's rows.
 - A single row is never a band, so a rectangular layout has one entry for each index.
 - Rows are numbered by an Int, so bounds with 2^63 rows or more, counting a band's and the empty ones, are too large whatever the limit. They fail with `too_many_tuples` or `tables_too_large`.
 - Bounds that are too large in several ways, such as in a sum and in their tables, may fail with the error for any of them.
-- A bound is added up from its constant, through its terms in the order of the indexes. If any of those sums doesn't fit in an Int, for any prefix that the earlier ranges allow, the bounds are refused.
+- A bound, or a condition's sum, is added up from its constant, through its terms in the order of the indexes. If any of those sums doesn't fit in an Int, for any prefix that the earlier ranges and conditions allow, the bounds are refused with `bound_overflows`. That holds for a step of 1 too.
 - An index's name is an ASCII letter followed by letters, digits, `_` or `'`, and no two indexes share one.
 - A multiple needs its `*`, so `2l` is refused.
+- `mod` isn't reserved. In a condition it's the keyword where it follows a whole sum, and it needs a space on each side.
+- A step is one number that fits in an Int, so `mod 2*3` is refused.
