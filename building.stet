@@ -7,9 +7,13 @@
 // As an index counts up, the next state moves along a straight line. The next level keeps the
 // states of each line in order, so a node's children are side by side, and nodes whose ranges
 // overlap on a line share them. One running count over that level then serves every parent.
+//
+// An index that has a step is `sum + rung * step`, where `sum` is its condition's. The tables hold
+// that whole number, its rung, in place of the index, so their ranges have nothing to skip. Any
+// other index is its own rung. A condition's sum is part of the state, as a bound's is.
 part draft, branches, proofs/states, proofs/levels, proofs/order, proofs/meaning, proofs/runs
 
-import ./bounds { Axis, Bound, allows, are_well_formed }
+import ./bounds { Axis, Bound, Step, allows, are_well_formed }
 import ./counted { Entry, is_rising }
 import ./rows { Band, DraftRows, Row, RowPlace, Strip, ends_fit, fits, free_rows, row_fits }
 
@@ -22,6 +26,8 @@ pub type LayoutError =
   | bound_overflows
   | too_many_tuples
   | tables_too_large(Size)
+  | bad_step(Size)
+  | condition_not_earlier(Size)
 
 LayoutError is Shown {
   fn text(self) -> Text {
@@ -31,6 +37,9 @@ LayoutError is Shown {
       :bound_overflows => "a bound's sum doesn't fit in an Int"
       :too_many_tuples => "the number of tuples doesn't fit in an Int"
       :tables_too_large(limit) => "the tables need more entries than max_table_entries, {limit}"
+      :bad_step(axis) => "the condition of axis {axis} has a step below 1"
+      :condition_not_earlier(axis) =>
+        "the condition of axis {axis} uses an index that doesn't come before it"
     }
   }
 }
@@ -88,7 +97,7 @@ fn find_entries(
 
     node_count = count_states(stretches)
     budget.spend(node_count)
-    var next = Lines { direction: direction_of(axes, index) }
+    var next = Lines { direction: direction_of(axes, index), step: axes[index].step() }
     (nodes, below) = make_level(axes[index], lines, stretches, Int(node_count), budget, edit next)
     levels.push(nodes)
     (lines, stretches) = (next, below)
@@ -121,11 +130,25 @@ fn check_axes(axes: [Axis]) fails LayoutError {
   for index, axis in axes {
     if axis.lows.is_empty() or axis.highs.is_empty() { fail :unbounded(index) }
     for bound in axis.lows + axis.highs {
-      for used, multiple in bound.multiples {
-        if used >= index and multiple != 0 { fail :not_earlier(index) }
-      }
+      if uses_later(bound, index) { fail :not_earlier(index) }
+    }
+
+    if axis.condition is some(condition) {
+      if condition.step < 1 { fail :bad_step(index) }
+      if uses_later(condition.sum, index) { fail :condition_not_earlier(index) }
     }
   }
+}
+
+// Whether the bound uses this index, or one after it.
+fn uses_later(bound: Bound, index: Size) -> Bool {
+  claim result == not bound.only_uses(index)
+
+  for used, multiple in bound.multiples {
+    if used >= index and multiple != 0 { return true }
+  }
+
+  false
 }
 
 // What each bound of the later axes gains when this index goes up by one.
@@ -140,12 +163,17 @@ fn direction_of(axes: [Axis], index: Size) -> List<Int> {
 fn bounds_of(axes: [Axis]) -> List<Bound> {
   claim result == all_bounds(axes)
 
-  axes.flat_map(axis => axis.lows + axis.highs)
+  axes.flat_map(axis => {
+    bounds = axis.lows + axis.highs
+    if axis.condition is some(condition) { bounds + [condition.sum] } else { bounds }
+  })
 }
 
-// Parallel lines of states. The state at position t of a line is its origin plus t * direction.
+// Parallel lines of states, along which an index goes up in its steps. The state at position t of a
+// line is its origin plus t * step * direction.
 type Lines {
   direction: List<Int>,
+  step: Step = 1,
   origins: List<List<i128>> = [],
   by_origin: Map<List<i128>, Size> = Map(),
 }
@@ -223,7 +251,7 @@ fn make_nodes(
   nodes.reserve_exact(node_count + 1)
   windows.reserve_exact(node_count)
 
-  highs_end = axis.lows.size + axis.highs.size
+  own_sums = bounds_of([axis]).size
   var state = List.filled(lines.direction.size, 0)
   var origin = List.filled(next.direction.size, i128(0))
   for at, stretch in stretches {
@@ -239,7 +267,7 @@ fn make_nodes(
       prove state == states.get(nodes.size)
       (low, high) = range_of(axis, state)
       if low <= high {
-        children = next.place(state[highs_end..], low, high, edit origin)
+        children = next.place(state[own_sums..], base_of(axis, state), low, high, edit origin)
         budget.check_pieces(next.origins.size)
         windows.push(Window { children, parent: nodes.size })
       }
@@ -252,14 +280,27 @@ fn make_nodes(
   (nodes, windows)
 }
 
-// A state has this axis's lower bounds, its upper ones, and then those of the later axes.
+// Returns the least rung and the greatest. A state has this axis's lower bounds, its upper ones,
+// any condition's sum, and then those of the later axes.
 inline fn range_of(axis: Axis, state: [Int]) -> (Int, Int) {
-  claim result.0 == low_in(axis, state) and result.1 == high_in(axis, state)
+  claim has_range(axis, state, result.0, result.1)
 
   lows_end = axis.lows.size
   low = state[..lows_end].max() else panic("an axis has a lower bound")
   high = state[lows_end..lows_end + axis.highs.size].min() else panic("an axis has an upper bound")
-  (low, high)
+  step = axis.step()
+  if step == 1 { return (low, high) }
+
+  base = i128(base_of(axis, state))
+  (first, last) = (-(base - low).floor_div(step), (high - base).floor_div(step))
+  if first <= last { (Int(first), Int(last)) } else { (0, -1) }
+}
+
+// The index at rung 0.
+inline fn base_of(axis: Axis, state: [Int]) -> Int {
+  claim result == base_in(axis, state)
+
+  if axis.step() == 1 { 0 } else { state[axis.lows.size + axis.highs.size] }
 }
 
 // Makes a row for each state of the last axis, and keeps the longest steady stretch as the band.
@@ -324,12 +365,14 @@ fn find_band(axis: Axis, lines: Lines, stretches: [Stretch], row_count: i128) ->
 
   // A sum that overflows does so at an end of its stretch, and is reported before any total is.
   var state = List.filled(lines.direction.size, 0), steady = Steady {}, band_at: Size = 0
+  slopes = lines.slopes()
+  bounds = axis.lows.size + axis.highs.size
   for at, stretch in stretches {
     lines.write_state(stretch.line, stretch.to, edit state)
     lines.write_state(stretch.line, stretch.from, edit state)
     needed = max(least_band_rows(row_count), steady.count + 1)
-    if stretch.size() >= needed {
-      found = longest_steady(axis, state, lines.direction, stretch.size())
+    if stretch.size() >= needed and axis.step() == 1 {
+      found = longest_steady(axis, state[..bounds], slopes[..bounds], stretch.size())
       if found.count >= needed { (steady, band_at) = (found, at) }
     }
   }
@@ -351,6 +394,7 @@ fn list_rows(
   claim if succeeds { keeps_starts(old listed, listed) }
 
   var state = List.filled(lines.direction.size, 0)
+  slopes = lines.slopes()
   for at, stretch in stretches {
     invariant lists(listed, axis, lines, earlier + points(stretches[..at]))
 
@@ -362,7 +406,7 @@ fn list_rows(
       if step == 0 {
         lines.write_state(stretch.line, stretch.from, edit state)
       } else {
-        advance(edit state, lines.direction)
+        advance(edit state, slopes)
       }
 
       prove state == lines.state(stretch.points()[step])
@@ -375,10 +419,10 @@ fn list_rows(
   }
 }
 
-inline fn advance(edit state: [Int], direction: [Int]) {
-  claim if state.size == direction.size { state == advanced(old state, direction, 1) }
+inline fn advance(edit state: [Int], slopes: [i128]) {
+  claim if state.size == slopes.size { state == advanced(old state, slopes, 1) }
 
-  for at, slope in direction { state[at] += slope }
+  for at, slope in slopes { state[at] = Int(state[at] + slope) }
 }
 
 // The band that follows the listed rows, and whose first row has this range.
@@ -411,7 +455,7 @@ type Steady { first: i128 = 0, count: i128 = 0, slope: Int = 0 }
 // Looks in the `size` states that begin with `state`. The rows are steady where the greatest lower
 // bound and the least upper one have the same slope. Along a line the first's slope only rises and
 // the second's only falls, so that can only be where the range stops growing.
-fn longest_steady(axis: Axis, state: [Int], slopes: [Int], size: i128) -> Steady {
+fn longest_steady(axis: Axis, state: [Int], slopes: [i128], size: i128) -> Steady {
   require state.size == slopes.size == axis.lows.size + axis.highs.size
   claim result.count == 0 or is_steady(axis, state, slopes, size, result)
 
@@ -429,14 +473,15 @@ fn longest_steady(axis: Axis, state: [Int], slopes: [Int], size: i128) -> Steady
   (first, last) = steps_where_tightest(axis, state, slopes, low, high, size)
   if last < first or Int.of((last - first) * slopes[low]) is none { return Steady {} }
 
-  steady = Steady { first, count: last - first + 1, slope: slopes[low] }
+  slope = Int.of(slopes[low]) else return Steady {}
+  steady = Steady { first, count: last - first + 1, slope }
   proof tightest_is_steady(axis, state, slopes, low, high, size, steady)
   steady
 }
 
 // Returns the numbers of the greatest lower bound and the least upper one, some steps along. A tie
 // goes to the bound that will be tighter after that.
-fn tightest_at(axis: Axis, state: [Int], slopes: [Int], step: i128) -> (Size, Size) {
+fn tightest_at(axis: Axis, state: [Int], slopes: [i128], step: i128) -> (Size, Size) {
   require state.size == slopes.size
 
   sums = List.filled_by(state.size, at => (state[at] + step * slopes[at], slopes[at]))
@@ -450,7 +495,7 @@ fn tightest_at(axis: Axis, state: [Int], slopes: [Int], step: i128) -> (Size, Si
 fn steps_where_tightest(
   axis: Axis,
   state: [Int],
-  slopes: [Int],
+  slopes: [i128],
   low: Size,
   high: Size,
   size: i128,
@@ -470,7 +515,7 @@ fn steps_where_tightest(
 
     (lesser, greater) = if other < axis.lows.size { (other, low) } else { (high, other) }
     slack = i128(state[greater]) - state[lesser]
-    gain = i128(slopes[greater]) - slopes[lesser]
+    gain = slopes[greater] - slopes[lesser]
     if gain > 0 { first = max(first, -slack.floor_div(gain)) }
     if gain < 0 { last = min(last, slack.floor_div(-gain)) }
     if gain == 0 and slack < 0 { last = -1 }
@@ -480,31 +525,44 @@ fn steps_where_tightest(
   (first, last)
 }
 
+// What each sum gains from one position to the next.
+fn Lines.slopes(self) -> List<i128> { @direction.map(multiple => i128(multiple) * @step) }
+
 fn Lines.write_state(self, line: Size, position: i128, edit state: [Int]) fails LayoutError {
   claim line < @origins.size
   claim if succeeds and state.size == @direction.size { state == @state(Point { line, position }) }
 
+  distance = position * @step
   for at, start in @origins[line] {
-    state[at] = Int.of(start + position * @direction[at]) else fail :bound_overflows
+    state[at] = Int.of(start + distance * @direction[at]) else fail :bound_overflows
   }
 }
 
-// Finds the stretch that has `sums + index * direction` for each index in `low..=high`, and adds
-// its line if that's new. `origin` is scratch space.
-fn Lines.place(edit self, sums: [Int], low: Int, high: Int, edit origin: [i128]) -> Stretch {
+// Finds the stretch that has `sums + (base + rung * step) * direction` for each rung in
+// `low..=high`, and adds its line if that's new. `origin` is scratch space.
+fn Lines.place(
+  edit self,
+  sums: [Int],
+  base: Int,
+  low: Int,
+  high: Int,
+  edit origin: [i128],
+) -> Stretch {
   require sums.size == origin.size == @direction.size
-  claim @direction == old @direction and (old @origins).is_prefix_of(@origins)
-  claim @has_children(result, sums, low, high)
+  claim @direction == old @direction and @step == old @step
+  claim (old @origins).is_prefix_of(@origins)
+  claim @has_children(result, advanced(sums, @direction, base), low, high)
 
   // Every state on a line has to give the same origin, so step back until one chosen sum is less
   // than a step from 0. Choosing the one that moves fastest keeps the others small.
-  var position: i128 = 0, from: i128 = 0, to: i128 = 0
+  var back: i128 = 0, from: i128 = 0, to: i128 = 0
   if @direction.find_max_by(multiple => i128(multiple).abs()) is some(at) and @direction[at] != 0 {
-    position = i128(sums[at]).floor_div(@direction[at])
-    (from, to) = (position + low, position + high)
+    var position = i128(sums[at]).floor_div(@direction[at]) + base
+    if @step > 1 { position = position.floor_div(@step) }
+    (back, from, to) = (position * @step - base, position + low, position + high)
   }
 
-  for at, sum in sums { origin[at] = sum - position * @direction[at] }
+  for at, sum in sums { origin[at] = sum - back * @direction[at] }
 
   line = @by_origin.get_or_insert(origin, @origins.size)
   if line == @origins.size { @origins.push(copy origin) }

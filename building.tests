@@ -20,7 +20,7 @@ test "the search for a band finds all the steady rows" (_run: u64) {
   largest = try sizes.max()
   rows = sizes.count(size => size == largest)
   if largest > 0 and rows >= 3 {
-    expect longest_steady(axis, state, slopes, sizes.size).count == rows
+    expect longest_steady(axis, state, slopes.map(slope => i128(slope)), sizes.size).count == rows
   }
 }
 

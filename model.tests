@@ -1,6 +1,6 @@
 // A slow and obvious version of the spec, and random bounds to try it on.
 import sim
-import ./bounds { Axis, Bound }
+import ./bounds { Axis, Bound, Condition }
 
 pub fn value_of(bound: Bound, earlier: [Int]) -> Int {
   checked_value_of(bound, earlier) else panic("the bound's sums fit")
@@ -13,12 +13,21 @@ fn checked_value_of(bound: Bound, earlier: [Int]) -> Int? {
   value
 }
 
-// Whether that happens to some bound, with the terms of some allowed prefix.
+// An axis's bounds, and then any condition's sum.
+fn sums_of(axis: Axis) -> List<Bound> {
+  var sums = axis.lows + axis.highs
+  if axis.condition is some(condition) { sums.push(condition.sum) }
+  sums
+}
+
+pub fn step_of(axis: Axis) -> Int { axis.condition?.step else 1 }
+
+// Whether that happens to some bound or condition, with the terms of some allowed prefix.
 pub fn has_overflow(axes: [Axis]) -> Bool {
   var prefixes: List<List<Int>> = [[]]
   zeros = List.filled(axes.size, 0)
   for at in 0..axes.size {
-    for bound in axes[at..].flat_map(axis => axis.lows + axis.highs) {
+    for bound in axes[at..].flat_map(sums_of) {
       if prefixes.any(prefix => checked_value_of(bound, prefix + zeros) is none) { return true }
     }
 
@@ -32,7 +41,13 @@ pub fn is_allowed(axes: [Axis], tuple: [Int]) -> Bool {
   tuple.size.all_below(at => {
     axes[at].lows.all(low => value_of(low, tuple) <= tuple[at])
       and axes[at].highs.all(high => tuple[at] <= value_of(high, tuple))
+      and meets_condition(axes[at], tuple, tuple[at])
   })
+}
+
+fn meets_condition(axis: Axis, earlier: [Int], index: Int) -> Bool {
+  Condition { sum, step } = axis.condition else return true
+  (i128(index) - value_of(sum, earlier)) % step == 0
 }
 
 // Every allowed tuple, in order.
@@ -65,13 +80,16 @@ fn extended(prefixes: [List<Int>], axes: [Axis], at: Size) -> List<List<Int>> {
 pub fn entry_count(axes: [Axis]) -> Int {
   var prefixes: List<List<Int>> = [[]], count = 0
   for at in 0..axes.size {
-    later = axes[at..].flat_map(axis => axis.lows + axis.highs)
+    later = axes[at..].flat_map(sums_of)
     zeros = List.filled(axes.size, 0)
     states =
       Set.of(prefixes.map(prefix => later.map(bound => i128(value_of(bound, prefix + zeros)))))
 
     count += states.size
-    if 0 < at == axes.size - 1 { count -= band_rows(axes[at], at - 1, states) }
+    if 0 < at == axes.size - 1 {
+      count -= band_rows(axes[at], at - 1, step_of(axes[at - 1]), states)
+    }
+
     prefixes = extended(prefixes, axes, at)
   }
 
@@ -80,19 +98,19 @@ pub fn entry_count(axes: [Axis]) -> Int {
 
 // A row is the values of the last axis's bounds. A band is the longest series of rows, each a step
 // of index `before` from the last, whose ranges are set by the same two parallel bounds.
-fn band_rows(axis: Axis, before: Size, rows: Set<List<i128>>) -> Int {
-  slopes = (axis.lows + axis.highs).map(bound => bound.multiple_of(before))
-  if slopes.all(slope => slope == 0) { return 0 }
+fn band_rows(axis: Axis, before: Size, step: Int, rows: Set<List<i128>>) -> Int {
+  slopes = sums_of(axis).map(bound => i128(bound.multiple_of(before)) * step)
+  if slopes.all(slope => slope == 0) or step_of(axis) > 1 { return 0 }
 
   var longest = 0
-  lows_end = axis.lows.size
+  (lows_end, highs_end) = (axis.lows.size, axis.lows.size + axis.highs.size)
   for low in 0..lows_end {
-    for high in lows_end..slopes.size {
+    for high in lows_end..highs_end {
       if slopes[low] != slopes[high] { continue }
 
       steady = rows.filter(row => {
         row[..lows_end].max() == row[low]
-          and row[lows_end..].min() == row[high]
+          and row[lows_end..highs_end].min() == row[high]
           and row[low] <= row[high]
       })
 
@@ -101,7 +119,7 @@ fn band_rows(axis: Axis, before: Size, rows: Set<List<i128>>) -> Int {
 
         var count = 1
         while steady.has(stepped(first, slopes, count)) { count += 1 }
-        if slopes[low].checked_mul(count - 1) is not none { longest = max(longest, count) }
+        if Int.of(slopes[low] * (count - 1)) is not none { longest = max(longest, count) }
       }
     }
   }
@@ -110,7 +128,7 @@ fn band_rows(axis: Axis, before: Size, rows: Set<List<i128>>) -> Int {
   if longest > 1 and is_long { longest } else { 0 }
 }
 
-fn stepped(row: [i128], slopes: [Int], steps: Int) -> List<i128> {
+fn stepped(row: [i128], slopes: [i128], steps: Int) -> List<i128> {
   List.filled_by(row.size, at => row[at] + i128(steps) * slopes[at])
 }
 
@@ -183,6 +201,20 @@ pub fn random_band<rank>() -> [Axis; rank] {
   axes
 }
 
+// Gives about half the axes a condition, and widens their ranges so that some values still fit.
+pub fn with_random_steps<rank>(take axes: [Axis; rank]) -> [Axis; rank] {
+  for at, edit axis in axes {
+    if Sim.below(2) == 0 { continue }
+
+    step = sim.one_of([1, 2, 2, 2, 3, 3, 4, 6, 7])
+    sum = if Sim.below(3) == 0 { copy axis.lows[0] } else { random_bound(at, -2) }
+    axis.condition = Condition { sum, step }
+    axis.highs[0].constant += Sim.below(2 * step)
+  }
+
+  axes
+}
+
 // The bounds that allow each of these bounds' tuples with `distances` added to it.
 pub fn moved_by<rank>(take axes: [Axis; rank], distances: [Int; rank]) -> [Axis; rank] {
   checked_moved_by(axes, distances) else panic("the constants fit")
@@ -192,6 +224,9 @@ pub fn checked_moved_by<rank>(take axes: [Axis; rank], distances: [Int; rank]) -
   for at, edit axis in axes {
     for edit bound in axis.lows { bound.constant = try moved_constant(bound, at, distances) }
     for edit bound in axis.highs { bound.constant = try moved_constant(bound, at, distances) }
+    if edit axis.condition is some(condition) {
+      condition.sum.constant = try moved_constant(condition.sum, at, distances)
+    }
   }
 
   axes

@@ -12,6 +12,7 @@ pub type Array<T: Owned, rank> = array.Array<T, rank>
 pub type Axis = bounds.Axis
 pub type Block = layout.Block
 pub type Bound = bounds.Bound
+pub type Condition = bounds.Condition
 pub type Layout<rank> = layout.Layout<rank>
 pub type LayoutError = building.LayoutError
 pub type Mistake = notation.Mistake

@@ -1,7 +1,12 @@
 // A draft has a path for just the tuples that its bounds allow.
 part of building
 
-spec fn all_bounds(axes: [Axis]) -> [Bound] { axes.flat_map(axis => axis.lows + axis.highs) }
+spec fn all_bounds(axes: [Axis]) -> [Bound] { axes.flat_map(axis => own_bounds(axis)) }
+
+spec fn own_bounds(axis: Axis) -> [Bound] {
+  bounds = axis.lows + axis.highs
+  if axis.condition is some(condition) { bounds + [condition.sum] } else { bounds }
+}
 
 // A prefix's state.
 spec fn sums_after(axes: [Axis], prefix: [Int]) -> [Int] {

@@ -3,6 +3,11 @@ part of building
 
 spec fn bound_count(axis: Axis) -> Int { axis.lows.size + axis.highs.size }
 
+// The index at rung 0, for an axis whose sums are at the front of this state.
+spec fn base_in(axis: Axis, state: [Int]) -> Int {
+  if axis.step() == 1 { 0 } else { state.get(bound_count(axis)) else 0 }
+}
+
 spec fn greatest(sums: [Int]) -> Int {
   opaque
 
@@ -23,20 +28,22 @@ spec fn least(sums: [Int]) -> Int {
   if sums.size == 1 { last } else { min(least(sums[..sums.size - 1]), last) }
 }
 
-// The ends of an axis's range, whose bounds' sums are at the front of this state.
+// The least and the greatest rung that such a state allows.
 spec fn low_in(axis: Axis, state: [Int]) -> Int {
   opaque
 
-  greatest(state[..min(axis.lows.size, state.size)])
+  low = greatest(state[..min(axis.lows.size, state.size)])
+  -(base_in(axis, state) - low).floor_div(axis.step())
 }
 
 spec fn high_in(axis: Axis, state: [Int]) -> Int {
   opaque
 
-  least(state[min(axis.lows.size, state.size)..min(bound_count(axis), state.size)])
+  high = least(state[min(axis.lows.size, state.size)..min(bound_count(axis), state.size)])
+  (high - base_in(axis, state)).floor_div(axis.step())
 }
 
-// Whether the indexes `low..=high`, which may be none, are those that the state allows.
+// Whether the rungs `low..=high`, which may be none, are those that the state allows.
 spec fn has_range(axis: Axis, state: [Int], low: Int, high: Int) -> Bool {
   if low > high { return low_in(axis, state) > high_in(axis, state) }
   low == low_in(axis, state) and high == high_in(axis, state)
@@ -82,7 +89,7 @@ proof fn points_join(earlier: [Stretch], later: [Stretch]) {
 
 spec fn Lines.state(self, point: Point) -> [Int] {
   if point.line < 0 or point.line >= @origins.size { return [] }
-  advanced(@origins[point.line], @direction, point.position)
+  advanced(@origins[point.line], @direction, point.position * @step)
 }
 
 // Whether each row has the range that its state gives it.
