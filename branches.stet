@@ -1,4 +1,5 @@
-// What a draft means, as a tree of prefixes. The claims on the lookups are in these terms.
+// What a draft means, as a tree of prefixes. The claims on the lookups are in these terms. Here,
+// as in the tables, a tuple or a prefix is its rungs.
 part of building
 
 // The tuples that begin with one prefix. They have the offsets `start..end`, and their next index
@@ -86,6 +87,12 @@ pub spec fn Draft.is_branch(self, level: Int, branch: Branch) -> Bool {
 // The offset of a tuple's slot, or none if it has no path.
 pub spec fn Draft.slot(self, tuple: [Int]) -> Int? {
   if @leads(tuple) { @branch(tuple).start } else { none }
+}
+
+// The offsets at which a prefix's tuples start and end, or none if it has no tuples.
+pub spec fn Draft.span(self, prefix: [Int]) -> (Int, Int)? {
+  Branch { start, end, .. } = @branch(prefix)
+  if @leads(prefix) and start < end { (start, end) } else { none }
 }
 
 // Whether this is the row that follows all but the last index, with its offset as its `start`.

@@ -8,9 +8,8 @@
 // states of each line in order, so a node's children are side by side, and nodes whose ranges
 // overlap on a line share them. One running count over that level then serves every parent.
 //
-// An index that has a step is `sum + rung * step`, where `sum` is its condition's. The tables hold
-// that whole number, its rung, in place of the index, so their ranges have nothing to skip. Any
-// other index is its own rung. A condition's sum is part of the state, as a bound's is.
+// The tables hold each index's rung, so their ranges have nothing to skip. ladders.stet says what
+// that is. A condition's sum is part of the state, as a bound's is.
 part draft, branches, proofs/states, proofs/levels, proofs/order, proofs/meaning, proofs/runs
 
 import ./bounds { Axis, Bound, Step, allows, are_well_formed }

@@ -1,13 +1,14 @@
 // Converts between tuples of indexes and offsets.
 part strips
 
-import ./bounds { Axis, allows, are_well_formed }
+import ./bounds { Axis, Step, allows, are_well_formed }
 import ./notation { NotationError, parse_axes }
 import ./building {
   Draft, LayoutError, branch_is_sound, build, cut_in_strip, ends_are_cuts, next_sibling, sibling,
   sibling_place, slot_in_row, strip_at_offset, strip_ends_at_cut, strip_has_offset, strip_is_true,
 }
 import ./flat { Flat }
+import ./ladders { Ladders, is_on_rungs, rungs_of, stepped, steps_between }
 import ./rows { Row, RowPlace, Strip }
 import ./tables { Tables, is_path }
 
@@ -18,6 +19,8 @@ const default_max_entries = 25_000_000
 // fastest. Only proofs keep `axes`, which are the bounds that it was made from.
 pub type Layout<rank> {
   tables: AnyTables<rank>,
+  // The tables hold rungs, and this converts them. It's none if each index is its own rung.
+  ladders: Box<Ladders<rank>>?,
   entries: Int,
   pub readonly size: Int,
   pub readonly axes: ProofOnly<List<Axis>>,
@@ -38,6 +41,16 @@ internal spec fn Layout.draft(self) -> Draft {
   claim result.levels.size == rank - 1 and result.size == @size
 
   @tables.draft()
+}
+
+// The offset of a tuple's slot, or none if it has none.
+internal spec fn Layout.slot(self, tuple: [Int]) -> Int? {
+  if is_on_rungs(@axes, tuple) { @draft().slot(rungs_of(@axes, tuple)) } else { none }
+}
+
+// The offsets at which a prefix's tuples start and end, or none if it has no tuples.
+internal spec fn Layout.span(self, prefix: [Int]) -> (Int, Int)? {
+  if is_on_rungs(@axes, prefix) { @draft().span(rungs_of(@axes, prefix)) } else { none }
 }
 
 // Whether the bounds that the layout was made from allow this tuple.
@@ -68,7 +81,8 @@ internal fn Layout.built(axes: [Axis; rank], max_entries: Size, may_be_flat: Boo
     :general(Tables.new(draft))
   }
 
-  Layout { tables, entries: draft.entries, size: draft.size, axes: proof_only(axes) }
+  ladders = Ladders.of(axes)
+  Layout { tables, ladders, entries: draft.entries, size: draft.size, axes: proof_only(axes) }
 }
 
 // Like `new`, with each axis written as a line such as "-l <= m <= l".
@@ -88,18 +102,40 @@ pub fn Layout.parse(
 // count.
 pub fn Layout.table_entries(self) -> Int { @entries }
 
+// How far apart each index's values are. That's 1 if it has no condition.
+pub fn Layout.steps(self) -> [Int; rank] {
+  var steps = [1; rank]
+  if @ladders is some(ladders) {
+    for at in 0..rank { steps[at] = ladders.step(at) }
+  }
+
+  steps
+}
+
+// Returns a prefix's rungs, followed by zeros. If it's none, no tuple begins with the prefix.
+internal inline fn Layout.to_rungs(self, prefix: [Int]) -> [Int; rank]? {
+  require prefix.size <= rank
+
+  if @ladders is some(ladders) { return ladders.to_rungs(prefix) }
+
+  var rungs = [0; rank]
+  for at, index in prefix { rungs[at] = index }
+  rungs
+}
+
 // Returns a tuple's offset, or none if it's outside the bounds.
 pub inline fn Layout.offset(self, tuple: [Int; rank]) -> Int? {
   require rank >= 1
   claim never panics
   claim (result is not none) == @allows(tuple)
   claim if result is some(offset) { 0 <= offset < @size }
-  claim result == @draft().slot(tuple)
+  claim result == @slot(tuple)
 
-  proof slot_in_row(@draft(), tuple)
+  rungs = try @to_rungs(tuple)
+  proof slot_in_row(@draft(), rungs)
   match @tables {
-    :flat(flat) => flat.with_row_after(tuple[..rank - 1], row => row.count_at(tuple[rank - 1]))
-    :general(tables) => general_offset(tables, tuple)
+    :flat(flat) => flat.with_row_after(rungs[..rank - 1], row => row.count_at(rungs[rank - 1]))
+    :general(tables) => general_offset(tables, rungs)
   }
 }
 
@@ -117,17 +153,17 @@ fn general_offset<rank>(tables: Tables<rank>, tuple: [Int; rank]) -> Int? {
 pub inline fn Layout.tuple(self, offset: Int) -> [Int; rank]? {
   require rank >= 1
   claim (result is not none) == (0 <= offset < @size)
-  claim if result is some(tuple) { @allows(tuple) and @draft().slot(tuple) == offset }
+  claim if result is some(tuple) { @allows(tuple) and @slot(tuple) == offset }
 
   if offset < 0 or offset >= @size { return none }
 
-  var tuple = [0; rank], sheet = 0
+  var rungs = [0; rank], sheet = 0
   match @tables {
-    :flat(flat) => _ = flat.find(i32(offset), edit tuple, edit sheet)
-    :general(tables) => return general_tuple(tables, offset)
+    :flat(flat) => _ = flat.find(i32(offset), edit rungs, edit sheet)
+    :general(tables) => rungs = general_tuple(tables, offset)
   }
 
-  tuple
+  if @ladders is some(ladders) { ladders.to_indexes(rungs) } else { rungs }
 }
 
 fn general_tuple<rank>(tables: Tables<rank>, offset: Int) -> [Int; rank] {
@@ -139,7 +175,7 @@ fn general_tuple<rank>(tables: Tables<rank>, offset: Int) -> [Int; rank] {
   tuple
 }
 
-// Returns the row that follows all but the last index, with its offset as its `start`.
+// Returns the row that follows all but the last rung, with its offset as its `start`.
 internal inline fn Layout.row_after(self, prefix: [Int]) -> Row? {
   require prefix.size == max(rank - 1, 0)
   claim @draft().has_row(prefix, result)
@@ -155,13 +191,21 @@ pub data Block { offset: Int, size: Int }
 
 // Returns the offsets of all the tuples that begin with these indexes, or none if no tuple does.
 pub fn Layout.block(self, prefix: [Int]) -> Block? {
+  claim (result is not none) == (@span(prefix) is not none)
+  claim if result is some(block) { @span(prefix) == (block.offset, block.offset + block.size) }
+
+  if prefix.size > rank { return none }
+  rungs = try @to_rungs(prefix)
+  @block_of_rungs(rungs[..prefix.size])
+}
+
+fn Layout.block_of_rungs(self, prefix: [Int]) -> Block? {
+  require prefix.size <= rank
   spec branch = @draft().branch(prefix)
   claim (result is not none) == (@draft().leads(prefix) and branch.start < branch.end)
   claim if result is some(block) {
     block.offset == branch.start and block.offset + block.size == branch.end
   }
-
-  if prefix.size > rank { return none }
 
   proof {
     if @draft().leads(prefix) { branch_is_sound(@draft(), prefix) }

@@ -3,7 +3,7 @@ import ./bounds { Bound }
 import ./forms { both_forms }
 import ./model {
   allowed_ranges, allowed_tuples, checked_moved_by, has_overflow, random_uneven, entry_count,
-  moved_by, neighbors, random_axes, random_band, random_distances,
+  moved_by, neighbors, random_axes, random_band, random_distances, step_of, with_random_steps,
 }
 
 const most = Int.max_value()
@@ -16,8 +16,9 @@ fn expect_same_as_model<rank>(axes: [Axis; rank]) {
   expect Layout.new(axes, entries - 1) fails :tables_too_large(_)
   for layout in both_forms(axes) {
     expect layout.size == tuples.size and layout.table_entries() == entries
+    expect layout.steps()[..] == axes.map(step_of)
     expect_offsets_of(tuples, layout)
-    expect_runs_of(tuples, layout)
+    if layout.steps() == [1; rank] { expect_runs_of(tuples, layout) }
     expect_blocks_of(tuples, layout)
   }
 }
@@ -78,6 +79,14 @@ test "random bounds agree with the model" (_run: u64) {
   expect_same_as_model(random_axes<5>())
 }
 
+test "so do random bounds with steps" (_run: u64) {
+  expect_same_as_model(with_random_steps(random_axes<1>()))
+  expect_same_as_model(with_random_steps(random_axes<2>()))
+  expect_same_as_model(with_random_steps(random_axes<3>()))
+  expect_same_as_model(with_random_steps(random_axes<4>()))
+  expect_same_as_model(with_random_steps(random_axes<5>()))
+}
+
 // Moves the last index so that its values lie around `middle`.
 fn moved_to<rank>(take axes: [Axis; rank], middle: Int) -> [Axis; rank] {
   for edit bound in axes[rank - 1].lows { bound.constant += middle }
@@ -112,6 +121,12 @@ test "so may any index of a band" (_run: u64) {
   expect_same_as_model(moved_by(random_band<3>(), random_distances<3>()))
 }
 
+test "and any index that has a step" (_run: u64) {
+  expect_same_as_model(moved_by(with_random_steps(random_axes<2>()), random_distances<2>()))
+  expect_same_as_model(moved_by(with_random_steps(random_axes<4>()), random_distances<4>()))
+  expect_same_as_model(moved_by(with_random_steps(random_band<2>()), random_distances<2>()))
+}
+
 // Moves one index so that its values lie around an end of Int, or so that twice them do.
 fn expect_exact_or_refused<rank>(axes: [Axis; rank]) {
   var distances = [0; rank]
@@ -132,6 +147,13 @@ test "bounds at the ends of Int are refused just if a sum overflows" (_run: u64)
   expect_exact_or_refused(random_axes<4>())
   expect_exact_or_refused(random_band<2>())
   expect_exact_or_refused(random_band<3>())
+}
+
+test "so are bounds with steps" (_run: u64) {
+  expect_exact_or_refused(with_random_steps(random_axes<2>()))
+  expect_exact_or_refused(with_random_steps(random_axes<3>()))
+  expect_exact_or_refused(with_random_steps(random_axes<4>()))
+  expect_exact_or_refused(with_random_steps(random_band<2>()))
 }
 
 test "each index can end on either side of a 32-bit cell's limits" {

@@ -132,7 +132,7 @@ fn stepped(row: [i128], slopes: [i128], steps: Int) -> List<i128> {
   List.filled_by(row.size, at => row[at] + i128(steps) * slopes[at])
 }
 
-// Each tuple that's one step from this one, or far from it along one axis.
+// Each tuple that's 1 from this one, or far from it along one axis.
 pub fn neighbors<rank>(tuple: [Int; rank]) -> List<[Int; rank]> {
   var found = List<[Int; rank]>()
   for at in 0..rank {
