@@ -3,13 +3,14 @@ import ./bounds { Axis }
 import ./forms { both_forms }
 import ./model {
   allowed_tuples, is_allowed, moved_by, neighbors, random_axes, random_band, random_distances,
+  with_random_steps,
 }
 import ./notation { parse_axes }
 
 fn harmonics(max_l: Int) -> Layout<2> { Layout.parse(["0 <= l <= {max_l}", "-l <= m <= l"]) }
 
 test "an array behaves like a Map whose keys are the allowed tuples" (_run: u64) {
-  axes = random_axes<3>()
+  axes = each(random_axes<3>(), with_random_steps(random_axes<3>()))
   tuples = allowed_tuples(axes)
   var array = Array.filled_by(Layout.new(axes), tuple => "{tuple}")
   var expected = Map.of(tuples, tuple => (tuple, "{tuple}"))
@@ -56,7 +57,7 @@ fn expect_visits<rank>(axes: [Axis; rank]) {
     array.edit_runs((first, edit values) => {
       for step, edit value in values {
         value = first
-        value[rank - 1] += step
+        value[rank - 1] += step * layout.steps()[rank - 1]
       }
     })
 
@@ -78,8 +79,16 @@ test "the visits give each slot once, with its own tuple" (_run: u64) {
   expect_visits(random_band<3>())
 }
 
+test "so do they with steps" (_run: u64) {
+  expect_visits(with_random_steps(random_axes<1>()))
+  expect_visits(with_random_steps(random_axes<3>()))
+  expect_visits(with_random_steps(random_axes<5>()))
+  expect_visits(with_random_steps(random_band<2>()))
+  expect_visits(with_random_steps(random_band<3>()))
+}
+
 test "filled_by asks for each tuple's value once, in order" (_run: u64) {
-  axes = random_axes<3>()
+  axes = each(random_axes<3>(), with_random_steps(random_axes<3>()))
   for layout in both_forms(axes) {
     var asked = List<[Int; 3]>()
     array = Array.filled_by(layout, tuple => {

@@ -102,6 +102,14 @@ pub spec fn Draft.has_row(self, prefix: [Int], found: Row?) -> Bool {
   @leads(prefix) and row.low == low and row.start == start and row.size == end - start
 }
 
+// Whether a row starts with this tuple at this offset, and has `size` tuples, which isn't 0.
+pub spec fn Draft.has_run(self, first: [Int], offset: Int, size: Int) -> Bool {
+  rung = first.last() else return false
+  prefix = first[..first.size - 1]
+  Branch { start, end, low, .. } = @branch(prefix)
+  @leads(prefix) and rung == low and offset == start and 0 < size == end - start
+}
+
 // Whether these are the offsets at which a prefix's tuples start and end. None means it has none.
 pub spec fn Draft.has_span(self, prefix: [Int], found: (Int, Int)?) -> Bool {
   Branch { start, end, .. } = @branch(prefix)

@@ -8,7 +8,7 @@ import ./building {
   sibling_place, slot_in_row, strip_at_offset, strip_ends_at_cut, strip_has_offset, strip_is_true,
 }
 import ./flat { Flat }
-import ./ladders { Ladders, is_on_rungs, rungs_of, stepped, steps_between }
+import ./ladders { Ladders, is_on_rungs, rungs_of, step_at, stepped, steps_between }
 import ./rows { Row, RowPlace, Strip }
 import ./tables { Tables, is_path }
 
@@ -230,8 +230,8 @@ fn Layout.block_of_rungs(self, prefix: [Int]) -> Block? {
 }
 
 // All the tuples that differ from `first` in the last index alone. The one at `offset + k` has a
-// last index that's k more than that of `first`. A run is never empty.
-pub data Run<rank> { first: [Int; rank], offset: Int, size: Int }
+// last index that's k steps more than that of `first`. A run is never empty.
+pub data Run<rank> { first: [Int; rank], offset: Int, size: Int, step: Step = 1 }
 
 // The least and the greatest value of the last index.
 pub fn Run.low(self) -> Int {
@@ -243,36 +243,52 @@ pub fn Run.low(self) -> Int {
 pub fn Run.high(self) -> Int {
   require rank >= 1
 
-  @low() + (@size - 1)
+  stepped(@low(), @size - 1, @step)
 }
 
-// The offset of the tuple that has this last index.
+// The offset of the tuple that has this last index, which has to be one of the run's.
 pub fn Run.offset_of(self, index: Int) -> Int {
-  require rank >= 1, @low() <= index <= @high()
+  require rank >= 1, @position_of(index) is not none
 
-  @offset + (index - @low())
+  @offset + (@position_of(index) else never)
+}
+
+// Returns how many of the run's indexes come before this one, or none if it isn't among them.
+internal inline fn Run.position_of(self, index: Int) -> Int? {
+  require rank >= 1
+
+  if index < @low() or index > @high() { return none }
+  if @step == 1 { index - @low() } else { steps_between(@low(), index, @step) }
 }
 
 // Whether this is one of the layout's runs. proved.stet says what follows from that.
 pub spec fn Layout.has_run(self, run: Run<rank>) -> Bool {
   require rank >= 1
 
-  row = Row { low: run.first[rank - 1], start: run.offset, size: run.size }
-  run.size > 0 and @draft().has_row(run.first[..rank - 1], row)
+  is_on_rungs(@axes, run.first)
+    and run.step == step_at(@axes, rank - 1)
+    and @draft().has_run(rungs_of(@axes, run.first), run.offset, run.size)
+}
+
+// Turns a run of the tables, which is in rungs, into one that a caller can have.
+internal inline fn Layout.to_indexes(self, run: Run<rank>) -> Run<rank> {
+  require rank >= 1
+
+  ladders = @ladders else return run
+  Run { ..run, first: ladders.to_indexes(run.first), step: ladders.step(rank - 1) }
 }
 
 // Returns the run whose tuples begin with these indexes, or none if no tuple does.
 pub fn Layout.run(self, prefix: [Int; rank - 1]) -> Run<rank>? {
   require rank >= 1
-  spec branch = @draft().branch(prefix)
-  claim (result is not none) == (@draft().leads(prefix) and branch.start < branch.end)
+  claim (result is not none) == (@span(prefix) is not none)
   claim if result is some(run) { run.first[..rank - 1] == prefix[..] and @has_run(run) }
 
-  row = try @row_after(prefix)
-  proof branch_is_sound(@draft(), prefix)
+  var rungs = try @to_rungs(prefix)
+  row = try @row_after(rungs[..rank - 1])
+  proof branch_is_sound(@draft(), rungs[..rank - 1])
   if row.size == 0 { return none }
 
-  var first = [row.low; rank]
-  for axis, index in prefix { first[axis] = index }
-  Run { first, offset: row.start, size: row.size }
+  rungs[rank - 1] = row.low
+  @to_indexes(Run { first: rungs, offset: row.start, size: row.size })
 }

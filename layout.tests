@@ -18,7 +18,7 @@ fn expect_same_as_model<rank>(axes: [Axis; rank]) {
     expect layout.size == tuples.size and layout.table_entries() == entries
     expect layout.steps()[..] == axes.map(step_of)
     expect_offsets_of(tuples, layout)
-    if layout.steps() == [1; rank] { expect_runs_of(tuples, layout) }
+    expect_runs_of(tuples, layout)
     expect_blocks_of(tuples, layout)
   }
 }
@@ -39,8 +39,11 @@ fn expect_offsets_of<rank>(tuples: [[Int; rank]], layout: Layout<rank>) {
 
 fn expect_runs_of<rank>(tuples: [[Int; rank]], layout: Layout<rank>) {
   var runs = Map<List<Int>, Run<rank>>()
+  step = layout.steps()[rank - 1]
   for offset, tuple in tuples {
-    runs.get_or_insert(tuple[..rank - 1], Run { first: tuple, offset, size: 0 }).size += 1
+    edit run = runs.get_or_insert(tuple[..rank - 1], Run { first: tuple, offset, size: 0, step })
+    run.size += 1
+    expect run.high() == tuple[rank - 1] and run.offset_of(tuple[rank - 1]) == offset
   }
 
   expect layout.runs().list() == runs.values()

@@ -8,6 +8,8 @@ import ./layout
 import ./notation
 import ./building
 
+pub type Step = bounds.Step
+
 pub type Array<T: Owned, rank> = array.Array<T, rank>
 pub type Axis = bounds.Axis
 pub type Block = layout.Block

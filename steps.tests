@@ -1,4 +1,6 @@
 // Indexes that go in steps. layout.tests and array.tests also try them against the model.
+import sim
+import tasks
 import ./bounds { Axis, Bound, Condition }
 import ./building { LayoutError }
 import ./layout { Layout }
@@ -40,4 +42,13 @@ test "a record's sum can only use earlier indexes" {
 test "a condition's sum that overflows is refused, even with a step of 1" {
   sum = Bound { multiples: [Int.max_value()] }
   expect triangle(Condition { sum, step: each(1, 2) }) fails LayoutError.bound_overflows
+}
+
+test "a run has no offset for a skipped index, as for one beyond its ends" {
+  run = try triangle(Condition { sum: Bound { multiples: [1] }, step: 2 }).run([3])
+  expect run.low() == 1 and run.high() == 3 and run.offset_of(3) == run.offset + 1
+
+  sim.allow_panics(1)
+  index = each(-1, 0, 2, 4, 5)
+  expect tasks.isolated(() => run.offset_of(index)) fails tasks.StopReport { .. }
 }

@@ -35,12 +35,12 @@ pub Runs<rank> is Iterator {
 
     if @step < @strip.count {
       @step += 1
-      return @strips.run(@strip, @step - 1)
+      return @strips.layout.to_indexes(@strips.run(@strip, @step - 1))
     }
 
     strip = try @strips.next()
     if strip.count > 1 { (@strip, @step) = (strip, 1) }
-    @strips.run(strip, 0)
+    @strips.layout.to_indexes(@strips.run(strip, 0))
   }
 }
 
@@ -58,7 +58,7 @@ internal inline fn Layout.each_run<rank, E>(self, visit: fn(Run<rank>) fails E) 
     for step in 0..strip.count {
       invariant done == strip.offset + step * strip.size
 
-      run = strips.run(strip, step)
+      run = @to_indexes(strips.run(strip, step))
       prove @has_run(run) and run.offset == done
       visit(run)
       spec done += run.size
@@ -216,11 +216,13 @@ spec fn Strips.starts_next(self, strip: Strip) -> Bool {
     and strip.offset == @offset == draft.branch(@prefix()).start
 }
 
-// Returns a run of the latest strip.
+// Returns a run of the latest strip, in rungs.
 internal inline fn Strips.run(self, strip: Strip, step: Int) -> Run<rank> {
   claim result.first[..rank - 1] == sibling(@prefix(), step)
   claim result.offset == strip.offset + step * strip.size and result.size == strip.size
-  claim if @has_latest(strip) and 0 <= step < strip.count { @layout.has_run(result) }
+  claim if @has_latest(strip) and 0 <= step < strip.count {
+    @layout.draft().has_run(result.first, result.offset, result.size)
+  }
 
   var first = [strip.low + step * strip.slope; rank]
   for axis in 0..rank - 2 { first[axis] = @cursor.tuple[axis] }
