@@ -1,12 +1,13 @@
 // Reads bounds that are written as on paper, such as "-l <= m <= l".
 //
-//     line  = lows ("<=" | "<") name ("<=" | "<") highs
-//     lows  = sum | "max(" sum {"," sum} ")"
-//     highs = sum | "min(" sum {"," sum} ")"
-//     sum   = term {("+" | "-") term}
-//     term  = factor {"*" factor}, with at most one name
-//     factor = {"+" | "-"} (digits | name)
-import ./bounds { Axis, Bound }
+//     line      = lows ("<=" | "<") name ("<=" | "<") highs ["," condition]
+//     lows      = sum | "max(" sum {"," sum} ")"
+//     highs     = sum | "min(" sum {"," sum} ")"
+//     condition = name "=" sum " mod " digits
+//     sum       = term {("+" | "-") term}
+//     term      = factor {"*" factor}, with at most one name
+//     factor    = {"+" | "-"} (digits | name)
+import ./bounds { Axis, Bound, Condition }
 
 must not panic
 
@@ -17,6 +18,10 @@ pub type Mistake =
   | repeated_name(Text)
   | unknown_name(Text)
   | number_too_large
+  | not_a_condition
+  | other_index(Text)
+  | bad_step(Text)
+  | second_condition
 
 pub data NotationError { line: Text, mistake: Mistake }
 
@@ -29,6 +34,10 @@ NotationError is Shown {
       :repeated_name(name) => "there's already an index called `{name}`"
       :unknown_name(name) => "`{name}` isn't an earlier index"
       :number_too_large => "a number doesn't fit in an Int"
+      :not_a_condition => "a condition is written as `name = sum mod step`"
+      :other_index(name) => "a condition has to be on the line's own index, and not on `{name}`"
+      :bad_step(step) => "a condition's step has to be an Int of at least 1, and not `{step}`"
+      :second_condition => "a line can only have one condition"
     }
 
     "in `{@line}`: {reason}"
@@ -57,11 +66,63 @@ fn parse_line(line: Str, names: [Str]) -> (Str, Axis) {
   if not is_name(name) { fail Mistake.bad_name(name) }
   if names.has(name) { fail Mistake.repeated_name(name) }
 
+  (high_side, ending) = cut_condition(right.trim_prefix("="))
+
   // Indexes are whole numbers, so `<` is `<=` with the bound moved in by one.
   lows = parse_side(left, "max", if middle.starts_with("=") { 0 } else { 1 }, names)
-  highs =
-    parse_side(right.trim_prefix("="), "min", if right.starts_with("=") { 0 } else { -1 }, names)
-  (name, Axis { lows, highs })
+  highs = parse_side(high_side, "min", if right.starts_with("=") { 0 } else { -1 }, names)
+  condition = ending else return (name, Axis { lows, highs })
+  (name, Axis { lows, highs, condition: parse_condition(condition, name, names) })
+}
+
+// Cuts the end of a line at the comma that follows its upper bounds, if what comes next is meant as
+// a condition. Anything else is left to be refused as a sum.
+fn cut_condition(text: Str) -> (Str, Str?) {
+  from text
+
+  start = if text.cut(',').0.has('(') { text.find_or_end(')') } else { 0 }
+  if text.slice(start, text.size)?.find(',') is some(comma)
+      and text.slice(0, start + comma) is some(highs)
+      and text.slice(start + comma + 1, text.size) is some(ending)
+      and (ending.has('=') or ending.words().has("mod")) {
+    return (highs, ending)
+  }
+
+  (text, none)
+}
+
+fn parse_condition(text: Str, name: Str, names: [Str]) -> Condition {
+  if text.split(',').list().count(part => part.has('=')) > 1 { fail Mistake.second_condition }
+  [left, right] = text.split('=').list() else fail Mistake.not_a_condition
+  if not is_name(left.trim()) { fail Mistake.not_a_condition }
+  if left.trim() != name { fail Mistake.other_index(left.trim()) }
+
+  (sum, step) = cut_at_mod(right) else fail Mistake.not_a_condition
+  Condition { sum: parse_sum(sum, 0, names), step: parse_step(step.trim()) }
+}
+
+// An index may be called `mod` too, so this looks for the first one that comes after a whole term.
+fn cut_at_mod(text: Str) -> (Str, Str)? {
+  from text
+
+  for at in 0..text.size {
+    if text.slice(at, text.size)?.strip_prefix("mod") is some(after)
+        and after.get(0) is some(next)
+        and next.is_space()
+        and text.slice(0, at) is some(before)
+        and before.trim_end().size < at
+        and before.trim_end().bytes.last() is some(last)
+        and last is not '+' | '-' | '*' {
+      return (before, after)
+    }
+  }
+
+  none
+}
+
+fn parse_step(text: Str) -> Int {
+  if text.to_int() is some(step) and step >= 1 { return step }
+  fail Mistake.bad_step(text)
 }
 
 fn is_name(word: Str) -> Bool {

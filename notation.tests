@@ -72,6 +72,45 @@ test "an error quotes its line" {
   expect "{error}" == "in `0 <= m <= l`: `l` isn't an earlier index"
 }
 
+test "a line may end with a condition" {
+  condition = Condition { sum: bound(1, 1, -2), step: 3 }
+  for range in ["0 <= c <= b", "max(a, 0) < c < min(a, b)", "0 <= c <= min (a)"] {
+    expect third("{range}, c = a - 2*b + 1 mod 3") == Axis { ..third(range), condition }
+    expect third("{range},c=a-2*b+1\tmod  03 ") == Axis { ..third(range), condition }
+  }
+}
+
+test "an index may be called mod" {
+  for (ending, multiple) in [("mod mod 2", 1), ("- mod mod 2", -1), ("2 * mod + mod mod 2", 3)] {
+    [first, second] = parse_axes(["0 <= mod <= 3, mod = 0 mod 3", "0 <= m <= mod, m = {ending}"])
+    expect first.condition == Condition { step: 3 }
+    expect second.condition == Condition { sum: Bound { multiples: [multiple] }, step: 2 }
+  }
+}
+
+fn mistake_after_range(condition: Str) -> Mistake? {
+  mistake_in("0 <= c <= {each("b", "min(a, b)")}, {condition}")
+}
+
+test "a step has to be a whole number of at least 1" {
+  step = each("0", "-2", "a", "mod", "1.5", "2*3", "2 mod 3", "2, 3", "9223372036854775808", "é")
+  expect mistake_after_range("c = 0 mod {step}") == :bad_step(step)
+}
+
+test "a condition needs its name, its = and its mod" {
+  condition =
+    each("c = 0", "c = 0 mod", "c = mod 2", "c = 0 mod2", "c mod 2", "= 0 mod 2", "c == 0 mod 2")
+  expect mistake_after_range(condition) == :not_a_condition
+}
+
+test "a line has one condition, which is on its own index and uses earlier ones" {
+  expect mistake_after_range("c = 0 mod 2, c = 0 mod 3") == :second_condition
+  expect mistake_after_range("a = 0 mod 2") == :other_index("a")
+  expect mistake_after_range("c = c mod 2") == :unknown_name("c")
+  expect mistake_after_range("c = a*b mod 2") == :not_a_sum("a*b")
+  expect mistake_after_range("c = {Int.max_value()} + 1 mod 2") == :number_too_large
+}
+
 // The rest of this file checks that a line means what's written, without reading its text back.
 
 const earlier_names = ["l", "l'", "max", "min_2"]
@@ -150,6 +189,19 @@ test "a line allows just the indexes that make it true" (_run: u64) {
       expect axis.highs.all(bound => x <= value_of(bound, earlier))
         == if right == "<" { x < high.value } else { x <= high.value }
     }
+  }
+}
+
+test "a condition has the sum and the step that are written" (_run: u64) {
+  for _ in 0..10 {
+    earlier = List.filled_by(earlier_names.size, _ => Sim.below(2001) - 1000)
+    (high, sum, step) = (random_side(earlier, "min"), random_sum(earlier), 1 + Sim.below(20))
+    line = "0 <= x <={high.text},{spaces()}x{spaces()}={sum.text} mod {spaces()}{step}{spaces()}"
+    axis = parse_axes(["0<=l<=0", "0<=l'<=0", "0<=max<=0", "0<=min_2<=0", line])[4]
+
+    expect axis.highs.map(bound => value_of(bound, earlier)).min() == high.value
+    condition = try axis.condition
+    expect value_of(condition.sum, earlier) == sum.value and condition.step == step
   }
 }
 

@@ -8,8 +8,6 @@ import ./layout
 import ./notation
 import ./building
 
-pub type Step = bounds.Step
-
 pub type Array<T: Owned, rank> = array.Array<T, rank>
 pub type Axis = bounds.Axis
 pub type Block = layout.Block
@@ -22,4 +20,5 @@ pub type NotationError = notation.NotationError
 pub type OutOfBounds = array.OutOfBounds
 pub type Run<rank> = layout.Run<rank>
 pub type Runs<rank> = layout.Runs<rank>
+pub type Step = bounds.Step
 pub type WrongSize = array.WrongSize

@@ -1,10 +1,14 @@
 // Indexes that go in steps. layout.tests and array.tests also try them against the model.
 import sim
 import tasks
+import ./array { Array, OutOfBounds }
 import ./bounds { Axis, Bound, Condition }
 import ./building { LayoutError }
-import ./layout { Layout }
+import ./layout { Block, Layout, Run }
 import ./model { allowed_tuples, entry_count, random_axes, random_band, with_random_steps }
+
+const most = Int.max_value()
+const least = Int.min_value()
 
 fn expect_counted<rank>(axes: [Axis; rank]) {
   layout = Layout.new(axes)
@@ -27,7 +31,7 @@ fn triangle(condition: Condition) -> Layout<2> {
 }
 
 test "a record's step has to be at least 1" {
-  expect triangle(Condition { step: each(0, -2, Int.min_value()) }) fails LayoutError.bad_step(1)
+  expect triangle(Condition { step: each(0, -2, least) }) fails LayoutError.bad_step(1)
   expect "{LayoutError.bad_step(1)}" == "the condition of axis 1 has a step below 1"
   expect triangle(Condition { step: 1 }).size == 10 and triangle(Condition { step: 2 }).size == 6
 }
@@ -40,7 +44,7 @@ test "a record's sum can only use earlier indexes" {
 }
 
 test "a condition's sum that overflows is refused, even with a step of 1" {
-  sum = Bound { multiples: [Int.max_value()] }
+  sum = Bound { multiples: [most] }
   expect triangle(Condition { sum, step: each(1, 2) }) fails LayoutError.bound_overflows
 }
 
@@ -51,4 +55,117 @@ test "a run has no offset for a skipped index, as for one beyond its ends" {
   sim.allow_panics(1)
   index = each(-1, 0, 2, 4, 5)
   expect tasks.isolated(() => run.offset_of(index)) fails tasks.StopReport { .. }
+}
+
+test "a mode's splitting coefficients have only even degrees" {
+  layout = Layout.parse(["0 <= l <= 3", "0 <= s <= 2*l, s = 0 mod 2", "-s <= t <= s"])
+  expect layout.size == 50 and layout.steps() == [1, 2, 1]
+  expect layout.offset([2, 4, -4]) == 13
+  expect layout.tuple(10) == [2, 2, 0] and layout.tuple(49) == [3, 6, 6]
+  expect layout.block([3, 2]) == Block { offset: 23, size: 5 }
+  expect layout.block([3, 1]) is none and layout.run([3, 1]) is none
+
+  var array = Array.filled(layout, 0)
+  expect array.set([3, 1, 0], 1) fails OutOfBounds { tuple: [3, 1, 0] }
+  expect array.get([3, 1, 0]) is none and array.values() == List.filled(50, 0)
+}
+
+fn couplings(ending: Str) -> Layout<4> {
+  Layout.parse([
+    "0 <= a <= 60",
+    "0 <= b <= 60",
+    "max(a - b, b - a) <= s <= min(a + b, 20){ending}",
+    "-s <= t <= s",
+  ])
+}
+
+test "two modes only couple where a + b + s is even" {
+  layout = couplings(", s = a + b mod 2")
+  expect layout.size == 315_546 and couplings("").size == 607_271
+  expect layout.offset([3, 2, 3, -3]) == 2664 and layout.offset([60, 59, 19, 19]) == 315_314
+  expect layout.offset([3, 2, 2, 0]) is none and layout.tuple(100_000) == [23, 15, 16, 9]
+}
+
+test "a run goes from its least allowed index to its greatest" {
+  layout = Layout.parse(["-3 <= l <= 2", "-7 <= m <= 7, m = l + 1 mod 3"])
+  runs = layout.runs().list()
+  expect layout.size == 30 and runs.size == 6 and runs.all(run => run.size == 5 and run.step == 3)
+  expect runs[..3].map(run => (run.first[0], run.offset, run.low(), run.high()))
+    == [(-3, 0, -5, 7), (-2, 5, -7, 5), (-1, 10, -6, 6)]
+  expect runs[1].offset_of(-1) == 7
+
+  var expected = List<[Int; 2]>(), asked = List<[Int; 2]>()
+  for l in -3..=2 {
+    for m in -7..=7 {
+      if (m - l - 1) % 3 == 0 { expected.push([l, m]) }
+    }
+  }
+
+  _ = Array.filled_by(layout, tuple => {
+    asked.push(tuple)
+    0
+  })
+
+  expect asked == expected
+}
+
+test "a range in which no value fits is empty" {
+  layout = Layout.parse(["0 <= l <= 4", "l <= m <= l, m = 1 mod 2"])
+  expect layout.size == 2
+    and layout.runs().list() == [
+      Run { first: [1, 1], offset: 0, size: 1, step: 2 },
+      Run { first: [3, 3], offset: 1, size: 1, step: 2 },
+    ]
+
+  expect Layout.parse(["{most} <= i <= {most}, i = {least} mod 2"]).size == 0
+}
+
+fn outcome_with(condition: Str) -> Text {
+  layout = Layout.parse(["0 <= l <= 3", "0 <= m <= l, {condition}"]) catch error {
+    return "{error}".trim_prefix("in `0 <= m <= l, {condition}`: ")
+  }
+
+  "{layout.size} tuples"
+}
+
+test "a refusal says what's wrong with the condition" {
+  for step in ["0", "-2", "l"] {
+    expect outcome_with("m = 0 mod {step}")
+      == "a condition's step has to be an Int of at least 1, and not `{step}`"
+  }
+
+  expect outcome_with("l = 0 mod 2")
+    == "a condition has to be on the line's own index, and not on `l`"
+  expect outcome_with("m = m mod 2") == "`m` isn't an earlier index"
+  expect outcome_with("m = q mod 2") == "`q` isn't an earlier index"
+  expect outcome_with("m = 0") == "a condition is written as `name = sum mod step`"
+  expect outcome_with("m = 0 mod 2, m = 0 mod 3") == "a line can only have one condition"
+  expect outcome_with("m = 9223372036854775807*l mod 2") == "a bound's sum doesn't fit in an Int"
+  expect outcome_with("m = 7 mod 1") == "10 tuples"
+  expect Layout.parse(["0 <= mod <= 3", "0 <= m <= 5, m = mod mod 2"]).size == 12
+}
+
+test "a sum can't overflow at a skipped value" {
+  expect Layout.parse(["0 <= l <= 2, l = 1 mod 2", "0 <= m <= 3, m = {most}*l mod 2"]).size == 2
+}
+
+test "a trillion skipped values take no time" {
+  lines: [Str; 2] = ["0 <= l <= 1000000000000, l = 0 mod 1000000000", "0 <= m <= l"]
+  size =
+    tasks.isolated(limits: tasks.Limits { cpu: :total(1s) }, () => Layout.parse(lines, 1002).size)
+  expect size == 500_500_000_001_001
+}
+
+test "a range with a step may reach both ends of Int" {
+  layout = Layout.parse(["{least} <= i <= {most}, i = 0 mod 4"])
+  expect layout.size == 4_611_686_018_427_387_904
+  expect layout.offset([0]) == 2_305_843_009_213_693_952 and layout.offset([most]) is none
+  expect layout.tuple(layout.size - 1) == [9_223_372_036_854_775_804]
+
+  run = try layout.run([])
+  expect layout.runs().list() == [run]
+  expect run.low() == least and run.high() == 9_223_372_036_854_775_804
+  expect run.offset_of(run.high()) == layout.size - 1
+
+  expect Layout.parse(["{least} <= i <= {most}, i = 0 mod 2"]) fails LayoutError.too_many_tuples
 }
