@@ -170,6 +170,38 @@ test "so does changing a band's bounds" (_run: u64) {
   expect_carried_at_random(random_band<3>(), random_band<3>())
 }
 
+fn expect_carried_with_steps<rank>(axes: [Axis; rank]) {
+  (stepped, other) = (with_random_steps(axes), with_random_steps(axes))
+  expect_carried_at_random(stepped, other)
+  expect_carried(axes, stepped)
+  expect_carried(stepped, axes)
+}
+
+test "so does changing the steps, or keeping them" (_run: u64) {
+  match Sim.below(7) {
+    0 => expect_carried_with_steps(random_axes<1>())
+    1 => expect_carried_with_steps(random_axes<2>())
+    2 => expect_carried_with_steps(random_axes<3>())
+    3 => expect_carried_with_steps(random_axes<5>())
+    4 => expect_carried_with_steps(random_band<2>())
+    5 => expect_carried_with_steps(random_band<3>())
+    else => expect_carried_with_steps(moved_by(random_axes<3>(), random_distances<3>()))
+  }
+}
+
+// Rows that start at each remainder in turn.
+fn long_rows(step: Int) -> [Axis; 2] {
+  (low, high) = (-Sim.below(40), Sim.below(40))
+  parse_axes([
+    "0 <= i < 7",
+    "{low} <= j <= {high}, j = {Sim.below(3)}*i + {Sim.below(9)} mod {step}",
+  ])
+}
+
+test "long runs with different steps keep just the values that they have in common" (_run: u64) {
+  expect_carried(long_rows(1 + Sim.below(9)), long_rows(1 + Sim.below(9)))
+}
+
 fn expect_carried_far_away<rank>(axes: [Axis; rank], unrelated: [Axis; rank]) {
   distances = random_distances<rank>()
   expect_carried_at_random(moved_by(axes, distances), moved_by(unrelated, distances))

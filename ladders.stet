@@ -30,6 +30,8 @@ pub fn Ladders.of(axes: [Axis; rank]) -> Box<Ladders<rank>>? {
 
 pub inline fn Ladders.step(self, at: Int) -> Step { @each[at].step }
 
+pub fn Ladders.are_like(self, other: Ladders<rank>) -> Bool { @each == other.each }
+
 // Returns a prefix's rungs, followed by zeros. It's none if an index is skipped, or if a sum
 // overflows, which it doesn't after indexes that the bounds allow.
 pub inline fn Ladders.to_rungs(self, prefix: [Int]) -> [Int; rank]? {

@@ -112,6 +112,12 @@ pub fn Layout.steps(self) -> [Int; rank] {
   steps
 }
 
+// Whether each tuple has the same rungs in both layouts, since their conditions are the same.
+internal fn Layout.shares_rungs_with(self, other: Layout<rank>) -> Bool {
+  ladders = @ladders else return other.ladders is none
+  other.ladders is some(others) and ladders.are_like(others)
+}
+
 // Returns a prefix's rungs, followed by zeros. If it's none, no tuple begins with the prefix.
 internal inline fn Layout.to_rungs(self, prefix: [Int]) -> [Int; rank]? {
   require prefix.size <= rank
@@ -283,6 +289,14 @@ pub fn Layout.run(self, prefix: [Int; rank - 1]) -> Run<rank>? {
   require rank >= 1
   claim (result is not none) == (@span(prefix) is not none)
   claim if result is some(run) { run.first[..rank - 1] == prefix[..] and @has_run(run) }
+
+  @run_after(prefix)
+}
+
+internal inline fn Layout.run_after(self, prefix: [Int]) -> Run<rank>? {
+  require rank >= 1, prefix.size == rank - 1
+  claim (result is not none) == (@span(prefix) is not none)
+  claim if result is some(run) { run.first[..rank - 1] == prefix and @has_run(run) }
 
   var rungs = try @to_rungs(prefix)
   row = try @row_after(rungs[..rank - 1])

@@ -2,6 +2,7 @@
 part proofs/moves
 
 import ./building { Draft, ends_are_cuts, row_is_between_cuts, sibling, slot_in_row, tuple_at_slot }
+import ./ladders { stepped }
 import ./layout { Layout, Run, Strips }
 import ./rows { Strip }
 
@@ -44,6 +45,7 @@ pub fn cuts_of<rank>(layout: Layout<rank>, part_size: Int) -> List<Int> {
 internal type Moves<rank> {
   source: read Layout<rank>,
   strips: Strips<rank>,
+  shares_rungs: Bool,
   strip: Strip = Strip {},
   step: Int = 0,
   pending: Move = Move {},
@@ -64,7 +66,8 @@ internal inline fn Moves.new(
     result.is_on_track(Carry { source: source.draft(), target: target.draft() }, end)
   }
 
-  Moves { source, strips: target.strips(start, end), done: proof_only(start) }
+  shares_rungs = source.shares_rungs_with(target)
+  Moves { source, strips: target.strips(start, end), shares_rungs, done: proof_only(start) }
 }
 
 internal spec fn Moves.carry(self) -> Carry {
@@ -108,8 +111,12 @@ internal inline fn Moves.next(edit self) -> Move? {
     }
 
     run = @strips.run(@strip, @step)
-    (move, runs) =
+    (move, runs) = if @shares_rungs {
       overlap(@source, run, @strip.count - @step, @strip.slope, proof_only(carry.target))
+    } else {
+      (overlap_by_index(@source, @strips.layout, run), 1)
+    }
+
     proof if was_on_track {
       rest_of_strip(carry.target, @strips.prefix(), @strip, @step)
       prove run.offset == start
@@ -146,6 +153,7 @@ internal inline fn Moves.next(edit self) -> Move? {
 
 // Returns the move into a run, which has a size of 0 if the source has none of its tuples. The run
 // is the first of `count` in a strip with this slope, and this also says how many the move is for.
+// The layouts have to share their rungs.
 inline fn overlap<rank>(
   source: Layout<rank>,
   run: Run<rank>,
@@ -190,6 +198,37 @@ inline fn overlap<rank>(
   proof if is_true { pieces_join(carry, pieces, runs) }
 
   (whole, runs)
+}
+
+// Returns the move into one run, for layouts whose conditions differ. The indexes that two runs
+// have in common are evenly spaced, so the first two give all the others.
+fn overlap_by_index<rank>(source: Layout<rank>, target: Layout<rank>, rungs: Run<rank>) -> Move {
+  require rank >= 1
+
+  run = target.to_indexes(rungs)
+  other = source.run_after(run.first[..rank - 1]) else return Move {}
+  (from, to) = next_in_common(other, run, 0) else return Move {}
+  first = Move { from: other.offset + from, to: run.offset + to, size: 1 }
+
+  (next_from, next_to) = next_in_common(other, run, to + 1) else return first
+  (from_step, to_step) = (next_from - from, next_to - to)
+  count = 1 + min((other.size - 1 - from) / from_step, (run.size - 1 - to) / to_step)
+  if from_step == to_step == 1 { return Move { ..first, size: count } }
+  Move { ..first, count, from_step, to_step }
+}
+
+// Finds the target's first index, from position `start` on, that the source has too. Returns its
+// position in the source and in the target.
+inline fn next_in_common<rank>(source: Run<rank>, target: Run<rank>, start: Int) -> (Int, Int)? {
+  require rank >= 1
+
+  for to in start..target.size {
+    if source.position_of(stepped(target.low(), to, target.step)) is some(from) {
+      return (from, to)
+    }
+  }
+
+  none
 }
 
 fn Move.touches(self, next: Move) -> Bool {

@@ -120,6 +120,26 @@ test "a range in which no value fits is empty" {
   expect Layout.parse(["{most} <= i <= {most}, i = {least} mod 2"]).size == 0
 }
 
+test "values are carried to other steps, and to none" {
+  source = Layout.parse(["0 <= l <= 3", "-l <= m <= l, m = l mod 2"])
+  array = Array.from_values(source, List.filled_by(10, offset => offset))
+  expect array.with_layout(Layout.parse(["0 <= l <= 4", "-l <= m <= l, m = 0 mod 3"]), -1).values()
+    == [0, -1, 4, 6, -1, 9, -1, -1, -1]
+  expect array.with_layout(Layout.parse(["0 <= l <= 2", "-l <= m <= l"]), -1).values()
+    == [0, 1, -1, 2, 3, -1, 4, -1, 5]
+}
+
+fn all_of_int(step: Int) -> Layout<1> { Layout.parse(["{least} <= i <= {most}, i = 0 mod {step}"]) }
+
+test "values are filled and carried in runs that cross all of Int" {
+  quarter = 1 << 62
+  array = Array.filled_by(all_of_int(quarter), ([i]) => i)
+  expect array.values() == [least, -quarter, 0, quarter]
+  expect array.with_layout(all_of_int(quarter / 2), 1).values()
+    == [least, 1, -quarter, 1, 0, 1, quarter, 1]
+  expect array.with_layout(all_of_int(most), 1).values() == [1, 0, 1]
+}
+
 fn outcome_with(condition: Str) -> Text {
   layout = Layout.parse(["0 <= l <= 3", "0 <= m <= l, {condition}"]) catch error {
     return "{error}".trim_prefix("in `0 <= m <= l, {condition}`: ")
