@@ -10,7 +10,14 @@
 //
 // The tables hold each index's rung, so their ranges have nothing to skip. ladders.stet says what
 // that is. A condition's sum is part of the state, as a bound's is.
-part draft, branches, proofs/states, proofs/levels, proofs/order, proofs/meaning, proofs/runs
+part draft
+part branches
+part probes
+part proofs/states
+part proofs/levels
+part proofs/order
+part proofs/meaning
+part proofs/runs
 
 import ./bounds { Axis, Bound, Step, allows, are_well_formed }
 import ./counted { Entry, is_rising }
@@ -313,7 +320,10 @@ fn make_rows(axis: Axis, lines: Lines, stretches: [Stretch], edit budget: Budget
   }
 
   row_count = count_states(stretches)
-  (at, steady) = find_band(axis, lines, stretches, row_count)
+
+  // A band that leaves more rows than the budget has room for is no use.
+  least_rows = max(least_band_rows(row_count), row_count - (budget.limit - budget.spent))
+  (at, steady) = find_band(axis, lines, stretches, least_rows)
   budget.spend(row_count - free_rows(steady.count))
 
   // Lookups number the rows with an Int. Only a band can have so many, and each has a tuple.
@@ -358,7 +368,7 @@ fn make_rows(axis: Axis, lines: Lines, stretches: [Stretch], edit budget: Budget
 }
 
 // Returns the stretch that has the band, and where in it that is. With no band, its count is 0.
-fn find_band(axis: Axis, lines: Lines, stretches: [Stretch], row_count: i128) -> (Size, Steady)
+fn find_band(axis: Axis, lines: Lines, stretches: [Stretch], least_rows: i128) -> (Size, Steady)
     fails LayoutError {
   claim if succeeds { may_be_band(axis, lines, stretches, result.0, result.1) }
 
@@ -369,9 +379,14 @@ fn find_band(axis: Axis, lines: Lines, stretches: [Stretch], row_count: i128) ->
   for at, stretch in stretches {
     lines.write_state(stretch.line, stretch.to, edit state)
     lines.write_state(stretch.line, stretch.from, edit state)
-    needed = max(least_band_rows(row_count), steady.count + 1)
-    if stretch.size() >= needed and axis.step() == 1 {
-      found = longest_steady(axis, state[..bounds], slopes[..bounds], stretch.size())
+    needed = max(least_rows, steady.count + 1)
+    if stretch.size() >= needed {
+      found = if axis.step() == 1 {
+        longest_steady(axis, state[..bounds], slopes[..bounds], stretch.size())
+      } else {
+        longest_probed(axis, state, slopes, stretch.size(), needed)
+      }
+
       if found.count >= needed { (steady, band_at) = (found, at) }
     }
   }

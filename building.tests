@@ -1,4 +1,5 @@
 import sim
+import ./bounds { Condition }
 
 // The search's claim only says that what it finds is steady, so it could find too little.
 test "the search for a band finds all the steady rows" (_run: u64) {
@@ -21,6 +22,39 @@ test "the search for a band finds all the steady rows" (_run: u64) {
   rows = sizes.count(size => size == largest)
   if largest > 0 and rows >= 3 {
     expect longest_steady(axis, state, slopes.map(slope => i128(slope)), sizes.size).count == rows
+  }
+}
+
+test "the probes find the longest steady rows, if there are enough of them" (_run: u64) {
+  for _ in 0..20 {
+    step = sim.one_of([2, 3, 5, 12, 40])
+    (lows, highs) = (1 + Sim.below(3), 1 + Sim.below(3))
+    axis = Axis {
+      lows: List.filled(lows, Bound {}),
+      highs: List.filled(highs, Bound {}),
+      condition: Condition { step },
+    }
+
+    state = List.filled_by(lows + highs + 1, at => Sim.below(60) - if at < lows { 50 } else { 10 })
+    slopes = state.map(_ => i128(Sim.below(5) - 2))
+    ranges = List.filled_by(1 + Sim.below(60), at => range_of(axis, state_along(state, slopes, at)))
+
+    var longest = 0
+    for first in 0..ranges.size - 1 {
+      (low, high) = ranges[first]
+      slope = ranges[first + 1].0 - low
+      var count = 0
+      while low <= high
+          and ranges.get(first + count) == (low + count * slope, high + count * slope) {
+        count += 1
+      }
+
+      longest = max(longest, count)
+    }
+
+    needed = max(2, longest + 1 - sim.one_of([0, 1, 1, 2, 5, 60]))
+    found = longest_probed(axis, state, slopes, ranges.size, needed)
+    expect found.count == if longest >= needed { longest } else { 0 }
   }
 }
 

@@ -112,6 +112,11 @@ test "random bands agree with the model" (_run: u64) {
   expect_same_as_model(moved_to(random_band<3>(), middle))
 }
 
+test "so do random bands with steps" (_run: u64) {
+  expect_same_as_model(with_random_steps(random_band<2>()))
+  expect_same_as_model(with_random_steps(random_band<3>()))
+}
+
 test "any index may be near or past the ends of a 32-bit cell" (_run: u64) {
   expect_same_as_model(moved_by(random_axes<2>(), random_distances<2>()))
   expect_same_as_model(moved_by(random_axes<3>(), random_distances<3>()))

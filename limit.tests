@@ -34,6 +34,35 @@ test "a long band is let through by a small limit" {
     == cut_off.size
 }
 
+test "so is a band with a step in either index" {
+  inner = with_least_limit(["0 <= i < 1000000000", "i - 4 <= j <= i + 4, j = i mod 2"], 1)
+  expect inner.size == 5_000_000_000
+  expect inner.offset([999_999_999, 1_000_000_003]) == 4_999_999_999
+
+  outer = with_least_limit(["0 <= i < 1000000000, i = 0 mod 2", "i - 2 <= j <= i + 2"], 1)
+  expect outer.size == 2_500_000_000
+}
+
+test "with a step, it's the allowed values that have to be steady, and not the bounds" {
+  rows = "0 <= i < 1000000000"
+  expect with_least_limit([rows, "0 <= j < 1000000000, j = i mod 1000000000"], 1).size
+    == 1_000_000_000
+  expect with_least_limit([rows, "-i <= j <= i, j = 0 mod 1000000000"], 1).size == 1_000_000_000
+  expect with_least_limit([rows, "0 <= j < 10, j = 2*i mod 2"], 1).size == 5_000_000_000
+  expect with_least_limit([rows, "0 <= j < 10, j = i mod 1"], 1).size == 10_000_000_000
+
+  // Where i is 4 the lower bound is 0, and that row is in line with the later ones all the same.
+  expect with_least_limit([rows, "max(0, i - 5) <= j <= i + 4, j = i mod 2"], 5).size
+    == 4_999_999_994
+
+  // These have one count, but they zigzag, until i has a step too.
+  zigzag = "i <= j < i + 10, j = 0 mod 2"
+  expect with_least_limit(["0 <= i < 100", zigzag], 101).size == 500
+  expect with_least_limit(["{rows}, i = 1 mod 2", zigzag], 1).size == 2_500_000_000
+  expect_refused_by_default([rows, zigzag])
+  expect_refused_by_default(["0 <= i < {1 << 60}", zigzag])
+}
+
 test "rows that aren't in a band count" {
   expect with_least_limit(["0 <= n <= 3", "0 <= l <= 20", "-l <= m <= l"], 23).size == 1764
   expect with_least_limit(["0 <= a < 5"], 1).size == 5

@@ -96,12 +96,51 @@ pub fn entry_count(axes: [Axis]) -> Int {
   count
 }
 
-// A row is the values of the last axis's bounds. A band is the longest series of rows, each a step
-// of index `before` from the last, whose ranges are set by the same two parallel bounds.
+// A row is the values of the last axis's sums. A band is the longest steady series of rows, each a
+// step of index `before` from the last.
 fn band_rows(axis: Axis, before: Size, step: Int, rows: Set<List<i128>>) -> Int {
   slopes = sums_of(axis).map(bound => i128(bound.multiple_of(before)) * step)
-  if slopes.all(slope => slope == 0) or step_of(axis) > 1 { return 0 }
+  if slopes.all(slope => slope == 0) { return 0 }
 
+  longest = if step_of(axis) == 1 {
+    longest_parallel(axis, slopes, rows)
+  } else {
+    longest_in_line(axis, slopes, rows)
+  }
+
+  is_long = longest >= 65_536 or 8 * longest >= 7 * rows.size
+  if longest > 1 and is_long { longest } else { 0 }
+}
+
+// With a step, rows are steady if their allowed values have one count, and move by one distance.
+fn longest_in_line(axis: Axis, slopes: [i128], rows: Set<List<i128>>) -> Int {
+  var allowed = Map<List<i128>, List<i128>>()
+  (lows_end, highs_end) = (axis.lows.size, axis.lows.size + axis.highs.size)
+  for row in rows {
+    low = row[..lows_end].max() else panic("there's a lower bound")
+    high = row[lows_end..highs_end].min() else panic("there's an upper bound")
+    values = List.filled_by(Int(max(high - low + 1, 0)), at => low + at)
+    allowed[row] = values.filter(value => (value - row[highs_end]) % step_of(axis) == 0)
+  }
+
+  var longest = 0
+  for row, values in allowed {
+    first = values.first() else continue
+    next = allowed.get(stepped(row, slopes, 1))?.first() else continue
+    var count = 1
+    while allowed.get(stepped(row, slopes, count))
+        == values.map(value => value + count * (next - first)) {
+      count += 1
+    }
+
+    longest = max(longest, count)
+  }
+
+  longest
+}
+
+// With none, they're steady if their ranges are set by the same two parallel bounds.
+fn longest_parallel(axis: Axis, slopes: [i128], rows: Set<List<i128>>) -> Int {
   var longest = 0
   (lows_end, highs_end) = (axis.lows.size, axis.lows.size + axis.highs.size)
   for low in 0..lows_end {
@@ -124,8 +163,7 @@ fn band_rows(axis: Axis, before: Size, step: Int, rows: Set<List<i128>>) -> Int 
     }
   }
 
-  is_long = longest >= 65_536 or 8 * longest >= 7 * rows.size
-  if longest > 1 and is_long { longest } else { 0 }
+  longest
 }
 
 fn stepped(row: [i128], slopes: [i128], steps: Int) -> List<i128> {
