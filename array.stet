@@ -1,7 +1,6 @@
 // Keeps a value for each tuple of a layout.
 import parallel
 import ./building { ends_are_cuts, slot_in_row, slots_differ, tuple_at_slot }
-import ./ladders { stepped }
 import ./layout { Layout, Run }
 import ./moves { Carry, Moves, cuts_of }
 
@@ -52,11 +51,13 @@ pub fn Array.filled_by<T: Owned, rank, E>(
 
     prove slots.size == run.offset
     var tuple = copy run.first
+    var index = run.low()
     for position in 0..run.size {
       invariant tuple[..rank - 1] == run.first[..rank - 1]
       invariant slots.size == run.offset + position
 
-      tuple[rank - 1] = stepped(run.low(), position, run.step)
+      tuple[rank - 1] = index
+      index = index +% run.step
       proof slot_in_row(layout.draft(), tuple)
       prove layout.draft().slot(tuple) == slots.size
       prove every other: [Int; rank] {

@@ -8,7 +8,7 @@ import ./building {
   sibling_place, slot_in_row, strip_at_offset, strip_ends_at_cut, strip_has_offset, strip_is_true,
 }
 import ./flat { Flat }
-import ./ladders { Ladders, is_on_rungs, rungs_of, step_at, stepped, steps_between }
+import ./ladders { Ladders, SheetSums, is_on_rungs, rungs_of, step_at, stepped }
 import ./rows { Row, RowPlace, Strip }
 import ./tables { Tables, is_path }
 
@@ -27,11 +27,13 @@ pub type Layout<rank> {
 }
   claim @axes.size == rank and @tables.draft().lays_out(@axes) and @size == @tables.draft().size
 
-type AnyTables<rank> = flat(Flat<rank>) | general(Tables<rank>)
+// Flat tables have a second case for when there are ladders. Testing for those separately made
+// some loops of lookups a quarter slower.
+type AnyTables<rank> = flat(Flat<rank>) | flat_with_steps(Flat<rank>) | general(Tables<rank>)
 
 spec fn AnyTables.draft(self) -> Draft {
   match self {
-    :flat(flat) => flat.draft
+    :flat(flat) | :flat_with_steps(flat) => flat.draft
     :general(tables) => tables.draft
   }
 }
@@ -75,13 +77,13 @@ internal fn Layout.built(axes: [Axis; rank], max_entries: Size, may_be_flat: Boo
   claim if succeeds { result.table_entries() <= max_entries }
 
   draft = build(axes, max_entries)
+  ladders = Ladders.of(axes)
   tables: AnyTables<rank> = if may_be_flat and Flat<rank>.of(draft) is some(flat) {
-    :flat(flat)
+    if ladders is none { :flat(flat) } else { :flat_with_steps(flat) }
   } else {
     :general(Tables.new(draft))
   }
 
-  ladders = Ladders.of(axes)
   Layout { tables, ladders, entries: draft.entries, size: draft.size, axes: proof_only(axes) }
 }
 
@@ -137,22 +139,35 @@ pub inline fn Layout.offset(self, tuple: [Int; rank]) -> Int? {
   claim if result is some(offset) { 0 <= offset < @size }
   claim result == @slot(tuple)
 
-  rungs = try @to_rungs(tuple)
-  proof slot_in_row(@draft(), rungs)
   match @tables {
-    :flat(flat) => flat.with_row_after(rungs[..rank - 1], row => row.count_at(rungs[rank - 1]))
-    :general(tables) => general_offset(tables, rungs)
+    :flat(flat) => flat_offset(flat, tuple)
+    :flat_with_steps(flat) => stepped_offset(flat, try @ladders, tuple)
+    :general(tables) => @general_offset(tables, tuple)
   }
 }
 
-// This and `general_tuple` aren't `inline`, which keeps a caller's loops smaller.
-fn general_offset<rank>(tables: Tables<rank>, tuple: [Int; rank]) -> Int? {
+inline fn flat_offset<rank>(flat: Flat<rank>, rungs: [Int; rank]) -> Int? {
   require rank >= 1
   claim never panics
-  claim result == tables.draft.slot(tuple)
+  claim result == flat.draft.slot(rungs)
 
-  proof slot_in_row(tables.draft, tuple)
-  (try tables.row_after(tuple[..rank - 1])).count_at(tuple[rank - 1])
+  proof slot_in_row(flat.draft, rungs)
+  flat.with_row_after(rungs[..rank - 1], row => row.count_at(rungs[rank - 1]))
+}
+
+// This, `general_offset` and `other_tuple` aren't `inline`, which keeps a caller's loops smaller.
+fn stepped_offset<rank>(flat: Flat<rank>, ladders: Ladders<rank>, tuple: [Int; rank]) -> Int? {
+  require rank >= 1
+
+  flat_offset(flat, try ladders.to_rungs(tuple))
+}
+
+fn Layout.general_offset(self, tables: Tables<rank>, tuple: [Int; rank]) -> Int? {
+  require rank >= 1
+
+  rungs = try @to_rungs(tuple)
+  proof slot_in_row(tables.draft, rungs)
+  (try tables.row_after(rungs[..rank - 1])).count_at(rungs[rank - 1])
 }
 
 // Returns the tuple at an offset, or none if the offset isn't in `0..size`.
@@ -163,22 +178,23 @@ pub inline fn Layout.tuple(self, offset: Int) -> [Int; rank]? {
 
   if offset < 0 or offset >= @size { return none }
 
-  var rungs = [0; rank], sheet = 0
-  match @tables {
-    :flat(flat) => _ = flat.find(i32(offset), edit rungs, edit sheet)
-    :general(tables) => rungs = general_tuple(tables, offset)
+  :flat(flat) = @tables else return @other_tuple(offset)
+  var tuple = [0; rank], sheet = 0
+  _ = flat.find(i32(offset), edit tuple, edit sheet)
+  tuple
+}
+
+fn Layout.other_tuple(self, offset: Int) -> [Int; rank] {
+  require rank >= 1
+  claim if 0 <= offset < @size { @allows(result) and @slot(result) == offset }
+
+  var rungs = [0; rank], path = [0; rank]
+  _ = match @tables {
+    :flat(flat) | :flat_with_steps(flat) => flat.find(i32(offset), edit rungs, edit path[0])
+    :general(tables) => tables.find(offset, edit rungs, edit path)
   }
 
   if @ladders is some(ladders) { ladders.to_indexes(rungs) } else { rungs }
-}
-
-fn general_tuple<rank>(tables: Tables<rank>, offset: Int) -> [Int; rank] {
-  require rank >= 1
-  claim if 0 <= offset < tables.draft.size { tables.draft.slot(result) == offset }
-
-  var tuple = [0; rank], path = [0; rank]
-  _ = tables.find(offset, edit tuple, edit path)
-  tuple
 }
 
 // Returns the row that follows all but the last rung, with its offset as its `start`.
@@ -187,7 +203,7 @@ internal inline fn Layout.row_after(self, prefix: [Int]) -> Row? {
   claim @draft().has_row(prefix, result)
 
   match @tables {
-    :flat(flat) => flat.with_row_after(prefix, row => some(row))
+    :flat(flat) | :flat_with_steps(flat) => flat.with_row_after(prefix, row => some(row))
     :general(tables) => tables.row_after(prefix)
   }
 }
@@ -220,7 +236,7 @@ fn Layout.block_of_rungs(self, prefix: [Int]) -> Block? {
 
   if rank >= 2 and prefix.size <= rank - 2 {
     (start, end) = try match @tables {
-      :flat(flat) => flat.under(prefix)
+      :flat(flat) | :flat_with_steps(flat) => flat.under(prefix)
       :general(tables) => tables.under(prefix)
     }
 
@@ -249,7 +265,7 @@ pub fn Run.low(self) -> Int {
 pub fn Run.high(self) -> Int {
   require rank >= 1
 
-  stepped(@low(), @size - 1, @step)
+  if @step == 1 { @low() + (@size - 1) } else { stepped(@low(), @size - 1, @step) }
 }
 
 // The offset of the tuple that has this last index, which has to be one of the run's.
@@ -264,7 +280,10 @@ internal inline fn Run.position_of(self, index: Int) -> Int? {
   require rank >= 1
 
   if index < @low() or index > @high() { return none }
-  if @step == 1 { index - @low() } else { steps_between(@low(), index, @step) }
+  if @step == 1 { return index - @low() }
+
+  (distance, step) = (u64(i128(index) - @low()), u64(@step))
+  if distance % step == 0 { Int(distance / step) } else { none }
 }
 
 // Whether this is one of the layout's runs. proved.stet says what follows from that.
@@ -281,7 +300,14 @@ internal inline fn Layout.to_indexes(self, run: Run<rank>) -> Run<rank> {
   require rank >= 1
 
   ladders = @ladders else return run
-  Run { ..run, first: ladders.to_indexes(run.first), step: ladders.step(rank - 1) }
+  var latest: SheetSums<rank>? = none
+  run.in_indexes(ladders, edit latest)
+}
+
+inline fn Run.in_indexes(self, ladders: Ladders<rank>, edit latest: SheetSums<rank>?) -> Run<rank> {
+  require rank >= 1
+
+  Run { ..self, first: ladders.to_indexes_after(edit latest, @first), step: ladders.step(rank - 1) }
 }
 
 // Returns the run whose tuples begin with these indexes, or none if no tuple does.

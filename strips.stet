@@ -11,7 +11,12 @@ pub fn Layout.runs(self) -> Runs<rank> {
 }
 
 // `strip` is the latest one that had several runs, and `step` of them have been returned.
-pub type Runs<rank> { strips: Strips<rank>, strip: Strip = Strip {}, step: Int = 0 } where rank >= 1
+pub type Runs<rank> {
+  strips: Strips<rank>,
+  strip: Strip = Strip {},
+  step: Int = 0,
+  latest: SheetSums<rank>? = none,
+} where rank >= 1
   claim @strips.is_on_track() and @strips.end == @strips.layout.size
   claim @step >= @strip.count or (@step > 0 and @strips.has_latest(@strip))
 
@@ -33,19 +38,34 @@ pub Runs<rank> is Iterator {
       (old self).offset() == @offset() == @layout().size
     }
 
-    if @step < @strip.count {
-      @step += 1
-      return @strips.layout.to_indexes(@strips.run(@strip, @step - 1))
-    }
-
-    strip = try @strips.next()
-    if strip.count > 1 { (@strip, @step) = (strip, 1) }
-    @strips.layout.to_indexes(@strips.run(strip, 0))
+    ladders = @strips.layout.ladders else return @next_of_rungs()
+    (try @next_of_rungs()).in_indexes(ladders, edit @latest)
   }
+}
+
+inline fn Runs.next_of_rungs(edit self) -> Run<rank>? {
+  if @step < @strip.count {
+    @step += 1
+    return @strips.run(@strip, @step - 1)
+  }
+
+  strip = try @strips.next()
+  if strip.count > 1 { (@strip, @step) = (strip, 1) }
+  @strips.run(strip, 0)
 }
 
 // Calls `visit` with each run, in order. It's quicker than a loop over `runs()`.
 internal inline fn Layout.each_run<rank, E>(self, visit: fn(Run<rank>) fails E) fails E {
+  require rank >= 1
+
+  // A layout with no steps gets its own copy of the loop, in which the step is a constant.
+  ladders = @ladders else return @each_run_of_rungs(run => visit(run))
+
+  var latest: SheetSums<rank>? = none
+  @each_run_of_rungs(run => visit(run.in_indexes(ladders, edit latest)))
+}
+
+inline fn Layout.each_run_of_rungs<rank, E>(self, visit: fn(Run<rank>) fails E) fails E {
   require rank >= 1
 
   proof ends_are_cuts(@draft())
@@ -58,7 +78,7 @@ internal inline fn Layout.each_run<rank, E>(self, visit: fn(Run<rank>) fails E) 
     for step in 0..strip.count {
       invariant done == strip.offset + step * strip.size
 
-      run = @to_indexes(strips.run(strip, step))
+      run = strips.run(strip, step)
       prove @has_run(run) and run.offset == done
       visit(run)
       spec done += run.size
@@ -120,7 +140,7 @@ spec fn Layout.has_cursor(self, cursor: Cursor<rank>) -> Bool {
   require rank >= 1
 
   match @tables {
-    :flat(flat) => flat.is_sheet_of(cursor.tuple, cursor.path[0])
+    :flat(flat) | :flat_with_steps(flat) => flat.is_sheet_of(cursor.tuple, cursor.path[0])
     :general(tables) => is_path(tables.draft, cursor.tuple, cursor.path, rank - 1)
   }
 }
@@ -139,7 +159,8 @@ internal inline fn Strips.next(edit self) -> Strip? {
   spec (draft, earlier, earlier_place) = (@layout.draft(), @prefix(), @place)
 
   // Most strips are one run, in the row after the last one's.
-  if @layout.tables is :flat(flat) and flat.rows.next_listed(@place) is some(row) {
+  if @layout.tables is :flat(flat) | :flat_with_steps(flat)
+      and flat.rows.next_listed(@place) is some(row) {
     strip = Strip { low: row.low, offset: @offset, size: row.size, count: 1 }
     @index += 1
     @place.at += 1
@@ -239,7 +260,7 @@ inline fn Layout.next_sheet(self, edit cursor: Cursor<rank>) -> RowPlace? {
   }
 
   match @tables {
-    :flat(flat) => flat.next_sheet(edit cursor.tuple, edit cursor.path[0])
+    :flat(flat) | :flat_with_steps(flat) => flat.next_sheet(edit cursor.tuple, edit cursor.path[0])
     :general(tables) => tables.next_sheet(edit cursor.tuple, edit cursor.path)
   }
 }
@@ -257,7 +278,8 @@ fn Layout.seek(self, offset: Int, edit cursor: Cursor<rank>) -> (RowPlace, Strip
   }
 
   place = match @tables {
-    :flat(flat) => flat.find(i32(offset), edit cursor.tuple, edit cursor.path[0])
+    :flat(flat) | :flat_with_steps(flat) =>
+      flat.find(i32(offset), edit cursor.tuple, edit cursor.path[0])
     :general(tables) => tables.find(offset, edit cursor.tuple, edit cursor.path)
   }
 
@@ -286,7 +308,7 @@ inline fn Layout.strip(self, place: RowPlace, offset: Int) -> Strip {
   claim if 0 <= place.step <= 1 and place.siblings >= 0 { @draft().rows.has_strip(place, result) }
 
   match @tables {
-    :flat(flat) => flat.rows.strip(place, offset)
+    :flat(flat) | :flat_with_steps(flat) => flat.rows.strip(place, offset)
     :general(tables) => tables.rows.strip(place, offset)
   }
 }

@@ -8,17 +8,18 @@ const batch_size = 10_000
 const batches = 200
 
 table Part | title: Str {
-  fill       | "fill"
-  random     | "random"
-  in_order   | "in order"
-  offset     | "offset"
-  tuple      | "tuple"
-  sweep      | "sweep"
-  carry      | "carry"
+  fill     | "fill"
+  random   | "random"
+  in_order | "in order"
+  offset   | "offset"
+  tuple    | "tuple"
+  sweep    | "sweep"
+  runs     | "runs"
+  carry    | "carry"
 }
 
 // The answers are added up, so that the work can't be dropped.
-type Times { spent: [Duration; 7] = [0s; 7], answers: F64 = 0.0 }
+type Times { spent: [Duration; 8] = [0s; 8], answers: F64 = 0.0 }
 
 fn Times.time(edit self, part: Part, work: fn() -> F64) {
   start = Clock.monotonic()
@@ -42,6 +43,12 @@ fn sum_tuples<rank>(layout: Layout<rank>, offsets: [Int]) -> F64 {
   F64(offsets.sum(offset => tuple_at(layout, offset).sum()))
 }
 
+fn sum_runs<rank>(layout: Layout<rank>) -> F64 {
+  var total = 0
+  for run in layout.runs() { total += run.first.sum() + run.size }
+  F64(total)
+}
+
 fn scale<rank>(edit array: Array<F64, rank>) -> F64 {
   array.edit_runs((first, edit values) => {
     factor = 1.0 + 1e-9 * F64(first.sum())
@@ -52,7 +59,7 @@ fn scale<rank>(edit array: Array<F64, rank>) -> F64 {
 }
 
 // Does each part once, and returns its time for each item.
-fn time_round<rank>(layout: Layout<rank>, other: Layout<rank>) -> [F64; 7] {
+fn time_round<rank>(layout: Layout<rank>, other: Layout<rank>) -> [F64; 8] {
   var times = Times {}, rng = random.new(1)
   start = Clock.monotonic()
   var array = Array.filled_by(layout, tuple => F64(tuple.sum()))
@@ -69,13 +76,14 @@ fn time_round<rank>(layout: Layout<rank>, other: Layout<rank>) -> [F64; 7] {
   }
 
   times.time(:sweep, () => scale(edit array))
+  times.time(:runs, () => sum_runs(layout))
   times.time(:carry, () => array.with_layout(other, 0.0).values()[0])
   if times.answers.is_nan() { panic("the answers are numbers") }
 
-  var nanoseconds = [0.0; 7]
+  var nanoseconds = [0.0; 8]
   for part in Part.all {
     count = match part {
-      :fill | :sweep => layout.size
+      :fill | :sweep | :runs => layout.size
       :carry => other.size
       :random | :in_order | :offset | :tuple => batches * batch_size
     }
@@ -92,7 +100,7 @@ fn print_row(name: Str, cells: [Text]) {
 
 // Values are carried from `layout` to `other`.
 fn print_times<rank>(name: Str, layout: Layout<rank>, other: Layout<rank>) {
-  var best = [F64.infinity(); 7]
+  var best = [F64.infinity(); 8]
   for _ in 0..rounds {
     for at, time in time_round(layout, other) { best[at] = min(best[at], time) }
   }
@@ -100,7 +108,8 @@ fn print_times<rank>(name: Str, layout: Layout<rank>, other: Layout<rank>) {
   print_row(name, [layout.size.with_commas()] + best.map(time => time.to_fixed(2)))
 }
 
-// The plain layout is carried to itself, and the one with steps to itself and then to the plain one.
+// The plain layout is carried to itself, and the one with steps to itself and then to the plain
+// one.
 fn compare<rank>(name: Str, plain_lines: [Str; rank], stepped_lines: [Str; rank]) {
   (plain, stepped) = (Layout.parse(plain_lines), Layout.parse(stepped_lines))
   print_times(name, plain, plain)
@@ -118,7 +127,13 @@ fn main() {
 
   compare(
     "couplings",
-    ["0 <= a < 30", "0 <= b < 30", "max(a - b, b - a) <= s <= a + b", "-a <= p <= a", "-b <= q <= b"],
+    [
+      "0 <= a < 30",
+      "0 <= b < 30",
+      "max(a - b, b - a) <= s <= a + b",
+      "-a <= p <= a",
+      "-b <= q <= b",
+    ],
     [
       "0 <= a < 35",
       "0 <= b < 35",
