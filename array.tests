@@ -1,9 +1,9 @@
 import sim
-import ./bounds { Axis }
+import ./bounds { Axis, Condition }
 import ./forms { both_forms }
 import ./model {
-  allowed_tuples, is_allowed, moved_by, neighbors, random_axes, random_band, random_distances,
-  with_random_steps,
+  allowed_tuples, step_of, random_extreme_steps, is_allowed, moved_by, neighbors, random_axes,
+  random_band, random_distances, with_random_steps,
 }
 import ./notation { parse_axes }
 
@@ -200,6 +200,19 @@ fn long_rows(step: Int) -> [Axis; 2] {
 
 test "long runs with different steps keep just the values that they have in common" (_run: u64) {
   expect_carried(long_rows(1 + Sim.below(9)), long_rows(1 + Sim.below(9)))
+}
+
+test "so do runs with huge steps, or that are far from their sums" (_run: u64) {
+  for _ in 0..10 {
+    (before, after) = (random_extreme_steps<1>(), random_extreme_steps<1>())
+    expect_carried(before, after)
+    expect_carried(before, [
+      Axis {
+        ..before[0],
+        condition: Condition { sum: (try after[0].condition).sum, step: step_of(before[0]) },
+      },
+    ])
+  }
 }
 
 fn expect_carried_far_away<rank>(axes: [Axis; rank], unrelated: [Axis; rank]) {

@@ -3,7 +3,8 @@ import ./bounds { Bound }
 import ./forms { both_forms }
 import ./model {
   allowed_ranges, allowed_tuples, checked_moved_by, has_overflow, random_uneven, entry_count,
-  moved_by, neighbors, random_axes, random_band, random_distances, step_of, with_random_steps,
+  moved_by, neighbors, random_axes, random_band, random_distances, step_of, random_extreme_steps,
+  with_random_steps,
 }
 
 const most = Int.max_value()
@@ -141,11 +142,14 @@ fn expect_exact_or_refused<rank>(axes: [Axis; rank]) {
   gap = Sim.below(40)
   distances[Sim.below(rank)] =
     sim.one_of([most - gap, least + gap, most / 2 - gap, least / 2 + gap])
-  moved = checked_moved_by(axes, distances) else return
-  if has_overflow(moved) {
-    expect Layout.new(moved) fails :bound_overflows
+  expect_same_unless_overflow(checked_moved_by(axes, distances) else return)
+}
+
+fn expect_same_unless_overflow<rank>(axes: [Axis; rank]) {
+  if has_overflow(axes) {
+    expect Layout.new(axes) fails :bound_overflows
   } else {
-    expect_same_as_model(moved)
+    expect_same_as_model(axes)
   }
 }
 
@@ -162,6 +166,15 @@ test "so are bounds with steps" (_run: u64) {
   expect_exact_or_refused(with_random_steps(random_axes<3>()))
   expect_exact_or_refused(with_random_steps(random_axes<4>()))
   expect_exact_or_refused(with_random_steps(random_band<2>()))
+}
+
+test "and so are huge steps, and sums that are far from their index" (_run: u64) {
+  for _ in 0..10 {
+    expect_same_unless_overflow(random_extreme_steps<1>())
+    expect_same_unless_overflow(random_extreme_steps<2>())
+    expect_same_unless_overflow(random_extreme_steps<3>())
+    expect_same_unless_overflow(random_extreme_steps<4>())
+  }
 }
 
 test "each index can end on either side of a 32-bit cell's limits" {

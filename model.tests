@@ -66,13 +66,27 @@ pub fn allowed_tuples<rank>(axes: [Axis; rank]) -> List<[Int; rank]> {
 fn extended(prefixes: [List<Int>], axes: [Axis], at: Size) -> List<List<Int>> {
   prefixes.flat_map(prefix => {
     var longer = List<List<Int>>()
-    for index in value_of(axes[at].lows[0], prefix)..=value_of(axes[at].highs[0], prefix) {
-      candidate = prefix + [index]
+    (low, high) = (value_of(axes[at].lows[0], prefix), value_of(axes[at].highs[0], prefix))
+    sum = value_of(axes[at].condition?.sum else Bound {}, prefix)
+    for index in candidates(low, high, sum, step_of(axes[at])) {
+      candidate = prefix + [Int(index)]
       if is_allowed(axes, candidate) { longer.push(candidate) }
     }
 
     longer
   })
+}
+
+// Every number in a range, or if the step is too long for that, those whole steps from `sum`.
+fn candidates(low: i128, high: i128, sum: i128, step: Int) -> List<i128> {
+  spacing = if step > 1000 { step } else { 1 }
+  var found = List<i128>(), value = low + (sum - low).floor_mod(spacing)
+  while value <= high {
+    found.push(value)
+    value += spacing
+  }
+
+  found
 }
 
 // The tables have an entry for each different way that an allowed prefix sets the later bounds,
@@ -119,7 +133,7 @@ fn longest_in_line(axis: Axis, slopes: [i128], rows: Set<List<i128>>) -> Int {
   for row in rows {
     low = row[..lows_end].max() else panic("there's a lower bound")
     high = row[lows_end..highs_end].min() else panic("there's an upper bound")
-    values = List.filled_by(Int(max(high - low + 1, 0)), at => low + at)
+    values = candidates(low, high, row[highs_end], step_of(axis))
     allowed[row] = values.filter(value => (value - row[highs_end]) % step_of(axis) == 0)
   }
 
@@ -133,7 +147,9 @@ fn longest_in_line(axis: Axis, slopes: [i128], rows: Set<List<i128>>) -> Int {
       count += 1
     }
 
-    longest = max(longest, count)
+    // As any band, it can only move so far. That's counted in steps from the condition's sum.
+    rise = (count - 1) * (next - first - slopes[highs_end]) / step_of(axis)
+    if Int.of(rise) is not none { longest = max(longest, count) }
   }
 
   longest
@@ -248,6 +264,35 @@ pub fn with_random_steps<rank>(take axes: [Axis; rank]) -> [Axis; rank] {
     sum = if Sim.below(3) == 0 { copy axis.lows[0] } else { random_bound(at, -2) }
     axis.condition = Condition { sum, step }
     axis.highs[0].constant += Sim.below(2 * step)
+  }
+
+  axes
+}
+
+// A number that's small, or near an end of Int, or near half of one.
+fn random_extreme() -> Int {
+  (least, most, gap) = (Int.min_value(), Int.max_value(), Sim.below(4))
+  sim.one_of([gap, -gap, most - gap, least + gap, most / 2 + gap, least / 2 - gap])
+}
+
+fn random_extreme_bound(earlier: Size) -> Bound {
+  multiples = List.filled_by(earlier, _ => sim.one_of([0, 0, 0, 0, 0, 1, -1, 2, random_extreme()]))
+  Bound { constant: sim.one_of([0, random_extreme()]), multiples }
+}
+
+// Each axis either crosses much of Int in a few steps, or is short and may be far from its sum.
+pub fn random_extreme_steps<rank>() -> [Axis; rank] {
+  var axes = [Axis { lows: [], highs: [] }; rank]
+  for at, edit axis in axes {
+    (low, sum) = (random_extreme_bound(at), random_extreme_bound(at))
+    axis = if Sim.below(2) == 0 {
+      step = sim.one_of([Int.max_value(), 1 << 62, (1 << 62) + Sim.below(1 << 62)])
+      high = Bound { constant: Int.max_value() - Sim.below(3) }
+      Axis { lows: [low], highs: [high], condition: Condition { sum, step } }
+    } else {
+      high = Bound { ..low, constant: low.constant.saturating_add(Sim.below(8)) }
+      Axis { lows: [low], highs: [high], condition: Condition { sum, step: 1 + Sim.below(5) } }
+    }
   }
 
   axes
