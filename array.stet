@@ -1,8 +1,9 @@
 // Keeps a value for each tuple of a layout.
 import parallel
-import ./building { ends_are_cuts, slot_in_row, slots_differ, tuple_at_slot }
-import ./layout { Layout, Run }
-import ./moves { Carry, Moves, cuts_of }
+import ./building { ends_are_cuts, tuple_at_slot }
+import ./ladders { rungs_of }
+import ./layout { Layout, Run, position_in_run, run_is_span, slot_is_inside, tuples_differ }
+import ./moves { Carry, Moves, carry_between, cuts_of }
 
 pub type Array<T: Owned, rank> { pub readonly layout: Layout<rank>, slots: List<T> }
   claim @slots.size == @layout.size
@@ -51,19 +52,16 @@ pub fn Array.filled_by<T: Owned, rank, E>(
 
     prove slots.size == run.offset
     var tuple = copy run.first
-    var index = run.low()
     for position in 0..run.size {
       invariant tuple[..rank - 1] == run.first[..rank - 1]
       invariant slots.size == run.offset + position
 
-      tuple[rank - 1] = index
-      index = index +% run.step
-      proof slot_in_row(layout.draft(), tuple)
-      prove layout.draft().slot(tuple) == slots.size
-      prove every other: [Int; rank] {
-        other == tuple or layout.draft().slot(other) != slots.size
-      } by {
-        slots_differ(layout.draft(), other, tuple)
+      proof position_in_run(layout, run, position)
+      tuple[rank - 1] = run.index_at(position)
+      prove tuple[..] == run.first[..rank - 1] + [run.low() + position * run.step]
+      prove layout.slot(tuple) == slots.size
+      prove every other: [Int; rank] { other == tuple or layout.slot(other) != slots.size } by {
+        tuples_differ(layout, other, tuple)
       }
 
       slots.push(value_at(tuple))
@@ -80,7 +78,7 @@ spec fn are_values_of<T: Owned, rank, E>(
   value_at: fn([Int; rank]) -> T fails E,
 ) -> Bool {
   every tuple: [Int; rank] {
-    if layout.draft().slot(tuple) is some(at) and 0 <= at < slots.size {
+    if layout.slot(tuple) is some(at) and 0 <= at < slots.size {
       value_at(tuple) returns value and identical(slots[at], value)
     }
   }
@@ -127,11 +125,9 @@ pub inline fn Array.set(edit self, tuple: [Int; rank], take value: T) fails OutO
   }
 
   prove every other: [Int; rank] {
-    other == tuple
-      or @layout.draft().slot(other) is none
-      or @layout.draft().slot(other) != @layout.draft().slot(tuple)
+    other == tuple or @layout.slot(other) is none or @layout.slot(other) != @layout.slot(tuple)
   } by {
-    slots_differ(@layout.draft(), other, tuple)
+    tuples_differ(@layout, other, tuple)
   }
 
   offset = @layout.offset(tuple) else fail OutOfBounds { tuple: copy tuple[..] }
@@ -152,6 +148,7 @@ pub fn Array.each_run<T: Owned, rank, E>(self, visit: fn([Int; rank], [T]) fails
   require rank >= 1
 
   @layout.each_run(run => {
+    proof run_is_span(@layout, run)
     prefetch_past(@slots, run)
     visit(run.first, @slots[run.offset..run.offset + run.size])
   })
@@ -163,6 +160,7 @@ pub fn Array.edit_runs<T: Owned, rank, E>(edit self, visit: fn([Int; rank], edit
   require rank >= 1
 
   @layout.each_run(run => {
+    proof run_is_span(@layout, run)
     prefetch_past(@slots, run)
     visit(run.first, edit @slots[run.offset..run.offset + run.size])
   })
@@ -196,20 +194,18 @@ pub fn Array.with_layout<T: Owned + Copy, rank>(
   spec target = layout
   array = @carried(layout, fill, part_size)
   prove every tuple: [Int; rank] {
-    if target.draft().slot(tuple) is some(to) {
-      0 <= to < target.size and @carry_to(target).source_of(to) == @layout.draft().slot(tuple)
+    if target.slot(tuple) is some(to) {
+      0 <= to < target.size and @carry_to(target).source_of(to) == @layout.slot(tuple)
     }
   } by {
-    slot_in_row(target.draft(), tuple)
-    tuple_at_slot(target.draft(), tuple, rank)
+    slot_is_inside(target, tuple)
+    tuple_at_slot(target.draft(), rungs_of(target.axes, tuple), rank)
   }
 
   array
 }
 
-spec fn Array.carry_to(self, target: Layout<rank>) -> Carry {
-  Carry { source: @layout.draft(), target: target.draft() }
-}
+spec fn Array.carry_to(self, target: Layout<rank>) -> Carry { carry_between(@layout, target) }
 
 // Whether this is the value that belongs at an offset of the target.
 spec fn Array.gives(self, target: Layout<rank>, to: Int, value: T, fill: T) -> Bool {

@@ -6,11 +6,20 @@ part of building
 // is in `low..=high`. The prefix leads to entry `at` of its level.
 pub spec data Branch { at: Int, start: Int, end: Int, low: Int, high: Int }
 
-// Whether the tuples that have a path are just those that the bounds allow.
+// Whether the tuples whose rungs have a path are just those that the bounds allow.
 pub spec fn Draft.lays_out(self, axes: [Axis]) -> Bool {
-  @levels.size == axes.size - 1 and every tuple: List<Int> {
-    if tuple.size == axes.size { @leads(tuple) == allows(axes, tuple) }
-  }
+  @levels.size == axes.size - 1
+    and (every tuple: List<Int> {
+      if tuple.size == axes.size { @reaches(axes, tuple) == allows(axes, tuple) }
+    })
+    and every rungs: List<Int> {
+      if @leads(rungs) { are_in_range(axes, rungs) }
+    }
+}
+
+// Whether a prefix of true indexes skips none, and its rungs have a path.
+pub spec fn Draft.reaches(self, axes: [Axis], prefix: [Int]) -> Bool {
+  is_on_rungs(axes, prefix) and @leads(rungs_of(axes, prefix))
 }
 
 // Whether each index of the prefix is in the range that those before it lead to.
@@ -89,10 +98,9 @@ pub spec fn Draft.slot(self, tuple: [Int]) -> Int? {
   if @leads(tuple) { @branch(tuple).start } else { none }
 }
 
-// The offsets at which a prefix's tuples start and end, or none if it has no tuples.
-pub spec fn Draft.span(self, prefix: [Int]) -> (Int, Int)? {
-  Branch { start, end, .. } = @branch(prefix)
-  if @leads(prefix) and start < end { (start, end) } else { none }
+// The same, for a tuple of true indexes.
+pub spec fn Draft.slot_of(self, axes: [Axis], tuple: [Int]) -> Int? {
+  if is_on_rungs(axes, tuple) { @slot(rungs_of(axes, tuple)) } else { none }
 }
 
 // Whether this is the row that follows all but the last index, with its offset as its `start`.

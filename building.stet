@@ -17,10 +17,14 @@ part proofs/states
 part proofs/levels
 part proofs/order
 part proofs/meaning
-part proofs/runs
+part proofs/runs, proofs/probes
 
 import ./bounds { Axis, Bound, Step, allows, are_well_formed }
 import ./counted { Entry, is_rising }
+import ./ladders {
+  are_in_range, base_after, first_indexes, index_on_rung, indexes_at, is_on_rungs, rungs_come_back,
+  rungs_of, step_at, whole_steps,
+}
 import ./rows { Band, DraftRows, Row, RowPlace, Strip, ends_fit, fits, free_rows, row_fits }
 
 type Nodes = List<Entry<Node, Int>>
@@ -203,7 +207,7 @@ fn make_level(
   budget: Budget,
   edit next: Lines,
 ) -> (Nodes, List<Stretch>) fails LayoutError {
-  claim next.direction == old next.direction
+  claim next.direction == old next.direction and next.step == old next.step
   claim if succeeds {
     (nodes, below) = result
     links(
@@ -221,15 +225,10 @@ fn make_level(
   spec next_states = States { lines: next, points: points(below) }
   prove every window in unmerged {
     every index in nodes[window.parent].item.low..=nodes[window.parent].item.high {
-      leads_to(
-        nodes[window.parent].item,
-        index,
-        later_sums(axis, states.get(window.parent)),
-        next_states,
-      )
+      leads_to(nodes[window.parent].item, index, axis, states.get(window.parent), next_states)
     }
   } by {
-    window_leads(window, nodes, later_sums(axis, states.get(window.parent)), next_states, index)
+    window_leads(window, nodes, axis, states.get(window.parent), next_states, index)
   }
 
   (nodes, below)
@@ -245,7 +244,7 @@ fn make_nodes(
   edit next: Lines,
 ) -> (Nodes, List<Window>) fails LayoutError {
   spec states = States { lines, points: points(stretches) }
-  claim next.direction == old next.direction
+  claim next.direction == old next.direction and next.step == old next.step
   claim if succeeds {
     (nodes, windows) = result
     nodes.size == states.points.size + 1
@@ -317,6 +316,7 @@ fn make_rows(axis: Axis, lines: Lines, stretches: [Stretch], edit budget: Budget
     result.is_sound()
       and result.is_in_range()
       and has_rows_for(result, axis, lines, points(stretches))
+      and lines.fit_at(points(stretches))
   }
 
   row_count = count_states(stretches)
@@ -371,20 +371,31 @@ fn make_rows(axis: Axis, lines: Lines, stretches: [Stretch], edit budget: Budget
 fn find_band(axis: Axis, lines: Lines, stretches: [Stretch], least_rows: i128) -> (Size, Steady)
     fails LayoutError {
   claim if succeeds { may_be_band(axis, lines, stretches, result.0, result.1) }
+  claim if succeeds { lines.fit_at(points(stretches)) }
 
   // A sum that overflows does so at an end of its stretch, and is reported before any total is.
   var state = List.filled(lines.direction.size, 0), steady = Steady {}, band_at: Size = 0
   slopes = lines.slopes()
   bounds = axis.lows.size + axis.highs.size
   for at, stretch in stretches {
+    invariant state.size == lines.direction.size and lines.fit_at(points(stretches[..at]))
+    invariant may_be_band(axis, lines, stretches, band_at, steady)
+
     lines.write_state(stretch.line, stretch.to, edit state)
+    prove all_fit(lines.state(Point { line: stretch.line, position: stretch.to }))
     lines.write_state(stretch.line, stretch.from, edit state)
+    proof stretch_fits(lines, stretch)
+    prove points(stretches[..at + 1]) == points(stretches[..at]) + stretch.points()
     needed = max(least_rows, steady.count + 1)
     if stretch.size() >= needed {
       found = if axis.step() == 1 {
         longest_steady(axis, state[..bounds], slopes[..bounds], stretch.size())
       } else {
         longest_probed(axis, state, slopes, stretch.size(), needed)
+      }
+
+      proof if axis.step() == 1 and found.count != 0 {
+        steady_with_sum(axis, state, slopes, stretch.size(), found)
       }
 
       if found.count >= needed { (steady, band_at) = (found, at) }
@@ -421,6 +432,7 @@ fn list_rows(
         lines.write_state(stretch.line, stretch.from, edit state)
       } else {
         advance(edit state, slopes)
+        proof moves_along(lines, stretch.points()[step - 1], 1)
       }
 
       prove state == lines.state(stretch.points()[step])
@@ -470,7 +482,7 @@ type Steady { first: i128 = 0, count: i128 = 0, slope: Int = 0 }
 // bound and the least upper one have the same slope. Along a line the first's slope only rises and
 // the second's only falls, so that can only be where the range stops growing.
 fn longest_steady(axis: Axis, state: [Int], slopes: [i128], size: i128) -> Steady {
-  require state.size == slopes.size == axis.lows.size + axis.highs.size
+  require state.size == slopes.size == axis.lows.size + axis.highs.size, axis.step() == 1
   claim result.count == 0 or is_steady(axis, state, slopes, size, result)
 
   var from: i128 = 0, to = size - 1
@@ -540,7 +552,11 @@ fn steps_where_tightest(
 }
 
 // What each sum gains from one position to the next.
-fn Lines.slopes(self) -> List<i128> { @direction.map(multiple => i128(multiple) * @step) }
+fn Lines.slopes(self) -> List<i128> {
+  claim result == @gains()
+
+  @direction.map(multiple => i128(multiple) * @step)
+}
 
 fn Lines.write_state(self, line: Size, position: i128, edit state: [Int]) fails LayoutError {
   claim line < @origins.size
@@ -565,7 +581,7 @@ fn Lines.place(
   require sums.size == origin.size == @direction.size
   claim @direction == old @direction and @step == old @step
   claim (old @origins).is_prefix_of(@origins)
-  claim @has_children(result, advanced(sums, @direction, base), low, high)
+  claim @has_children(result, sums, base, low, high)
 
   // Every state on a line has to give the same origin, so step back until one chosen sum is less
   // than a step from 0. Choosing the one that moves fastest keeps the others small.

@@ -1,15 +1,21 @@
 // Converts between tuples of indexes and offsets.
-part strips
+part strips, proofs/layout
 
 import ./bounds { Axis, Step, allows, are_well_formed }
 import ./notation { NotationError, parse_axes }
 import ./building {
-  Draft, LayoutError, branch_is_sound, build, cut_in_strip, ends_are_cuts, next_sibling, sibling,
-  sibling_place, slot_in_row, strip_at_offset, strip_ends_at_cut, strip_has_offset, strip_is_true,
+  Draft, LayoutError, comes_before, rungs_fit, slot_is_under, slots_differ, branch_is_sound, build,
+  cut_in_strip, ends_are_cuts, next_sibling, sibling, sibling_place, slot_in_row, strip_at_offset,
+  strip_ends_at_cut, strip_has_offset, strip_is_true,
 }
 import ./flat { Flat }
-import ./ladders { Ladders, SheetSums, is_on_rungs, rungs_of, step_at, stepped }
-import ./rows { Row, RowPlace, Strip }
+import ./ladders {
+  Ladders, SheetSums, are_in_range, base_after, first_indexes, first_rungs, has_rungs,
+  have_no_steps, index_on_rung, indexes_are_rungs, indexes_at, is_in_range, is_on_rungs,
+  is_right_sheet, last_rung, rungs_come_back, rungs_of, share_rungs, step_at, steps_apart,
+  whole_steps,
+}
+import ./rows { Row, RowPlace, Strip, fits }
 import ./tables { Tables, is_path }
 
 // Building this many can take a few gigabytes. README.md has the figures.
@@ -26,6 +32,11 @@ pub type Layout<rank> {
   pub readonly axes: ProofOnly<List<Axis>>,
 }
   claim @axes.size == rank and @tables.draft().lays_out(@axes) and @size == @tables.draft().size
+  claim if @ladders is some(ladders) {
+    ladders.axes == @axes and @tables is not :flat(_)
+  } else {
+    have_no_steps(@axes) and @tables is not :flat_with_steps(_)
+  }
 
 // Flat tables have a second case for when there are ladders. Testing for those separately made
 // some loops of lookups a quarter slower.
@@ -46,13 +57,14 @@ internal spec fn Layout.draft(self) -> Draft {
 }
 
 // The offset of a tuple's slot, or none if it has none.
-internal spec fn Layout.slot(self, tuple: [Int]) -> Int? {
-  if is_on_rungs(@axes, tuple) { @draft().slot(rungs_of(@axes, tuple)) } else { none }
-}
+internal spec fn Layout.slot(self, tuple: [Int]) -> Int? { @draft().slot_of(@axes, tuple) }
+
+spec fn Layout.reaches(self, prefix: [Int]) -> Bool { @draft().reaches(@axes, prefix) }
 
 // The offsets at which a prefix's tuples start and end, or none if it has no tuples.
 internal spec fn Layout.span(self, prefix: [Int]) -> (Int, Int)? {
-  if is_on_rungs(@axes, prefix) { @draft().span(rungs_of(@axes, prefix)) } else { none }
+  branch = @draft().branch(rungs_of(@axes, prefix))
+  if @reaches(prefix) and branch.start < branch.end { (branch.start, branch.end) } else { none }
 }
 
 // Whether the bounds that the layout was made from allow this tuple.
@@ -106,6 +118,8 @@ pub fn Layout.table_entries(self) -> Int { @entries }
 
 // How far apart each index's values are. That's 1 if it has no condition.
 pub fn Layout.steps(self) -> [Int; rank] {
+  claim every at, axis in @axes { result[at] == axis.step() }
+
   var steps = [1; rank]
   if @ladders is some(ladders) {
     for at in 0..rank { steps[at] = ladders.step(at) }
@@ -116,6 +130,8 @@ pub fn Layout.steps(self) -> [Int; rank] {
 
 // Whether each tuple has the same rungs in both layouts, since their conditions are the same.
 internal fn Layout.shares_rungs_with(self, other: Layout<rank>) -> Bool {
+  claim if result { share_rungs(@axes, other.axes) }
+
   ladders = @ladders else return other.ladders is none
   other.ladders is some(others) and ladders.are_like(others)
 }
@@ -123,11 +139,23 @@ internal fn Layout.shares_rungs_with(self, other: Layout<rank>) -> Bool {
 // Returns a prefix's rungs, followed by zeros. If it's none, no tuple begins with the prefix.
 internal inline fn Layout.to_rungs(self, prefix: [Int]) -> [Int; rank]? {
   require prefix.size <= rank
+  claim never panics
+  claim if result is some(rungs) {
+    @stand_for(rungs[..prefix.size], prefix)
+  } else {
+    not @reaches(prefix)
+  }
 
-  if @ladders is some(ladders) { return ladders.to_rungs(prefix) }
+  if @ladders is some(ladders) {
+    found = ladders.to_rungs(prefix)
+    proof rungs_stand_for(self, prefix, found)
+    return found
+  }
 
   var rungs = [0; rank]
   for at, index in prefix { rungs[at] = index }
+  prove rungs[..prefix.size] == prefix
+  proof indexes_are_rungs(@axes, prefix)
   rungs
 }
 
@@ -139,9 +167,14 @@ pub inline fn Layout.offset(self, tuple: [Int; rank]) -> Int? {
   claim if result is some(offset) { 0 <= offset < @size }
   claim result == @slot(tuple)
 
+  proof {
+    slot_is_inside(self, tuple)
+    if @ladders is none { indexes_are_rungs(@axes, tuple) }
+  }
+
   match @tables {
     :flat(flat) => flat_offset(flat, tuple)
-    :flat_with_steps(flat) => stepped_offset(flat, try @ladders, tuple)
+    :flat_with_steps(flat) => @stepped_offset(flat, try @ladders, tuple)
     :general(tables) => @general_offset(tables, tuple)
   }
 }
@@ -156,14 +189,27 @@ inline fn flat_offset<rank>(flat: Flat<rank>, rungs: [Int; rank]) -> Int? {
 }
 
 // This, `general_offset` and `other_tuple` aren't `inline`, which keeps a caller's loops smaller.
-fn stepped_offset<rank>(flat: Flat<rank>, ladders: Ladders<rank>, tuple: [Int; rank]) -> Int? {
+fn Layout.stepped_offset(
+  self,
+  flat: Flat<rank>,
+  ladders: Ladders<rank>,
+  tuple: [Int; rank],
+) -> Int? {
   require rank >= 1
+  proved require identical(flat.draft, @draft()), ladders.axes == @axes
+  claim never panics
+  claim result == @slot(tuple)
 
-  flat_offset(flat, try ladders.to_rungs(tuple))
+  found = ladders.to_rungs(tuple)
+  proof rungs_stand_for(self, tuple, found)
+  flat_offset(flat, try found)
 }
 
 fn Layout.general_offset(self, tables: Tables<rank>, tuple: [Int; rank]) -> Int? {
   require rank >= 1
+  proved require identical(tables.draft, @draft())
+  claim never panics
+  claim result == @slot(tuple)
 
   rungs = try @to_rungs(tuple)
   proof slot_in_row(tables.draft, rungs)
@@ -181,6 +227,7 @@ pub inline fn Layout.tuple(self, offset: Int) -> [Int; rank]? {
   :flat(flat) = @tables else return @other_tuple(offset)
   var tuple = [0; rank], sheet = 0
   _ = flat.find(i32(offset), edit tuple, edit sheet)
+  proof indexes_are_rungs(@axes, tuple)
   tuple
 }
 
@@ -192,6 +239,11 @@ fn Layout.other_tuple(self, offset: Int) -> [Int; rank] {
   _ = match @tables {
     :flat(flat) | :flat_with_steps(flat) => flat.find(i32(offset), edit rungs, edit path[0])
     :general(tables) => tables.find(offset, edit rungs, edit path)
+  }
+
+  proof {
+    if 0 <= offset < @size { path_has_indexes(self, rungs) }
+    if @ladders is none { indexes_are_rungs(@axes, rungs) }
   }
 
   if @ladders is some(ladders) { ladders.to_indexes(rungs) } else { rungs }
@@ -214,7 +266,11 @@ pub data Block { offset: Int, size: Int }
 // Returns the offsets of all the tuples that begin with these indexes, or none if no tuple does.
 pub fn Layout.block(self, prefix: [Int]) -> Block? {
   claim (result is not none) == (@span(prefix) is not none)
-  claim if result is some(block) { @span(prefix) == (block.offset, block.offset + block.size) }
+  claim if result is some(block) {
+    @span(prefix) is some((start, end))
+      and block.offset == start
+      and block.offset + block.size == end
+  }
 
   if prefix.size > rank { return none }
   rungs = try @to_rungs(prefix)
@@ -265,7 +321,7 @@ pub fn Run.low(self) -> Int {
 pub fn Run.high(self) -> Int {
   require rank >= 1
 
-  if @step == 1 { @low() + (@size - 1) } else { stepped(@low(), @size - 1, @step) }
+  if @step == 1 { @low() + (@size - 1) } else { Int(@low() + i128(@size - 1) * @step) }
 }
 
 // The offset of the tuple that has this last index, which has to be one of the run's.
@@ -275,9 +331,21 @@ pub fn Run.offset_of(self, index: Int) -> Int {
   @offset + (@position_of(index) else never)
 }
 
+// The last index at a position of one of a layout's runs. It fits, even if the product wraps.
+internal inline fn Run.index_at(self, position: Int) -> Int {
+  require rank >= 1
+  spec exact = @first[rank - 1] + position * @step
+  claim if fits(exact) { result == exact }
+
+  @low() +% position *% @step
+}
+
 // Returns how many of the run's indexes come before this one, or none if it isn't among them.
 internal inline fn Run.position_of(self, index: Int) -> Int? {
   require rank >= 1
+  spec apart = index - @first[rank - 1]
+  claim result
+    == if apart % @step == 0 and 0 <= apart / @step < @size { some(apart / @step) } else { none }
 
   if index < @low() or index > @high() { return none }
   if @step == 1 { return index - @low() }
@@ -295,9 +363,27 @@ pub spec fn Layout.has_run(self, run: Run<rank>) -> Bool {
     and @draft().has_run(rungs_of(@axes, run.first), run.offset, run.size)
 }
 
+// Whether this is one of the tables' runs. With no ladders, that makes it one of the layout's.
+internal spec fn Layout.has_run_of_rungs(self, run: Run<rank>) -> Bool {
+  require rank >= 1
+
+  run.step == 1
+    and @draft().has_run(run.first, run.offset, run.size)
+    and (@ladders is not none or @has_run(run))
+}
+
 // Turns a run of the tables, which is in rungs, into one that a caller can have.
 internal inline fn Layout.to_indexes(self, run: Run<rank>) -> Run<rank> {
-  require rank >= 1
+  require rank >= 1, run.step == 1
+  claim result.offset == run.offset and result.size == run.size
+  claim if @draft().has_run(run.first, run.offset, run.size) {
+    @has_run(result) and result.first[..] == indexes_at(@axes, run.first)
+  }
+
+  proof {
+    if @draft().has_run(run.first, run.offset, run.size) { run_has_indexes(self, run) }
+    if @ladders is none { indexes_are_rungs(@axes, run.first) }
+  }
 
   ladders = @ladders else return run
   var latest: SheetSums<rank>? = none
@@ -330,5 +416,7 @@ internal inline fn Layout.run_after(self, prefix: [Int]) -> Run<rank>? {
   if row.size == 0 { return none }
 
   rungs[rank - 1] = row.low
+  prove rungs[..rank - 1] == rungs_of(@axes, prefix)
+  proof first_indexes(@axes, rungs, rank - 1)
   @to_indexes(Run { first: rungs, offset: row.start, size: row.size })
 }

@@ -1,10 +1,13 @@
 // Works out where values go when their layout changes.
 part proofs/moves
 
+import ./bounds { Axis }
 import ./building { Draft, ends_are_cuts, row_is_between_cuts, sibling, slot_in_row, tuple_at_slot }
-import ./ladders { stepped }
-import ./layout { Layout, Run, Strips }
-import ./rows { Strip }
+import ./ladders {
+  indexes_agree, indexes_at, rungs_come_back, rungs_of, share_rungs, steps_apart, whole_steps,
+}
+import ./layout { Layout, Run, Strips, position_in_run, slot_in_run, slot_is_inside }
+import ./rows { Strip, fits }
 
 // `count` pieces of `size` values. The first goes from the old offset `from` to the new one `to`,
 // and each of the others is `from_step` and `to_step` further on.
@@ -63,16 +66,14 @@ internal inline fn Moves.new(
   require rank >= 1
   claim result.done == start
   claim if target.draft().is_cut(start) and target.draft().is_cut(end) and start <= end {
-    result.is_on_track(Carry { source: source.draft(), target: target.draft() }, end)
+    result.is_on_track(carry_between(source, target), end)
   }
 
   shares_rungs = source.shares_rungs_with(target)
   Moves { source, strips: target.strips(start, end), shares_rungs, done: proof_only(start) }
 }
 
-internal spec fn Moves.carry(self) -> Carry {
-  Carry { source: @source.draft(), target: @strips.layout.draft() }
-}
+internal spec fn Moves.carry(self) -> Carry { carry_between(@source, @strips.layout) }
 
 // Where the next run to look at starts.
 spec fn Moves.offset(self) -> Int {
@@ -82,6 +83,7 @@ spec fn Moves.offset(self) -> Int {
 // Whether the pending move has all that the source has for the runs seen since `done`.
 internal spec fn Moves.is_on_track(self, carry: Carry, end: Int) -> Bool {
   identical(carry, @carry())
+    and (not @shares_rungs or carry.shares_rungs())
     and @strips.is_on_track()
     and @strips.end == end
     and @offset() <= end
@@ -112,7 +114,7 @@ internal inline fn Moves.next(edit self) -> Move? {
 
     run = @strips.run(@strip, @step)
     (move, runs) = if @shares_rungs {
-      overlap(@source, run, @strip.count - @step, @strip.slope, proof_only(carry.target))
+      overlap(@source, run, @strip.count - @step, @strip.slope, proof_only(carry))
     } else {
       (overlap_by_index(@source, @strips.layout, run), 1)
     }
@@ -159,13 +161,14 @@ inline fn overlap<rank>(
   run: Run<rank>,
   count: Int,
   slope: Int,
-  target: ProofOnly<Draft>,
+  carry: ProofOnly<Carry>,
 ) -> (Move, Int) {
-  require rank >= 1
-  spec carry = Carry { source: source.draft(), target }
+  require rank >= 1, run.step == 1
   spec prefix = run.first[..rank - 1]
   spec strip = Rest { low: run.first[rank - 1], offset: run.offset, size: run.size, count, slope }
-  spec is_true = strip.is_in(target, prefix)
+  spec is_true = identical(carry.source, source.draft())
+    and carry.shares_rungs()
+    and strip.is_in(carry.target, prefix)
   claim if is_true {
     (move, runs) = result
     1 <= runs <= count and carry.is_covered(move, run.offset, run.offset + runs * run.size)
@@ -203,29 +206,51 @@ inline fn overlap<rank>(
 // Returns the move into one run, for layouts whose conditions differ. The indexes that two runs
 // have in common are evenly spaced, so the first two give all the others.
 fn overlap_by_index<rank>(source: Layout<rank>, target: Layout<rank>, rungs: Run<rank>) -> Move {
-  require rank >= 1
+  require rank >= 1, rungs.step == 1
+  spec carry = carry_between(source, target)
+  spec is_true = target.has_run_of_rungs(rungs)
+  claim if is_true {
+    carry.is_covered(result, rungs.offset, rungs.offset + rungs.size)
+  }
 
   run = target.to_indexes(rungs)
-  other = source.run_after(run.first[..rank - 1]) else return Move {}
+  found = source.run_after(run.first[..rank - 1])
+  proof if is_true { run_sources(source, target, run, found) }
+  other = found else return Move {}
+
+  spec pair = pair_of(other, run)
   (from, to) = next_in_common(other, run, 0) else return Move {}
   first = Move { from: other.offset + from, to: run.offset + to, size: 1 }
 
   (next_from, next_to) = next_in_common(other, run, to + 1) else return first
   (from_step, to_step) = (next_from - from, next_to - to)
   count = 1 + min((other.size - 1 - from) / from_step, (run.size - 1 - to) / to_step)
-  if from_step == to_step == 1 { return Move { ..first, size: count } }
-  Move { ..first, count, from_step, to_step }
+  pieces = Move { ..first, count, from_step, to_step }
+  proof if is_true { pieces_are_common(carry, pair, pieces) }
+  if from_step != 1 or to_step != 1 { return pieces }
+
+  // Values that are side by side in both make one long piece.
+  proof if is_true { pieces_join(carry, pieces, count) }
+  Move { ..first, size: count }
 }
 
 // Finds the target's first index, from position `start` on, that the source has too. Returns its
 // position in the source and in the target.
 inline fn next_in_common<rank>(source: Run<rank>, target: Run<rank>, start: Int) -> (Int, Int)? {
-  require rank >= 1
+  require rank >= 1, start >= 0
+  spec pair = pair_of(source, target)
+  claim if pair.fits() {
+    if result is some((from, to)) {
+      start <= to < target.size and pair.source_position(to) == from and pair.has_none(start, to)
+    } else {
+      pair.has_none(start, target.size)
+    }
+  }
 
   for to in start..target.size {
-    if source.position_of(stepped(target.low(), to, target.step)) is some(from) {
-      return (from, to)
-    }
+    invariant if pair.fits() { pair.has_none(start, to) }
+
+    if source.position_of(target.index_at(to)) is some(from) { return (from, to) }
   }
 
   none

@@ -8,6 +8,9 @@ part of building
 // Returns the longest steady rows in the `size` states that begin with `state`, if there are at
 // least `needed` of them. The probes are just close enough that so many can't fit between two.
 fn longest_probed(axis: Axis, state: [Int], slopes: [i128], size: i128, needed: i128) -> Steady {
+  require axis.step() > 1, state.size == slopes.size
+  claim result.count == 0 or is_steady(axis, state, slopes, size, result)
+
   var longest = Steady {}, probe: i128 = 0, spacing = max(needed - 1, 1)
   while probe < size - 1 {
     found = steady_around(axis, state, slopes, size, probe)
@@ -20,6 +23,9 @@ fn longest_probed(axis: Axis, state: [Int], slopes: [i128], size: i128, needed: 
 
 // Returns the rows that are in line with row number `probe` and the one after it.
 fn steady_around(axis: Axis, state: [Int], slopes: [i128], size: i128, probe: i128) -> Steady {
+  require axis.step() > 1, state.size == slopes.size
+  claim result.count == 0 or is_steady(axis, state, slopes, size, result)
+
   here = state_along(state, slopes, probe)
   (low, high) = range_of(axis, here)
   if low > high { return Steady {} }
@@ -45,10 +51,22 @@ fn steady_around(axis: Axis, state: [Int], slopes: [i128], size: i128, probe: i1
 
   // A lookup multiplies the slope by a number of rows, and that has to fit in an Int.
   if on < back or Int.of((on - back) * slope) is none { return Steady {} }
-  Steady { first: probe + back, count: on - back + 1, slope }
+  steady = Steady { first: probe + back, count: on - back + 1, slope }
+  prove every row in back..=on {
+    has_range(axis, advanced(state, slopes, probe + row), low + row * slope, high + row * slope)
+  } by {
+    prove advanced(here, slopes, row) == advanced(state, slopes, probe + row)
+    margins_give_range(axis, here, slopes, low, high, slope, below, above, row)
+  }
+
+  proof rows_are_steady(axis, state, slopes, size, probe, low, high, steady)
+  steady
 }
 
 fn state_along(state: [Int], slopes: [i128], rows: i128) -> List<Int> {
+  require state.size == slopes.size
+  claim result == advanced(state, slopes, rows)
+
   List.filled_by(state.size, at => Int(state[at] + rows * slopes[at]))
 }
 
@@ -61,6 +79,9 @@ type Reach = (i128, i128)
 // Narrows a reach to the rows around the probe in which the value is inside each of these bounds,
 // and the one a step further out isn't.
 fn while_outermost(margins: [Margin], step: Step, reach: Reach) -> Reach {
+  claim reach.0 <= result.0 and result.1 <= reach.1
+  claim every row in result.0..=result.1 { is_outermost(margins, step, row) }
+
   (first, last) = with_margins_of(0, margins, reach)
   (roomy_first, roomy_last) = with_margins_of(step, margins, (first, last))
   if roomy_first > roomy_last { return (first, last) }
@@ -69,12 +90,30 @@ fn while_outermost(margins: [Margin], step: Step, reach: Reach) -> Reach {
 
 // Narrows a reach to just the rows in which each margin is at least `least`.
 fn with_margins_of(least: Int, margins: [Margin], reach: Reach) -> Reach {
+  claim reach.0 <= result.0 and result.1 <= reach.1
+  claim every row in reach.0..=reach.1 {
+    (result.0 <= row <= result.1) == are_at_least(margins, margins.size, least, row)
+  }
+
   var (first, last) = reach
-  for Margin { size, gain } in margins {
+  for at, Margin { size, gain } in margins {
+    invariant reach.0 <= first and last <= reach.1
+    invariant every row in reach.0..=reach.1 {
+      (first <= row <= last) == are_at_least(margins, at, least, row)
+    }
+
+    spec (earlier_first, earlier_last) = (first, last)
     slack = size - least
     if gain > 0 { first = max(first, -slack.floor_div(gain)) }
     if gain < 0 { last = min(last, slack.floor_div(-gain)) }
     if gain == 0 and slack < 0 { last = min(last, first - 1) }
+    prove every row in reach.0..=reach.1 {
+      (first <= row <= last)
+        == (earlier_first <= row <= earlier_last and size + row * gain >= least)
+    } by {
+      if gain > 0 { steps_within(-row, gain, slack) }
+      if gain < 0 { steps_within(row, -gain, slack) }
+    }
   }
 
   (first, last)

@@ -4,8 +4,11 @@
 // `Runs.next` have the rest.
 import ./array { Array }
 import ./bounds { Axis, allows }
-import ./building { LayoutError, comes_before, slot_in_row, slot_is_under, slots_differ }
-import ./layout { Layout, Run }
+import ./building { LayoutError, comes_before }
+import ./ladders { index_on_rung, rungs_of, whole_steps }
+import ./layout {
+  Layout, Run, slot_in_run, slot_is_inside, span_is_inside, tuple_is_under, tuples_differ,
+}
 
 pub fn just_the_allowed_tuples_have_slots<rank>(
   axes: [Axis; rank],
@@ -59,7 +62,7 @@ pub fn a_slot_names_its_tuple<rank>(layout: Layout<rank>, tuple: [Int; rank]) ->
 
   offset = layout.offset(tuple) else return true
   found = layout.tuple(offset) else return false
-  proof slots_differ(layout.draft(), tuple, found)
+  proof tuples_differ(layout, tuple, found)
   found == tuple
 }
 
@@ -80,8 +83,30 @@ pub fn tuples_are_in_order_and_never_share<rank>(
 
   slot_a = layout.offset(a) else return proof_only(true)
   slot_b = layout.offset(b) else return proof_only(true)
-  proof slots_differ(layout.draft(), a, b)
+  proof tuples_differ(layout, a, b)
   proof_only((slot_a == slot_b) == (a == b) and (slot_a < slot_b) == comes_before(a, b))
+}
+
+// So whatever the conditions mean, the values between an index's steps never have slots.
+pub fn an_index_only_moves_in_its_steps<rank>(
+  layout: Layout<rank>,
+  a: [Int; rank],
+  b: [Int; rank],
+  at: Size,
+) -> Bool {
+  require at < rank, a[..at] == b[..at]
+  claim result
+
+  if layout.offset(a) is none or layout.offset(b) is none { return true }
+
+  step = layout.steps()[at]
+  proof {
+    index_on_rung(layout.axes, rungs_of(layout.axes, a), at)
+    index_on_rung(layout.axes, rungs_of(layout.axes, b), at)
+    whole_steps(rungs_of(layout.axes, a)[at] - rungs_of(layout.axes, b)[at], step)
+  }
+
+  (i128(a[at]) - b[at]) % step == 0
 }
 
 pub fn a_block_has_just_its_tuples<rank>(
@@ -93,7 +118,7 @@ pub fn a_block_has_just_its_tuples<rank>(
   claim result
 
   offset = layout.offset(tuple) else return true
-  proof slot_is_under(layout.draft(), tuple, prefix)
+  proof tuple_is_under(layout, tuple, prefix)
   is_in_block =
     layout.block(prefix) is some(block) and block.offset <= offset < block.offset + block.size
   is_in_block == (prefix.size <= rank and tuple[..prefix.size] == prefix)
@@ -102,6 +127,7 @@ pub fn a_block_has_just_its_tuples<rank>(
 pub fn a_block_has_some_slots<rank>(layout: Layout<rank>, prefix: [Int]) -> Bool {
   claim result
 
+  proof span_is_inside(layout, prefix)
   block = layout.block(prefix) else return true
   0 <= block.offset < block.offset + block.size <= layout.size
 }
@@ -122,10 +148,16 @@ pub fn a_run_has_just_its_tuples<rank>(
   require rank >= 1, tuple[..rank - 1] == run.first[..rank - 1]
   claim if layout.has_run(run) { result }
 
-  proof slot_in_row(layout.draft(), tuple)
+  proof if layout.has_run(run) { slot_in_run(layout, run, tuple) }
   index = tuple[rank - 1]
-  if index < run.low() or index > run.high() { return layout.offset(tuple) is none }
-  layout.offset(tuple) == run.offset_of(index)
+  distance = i128(index) - run.low()
+  if index < run.low() or index > run.high() or distance % run.step != 0 {
+    return layout.offset(tuple) is none
+  }
+
+  run.step == layout.steps()[rank - 1]
+    and layout.offset(tuple) == run.offset_of(index)
+    and run.offset_of(index) == run.offset + distance / run.step
 }
 
 pub fn each_tuple_has_a_run<rank>(
@@ -136,7 +168,7 @@ pub fn each_tuple_has_a_run<rank>(
   require rank >= 1, tuple[..rank - 1] == prefix[..]
   claim result
 
-  proof slot_in_row(layout.draft(), tuple)
+  proof slot_is_inside(layout, tuple)
   layout.offset(tuple) is none or layout.run(prefix) is not none
 }
 
@@ -163,7 +195,6 @@ pub fn the_visits_give_every_run_in_order<rank>(array: Array<Int, rank>) -> Bool
   array.each_run((first, values) => {
     invariant is_right
 
-    proof slot_in_row(array.layout.draft(), first)
     if array.layout.offset(first) != offset or array.block(first[..rank - 1]) != values {
       is_right = false
     }
@@ -182,7 +213,6 @@ pub fn the_edits_get_every_run_in_order<rank>(before: Array<Int, rank>) -> Bool 
   array.edit_runs((first, edit values) => {
     invariant is_right
 
-    proof slot_in_row(before.layout.draft(), first)
     if before.layout.offset(first) != offset or before.block(first[..rank - 1]) != values {
       is_right = false
     }

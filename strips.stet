@@ -19,6 +19,7 @@ pub type Runs<rank> {
 } where rank >= 1
   claim @strips.is_on_track() and @strips.end == @strips.layout.size
   claim @step >= @strip.count or (@step > 0 and @strips.has_latest(@strip))
+  claim is_right_sheet(@strips.layout.axes, @latest)
 
 pub spec fn Runs.layout(self) -> Layout<rank> { @strips.layout }
 
@@ -39,11 +40,22 @@ pub Runs<rank> is Iterator {
     }
 
     ladders = @strips.layout.ladders else return @next_of_rungs()
-    (try @next_of_rungs()).in_indexes(ladders, edit @latest)
+    run = try @next_of_rungs()
+    proof run_has_indexes(@layout(), run)
+    run.in_indexes(ladders, edit @latest)
   }
 }
 
 inline fn Runs.next_of_rungs(edit self) -> Run<rank>? {
+  claim identical(@layout(), (old self).layout())
+  claim if result is some(run) {
+    @layout().has_run_of_rungs(run)
+      and run.offset == (old self).offset()
+      and @offset() == run.offset + run.size
+  } else {
+    (old self).offset() == @offset() == @layout().size
+  }
+
   if @step < @strip.count {
     @step += 1
     return @strips.run(@strip, @step - 1)
@@ -59,26 +71,28 @@ internal inline fn Layout.each_run<rank, E>(self, visit: fn(Run<rank>) fails E) 
   require rank >= 1
 
   // A layout with no steps gets its own copy of the loop, in which the step is a constant.
-  ladders = @ladders else return @each_run_of_rungs(run => visit(run))
-
-  var latest: SheetSums<rank>? = none
-  @each_run_of_rungs(run => visit(run.in_indexes(ladders, edit latest)))
+  if @ladders is none { @visit_runs(false, visit) } else { @visit_runs(true, visit) }
 }
 
-inline fn Layout.each_run_of_rungs<rank, E>(self, visit: fn(Run<rank>) fails E) fails E {
-  require rank >= 1
+inline fn Layout.visit_runs<rank, E>(self, has_steps: Bool, visit: fn(Run<rank>) fails E) fails E {
+  require rank >= 1, has_steps == (@ladders is not none)
 
   proof ends_are_cuts(@draft())
-  var strips = @strips(0, @size)
+  var strips = @strips(0, @size), latest: SheetSums<rank>? = none
   spec var done = 0
   while strips.next() is some(strip) {
     invariant strips.is_on_track() and identical(strips.layout, self) and strips.end == @size
-    invariant strips.offset == done
+    invariant strips.offset == done and is_right_sheet(@axes, latest)
 
     for step in 0..strip.count {
-      invariant done == strip.offset + step * strip.size
+      invariant done == strip.offset + step * strip.size and is_right_sheet(@axes, latest)
 
-      run = strips.run(strip, step)
+      var run = strips.run(strip, step)
+      if has_steps and @ladders is some(ladders) {
+        proof run_has_indexes(self, run)
+        run = run.in_indexes(ladders, edit latest)
+      }
+
       prove @has_run(run) and run.offset == done
       visit(run)
       spec done += run.size
@@ -241,14 +255,18 @@ spec fn Strips.starts_next(self, strip: Strip) -> Bool {
 internal inline fn Strips.run(self, strip: Strip, step: Int) -> Run<rank> {
   claim result.first[..rank - 1] == sibling(@prefix(), step)
   claim result.offset == strip.offset + step * strip.size and result.size == strip.size
-  claim if @has_latest(strip) and 0 <= step < strip.count {
-    @layout.draft().has_run(result.first, result.offset, result.size)
-  }
+  claim result.step == 1
+  claim if @has_latest(strip) and 0 <= step < strip.count { @layout.has_run_of_rungs(result) }
 
   var first = [strip.low + step * strip.slope; rank]
   for axis in 0..rank - 2 { first[axis] = @cursor.tuple[axis] }
   if rank >= 2 { first[rank - 2] = @index + step }
-  Run { first, offset: strip.offset + step * strip.size, size: strip.size }
+  run = Run { first, offset: strip.offset + step * strip.size, size: strip.size }
+  proof if @has_latest(strip) and 0 <= step < strip.count and @layout.ladders is none {
+    indexes_are_rungs(@layout.axes, first)
+  }
+
+  run
 }
 
 inline fn Layout.next_sheet(self, edit cursor: Cursor<rank>) -> RowPlace? {

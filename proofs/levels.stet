@@ -14,29 +14,36 @@ spec fn Lines.are_still(self) -> Bool {
   every multiple in @direction { multiple == 0 }
 }
 
-// Where an index's child is, after that of the range's first index.
+// Where a rung's child is, after that of the range's first rung.
 spec fn Lines.step_to(self, low: Int, index: Int) -> Int {
   if @are_still() { 0 } else { index - low }
 }
 
-// Whether the stretch has `sums + index * direction` for each index in `low..=high`.
-spec fn Lines.has_children(self, stretch: Stretch, sums: [Int], low: Int, high: Int) -> Bool {
+// Whether the stretch has `sums + (base + rung * step) * direction` for each rung in `low..=high`.
+spec fn Lines.has_children(
+  self,
+  stretch: Stretch,
+  sums: [Int],
+  base: Int,
+  low: Int,
+  high: Int,
+) -> Bool {
   stretch.line < @origins.size
     and stretch.to == stretch.from + @step_to(low, high)
-    and advanced(@origins[stretch.line], @direction, stretch.from)
-      == advanced(sums, @direction, low)
+    and advanced(@origins[stretch.line], @direction, stretch.from * @step)
+      == advanced(sums, @direction, base + low * @step)
 }
 
 // What a state adds to the bounds of the axes after this one.
 spec fn later_sums(axis: Axis, state: [Int]) -> [Int] {
-  state[min(bound_count(axis), state.size)..]
+  state[min(own_bounds(axis).size, state.size)..]
 }
 
 spec fn has_nodes_for(nodes: [Entry<Node, Int>], axis: Axis, states: States, count: Int) -> Bool {
   count <= nodes.size and every at in 0..count {
     node = nodes[at].item
-    node.low == low_in(axis, states.get(at))
-      and node.high == high_in(axis, states.get(at))
+    has_range(axis, states.get(at), node.low, node.high)
+      and all_fit(states.get(at))
       and node.stride == 0
   }
 }
@@ -56,7 +63,13 @@ spec fn has_windows_for(
       (low, high) = (low_in(axis, state), high_in(axis, state))
       window.parent < count
         and low <= high
-        and next.has_children(window.children, later_sums(axis, state), low, high)
+        and next.has_children(
+          window.children,
+          later_sums(axis, state),
+          base_in(axis, state),
+          low,
+          high,
+        )
     })
     and every at in 0..count {
       low_in(axis, states.get(at)) > high_in(axis, states.get(at))
@@ -93,31 +106,47 @@ spec fn links(nodes: [Entry<Node, Int>], axis: Axis, states: States, next: State
     and (nodes.size != 2 or nodes[0].item.low > nodes[0].item.high or nodes[0].item.first == 0)
     and every at in 0..states.points.size {
       every index in nodes[at].item.low..=nodes[at].item.high {
-        leads_to(nodes[at].item, index, later_sums(axis, states.get(at)), next)
+        leads_to(nodes[at].item, index, axis, states.get(at), next)
       }
     }
 }
 
-spec fn leads_to(node: Node, index: Int, sums: [Int], next: States) -> Bool {
-  child = node.first + next.lines.step_to(node.low, index)
-  child < next.points.size and next.get(child) == advanced(sums, next.lines.direction, index)
+spec fn leads_to(node: Node, rung: Int, axis: Axis, state: [Int], next: States) -> Bool {
+  child = node.first + next.lines.step_to(node.low, rung)
+  index = base_in(axis, state) + rung * next.lines.step
+  child < next.points.size
+    and next.get(child) == advanced(later_sums(axis, state), next.lines.direction, index)
 }
 
 proof fn window_leads(
   window: Window,
   nodes: [Entry<Node, Int>],
-  sums: [Int],
+  axis: Axis,
+  state: [Int],
   next: States,
-  index: Int,
+  rung: Int,
 ) {
   require window.parent < nodes.size
 
   spec node = nodes[window.parent].item
+  spec (sums, base) = (later_sums(axis, state), base_in(axis, state))
 
-  require next.lines.has_children(window.children, sums, node.low, node.high)
-  require is_placed(window, nodes, next.points), node.low <= index <= node.high
+  require next.lines.has_children(window.children, sums, base, node.low, node.high)
+  require is_placed(window, nodes, next.points), node.low <= rung <= node.high
 
-  claim leads_to(node, index, sums, next)
+  claim leads_to(node, rung, axis, state, next)
+
+  count = next.lines.step_to(node.low, rung)
+  moves_along(
+    next.lines,
+    Point { line: window.children.line, position: window.children.from },
+    count,
+  )
+  prove advanced(
+    advanced(sums, next.lines.direction, base + node.low * next.lines.step),
+    next.lines.gains(),
+    count,
+  ) == advanced(sums, next.lines.direction, base + rung * next.lines.step)
 }
 
 spec fn is_uncounted(nodes: [Entry<Node, Int>]) -> Bool {

@@ -23,19 +23,78 @@ spec fn slopes_of(axes: [Axis], level: Int) -> [Int] {
   all_bounds(axes[level + 1..]).map(bound => bound.multiples.get(level) else 0)
 }
 
-proof fn sums_follow(axes: [Axis], prefix: [Int], index: Int) {
+// What a prefix's state says of the index at one of the next axis's rungs.
+proof fn sums_follow(axes: [Axis], prefix: [Int], rung: Int) {
   require are_well_formed(axes), prefix.size < axes.size
 
   spec (axis, state) = (axes[prefix.size], sums_after(axes, prefix))
-  claim axis.admits(prefix, index) == (low_in(axis, state) <= index <= high_in(axis, state))
+  spec index = base_after(axes, prefix) + rung * axis.step()
+  claim base_in(axis, state) == base_after(axes, prefix)
+  claim axis.admits(prefix, index) == (low_in(axis, state) <= rung <= high_in(axis, state))
+  claim if all_fit(state) and axis.admits(prefix, index) {
+    fits(base_after(axes, prefix)) and fits(index)
+  }
+
   claim sums_after(axes, prefix + [index])
     == advanced(later_sums(axis, state), slopes_of(axes, prefix.size), index)
 
+  own_sums_lead(axes, prefix)
+  rung_is_inside(axis, state, rung)
+  whole_steps(rung, axis.step())
   prove state[..axis.lows.size] == axis.lows.map(bound => bound.value_after(prefix))
   prove state[axis.lows.size..bound_count(axis)]
     == axis.highs.map(bound => bound.value_after(prefix))
-  prove later_sums(axis, state)
+  prove base_in(axis, state) == base_after(axes, prefix)
+  prove if axis.admits(prefix, index) { state[0] <= index <= state[axis.lows.size] }
+}
+
+proof fn own_sums_lead(axes: [Axis], prefix: [Int]) {
+  require prefix.size < axes.size
+
+  spec (axis, state) = (axes[prefix.size], sums_after(axes, prefix))
+  claim own_bounds(axis).size <= state.size
+  claim state[..own_bounds(axis).size] == own_bounds(axis).map(bound => bound.value_after(prefix))
+  claim later_sums(axis, state)
     == all_bounds(axes[prefix.size + 1..]).map(bound => bound.value_after(prefix))
+
+  prove all_bounds(axes[prefix.size..]) == own_bounds(axis) + all_bounds(axes[prefix.size + 1..])
+}
+
+// A rung is in its range just if its index is within each bound.
+proof fn rung_is_inside(axis: Axis, state: [Int], rung: Int) {
+  require axis.lows.size > 0, axis.highs.size > 0, bound_count(axis) <= state.size
+
+  spec index = base_in(axis, state) + rung * axis.step()
+  claim (low_in(axis, state) <= rung) == (greatest(state[..axis.lows.size]) <= index)
+  claim (rung <= high_in(axis, state)) == (index <= least(state[axis.lows.size..bound_count(axis)]))
+
+  steps_within(-rung, axis.step(), base_in(axis, state) - greatest(state[..axis.lows.size]))
+  steps_within(
+    rung,
+    axis.step(),
+    least(state[axis.lows.size..bound_count(axis)]) - base_in(axis, state),
+  )
+}
+
+proof fn steps_within(count: Int, step: Int, distance: Int) {
+  require step >= 1
+  claim (count <= distance.floor_div(step)) == (count * step <= distance)
+}
+
+// An allowed prefix skips no index.
+proof fn allowed_is_on_rungs(axes: [Axis], prefix: [Int]) {
+  require allows(axes, prefix)
+  claim is_on_rungs(axes, prefix)
+
+  if prefix.last() is some(index) {
+    earlier = prefix[..prefix.size - 1]
+    allowed_is_on_rungs(axes, earlier)
+    (distance, step) = (index - base_after(axes, earlier), step_at(axes, earlier.size))
+    prove axes[earlier.size].admits(earlier, index)
+    prove distance % step == 0
+    prove distance.floor_div(step) * step == distance
+    prove rungs_of(axes, prefix)[..earlier.size] == rungs_of(axes, earlier)
+  }
 }
 
 // Whether the levels so far lead from the root's state to each of the others.
@@ -46,6 +105,7 @@ spec fn are_linked(axes: [Axis], levels: [Nodes], states: [States]) -> Bool {
     and every level, nodes in levels {
       links(nodes, axes[level], states[level], states[level + 1])
         and states[level + 1].lines.direction == slopes_of(axes, level)
+        and states[level + 1].lines.step == axes[level].step()
     }
 }
 
@@ -56,6 +116,7 @@ spec fn is_found(axes: [Axis], levels: [Nodes], rows: DraftRows, states: [States
     and rows.is_sound()
     and rows.is_in_range()
     and has_rows_for(rows, axes[levels.size], states[levels.size].lines, states[levels.size].points)
+    and states[levels.size].lines.fit_at(states[levels.size].points)
 }
 
 // Counting keeps a node's range and children, unless none of them has a tuple.
@@ -117,27 +178,32 @@ proof fn allowed_is_counted(
   axes: [Axis],
   found: [Nodes],
   states: [States],
-  tuple: [Int],
+  rungs: [Int],
   level: Int,
   at: Int,
 ) {
+  spec tuple = indexes_at(axes, rungs)
+
   require is_made_from(draft, axes, found, states), tuple.size == axes.size, allows(axes, tuple)
   require 0 <= level < states.size, level < tuple.size, 0 <= at < states[level].points.size
   require states[level].get(at) == sums_after(axes, tuple[..level])
   decreases tuple.size - level
+
   claim draft.start(level, at) < draft.start(level, at + 1)
-  claim draft.branch_at(level, at, 0).low <= tuple[level] <= draft.branch_at(level, at, 0).high
+  claim draft.branch_at(level, at, 0).low <= rungs[level] <= draft.branch_at(level, at, 0).high
 
   unfold is_made_from(draft, axes, found, states)
-  sums_follow(axes, tuple[..level], tuple[level])
+  index_on_rung(axes, rungs, level)
+  sums_follow(axes, tuple[..level], rungs[level])
+  prove tuple[..level] + [tuple[level]] == tuple[..level + 1]
   if level < found.size {
     node = found[level][at].item
     next = states[level + 1]
-    child = node.first + next.lines.step_to(node.low, tuple[level])
+    child = node.first + next.lines.step_to(node.low, rungs[level])
     end = node.first + next.lines.step_to(node.low, node.high) + 1
-    prove leads_to(node, tuple[level], later_sums(axes[level], states[level].get(at)), next)
-    prove leads_to(node, node.high, later_sums(axes[level], states[level].get(at)), next)
-    allowed_is_counted(draft, axes, found, states, tuple, level + 1, child)
+    prove leads_to(node, rungs[level], axes[level], states[level].get(at), next)
+    prove leads_to(node, node.high, axes[level], states[level].get(at), next)
+    allowed_is_counted(draft, axes, found, states, rungs, level + 1, child)
     prove draft.count(level + 1) == next.points.size
     counts_rise(draft, level + 1, node.first, child)
     counts_rise(draft, level + 1, child + 1, end)
@@ -157,25 +223,30 @@ proof fn path_is_allowed(
   axes: [Axis],
   found: [Nodes],
   states: [States],
-  prefix: [Int],
+  rungs: [Int],
 ) {
-  require is_made_from(draft, axes, found, states), draft.leads(prefix)
-  claim allows(axes, prefix)
-  claim if prefix.size < states.size {
-    at = draft.branch(prefix).at
-    0 <= at < states[prefix.size].points.size
-      and states[prefix.size].get(at) == sums_after(axes, prefix)
+  spec prefix = indexes_at(axes, rungs)
+
+  require is_made_from(draft, axes, found, states), draft.leads(rungs)
+
+  claim allows(axes, prefix) and are_in_range(axes, rungs)
+  claim if rungs.size < states.size {
+    at = draft.branch(rungs).at
+    0 <= at < states[rungs.size].points.size
+      and states[rungs.size].get(at) == sums_after(axes, prefix)
   }
 
   unfold is_made_from(draft, axes, found, states)
-  if prefix.last() is some(index) {
-    level = prefix.size - 1
-    earlier = prefix[..level]
-    at = draft.branch(earlier).at
-    path_is_allowed(draft, axes, found, states, earlier)
-    branch_is_sound(draft, earlier)
-    sums_follow(axes, earlier, index)
+  if rungs.last() is some(rung) {
+    level = rungs.size - 1
+    earlier = indexes_at(axes, rungs[..level])
+    index = base_after(axes, earlier) + rung * axes[level].step()
+    at = draft.branch(rungs[..level]).at
+    path_is_allowed(draft, axes, found, states, rungs[..level])
+    branch_is_sound(draft, rungs[..level])
+    sums_follow(axes, earlier, rung)
     prove earlier + [index] == prefix
+    prove all_fit(states[level].get(at))
     if level < found.size {
       node = found[level][at].item
       next = states[level + 1]
@@ -185,8 +256,8 @@ proof fn path_is_allowed(
         next.lines.are_still(),
         starts_in(draft.levels, draft.rows, level + 1),
       )
-      prove leads_to(node, index, later_sums(axes[level], states[level].get(at)), next)
-      prove draft.branch(prefix).at == node.first + next.lines.step_to(node.low, index)
+      prove leads_to(node, rung, axes[level], states[level].get(at), next)
+      prove draft.branch(rungs).at == node.first + next.lines.step_to(node.low, rung)
     }
 
     prove axes[level].admits(earlier, index)
@@ -198,18 +269,22 @@ proof fn allowed_has_path(
   axes: [Axis],
   found: [Nodes],
   states: [States],
-  tuple: [Int],
+  rungs: [Int],
   size: Int,
 ) {
+  spec tuple = indexes_at(axes, rungs)
+
   require is_made_from(draft, axes, found, states), tuple.size == axes.size, allows(axes, tuple)
   require 0 <= size <= tuple.size
-  claim draft.leads(tuple[..size])
+
+  claim draft.leads(rungs[..size])
 
   if size > 0 {
-    earlier = tuple[..size - 1]
-    allowed_has_path(draft, axes, found, states, tuple, size - 1)
+    earlier = rungs[..size - 1]
+    first_indexes(axes, rungs, size - 1)
+    allowed_has_path(draft, axes, found, states, rungs, size - 1)
     path_is_allowed(draft, axes, found, states, earlier)
-    allowed_is_counted(draft, axes, found, states, tuple, size - 1, draft.branch(earlier).at)
+    allowed_is_counted(draft, axes, found, states, rungs, size - 1, draft.branch(earlier).at)
   }
 }
 
@@ -218,11 +293,19 @@ proof fn paths_are_the_allowed(draft: Draft, axes: [Axis], found: [Nodes], state
   claim draft.lays_out(axes)
 
   prove every tuple: List<Int> {
-    if tuple.size == axes.size { draft.leads(tuple) == allows(axes, tuple) }
+    if tuple.size == axes.size { draft.reaches(axes, tuple) == allows(axes, tuple) }
   } by {
-    if draft.leads(tuple) { path_is_allowed(draft, axes, found, states, tuple) }
+    rungs = rungs_of(axes, tuple)
+    if draft.leads(rungs) { path_is_allowed(draft, axes, found, states, rungs) }
     if allows(axes, tuple) {
-      allowed_has_path(draft, axes, found, states, tuple, tuple.size)
+      allowed_is_on_rungs(axes, tuple)
+      allowed_has_path(draft, axes, found, states, rungs, tuple.size)
     }
+  }
+
+  prove every rungs: List<Int> {
+    if draft.leads(rungs) { are_in_range(axes, rungs) }
+  } by {
+    path_is_allowed(draft, axes, found, states, rungs)
   }
 }

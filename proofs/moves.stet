@@ -1,13 +1,25 @@
 // What it means for a move to be right.
 part of moves
 
-internal spec data Carry { source: Draft, target: Draft }
+internal spec data Carry { source: Draft, target: Draft, source_axes: [Axis], target_axes: [Axis] }
+
+internal spec fn carry_between<rank>(source: Layout<rank>, target: Layout<rank>) -> Carry {
+  Carry {
+    source: source.draft(),
+    target: target.draft(),
+    source_axes: source.axes,
+    target_axes: target.axes,
+  }
+}
+
+spec fn Carry.shares_rungs(self) -> Bool { share_rungs(@source_axes, @target_axes) }
 
 // The source's slot for the tuple that's at this offset of the target, if it has one.
 internal spec fn Carry.source_of(self, to: Int) -> Int? {
   opaque
 
-  @source.slot(@target.prefix_at(to, @target.levels.size + 1))
+  rungs = @target.prefix_at(to, @target.levels.size + 1)
+  @source.slot_of(@source_axes, indexes_at(@target_axes, rungs))
 }
 
 // Whether the source has none of the tuples at these offsets of the target.
@@ -93,7 +105,8 @@ proof fn rest_of_strip(draft: Draft, prefix: [Int], strip: Strip, step: Int) {
 proof fn row_sources(carry: Carry, prefix: [Int]) {
   spec (from, to) = (carry.source.branch(prefix), carry.target.branch(prefix))
 
-  require carry.target.leads(prefix),
+  require carry.shares_rungs(),
+    carry.target.leads(prefix),
     prefix.size == carry.source.levels.size == carry.target.levels.size
 
   claim every at in to.start..to.end {
@@ -107,6 +120,8 @@ proof fn row_sources(carry: Carry, prefix: [Int]) {
     tuple = prefix + [to.low + (at - to.start)]
     slot_in_row(carry.source, tuple)
     tuple_at_slot(carry.target, tuple, tuple.size)
+    indexes_agree(carry.source_axes, carry.target_axes, tuple)
+    rungs_come_back(carry.source_axes, tuple)
   }
 }
 
@@ -133,7 +148,7 @@ proof fn run_overlaps(
   spec (start, to) = (target.offset + piece * target.size, move.to + piece * move.to_step)
 
   require carry.source.has_strip(prefix, source), target.is_in(carry.target, prefix)
-  require is_overlap(source, target, move), 0 <= piece < move.count
+  require carry.shares_rungs(), is_overlap(source, target, move), 0 <= piece < move.count
 
   claim carry.is_gap(start, to) and carry.is_gap(to + move.size, start + target.size)
   claim carry.is_piece(move.from + piece * move.from_step, to, move.size)
@@ -144,7 +159,7 @@ proof fn run_overlaps(
 // Strips that slope alike overlap in the same way in each run.
 proof fn strips_overlap(carry: Carry, prefix: [Int], source: Strip, target: Rest, move: Move) {
   require carry.source.has_strip(prefix, source), target.is_in(carry.target, prefix)
-  require is_overlap(source, target, move)
+  require carry.shares_rungs(), is_overlap(source, target, move)
   claim carry.is_covered(move, target.offset, target.offset + move.count * target.size)
 
   prove every piece in 0..move.count { carry.has_piece(move, target.offset, piece) } by {
@@ -164,6 +179,177 @@ proof fn pieces_join(carry: Carry, move: Move, count: Int) {
     pieces_join(carry, move, count - 1)
     prove carry.has_piece(move, move.to, count - 1)
   }
+}
+
+// A run's last indexes, and where their values start.
+spec data Series { low: Int, step: Int, size: Int, offset: Int }
+
+spec fn series_of<rank>(run: Run<rank>) -> Series {
+  Series { low: run.first.last() else 0, step: run.step, size: run.size, offset: run.offset }
+}
+
+// The source's run and the target's, for one prefix.
+spec data Pair { source: Series, target: Series }
+
+spec fn pair_of<rank>(source: Run<rank>, target: Run<rank>) -> Pair {
+  Pair { source: series_of(source), target: series_of(target) }
+}
+
+spec fn Pair.fits(self) -> Bool {
+  every to in 0..@target.size { fits(@target.low + to * @target.step) }
+}
+
+// Where the source has the index that's at this position of the target.
+spec fn Pair.source_position(self, to: Int) -> Int? {
+  Series { low, step, size, .. } = @source
+  apart = @target.low + to * @target.step - low
+  if step >= 1 and apart % step == 0 and 0 <= apart / step < size { apart / step } else { none }
+}
+
+spec fn Pair.has_none(self, start: Int, end: Int) -> Bool {
+  every to in start..end { @source_position(to) is none }
+}
+
+// Whether the pair says where each of the target run's values comes from.
+spec fn Carry.follows(self, pair: Pair) -> Bool {
+  Series { offset, size, .. } = pair.target
+  every at in offset..offset + size {
+    if pair.source_position(at - offset) is some(from) {
+      @source_of(at) == pair.source.offset + from
+    } else {
+      @source_of(at) is none
+    }
+  }
+}
+
+// Where the tuples of one of the target's runs are in the source, whatever their conditions.
+proof fn run_sources<rank>(
+  source: Layout<rank>,
+  target: Layout<rank>,
+  run: Run<rank>,
+  found: Run<rank>?,
+) {
+  require rank >= 1, target.has_run(run)
+
+  spec (carry, prefix) = (carry_between(source, target), run.first[..rank - 1])
+
+  require if found is some(other) {
+    source.has_run(other) and other.first[..rank - 1] == prefix
+  } else {
+    source.span(prefix) is none
+  }
+
+  claim if found is some(other) {
+    pair_of(other, run).fits() and carry.follows(pair_of(other, run))
+  } else {
+    carry.is_gap(run.offset, run.offset + run.size)
+  }
+
+  prove every to in 0..run.size { fits(run.first[rank - 1] + to * run.step) } by {
+    position_in_run(target, run, to)
+  }
+
+  prove every at in run.offset..run.offset + run.size {
+    if found is some(other) and pair_of(other, run).source_position(at - run.offset) is some(from) {
+      carry.source_of(at) == other.offset + from
+    } else {
+      carry.source_of(at) is none
+    }
+  } by {
+    tuple = prefix + [run.first[rank - 1] + (at - run.offset) * run.step]
+    position_in_run(target, run, at - run.offset)
+    tuple_at_slot(target.draft(), rungs_of(target.axes, tuple), rank)
+    prove carry.source_of(at) == source.slot(tuple) and tuple[..rank - 1] == prefix
+    if found is some(other) {
+      slot_in_run(source, other, tuple)
+    } else {
+      slot_is_inside(source, tuple)
+    }
+  }
+}
+
+// Whether the move's first two pieces are the first two indexes that the runs have in common, and
+// it has as many pieces as both runs have room for.
+spec fn Pair.begins(self, move: Move) -> Bool {
+  (from, to) = (move.from - @source.offset, move.to - @target.offset)
+  @source.step >= 1
+    and @target.step >= 1
+    and 0 <= to < to + move.to_step < @target.size
+    and @source_position(to) == from
+    and @source_position(to + move.to_step) == from + move.from_step
+    and @has_none(0, to)
+    and @has_none(to + 1, to + move.to_step)
+    and move.size == 1
+    and move.from_step != 0
+    and move.count
+      == 1 + min((@source.size - 1 - from) / move.from_step, (@target.size - 1 - to) / move.to_step)
+}
+
+// What's in common repeats with each piece. This is for the position `extra` past one.
+proof fn common_repeats(pair: Pair, move: Move, piece: Int, extra: Int) {
+  spec (from, to) = (move.from - pair.source.offset, move.to - pair.target.offset)
+  spec position = to + piece * move.to_step + extra
+
+  require pair.begins(move), piece >= 0, 0 <= extra < move.to_step
+
+  claim if extra == 0 and from + piece * move.from_step < pair.source.size {
+    pair.source_position(position) == from + piece * move.from_step
+  } else {
+    pair.source_position(position) is none
+  }
+
+  step = pair.source.step
+  start = pair.target.low + to * pair.target.step - pair.source.low
+  prove start == from * step
+  prove start + move.to_step * pair.target.step == (from + move.from_step) * step
+  prove move.to_step * pair.target.step == move.from_step * step
+  apart = pair.target.low + position * pair.target.step - pair.source.low
+  prove apart == (from + piece * move.from_step) * step + extra * pair.target.step
+  whole_steps(from + piece * move.from_step, step)
+  if extra > 0 and apart % step == 0 {
+    earlier = apart / step - piece * move.from_step
+    prove start + extra * pair.target.step == earlier * step
+    prove from * step <= earlier * step <= (from + move.from_step) * step
+    prove from <= earlier <= from + move.from_step
+    whole_steps(earlier, step)
+    prove pair.source_position(to + extra) == earlier
+  }
+}
+
+proof fn pieces_are_common(carry: Carry, pair: Pair, move: Move) {
+  spec (start, end) = (pair.target.offset, pair.target.offset + pair.target.size)
+
+  require carry.follows(pair), pair.begins(move)
+
+  claim carry.is_covered(move, start, end) and carry.has_move(move, move.to)
+
+  (from, to) = (move.from - pair.source.offset, move.to - start)
+  prove move.to_step * pair.target.step == move.from_step * pair.source.step
+  prove move.from_step > 0 and move.count >= 1
+  prove every piece in 0..move.count { carry.has_piece(move, start, piece) } by {
+    prove from + piece * move.from_step < pair.source.size
+    prove to + piece * move.to_step < pair.target.size
+    common_repeats(pair, move, piece, 0)
+    if piece > 0 {
+      before = move.to + (piece - 1) * move.to_step
+      prove every at in before + 1..before + move.to_step { carry.source_of(at) is none } by {
+        common_repeats(pair, move, piece - 1, at - before)
+      }
+    }
+  }
+
+  prove every at in move.end()..end { carry.source_of(at) is none } by {
+    (piece, extra) = ((at - move.to) / move.to_step, (at - move.to) % move.to_step)
+    common_repeats(pair, move, piece, extra)
+    prove if extra == 0 {
+      piece >= move.count and piece <= (pair.target.size - 1 - to) / move.to_step
+    }
+
+    prove if extra == 0 { from + piece * move.from_step >= pair.source.size }
+  }
+
+  prove to + (move.count - 1) * move.to_step < pair.target.size
+  prove every piece in 0..move.count { carry.has_piece(move, move.to, piece) }
 }
 
 // What's left to cover, once `move` has been found for `start..end`.

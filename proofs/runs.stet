@@ -64,6 +64,19 @@ proof fn indexes_fit(draft: Draft, prefix: [Int]) {
   if prefix.size > 0 { indexes_fit(draft, prefix[..prefix.size - 1]) }
 }
 
+// The same, for a whole tuple too.
+pub proof fn rungs_fit(draft: Draft, rungs: [Int]) {
+  require draft.leads(rungs)
+  claim rungs.size <= draft.levels.size + 1 and every rung in rungs { fits(rung) }
+
+  if rungs.size <= draft.levels.size {
+    indexes_fit(draft, rungs)
+  } else {
+    indexes_fit(draft, rungs[..rungs.size - 1])
+    slot_in_row(draft, rungs)
+  }
+}
+
 // A row starts and ends at cuts, and has none inside.
 pub proof fn row_is_between_cuts(draft: Draft, prefix: [Int], offset: Int) {
   spec row = draft.branch(prefix)

@@ -87,9 +87,56 @@ proof fn points_join(earlier: [Stretch], later: [Stretch]) {
   claim points(earlier + later) == points(earlier) + points(later)
 }
 
+// What each sum gains from one position of a line to the next.
+spec fn Lines.gains(self) -> [Int] {
+  claim result.size == @direction.size
+  claim every at in 0..result.size { result[at] == @direction[at] * @step }
+
+  @direction.map(multiple => multiple * @step)
+}
+
 spec fn Lines.state(self, point: Point) -> [Int] {
   if point.line < 0 or point.line >= @origins.size { return [] }
   advanced(@origins[point.line], @direction, point.position * @step)
+}
+
+proof fn moves_along(lines: Lines, point: Point, count: Int) {
+  claim advanced(lines.state(point), lines.gains(), count)
+    == lines.state(Point { line: point.line, position: point.position + count })
+}
+
+spec fn all_fit(state: [Int]) -> Bool {
+  every sum in state { fits(sum) }
+}
+
+// Whether every sum fits in an Int, in each of these states.
+spec fn Lines.fit_at(self, points: [Point]) -> Bool {
+  every point in points { all_fit(@state(point)) }
+}
+
+// Sums that fit at both ends of a stretch do so all along it.
+proof fn stretch_fits(lines: Lines, stretch: Stretch) {
+  require all_fit(lines.state(Point { line: stretch.line, position: stretch.from }))
+  require all_fit(lines.state(Point { line: stretch.line, position: stretch.to }))
+  claim lines.fit_at(stretch.points())
+
+  first = lines.state(Point { line: stretch.line, position: stretch.from })
+  moves_along(
+    lines,
+    Point { line: stretch.line, position: stretch.from },
+    stretch.to - stretch.from,
+  )
+  prove every count in 0..=stretch.to - stretch.from {
+    all_fit(lines.state(stretch.points()[count]))
+  } by {
+    moves_along(lines, Point { line: stretch.line, position: stretch.from }, count)
+    fits_between(first, lines.gains(), count, stretch.to - stretch.from)
+  }
+}
+
+proof fn fits_between(state: [Int], slopes: [Int], count: Int, most: Int) {
+  require all_fit(state), all_fit(advanced(state, slopes, most)), 0 <= count <= most
+  claim all_fit(advanced(state, slopes, count))
 }
 
 // Whether each row has the range that its state gives it.
@@ -143,13 +190,7 @@ spec fn may_be_band(
 ) -> Bool {
   if steady.count == 0 { return true }
   Stretch { line, from, to } = stretches.get(at) else return false
-  is_steady(
-    axis,
-    lines.state(Point { line, position: from }),
-    lines.direction,
-    to - from + 1,
-    steady,
-  )
+  is_steady(axis, lines.state(Point { line, position: from }), lines.gains(), to - from + 1, steady)
 }
 
 // The range of the first steady state gives those of the others.
@@ -172,9 +213,14 @@ proof fn steady_from(
     has_range(axis, state, low + step * steady.slope, high + step * steady.slope)
   }
 
-  spec start = lines.state(Point { line: stretch.line, position: stretch.from })
-  prove advanced(start, lines.direction, steady.first)
-    == lines.state(Point { line: stretch.line, position: from })
+  spec start = Point { line: stretch.line, position: stretch.from }
+  moves_along(lines, start, steady.first)
+  prove every step in 0..steady.count {
+    advanced(lines.state(start), lines.gains(), steady.first + step)
+      == lines.state(Point { line: stretch.line, position: from + step })
+  } by {
+    moves_along(lines, start, steady.first + step)
+  }
 }
 
 // Whether the ranges of the steady states are as a band would have them.
@@ -199,6 +245,7 @@ proof fn tightest_is_steady(
   steady: Steady,
 ) {
   require state.size == slopes.size == bound_count(axis),
+    axis.step() == 1,
     0 <= low < axis.lows.size <= high < state.size
   require slopes[low] == slopes[high] == steady.slope, state[low] <= state[high]
   require 0 <= steady.first, steady.count > 0, steady.first + steady.count <= size
@@ -207,4 +254,29 @@ proof fn tightest_is_steady(
   }
 
   claim is_steady(axis, state, slopes, size, steady)
+}
+
+// With a step of 1, a condition's sum makes no difference.
+proof fn steady_with_sum(axis: Axis, state: [Int], slopes: [Int], size: Int, steady: Steady) {
+  spec count = bound_count(axis)
+
+  require axis.step() == 1, count <= state.size == slopes.size
+  require is_steady(axis, state[..count], slopes[..count], size, steady)
+
+  claim is_steady(axis, state, slopes, size, steady)
+
+  prove every step in steady.first..steady.first + steady.count {
+    (short, whole) =
+      (advanced(state[..count], slopes[..count], step), advanced(state, slopes, step))
+    low_in(axis, short) == low_in(axis, whole) and high_in(axis, short) == high_in(axis, whole)
+  } by {
+    prove advanced(state[..count], slopes[..count], step) == advanced(state, slopes, step)[..count]
+    ends_without_sum(axis, advanced(state, slopes, step))
+  }
+}
+
+proof fn ends_without_sum(axis: Axis, state: [Int]) {
+  require axis.step() == 1, bound_count(axis) <= state.size
+  claim low_in(axis, state[..bound_count(axis)]) == low_in(axis, state)
+  claim high_in(axis, state[..bound_count(axis)]) == high_in(axis, state)
 }
