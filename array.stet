@@ -54,12 +54,9 @@ pub fn Array.filled_by<T: Owned, rank, E>(
     var tuple = copy run.first
     for position in 0..run.size {
       invariant tuple[..rank - 1] == run.first[..rank - 1]
-      invariant slots.size == run.offset + position
 
       proof position_in_run(layout, run, position)
       tuple[rank - 1] = run.index_at(position)
-      prove tuple[..] == run.first[..rank - 1] + [run.low() + position * run.step]
-      prove layout.slot(tuple) == slots.size
       prove every other: [Int; rank] { other == tuple or layout.slot(other) != slots.size } by {
         tuples_differ(layout, other, tuple)
       }

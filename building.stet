@@ -379,13 +379,10 @@ fn find_band(axis: Axis, lines: Lines, stretches: [Stretch], least_rows: i128) -
   bounds = axis.lows.size + axis.highs.size
   for at, stretch in stretches {
     invariant state.size == lines.direction.size and lines.fit_at(points(stretches[..at]))
-    invariant may_be_band(axis, lines, stretches, band_at, steady)
 
     lines.write_state(stretch.line, stretch.to, edit state)
-    prove all_fit(lines.state(Point { line: stretch.line, position: stretch.to }))
     lines.write_state(stretch.line, stretch.from, edit state)
     proof stretch_fits(lines, stretch)
-    prove points(stretches[..at + 1]) == points(stretches[..at]) + stretch.points()
     needed = max(least_rows, steady.count + 1)
     if stretch.size() >= needed {
       found = if axis.step() == 1 {
@@ -435,7 +432,6 @@ fn list_rows(
         proof moves_along(lines, stretch.points()[step - 1], 1)
       }
 
-      prove state == lines.state(stretch.points()[step])
       (low, high) = range_of(axis, state)
       edit blank = listed[listed.size - 1]
       blank.item = if low <= high { low } else { 0 }

@@ -79,9 +79,7 @@ pub inline fn Ladders.to_rungs(self, prefix: [Int]) -> [Int; rank]? {
       one_more_rung(@axes, prefix, rungs[..at], found)
     }
 
-    spec earlier = rungs[..at]
     rungs[at] = try found
-    prove rungs[..at + 1] == earlier + [rungs[at]]
   }
 
   rungs
@@ -109,7 +107,6 @@ pub inline fn Ladders.to_indexes_after(
   claim if was_right and are_in_range(@axes, rungs) { result[..] == indexes_at(@axes, rungs) }
 
   if latest is some(sheet) and (rank - 2).all_below(at => sheet.rungs[at] == rungs[at]) {
-    prove sheet.rungs[..max(rank - 2, 0)] == rungs[..max(rank - 2, 0)]
     return @finish(sheet, rungs)
   }
 
@@ -140,7 +137,6 @@ inline fn Ladders.sheet_of(self, rungs: [Int; rank]) -> SheetSums<rank> {
     proof if at < outer { index_on_rung(@axes, rungs[..outer], at) }
     if ladder.step == 1 { continue }
 
-    prove if is_in_range { sums[..min(at, outer)] == prefix[..min(at, outer)] }
     proof ladder_gives_base(ladder, @axes, at, sums[..min(at, outer)])
     base = ladder.base_after(sums[..min(at, outer)])
     sums[at] = if at < outer { add_times(base, rungs[at], ladder.step) } else { base }
@@ -199,11 +195,7 @@ inline fn Ladder.base_after(self, earlier: [Int]) -> Int {
   claim wraps_to(@sum_after(earlier), result)
 
   var sum = @constant
-  for used, index in earlier {
-    invariant wraps_to(@sum_after(earlier[..used]), sum)
-
-    sum = add_times(sum, @multiples[used], index)
-  }
+  for used, index in earlier { sum = add_times(sum, @multiples[used], index) }
 
   sum
 }

@@ -154,7 +154,6 @@ internal inline fn Layout.to_rungs(self, prefix: [Int]) -> [Int; rank]? {
 
   var rungs = [0; rank]
   for at, index in prefix { rungs[at] = index }
-  prove rungs[..prefix.size] == prefix
   proof indexes_are_rungs(@axes, prefix)
   rungs
 }
@@ -416,7 +415,5 @@ internal inline fn Layout.run_after(self, prefix: [Int]) -> Run<rank>? {
   if row.size == 0 { return none }
 
   rungs[rank - 1] = row.low
-  prove rungs[..rank - 1] == rungs_of(@axes, prefix)
-  proof first_indexes(@axes, rungs, rank - 1)
   @to_indexes(Run { first: rungs, offset: row.start, size: row.size })
 }

@@ -51,7 +51,6 @@ fn steady_around(axis: Axis, state: [Int], slopes: [i128], size: i128, probe: i1
 
   // A lookup multiplies the slope by a number of rows, and that has to fit in an Int.
   if on < back or Int.of((on - back) * slope) is none { return Steady {} }
-  steady = Steady { first: probe + back, count: on - back + 1, slope }
   prove every row in back..=on {
     has_range(axis, advanced(state, slopes, probe + row), low + row * slope, high + row * slope)
   } by {
@@ -59,8 +58,7 @@ fn steady_around(axis: Axis, state: [Int], slopes: [i128], size: i128, probe: i1
     margins_give_range(axis, here, slopes, low, high, slope, below, above, row)
   }
 
-  proof rows_are_steady(axis, state, slopes, size, probe, low, high, steady)
-  steady
+  Steady { first: probe + back, count: on - back + 1, slope }
 }
 
 fn state_along(state: [Int], slopes: [i128], rows: i128) -> List<Int> {
@@ -97,23 +95,14 @@ fn with_margins_of(least: Int, margins: [Margin], reach: Reach) -> Reach {
 
   var (first, last) = reach
   for at, Margin { size, gain } in margins {
-    invariant reach.0 <= first and last <= reach.1
     invariant every row in reach.0..=reach.1 {
       (first <= row <= last) == are_at_least(margins, at, least, row)
     }
 
-    spec (earlier_first, earlier_last) = (first, last)
     slack = size - least
     if gain > 0 { first = max(first, -slack.floor_div(gain)) }
     if gain < 0 { last = min(last, slack.floor_div(-gain)) }
     if gain == 0 and slack < 0 { last = min(last, first - 1) }
-    prove every row in reach.0..=reach.1 {
-      (first <= row <= last)
-        == (earlier_first <= row <= earlier_last and size + row * gain >= least)
-    } by {
-      if gain > 0 { steps_within(-row, gain, slack) }
-      if gain < 0 { steps_within(row, -gain, slack) }
-    }
   }
 
   (first, last)

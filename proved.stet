@@ -168,7 +168,6 @@ pub fn each_tuple_has_a_run<rank>(
   require rank >= 1, tuple[..rank - 1] == prefix[..]
   claim result
 
-  proof slot_is_inside(layout, tuple)
   layout.offset(tuple) is none or layout.run(prefix) is not none
 }
 

@@ -79,10 +79,6 @@ pub proof fn index_on_rung(axes: [Axis], rungs: [Int], at: Int) {
 
   claim prefix[at] == base_after(axes, prefix[..at]) + rungs[at] * step_at(axes, at)
   claim if are_in_range(axes, rungs) { fits(base_after(axes, prefix[..at])) and fits(prefix[at]) }
-
-  first_indexes(axes, rungs, at)
-  first_indexes(axes, rungs, at + 1)
-  prove rungs[..at + 1][..at] == rungs[..at]
 }
 
 pub proof fn rungs_come_back(axes: [Axis], rungs: [Int]) {
@@ -92,7 +88,6 @@ pub proof fn rungs_come_back(axes: [Axis], rungs: [Int]) {
     earlier = rungs[..rungs.size - 1]
     rungs_come_back(axes, earlier)
     whole_steps(rung, step_at(axes, earlier.size))
-    prove indexes_at(axes, rungs)[..earlier.size] == indexes_at(axes, earlier)
   }
 }
 
@@ -112,12 +107,6 @@ pub proof fn last_rung(axes: [Axis], prefix: [Int]) {
     and rungs[at] == distance.floor_div(step_at(axes, at))
   claim is_on_rungs(axes, prefix)
     == (is_on_rungs(axes, prefix[..at]) and rungs[at] * step_at(axes, at) == distance)
-
-  prove rungs[..at] == rungs_of(axes, prefix[..at])
-  first_indexes(axes, rungs, at)
-  index_on_rung(axes, rungs, at)
-  prove indexes_at(axes, rungs) == indexes_at(axes, rungs)[..at] + [indexes_at(axes, rungs)[at]]
-  prove prefix == prefix[..at] + [prefix[at]]
 }
 
 // Counting a distance's steps from some rung, in place of from 0.
@@ -127,9 +116,6 @@ pub proof fn steps_apart(distance: Int, rung: Int, step: Int) {
   spec rest = distance - rung * step
   claim (rest % step == 0) == (distance.floor_div(step) * step == distance)
   claim if rest % step == 0 { rest / step == distance.floor_div(step) - rung }
-
-  whole_steps(distance.floor_div(step) - rung, step)
-  whole_steps(rest / step + rung, step)
 }
 
 // Whether an Int is what's left of an exact number when it wraps.
@@ -172,6 +158,8 @@ proof fn reciprocal_is_close(step: Int, rung: Int) {
 
   error = (1 << 64) % step
   prove product + rung * (1 << 64) == rung * error
+
+  // What's left over is nearer to 0 than the distance is, and on the same side.
   prove if rung >= 0 { 0 <= rung * error <= rung * step } else { rung * step < rung * error <= 0 }
 }
 
@@ -224,17 +212,8 @@ proof fn one_more_rung(axes: [Axis], prefix: [Int], rungs: [Int], found: Int?) {
   longer = if found is none { prefix } else { prefix[..at + 1] }
   if is_in_range(axes, longer) {
     exact = rungs_of(axes, longer)
-    first_rungs(axes, longer, at)
-    first_indexes(axes, exact, at)
     index_on_rung(axes, exact, at)
     whole_steps(exact[at], step_at(axes, at))
-    prove longer[..at] == prefix[..at] and rungs == exact[..at]
-    if found is some(rung) { whole_steps(rung, step_at(axes, at)) }
-    prove found == exact[at]
-  }
-
-  if found is some(rung) {
-    prove (rungs + [rung])[..at] == rungs and prefix[..at] + [prefix[at]] == prefix[..at + 1]
   }
 }
 

@@ -32,9 +32,6 @@ proof fn rungs_stand_for<rank>(layout: Layout<rank>, prefix: [Int], found: [Int;
   }
 
   if layout.reaches(prefix) { path_has_indexes(layout, rungs_of(layout.axes, prefix)) }
-  if found is some(rungs) and layout.draft().leads(rungs[..prefix.size]) {
-    path_has_indexes(layout, rungs[..prefix.size])
-  }
 }
 
 // What it takes to turn a run of the tables into one of the layout's.
@@ -78,7 +75,6 @@ internal proof fn position_in_run<rank>(layout: Layout<rank>, run: Run<rank>, po
   whole_steps(position, run.step)
   slot_in_run(layout, run, tuple)
   path_has_indexes(layout, rungs_of(layout.axes, tuple))
-  index_on_rung(layout.axes, rungs_of(layout.axes, tuple), rank - 1)
 }
 
 // A tuple's slot is in the layout, and under all but its last index.
@@ -88,7 +84,6 @@ internal proof fn slot_is_inside<rank>(layout: Layout<rank>, tuple: [Int]) {
     0 <= slot < layout.size and layout.span(tuple[..rank - 1]) is not none
   }
 
-  last_rung(layout.axes, tuple)
   slot_in_row(layout.draft(), rungs_of(layout.axes, tuple))
 }
 
@@ -130,10 +125,6 @@ proof fn rungs_keep_order(axes: [Axis], a: [Int], b: [Int]) {
     last = a.size - 1
     rungs_keep_order(axes, a[..last], b[..last])
     rungs_come_back(axes, a[..last])
-    rungs_come_back(axes, b[..last])
-    first_indexes(axes, a, last)
-    first_indexes(axes, b, last)
-    prove (a[last] * step_at(axes, last) < b[last] * step_at(axes, last)) == (a[last] < b[last])
   }
 }
 

@@ -142,11 +142,6 @@ proof fn window_leads(
     Point { line: window.children.line, position: window.children.from },
     count,
   )
-  prove advanced(
-    advanced(sums, next.lines.direction, base + node.low * next.lines.step),
-    next.lines.gains(),
-    count,
-  ) == advanced(sums, next.lines.direction, base + rung * next.lines.step)
 }
 
 spec fn is_uncounted(nodes: [Entry<Node, Int>]) -> Bool {

@@ -41,11 +41,6 @@ proof fn sums_follow(axes: [Axis], prefix: [Int], rung: Int) {
   own_sums_lead(axes, prefix)
   rung_is_inside(axis, state, rung)
   whole_steps(rung, axis.step())
-  prove state[..axis.lows.size] == axis.lows.map(bound => bound.value_after(prefix))
-  prove state[axis.lows.size..bound_count(axis)]
-    == axis.highs.map(bound => bound.value_after(prefix))
-  prove base_in(axis, state) == base_after(axes, prefix)
-  prove if axis.admits(prefix, index) { state[0] <= index <= state[axis.lows.size] }
 }
 
 proof fn own_sums_lead(axes: [Axis], prefix: [Int]) {
@@ -56,8 +51,6 @@ proof fn own_sums_lead(axes: [Axis], prefix: [Int]) {
   claim state[..own_bounds(axis).size] == own_bounds(axis).map(bound => bound.value_after(prefix))
   claim later_sums(axis, state)
     == all_bounds(axes[prefix.size + 1..]).map(bound => bound.value_after(prefix))
-
-  prove all_bounds(axes[prefix.size..]) == own_bounds(axis) + all_bounds(axes[prefix.size + 1..])
 }
 
 // A rung is in its range just if its index is within each bound.
@@ -67,18 +60,6 @@ proof fn rung_is_inside(axis: Axis, state: [Int], rung: Int) {
   spec index = base_in(axis, state) + rung * axis.step()
   claim (low_in(axis, state) <= rung) == (greatest(state[..axis.lows.size]) <= index)
   claim (rung <= high_in(axis, state)) == (index <= least(state[axis.lows.size..bound_count(axis)]))
-
-  steps_within(-rung, axis.step(), base_in(axis, state) - greatest(state[..axis.lows.size]))
-  steps_within(
-    rung,
-    axis.step(),
-    least(state[axis.lows.size..bound_count(axis)]) - base_in(axis, state),
-  )
-}
-
-proof fn steps_within(count: Int, step: Int, distance: Int) {
-  require step >= 1
-  claim (count <= distance.floor_div(step)) == (count * step <= distance)
 }
 
 // An allowed prefix skips no index.
@@ -90,10 +71,7 @@ proof fn allowed_is_on_rungs(axes: [Axis], prefix: [Int]) {
     earlier = prefix[..prefix.size - 1]
     allowed_is_on_rungs(axes, earlier)
     (distance, step) = (index - base_after(axes, earlier), step_at(axes, earlier.size))
-    prove axes[earlier.size].admits(earlier, index)
     prove distance % step == 0
-    prove distance.floor_div(step) * step == distance
-    prove rungs_of(axes, prefix)[..earlier.size] == rungs_of(axes, earlier)
   }
 }
 
@@ -195,7 +173,6 @@ proof fn allowed_is_counted(
   unfold is_made_from(draft, axes, found, states)
   index_on_rung(axes, rungs, level)
   sums_follow(axes, tuple[..level], rungs[level])
-  prove tuple[..level] + [tuple[level]] == tuple[..level + 1]
   if level < found.size {
     node = found[level][at].item
     next = states[level + 1]

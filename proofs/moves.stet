@@ -259,7 +259,6 @@ proof fn run_sources<rank>(
     tuple = prefix + [run.first[rank - 1] + (at - run.offset) * run.step]
     position_in_run(target, run, at - run.offset)
     tuple_at_slot(target.draft(), rungs_of(target.axes, tuple), rank)
-    prove carry.source_of(at) == source.slot(tuple) and tuple[..rank - 1] == prefix
     if found is some(other) {
       slot_in_run(source, other, tuple)
     } else {
@@ -302,15 +301,11 @@ proof fn common_repeats(pair: Pair, move: Move, piece: Int, extra: Int) {
   start = pair.target.low + to * pair.target.step - pair.source.low
   prove start == from * step
   prove start + move.to_step * pair.target.step == (from + move.from_step) * step
-  prove move.to_step * pair.target.step == move.from_step * step
   apart = pair.target.low + position * pair.target.step - pair.source.low
-  prove apart == (from + piece * move.from_step) * step + extra * pair.target.step
   whole_steps(from + piece * move.from_step, step)
   if extra > 0 and apart % step == 0 {
     earlier = apart / step - piece * move.from_step
-    prove start + extra * pair.target.step == earlier * step
     prove from * step <= earlier * step <= (from + move.from_step) * step
-    prove from <= earlier <= from + move.from_step
     whole_steps(earlier, step)
     prove pair.source_position(to + extra) == earlier
   }
@@ -325,10 +320,8 @@ proof fn pieces_are_common(carry: Carry, pair: Pair, move: Move) {
 
   (from, to) = (move.from - pair.source.offset, move.to - start)
   prove move.to_step * pair.target.step == move.from_step * pair.source.step
-  prove move.from_step > 0 and move.count >= 1
   prove every piece in 0..move.count { carry.has_piece(move, start, piece) } by {
     prove from + piece * move.from_step < pair.source.size
-    prove to + piece * move.to_step < pair.target.size
     common_repeats(pair, move, piece, 0)
     if piece > 0 {
       before = move.to + (piece - 1) * move.to_step
@@ -341,15 +334,7 @@ proof fn pieces_are_common(carry: Carry, pair: Pair, move: Move) {
   prove every at in move.end()..end { carry.source_of(at) is none } by {
     (piece, extra) = ((at - move.to) / move.to_step, (at - move.to) % move.to_step)
     common_repeats(pair, move, piece, extra)
-    prove if extra == 0 {
-      piece >= move.count and piece <= (pair.target.size - 1 - to) / move.to_step
-    }
-
-    prove if extra == 0 { from + piece * move.from_step >= pair.source.size }
   }
-
-  prove to + (move.count - 1) * move.to_step < pair.target.size
-  prove every piece in 0..move.count { carry.has_piece(move, move.to, piece) }
 }
 
 // What's left to cover, once `move` has been found for `start..end`.

@@ -70,47 +70,4 @@ proof fn margins_give_range(
   prove 0 <= least(state[lows_end..sum_at]) - (state[sum_at] + last * step) < step
   rung_is_inside(axis, state, first)
   rung_is_inside(axis, state, first - 1)
-  rung_is_inside(axis, state, last)
-  rung_is_inside(axis, state, last + 1)
-}
-
-proof fn rows_are_steady(
-  axis: Axis,
-  state: [Int],
-  slopes: [Int],
-  size: Int,
-  probe: Int,
-  low: Int,
-  high: Int,
-  steady: Steady,
-) {
-  spec (back, slope) = (steady.first - probe, steady.slope)
-
-  require low <= high, 0 <= steady.first < steady.first + steady.count <= size
-  require every row in back..back + steady.count {
-    has_range(axis, advanced(state, slopes, probe + row), low + row * slope, high + row * slope)
-  }
-
-  claim is_steady(axis, state, slopes, size, steady)
-
-  prove every step in 0..steady.count {
-    moved = advanced(state, slopes, steady.first + step)
-    low_in(axis, moved) == low + back * slope + step * slope
-      and high_in(axis, moved) == high + back * slope + step * slope
-  } by {
-    row = back + step
-    prove has_range(
-      axis,
-      advanced(state, slopes, probe + row),
-      low + row * slope,
-      high + row * slope,
-    )
-  }
-
-  prove has_range(
-    axis,
-    advanced(state, slopes, probe + back),
-    low + back * slope,
-    high + back * slope,
-  )
 }

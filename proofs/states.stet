@@ -120,7 +120,6 @@ proof fn stretch_fits(lines: Lines, stretch: Stretch) {
   require all_fit(lines.state(Point { line: stretch.line, position: stretch.to }))
   claim lines.fit_at(stretch.points())
 
-  first = lines.state(Point { line: stretch.line, position: stretch.from })
   moves_along(
     lines,
     Point { line: stretch.line, position: stretch.from },
@@ -130,13 +129,7 @@ proof fn stretch_fits(lines: Lines, stretch: Stretch) {
     all_fit(lines.state(stretch.points()[count]))
   } by {
     moves_along(lines, Point { line: stretch.line, position: stretch.from }, count)
-    fits_between(first, lines.gains(), count, stretch.to - stretch.from)
   }
-}
-
-proof fn fits_between(state: [Int], slopes: [Int], count: Int, most: Int) {
-  require all_fit(state), all_fit(advanced(state, slopes, most)), 0 <= count <= most
-  claim all_fit(advanced(state, slopes, count))
 }
 
 // Whether each row has the range that its state gives it.
@@ -215,12 +208,6 @@ proof fn steady_from(
 
   spec start = Point { line: stretch.line, position: stretch.from }
   moves_along(lines, start, steady.first)
-  prove every step in 0..steady.count {
-    advanced(lines.state(start), lines.gains(), steady.first + step)
-      == lines.state(Point { line: stretch.line, position: from + step })
-  } by {
-    moves_along(lines, start, steady.first + step)
-  }
 }
 
 // Whether the ranges of the steady states are as a band would have them.
@@ -271,12 +258,5 @@ proof fn steady_with_sum(axis: Axis, state: [Int], slopes: [Int], size: Int, ste
     low_in(axis, short) == low_in(axis, whole) and high_in(axis, short) == high_in(axis, whole)
   } by {
     prove advanced(state[..count], slopes[..count], step) == advanced(state, slopes, step)[..count]
-    ends_without_sum(axis, advanced(state, slopes, step))
   }
-}
-
-proof fn ends_without_sum(axis: Axis, state: [Int]) {
-  require axis.step() == 1, bound_count(axis) <= state.size
-  claim low_in(axis, state[..bound_count(axis)]) == low_in(axis, state)
-  claim high_in(axis, state[..bound_count(axis)]) == high_in(axis, state)
 }
