@@ -416,7 +416,6 @@ fn list_rows(
   claim if succeeds { keeps_starts(old listed, listed) }
 
   var state = List.filled(lines.direction.size, 0)
-  slopes = lines.slopes()
   for at, stretch in stretches {
     invariant lists(listed, axis, lines, earlier + points(stretches[..at]))
 
@@ -428,7 +427,7 @@ fn list_rows(
       if step == 0 {
         lines.write_state(stretch.line, stretch.from, edit state)
       } else {
-        advance(edit state, slopes)
+        lines.advance(edit state)
         proof moves_along(lines, stretch.points()[step - 1], 1)
       }
 
@@ -441,10 +440,14 @@ fn list_rows(
   }
 }
 
-inline fn advance(edit state: [Int], slopes: [i128]) {
-  claim if state.size == slopes.size { state == advanced(old state, slopes, 1) }
+inline fn Lines.advance(self, edit state: [Int]) {
+  claim if state.size == @direction.size { state == advanced(old state, @gains(), 1) }
 
-  for at, slope in slopes { state[at] = Int(state[at] + slope) }
+  if @step == 1 {
+    for at, multiple in @direction { state[at] += multiple }
+  } else {
+    for at, multiple in @direction { state[at] = Int(state[at] + i128(multiple) * @step) }
+  }
 }
 
 // The band that follows the listed rows, and whose first row has this range.
