@@ -140,7 +140,8 @@ pub fn Array.block(self, prefix: [Int]) -> edit [T]? {
   @slots[block.offset..block.offset + block.size]
 }
 
-// Calls `visit` with each run's first tuple and its values, in order, until a call fails.
+// Calls `visit` with each run's first tuple and its values, in order, until a call fails. From one
+// value to the next, the last index goes up by the last of the layout's `steps()`.
 pub fn Array.each_run<T: Owned, rank, E>(self, visit: fn([Int; rank], [T]) fails E) fails E {
   require rank >= 1
 

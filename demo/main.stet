@@ -28,6 +28,24 @@ fn main() {
   // These bounds have more degrees, and fewer orders.
   narrow = Layout.parse(["0 <= n <= 3", "0 <= l <= 40", "max(-l, -1) <= m <= min(l, 1)"])
   print_degree_two("With m from -1 to 1", millihertz.with_layout(narrow, 0.0))
+
+  print_splitting()
+}
+
+// A mode's splitting coefficients have only even degrees s, so the odd ones get no slots.
+fn print_splitting() {
+  layout = Layout.parse(["0 <= l <= 3", "0 <= s <= 2*l, s = 0 mod 2"])
+  Console.print("{layout.size} splitting degrees, in steps of {layout.steps()}")
+
+  // The layout's step says which index each of a run's values has.
+  var weights = Array.filled(layout, 0.0)
+  [_, step] = layout.steps()
+  weights.edit_runs(([_, first_s], edit values) => {
+    for at, edit value in values { value = F64(2 * (first_s + at * step) + 1) }
+  })
+
+  if weights.block([3]) is some(values) { Console.print("For l = 3, 2s + 1 is {values}") }
+  weights.set([3, 1], 1.0) catch e { Console.print("Refused: {e}") }
 }
 
 fn print_degree_two(title: Str, millihertz: Array<F64, 3>) {

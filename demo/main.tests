@@ -12,5 +12,8 @@ test "the demo prints what it's meant to" {
     "Refused: the tuple [0, 2, 3] is outside the array's bounds",
     "After splitting, [0, 2] has 0.290 0.295 0.300 0.305 0.310",
     "With m from -1 to 1, [0, 2] has 0.295 0.300 0.305",
+    "10 splitting degrees, in steps of [1, 2]",
+    "For l = 3, 2s + 1 is [1, 5, 9, 13]",
+    "Refused: the tuple [3, 1] is outside the array's bounds",
   ]
 }
