@@ -149,6 +149,8 @@ pub fn a_run_has_just_its_tuples<rank>(
   claim if layout.has_run(run) { result }
 
   proof if layout.has_run(run) { slot_in_run(layout, run, tuple) }
+  if i128(run.high()) - run.low() != i128(run.size - 1) * run.step { return false }
+
   index = tuple[rank - 1]
   distance = i128(index) - run.low()
   if index < run.low() or index > run.high() or distance % run.step != 0 {
