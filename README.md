@@ -35,14 +35,45 @@ Write a line for each index, outermost first, as `low <= name <= high`. Either `
 
 Tuples are stored in order, with the last index moving fastest. The number of indexes is part of the type, as in `Layout<3>` and `Array<F64, 3>`, and is at least 1.
 
+## Steps
+A line may end with a comma and one condition, `name = sum mod k`. The index then takes just the values in its range for which the index minus the sum is a multiple of k. The name is the line's own index, the sum is written as in a bound, and the step k is a whole number of at least 1.
+
+```stet
+fn main() {
+  // Two modes of degrees a and b only couple where a + b + s is even.
+  couplings = Layout.parse([
+    "0 <= a <= 60",
+    "0 <= b <= 60",
+    "max(a - b, b - a) <= s <= min(a + b, 20), s = a + b mod 2",
+  ])
+
+  Console.print("{couplings.offset([3, 2, 2]) is none}")  // true
+  if couplings.run([3, 2]) is some(run) {
+    Console.print("{run.low()} to {run.high()} by {run.step}")  // 1 to 5 by 2
+  }
+
+  // The layout's step says which index each of a run's values has.
+  var weights = Array.filled(couplings, 0.0)
+  [_, _, step] = couplings.steps()
+  weights.edit_runs(([_, _, first_s], edit values) => {
+    for at, edit value in values { value = F64(2 * (first_s + at * step) + 1) }
+  })
+}
+```
+
+Any index may have a step, or several may. Later bounds and conditions use its true value, and so does every tuple or prefix that you give or get. A skipped value has no slot, and is outside the bounds for every call. A range in which no value fits is empty. `with_layout` works between any steps and remainders, or none.
+
+As records, that condition is `Axis { lows, highs, condition: Condition { sum: Bound { multiples: [1, 1] }, step: 2 } }`. A bad condition fails with a `NotationError` or a `LayoutError` that says what's wrong with it.
+
 ## Calls
 | Layout | What it does |
 |-|-|
 | `Layout.parse(lines)` | Builds the tables. It fails with a `NotationError` or a `LayoutError`. |
-| `Layout.new(axes)` | The same, from `Axis` and `Bound` records in place of text. |
+| `Layout.new(axes)` | The same, from `Axis`, `Bound` and `Condition` records in place of text. |
 | `size`, `table_entries()` | The number of tuples, and the size of the tables, which is the least `max_table_entries` that lets these bounds through. |
+| `steps()` | Each index's step, which is 1 where none was given. |
 | `offset(tuple)`, `tuple(offset)` | Convert each way, or return none outside the bounds. |
-| `runs()`, `run(prefix)` | Every run along the last index, or the one after these other indexes. A `Run` has `first`, `offset`, `size`, `low()`, `high()` and `offset_of(index)`. |
+| `runs()`, `run(prefix)` | Every run along the last index, or the one after these other indexes. A `Run` has `first`, `offset`, `size`, `step`, `low()`, `high()` and `offset_of(index)`, which panics for an index that's skipped or beyond its ends. |
 | `block(prefix)` | The `offset` and `size` of all the tuples that begin with a prefix of any length. |
 
 A Layout holds no values, so it can also locate records in a file or in lists of your own.
@@ -72,15 +103,28 @@ These times are from bench/job/main.stet, with F64 values, on a shared x86-64 ma
 | `edit_runs`, for each value | 1.1 ns | 0.9 ns | 0.8 ns |
 | `with_layout`, for each value | 0.6 ns | 0.8 ns | 0.8 ns |
 
+These are from bench/steps/main.stet, in nanoseconds. Each pair is for a layout with no steps, and then for one of about the same size and shape that has them. The arrays have 3 to 29 million values.
+
+| | Splitting: 3 indexes, 1 with a step | Couplings: 5 indexes, 1 with a step | Band: rows of 5, with a step | 5 indexes, all with steps, in runs of 3 |
+|-|-|-|-|-|
+| `filled_by`, for each value | 1.1, 1.5 | 1.2, 1.5 | 1.5, 1.8 | 1.1, 2.2 |
+| `get`, at random | 31, 47 | 71, 98 | 25, 38 | 58, 96 |
+| `get`, in order | 4.1, 5.8 | 11, 13 | 3.7, 5.4 | 11, 19 |
+| `offset`, at random | 2.7, 4.9 | 12, 15 | 2.1, 4.2 | 11, 21 |
+| `tuple`, at random | 7.1, 9.3 | 20, 27 | 3.3, 5.7 | 23, 41 |
+| `edit_runs`, for each value | 0.5, 0.5 | 0.6, 0.6 | 0.5, 0.6 | 1.1, 2.0 |
+| `with_layout`, to the same conditions | 0.6, 0.5 | 0.5, 0.5 | 0.5, 0.5 | 0.7, 0.7 |
+| `with_layout`, from steps to none | 0.4 | 0.5 | 1.9 | 1.0 |
+
 `with_layout` uses all the cores for a large array with two indexes or more, and takes about three times as long on one. The old array and the new one are both in memory while it runs. Everything else uses one core.
 
-The tables have an entry for each different way that the earlier indexes can set the later bounds. An index that no bound uses needs none, however long it is. One that a bound does use needs at least one for each of its values, even those that lead to no tuple. An entry takes 8 to 32 bytes for the last index, and up to about 64 for the others.
+The tables have an entry for each different way that the earlier indexes can set the later bounds and conditions. An index that no bound or condition uses needs none, however long it is. One that's used needs at least one for each of its values, even those that lead to no tuple. Skipped values take no entries, and no time to build. An entry takes 8 to 32 bytes for the last index, and up to about 64 for the others.
 
 Building takes longer the more bounds there are, in proportion. It also takes more memory if the bounds skip an index, as when `i - 2 <= j <= i + 2` comes after i and then some other index. Each value of i then needs about 32 more bytes for each later bound, until the tables are built.
 
 Two kinds of layout do better:
-- **A band.** If a long stretch of the last index's ranges all have one size and move steadily with the index just before it, as `i - 2 <= j <= i + 2` does, they take no time or memory, and don't count in `table_entries()` or toward `max_table_entries`. That's for a layout's longest such stretch whose ranges move by less than 2^63 in all, if it has at least 65,536 rows or seven eighths of the last index's rows. Outer indexes may cut it into blocks. Other rows are listed one by one, and count.
-- **A layout that fits in 32 bits,** in its size and its indexes, and that has at most about a thousand more prefixes than entries, not counting its last two indexes. Here up to 65,536 of a band's rows count as entries. It gets flat tables, as all three above do. Other layouts' lookups take two or three times as long.
+- **A band.** If a long stretch of the last index's ranges all have one size and move steadily with the index just before it, as `i - 2 <= j <= i + 2` does, they take no time or memory, and don't count in `table_entries()` or toward `max_table_entries`. That's for a layout's longest such stretch whose ranges move by less than 2^63 in all, if it has at least 65,536 rows or seven eighths of the last index's rows. Outer indexes may cut it into blocks. Other rows are listed one by one, and count. With a step, it's the allowed values that have to keep one count and move steadily. They do in `i - 4 <= j <= i + 4, j = i mod 2`, but with `j = 0 mod 2` they zigzag, and aren't a band.
+- **A layout that fits in 32 bits,** in its size and its indexes, and that has at most about a thousand more prefixes than entries, not counting its last two indexes. Here up to 65,536 of a band's rows count as entries. For an index with a step, what has to fit is its number of steps from the condition's sum, so write `j = 3*i mod 10` and not `j = 1000003*i mod 10`. Such a layout gets flat tables, as all those above do. Other layouts' lookups take two or three times as long.
 
 ## The limit on the tables
 `parse` and `new` refuse bounds that need more than `max_table_entries`, which is 25,000,000 by default. They fail with `tables_too_large`, before they take the memory for the extra entries. To raise or lower the limit, pass your own:
@@ -102,34 +146,37 @@ A refusal can take about as much, if the earlier indexes' entries fit the limit 
 The limit doesn't count bounds, and lines with very many of them can take far more memory than this. So if the bounds come from outside, limit their number too, or the length of the lines. Look at `size` before you make an Array.
 
 ## What's proved, and what's tested
-**Proved,** for any bounds that `Layout.new` accepts, in both forms of table, with a band or without:
-- `offset` and `get` return something for just the tuples that the bounds allow, and `set` refuses all the others. The bounds are read in exact arithmetic, so a layout is never wrong because a number wrapped around. `offset` can't panic, whatever tuple it's given.
+**Proved,** for any bounds that `Layout.new` accepts, in both forms of table, with a band or without, and with steps or without:
+- `offset` and `get` return something for just the tuples that the bounds and conditions allow, and `set` refuses all the others. The bounds are read in exact arithmetic, so a layout is never wrong because a number wrapped around. `offset` can't panic, whatever tuple it's given.
+- So a skipped value has no slot, and is never taken for its neighbor. After any prefix, an index's values are whole steps apart, by the step that `steps()` gives.
 - No two tuples share a slot, and the slots are in the tuples' order.
 - There are no holes. `tuple` names an allowed tuple for each offset in `0..size` and for no other, and it and `offset` undo each other.
 - A `set` that's refused changes nothing. Otherwise `get` returns the new value, and every other tuple keeps its own.
-- `with_layout` keeps the value at each tuple that both bounds allow, and gives the fill to each new one.
-- `runs()` covers every slot once, in order. A run from it or from `run` holds just the tuples that it says, and so does a Layout's `block`. Neither `run` nor `block` returns none for a prefix that has a tuple.
+- `with_layout` keeps the value at each tuple that both bounds allow, whatever their steps, and gives the fill to each new one.
+- `runs()` covers every slot once, in order. A run from it or from `run` holds just the tuples that it says, and so does a Layout's `block`. A run's step is the last index's, and its `low()` and `high()` are both allowed values. Neither `run` nor `block` returns none for a prefix that has a tuple.
 - `each_run` and `edit_runs` give every run once, in order, with its own first tuple and values. That's proved with a visitor that only reads them.
 - `values()` has exactly as many values as the layout's `size`, each at its tuple's offset, and an Array's `block` is the part of them that the Layout's `block` names.
 - `filled` puts its value in every slot. `filled_by` gives each tuple the function's value for it, if the function has no effects and edits nothing.
 - `from_values` takes a list, unchanged, exactly when it has as many values as there are slots.
 - `table_entries()` is at most `max_table_entries`. That it counts the right entries is only tested.
 
-Turning the lines of text into bounds is also proved not to panic. To review the claims, read `allows` in bounds.stet, `comes_before` in proofs/order.stet, the laws in proved.stet, and the claims on `Layout.new`, `Layout.parse`, `Layout.offset`, `Layout.tuple`, `Runs.next`, `Array.filled`, `Array.filled_by`, `Array.from_values`, `Array.set` and `Array.with_layout`. The claims on other functions, and the rest of proofs/, are steps toward those.
+Turning the lines of text into bounds is also proved not to panic. To review the claims, read `allows` in bounds.stet, `comes_before` in proofs/order.stet, the laws in proved.stet, and the claims on `Layout.new`, `Layout.parse`, `Layout.steps`, `Layout.offset`, `Layout.tuple`, `Runs.next`, `Array.filled`, `Array.filled_by`, `Array.from_values`, `Array.set` and `Array.with_layout`. The claims on other functions, and the rest of proofs/, are steps toward those.
 
 **Where the proofs stop**
 - They're made for each number of indexes and type of value in turn. The claims on the calls are proved for Int with 1 to 5 and 16 indexes, and most of them for F64 with 2, 3 and 5. The laws that follow from them, in proved.stet, are proved with 1, 3 and 16.
-- Apart from `offset` and the reading of text, they're about calls that return. That the other calls end, and don't panic, is only tested. Their indexing and arithmetic are checked at run time, so a bug there would panic, and not wrap around or read out of range.
+- Apart from `offset` and the reading of text, they're about calls that return. That the other calls end, and don't panic, is only tested. Their indexing and arithmetic are checked at run time, so a bug there would panic, and not wrap around or read out of range. The exception is the sums for steps, which may wrap on the way, and are proved to come out exact.
 - They don't say that any bounds are accepted, or how much memory a refusal takes, so those are only tested too.
 - They assume that `with_layout` gives the same result on several cores as on one. test/carry.stet and test/job.sh try that on large arrays.
 
 **Only tested,** mostly against a plain listing of the allowed tuples:
-- A line of text means what's written. That's tried on generated lines, and on every sum of up to five words from a small set.
+- A line of text means what's written. That's tried on generated lines and conditions, and on every sum of up to five words from a small set.
 - `Layout.new` accepts valid bounds, and refuses those whose sums or size don't fit in an Int, or whose tables pass `max_table_entries`.
+- A bad condition is refused with the right message, and a run's `offset_of` panics for a skipped index.
 - `filled_by` calls its function once for each tuple, in order.
 - What a visitor changes in `edit_runs` ends up in the array, and a visit stops at its first failure.
 - `table_entries()` counts the entries as described above, and is the least limit that lets the bounds through.
 - Bounds that are over the limit, be it the default or the caller's, are refused before the extra entries take memory. limit.tests tries that under a limit on memory, and test/limit.stet tries the default at full size.
+- A band with a step is found, and skipped values take no time to build. The times above are only measured.
 - Bands and unused indexes take little memory, and thousands of bounds on a few entries take little time. costs.tests builds them under limits on both.
 
-The tests of the layouts and the carry use random bounds with up to five indexes, in both forms of table. They include bands, and any index near the limits of 32 bits. Those of the layouts also have large uneven tables, and indexes at the ends of Int.
+The tests of the layouts and the carry use random bounds with up to five indexes, in both forms of table. They include bands, steps on any index, huge steps, and any index near the limits of 32 bits. Those of the layouts also have large uneven tables, and indexes at the ends of Int.
