@@ -4,7 +4,6 @@
 // skipped value lies between two rungs. Any other index has a base of 0 and a step of 1.
 part proofs/ladders
 
-import hint
 import ./bounds { Axis, Condition, Step }
 import ./rows { fits }
 
@@ -145,6 +144,7 @@ inline fn Ladders.sheet_of(self, rungs: [Int; rank]) -> SheetSums<rank> {
   SheetSums { rungs, sums }
 }
 
+// Adds the last two rungs to their sheet's sums.
 inline fn Ladders.finish(self, sheet: SheetSums<rank>, rungs: [Int; rank]) -> [Int; rank] {
   spec is_ready = sheet.is_right(@axes)
     and sheet.rungs[..max(rank - 2, 0)] == rungs[..max(rank - 2, 0)]
@@ -196,7 +196,6 @@ inline fn Ladder.base_after(self, earlier: [Int]) -> Int {
 
   var sum = @constant
   for used, index in earlier { sum = add_times(sum, @multiples[used], index) }
-
   sum
 }
 
@@ -217,7 +216,7 @@ inline fn Ladder.rung_of(self, earlier: [Int], index: Int) -> Int? {
   base = @base_after(earlier)
   prove if fits(@sum_after(earlier)) { base == @sum_after(earlier) }
   distance = index.checked_sub(base) else {
-    hint.cold_path()
+    // They're more than half of Int apart, which is rare enough to divide.
     if index.floor_mod(@step) != base.floor_mod(@step) { return none }
     return index.floor_div(@step) - base.floor_div(@step)
   }

@@ -11,6 +11,7 @@ pub fn Layout.runs(self) -> Runs<rank> {
 }
 
 // `strip` is the latest one that had several runs, and `step` of them have been returned.
+// `latest` is only used if the layout has ladders.
 pub type Runs<rank> {
   strips: Strips<rank>,
   strip: Strip = Strip {},
