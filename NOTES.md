@@ -1,7 +1,7 @@
 # Notes
 
 ## Open questions about the spec
-None.
+- Should an `abs` that widens a range be allowed, as in `0 <= k <= abs(m)` or `-abs(m) <= k <= 0`? The ticket lets an `abs` have either sign, but keeps the records and the tables as they are. The first line means `k <= max(m, -m)`, where k has to meet just one of two bounds, and no records can say that. Reading it as two bounds would break rule 7, so for now it's refused, with a message that says why. That goes by the line alone, so it's refused even if the earlier ranges keep m from changing sign.
 
 ## Rules that must always hold
 1. Every allowed tuple has a slot, and shares it with no other tuple.
@@ -13,6 +13,7 @@ None.
 7. A line of text allows just the indexes that make it true as arithmetic, or else it's refused.
 8. Bounds that are otherwise valid are accepted exactly when their `table_entries()` is within the limit, and a band's length never counts against it.
 9. An index takes just the values in its range that meet its condition. A skipped value never has a slot, and is never taken for its neighbor.
+10. A line with `abs` gives the same layout as the same bounds spelled out by hand, with no more table entries.
 
 ## Other rules that a user would notice
 - Settled by the owner: a range may have several bounds on a side, and an index has to meet them all.
@@ -30,3 +31,7 @@ None.
 - A multiple needs its `*`, so `2l` is refused.
 - `mod` isn't reserved. In a condition it's the keyword where it follows a whole sum, and it needs a space on each side.
 - A step is one number that fits in an Int, so `mod 2*3` is refused.
+- An `abs` is accepted with either sign if its sum is a constant, as in `m <= abs(-3)` or `m <= abs(l - l)`, or if its multiple is 0. It still counts as the bound's one `abs`.
+- `abs` is the function where a `(` follows it, with or without spaces, and otherwise it's an index. If there's no such index, the message says how to write the function.
+- An `abs` can't be multiplied by an index, even if its sum is a constant.
+- The sum in an `abs`, the rest of its bound, and the bounds that they're spelled out as must each have numbers that fit in an Int, or the line is refused with `number_too_large`. The rule for `bound_overflows` applies to the spelled-out bounds.
