@@ -1,12 +1,13 @@
 // Reads bounds that are written as on paper, such as "-l <= m <= l".
 //
 //     line      = lows ("<=" | "<") name ("<=" | "<") highs ["," condition]
-//     lows      = sum | "max(" sum {"," sum} ")"
-//     highs     = sum | "min(" sum {"," sum} ")"
+//     lows      = bound | "max(" bound {"," bound} ")"
+//     highs     = bound | "min(" bound {"," bound} ")"
 //     condition = name "=" sum " mod " digits
-//     sum       = term {("+" | "-") term}
-//     term      = factor {"*" factor}, with at most one name
-//     factor    = {"+" | "-"} (digits | name)
+//     bound     = term {("+" | "-") term}, with at most one abs
+//     sum       = a bound with no abs
+//     term      = factor {"*" factor}, with at most one name or abs
+//     factor    = {"+" | "-"} (digits | name | "abs(" sum ")")
 import ./bounds { Axis, Bound, Condition }
 
 must not panic
@@ -22,6 +23,12 @@ pub type Mistake =
   | other_index(Text)
   | bad_step(Text)
   | second_condition
+  | bad_abs
+  | abs_times_index
+  | second_abs
+  | nested_abs
+  | abs_in_condition
+  | abs_widens(Text)
 
 pub data NotationError { line: Text, mistake: Mistake }
 
@@ -38,6 +45,14 @@ NotationError is Shown {
       :other_index(name) => "a condition has to be on the line's own index, and not on `{name}`"
       :bad_step(step) => "a condition's step has to be an Int of at least 1, and not `{step}`"
       :second_condition => "a line can only have one condition"
+      :bad_abs => "`abs` takes one sum in parentheses, as in `abs(a - b)`"
+      :abs_times_index => "`abs` can only be multiplied by a whole number"
+      :second_abs => "a bound can only have one `abs`"
+      :nested_abs => "an `abs` can't have another inside it"
+      :abs_in_condition => "a condition's sum can't have an `abs`"
+      :abs_widens(bound) =>
+        "`abs` can only be added to a lower bound or subtracted from an upper one, and `{bound}` "
+          + "widens the range instead"
     }
 
     "in `{@line}`: {reason}"
@@ -45,6 +60,12 @@ NotationError is Shown {
 }
 
 const name_bytes = ascii_set_where(c => c is 'a'..='z' | 'A'..='Z' | '0'..='9' | '_' | '\'')
+
+// `inward` is the direction in which a bound on that side narrows the range.
+table Side | function: Str | inward: Int {
+  lower    | "max"         | 1
+  upper    | "min"         | -1
+}
 
 // Reads one line for each index, outermost first.
 pub fn parse_axes<rank>(lines: [Str; rank]) -> [Axis; rank] fails NotationError {
@@ -68,9 +89,8 @@ fn parse_line(line: Str, names: [Str]) -> (Str, Axis) {
 
   (high_side, ending) = cut_condition(right.trim_prefix("="))
 
-  // Indexes are whole numbers, so `<` is `<=` with the bound moved in by one.
-  lows = parse_side(left, "max", if middle.starts_with("=") { 0 } else { 1 }, names)
-  highs = parse_side(high_side, "min", if right.starts_with("=") { 0 } else { -1 }, names)
+  lows = parse_side(left, :lower, not middle.starts_with("="), names)
+  highs = parse_side(high_side, :upper, not right.starts_with("="), names)
   condition = ending else return (name, Axis { lows, highs })
   (name, Axis { lows, highs, condition: parse_condition(condition, name, names) })
 }
@@ -97,8 +117,10 @@ fn parse_condition(text: Str, name: Str, names: [Str]) -> Condition {
   if not is_name(left.trim()) { fail Mistake.not_a_condition }
   if left.trim() != name { fail Mistake.other_index(left.trim()) }
 
-  (sum, step) = cut_at_mod(right) else fail Mistake.not_a_condition
-  Condition { sum: parse_sum(sum, 0, names), step: parse_step(step.trim()) }
+  (terms, step) = cut_at_mod(right) else fail Mistake.not_a_condition
+  (sum, abs) = parse_terms(terms, 0, names)
+  if abs is not none { fail Mistake.abs_in_condition }
+  Condition { sum, step: parse_step(step.trim()) }
 }
 
 // An index may be called `mod` too, so this looks for the first one that comes after a whole term.
@@ -129,9 +151,11 @@ fn is_name(word: Str) -> Bool {
   word.get(0) is some(first) and first.is_letter() and word.bytes.all(c => name_bytes.has(c))
 }
 
-fn parse_side(side: Str, function: Str, margin: Int, names: [Str]) -> List<Bound> {
-  sums = arguments_of(side, function) else return [parse_sum(side, margin, names)]
-  sums.split(',').map(sum => parse_sum(sum, margin, names))
+fn parse_side(text: Str, side: Side, is_strict: Bool, names: [Str]) -> List<Bound> {
+  // Indexes are whole numbers, so `<` is `<=` with the bound moved in by one.
+  margin = if is_strict { side.inward } else { 0 }
+  bounds = arguments_of(text, side.function) else return parse_bound(text, side, margin, names)
+  bounds.split(',').list().flat_map(bound => parse_bound(bound, side, margin, names))
 }
 
 // Returns what's between the parentheses, if the text is a call of that function.
@@ -142,29 +166,90 @@ fn arguments_of(text: Str, function: Str) -> Str? {
   (try rest.trim().strip_prefix("(")).strip_suffix(")")
 }
 
-// Reads a sum, and adds `margin` to it.
-fn parse_sum(sum: Str, margin: Int, names: [Str]) -> Bound {
-  var constant = margin, multiples = List.filled(names.size, 0), rest = sum.trim()
-  loop {
-    term = take_term(edit rest, names) else fail Mistake.not_a_sum(sum.trim())
-    edit total = if term.index is some(index) { multiples[index] } else { constant }
-    total = total.checked_add(term.multiple) else fail Mistake.number_too_large
+// Cuts at the first `mark` that isn't between parentheses.
+fn cut_outside(text: Str, mark: u8) -> (Str, Str)? {
+  from text
 
-    // A sign is left for the next term to read.
-    if rest.is_empty() { return Bound { constant, multiples } }
-    if rest[0] is not '+' | '-' { fail Mistake.not_a_sum(sum.trim()) }
+  var depth = 0
+  for at, byte in text.bytes {
+    if byte == mark and depth <= 0 {
+      return (try text.slice(0, at), try text.slice(at + 1, text.size))
+    }
+
+    if byte == '(' { depth += 1 } else if byte == ')' { depth -= 1 }
+  }
+
+  none
+}
+
+// Reads a bound, and adds `margin` to it. One that has an `abs` may come out as two.
+fn parse_bound(text: Str, side: Side, margin: Int, names: [Str]) -> List<Bound> {
+  (outside, abs) = parse_terms(text, margin, names)
+  Abs { multiple, sum } = abs else return [outside]
+  (inside, nested) = parse_terms(sum, 0, names)
+  if nested is not none { fail Mistake.nested_abs }
+  spell_out(outside, multiple, inside, side) else fail Mistake.abs_widens(text.trim())
+}
+
+// Returns plain bounds that together say what `outside + multiple * abs(inside)` does. That's none
+// if the `abs` widens the range: `k <= abs(m)` asks k to meet either of two bounds, and not both.
+fn spell_out(outside: Bound, multiple: Int, inside: Bound, side: Side) -> List<Bound>? {
+  if multiple == 0 or inside.multiples.all(each => each == 0) {
+    return [plus_multiple(outside, i128(multiple) * inside.constant.sign(), inside)]
+  }
+
+  if multiple.sign() != side.inward { return none }
+  [plus_multiple(outside, multiple, inside), plus_multiple(outside, -i128(multiple), inside)]
+}
+
+// Returns `bound + multiple * other`.
+fn plus_multiple(bound: Bound, multiple: i128, other: Bound) -> Bound {
+  require -(1 << 63) <= multiple <= 1 << 63
+
+  Bound {
+    constant: to_number(bound.constant + multiple * other.constant),
+    multiples: List.filled_by(
+      max(bound.multiples.size, other.multiples.size),
+      at => to_number(bound.multiple_of(at) + multiple * other.multiple_of(at)),
+    ),
   }
 }
 
-// A multiple of an index, or with no index, a constant.
-type Term { multiple: Int, index: Size? }
+fn to_number(exact: i128) -> Int { Int.of(exact) else fail Mistake.number_too_large }
+
+// The term `multiple * abs(sum)`, whose sum is still to be read.
+type Abs { multiple: Int, sum: Text }
+
+// Adds up `margin` and the terms, apart from any `abs`, which it returns beside them.
+fn parse_terms(text: Str, margin: Int, names: [Str]) -> (Bound, Abs?) {
+  var constant = margin, multiples = List.filled(names.size, 0), rest = text.trim()
+  var abs: Abs? = none
+  loop {
+    term = take_term(edit rest, names) else fail Mistake.not_a_sum(text.trim())
+    match term.unit {
+      :one => constant = to_number(i128(constant) + term.multiple)
+      :index(index) => multiples[index] = to_number(i128(multiples[index]) + term.multiple)
+      :abs(_) if abs is not none => fail Mistake.second_abs
+      :abs(sum) => abs = Abs { multiple: term.multiple, sum }
+    }
+
+    // A sign is left for the next term to read.
+    if rest.is_empty() { return (Bound { constant, multiples }, abs) }
+    if rest[0] is not '+' | '-' { fail Mistake.not_a_sum(text.trim()) }
+  }
+}
+
+type Term { multiple: Int, unit: Unit }
+
+// What a term is a multiple of.
+type Unit = one | index(Size) | abs(Text)
 
 // Takes a term off the front of `rest`. Signs may repeat, so that a negative number can be
 // interpolated anywhere, as in "l - {shift}".
 fn take_term(edit rest: Str, names: [Str]) -> Term? {
-  claim if succeeds and result is some(term) and term.index is some(index) { index < names.size }
+  claim if succeeds and result is some(term) and term.unit is :index(index) { index < names.size }
 
-  var term = Term { multiple: 1, index: none }
+  var term = Term { multiple: 1, unit: :one }
   loop {
     var is_negative = false
     while rest.get(0) is some(sign) and sign is '+' | '-' {
@@ -176,9 +261,17 @@ fn take_term(edit rest: Str, names: [Str]) -> Term? {
     word = try rest.slice(0, end)
     rest = (try rest.slice(end, rest.size)).trim_start()
 
+    // An index may be called `abs` too, but no parenthesis follows an index.
     var number: u64 = 1
-    if is_name(word) and term.index is none {
-      term.index = names.find(word) else fail Mistake.unknown_name(word)
+    if word == "abs" and (rest.starts_with("(") or not names.has(word)) {
+      sum = take_argument(edit rest) else fail Mistake.bad_abs
+      if term.unit is :index(_) { fail Mistake.abs_times_index }
+      if term.unit is :abs(_) { fail Mistake.second_abs }
+      term.unit = :abs(sum)
+    } else if is_name(word) and term.unit is :abs(_) {
+      fail Mistake.abs_times_index
+    } else if is_name(word) and term.unit is :one {
+      term.unit = :index(names.find(word) else fail Mistake.unknown_name(word))
     } else if not word.is_empty() and word.bytes.all(c => c.is_digit()) {
       number = word.to_u64() else fail Mistake.number_too_large
     } else {
@@ -186,9 +279,15 @@ fn take_term(edit rest: Str, names: [Str]) -> Term? {
     }
 
     product = i128(term.multiple) * number
-    term.multiple =
-      Int.of(if is_negative { -product } else { product }) else fail Mistake.number_too_large
-
+    term.multiple = to_number(if is_negative { -product } else { product })
     rest = (rest.strip_prefix("*") else return term).trim_start()
   }
+}
+
+// Takes a pair of parentheses off the front of `rest`, if there's just one argument between them.
+fn take_argument(edit rest: Str) -> Text? {
+  (argument, after) = try cut_outside(try rest.strip_prefix("("), ')')
+  if argument.is_blank() or cut_outside(argument, ',') is not none { return none }
+  rest = after.trim_start()
+  argument
 }

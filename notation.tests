@@ -111,6 +111,69 @@ test "a line has one condition, which is on its own index and uses earlier ones"
   expect mistake_after_range("c = {Int.max_value()} + 1 mod 2") == :number_too_large
 }
 
+test "an abs is read as the bounds that spell it out" {
+  for (short, long) in [
+    ("abs(a - b) <= c <= 9", "max(a - b, b - a) <= c <= 9"),
+    ("b + 2 * abs ( a - 1 )*3 < c <= 9", "max(b + 6*a - 6, b - 6*a + 6) < c <= 9"),
+    ("0 <= c < a - abs(b) + 1", "0 <= c < min(a - b + 1, a + b + 1)"),
+    ("1 - -abs(-a) <= c <= abs(b)*-2", "max(1 - a, 1 + a) <= c <= min(-2*b, 2*b)"),
+  ] {
+    expect third(short) == third(long)
+  }
+}
+
+test "an abs that widens the range is refused" {
+  high = each("abs(a)", "a + 2*abs(a - b)", "9 - -abs(b - 1)")
+  expect mistake_in("0 <= c <= {high}") == :abs_widens(high)
+  expect mistake_in("3 - abs(a) < c <= 9") == :abs_widens("3 - abs(a)")
+}
+
+test "an abs that's a constant may have either sign" (number: i32) {
+  size = Int(number).abs()
+  expect third("-abs({number}) <= c <= a + 2*abs({number} + b - b)")
+    == third("-{size} <= c <= a + 2*{size}")
+  expect third("0*abs(a) <= c <= b + 0*abs(a)") == third("0 <= c <= b")
+}
+
+test "an abs takes one sum, in parentheses" {
+  low = each("abs", "abs a", "abs -a", "abs[a]", "abs a)", "abs( )", "abs(a,)", "abs((a)", "2*abs(")
+  expect mistake_in("{low} <= c <= 9") == :bad_abs
+}
+
+test "what's in an abs and around it has to be a sum" {
+  for sum in ["a*b", "(a)", "a -", "é"] {
+    expect mistake_in("abs({sum}) <= c <= 9") == :not_a_sum(sum)
+  }
+
+  for low in ["2abs(a)", "2 abs(a)", "abs(a)2", "abs(a))", "abs(a)/2", "(abs(a))"] {
+    expect mistake_in("{low} <= c <= 9") == :not_a_sum(low)
+  }
+}
+
+test "a bound has one abs, which no index multiplies" {
+  expect mistake_in("{each("abs(a)*abs(b)", "0*abs(a) + abs(1)")} <= c <= 9") == :second_abs
+  expect mistake_in("{each("abs(a)*b", "a*2*abs(3)")} <= c <= 9") == :abs_times_index
+  expect mistake_in("abs(1 - 2*abs(3)) <= c <= 9") == :nested_abs
+  expect mistake_after_range("c = 1 + {each("abs(a)", "0*abs(3)")} mod 2") == :abs_in_condition
+}
+
+test "an abs is refused if its spelled-out numbers don't fit, and not if only a product doesn't" {
+  (least, most) = (Int.min_value(), Int.max_value())
+  for low in ["abs({least})", "abs({least}*a)", "2*abs(a + {most})", "abs({most}*a) + a"] {
+    expect mistake_in("{low} <= c <= 0") == :number_too_large
+  }
+
+  expect mistake_in("abs(a + {most}) < c <= 0") == :number_too_large
+  expect mistake_in("0 <= c <= {least}*abs({least}*a)") == :number_too_large
+  expect third("-abs({least}) <= c <= abs({least}) - 1") == third("{least} <= c <= {most}")
+}
+
+test "abs is an index wherever no parenthesis follows it" {
+  with_name = parse_axes(["0 <= abs <= 3", "-abs <= m <= 2*abs + abs*3, m = abs mod 2"])
+  expect with_name == parse_axes(["0 <= l <= 3", "-l <= m <= 2*l + l*3, m = l mod 2"])
+  expect parse_axes(["0 <= abs_l <= 3", "abs_l <= m <= 3"])[1].lows == [Bound { multiples: [1] }]
+}
+
 // The rest of this file checks that a line means what's written, without reading its text back.
 
 const earlier_names = ["l", "l'", "max", "min_2"]

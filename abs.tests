@@ -1,0 +1,53 @@
+// Layouts whose bounds have an `abs`. notation.tests tries how the text is read.
+import ./layout { Layout, Run }
+
+test "the triangle rule is written with abs" {
+  layout = Layout.parse(["0 <= a <= 3", "0 <= b <= 3", "abs(a - b) <= s <= a + b"])
+  expect layout.size == 44 and layout.table_entries() == 21
+  expect layout.run([1, 3]) == Run { first: [1, 3, 2], offset: 11, size: 3, step: 1 }
+  expect layout.tuple(30) == [3, 1, 3] and layout.offset([1, 3, 1]) is none
+}
+
+test "an abs may be subtracted from an upper bound" {
+  layout = Layout.parse(["0 <= l <= 3", "-l <= m <= l", "0 <= k <= l - abs(m)"])
+  expect layout.size == 30
+  expect layout.run([3, -1]) == Run { first: [3, -1, 0], offset: 17, size: 3, step: 1 }
+}
+
+test "an abs may have a multiple, among other terms" {
+  layout = Layout.parse(["-2 <= m <= 4", "2*abs(m - 1) - 1 <= n <= 4"])
+  expect layout.size == 18 and layout.offset([1, -1]) == 6
+  expect layout.tuple(0) == [-1, 3] and layout.tuple(17) == [3, 4]
+}
+
+test "an index may be called abs" {
+  layout = Layout.parse(["0 <= abs <= 3", "abs(abs - 2) <= m <= abs"])
+  expect layout.size == 7 and layout.tuple(0) == [1, 1]
+}
+
+fn outcome_of(line: Str) -> Text {
+  layout = Layout.parse(["0 <= l <= 3", line]) catch error {
+    return "{error}".trim_prefix("in `{line}`: ")
+  }
+
+  "{layout.size} tuples"
+}
+
+test "a refusal says what's wrong with the abs" {
+  for line in ["abs() <= m <= l", "abs(l, 2) <= m <= l", "abs(l - 1 <= m <= l"] {
+    expect outcome_of(line) == "`abs` takes one sum in parentheses, as in `abs(a - b)`"
+  }
+
+  expect outcome_of("abs(m) <= m <= l") == "`m` isn't an earlier index"
+  expect outcome_of("l*abs(l) <= m <= 9") == "`abs` can only be multiplied by a whole number"
+  expect outcome_of("abs(abs(l) - 1) <= m <= l") == "an `abs` can't have another inside it"
+  expect outcome_of("abs(l) + abs(l - 1) <= m <= 9") == "a bound can only have one `abs`"
+  expect outcome_of("0 <= m <= l, m = abs(l) mod 2") == "a condition's sum can't have an `abs`"
+  expect outcome_of("0 <= m <= abs(l - 1)")
+    == "`abs` can only be added to a lower bound or subtracted from an upper one, and "
+      + "`abs(l - 1)` widens the range instead"
+}
+
+test "a spelled-out bound whose sum overflows is refused" {
+  expect outcome_of("{Int.max_value()}*abs(l) <= m <= 0") == "a bound's sum doesn't fit in an Int"
+}
