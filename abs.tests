@@ -8,10 +8,37 @@ test "the triangle rule is written with abs" {
   expect layout.tuple(30) == [3, 1, 3] and layout.offset([1, 3, 1]) is none
 }
 
+test "a line with an abs may end with a condition" {
+  layout = Layout.parse([
+    "0 <= a <= 60",
+    "0 <= b <= 60",
+    "abs(a - b) <= s <= min(a + b, 20), s = a + b mod 2",
+    "-s <= t <= s",
+  ])
+
+  expect layout.size == 315_546 and layout.table_entries() == 3804
+  expect layout.offset([3, 2, 3, -3]) == 2664
+}
+
+test "each bound in a max may have an abs" {
+  layout = Layout.parse([
+    "0 <= a <= 60",
+    "-a <= p <= a",
+    "0 <= b <= 60",
+    "-b <= q <= b",
+    "max(abs(a - b), abs(p + q)) <= s <= a + b",
+  ])
+
+  expect layout.size == 675_677_053
+}
+
 test "an abs may be subtracted from an upper bound" {
   layout = Layout.parse(["0 <= l <= 3", "-l <= m <= l", "0 <= k <= l - abs(m)"])
   expect layout.size == 30
   expect layout.run([3, -1]) == Run { first: [3, -1, 0], offset: 17, size: 3, step: 1 }
+
+  line = "0 <= k <= min(l - abs(m), 2), k = 0 mod 2"
+  expect Layout.parse(["0 <= l <= 3", "-l <= m <= l", line]).size == 20
 }
 
 test "an abs may have a multiple, among other terms" {

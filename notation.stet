@@ -100,10 +100,7 @@ fn parse_line(line: Str, names: [Str]) -> (Str, Axis) {
 fn cut_condition(text: Str) -> (Str, Str?) {
   from text
 
-  start = if text.cut(',').0.has('(') { text.find_or_end(')') } else { 0 }
-  if text.slice(start, text.size)?.find(',') is some(comma)
-      and text.slice(0, start + comma) is some(highs)
-      and text.slice(start + comma + 1, text.size) is some(ending)
+  if cut_outside(text, ',') is some((highs, ending))
       and (ending.has('=') or ending.words().has("mod")) {
     return (highs, ending)
   }
@@ -154,8 +151,14 @@ fn is_name(word: Str) -> Bool {
 fn parse_side(text: Str, side: Side, is_strict: Bool, names: [Str]) -> List<Bound> {
   // Indexes are whole numbers, so `<` is `<=` with the bound moved in by one.
   margin = if is_strict { side.inward } else { 0 }
-  bounds = arguments_of(text, side.function) else return parse_bound(text, side, margin, names)
-  bounds.split(',').list().flat_map(bound => parse_bound(bound, side, margin, names))
+  var rest = arguments_of(text, side.function) else return parse_bound(text, side, margin, names)
+  var bounds = List<Bound>()
+  while cut_outside(rest, ',') is some((bound, after)) {
+    bounds.append(parse_bound(bound, side, margin, names))
+    rest = after
+  }
+
+  bounds + parse_bound(rest, side, margin, names)
 }
 
 // Returns what's between the parentheses, if the text is a call of that function.

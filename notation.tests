@@ -117,6 +117,9 @@ test "an abs is read as the bounds that spell it out" {
     ("b + 2 * abs ( a - 1 )*3 < c <= 9", "max(b + 6*a - 6, b - 6*a + 6) < c <= 9"),
     ("0 <= c < a - abs(b) + 1", "0 <= c < min(a - b + 1, a + b + 1)"),
     ("1 - -abs(-a) <= c <= abs(b)*-2", "max(1 - a, 1 + a) <= c <= min(-2*b, 2*b)"),
+    ("max(abs(a), 1, abs(b)) < c <= 9", "max(a, -a, 1, b, -b) < c <= 9"),
+    ("0 <= c < 3 - abs(a), c = b mod 2", "0 <= c < min(3 - a, 3 + a), c = b mod 2"),
+    ("0 <= c <= min(-abs(a), -abs(b)), c = b mod 2", "0 <= c <= min(-a, a, -b, b), c = b mod 2"),
   ] {
     expect third(short) == third(long)
   }
@@ -126,6 +129,8 @@ test "an abs that widens the range is refused" {
   high = each("abs(a)", "a + 2*abs(a - b)", "9 - -abs(b - 1)")
   expect mistake_in("0 <= c <= {high}") == :abs_widens(high)
   expect mistake_in("3 - abs(a) < c <= 9") == :abs_widens("3 - abs(a)")
+  expect mistake_in("max(abs(a), -abs(b)) <= c <= 9") == :abs_widens("-abs(b)")
+  expect mistake_in("0 <= c <= min(abs(a), 9), c = 0 mod 2") == :abs_widens("abs(a)")
 }
 
 test "an abs that's a constant may have either sign" (number: i32) {
@@ -138,6 +143,15 @@ test "an abs that's a constant may have either sign" (number: i32) {
 test "an abs takes one sum, in parentheses" {
   low = each("abs", "abs a", "abs -a", "abs[a]", "abs a)", "abs( )", "abs(a,)", "abs((a)", "2*abs(")
   expect mistake_in("{low} <= c <= 9") == :bad_abs
+}
+
+test "a comma in an abs ends neither the bound nor the range" {
+  high = each("-abs(a, 2)", "min(-abs(a, 2), 1)", "min(1, -abs(a, 2))", "-abs(a")
+  expect mistake_in("0 <= c <= {high}{each("", ", c = 0 mod 2")}") == :bad_abs
+  expect mistake_in("0 <= c <= min(1, -abs(a)") == :bad_abs
+
+  // Here it's the `min` that isn't closed, so the mistake is the one that it is with no `abs`.
+  expect mistake_in("0 <= c <= min(1, {each("-abs(a)", "a")}, c = 0 mod 2") == :unknown_name("min")
 }
 
 test "what's in an abs and around it has to be a sum" {
