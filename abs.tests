@@ -1,5 +1,7 @@
 // Layouts whose bounds have an `abs`. notation.tests tries how the text is read.
+import sim
 import ./layout { Layout, Run }
+import ./notation { NotationError }
 
 test "the triangle rule is written with abs" {
   layout = Layout.parse(["0 <= a <= 3", "0 <= b <= 3", "abs(a - b) <= s <= a + b"])
@@ -77,4 +79,80 @@ test "a refusal says what's wrong with the abs" {
 
 test "a spelled-out bound whose sum overflows is refused" {
   expect outcome_of("{Int.max_value()}*abs(l) <= m <= 0") == "a bound's sum doesn't fit in an Int"
+}
+
+// A constant, and the multiples of a and b.
+type Sum { constant: Int, a: Int, b: Int }
+
+fn Sum.random() -> Sum {
+  Sum { constant: Sim.below(9) - 4, a: Sim.below(5) - 2, b: Sim.below(5) - 2 }
+}
+
+fn Sum.at(self, a: Int, b: Int) -> Int { @constant + @a * a + @b * b }
+
+fn Sum.written(self, times: Int = 1) -> Text {
+  "{times}*{@constant} + {times}*{@a}*a + {times}*{@b}*b"
+}
+
+// The bound `outside + multiple * abs(inside)`.
+type AbsBound { outside: Sum, multiple: Int, inside: Sum }
+
+// Bounds whose constants are some way apart leave most ranges with something in them.
+fn AbsBound.random(multiple: Int, constant: Int) -> AbsBound {
+  AbsBound { outside: Sum { ..Sum.random(), constant }, multiple, inside: Sum.random() }
+}
+
+fn AbsBound.at(self, a: Int, b: Int) -> Int {
+  @outside.at(a, b) + @multiple * @inside.at(a, b).abs()
+}
+
+fn AbsBound.written(self) -> Text {
+  "{@outside.written()} + {@multiple}*abs({@inside.written()})"
+}
+
+fn AbsBound.by_hand(self) -> Text {
+  [-@multiple, @multiple].map(times => "{@outside.written()} + {@inside.written(times)}").join(", ")
+}
+
+fn with_third(line: Str) -> Layout<4> {
+  Layout.parse(["-3 <= a <= 3", "-2 <= b <= a + 2", line, "0 <= d <= 1"])
+}
+
+fn tuples_of<rank>(layout: Layout<rank>) -> List<[Int; rank]?> {
+  List.filled_by(layout.size, offset => layout.tuple(offset))
+}
+
+test "a line with abs has the layout that's spelled out by hand, in no more entries" (_run: u64) {
+  (low, high) = (AbsBound.random(Sim.below(3), -5), AbsBound.random(-Sim.below(3), 6))
+  ending = sim.one_of(["", ", c = {Sum.random().written()} mod {1 + Sim.below(3)}"])
+  short = with_third("{low.written()} <= c < {high.written()}{ending}")
+  long = with_third("max({low.by_hand()}) <= c < min({high.by_hand()}){ending}")
+  expect tuples_of(short) == tuples_of(long) and short.table_entries() <= long.table_entries()
+}
+
+test "whatever its sign, an abs is read as arithmetic has it, or refused" (_run: u64) {
+  (low, high) = (AbsBound.random(Sim.below(4) - 1, -5), AbsBound.random(1 - Sim.below(4), 6))
+  line = "{low.written()} <= c <= {high.written()}"
+  if (low.multiple < 0 and (low.inside.a, low.inside.b) != (0, 0))
+      or (high.multiple > 0 and (high.inside.a, high.inside.b) != (0, 0)) {
+    expect with_third(line) fails NotationError { mistake: :abs_widens(_), .. }
+    return
+  }
+
+  var expected = List<[Int; 4]?>()
+  for a in -3..=3 {
+    for b in -2..=a + 2 {
+      for c in low.at(a, b)..=high.at(a, b) { expected.extend([[a, b, c, 0], [a, b, c, 1]]) }
+    }
+  }
+
+  expect tuples_of(with_third(line)) == expected
+}
+
+test "a band is found among the rows that an abs bounds" {
+  rows = "-5 <= i <= 1000000000"
+  short = Layout.parse([rows, "abs(i) - 2 <= j <= i + 2"])
+  long = Layout.parse([rows, "max(i - 2, -i - 2) <= j <= i + 2"])
+  expect short.size == long.size == 5_000_000_009
+  expect short.table_entries() == long.table_entries() == 6
 }

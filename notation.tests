@@ -190,7 +190,11 @@ test "abs is an index wherever no parenthesis follows it" {
 
 // The rest of this file checks that a line means what's written, without reading its text back.
 
-const earlier_names = ["l", "l'", "max", "min_2"]
+const earlier_names = ["l", "l'", "max", "min_2", "abs"]
+
+fn after_earlier_names(line: Str) -> Axis {
+  parse_axes(["0<=l<=0", "0<=l'<=0", "0<=max<=0", "0<=min_2<=0", "0<=abs<=0", line])[5]
+}
 
 // A piece of a line, and the number that it stands for.
 type Written { text: Text, value: Int }
@@ -240,10 +244,42 @@ fn random_sum(earlier: [Int]) -> Written {
   Written { ..sum, text: "{spaces()}{sum.text}{spaces()}" }
 }
 
-fn random_side(earlier: [Int], function: Str) -> Written {
+// Half of these have an `abs`, which is added for a `max` and subtracted for a `min`.
+fn random_bound(earlier: [Int], function: Str) -> Written {
   if Sim.below(2) == 0 { return random_sum(earlier) }
 
-  sums = List.filled_by(1 + Sim.below(3), _ => random_sum(earlier))
+  inside = random_sum(earlier)
+  call = "abs{spaces()}({inside.text}){spaces()}"
+  (term, multiple) = sim.one_of([
+    (call, 1),
+    ("2*{call}", 2),
+    ("{call}*3", 3),
+    ("-2 * {call}* -5", 10),
+    ("0*{call}", 0),
+  ])
+  (sign, direction) = if function == "max" { ("+", 1) } else { ("-", -1) }
+  var bound = Written {
+    text: "{sign}{spaces()}{term}",
+    value: direction * multiple * inside.value.abs(),
+  }
+
+  if Sim.below(2) == 0 {
+    before = random_sum(earlier)
+    bound = Written { text: before.text + bound.text, value: before.value + bound.value }
+  }
+
+  if Sim.below(2) == 0 {
+    after = random_sum(earlier)
+    bound = Written { text: "{bound.text}+{after.text}", value: bound.value + after.value }
+  }
+
+  bound
+}
+
+fn random_side(earlier: [Int], function: Str) -> Written {
+  if Sim.below(2) == 0 { return random_bound(earlier, function) }
+
+  sums = List.filled_by(1 + Sim.below(3), _ => random_bound(earlier, function))
   arguments = sums.map(sum => copy sum.text).join(",")
   values = sums.map(sum => sum.value).sorted()
   Written {
@@ -258,7 +294,7 @@ test "a line allows just the indexes that make it true" (_run: u64) {
     (low, high) = (random_side(earlier, "max"), random_side(earlier, "min"))
     (left, right) = (sim.one_of(["<", "<="]), sim.one_of(["<", "<="]))
     line = "{low.text}{left}{spaces()}x{spaces()}{right}{high.text}"
-    axis = parse_axes(["0<=l<=0", "0<=l'<=0", "0<=max<=0", "0<=min_2<=0", line])[4]
+    axis = after_earlier_names(line)
 
     for x in [low.value - 1, low.value, low.value + 1, high.value - 1, high.value, high.value + 1] {
       expect axis.lows.all(bound => value_of(bound, earlier) <= x)
@@ -274,7 +310,7 @@ test "a condition has the sum and the step that are written" (_run: u64) {
     earlier = List.filled_by(earlier_names.size, _ => Sim.below(2001) - 1000)
     (high, sum, step) = (random_side(earlier, "min"), random_sum(earlier), 1 + Sim.below(20))
     line = "0 <= x <={high.text},{spaces()}x{spaces()}={sum.text} mod {spaces()}{step}{spaces()}"
-    axis = parse_axes(["0<=l<=0", "0<=l'<=0", "0<=max<=0", "0<=min_2<=0", line])[4]
+    axis = after_earlier_names(line)
 
     expect axis.highs.map(bound => value_of(bound, earlier)).min() == high.value
     condition = try axis.condition
@@ -283,13 +319,13 @@ test "a condition has the sum and the step that are written" (_run: u64) {
 }
 
 // Follows the grammar from the top down, by splitting at the last operator of the loosest kind. It
-// returns the words' value where a is 101 and b is 10,007, and how many names a term has at most.
-fn evaluate(words: [Str]) -> (Int, Int)? {
+// returns the words' value at this a and b, and how many names a term has at most.
+fn evaluate(words: [Str], a: Int, b: Int) -> (Int, Int)? {
   for operators in [["+", "-"], ["*", "*"]] {
     for at in reverse 1..words.size {
       if not operators.has(words[at]) or words[at - 1] is "+" | "-" | "*" { continue }
-      (left, left_names) = try evaluate(words[..at])
-      (right, right_names) = try evaluate(words[at + 1..])
+      (left, left_names) = try evaluate(words[..at], a, b)
+      (right, right_names) = try evaluate(words[at + 1..], a, b)
       return match words[at] {
         "+" => (left + right, max(left_names, right_names))
         "-" => (left - right, max(left_names, right_names))
@@ -299,11 +335,11 @@ fn evaluate(words: [Str]) -> (Int, Int)? {
   }
 
   match words {
-    ["a"] => (101, 1)
-    ["b"] => (10_007, 1)
+    ["a"] => (a, 1)
+    ["b"] => (b, 1)
     ["3"] => (3, 0)
-    ["+", ..] => evaluate(words[1..])
-    ["-", ..] => evaluate(words[1..]).map(((value, names)) => (-value, names))
+    ["+", ..] => evaluate(words[1..], a, b)
+    ["-", ..] => evaluate(words[1..], a, b).map(((value, names)) => (-value, names))
     else => none
   }
 }
@@ -314,10 +350,44 @@ test "any five words or fewer are read as arithmetic has them, or refused" {
     for number in 0..choices.size.pow(size) {
       words = List.filled_by(size, at => choices[number / choices.size.pow(at) % choices.size])
       sum = words.join(" ")
-      if evaluate(words) is some((value, names)) and names <= 1 {
+      if evaluate(words, 101, 10_007) is some((value, names)) and names <= 1 {
         expect third("0 <= c <= {sum}").highs.map(high => value_of(high, [101, 10_007])) == [value]
       } else {
         expect mistake_in("0 <= c <= {sum}") == :not_a_sum(sum)
+      }
+    }
+  }
+}
+
+// The value of words that have one `abs`, which is worked out first and then stands in as b.
+fn evaluate_with_abs(words: [Str], a: Int) -> Int? {
+  (open, close) = (try words.find("abs("), try words.find(")"))
+  if close < open { return none }
+
+  (inside, inner_names) = try evaluate(words[open + 1..close], a, 0)
+  (value, names) = try evaluate(words[..open] + ["b"] + words[close + 1..], a, inside.abs())
+  if max(names, inner_names) <= 1 { value } else { none }
+}
+
+test "any six words or fewer that have an abs are read as arithmetic has them, or refused" {
+  choices: [Str; 6] = ["a", "3", "-", "*", "abs(", ")"]
+  places = [-101, 0, 101]
+  for size in 1..=6 {
+    for number in 0..choices.size.pow(size) {
+      words = List.filled_by(size, at => choices[number / choices.size.pow(at) % choices.size])
+      if not words.has("abs(") { continue }
+
+      low = words.join(" ")
+      line = "{low} <= c <= 0"
+      values = places.filter_map(a => evaluate_with_abs(words, a))
+      if values.is_empty() {
+        expect (try mistake_in(line)) is not :unknown_name(_)
+      } else if values[0] + values[2] < 2 * values[1] {
+        // The greatest of several sums never bulges upward.
+        expect mistake_in(line) == :abs_widens(low)
+      } else {
+        lows = third(line).lows
+        expect places.filter_map(a => lows.map(bound => value_of(bound, [a, 0])).max()) == values
       }
     }
   }
