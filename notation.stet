@@ -8,6 +8,8 @@
 //     sum       = a bound with no abs
 //     term      = factor {"*" factor}, with at most one name or abs
 //     factor    = {"+" | "-"} (digits | name | "abs(" sum ")")
+part proofs/notation
+
 import ./bounds { Axis, Bound, Condition }
 
 must not panic
@@ -65,6 +67,10 @@ const name_bytes = ascii_set_where(c => c is 'a'..='z' | 'A'..='Z' | '0'..='9' |
 table Side | function: Str | inward: Int {
   lower    | "max"         | 1
   upper    | "min"         | -1
+}
+
+spec fn Side.admits(self, limit: Int, index: Int) -> Bool {
+  if self is :lower { limit <= index } else { index <= limit }
 }
 
 // Reads one line for each index, outermost first.
@@ -197,7 +203,21 @@ fn parse_bound(text: Str, side: Side, margin: Int, names: [Str]) -> List<Bound> 
 // Returns plain bounds that together say what `outside + multiple * abs(inside)` does. That's none
 // if the `abs` widens the range: `k <= abs(m)` asks k to meet either of two bounds, and not both.
 fn spell_out(outside: Bound, multiple: Int, inside: Bound, side: Side) -> List<Bound>? {
+  claim if succeeds and result is some(bounds) {
+    every earlier: List<Int>, index: Int {
+      limit = outside.value_after(earlier) + multiple * inside.value_after(earlier).abs()
+      bounds.all(bound => side.admits(bound.value_after(earlier), index))
+        == side.admits(limit, index)
+    }
+  }
+
   if multiple == 0 or inside.multiples.all(each => each == 0) {
+    prove every earlier: List<Int> {
+      multiple == 0 or inside.value_after(earlier) == inside.constant
+    } by {
+      constant_stays(inside, earlier)
+    }
+
     return [plus_multiple(outside, i128(multiple) * inside.constant.sign(), inside)]
   }
 
@@ -208,14 +228,28 @@ fn spell_out(outside: Bound, multiple: Int, inside: Bound, side: Side) -> List<B
 // Returns `bound + multiple * other`.
 fn plus_multiple(bound: Bound, multiple: i128, other: Bound) -> Bound {
   require -(1 << 63) <= multiple <= 1 << 63
+  claim if succeeds {
+    every earlier: List<Int> {
+      result.value_after(earlier)
+        == bound.value_after(earlier) + multiple * other.value_after(earlier)
+    }
+  }
 
-  Bound {
+  sum = Bound {
     constant: to_number(bound.constant + multiple * other.constant),
     multiples: List.filled_by(
       max(bound.multiples.size, other.multiples.size),
       at => to_number(bound.multiple_of(at) + multiple * other.multiple_of(at)),
     ),
   }
+
+  prove every earlier: List<Int> {
+    sum.value_after(earlier) == bound.value_after(earlier) + multiple * other.value_after(earlier)
+  } by {
+    values_add_up(sum, bound, multiple, other, earlier)
+  }
+
+  sum
 }
 
 fn to_number(exact: i128) -> Int { Int.of(exact) else fail Mistake.number_too_large }
