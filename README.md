@@ -31,12 +31,27 @@ fn main() {
 demo/main.stet is a longer program to start from.
 
 ## Bounds
-Write a line for each index, outermost first, as `low <= name <= high`. Either `<=` may be `<`. A bound is a sum of whole numbers and multiples of earlier indexes, such as `2*l - n + 1`, with no parentheses or division. For several bounds at once, write `max(…)` on the left or `min(…)` on the right, as in `max(a - b, b - a) <= s <= a + b`. To use a number of your own, interpolate it: `"0 <= l <= {max_l}"`.
+Write a line for each index, outermost first, as `low <= name <= high`. Either `<=` may be `<`. A bound is a sum of whole numbers and multiples of earlier indexes, such as `2*l - n + 1`, with no division, and no parentheses but those of an `abs`. For several bounds at once, write `max(…)` on the left or `min(…)` on the right, as in `max(-l, -1) <= m <= min(l, 1)`. To use a number of your own, interpolate it: `"0 <= l <= {max_l}"`.
 
 Tuples are stored in order, with the last index moving fastest. The number of indexes is part of the type, as in `Layout<3>` and `Array<F64, 3>`, and is at least 1.
 
+## Absolute values
+A term of a bound may be `abs(sum)`, so the triangle rule is `abs(a - b) <= s <= a + b`. Like an index, it may have a sign and a whole multiple, and stand among other terms. It's only a shorter way to write two bounds, and gives the same layout and tables:
+
+| This | Means |
+|-|-|
+| `abs(a - b) <= s <= a + b` | `max(a - b, b - a) <= s <= a + b` |
+| `2*abs(m - 1) - 1 <= n <= 4` | `max(2*m - 3, 1 - 2*m) <= n <= 4` |
+| `0 <= k < min(l - abs(m), 2)` | `0 <= k < min(l - m, l + m, 2)` |
+
+- **An `abs` is added to a lower bound, or subtracted from an upper one.** `0 <= k <= abs(m)` is refused, since it means `k <= max(m, -m)`, and upper bounds can only be joined by `min`. If m is never negative, write `0 <= k <= m`. The `abs` of a constant may have either sign.
+- Each bound has one `abs` at most, with no other inside it. So each bound in a `max(…)` or a `min(…)` may have its own, as in `max(abs(a - b), abs(p + q))`.
+- An index may still be called `abs`.
+
+A bad `abs` fails with a `NotationError` that says what's wrong with it. Records have no `abs`, so give them both bounds.
+
 ## Steps
-A line may end with a comma and one condition, `name = sum mod k`. The index then takes just the values in its range for which the index minus the sum is a multiple of k. The name is the line's own index, the sum is written as in a bound, and the step k is a whole number of at least 1.
+A line may end with a comma and one condition, `name = sum mod k`. The index then takes just the values in its range for which the index minus the sum is a multiple of k. The name is the line's own index, the sum is written as in a bound but has no `abs`, and the step k is a whole number of at least 1.
 
 ```stet
 fn main() {
@@ -44,7 +59,7 @@ fn main() {
   couplings = Layout.parse([
     "0 <= a <= 60",
     "0 <= b <= 60",
-    "max(a - b, b - a) <= s <= min(a + b, 20), s = a + b mod 2",
+    "abs(a - b) <= s <= min(a + b, 20), s = a + b mod 2",
   ])
 
   Console.print("{couplings.offset([3, 2, 2]) is none}")  // true
@@ -160,7 +175,7 @@ The limit doesn't count bounds, and lines with very many of them can take far mo
 - `from_values` takes a list, unchanged, exactly when it has as many values as there are slots.
 - `table_entries()` is at most `max_table_entries`. That it counts the right entries is only tested.
 
-Turning the lines of text into bounds is also proved not to panic. To review the claims, read `allows` in bounds.stet, `comes_before` in proofs/order.stet, the laws in proved.stet, and the claims on `Layout.new`, `Layout.parse`, `Layout.steps`, `Layout.offset`, `Layout.tuple`, `Runs.next`, `Array.filled`, `Array.filled_by`, `Array.from_values`, `Array.set` and `Array.with_layout`. The claims on other functions, and the rest of proofs/, are steps toward those.
+Turning the lines of text into bounds is also proved not to panic. Once a bound with an `abs` has been read and accepted, the plain bounds that it's spelled out as are proved to allow just the indexes that it does. Reading it is only tested. To review the claims, read `allows` in bounds.stet, `comes_before` in proofs/order.stet, the laws in proved.stet, and the claims on `spell_out` in notation.stet, `Layout.new`, `Layout.parse`, `Layout.steps`, `Layout.offset`, `Layout.tuple`, `Runs.next`, `Array.filled`, `Array.filled_by`, `Array.from_values`, `Array.set` and `Array.with_layout`. The claims on other functions, and the rest of proofs/, are steps toward those.
 
 **Where the proofs stop**
 - They're made for each number of indexes and type of value in turn. The claims on the calls are proved for Int with 1 to 5 and 16 indexes, and most of them for F64 with 2, 3 and 5. The laws that follow from them, in proved.stet, are proved with 1, 3 and 16.
@@ -169,9 +184,10 @@ Turning the lines of text into bounds is also proved not to panic. To review the
 - They assume that `with_layout` gives the same result on several cores as on one. test/carry.stet and test/job.sh try that on large arrays.
 
 **Only tested,** mostly against a plain listing of the allowed tuples:
-- A line of text means what's written. That's tried on generated lines and conditions, and on every sum of up to five words from a small set.
+- A line of text means what's written. That's tried on generated lines and conditions, with and without `abs`, and on every sum of up to five words from a small set, or six with an `abs`.
+- A line with `abs` takes no more table entries than the same bounds spelled out by hand.
 - `Layout.new` accepts valid bounds, and refuses those whose sums or size don't fit in an Int, or whose tables pass `max_table_entries`.
-- A bad condition is refused with the right message, and a run's `offset_of` panics for a skipped index.
+- A bad condition or `abs` is refused with the right message, and a run's `offset_of` panics for a skipped index.
 - `filled_by` calls its function once for each tuple, in order.
 - What a visitor changes in `edit_runs` ends up in the array, and a visit stops at its first failure.
 - `table_entries()` counts the entries as described above, and is the least limit that lets the bounds through.
