@@ -214,8 +214,6 @@ fn spell_out(outside: Bound, multiple: Int, inside: Bound, side: Side) -> List<B
   if multiple == 0 or inside.multiples.all(each => each == 0) {
     prove every earlier: List<Int> {
       multiple == 0 or inside.value_after(earlier) == inside.constant
-    } by {
-      constant_stays(inside, earlier)
     }
 
     return [plus_multiple(outside, i128(multiple) * inside.constant.sign(), inside)]

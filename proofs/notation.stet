@@ -1,12 +1,6 @@
 // How a bound's value follows from its numbers, for spelling out an `abs`.
 part of notation
 
-proof fn constant_stays(bound: Bound, earlier: [Int]) {
-  claim if bound.multiples.all(each => each == 0) { bound.value_after(earlier) == bound.constant }
-
-  if earlier.size > 0 { constant_stays(bound, earlier[..earlier.size - 1]) }
-}
-
 proof fn values_add_up(sum: Bound, bound: Bound, multiple: Int, other: Bound, earlier: [Int]) {
   require sum.constant == bound.constant + multiple * other.constant
   require every at in 0..earlier.size {
