@@ -161,27 +161,31 @@ A refusal can take about as much, if the earlier indexes' entries fit the limit 
 The limit doesn't count bounds, and lines with very many of them can take far more memory than this. So if the bounds come from outside, limit their number too, or the length of the lines. Look at `size` before you make an Array.
 
 ## What's proved, and what's tested
-**Proved,** for any bounds that `Layout.new` accepts, in both forms of table, with a band or without, and with steps or without:
-- `offset` and `get` return something for just the tuples that the bounds and conditions allow, and `set` refuses all the others. The bounds are read in exact arithmetic, so a layout is never wrong because a number wrapped around. `offset` can't panic, whatever tuple it's given.
-- So a skipped value has no slot, and is never taken for its neighbor. After any prefix, an index's values are whole steps apart, by the step that `steps()` gives.
+**Proved,** for any bounds that `Layout.new` accepts, with or without steps or a band, and whether or not the tables are flat:
+- `offset` and `get` return something for just the tuples that the bounds and conditions allow, and `set` refuses all the others. The bounds are read in exact arithmetic, so a layout is never wrong because a number wrapped around.
+- A skipped value has no slot, and is never taken for its neighbor. After any prefix, an index's values are whole steps apart, by the step that `steps()` gives.
 - No two tuples share a slot, and the slots are in the tuples' order.
 - There are no holes. `tuple` names an allowed tuple for each offset in `0..size` and for no other, and it and `offset` undo each other.
 - A `set` that's refused changes nothing. Otherwise `get` returns the new value, and every other tuple keeps its own.
 - `with_layout` keeps the value at each tuple that both bounds allow, whatever their steps, and gives the fill to each new one.
-- `runs()` covers every slot once, in order. A run from it or from `run` holds just the tuples that it says, and so does a Layout's `block`. A run's step is the last index's, and its `low()` and `high()` are both allowed values. Neither `run` nor `block` returns none for a prefix that has a tuple.
-- `each_run` and `edit_runs` give every run once, in order, with its own first tuple and values. That's proved with a visitor that only reads them.
-- `values()` has exactly as many values as the layout's `size`, each at its tuple's offset, and an Array's `block` is the part of them that the Layout's `block` names.
+- `runs()` covers every slot once, in order. Each run has the last index's step, and holds just the tuples from its `low()` to its `high()` in that step.
+- A Layout's `block` holds just the tuples that begin with its prefix. Neither it nor `run` returns none for a prefix that has a tuple.
+- `each_run` and `edit_runs` give every run once, in order, with its own first tuple and values. That's proved for a visitor that only reads them.
+- `values()` has one value for each slot, at its tuple's offset. An Array's `block` is the part of them that the Layout's `block` names.
 - `filled` puts its value in every slot. `filled_by` gives each tuple the function's value for it, if the function has no effects and edits nothing.
 - `from_values` takes a list, unchanged, exactly when it has as many values as there are slots.
-- `table_entries()` is at most `max_table_entries`. That it counts the right entries is only tested.
-
-Turning the lines of text into bounds is also proved not to panic. Once a bound with an `abs` has been read and accepted, the plain bounds that it's spelled out as are proved to allow just the indexes that it does. Reading it is only tested. To review the claims, read `allows` in bounds.stet, `comes_before` in proofs/order.stet, the laws in proved.stet, and the claims on `spell_out` in notation.stet, `Layout.new`, `Layout.parse`, `Layout.steps`, `Layout.offset`, `Layout.tuple`, `Runs.next`, `Array.filled`, `Array.filled_by`, `Array.from_values`, `Array.set` and `Array.with_layout`. The claims on other functions, and the rest of proofs/, are steps toward those.
+- `table_entries()` is at most `max_table_entries`.
+- The plain bounds that stand for an `abs` allow just the indexes that it does.
+- `offset` can't panic, whatever tuple it's given, and nor can turning lines of text into bounds.
 
 **Where the proofs stop**
-- They're made for each number of indexes and type of value in turn. The claims on the calls are proved for Int with 1 to 5 and 16 indexes, and most of them for F64 with 2, 3 and 5. The laws that follow from them, in proved.stet, are proved with 1, 3 and 16.
-- Apart from `offset` and the reading of text, they're about calls that return. That the other calls end, and don't panic, is only tested. Their indexing and arithmetic are checked at run time, so a bug there would panic, and not wrap around or read out of range. The exception is the sums for steps, which may wrap on the way, and are proved to come out exact.
-- They don't say that any bounds are accepted, or how much memory a refusal takes, so those are only tested too.
+- They start from the bounds as records. That `Layout.parse` reads your text correctly, including an `abs`, is only tested.
+- They cover only some kinds of array. The whole list is proved for Int values with 1, 3 or 16 indexes. With 2, 4 or 5 indexes, the rules on which tuples have slots, on holes, and on `set` and `with_layout` are proved too, but not all of the others. With F64 values, those same rules are proved for 2, 3 or 5 indexes. Other arrays run the same code, but aren't proved. The rules about a Layout alone don't depend on the type of value.
+- They say what a call gives if it returns. That each call ends is only tested, even for reading text. So is the absence of panics, apart from the last rule above. Indexing and arithmetic are checked at run time, so a bug there would panic, and not wrap around or read out of range. The sums for steps may wrap on the way, but are proved to come out exact.
+- They don't say that any bounds are accepted, or how much time or memory a call takes.
 - They assume that `with_layout` gives the same result on several cores as on one. test/carry.stet and test/job.sh try that on large arrays.
+
+To review the claims, read `allows` in bounds.stet, `comes_before` in proofs/order.stet, the laws in proved.stet, and the claims on `spell_out` in notation.stet, `Layout.new`, `Layout.parse`, `Layout.steps`, `Layout.offset`, `Layout.tuple`, `Layout.run`, `Runs.next`, `Array.filled`, `Array.filled_by`, `Array.from_values`, `Array.set` and `Array.with_layout`. The claims on other functions, and the rest of proofs/, are steps toward those.
 
 **Only tested,** mostly against a plain listing of the allowed tuples:
 - A line of text means what's written. That's tried on generated lines and conditions, with and without `abs`, and on every sum of up to five words from a small set, or six with an `abs`.
@@ -189,7 +193,7 @@ Turning the lines of text into bounds is also proved not to panic. Once a bound 
 - `Layout.new` accepts valid bounds, and refuses those whose sums or size don't fit in an Int, or whose tables pass `max_table_entries`.
 - A bad condition or `abs` is refused with the right message, and a run's `offset_of` panics for a skipped index.
 - `filled_by` calls its function once for each tuple, in order.
-- What a visitor changes in `edit_runs` ends up in the array, and a visit stops at its first failure.
+- What you edit in place, through `get`, `values`, `block` or `edit_runs`, ends up in the array. A visit stops at its first failure.
 - `table_entries()` counts the entries as described above, and is the least limit that lets the bounds through.
 - Bounds that are over the limit, be it the default or the caller's, are refused before the extra entries take memory. limit.tests tries that under a limit on memory, and test/limit.stet tries the default at full size.
 - A band with a step is found, and skipped values take no time to build. The times above are only measured.
