@@ -2,6 +2,7 @@
 // just one peak, so this runs another copy of itself for each case.
 import exec
 import ragged { Layout }
+import random { Rng }
 import unix { Process }
 
 // README.md gives 3.5 GB for 25,000,000 entries.
@@ -35,11 +36,76 @@ fn refused_couplings(top: Int, limit: Size) -> Case {
   Case { lines, limit, outcome: refusal(limit) }
 }
 
+// A line for j that has `count` bounds, with or without `abs` and a condition. Its range moves with
+// i, and isn't empty.
+fn moving_line(edit rng: Rng, count: Int) -> Text {
+  conditions = if count > 2 { rng.below(2) } else { 0 }
+  pairs = rng.below(2) * (count - 1 - conditions) / 2
+  plain = count - 1 - conditions - 2 * pairs
+  lows = List.filled_by(pairs, at => "abs(i) - {at}") + List.filled_by(plain, at => "i - {at}")
+  "max({lows.join(", ")}) <= j <= i + 2{", j = i mod 2".repeat(conditions)}"
+}
+
+// What costs most is bounds that skip an index, since each value of i then keeps a sum for every
+// later bound. The limit is just enough for the entries, or else it stops a level part way.
+fn skipping(edit rng: Rng, rank: Size, bounds: Int) -> Case {
+  skipped = min(one_of(edit rng, [1, 2, 2, 2, 3, 7]), rank - 2)
+  after = rank - 2 - skipped
+  length = 10_000_000 / (bounds + 2 * rank) / (skipped + 1)
+  lines = ["0 <= i < {length}"]
+    + unused_indexes("c", skipped, 0)
+    + [moving_line(edit rng, bounds)]
+    + unused_indexes("d", after, 0)
+  entries = 1 + length * (skipped + 1) + after
+  if rng.below(3) > 0 { return Case { lines, limit: entries, outcome: "tuples" } }
+
+  limit = entries - 1 - rng.below(length)
+  Case { lines, limit, outcome: refusal(limit) }
+}
+
+// Little costs more for each bound than this. Two levels' sums are in memory at once, each list of
+// them is just over a kilobyte and is rounded up, and each list of those has just doubled.
+fn costliest() -> Case {
+  length = (1 << 17) + 1
+  last = "max({"i, ".repeat(63)}i) <= j <= i + 2"
+  lines = ["0 <= i < {length}"] + unused_indexes("c", 2, 0) + [last]
+  Case { lines, limit: 1 + 3 * length, outcome: "tuples" }
+}
+
+// Flat tables copy a long prefix for each copy of a band, though those need no entries.
+fn copies_of_band(edit rng: Rng, rank: Size) -> Case {
+  band: List<Text> = ["0 <= a < {rng.between(16_385, 32_000)}", "0 <= i < 66000", "i <= j <= i"]
+  Case { lines: unused_indexes("c", rank - 3, 0) + band, limit: rank - 1, outcome: "tuples" }
+}
+
+// Reading a line takes memory whatever the limit is.
+fn long_line(piece: Str, outcome: Text) -> Case {
+  Case { lines: ["0 <= i <= 1{piece.repeat((1 << 20) + 1)}"], limit: 0, outcome }
+}
+
+fn one_of(edit rng: Rng, choices: [Int]) -> Int { choices[rng.below(choices.size)] }
+
+fn drawn_cases() -> List<Case> {
+  var rng = random.new(1), drawn = List<Case>()
+  for rank in [3, 4, 5, 12, 40, 300] {
+    for bounds in [2, rng.between(3, 30), rng.between(30, 130), rng.between(130, 400)] {
+      drawn.push(skipping(edit rng, rank, bounds))
+    }
+
+    drawn.push(copies_of_band(edit rng, rank))
+  }
+
+  drawn
+}
+
 fn cases() -> List<Case> {
-  [
+  drawn_cases() + [
     band_with_components(9, "2498010 entries, 368761005000 tuples"),
     band_with_components(1, "2498002 entries, 56205000 tuples"),
     refused_couplings(1100, 2_500_000),
+    costliest(),
+    long_line("+1", refusal(0)),
+    long_line("<", "a range is written as `low <= name <= high`"),
   ]
 }
 
@@ -55,9 +121,13 @@ fn lay_out<rank>(case: Case) -> Text {
 // Runs the case in this process, and returns the process's peak in bytes.
 fn peak_of(case: Case) -> Int {
   outcome = match case.lines.size {
+    1 => lay_out<1>(case)
+    3 => lay_out<3>(case)
     4 => lay_out<4>(case)
     5 => lay_out<5>(case)
     12 => lay_out<12>(case)
+    40 => lay_out<40>(case)
+    300 => lay_out<300>(case)
     else => panic("there's no arm for {case.lines.size} lines")
   }
 
