@@ -1,7 +1,7 @@
 # Notes
 
 ## Open questions about the spec
-- Should an `abs` that widens a range be allowed, as in `0 <= k <= abs(m)` or `-abs(m) <= k <= 0`? The ticket lets an `abs` have either sign, but keeps the records and the tables as they are. The first line means `k <= max(m, -m)`, where k has to meet just one of two bounds, and no records can say that. Reading it as two bounds would break rule 7, so for now it's refused, with a message that says why. That goes by the line alone, so it's refused even if the earlier ranges keep m from changing sign.
+None.
 
 ## Rules that must always hold
 1. Every allowed tuple has a slot, and shares it with no other tuple.
@@ -14,11 +14,13 @@
 8. Bounds that are otherwise valid are accepted exactly when their `table_entries()` is within the limit, and a band's length never counts against it.
 9. An index takes just the values in its range that meet its condition. A skipped value never has a slot, and is never taken for its neighbor.
 10. A line with `abs` gives the same layout as the same bounds spelled out by hand, with no more table entries.
+11. Building or refusing bounds never takes more memory than README.md's rule gives.
 
 ## Other rules that a user would notice
 - Settled by the owner: a range may have several bounds on a side, and an index has to meet them all.
 - Settled by the owner: when data is carried over, indexes are matched by position, whatever they're called. A newly allowed tuple holds a value that the caller gives, and values at tuples that are no longer allowed are dropped. There's no carry in place.
-- Settled by the owner: the limit on the tables is in entries, and counts neither bytes nor bounds.
+- Settled by the owner: the limit on the tables is in entries, and counts neither bytes nor bounds. Values that lead to no tuple count toward it, and only what README.md calls a band is free.
+- Settled by the owner: an `abs` that widens a range is refused by the line alone, even if the earlier ranges keep its sum from changing sign.
 - A range whose low end is above its high end, or in which no value meets the condition, is empty, and isn't an error. Its prefix gets no slots and no run, and a whole layout may have a size of 0.
 - `block` and `run` return none for a prefix that no allowed tuple begins with, so they never return anything empty.
 - `table_entries()`, and the limit on it, are the same for flat tables as for shared ones. Flat tables have at most 1,024 more entries for the earlier indexes than that count, and up to 65,536 more again for a band's rows.

@@ -135,7 +135,7 @@ These are from bench/steps/main.stet, in nanoseconds. Each pair is for a layout 
 
 The tables have an entry for each different way that the earlier indexes can set the later bounds and conditions. An index that no bound or condition uses needs none, however long it is. One that's used needs at least one for each of its values, even those that lead to no tuple. Skipped values take no entries, and no time to build. An entry takes 8 to 32 bytes for the last index, and up to about 64 for the others.
 
-Building takes longer the more bounds there are, in proportion. It also takes more memory if the bounds skip an index, as when `i - 2 <= j <= i + 2` comes after i and then some other index. Each value of i then needs about 32 more bytes for each later bound, until the tables are built.
+Building 25,000,000 entries, with two or three indexes and two bounds for each, takes about 0.5 s if they're for the last index, and 2.5 s if they're for an earlier one. It takes 6 s, and the most memory, if the bounds skip an index, as when `i - 2 <= j <= i + 2` comes after i and then some other index. It takes longer the more bounds there are, in proportion. The next section has a rule for the memory.
 
 Two kinds of layout do better:
 - **A band.** If a long stretch of the last index's ranges all have one size and move steadily with the index just before it, as `i - 2 <= j <= i + 2` does, they take no time or memory, and don't count in `table_entries()` or toward `max_table_entries`. That's for a layout's longest such stretch whose ranges move by less than 2^63 in all, if it has at least 65,536 rows or seven eighths of the last index's rows. Outer indexes may cut it into blocks. Other rows are listed one by one, and count. With a step, it's the allowed values that have to keep one count and move steadily. They do in `i - 4 <= j <= i + 4, j = i mod 2`, but with `j = 0 mod 2` they zigzag, and aren't a band.
@@ -148,17 +148,37 @@ Two kinds of layout do better:
 layout = Layout.parse(["0 <= a < 50000000", "0 <= b <= a"], max_table_entries: 60_000_000)
 ```
 
-Building 25,000,000 entries takes about 1 to 3.5 GB at the peak, with two bounds for each index:
+### How much memory a limit takes
+Building a layout, or refusing its bounds, never takes more bytes than this, however many indexes and bounds there are:
 
-| The entries are for | Time | Memory |
-|-|-|-|
-| The last index | 0.5 s | 1.1 GB |
-| An earlier index | 2.5 s | 2.7 GB |
-| Bounds that skip an index, as above | 6 s | 3.5 GB |
+```text
+50 × bounds × (limit + characters + 50,000)
+```
 
-A refusal can take about as much, if the earlier indexes' entries fit the limit and the later ones' don't. Tables that are within the limit but don't fit in memory stop the program, as any list would, so choose a limit that your machine has room for.
+- **`bounds`** is how many there are on all the lines together. A plain line has two, and each bound in a `max(…)` or a `min(…)` counts. A bound with an `abs` counts as two, and a condition as one. So count two for each line, and one more for each comma and each `abs(…)`.
+- **`limit`** is `max_table_entries`.
+- **`characters`** is the length of all the lines together, in bytes. For records, count each constant and each multiple as a character.
 
-The limit doesn't count bounds, and lines with very many of them can take far more memory than this. So if the bounds come from outside, limit their number too, or the length of the lines. Look at `size` before you make an Array.
+To choose a limit, divide the memory that you have by 50 × bounds, and take off the characters and 50,000. Say that you have 4 GB for these lines, which have 13 bounds and 93 characters:
+
+```stet
+layout = Layout.parse(
+  [
+    "0 <= a <= 3500",
+    "-a <= p <= a",
+    "0 <= b <= 3500",
+    "-b <= q <= b",
+    "max(abs(a - b), abs(p + q)) <= s <= a + b",
+  ],
+  max_table_entries: 6_100_000,
+)
+```
+
+4,000,000,000 / (50 × 13) is 6,153,846, which leaves 6,103,753, so a limit of 6,100,000 is safe. These lines need more entries than that, so they're refused, and the program can go on. With the default limit, the rule gives 16.3 GB for them.
+
+The rule is for the worst case, which is bounds that skip an index, and those have been measured at up to two thirds of it. Most layouts take far less. But a refusal can take as much as building does, if the earlier indexes' entries fit the limit and the later ones' don't. Tables that are within the limit but don't fit in memory stop the program, as any list would.
+
+Leave room for what your program holds already, and for an Array's values, which the rule doesn't cover. Look at `size` before you make one. If the bounds come from outside, limit the length of the lines, or work out the limit from them.
 
 ## What's proved, and what's tested
 **Proved,** for any bounds that `Layout.new` accepts, with or without steps or a band, and whether or not the tables are flat:
@@ -196,6 +216,7 @@ To review the claims, read `allows` in bounds.stet, `comes_before` in proofs/ord
 - What you edit in place, through `get`, `values`, `block` or `edit_runs`, ends up in the array. A visit stops at its first failure.
 - `table_entries()` counts the entries as described above, and is the least limit that lets the bounds through.
 - Bounds that are over the limit, be it the default or the caller's, are refused before the extra entries take memory. limit.tests tries that under a limit on memory, and test/limit.stet tries the default at full size.
+- Building or refusing bounds takes no more memory than the rule above gives. test/memory.stet measures that in a native program on Linux, with 1 to 300 indexes and up to 400 bounds on a line.
 - A band with a step is found, and skipped values take no time to build. The times above are only measured.
 - Bands and unused indexes take little memory, and thousands of bounds on a few entries take little time. costs.tests builds them under limits on both.
 

@@ -18,7 +18,7 @@ import ./ladders {
 import ./rows { Row, RowPlace, Strip, fits }
 import ./tables { Tables, is_path }
 
-// Building this many can take a few gigabytes. README.md has the figures.
+// Building this many can take many gigabytes. README.md has the rule.
 const default_max_entries = 25_000_000
 
 // Numbers the allowed tuples of `rank` indexes from 0, in order, with the last index moving

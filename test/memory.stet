@@ -3,13 +3,28 @@
 import exec
 import ragged { Layout }
 import random { Rng }
+import tasks
 import unix { Process }
 
-// README.md gives 3.5 GB for 25,000,000 entries.
-fn promised_bytes(case: Case) -> Int { 140 * case.limit }
+const readme: [u8] = embed "../README.md"
+const bytes_per_bound = 50
+const spare_entries = 50_000
 
-// `outcome` is how the report of what happened has to end.
-type Case { lines: List<Text>, limit: Size, outcome: Text }
+// `outcome` is how the report of what happened has to end. If `is_tight`, the rule may give at most
+// three times the peak.
+type Case { lines: List<Text>, limit: Size, outcome: Text, is_tight: Bool = false }
+
+// Works the rule out from the text, as a reader of README.md would.
+fn promised_bytes(case: Case) -> Int {
+  bounds = case.lines.sum(line => 2 + line.count(",") + line.count("abs("))
+  characters = case.lines.sum(line => line.size)
+  bytes_per_bound * bounds * (case.limit + characters + spare_entries)
+}
+
+fn check_readme() {
+  rule = "{bytes_per_bound} × bounds × (limit + characters + {spare_entries.with_commas()})"
+  if not readme.contains(rule) { panic("README.md's rule isn't {rule}") }
+}
 
 fn refusal(limit: Size) -> Text {
   "the tables need more entries than max_table_entries, {limit}"
@@ -34,6 +49,19 @@ fn refused_couplings(top: Int, limit: Size) -> Case {
   ]
 
   Case { lines, limit, outcome: refusal(limit) }
+}
+
+// README.md's example of choosing a limit.
+fn couplings_in_4_gb() -> Case {
+  case = refused_couplings(3500, 6_100_000)
+  if promised_bytes(case) > 4_000_000_000 { panic("the example's limit needs more than 4 GB") }
+  case
+}
+
+fn hundreds_of_bounds() -> Case {
+  last = "max({List.filled_by(400, at => "i - {at}").join(", ")}) <= j <= i + 2"
+  lines: List<Text> = ["0 <= i <= 100000", "0 <= c <= 2", last]
+  Case { lines, limit: 200_003, outcome: "200003 entries, 900009 tuples" }
 }
 
 // A line for j that has `count` bounds, with or without `abs` and a condition. Its range moves with
@@ -100,9 +128,11 @@ fn drawn_cases() -> List<Case> {
 
 fn cases() -> List<Case> {
   drawn_cases() + [
-    band_with_components(9, "2498010 entries, 368761005000 tuples"),
+    Case { ..band_with_components(9, "2498010 entries, 368761005000 tuples"), is_tight: true },
     band_with_components(1, "2498002 entries, 56205000 tuples"),
     refused_couplings(1100, 2_500_000),
+    couplings_in_4_gb(),
+    hundreds_of_bounds(),
     costliest(),
     long_line("+1", refusal(0)),
     long_line("<", "a range is written as `low <= name <= high`"),
@@ -118,9 +148,8 @@ fn lay_out<rank>(case: Case) -> Text {
   "{layout.table_entries()} entries, {layout.size} tuples"
 }
 
-// Runs the case in this process, and returns the process's peak in bytes.
-fn peak_of(case: Case) -> Int {
-  outcome = match case.lines.size {
+fn outcome_of(case: Case) -> Text {
+  match case.lines.size {
     1 => lay_out<1>(case)
     3 => lay_out<3>(case)
     4 => lay_out<4>(case)
@@ -130,7 +159,13 @@ fn peak_of(case: Case) -> Int {
     300 => lay_out<300>(case)
     else => panic("there's no arm for {case.lines.size} lines")
   }
+}
 
+// Runs the case in this process, and returns the process's peak in bytes. The runtime counts memory
+// in its own way, so this also fails if the runtime finds that it's more than is promised.
+fn peak_of(case: Case) -> Int {
+  limits = tasks.Limits { memory: promised_bytes(case) }
+  outcome = tasks.isolated(limits: limits, () => outcome_of(case))
   if not outcome.ends_with(case.outcome) { panic("{outcome}, and not {case.outcome}") }
   :ok(_, _, peak) = Process.resource_usage() else panic("the system reports the peak")
   peak
@@ -147,11 +182,12 @@ fn main() -> u8 {
     return 0
   }
 
+  check_readme()
   var status: u8 = 0
   for number, case in all {
     (peak, promised) = (peak_in_child(number), promised_bytes(case))
-    if peak > promised {
-      Log.line("case {number} took {peak} bytes, over {promised}")
+    if peak > promised or (case.is_tight and promised > 3 * peak) {
+      Log.line("case {number} took {peak} bytes, and the rule gives {promised}")
       status = 1
     }
   }
