@@ -1,4 +1,5 @@
 import sim
+import ./layout { Layout }
 import ./model { value_of }
 
 // Reads a line that comes after the indexes a and b.
@@ -58,6 +59,42 @@ test "what isn't a sum of multiples is refused" {
 test "max is only for lower bounds, and min for upper ones" {
   expect mistake_in("0 <= c <= max(a, b)") == :unknown_name("max")
   expect mistake_in("min(a, b) <= c <= 9") == :unknown_name("min")
+}
+
+const misplaced_reason = "`max` has to be the whole left side, and `min` the whole right side, "
+  + "as in `max(-l, -1) <= m <= min(l, 1)`"
+
+// Why the last of these lines is refused, as its caller is told.
+fn reason_for<rank>(lines: [Str; rank]) -> Text {
+  require rank >= 1
+
+  _ = parse_axes(lines) catch error { return "{error}".trim_prefix("in `{lines[rank - 1]}`: ") }
+  "it's accepted"
+}
+
+test "a misplaced max or min is refused with a message that says where it goes" {
+  line = each(
+    "0 <= m <= max(l, 2)",
+    "min(l, 2) <= m <= 4",
+    "0 <= m <= min(l, 2) + 1",
+    "0 <= m <= 2*min(l, 2)",
+    "0 <= m <= min(l, 2) - abs(l - 1)",
+    "0 <= m <= min(l, 2) + min(l, 1)",
+    "0 <= m <= min(l, min(2, 3))",
+    "0 <= m <= min(l, 2",
+    "abs(max(l, 1)) <= m <= 4",
+    "0 <= m <= 9, m = min(l, 2) mod 2",
+  )
+
+  expect reason_for(["0 <= l <= 3", line]) == misplaced_reason
+}
+
+test "max and min are indexes wherever no parenthesis follows them" {
+  expect Layout.parse(["0 <= max <= 3", "0 <= min <= max", "max(min, 1) <= k <= min(max, 2)"]).size
+    == 12
+  expect reason_for(["0 <= l <= 3", "0 <= m <= max"]) == "`max` isn't an earlier index"
+  expect reason_for(["0 <= l <= 3", "0 <= m <= min(l, x)"]) == "`x` isn't an earlier index"
+  expect reason_for(["0 <= max <= 3", "0 <= k <= max(max, 2)"]) == misplaced_reason
 }
 
 test "a number that doesn't fit is refused" {
