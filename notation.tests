@@ -429,3 +429,35 @@ test "any six words or fewer that have an abs are read as arithmetic has them, o
     }
   }
 }
+
+// Whether the words are `opening`, and then all that comes before the `)` that closes it.
+fn is_one_call(words: [Str], opening: Str) -> Bool {
+  depths = List.filled_by(words.size, at => {
+    words[..=at].count(word => word.ends_with("(")) - words[..=at].count(word => word == ")")
+  })
+
+  words[0] == opening and depths.find(0) == words.size - 1
+}
+
+test "any five words or fewer are refused for a misplaced max or min just if they have one" {
+  // The words go at the `_`, where just one call may enclose them all.
+  (form, proper) = each(
+    ("_ <= c <= 9", "max("),
+    ("0 <= c < _", "min ("),
+    ("0 <= _ <= 9", ""),
+    ("0 <= c <= min(a, b), _ = 0 mod 2", ""),
+    ("0 <= c <= 9, c = _ mod 2", ""),
+    ("0 <= c <= 9, c = 0 mod _", ""),
+  )
+
+  choices: [Str; 7] = ["max(", "min (", "abs(", ")", ",", "*", "max"]
+  for size in 1..=5 {
+    for number in 0..choices.size.pow(size) {
+      words = List.filled_by(size, at => choices[number / choices.size.pow(at) % choices.size])
+      calls = words.count(word => word is "max(" | "min (")
+      line = form.replace("_", words.join(" "))
+      reason = reason_for(["0 <= a <= 1", "0 <= b <= 1", "0 <= max <= 1", line])
+      expect (line, reason == misplaced_reason) == (line, calls > Int(is_one_call(words, proper)))
+    }
+  }
+}
