@@ -10,7 +10,7 @@ None.
 4. The runs cover every slot once, in order, and each says truly which tuples it holds.
 5. Changing the bounds keeps the value at every tuple that's allowed both before and after, whatever their steps.
 6. Bounds whose numbers are too large are refused, in a way that the caller can catch. They never wrap around into a wrong layout.
-7. A line of text allows just the indexes that make it true as arithmetic, or else it's refused.
+7. A line of text allows just the indexes that make it true as arithmetic, or else it's refused, for a reason that's true of it.
 8. Bounds that are otherwise valid are accepted exactly when their `table_entries()` is within the limit, and a band's length never counts against it.
 9. An index takes just the values in its range that meet its condition. A skipped value never has a slot, and is never taken for its neighbor.
 10. A line with `abs` gives the same layout as the same bounds spelled out by hand, with no more table entries.
@@ -35,5 +35,6 @@ None.
 - A step is one number that fits in an Int, so `mod 2*3` is refused.
 - An `abs` is accepted with either sign if its sum is a constant, as in `m <= abs(-3)` or `m <= abs(l - l)`, or if its multiple is 0. It still counts as the bound's one `abs`.
 - `abs` is the function where a `(` follows it, with or without spaces, and otherwise it's an index. If there's no such index, the message says how to write the function.
+- `max` or `min` is a call where a `(` follows it, with or without spaces. A call that isn't the whole of its proper side is refused with `misplaced_max_or_min`, even in place of the index's name or a step. What follows a comma is still part of the right side, unless it has an `=` or the word `mod`.
 - An `abs` can't be multiplied by an index, even if its sum is a constant.
 - The sum in an `abs`, the rest of its bound, and the bounds that they're spelled out as must each have numbers that fit in an Int, or the line is refused with `number_too_large`. The rule for `bound_overflows` applies to the spelled-out bounds.

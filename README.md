@@ -31,7 +31,7 @@ fn main() {
 demo/main.stet is a longer program to start from.
 
 ## Bounds
-Write a line for each index, outermost first, as `low <= name <= high`. Either `<=` may be `<`. A bound is a sum of whole numbers and multiples of earlier indexes, such as `2*l - n + 1`, with no division, and no parentheses but those of an `abs`. For several bounds at once, write `max(…)` on the left or `min(…)` on the right, as in `max(-l, -1) <= m <= min(l, 1)`. To use a number of your own, interpolate it: `"0 <= l <= {max_l}"`.
+Write a line for each index, outermost first, as `low <= name <= high`. Either `<=` may be `<`. A bound is a sum of whole numbers and multiples of earlier indexes, such as `2*l - n + 1`, with no division, and no parentheses but those of an `abs`. For several bounds at once, write `max(…)` on the left or `min(…)` on the right, as in `max(-l, -1) <= m <= min(l, 1)`. Each has to be the whole of its side, so write `min(l + 1, 3)` and not `min(l, 2) + 1`. An index may still be called `max` or `min`. To use a number of your own, interpolate it: `"0 <= l <= {max_l}"`.
 
 Tuples are stored in order, with the last index moving fastest. The number of indexes is part of the type, as in `Layout<3>` and `Array<F64, 3>`, and is at least 1.
 
@@ -211,7 +211,7 @@ To review the claims, read `allows` in bounds.stet, `comes_before` in proofs/ord
 - A line of text means what's written. That's tried on generated lines and conditions, with and without `abs`, and on every sum of up to five words from a small set, or six with an `abs`.
 - A line with `abs` takes no more table entries than the same bounds spelled out by hand.
 - `Layout.new` accepts valid bounds, and refuses those whose sums or size don't fit in an Int, or whose tables pass `max_table_entries`.
-- A bad condition or `abs` is refused with the right message, and a run's `offset_of` panics for a skipped index.
+- A bad condition or `abs`, or a misplaced `max` or `min`, is refused with the right message, and a run's `offset_of` panics for a skipped index.
 - `filled_by` calls its function once for each tuple, in order.
 - What you edit in place, through `get`, `values`, `block` or `edit_runs`, ends up in the array. A visit stops at its first failure.
 - `table_entries()` counts the entries as described above, and is the least limit that lets the bounds through.

@@ -31,6 +31,7 @@ pub type Mistake =
   | nested_abs
   | abs_in_condition
   | abs_widens(Text)
+  | misplaced_max_or_min
 
 pub data NotationError { line: Text, mistake: Mistake }
 
@@ -55,6 +56,9 @@ NotationError is Shown {
       :abs_widens(bound) =>
         "`abs` can only be added to a lower bound or subtracted from an upper one, and `{bound}` "
           + "widens the range instead"
+      :misplaced_max_or_min =>
+        "`max` has to be the whole left side, and `min` the whole right side, "
+          + "as in `max(-l, -1) <= m <= min(l, 1)`"
     }
 
     "in `{@line}`: {reason}"
@@ -90,6 +94,7 @@ fn parse_line(line: Str, names: [Str]) -> (Str, Axis) {
 
   [left, middle, right] = line.split('<').list() else fail Mistake.not_a_range
   name = middle.trim_prefix("=").trim()
+  refuse_max_and_min(name)
   if not is_name(name) { fail Mistake.bad_name(name) }
   if names.has(name) { fail Mistake.repeated_name(name) }
 
@@ -115,6 +120,7 @@ fn cut_condition(text: Str) -> (Str, Str?) {
 }
 
 fn parse_condition(text: Str, name: Str, names: [Str]) -> Condition {
+  refuse_max_and_min(text)
   if text.split(',').list().count(part => part.has('=')) > 1 { fail Mistake.second_condition }
   [left, right] = text.split('=').list() else fail Mistake.not_a_condition
   if not is_name(left.trim()) { fail Mistake.not_a_condition }
@@ -157,7 +163,10 @@ fn is_name(word: Str) -> Bool {
 fn parse_side(text: Str, side: Side, is_strict: Bool, names: [Str]) -> List<Bound> {
   // Indexes are whole numbers, so `<` is `<=` with the bound moved in by one.
   margin = if is_strict { side.inward } else { 0 }
-  var rest = arguments_of(text, side.function) else return parse_bound(text, side, margin, names)
+  arguments = arguments_of(text, side.function)
+  refuse_max_and_min(arguments else text)
+
+  var rest = arguments else return parse_bound(text, side, margin, names)
   var bounds = List<Bound>()
   while cut_outside(rest, ',') is some((bound, after)) {
     bounds.append(parse_bound(bound, side, margin, names))
@@ -167,12 +176,29 @@ fn parse_side(text: Str, side: Side, is_strict: Bool, names: [Str]) -> List<Boun
   bounds + parse_bound(rest, side, margin, names)
 }
 
-// Returns what's between the parentheses, if the text is a call of that function.
+// Returns what's between the parentheses, if the whole text is one call of that function.
 fn arguments_of(text: Str, function: Str) -> Str? {
   from text
 
   rest = try text.trim().strip_prefix(function)
-  (try rest.trim().strip_prefix("(")).strip_suffix(")")
+  (arguments, after) = try cut_outside(try rest.trim().strip_prefix("("), ')')
+  if after.is_empty() { arguments } else { none }
+}
+
+// Fails if the text calls `max` or `min`. An index may have either name, but no parenthesis follows
+// an index. This comes before the text is read, since a call would trip that up in many ways.
+fn refuse_max_and_min(text: Str) {
+  for at, byte in text.bytes {
+    if byte == '(' and last_word(text.bytes[..at]) is "max" | "min" {
+      fail Mistake.misplaced_max_or_min
+    }
+  }
+}
+
+fn last_word(text: [u8]) -> [u8] {
+  trimmed = text.trim_end()
+  before = trimmed.find_last_where(c => not name_bytes.has(c)) else return trimmed
+  trimmed[before + 1..]
 }
 
 // Cuts at the first `mark` that isn't between parentheses.

@@ -57,8 +57,8 @@ test "what isn't a sum of multiples is refused" {
 }
 
 test "max is only for lower bounds, and min for upper ones" {
-  expect mistake_in("0 <= c <= max(a, b)") == :unknown_name("max")
-  expect mistake_in("min(a, b) <= c <= 9") == :unknown_name("min")
+  expect mistake_in("0 <= c <= max(a, b)") == :misplaced_max_or_min
+  expect mistake_in("min(a, b) <= c <= 9") == :misplaced_max_or_min
 }
 
 const misplaced_reason = "`max` has to be the whole left side, and `min` the whole right side, "
@@ -185,10 +185,10 @@ test "an abs takes one sum, in parentheses" {
 test "a comma in an abs ends neither the bound nor the range" {
   high = each("-abs(a, 2)", "min(-abs(a, 2), 1)", "min(1, -abs(a, 2))", "-abs(a")
   expect mistake_in("0 <= c <= {high}{each("", ", c = 0 mod 2")}") == :bad_abs
-  expect mistake_in("0 <= c <= min(1, -abs(a)") == :bad_abs
 
   // Here it's the `min` that isn't closed, so the mistake is the one that it is with no `abs`.
-  expect mistake_in("0 <= c <= min(1, {each("-abs(a)", "a")}, c = 0 mod 2") == :unknown_name("min")
+  unclosed = "min(1, {each("-abs(a)", "a")}{each("", ", c = 0 mod 2")}"
+  expect mistake_in("0 <= c <= {unclosed}") == :misplaced_max_or_min
 }
 
 test "what's in an abs and around it has to be a sum" {
