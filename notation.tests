@@ -104,6 +104,23 @@ test "a number that doesn't fit is refused" {
   expect mistake_in("{most} < c <= 0") == :number_too_large
 }
 
+test "a strict bound may start from an end of Int" {
+  (least, most) = (Int.min_value(), Int.max_value())
+  low = each("{most} - 5", "{most} - abs(5)", "max({most} - 5, 0)")
+  top = Layout.parse(["{low} < i <= {most}"])
+  expect top.size == 5 and top.tuple(0) == [9_223_372_036_854_775_803]
+
+  bottom = Layout.parse(["{least} <= i < {least} + 5"])
+  expect bottom.size == 5 and bottom.tuple(4) == [-9_223_372_036_854_775_804]
+}
+
+test "it's once a strict bound is moved in that its constant has to fit" {
+  (least, most) = (Int.min_value(), Int.max_value())
+  expect Layout.parse(["{most} - 5 <= i < {most} + 1"]).size == 6
+  expect reason_for([each("{most} < i <= {most}", "0 <= i < {least}")])
+    == "a number doesn't fit in an Int"
+}
+
 test "an error quotes its line" {
   error = NotationError { line: "0 <= m <= l", mistake: :unknown_name("l") }
   expect "{error}" == "in `0 <= m <= l`: `l` isn't an earlier index"
