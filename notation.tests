@@ -478,3 +478,57 @@ test "any five words or fewer are refused for a misplaced max or min just if the
     }
   }
 }
+
+// A term, as the constant and the multiple of a that it adds where a is positive.
+type EdgeTerm { text: Text, constant: i128 = 0, slope: Int = 0 }
+
+// Numbers at the ends of Int, small ones, and each kind of `abs` that this side may have.
+fn edge_terms(side: Side) -> List<EdgeTerm> {
+  (least, most, inward) = (Int.min_value(), Int.max_value(), side.inward)
+  [least, most, -1, 1, -5, 5].map(constant => EdgeTerm { text: "{constant}", constant }) + [
+    EdgeTerm { text: "a", slope: 1 },
+    EdgeTerm { text: "abs(5)", constant: 5 },
+    EdgeTerm { text: "-abs({least})", constant: least },
+    EdgeTerm { text: "{inward}*abs(a + 1)", constant: inward, slope: inward },
+  ]
+}
+
+// The bounds on one side of a line, or none if a number doesn't fit.
+fn read_side(text: Str, side: Side, comparison: Str) -> List<Bound>? {
+  line = if side is :lower { "{text} {comparison} c <= 0" } else { "0 <= c {comparison} {text}" }
+  axis = third(line) catch error {
+    expect error.mistake == :number_too_large
+    return none
+  }
+
+  if side is :lower { axis.lows } else { axis.highs }
+}
+
+test "at the ends of Int, < is read wherever <= is, if the constant can be moved in" {
+  side = each(Side.all)
+  terms = edge_terms(side)
+  for size in 1..=4 {
+    for number in 0..terms.size.pow(size) {
+      chosen = List.filled_by(size, at => terms[number / terms.size.pow(at) % terms.size])
+      sum = chosen.map(term => copy term.text).join(" + ")
+      if sum.count("abs") > 1 { continue }
+
+      text = if number % 7 == 0 { "{side.function}({sum})" } else { sum }
+      strict = read_side(text, side, "<")
+      if read_side(text, side, "<=") is some(bounds) {
+        moved = bounds.filter_map(bound => {
+          Bound { ..bound, constant: try bound.constant.checked_add(side.inward) }
+        })
+
+        expect (text, strict) == (text, if moved.size == bounds.size { some(moved) } else { none })
+      }
+
+      // Whether or not `<=` is read, the tightest bound is one inside what arithmetic gives.
+      if strict is some(bounds) {
+        inward = i128(side.inward)
+        tightest = bounds.map(bound => (i128(bound.constant) + bound.multiple_of(0)) * inward).max()
+        expect tightest == chosen.sum(term => term.constant + term.slope) * inward + 1
+      }
+    }
+  }
+}
