@@ -15,6 +15,7 @@ None.
 9. An index takes just the values in its range that meet its condition. A skipped value never has a slot, and is never taken for its neighbor.
 10. A line with `abs` gives the same layout as the same bounds spelled out by hand, with no more table entries.
 11. Building or refusing bounds never takes more memory than README.md's rule gives.
+12. A line that's read with `<=` is read with `<` too, on either side, unless a bound's constant no longer fits in an Int once it's moved in by one.
 
 ## Other rules that a user would notice
 - Settled by the owner: a range may have several bounds on a side, and an index has to meet them all.
@@ -37,4 +38,5 @@ None.
 - `abs` is the function where a `(` follows it, with or without spaces, and otherwise it's an index. If there's no such index, the message says how to write the function.
 - `max` or `min` is a call where a `(` follows it, with or without spaces. A call that isn't the whole of its proper side is refused with `misplaced_max_or_min`, even in place of the index's name or a step. What follows a comma is still part of the right side, unless it has an `=` or the word `mod`.
 - An `abs` can't be multiplied by an index, even if its sum is a constant.
-- The sum in an `abs`, the rest of its bound, and the bounds that they're spelled out as must each have numbers that fit in an Int, or the line is refused with `number_too_large`. The rule for `bound_overflows` applies to the spelled-out bounds.
+- A sum is read from left to right. Each term's number, with its signs, has to fit in an Int, and so do the constant and the multiples so far, or the line is refused with `number_too_large`. That goes for the sum in an `abs`, the rest of its bound, and the bounds that they're spelled out as. The rule for `bound_overflows` applies to the spelled-out bounds.
+- With a `<`, the constant so far may fit either as it's written or moved in by one. The finished bound's has to fit once it's moved in.

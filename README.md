@@ -209,6 +209,7 @@ To review the claims, read `allows` in bounds.stet, `comes_before` in proofs/ord
 
 **Only tested,** mostly against a plain listing of the allowed tuples:
 - A line of text means what's written. That's tried on generated lines and conditions, with and without `abs`, and on every sum of up to five words from a small set, or six with an `abs`.
+- A line that's read with `<=` is read with `<` too, unless its constant no longer fits once it's moved in by one. That's tried on short sums of numbers at the ends of Int.
 - A line with `abs` takes no more table entries than the same bounds spelled out by hand.
 - `Layout.new` accepts valid bounds, and refuses those whose sums or size don't fit in an Int, or whose tables pass `max_table_entries`.
 - A bad condition or `abs`, or a misplaced `max` or `min`, is refused with the right message, and a run's `offset_of` panics for a skipped index.

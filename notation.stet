@@ -129,7 +129,7 @@ fn parse_condition(text: Str, name: Str, names: [Str]) -> Condition {
   (terms, step) = cut_at_mod(right) else fail Mistake.not_a_condition
   (sum, abs) = parse_terms(terms, 0, names)
   if abs is not none { fail Mistake.abs_in_condition }
-  Condition { sum, step: parse_step(step.trim()) }
+  Condition { sum: sum.to_bound(), step: parse_step(step.trim()) }
 }
 
 // An index may be called `mod` too, so this looks for the first one that comes after a whole term.
@@ -218,17 +218,17 @@ fn cut_outside(text: Str, mark: u8) -> (Str, Str)? {
 }
 
 // Reads a bound, and adds `margin` to it. One that has an `abs` may come out as two.
-fn parse_bound(text: Str, side: Side, margin: Int, names: [Str]) -> List<Bound> {
+fn parse_bound(text: Str, side: Side, margin: Margin, names: [Str]) -> List<Bound> {
   (outside, abs) = parse_terms(text, margin, names)
-  Abs { multiple, sum } = abs else return [outside]
+  Abs { multiple, sum } = abs else return [outside.to_bound()]
   (inside, nested) = parse_terms(sum, 0, names)
   if nested is not none { fail Mistake.nested_abs }
-  spell_out(outside, multiple, inside, side) else fail Mistake.abs_widens(text.trim())
+  spell_out(outside, multiple, inside.to_bound(), side) else fail Mistake.abs_widens(text.trim())
 }
 
 // Returns plain bounds that together say what `outside + multiple * abs(inside)` does. That's none
 // if the `abs` widens the range: `k <= abs(m)` asks k to meet either of two bounds, and not both.
-fn spell_out(outside: Bound, multiple: Int, inside: Bound, side: Side) -> List<Bound>? {
+fn spell_out(outside: Sum, multiple: Int, inside: Bound, side: Side) -> List<Bound>? {
   claim if succeeds and result is some(bounds) {
     every earlier: List<Int>, index: Int {
       limit = outside.value_after(earlier) + multiple * inside.value_after(earlier).abs()
@@ -250,7 +250,7 @@ fn spell_out(outside: Bound, multiple: Int, inside: Bound, side: Side) -> List<B
 }
 
 // Returns `bound + multiple * other`.
-fn plus_multiple(bound: Bound, multiple: i128, other: Bound) -> Bound {
+fn plus_multiple(bound: Sum, multiple: i128, other: Bound) -> Bound {
   require -(1 << 63) <= multiple <= 1 << 63
   claim if succeeds {
     every earlier: List<Int> {
@@ -263,7 +263,7 @@ fn plus_multiple(bound: Bound, multiple: i128, other: Bound) -> Bound {
     constant: to_number(bound.constant + multiple * other.constant),
     multiples: List.filled_by(
       max(bound.multiples.size, other.multiples.size),
-      at => to_number(bound.multiple_of(at) + multiple * other.multiple_of(at)),
+      at => to_number((bound.multiples.get(at) else 0) + multiple * other.multiple_of(at)),
     ),
   }
 
@@ -278,24 +278,50 @@ fn plus_multiple(bound: Bound, multiple: i128, other: Bound) -> Bound {
 
 fn to_number(exact: i128) -> Int { Int.of(exact) else fail Mistake.number_too_large }
 
+// How far a bound is moved, to turn a `<` into a `<=`.
+type Margin = Int where -1 <= it <= 1
+
+// An Int, give or take a margin.
+type NearInt = i128 where -(1 << 63) - 1 <= it <= 1 << 63
+
+// The terms of a bound that's still being read. A margin may take its constant past an end of Int,
+// and a later term or an `abs` may bring it back.
+type Sum { constant: NearInt, multiples: List<Int> }
+
+spec fn Sum.value_after(self, earlier: [Int]) -> Int {
+  @constant + Bound { multiples: @multiples }.value_after(earlier)
+}
+
+fn Sum.to_bound(take self) -> Bound {
+  Bound { constant: to_number(@constant), multiples: @multiples }
+}
+
+// The total has to fit in an Int either with the margin that it includes, or without it. So both
+// `most - 5 < i` and `i < most + 1` are read, where `most` is the greatest Int.
+fn add_to_constant(constant: NearInt, term: Int, margin: Margin) -> NearInt {
+  total = constant + term
+  if Int.of(total) is none and Int.of(total - margin) is none { fail Mistake.number_too_large }
+  total
+}
+
 // The term `multiple * abs(sum)`, whose sum is still to be read.
 type Abs { multiple: Int, sum: Text }
 
 // Adds up `margin` and the terms, apart from any `abs`, which it returns beside them.
-fn parse_terms(text: Str, margin: Int, names: [Str]) -> (Bound, Abs?) {
-  var constant = margin, multiples = List.filled(names.size, 0), rest = text.trim()
+fn parse_terms(text: Str, margin: Margin, names: [Str]) -> (Sum, Abs?) {
+  var constant: NearInt = margin, multiples = List.filled(names.size, 0), rest = text.trim()
   var abs: Abs? = none
   loop {
     term = take_term(edit rest, names) else fail Mistake.not_a_sum(text.trim())
     match term.unit {
-      :one => constant = to_number(i128(constant) + term.multiple)
+      :one => constant = add_to_constant(constant, term.multiple, margin)
       :index(index) => multiples[index] = to_number(i128(multiples[index]) + term.multiple)
       :abs(_) if abs is not none => fail Mistake.second_abs
       :abs(sum) => abs = Abs { multiple: term.multiple, sum }
     }
 
     // A sign is left for the next term to read.
-    if rest.is_empty() { return (Bound { constant, multiples }, abs) }
+    if rest.is_empty() { return (Sum { constant, multiples }, abs) }
     if rest[0] is not '+' | '-' { fail Mistake.not_a_sum(text.trim()) }
   }
 }

@@ -1,7 +1,7 @@
 // How a bound's value follows from its numbers, for spelling out an `abs`.
 part of notation
 
-proof fn values_add_up(sum: Bound, bound: Bound, multiple: Int, other: Bound, earlier: [Int]) {
+proof fn values_add_up(sum: Bound, bound: Sum, multiple: Int, other: Bound, earlier: [Int]) {
   require sum.constant == bound.constant + multiple * other.constant
   require every at in 0..earlier.size {
     (sum.multiples.get(at) else 0)
