@@ -81,7 +81,12 @@ spec fn Side.admits(self, limit: Int, index: Int) -> Bool {
 pub fn parse_axes<rank>(lines: [Str; rank]) -> [Axis; rank] fails NotationError {
   var names = List<Str>(), axes = [Axis { lows: [], highs: [] }; rank]
   for at, line in lines {
-    (name, axis) = parse_line(line, names) catch mistake { fail NotationError { line, mistake } }
+    (name, axis) = parse_line(line, names) catch mistake {
+      // A misplaced call trips the reading up in many ways, most of which would mislead.
+      if has_misplaced_call(line) { fail NotationError { line, mistake: :misplaced_max_or_min } }
+      fail NotationError { line, mistake }
+    }
+
     names.push(name)
     axes[at] = axis
   }
@@ -94,7 +99,6 @@ fn parse_line(line: Str, names: [Str]) -> (Str, Axis) {
 
   [left, middle, right] = line.split('<').list() else fail Mistake.not_a_range
   name = middle.trim_prefix("=").trim()
-  refuse_max_and_min(name)
   if not is_name(name) { fail Mistake.bad_name(name) }
   if names.has(name) { fail Mistake.repeated_name(name) }
 
@@ -120,7 +124,6 @@ fn cut_condition(text: Str) -> (Str, Str?) {
 }
 
 fn parse_condition(text: Str, name: Str, names: [Str]) -> Condition {
-  refuse_max_and_min(text)
   if text.split(',').list().count(part => part.has('=')) > 1 { fail Mistake.second_condition }
   [left, right] = text.split('=').list() else fail Mistake.not_a_condition
   if not is_name(left.trim()) { fail Mistake.not_a_condition }
@@ -163,10 +166,7 @@ fn is_name(word: Str) -> Bool {
 fn parse_side(text: Str, side: Side, is_strict: Bool, names: [Str]) -> List<Bound> {
   // Indexes are whole numbers, so `<` is `<=` with the bound moved in by one.
   margin = if is_strict { side.inward } else { 0 }
-  arguments = arguments_of(text, side.function)
-  refuse_max_and_min(arguments else text)
-
-  var rest = arguments else return parse_bound(text, side, margin, names)
+  var rest = arguments_of(text, side.function) else return parse_bound(text, side, margin, names)
   var bounds = List<Bound>()
   while cut_outside(rest, ',') is some((bound, after)) {
     bounds.append(parse_bound(bound, side, margin, names))
@@ -176,23 +176,41 @@ fn parse_side(text: Str, side: Side, is_strict: Bool, names: [Str]) -> List<Boun
   bounds + parse_bound(rest, side, margin, names)
 }
 
-// Returns what's between the parentheses, if the whole text is one call of that function.
+// Returns what's between the parentheses, if the text is a call of that function. They may not be a
+// pair, as in `min(a) - abs(b)`, but then what's between them is refused.
 fn arguments_of(text: Str, function: Str) -> Str? {
   from text
 
   rest = try text.trim().strip_prefix(function)
-  (arguments, after) = try cut_outside(try rest.trim().strip_prefix("("), ')')
-  if after.is_empty() { arguments } else { none }
+  (try rest.trim().strip_prefix("(")).strip_suffix(")")
 }
 
-// Fails if the text calls `max` or `min`. An index may have either name, but no parenthesis follows
-// an index. This comes before the text is read, since a call would trip that up in many ways.
-fn refuse_max_and_min(text: Str) {
+// Whether the line calls `max` or `min` anywhere but as the whole of its proper side.
+fn has_misplaced_call(line: Str) -> Bool {
+  [left, middle, right] = line.split('<').list() else return false
+  (high_side, ending) = cut_condition(right.trim_prefix("="))
+  calls_max_or_min(inside_of(left, :lower))
+    or calls_max_or_min(middle)
+    or calls_max_or_min(inside_of(high_side, :upper))
+    or calls_max_or_min(ending else "")
+}
+
+// Takes off a side's own function, if its parentheses are a pair that encloses all the rest.
+fn inside_of(text: Str, side: Side) -> Str {
+  from text
+
+  arguments = arguments_of(text, side.function) else return text
+  is_pair = cut_outside(arguments, ')') is none and arguments.count("(") == arguments.count(")")
+  if is_pair { arguments } else { text }
+}
+
+// An index may have either name, but no parenthesis follows an index.
+fn calls_max_or_min(text: Str) -> Bool {
   for at, byte in text.bytes {
-    if byte == '(' and last_word(text.bytes[..at]) is "max" | "min" {
-      fail Mistake.misplaced_max_or_min
-    }
+    if byte == '(' and last_word(text.bytes[..at]) is "max" | "min" { return true }
   }
+
+  false
 }
 
 fn last_word(text: [u8]) -> [u8] {
