@@ -16,6 +16,7 @@ None.
 10. A line with `abs` gives the same layout as the same bounds spelled out by hand, with no more table entries.
 11. Building or refusing bounds never takes more memory than README.md's rule gives.
 12. A line that's read with `<=` is read with `<` too, on either side, unless a bound's constant no longer fits in an Int once it's moved in by one.
+13. The package can be added to a new project as README.md says, with an exit status of 0 and nothing reported as not proved. That project's own claims can rest on the package's.
 
 ## Other rules that a user would notice
 - Settled by the owner: a range may have several bounds on a side, and an index has to meet them all.

@@ -46,6 +46,15 @@ pub type Draft {
   claim starts_in(@levels, @rows, 0) == [0, @size]
   claim @levels.is_empty() or @levels[0][0].item.first == 0
 
+// One index, whose range is empty. Nothing calls this, but a project that imports the package can't
+// prove its claims unless Stet finds some value of each type that a `ProofOnly` holds. See
+// `stet doc 18.8`.
+pub spec fn Draft.empty() -> Draft {
+  blank = Entry<Int, Int> { start: 0, item: 0 }
+  band = Band<Int> { from: 1, to: 1, start: 0, end: 0, low: 0, slope: 0, size: 1 }
+  Draft { levels: [], rows: DraftRows { listed: [blank, blank], band }, entries: 1, size: 0 }
+}
+
 // A level's running count at each entry, and then its total.
 pub spec fn starts_in(levels: [List<Entry<Node, Int>>], rows: DraftRows, level: Int) -> [Int] {
   opaque
