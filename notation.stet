@@ -318,8 +318,8 @@ fn Sum.to_bound(take self) -> Bound {
 // `most - 5 < i` and `i < most + 1` are read, where `most` is the greatest Int.
 fn add_to_constant(constant: NearInt, term: Int, margin: Margin) -> NearInt {
   total = constant + term
-  if Int.of(total) is none and Int.of(total - margin) is none { fail Mistake.number_too_large }
-  total
+  if Int.of(total) is some(number) { return number }
+  i128(to_number(total - margin)) + margin
 }
 
 // The term `multiple * abs(sum)`, whose sum is still to be read.
