@@ -220,5 +220,6 @@ To review the claims, read `allows` in bounds.stet, `comes_before` in proofs/ord
 - Building or refusing bounds takes no more memory than the rule above gives. test/memory.stet measures that in a native program on Linux, with 1 to 300 indexes and up to 400 bounds on a line.
 - A band with a step is found, and skipped values take no time to build. The times above are only measured.
 - Bands and unused indexes take little memory, and thousands of bounds on a few entries take little time. costs.tests builds them under limits on both.
+- The package can be added to a new project by the command at the top of this page, and the first example prints what it says. test/add.sh tries that with an empty cache. test/claims.sh has such a project prove claims of its own about the main calls, for Int values with 3 indexes.
 
 The tests of the layouts and the carry use random bounds with up to five indexes, in both forms of table. They include bands, steps on any index, huge steps, and any index near the limits of 32 bits. Those of the layouts also have large uneven tables, and indexes at the ends of Int.
