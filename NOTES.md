@@ -4,25 +4,19 @@
 None.
 
 ## Rules that must always hold
-1. Every allowed tuple has a slot, and shares it with no other tuple.
-2. There are no holes: every slot belongs to an allowed tuple, and the reverse lookup names that tuple.
-3. A tuple outside the bounds is refused, and a refused write changes nothing.
-4. The runs cover every slot once, in order, and each says truly which tuples it holds.
-5. Changing the bounds keeps the value at every tuple that's allowed both before and after, whatever their steps.
-6. Bounds whose numbers are too large are refused, in a way that the caller can catch. They never wrap around into a wrong layout.
-7. A line of text allows just the indexes that make it true as arithmetic, or else it's refused, for a reason that's true of it.
-8. Bounds that are otherwise valid are accepted exactly when their `table_entries()` is within the limit, and a band's length never counts against it.
-9. An index takes just the values in its range that meet its condition. A skipped value never has a slot, and is never taken for its neighbor.
-10. A line with `abs` gives the same layout as the same bounds spelled out by hand, with no more table entries.
-11. Building or refusing bounds never takes more memory than README.md's rule gives.
-12. A line that's read with `<=` is read with `<` too, on either side, unless a bound's constant no longer fits in an Int once it's moved in by one.
-13. The package can be added to a new project as README.md says, with an exit status of 0 and nothing reported as not proved. That project's own claims can rest on the package's.
+1. Every allowed tuple has a slot of its own, and there are no holes: every slot belongs to an allowed tuple, which the reverse lookup names. An index takes just the values in its range that meet its condition, so a skipped value never has a slot, and is never taken for its neighbor.
+2. A tuple outside the bounds is refused, and a refused write changes nothing.
+3. The runs cover every slot once, in order, and each says truly which tuples it holds.
+4. Changing the bounds keeps the value at every tuple that's allowed both before and after, whatever their steps.
+5. Bounds whose numbers are too large are refused, in a way that the caller can catch. They never wrap around into a wrong layout.
+6. A line of text allows just the indexes that make it true as arithmetic, or else it's refused, for a reason that's true of it. With `abs`, it gives the same layout as the same bounds spelled out by hand, with no more table entries. If it's read with `<=`, it's read with `<` too, on either side, unless a bound's constant no longer fits in an Int once it's moved in by one.
+7. Bounds that are otherwise valid are accepted exactly when their `table_entries()` is within the limit, and a band's length never counts against it.
+8. Building or refusing bounds never takes more memory than README.md's rule gives.
+9. The package can be added to a new project as README.md says, with an exit status of 0 and nothing reported as not proved. That project's own claims can rest on the package's.
 
 ## Other rules that a user would notice
-- Settled by the owner: a range may have several bounds on a side, and an index has to meet them all.
-- Settled by the owner: when data is carried over, indexes are matched by position, whatever they're called. A newly allowed tuple holds a value that the caller gives, and values at tuples that are no longer allowed are dropped. There's no carry in place.
-- Settled by the owner: the limit on the tables is in entries, and counts neither bytes nor bounds. Values that lead to no tuple count toward it, and only what README.md calls a band is free.
-- Settled by the owner: an `abs` that widens a range is refused by the line alone, even if the earlier ranges keep its sum from changing sign.
+- When data is carried over, the values at tuples that are no longer allowed are dropped.
+- An `abs` that widens a range is refused by the line alone, even if the earlier ranges keep its sum from changing sign.
 - A range whose low end is above its high end, or in which no value meets the condition, is empty, and isn't an error. Its prefix gets no slots and no run, and a whole layout may have a size of 0.
 - `block` and `run` return none for a prefix that no allowed tuple begins with, so they never return anything empty.
 - `table_entries()`, and the limit on it, are the same for flat tables as for shared ones. Flat tables have at most 1,024 more entries for the earlier indexes than that count, and up to 65,536 more again for a band's rows.
@@ -35,9 +29,8 @@ None.
 - A multiple needs its `*`, so `2l` is refused.
 - `mod` isn't reserved. In a condition it's the keyword where it follows a whole sum, and it needs a space on each side.
 - A step is one number that fits in an Int, so `mod 2*3` is refused.
-- An `abs` is accepted with either sign if its sum is a constant, as in `m <= abs(-3)` or `m <= abs(l - l)`, or if its multiple is 0. It still counts as the bound's one `abs`.
+- An `abs` also counts as a constant, and so may have either sign, if its indexes cancel, as in `m <= abs(l - l)`, or if its multiple is 0. An `abs` that's a constant still counts as the bound's one `abs`, and can't be multiplied by an index.
 - `abs` is the function where a `(` follows it, with or without spaces, and otherwise it's an index. If there's no such index, the message says how to write the function.
 - `max` or `min` is a call where a `(` follows it, with or without spaces. A call that isn't the whole of its proper side is refused with `misplaced_max_or_min`, even in place of the index's name or a step. What follows a comma is still part of the right side, unless it has an `=` or the word `mod`.
-- An `abs` can't be multiplied by an index, even if its sum is a constant.
 - A sum is read from left to right. Each term's number, with its signs, has to fit in an Int, and so do the constant and the multiples so far, or the line is refused with `number_too_large`. That goes for the sum in an `abs`, the rest of its bound, and the bounds that they're spelled out as. The rule for `bound_overflows` applies to the spelled-out bounds.
 - With a `<`, the constant so far may fit either as it's written or moved in by one. The finished bound's has to fit once it's moved in.
