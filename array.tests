@@ -102,6 +102,17 @@ test "filled_by asks for each tuple's value once, in order" (_run: u64) {
 
 data Stop { l: Int }
 
+test "filled_by stops at its function's first failure" {
+  var asked = List<[Int; 2]>()
+  expect Array.filled_by(harmonics(2), ([l, m]) => {
+    asked.push([l, m])
+    if m == 1 { fail Stop { l } }
+    0
+  }) fails Stop { l: 1 }
+
+  expect asked == [[0, 0], [1, -1], [1, 0], [1, 1]]
+}
+
 test "a visit stops at its first failure" {
   array = Array.filled(harmonics(3), 0)
   expect array.each_run(([l, _], _) => if l > 0 { fail Stop { l } }) fails Stop { l: 1 }
@@ -120,6 +131,12 @@ test "an edit that fails keeps the changes so far" {
 test "a list of values has to fit the layout exactly" {
   expect Array.from_values(harmonics(1), [5, 6, 7, 8]).get([1, 0]) == 7
   expect Array.from_values(harmonics(1), [5, 6, 7]) fails WrongSize { expected: 4, given: 3 }
+}
+
+test "a list of the wrong size is refused with both sizes" {
+  var message = ""
+  _ = Array.from_values(harmonics(2), [5, 6, 7]) catch e { message = "{e}" }
+  expect message == "the layout has 9 slots, but there are 3 values"
 }
 
 test "a refusal names the tuple" {
@@ -249,6 +266,23 @@ test "wider bounds lose nothing, and tighter ones forget what they drop" {
 
   half = array.with_layout(Layout.parse(["0 <= l <= 1", "0 <= m <= l"]), 0)
   expect half.with_layout(harmonics(1), 9).values() == [1, 9, 3, 4]
+}
+
+test "a carry matches indexes by position, and not by name" {
+  array = Array.from_values(Layout.parse(["0 <= n <= 1", "0 <= l <= 2"]), [1, 2, 3, 4, 5, 6])
+  swapped = array.with_layout(Layout.parse(["0 <= l <= 2", "0 <= n <= 1"]), 0)
+  expect swapped.values() == [1, 2, 4, 5, 0, 0]
+}
+
+test "a carried array shares nothing with the old one" {
+  var before = Array.filled(harmonics(1), List<Int>())
+  if edit before.get([1, 0]) is some(list) { list.push(7) }
+
+  var after = before.with_layout(harmonics(2), [])
+  if edit after.get([1, 0]) is some(list) { list.push(8) }
+
+  expect before.values() == [[], [], [7], []]
+  expect after.values() == [[], [], [7, 8], [], [], [], [], [], []]
 }
 
 test "data can be carried between the ends of Int, and through empty bounds" {

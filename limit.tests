@@ -72,6 +72,14 @@ test "rows that aren't in a band count" {
   expect with_least_limit(["0 <= i < 100", "0 <= c < 3", "i - 2 <= j <= i + 2"], 201).size == 1500
 }
 
+test "values that lead to no tuple count toward the limit" {
+  lines: [Str; 2] = ["0 <= l <= 1000", "0 <= m <= 10 - l"]
+  expect with_least_limit(lines, 1002).size == 66
+  expect refusal_in_little_memory(() => Layout.parse(lines, 1001).size)
+    == "the tables need more entries than max_table_entries, 1001"
+  expect with_least_limit(["0 <= l <= 10", lines[1]], 12).size == 66
+}
+
 test "a stretch is a band if it has 65,536 rows, or seven eighths of them all" {
   for (before, steady, entries) in [
     (10, 70, 11),

@@ -32,6 +32,10 @@ test "any Int can be interpolated" (constant: Int, a: Int, b: i32) {
   expect third("{sum} <= c <= {sum}") == Axis { lows: [expected], highs: [expected] }
 }
 
+test "lines may have the tabs and line endings of a file" {
+  expect Layout.parse(["0 <= l <= 3\r\n", "\t-l <= m <= l\r"]).size == 16
+}
+
 fn mistake_in(line: Str) -> Mistake? {
   _ = third(line) catch e { return e.mistake }
   none
