@@ -1,10 +1,11 @@
 import sim
 import ./bounds { Axis, Condition }
 import ./forms { both_forms }
-import ./model {
-  allowed_tuples, step_of, random_extreme_steps, is_allowed, moved_by, neighbors, random_axes,
-  random_band, random_distances, with_random_steps,
+import ./generators {
+  moved_by, neighbors, random_axes, random_band, random_distances, random_extreme_steps,
+  with_random_steps,
 }
+import ./model { allowed_tuples, is_allowed, step_of }
 import ./notation { parse_axes }
 
 fn harmonics(max_l: Int) -> Layout<2> { Layout.parse(["0 <= l <= {max_l}", "-l <= m <= l"]) }

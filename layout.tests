@@ -1,11 +1,11 @@
 import sim
 import ./bounds { Bound }
 import ./forms { both_forms }
-import ./model {
-  allowed_ranges, allowed_tuples, checked_moved_by, has_overflow, random_uneven, entry_count,
-  moved_by, neighbors, random_axes, random_band, random_distances, step_of, random_extreme_steps,
-  with_random_steps,
+import ./generators {
+  checked_moved_by, moved_by, neighbors, random_axes, random_band, random_distances,
+  random_extreme_steps, random_uneven, with_random_steps,
 }
+import ./model { allowed_ranges, allowed_tuples, entry_count, has_overflow, step_of }
 
 const most = Int.max_value()
 const least = Int.min_value()

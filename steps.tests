@@ -4,8 +4,9 @@ import tasks
 import ./array { Array, OutOfBounds }
 import ./bounds { Axis, Bound, Condition }
 import ./building { LayoutError }
+import ./generators { random_axes, random_band, with_random_steps }
 import ./layout { Block, Layout, Run }
-import ./model { allowed_tuples, entry_count, random_axes, random_band, with_random_steps }
+import ./model { allowed_tuples, entry_count }
 
 const most = Int.max_value()
 const least = Int.min_value()
