@@ -1,10 +1,10 @@
 import sim
 import ./bounds { Axis, Condition }
-import ./forms { both_forms }
 import ./generators {
   moved_by, neighbors, random_axes, random_band, random_distances, random_extreme_steps,
   with_random_steps,
 }
+import ./helpers { both_forms, outcome_of }
 import ./model { allowed_tuples, is_allowed, step_of }
 import ./notation { parse_axes }
 
@@ -135,9 +135,8 @@ test "a list of values has to fit the layout exactly" {
 }
 
 test "a list of the wrong size is refused with both sizes" {
-  var message = ""
-  _ = Array.from_values(harmonics(2), [5, 6, 7]) catch e { message = "{e}" }
-  expect message == "the layout has 9 slots, but there are 3 values"
+  expect outcome_of(() => Array.from_values(harmonics(2), [5, 6, 7]).layout)
+    == "the layout has 9 slots, but there are 3 values"
 }
 
 test "a refusal names the tuple" {

@@ -2,13 +2,13 @@
 // that never found a band.
 import sim
 import tasks
+import ./helpers { in_little_memory }
 import ./layout { Layout }
 
-// Fails with a `tasks.StopReport` if the tables take more than a few megabytes to build.
 fn size_in_little_memory<rank>(lines: [Str; rank]) -> Int {
   require rank >= 1
 
-  tasks.isolated(limits: tasks.Limits { memory: 16 << 20 }, () => Layout.parse(lines).size)
+  in_little_memory(() => Layout.parse(lines).size)
 }
 
 test "a band's length doesn't make room for an unused index to be listed" {

@@ -1,10 +1,10 @@
 import sim
 import ./bounds { Bound }
-import ./forms { both_forms }
 import ./generators {
   checked_moved_by, moved_by, neighbors, random_axes, random_band, random_distances,
   random_extreme_steps, random_uneven, with_random_steps,
 }
+import ./helpers { both_forms }
 import ./model { allowed_ranges, allowed_tuples, entry_count, has_overflow, step_of }
 
 const most = Int.max_value()
@@ -91,26 +91,19 @@ test "so do random bounds with steps" (_run: u64) {
   expect_same_as_model(with_random_steps(random_axes<5>()))
 }
 
-// Moves the last index so that its values lie around `middle`.
-fn moved_to<rank>(take axes: [Axis; rank], middle: Int) -> [Axis; rank] {
-  for edit bound in axes[rank - 1].lows { bound.constant += middle }
-  for edit bound in axes[rank - 1].highs { bound.constant += middle }
-  axes
-}
-
 test "bounds near and past the ends of a 32-bit cell agree with the model" (_run: u64) {
   middle = sim.one_of([1 << 31, -(1 << 31), 1 << 50])
-  expect_same_as_model(moved_to(random_axes<1>(), middle))
-  expect_same_as_model(moved_to(random_axes<2>(), middle))
-  expect_same_as_model(moved_to(random_axes<3>(), middle))
-  expect_same_as_model(moved_to(random_axes<4>(), middle))
-  expect_same_as_model(moved_to(random_axes<5>(), middle))
+  expect_same_as_model(moved_by(random_axes<1>(), [middle]))
+  expect_same_as_model(moved_by(random_axes<2>(), [0, middle]))
+  expect_same_as_model(moved_by(random_axes<3>(), [0, 0, middle]))
+  expect_same_as_model(moved_by(random_axes<4>(), [0, 0, 0, middle]))
+  expect_same_as_model(moved_by(random_axes<5>(), [0, 0, 0, 0, middle]))
 }
 
 test "random bands agree with the model" (_run: u64) {
   middle = sim.one_of([0, 0, 1 << 31, 1 << 50])
-  expect_same_as_model(moved_to(random_band<2>(), middle))
-  expect_same_as_model(moved_to(random_band<3>(), middle))
+  expect_same_as_model(moved_by(random_band<2>(), [0, middle]))
+  expect_same_as_model(moved_by(random_band<3>(), [0, 0, middle]))
 }
 
 test "so do random bands with steps" (_run: u64) {

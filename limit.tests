@@ -1,13 +1,12 @@
 // The limit on the tables: what counts toward it, and what it refuses.
 import sim
-import tasks
 import ./bounds { Axis, Bound }
 import ./building { LayoutError }
+import ./helpers { in_little_memory, outcome_of }
 import ./layout { Layout }
 import ./model { entry_count }
 import ./notation { parse_axes }
 
-const few_megabytes = tasks.Limits { memory: 16 << 20 }
 const default_refusal = "the tables need more entries than max_table_entries, 25000000"
 
 // Returns the layout, once it's seen that `entries` is the least limit that lets it through.
@@ -75,7 +74,7 @@ test "rows that aren't in a band count" {
 test "values that lead to no tuple count toward the limit" {
   lines: [Str; 2] = ["0 <= l <= 1000", "0 <= m <= 10 - l"]
   expect with_least_limit(lines, 1002).size == 66
-  expect refusal_in_little_memory(() => Layout.parse(lines, 1001).size)
+  expect in_little_memory(() => outcome_of(() => Layout.parse(lines, 1001)))
     == "the tables need more entries than max_table_entries, 1001"
   expect with_least_limit(["0 <= l <= 10", lines[1]], 12).size == 66
 }
@@ -118,19 +117,11 @@ test "a band's length never counts, up to the largest that has a size" (_run: u6
   }
 }
 
-// Fails with a `tasks.StopReport` if it takes more than a few megabytes to refuse the bounds.
-fn refusal_in_little_memory<E: Shown>(lay_out: fn() -> Int fails E) -> Text {
-  tasks.isolated(limits: few_megabytes, () => {
-    size = lay_out() catch error { return "{error}" }
-    "accepted, with {size} tuples"
-  })
-}
-
 fn expect_refused_by_default<rank>(lines: [Str; rank]) {
   require rank >= 1
 
-  expect refusal_in_little_memory(() => Layout.parse(lines).size) == default_refusal
-  expect refusal_in_little_memory(() => Layout.new(parse_axes(lines)).size) == default_refusal
+  expect in_little_memory(() => outcome_of(() => Layout.parse(lines))) == default_refusal
+  expect in_little_memory(() => outcome_of(() => Layout.new(parse_axes(lines)))) == default_refusal
 }
 
 test "a long band is accepted when no limit is passed" {
@@ -174,10 +165,9 @@ test "with no limit passed, a huge index is refused just if its length needs ent
     // The short indexes need 15 entries at most, so any more are for the values of the long one.
     entries = entry_count(with_length(axes, at, 30))
     if entries > 15 {
-      expect refusal_in_little_memory(() => Layout.new(huge).size) == default_refusal
+      expect in_little_memory(() => outcome_of(() => Layout.new(huge))) == default_refusal
     } else {
-      expect tasks.isolated(limits: few_megabytes, () => Layout.new(huge).table_entries())
-        == entries
+      expect in_little_memory(() => Layout.new(huge).table_entries()) == entries
     }
   }
 }
@@ -190,9 +180,9 @@ fn around(middle: Str, bounds: Int) -> Text {
 test "bounds that skip an index are refused before their rows take memory" {
   // There's room for a node for each i, but for no rows.
   last = around("i", 200)
-  expect refusal_in_little_memory(
-    () => Layout.parse(["0 <= i < 20000", "0 <= c < 3", last], 20_001).size
-  ) == "the tables need more entries than max_table_entries, 20001"
+  lines: [Str; 3] = ["0 <= i < 20000", "0 <= c < 3", last]
+  expect in_little_memory(() => outcome_of(() => Layout.parse(lines, 20_001)))
+    == "the tables need more entries than max_table_entries, 20001"
 }
 
 test "entries past the limit take no memory, however the later bounds use an index" (_run: u64) {
@@ -202,10 +192,7 @@ test "entries past the limit take no memory, however the later bounds use an ind
   last = around(middle, sim.one_of([1, 30, 300]))
   limit = 1 + length + Sim.below(100)
   (a, b, c) = (Sim.below(3), Sim.below(3), Sim.below(3))
-  expect refusal_in_little_memory(
-    () => Layout.parse(
-      ["0 <= i < {length}", "0 <= a <= {a}", "0 <= b <= {b}", "0 <= c <= {c}", last],
-      limit,
-    ).size
-  ) == "the tables need more entries than max_table_entries, {limit}"
+  lines: [Str; 5] = ["0 <= i < {length}", "0 <= a <= {a}", "0 <= b <= {b}", "0 <= c <= {c}", last]
+  expect in_little_memory(() => outcome_of(() => Layout.parse(lines, limit)))
+    == "the tables need more entries than max_table_entries, {limit}"
 }

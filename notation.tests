@@ -1,4 +1,5 @@
 import sim
+import ./helpers { outcome_after_l, outcome_of_lines }
 import ./layout { Layout }
 import ./model { value_of }
 
@@ -68,14 +69,6 @@ test "max is only for lower bounds, and min for upper ones" {
 const misplaced_reason = "`max` has to be the whole left side, and `min` the whole right side, "
   + "as in `max(-l, -1) <= m <= min(l, 1)`"
 
-// Why the last of these lines is refused, as its caller is told.
-fn reason_for<rank>(lines: [Str; rank]) -> Text {
-  require rank >= 1
-
-  _ = parse_axes(lines) catch error { return "{error}".trim_prefix("in `{lines[rank - 1]}`: ") }
-  "it's accepted"
-}
-
 test "a misplaced max or min is refused with a message that says where it goes" {
   line = each(
     "0 <= m <= max(l, 2)",
@@ -90,15 +83,15 @@ test "a misplaced max or min is refused with a message that says where it goes" 
     "0 <= m <= 9, m = min(l, 2) mod 2",
   )
 
-  expect reason_for(["0 <= l <= 3", line]) == misplaced_reason
+  expect outcome_after_l(line) == misplaced_reason
 }
 
 test "max and min are indexes wherever no parenthesis follows them" {
   expect Layout.parse(["0 <= max <= 3", "0 <= min <= max", "max(min, 1) <= k <= min(max, 2)"]).size
     == 12
-  expect reason_for(["0 <= l <= 3", "0 <= m <= max"]) == "`max` isn't an earlier index"
-  expect reason_for(["0 <= l <= 3", "0 <= m <= min(l, x)"]) == "`x` isn't an earlier index"
-  expect reason_for(["0 <= max <= 3", "0 <= k <= max(max, 2)"]) == misplaced_reason
+  expect outcome_after_l("0 <= m <= max") == "`max` isn't an earlier index"
+  expect outcome_after_l("0 <= m <= min(l, x)") == "`x` isn't an earlier index"
+  expect outcome_of_lines(["0 <= max <= 3", "0 <= k <= max(max, 2)"]) == misplaced_reason
 }
 
 test "a number that doesn't fit is refused" {
@@ -121,7 +114,7 @@ test "a strict bound may start from an end of Int" {
 test "it's once a strict bound is moved in that its constant has to fit" {
   (least, most) = (Int.min_value(), Int.max_value())
   expect Layout.parse(["{most} - 5 <= i < {most} + 1"]).size == 6
-  expect reason_for([each("{most} < i <= {most}", "0 <= i < {least}")])
+  expect outcome_of_lines([each("{most} < i <= {most}", "0 <= i < {least}")])
     == "a number doesn't fit in an Int"
 }
 
@@ -477,7 +470,7 @@ test "any five words or fewer are refused for a misplaced max or min just if the
       words = List.filled_by(size, at => choices[number / choices.size.pow(at) % choices.size])
       calls = words.count(word => word is "max(" | "min (")
       line = form.replace("_", words.join(" "))
-      reason = reason_for(["0 <= a <= 1", "0 <= b <= 1", "0 <= max <= 1", line])
+      reason = outcome_of_lines(["0 <= a <= 1", "0 <= b <= 1", "0 <= max <= 1", line])
       expect (line, reason == misplaced_reason) == (line, calls > Int(is_one_call(words, proper)))
     }
   }

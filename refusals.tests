@@ -1,14 +1,10 @@
 // Why bounds are refused, and in what words. limit.tests has what the limit on the tables refuses.
 import ./bounds { Axis, Bound }
+import ./helpers { outcome_of }
 import ./layout { Layout }
 
-fn message_of<rank, E: Shown>(lay_out: fn() -> Layout<rank> fails E) -> Text {
-  _ = lay_out() catch error { return "{error}" }
-  "it's accepted"
-}
-
 test "a sign that only looks like <= is refused" {
-  expect message_of(() => Layout.parse(["0 ≤ l ≤ 3"]))
+  expect outcome_of(() => Layout.parse(["0 ≤ l ≤ 3"]))
     == "in `0 ≤ l ≤ 3`: a range is written as `low <= name <= high`"
 }
 
@@ -18,21 +14,21 @@ test "a refusal quotes the line, and the sum or the name that's wrong" {
     ("0 <= 2*m <= l", "`2*m` isn't a name"),
     ("0 <= l <= 2", "there's already an index called `l`"),
   ] {
-    expect message_of(() => Layout.parse(["0 <= l <= 3", line])) == "in `{line}`: {reason}"
+    expect outcome_of(() => Layout.parse(["0 <= l <= 3", line])) == "in `{line}`: {reason}"
   }
 }
 
 test "a refusal says that there are too many tuples" {
-  expect message_of(() => Layout.parse(["0 <= a <= 9223372036854775807"]))
+  expect outcome_of(() => Layout.parse(["0 <= a <= 9223372036854775807"]))
     == "the number of tuples doesn't fit in an Int"
 }
 
 test "a refusal names the axis whose record is wrong" {
   fixed = Axis { lows: [Bound {}], highs: [Bound { constant: 3 }] }
-  expect message_of(() => Layout.new([fixed, Axis { ..fixed, lows: [] }]))
+  expect outcome_of(() => Layout.new([fixed, Axis { ..fixed, lows: [] }]))
     == "axis 1 needs both a lower and an upper bound"
 
   own_index = Bound { multiples: [0, 1] }
-  expect message_of(() => Layout.new([fixed, Axis { ..fixed, lows: [own_index] }]))
+  expect outcome_of(() => Layout.new([fixed, Axis { ..fixed, lows: [own_index] }]))
     == "a bound of axis 1 uses an index that doesn't come before it"
 }

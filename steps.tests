@@ -4,24 +4,11 @@ import tasks
 import ./array { Array, OutOfBounds }
 import ./bounds { Axis, Bound, Condition }
 import ./building { LayoutError }
-import ./generators { random_axes, random_band, with_random_steps }
+import ./helpers { outcome_after_l }
 import ./layout { Block, Layout, Run }
-import ./model { allowed_tuples, entry_count }
 
 const most = Int.max_value()
 const least = Int.min_value()
-
-fn expect_counted<rank>(axes: [Axis; rank]) {
-  layout = Layout.new(axes)
-  expect layout.size == allowed_tuples(axes).size and layout.table_entries() == entry_count(axes)
-}
-
-test "skipped values take no slots and no entries" (_run: u64) {
-  expect_counted(with_random_steps(random_axes<1>()))
-  expect_counted(with_random_steps(random_axes<3>()))
-  expect_counted(with_random_steps(random_axes<5>()))
-  expect_counted(with_random_steps(random_band<3>()))
-}
 
 // The records for `0 <= l <= 3`, and for `0 <= m <= l` with a condition.
 fn triangle(condition: Condition) -> Layout<2> {
@@ -141,28 +128,22 @@ test "values are filled and carried in runs that cross all of Int" {
   expect array.with_layout(all_of_int(most), 1).values() == [1, 0, 1]
 }
 
-fn outcome_with(condition: Str) -> Text {
-  layout = Layout.parse(["0 <= l <= 3", "0 <= m <= l, {condition}"]) catch error {
-    return "{error}".trim_prefix("in `0 <= m <= l, {condition}`: ")
-  }
-
-  "{layout.size} tuples"
-}
-
 test "a refusal says what's wrong with the condition" {
   for step in ["0", "-2", "l"] {
-    expect outcome_with("m = 0 mod {step}")
+    expect outcome_after_l("0 <= m <= l, m = 0 mod {step}")
       == "a condition's step has to be an Int of at least 1, and not `{step}`"
   }
 
-  expect outcome_with("l = 0 mod 2")
+  expect outcome_after_l("0 <= m <= l, l = 0 mod 2")
     == "a condition has to be on the line's own index, and not on `l`"
-  expect outcome_with("m = m mod 2") == "`m` isn't an earlier index"
-  expect outcome_with("m = q mod 2") == "`q` isn't an earlier index"
-  expect outcome_with("m = 0") == "a condition is written as `name = sum mod step`"
-  expect outcome_with("m = 0 mod 2, m = 0 mod 3") == "a line can only have one condition"
-  expect outcome_with("m = 9223372036854775807*l mod 2") == "a bound's sum doesn't fit in an Int"
-  expect outcome_with("m = 7 mod 1") == "10 tuples"
+  expect outcome_after_l("0 <= m <= l, m = m mod 2") == "`m` isn't an earlier index"
+  expect outcome_after_l("0 <= m <= l, m = q mod 2") == "`q` isn't an earlier index"
+  expect outcome_after_l("0 <= m <= l, m = 0") == "a condition is written as `name = sum mod step`"
+  expect outcome_after_l("0 <= m <= l, m = 0 mod 2, m = 0 mod 3")
+    == "a line can only have one condition"
+  expect outcome_after_l("0 <= m <= l, m = 9223372036854775807*l mod 2")
+    == "a bound's sum doesn't fit in an Int"
+  expect outcome_after_l("0 <= m <= l, m = 7 mod 1") == "10 tuples"
   expect Layout.parse(["0 <= mod <= 3", "0 <= m <= 5, m = mod mod 2"]).size == 12
 }
 
