@@ -1,6 +1,5 @@
 // Layouts whose bounds have an `abs`. notation.tests tries how the text is read.
 import sim
-import ./helpers { outcome_after_l }
 import ./layout { Layout, Run }
 import ./notation { NotationError }
 
@@ -53,26 +52,6 @@ test "an abs may have a multiple, among other terms" {
 test "an index may be called abs" {
   layout = Layout.parse(["0 <= abs <= 3", "abs(abs - 2) <= m <= abs"])
   expect layout.size == 7 and layout.tuple(0) == [1, 1]
-}
-
-test "a refusal says what's wrong with the abs" {
-  for line in ["abs() <= m <= l", "abs(l, 2) <= m <= l", "abs(l - 1 <= m <= l"] {
-    expect outcome_after_l(line) == "`abs` takes one sum in parentheses, as in `abs(a - b)`"
-  }
-
-  expect outcome_after_l("abs(m) <= m <= l") == "`m` isn't an earlier index"
-  expect outcome_after_l("l*abs(l) <= m <= 9") == "`abs` can only be multiplied by a whole number"
-  expect outcome_after_l("abs(abs(l) - 1) <= m <= l") == "an `abs` can't have another inside it"
-  expect outcome_after_l("abs(l) + abs(l - 1) <= m <= 9") == "a bound can only have one `abs`"
-  expect outcome_after_l("0 <= m <= l, m = abs(l) mod 2") == "a condition's sum can't have an `abs`"
-  expect outcome_after_l("0 <= m <= abs(l - 1)")
-    == "`abs` can only be added to a lower bound or subtracted from an upper one, and "
-      + "`abs(l - 1)` widens the range instead"
-}
-
-test "a spelled-out bound whose sum overflows is refused" {
-  expect outcome_after_l("{Int.max_value()}*abs(l) <= m <= 0")
-    == "a bound's sum doesn't fit in an Int"
 }
 
 // A constant, and the multiples of a and b.

@@ -2,6 +2,7 @@
 import tasks
 import ./bounds { Axis }
 import ./layout { Layout }
+import ./notation { Mistake, parse_axes }
 
 // Lays out the same bounds in each form of table. The first is what a caller gets, which is flat if
 // it can be. The second has the shared tables.
@@ -30,4 +31,13 @@ pub fn outcome_after_l(line: Str) -> Text { outcome_of_lines(["0 <= l <= 3", lin
 // Fails with a `tasks.StopReport` if the work takes more than a few megabytes.
 pub fn in_little_memory<R: Owned + Copy, E: Copy>(work: fn() -> R fails E) -> R {
   tasks.isolated(limits: tasks.Limits { memory: 16 << 20 }, () => work())
+}
+
+// Reads a line that comes after the indexes a and b.
+pub fn third(line: Str) -> Axis { parse_axes(["0 <= a <= 1", "0 <= b <= 1", line])[2] }
+
+// Why such a line is refused, or none if it's read.
+pub fn mistake_in(line: Str) -> Mistake? {
+  _ = third(line) catch e { return e.mistake }
+  none
 }

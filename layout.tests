@@ -377,13 +377,6 @@ test "the largest size is the largest Int" {
   expect Layout.parse(["{least} <= a <= {most}", "1 <= b <= 0"]).size == 0
 }
 
-test "a bound that overflows is refused" {
-  expect Layout.parse([
-    "0 <= a <= 2",
-    "{most}*a <= b <= {most}*a",
-  ]) fails LayoutError.bound_overflows
-}
-
 test "the caller can limit the tables" {
   expect Layout.parse(["0 <= a < 9", "0 <= b <= a"], 10).table_entries() == 10
   expect Layout.parse(["0 <= a < 9", "0 <= b <= a"], 9) fails LayoutError.tables_too_large(9)
@@ -391,17 +384,6 @@ test "the caller can limit the tables" {
     ["{least} <= a <= {most}", "a <= b <= a"],
     9,
   ) fails LayoutError.tables_too_large(9)
-}
-
-test "an axis needs both bounds, in terms of earlier indexes" {
-  fixed = Axis { lows: [Bound {}], highs: [Bound { constant: 3, multiples: [0, 0, 0] }] }
-  expect Layout.new([fixed, fixed]).size == 16
-  expect Layout.new([fixed, Axis { ..fixed, lows: [] }]) fails :unbounded(1)
-  expect Layout.new([Axis { ..fixed, highs: [] }, fixed]) fails :unbounded(0)
-  expect Layout.new([
-    fixed,
-    Axis { ..fixed, lows: [Bound { multiples: [0, 1] }] },
-  ]) fails :not_earlier(1)
 }
 
 test "an offset survives a round trip in a layout that's nearly as large as an Int" (seed: u64) {

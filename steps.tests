@@ -2,42 +2,14 @@
 import sim
 import tasks
 import ./array { Array, OutOfBounds }
-import ./bounds { Axis, Bound, Condition }
 import ./building { LayoutError }
-import ./helpers { outcome_after_l }
 import ./layout { Block, Layout, Run }
 
 const most = Int.max_value()
 const least = Int.min_value()
 
-// The records for `0 <= l <= 3`, and for `0 <= m <= l` with a condition.
-fn triangle(condition: Condition) -> Layout<2> {
-  Layout.new([
-    Axis { lows: [Bound {}], highs: [Bound { constant: 3 }] },
-    Axis { lows: [Bound {}], highs: [Bound { multiples: [1] }], condition },
-  ])
-}
-
-test "a record's step has to be at least 1" {
-  expect triangle(Condition { step: each(0, -2, least) }) fails LayoutError.bad_step(1)
-  expect "{LayoutError.bad_step(1)}" == "the condition of axis 1 has a step below 1"
-  expect triangle(Condition { step: 1 }).size == 10 and triangle(Condition { step: 2 }).size == 6
-}
-
-test "a record's sum can only use earlier indexes" {
-  sum = Bound { multiples: each([0, 1, 0], [0, 0, -1]) }
-  expect triangle(Condition { sum, step: each(1, 2) }) fails LayoutError.condition_not_earlier(1)
-  expect "{LayoutError.condition_not_earlier(1)}"
-    == "the condition of axis 1 uses an index that doesn't come before it"
-}
-
-test "a condition's sum that overflows is refused, even with a step of 1" {
-  sum = Bound { multiples: [most] }
-  expect triangle(Condition { sum, step: each(1, 2) }) fails LayoutError.bound_overflows
-}
-
 test "a run has no offset for a skipped index, as for one beyond its ends" {
-  run = try triangle(Condition { sum: Bound { multiples: [1] }, step: 2 }).run([3])
+  run = try Layout.parse(["0 <= l <= 3", "0 <= m <= l, m = l mod 2"]).run([3])
   expect run.low() == 1 and run.high() == 3 and run.offset_of(3) == run.offset + 1
 
   sim.allow_panics(1)
@@ -126,25 +98,6 @@ test "values are filled and carried in runs that cross all of Int" {
   expect array.with_layout(all_of_int(quarter / 2), 1).values()
     == [least, 1, -quarter, 1, 0, 1, quarter, 1]
   expect array.with_layout(all_of_int(most), 1).values() == [1, 0, 1]
-}
-
-test "a refusal says what's wrong with the condition" {
-  for step in ["0", "-2", "l"] {
-    expect outcome_after_l("0 <= m <= l, m = 0 mod {step}")
-      == "a condition's step has to be an Int of at least 1, and not `{step}`"
-  }
-
-  expect outcome_after_l("0 <= m <= l, l = 0 mod 2")
-    == "a condition has to be on the line's own index, and not on `l`"
-  expect outcome_after_l("0 <= m <= l, m = m mod 2") == "`m` isn't an earlier index"
-  expect outcome_after_l("0 <= m <= l, m = q mod 2") == "`q` isn't an earlier index"
-  expect outcome_after_l("0 <= m <= l, m = 0") == "a condition is written as `name = sum mod step`"
-  expect outcome_after_l("0 <= m <= l, m = 0 mod 2, m = 0 mod 3")
-    == "a line can only have one condition"
-  expect outcome_after_l("0 <= m <= l, m = 9223372036854775807*l mod 2")
-    == "a bound's sum doesn't fit in an Int"
-  expect outcome_after_l("0 <= m <= l, m = 7 mod 1") == "10 tuples"
-  expect Layout.parse(["0 <= mod <= 3", "0 <= m <= 5, m = mod mod 2"]).size == 12
 }
 
 test "a sum can't overflow at a skipped value" {
