@@ -121,11 +121,3 @@ test "whatever its sign, an abs is read as arithmetic has it, or refused" (_run:
 
   expect tuples_of(with_third(line)) == expected
 }
-
-test "a band is found among the rows that an abs bounds" {
-  rows = "-5 <= i <= 1000000000"
-  short = Layout.parse([rows, "abs(i) - 2 <= j <= i + 2"])
-  long = Layout.parse([rows, "max(i - 2, -i - 2) <= j <= i + 2"])
-  expect short.size == long.size == 5_000_000_009
-  expect short.table_entries() == long.table_entries() == 6
-}

@@ -213,73 +213,8 @@ test "large, uneven tables agree with the model" (_run: u64) {
   }
 }
 
-test "a band takes no time or memory for its length" {
-  rows = each(2_000_000, 1_000_000_000_000)
-  layout = Layout.parse(["0 <= i < {rows}", "max(0, i - 2) <= j <= min({rows - 1}, i + 2)"])
-  expect layout.size == 5 * rows - 6 and layout.table_entries() == 5
-
-  for i in [2, 3, rows / 2, rows - 3, rows - 2] {
-    expect layout.offset([i, i - 2]) == 5 * i - 3 and layout.tuple(5 * i - 3) == [i, i - 2]
-    expect layout.offset([i, i - 3]) is none and layout.offset([i, i + 3]) is none
-  }
-
-  expect layout.tuple(layout.size - 1) == [rows - 1, rows - 1]
-}
-
-test "a band may be one of several, and a small part of its layout" {
-  rows = 70_000
-  layout = Layout.parse(["0 <= w <= 2", "0 <= i < {rows}", "max(0, i - w) <= j <= i + w"])
-  var offset = 0
-  for w in 0..=2 {
-    for i in 0..rows {
-      first = [w, i, max(0, i - w)]
-      if i < 4 or i % 997 == 0 or i >= rows - 4 {
-        expect layout.offset(first) == offset and layout.tuple(offset) == first
-      }
-
-      offset += i + w - first[2] + 1
-    }
-  }
-
-  expect layout.size == offset
-}
-
 test "a band may cross more than half of Int" {
   expect_same_as_model(parse_axes(["-3 <= i <= 3", "{1 << 61}*i <= j <= {1 << 61}*i + 1"]))
-}
-
-test "a band with too many tuples is refused" {
-  expect Layout.parse([
-    "0 <= i < {1 << 40}",
-    "i <= j < i + {1 << 23}",
-  ]) fails LayoutError.too_many_tuples
-  expect Layout.parse(["0 <= i < {1 << 40}", "i <= j < i + {1 << 22}"]).size == 1 << 62
-}
-
-test "a band with more rows than an Int holds has too many tuples, and not too many entries" {
-  expect Layout.parse(["0 <= i <= {most}", "i <= j <= i"], 1) fails LayoutError.too_many_tuples
-  expect Layout.parse(
-    ["{least} <= i <= {most}", "max(i, {most}) <= j <= {most}"],
-    1,
-  ) fails LayoutError.too_many_tuples
-
-  longest = Layout.parse(["1 <= i <= {most}", "i <= j <= i"], 1)
-  expect longest.size == most and longest.tuple(most - 1) == [most, most]
-  expect longest.offset([most, most]) == most - 1 and longest.runs().first()?.first == [1, 1]
-}
-
-test "the rows after a band count toward the largest size" {
-  // The band has 2^20 rows of 2^43 - 1 tuples, and then one row has `extra`.
-  rows = 1 << 20
-  width = (1 << 43) - 1
-  extra = rows + each(-1, 0)
-  line = "0 <= j < min({width}, {width} - {width - extra}*i)"
-  if extra < rows {
-    layout = Layout.parse(["-{rows} < i <= 1", line])
-    expect layout.size == most and layout.tuple(most - 1) == [1, extra - 1]
-  } else {
-    expect Layout.parse(["-{rows} < i <= 1", line]) fails LayoutError.too_many_tuples
-  }
 }
 
 test "the flat form is only used while it's nearly as small as the shared one" {
@@ -323,38 +258,16 @@ test "prefixes that lead nowhere take no slots" {
   expect_same_as_model(parse_axes(["1 <= a <= 0", "0 <= b <= a"]))
 }
 
+test "ranges that are far apart agree with the model" {
+  axes = parse_axes(["0 <= a <= 2", "1000000*a <= b <= 1000000*a + 1", "b <= c <= b + 1"])
+  expect_same_as_model(axes)
+}
+
 test "spherical harmonics are at l*l + l + m" {
   layout = Layout.parse(["0 <= l <= 40", "-l <= m <= l"])
   for l in 0..=40 {
     for m in -l..=l { expect layout.offset([l, m]) == l * l + l + m }
   }
-}
-
-test "an axis that no bound uses adds nothing to the tables" {
-  layout = Layout.parse(["0 <= n < 1000000000", "0 <= l < 100", "-l <= m <= l", "1 <= k <= 3"])
-  expect layout.size == 30_000_000_000_000 and layout.table_entries() == 103
-  expect layout.offset([999_999_999, 99, 99, 3]) == layout.size - 1
-  expect layout.tuple(layout.size - 1) == [999_999_999, 99, 99, 3]
-}
-
-test "ranges that overlap share their entries" {
-  chain = Layout.parse(["0 <= a < 1000", "0 <= b <= a", "0 <= c <= b", "0 <= d <= c"])
-  simplex = Layout.parse([
-    "0 <= a < 1000",
-    "0 <= b < 1000 - a",
-    "0 <= c < 1000 - a - b",
-    "0 <= d < 1000 - a - b - c",
-  ])
-
-  for layout in [chain, simplex] {
-    expect layout.size == 1000 * 1001 * 1002 * 1003 / 24 and layout.table_entries() == 3001
-  }
-}
-
-test "the gaps between ranges take no entries" {
-  axes = parse_axes(["0 <= a <= 2", "1000000*a <= b <= 1000000*a + 1", "b <= c <= b + 1"])
-  expect Layout.new(axes).table_entries() == 10
-  expect_same_as_model(axes)
 }
 
 test "indexes may be at the ends of Int" {
@@ -377,15 +290,6 @@ test "the largest size is the largest Int" {
   expect Layout.parse(["{least} <= a <= {most}", "1 <= b <= 0"]).size == 0
 }
 
-test "the caller can limit the tables" {
-  expect Layout.parse(["0 <= a < 9", "0 <= b <= a"], 10).table_entries() == 10
-  expect Layout.parse(["0 <= a < 9", "0 <= b <= a"], 9) fails LayoutError.tables_too_large(9)
-  expect Layout.parse(
-    ["{least} <= a <= {most}", "a <= b <= a"],
-    9,
-  ) fails LayoutError.tables_too_large(9)
-}
-
 test "an offset survives a round trip in a layout that's nearly as large as an Int" (seed: u64) {
   layout = Layout.parse(["0 <= a < 200", "0 <= n < 6000000000000", "0 <= b <= a", "0 <= c <= b"])
   expect layout.size == 8_120_400_000_000_000_000
@@ -403,13 +307,6 @@ test "an offset survives a round trip in a layout that's nearly as large as an I
 test "runs skip prefixes that lead nowhere, without visiting each" {
   layout = Layout.parse(["0 <= n < 20000", "-10000 <= a <= 10000", "max(a, -a) <= b <= 0"])
   expect layout.runs().count() == 20_000
-}
-
-test "tables that no list could hold are refused" {
-  far_apart = "{1 << 60}*a <= b <= {1 << 60}*a + {1 << 58}"
-  lines: [Str; 3] = ["0 <= a <= 1", far_apart, "b <= c <= b"]
-  highest_limit = 1 << 56
-  expect Layout.parse(lines, highest_limit) fails LayoutError.tables_too_large(highest_limit)
 }
 
 // The tuples of axes that each allow `low` and `low + 1`, worked out in i128. It's none if a bound

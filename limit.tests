@@ -1,4 +1,5 @@
-// The limit on the tables: what counts toward it, and what it refuses.
+// What the limit on the tables counts and refuses, and what a band allows. No proof covers that:
+// the claims would all hold of a builder that never found a band.
 import sim
 import ./bounds { Axis, Bound }
 import ./building { LayoutError }
@@ -7,6 +8,8 @@ import ./layout { Layout }
 import ./model { entry_count }
 import ./notation { parse_axes }
 
+const most = Int.max_value()
+const least = Int.min_value()
 const default_refusal = "the tables need more entries than max_table_entries, 25000000"
 
 // Returns the layout, once it's seen that `entries` is the least limit that lets it through.
@@ -18,6 +21,75 @@ fn with_least_limit<rank>(lines: [Str; rank], entries: Int) -> Layout<rank> {
   expect layout.table_entries() == entries
   layout
 }
+
+fn expect_refused_by_default<rank>(lines: [Str; rank]) {
+  require rank >= 1
+
+  expect in_little_memory(() => outcome_of(() => Layout.parse(lines))) == default_refusal
+  expect in_little_memory(() => outcome_of(() => Layout.new(parse_axes(lines)))) == default_refusal
+}
+
+fn size_in_little_memory<rank>(lines: [Str; rank]) -> Int {
+  require rank >= 1
+
+  in_little_memory(() => Layout.parse(lines).size)
+}
+
+// What counts as an entry.
+
+test "the caller can limit the tables" {
+  expect Layout.parse(["0 <= a < 9", "0 <= b <= a"], 10).table_entries() == 10
+  expect Layout.parse(["0 <= a < 9", "0 <= b <= a"], 9) fails LayoutError.tables_too_large(9)
+  expect Layout.parse(
+    ["{least} <= a <= {most}", "a <= b <= a"],
+    9,
+  ) fails LayoutError.tables_too_large(9)
+}
+
+test "rows that aren't in a band count" {
+  expect with_least_limit(["0 <= n <= 3", "0 <= l <= 20", "-l <= m <= l"], 23).size == 1764
+  expect with_least_limit(["0 <= a < 5"], 1).size == 5
+  expect with_least_limit(["0 <= a < 5", "0 <= b < 5"], 2).size == 25
+
+  // These only look like a band, since they skip an index.
+  expect with_least_limit(["0 <= i < 100", "0 <= c < 3", "i - 2 <= j <= i + 2"], 201).size == 1500
+}
+
+test "values that lead to no tuple count toward the limit" {
+  lines: [Str; 2] = ["0 <= l <= 1000", "0 <= m <= 10 - l"]
+  expect with_least_limit(lines, 1002).size == 66
+  expect in_little_memory(() => outcome_of(() => Layout.parse(lines, 1001)))
+    == "the tables need more entries than max_table_entries, 1001"
+  expect with_least_limit(["0 <= l <= 10", lines[1]], 12).size == 66
+}
+
+test "an axis that no bound uses adds nothing to the tables" {
+  layout = Layout.parse(["0 <= n < 1000000000", "0 <= l < 100", "-l <= m <= l", "1 <= k <= 3"])
+  expect layout.size == 30_000_000_000_000 and layout.table_entries() == 103
+  expect layout.offset([999_999_999, 99, 99, 3]) == layout.size - 1
+  expect layout.tuple(layout.size - 1) == [999_999_999, 99, 99, 3]
+}
+
+test "ranges that overlap share their entries" {
+  chain = Layout.parse(["0 <= a < 1000", "0 <= b <= a", "0 <= c <= b", "0 <= d <= c"])
+  simplex = Layout.parse([
+    "0 <= a < 1000",
+    "0 <= b < 1000 - a",
+    "0 <= c < 1000 - a - b",
+    "0 <= d < 1000 - a - b - c",
+  ])
+
+  for layout in [chain, simplex] {
+    expect layout.size == 1000 * 1001 * 1002 * 1003 / 24 and layout.table_entries() == 3001
+  }
+}
+
+test "the gaps between ranges take no entries" {
+  axes = parse_axes(["0 <= a <= 2", "1000000*a <= b <= 1000000*a + 1", "b <= c <= b + 1"])
+  expect Layout.new(axes).table_entries() == 10
+}
+
+// What a band allows.
 
 test "a long band is let through by a small limit" {
   rows = "0 <= i < 1000000000"
@@ -31,6 +103,13 @@ test "a long band is let through by a small limit" {
   expect with_least_limit([rows, "i - 2 <= j <= i + 2"], 1).size == whole.size
   expect with_least_limit([rows, "max(0, i - 2) <= j <= min(999999999, i + 2)"], 5).size
     == cut_off.size
+}
+
+test "a long band is accepted when no limit is passed" {
+  rows = "0 <= i < 1000000000"
+  expect Layout.parse([rows, "i - 2 <= j <= i + 2"]).size == 5_000_000_000
+  expect Layout.parse([rows, "max(0, i - 2) <= j <= min(999999999, i + 2)"]).size == 4_999_999_994
+  expect Layout.parse(["0 <= i < 10000000000", "0 <= j <= min(i, 4)"]).size == 49_999_999_990
 }
 
 test "so is a band with a step in either index" {
@@ -62,23 +141,6 @@ test "with a step, it's the allowed values that have to be steady, and not the b
   expect_refused_by_default(["0 <= i < {1 << 60}", zigzag])
 }
 
-test "rows that aren't in a band count" {
-  expect with_least_limit(["0 <= n <= 3", "0 <= l <= 20", "-l <= m <= l"], 23).size == 1764
-  expect with_least_limit(["0 <= a < 5"], 1).size == 5
-  expect with_least_limit(["0 <= a < 5", "0 <= b < 5"], 2).size == 25
-
-  // These only look like a band, since they skip an index.
-  expect with_least_limit(["0 <= i < 100", "0 <= c < 3", "i - 2 <= j <= i + 2"], 201).size == 1500
-}
-
-test "values that lead to no tuple count toward the limit" {
-  lines: [Str; 2] = ["0 <= l <= 1000", "0 <= m <= 10 - l"]
-  expect with_least_limit(lines, 1002).size == 66
-  expect in_little_memory(() => outcome_of(() => Layout.parse(lines, 1001)))
-    == "the tables need more entries than max_table_entries, 1001"
-  expect with_least_limit(["0 <= l <= 10", lines[1]], 12).size == 66
-}
-
 test "a stretch is a band if it has 65,536 rows, or seven eighths of them all" {
   for (before, steady, entries) in [
     (10, 70, 11),
@@ -88,6 +150,14 @@ test "a stretch is a band if it has 65,536 rows, or seven eighths of them all" {
   ] {
     _ = with_least_limit(["0 <= i < {before + steady}", "0 <= j <= min(i, {before})"], entries)
   }
+}
+
+test "a band is found among the rows that an abs bounds" {
+  rows = "-5 <= i <= 1000000000"
+  short = Layout.parse([rows, "abs(i) - 2 <= j <= i + 2"])
+  long = Layout.parse([rows, "max(i - 2, -i - 2) <= j <= i + 2"])
+  expect short.size == long.size == 5_000_000_009
+  expect short.table_entries() == long.table_entries() == 6
 }
 
 test "a band's length never counts, up to the largest that has a size" (_run: u64) {
@@ -117,18 +187,139 @@ test "a band's length never counts, up to the largest that has a size" (_run: u6
   }
 }
 
-fn expect_refused_by_default<rank>(lines: [Str; rank]) {
-  require rank >= 1
+test "a band takes no time or memory for its length" {
+  rows = each(2_000_000, 1_000_000_000_000)
+  layout = Layout.parse(["0 <= i < {rows}", "max(0, i - 2) <= j <= min({rows - 1}, i + 2)"])
+  expect layout.size == 5 * rows - 6 and layout.table_entries() == 5
 
-  expect in_little_memory(() => outcome_of(() => Layout.parse(lines))) == default_refusal
-  expect in_little_memory(() => outcome_of(() => Layout.new(parse_axes(lines)))) == default_refusal
+  for i in [2, 3, rows / 2, rows - 3, rows - 2] {
+    expect layout.offset([i, i - 2]) == 5 * i - 3 and layout.tuple(5 * i - 3) == [i, i - 2]
+    expect layout.offset([i, i - 3]) is none and layout.offset([i, i + 3]) is none
+  }
+
+  expect layout.tuple(layout.size - 1) == [rows - 1, rows - 1]
 }
 
-test "a long band is accepted when no limit is passed" {
-  rows = "0 <= i < 1000000000"
-  expect Layout.parse([rows, "i - 2 <= j <= i + 2"]).size == 5_000_000_000
-  expect Layout.parse([rows, "max(0, i - 2) <= j <= min(999999999, i + 2)"]).size == 4_999_999_994
-  expect Layout.parse(["0 <= i < 10000000000", "0 <= j <= min(i, 4)"]).size == 49_999_999_990
+test "a band may be one of several, and a small part of its layout" {
+  rows = 70_000
+  layout = Layout.parse(["0 <= w <= 2", "0 <= i < {rows}", "max(0, i - w) <= j <= i + w"])
+  var offset = 0
+  for w in 0..=2 {
+    for i in 0..rows {
+      first = [w, i, max(0, i - w)]
+      if i < 4 or i % 997 == 0 or i >= rows - 4 {
+        expect layout.offset(first) == offset and layout.tuple(offset) == first
+      }
+
+      offset += i + w - first[2] + 1
+    }
+  }
+
+  expect layout.size == offset
+}
+
+test "a band with too many tuples is refused" {
+  expect Layout.parse([
+    "0 <= i < {1 << 40}",
+    "i <= j < i + {1 << 23}",
+  ]) fails LayoutError.too_many_tuples
+  expect Layout.parse(["0 <= i < {1 << 40}", "i <= j < i + {1 << 22}"]).size == 1 << 62
+}
+
+test "a band with more rows than an Int holds has too many tuples, and not too many entries" {
+  expect Layout.parse(["0 <= i <= {most}", "i <= j <= i"], 1) fails LayoutError.too_many_tuples
+  expect Layout.parse(
+    ["{least} <= i <= {most}", "max(i, {most}) <= j <= {most}"],
+    1,
+  ) fails LayoutError.too_many_tuples
+
+  longest = Layout.parse(["1 <= i <= {most}", "i <= j <= i"], 1)
+  expect longest.size == most and longest.tuple(most - 1) == [most, most]
+  expect longest.offset([most, most]) == most - 1 and longest.runs().first()?.first == [1, 1]
+}
+
+test "the rows after a band count toward the largest size" {
+  // The band has 2^20 rows of 2^43 - 1 tuples, and then one row has `extra`.
+  rows = 1 << 20
+  width = (1 << 43) - 1
+  extra = rows + each(-1, 0)
+  line = "0 <= j < min({width}, {width} - {width - extra}*i)"
+  if extra < rows {
+    layout = Layout.parse(["-{rows} < i <= 1", line])
+    expect layout.size == most and layout.tuple(most - 1) == [1, extra - 1]
+  } else {
+    expect Layout.parse(["-{rows} < i <= 1", line]) fails LayoutError.too_many_tuples
+  }
+}
+
+// What takes little memory, however long it is.
+
+test "a band's length doesn't make room for an unused index to be listed" {
+  // Where a is 0 there's a long band, and where it's 1 there are many values of n.
+  many = 100_000_000
+  expect size_in_little_memory([
+    "0 <= a <= 1",
+    "0 <= n <= {many}*a",
+    "0 <= i <= {many} - {many}*a",
+    "i <= j <= i",
+  ]) == 2 * many + 2
+}
+
+// Two lengths, for where a is 0 and where it's 1.
+fn random_lengths() -> [Int; 2] {
+  lengths = [1, 1, 7, 1000, 1_000_000, 100_000_000]
+  [sim.one_of(lengths), sim.one_of(lengths)]
+}
+
+fn counting_up_to(name: Str, lengths: [Int; 2]) -> Text {
+  "0 <= {name} < {lengths[0]} + {lengths[1] - lengths[0]}*a"
+}
+
+test "bands and unused indexes take little memory, whatever their lengths" (_run: u64) {
+  for _ in 0..10 {
+    (copies, values, rows) = (sim.one_of([1, 1, 2, 50]), random_lengths(), random_lengths())
+    (slope, width) = (Sim.below(5) - 2, 1 + Sim.below(3))
+    expect size_in_little_memory([
+      "0 <= copy < {copies}",
+      "0 <= a <= 1",
+      counting_up_to("n", values),
+      counting_up_to("i", rows),
+      "{slope}*i <= j < {slope}*i + {width}",
+    ]) == copies * (values[0] * rows[0] + values[1] * rows[1]) * width
+  }
+}
+
+test "a band that's cut into blocks is still one band" {
+  expect size_in_little_memory([
+    "0 <= block < 100",
+    "1000000*block <= i < 1000000*block + 1000000",
+    "i - 2 <= j <= i + 2",
+  ]) == 500_000_000
+}
+
+test "a band takes little memory, however the outer indexes divide it up" (_run: u64) {
+  // Blocks are cut into pieces. Each kind may run backward, and a piece may overlap the next.
+  (blocks, pieces, length) = (1 + Sim.below(5), 1 + Sim.below(5), 1_000_000 + Sim.below(1000))
+  block_step = sim.one_of([1, -1]) * pieces * length
+  piece_step = sim.one_of([1, -1]) * length
+  start = "{block_step}*block + {piece_step}*piece + {Sim.below(2001) - 1000}"
+  rows = length + sim.one_of([0, 0, 1, 500])
+  (slope, width) = (Sim.below(5) - 2, 1 + Sim.below(3))
+  expect size_in_little_memory([
+    "0 <= block < {blocks}",
+    "0 <= piece < {pieces}",
+    "{start} <= i < {start} + {rows}",
+    "{slope}*i <= j < {slope}*i + {width}",
+  ]) == blocks * pieces * rows * width
+}
+
+// What the limit refuses, before it takes the memory.
+
+test "tables that no list could hold are refused" {
+  far_apart = "{1 << 60}*a <= b <= {1 << 60}*a + {1 << 58}"
+  lines: [Str; 3] = ["0 <= a <= 1", far_apart, "b <= c <= b"]
+  highest_limit = 1 << 56
+  expect Layout.parse(lines, highest_limit) fails LayoutError.tables_too_large(highest_limit)
 }
 
 test "bounds that are far too large are refused when no limit is passed" {

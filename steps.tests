@@ -104,13 +104,6 @@ test "a sum can't overflow at a skipped value" {
   expect Layout.parse(["0 <= l <= 2, l = 1 mod 2", "0 <= m <= 3, m = {most}*l mod 2"]).size == 2
 }
 
-test "a trillion skipped values take no time" {
-  lines: [Str; 2] = ["0 <= l <= 1000000000000, l = 0 mod 1000000000", "0 <= m <= l"]
-  size =
-    tasks.isolated(limits: tasks.Limits { cpu: :total(1s) }, () => Layout.parse(lines, 1002).size)
-  expect size == 500_500_000_001_001
-}
-
 test "a range with a step may reach both ends of Int" {
   layout = Layout.parse(["{least} <= i <= {most}, i = 0 mod 4"])
   expect layout.size == 4_611_686_018_427_387_904
