@@ -8,6 +8,9 @@ import ./helpers { both_forms, outcome_of }
 import ./model { allowed_tuples, is_allowed, step_of }
 import ./notation { parse_axes }
 
+const most = Int.max_value()
+const least = Int.min_value()
+
 fn harmonics(max_l: Int) -> Layout<2> { Layout.parse(["0 <= l <= {max_l}", "-l <= m <= l"]) }
 
 test "an array behaves like a Map whose keys are the allowed tuples" (_run: u64) {
@@ -268,6 +271,15 @@ test "wider bounds lose nothing, and tighter ones forget what they drop" {
   expect half.with_layout(harmonics(1), 9).values() == [1, 9, 3, 4]
 }
 
+test "values are carried to other steps, and to none" {
+  source = Layout.parse(["0 <= l <= 3", "-l <= m <= l, m = l mod 2"])
+  array = Array.from_values(source, List.filled_by(10, offset => offset))
+  expect array.with_layout(Layout.parse(["0 <= l <= 4", "-l <= m <= l, m = 0 mod 3"]), -1).values()
+    == [0, -1, 4, 6, -1, 9, -1, -1, -1]
+  expect array.with_layout(Layout.parse(["0 <= l <= 2", "-l <= m <= l"]), -1).values()
+    == [0, 1, -1, 2, 3, -1, 4, -1, 5]
+}
+
 test "a carry matches indexes by position, and not by name" {
   array = Array.from_values(Layout.parse(["0 <= n <= 1", "0 <= l <= 2"]), [1, 2, 3, 4, 5, 6])
   swapped = array.with_layout(Layout.parse(["0 <= l <= 2", "0 <= n <= 1"]), 0)
@@ -286,11 +298,21 @@ test "a carried array shares nothing with the old one" {
 }
 
 test "data can be carried between the ends of Int, and through empty bounds" {
-  (least, most) = (Int.min_value(), Int.max_value())
   top = Array.from_values(Layout.parse(["{most - 1} <= a <= {most}"]), [1, 2])
   expect top.with_layout(Layout.parse(["{most - 2} <= a <= {most}"]), 0).values() == [0, 1, 2]
   expect top.with_layout(Layout.parse(["{least} <= a <= {least}"]), 0).values() == [0]
 
   empty = top.with_layout(Layout.parse(["1 <= a <= 0"]), 0)
   expect empty.values().is_empty() and empty.with_layout(top.layout, 7).values() == [7, 7]
+}
+
+fn all_of_int(step: Int) -> Layout<1> { Layout.parse(["{least} <= i <= {most}, i = 0 mod {step}"]) }
+
+test "values are filled and carried in runs that cross all of Int" {
+  quarter = 1 << 62
+  array = Array.filled_by(all_of_int(quarter), ([i]) => i)
+  expect array.values() == [least, -quarter, 0, quarter]
+  expect array.with_layout(all_of_int(quarter / 2), 1).values()
+    == [least, 1, -quarter, 1, 0, 1, quarter, 1]
+  expect array.with_layout(all_of_int(most), 1).values() == [1, 0, 1]
 }

@@ -1,4 +1,6 @@
 import sim
+import tasks
+import ./array { Array }
 import ./bounds { Bound }
 import ./generators {
   checked_moved_by, moved_by, neighbors, random_axes, random_band, random_distances,
@@ -263,13 +265,6 @@ test "ranges that are far apart agree with the model" {
   expect_same_as_model(axes)
 }
 
-test "spherical harmonics are at l*l + l + m" {
-  layout = Layout.parse(["0 <= l <= 40", "-l <= m <= l"])
-  for l in 0..=40 {
-    for m in -l..=l { expect layout.offset([l, m]) == l * l + l + m }
-  }
-}
-
 test "indexes may be at the ends of Int" {
   layout = Layout.parse(["{most - 1} <= a <= {most}", "-1 - a <= b <= {least + 1}"])
   expect layout.size == 3
@@ -277,6 +272,24 @@ test "indexes may be at the ends of Int" {
   expect layout.offset([most, least]) == 1 and layout.tuple(1) == [most, least]
   expect layout.runs().map(run => run.first) == [[most - 1, least + 1], [most, least]]
   expect layout.offset([most, most]) is none and layout.offset([least, least]) is none
+}
+
+test "a range with a step may reach both ends of Int" {
+  layout = Layout.parse(["{least} <= i <= {most}, i = 0 mod 4"])
+  expect layout.size == 4_611_686_018_427_387_904
+  expect layout.offset([0]) == 2_305_843_009_213_693_952 and layout.offset([most]) is none
+  expect layout.tuple(layout.size - 1) == [9_223_372_036_854_775_804]
+
+  run = try layout.run([])
+  expect layout.runs().list() == [run]
+  expect run.low() == least and run.high() == 9_223_372_036_854_775_804
+  expect run.offset_of(run.high()) == layout.size - 1
+
+  expect Layout.parse(["{least} <= i <= {most}, i = 0 mod 2"]) fails LayoutError.too_many_tuples
+}
+
+test "a sum can't overflow at a skipped value" {
+  expect Layout.parse(["0 <= l <= 2, l = 1 mod 2", "0 <= m <= 3, m = {most}*l mod 2"]).size == 2
 }
 
 test "the largest size is the largest Int" {
@@ -302,6 +315,49 @@ test "an offset survives a round trip in a layout that's nearly as large as an I
     expect 0 <= c <= b <= a < 200 and 0 <= n < 6_000_000_000_000
     expect layout.offset([a, n, b, c]) == offset
   }
+}
+
+test "a run goes from its least allowed index to its greatest" {
+  layout = Layout.parse(["-3 <= l <= 2", "-7 <= m <= 7, m = l + 1 mod 3"])
+  runs = layout.runs().list()
+  expect layout.size == 30 and runs.size == 6 and runs.all(run => run.size == 5 and run.step == 3)
+  expect runs[..3].map(run => (run.first[0], run.offset, run.low(), run.high()))
+    == [(-3, 0, -5, 7), (-2, 5, -7, 5), (-1, 10, -6, 6)]
+  expect runs[1].offset_of(-1) == 7
+
+  var expected = List<[Int; 2]>(), asked = List<[Int; 2]>()
+  for l in -3..=2 {
+    for m in -7..=7 {
+      if (m - l - 1) % 3 == 0 { expected.push([l, m]) }
+    }
+  }
+
+  _ = Array.filled_by(layout, tuple => {
+    asked.push(tuple)
+    0
+  })
+
+  expect asked == expected
+}
+
+test "a run has no offset for a skipped index, as for one beyond its ends" {
+  run = try Layout.parse(["0 <= l <= 3", "0 <= m <= l, m = l mod 2"]).run([3])
+  expect run.low() == 1 and run.high() == 3 and run.offset_of(3) == run.offset + 1
+
+  sim.allow_panics(1)
+  index = each(-1, 0, 2, 4, 5)
+  expect tasks.isolated(() => run.offset_of(index)) fails tasks.StopReport { .. }
+}
+
+test "a range in which no value fits is empty" {
+  layout = Layout.parse(["0 <= l <= 4", "l <= m <= l, m = 1 mod 2"])
+  expect layout.size == 2
+    and layout.runs().list() == [
+      Run { first: [1, 1], offset: 0, size: 1, step: 2 },
+      Run { first: [3, 3], offset: 1, size: 1, step: 2 },
+    ]
+
+  expect Layout.parse(["{most} <= i <= {most}, i = {least} mod 2"]).size == 0
 }
 
 test "runs skip prefixes that lead nowhere, without visiting each" {

@@ -346,3 +346,71 @@ test "at the ends of Int, < is read wherever <= is, if the constant can be moved
     }
   }
 }
+
+// A constant, and the multiples of a and b.
+type Linear { constant: Int, a: Int, b: Int }
+
+fn Linear.random() -> Linear {
+  Linear { constant: Sim.below(9) - 4, a: Sim.below(5) - 2, b: Sim.below(5) - 2 }
+}
+
+fn Linear.at(self, a: Int, b: Int) -> Int { @constant + @a * a + @b * b }
+
+fn Linear.written(self, times: Int = 1) -> Text {
+  "{times}*{@constant} + {times}*{@a}*a + {times}*{@b}*b"
+}
+
+// The bound `outside + multiple * abs(inside)`.
+type AbsBound { outside: Linear, multiple: Int, inside: Linear }
+
+// Bounds whose constants are some way apart leave most ranges with something in them.
+fn AbsBound.random(multiple: Int, constant: Int) -> AbsBound {
+  AbsBound { outside: Linear { ..Linear.random(), constant }, multiple, inside: Linear.random() }
+}
+
+fn AbsBound.at(self, a: Int, b: Int) -> Int {
+  @outside.at(a, b) + @multiple * @inside.at(a, b).abs()
+}
+
+fn AbsBound.written(self) -> Text {
+  "{@outside.written()} + {@multiple}*abs({@inside.written()})"
+}
+
+fn AbsBound.by_hand(self) -> Text {
+  [-@multiple, @multiple].map(times => "{@outside.written()} + {@inside.written(times)}").join(", ")
+}
+
+fn layout_with(line: Str) -> Layout<4> {
+  Layout.parse(["-3 <= a <= 3", "-2 <= b <= a + 2", line, "0 <= d <= 1"])
+}
+
+fn tuples_of<rank>(layout: Layout<rank>) -> List<[Int; rank]?> {
+  List.filled_by(layout.size, offset => layout.tuple(offset))
+}
+
+test "a line with abs has the layout that's spelled out by hand, in no more entries" (_run: u64) {
+  (low, high) = (AbsBound.random(Sim.below(3), -5), AbsBound.random(-Sim.below(3), 6))
+  ending = sim.one_of(["", ", c = {Linear.random().written()} mod {1 + Sim.below(3)}"])
+  short = layout_with("{low.written()} <= c < {high.written()}{ending}")
+  long = layout_with("max({low.by_hand()}) <= c < min({high.by_hand()}){ending}")
+  expect tuples_of(short) == tuples_of(long) and short.table_entries() <= long.table_entries()
+}
+
+test "whatever its sign, an abs is read as arithmetic has it, or refused" (_run: u64) {
+  (low, high) = (AbsBound.random(Sim.below(4) - 1, -5), AbsBound.random(1 - Sim.below(4), 6))
+  line = "{low.written()} <= c <= {high.written()}"
+  if (low.multiple < 0 and (low.inside.a, low.inside.b) != (0, 0))
+      or (high.multiple > 0 and (high.inside.a, high.inside.b) != (0, 0)) {
+    expect layout_with(line) fails NotationError { mistake: :abs_widens(_), .. }
+    return
+  }
+
+  var expected = List<[Int; 4]?>()
+  for a in -3..=3 {
+    for b in -2..=a + 2 {
+      for c in low.at(a, b)..=high.at(a, b) { expected.extend([[a, b, c, 0], [a, b, c, 1]]) }
+    }
+  }
+
+  expect tuples_of(layout_with(line)) == expected
+}
