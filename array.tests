@@ -83,7 +83,7 @@ test "the visits give each slot once, with its own tuple" (_run: u64) {
   expect_visits(random_band<3>())
 }
 
-test "so do they with steps" (_run: u64) {
+test "the visits give each slot once, with its own tuple, in bounds with steps" (_run: u64) {
   expect_visits(with_random_steps(random_axes<1>()))
   expect_visits(with_random_steps(random_axes<3>()))
   expect_visits(with_random_steps(random_axes<5>()))
@@ -185,7 +185,7 @@ test "changing the bounds keeps each value that both allow" (_run: u64) {
   expect_carried_at_random(random_axes<5>(), random_axes<5>())
 }
 
-test "so does changing a band's bounds" (_run: u64) {
+test "changing a band's bounds keeps each value that both allow" (_run: u64) {
   expect_carried_at_random(random_band<2>(), random_band<2>())
   expect_carried_at_random(random_band<3>(), random_band<3>())
 }
@@ -197,7 +197,7 @@ fn expect_carried_with_steps<rank>(axes: [Axis; rank]) {
   expect_carried(stepped, axes)
 }
 
-test "so does changing the steps, or keeping them" (_run: u64) {
+test "a carry to the same steps or to others keeps each value that both allow" (_run: u64) {
   match Sim.below(7) {
     0 => expect_carried_with_steps(random_axes<1>())
     1 => expect_carried_with_steps(random_axes<2>())
@@ -222,7 +222,7 @@ test "long runs with different steps keep just the values that they have in comm
   expect_carried(long_rows(1 + Sim.below(9)), long_rows(1 + Sim.below(9)))
 }
 
-test "so do runs with huge steps, or that are far from their sums" (_run: u64) {
+test "runs with huge steps, or far from their sums, keep just their common values" (_run: u64) {
   for _ in 0..10 {
     (before, after) = (random_extreme_steps<1>(), random_extreme_steps<1>())
     expect_carried(before, after)
@@ -240,7 +240,7 @@ fn expect_carried_far_away<rank>(axes: [Axis; rank], unrelated: [Axis; rank]) {
   expect_carried_at_random(moved_by(axes, distances), moved_by(unrelated, distances))
 }
 
-test "so does changing bounds near and past the ends of a 32-bit cell" (_run: u64) {
+test "a carry near the ends of a 32-bit cell keeps each value that both allow" (_run: u64) {
   expect_carried_far_away(random_axes<1>(), random_axes<1>())
   expect_carried_far_away(random_axes<2>(), random_axes<2>())
   expect_carried_far_away(random_axes<3>(), random_axes<3>())

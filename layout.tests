@@ -85,7 +85,7 @@ test "random bounds agree with the model" (_run: u64) {
   expect_same_as_model(random_axes<5>())
 }
 
-test "so do random bounds with steps" (_run: u64) {
+test "random bounds with steps agree with the model" (_run: u64) {
   expect_same_as_model(with_random_steps(random_axes<1>()))
   expect_same_as_model(with_random_steps(random_axes<2>()))
   expect_same_as_model(with_random_steps(random_axes<3>()))
@@ -108,7 +108,7 @@ test "random bands agree with the model" (_run: u64) {
   expect_same_as_model(moved_by(random_band<3>(), [0, 0, middle]))
 }
 
-test "so do random bands with steps" (_run: u64) {
+test "random bands with steps agree with the model" (_run: u64) {
   expect_same_as_model(with_random_steps(random_band<2>()))
   expect_same_as_model(with_random_steps(random_band<3>()))
 }
@@ -120,12 +120,12 @@ test "any index may be near or past the ends of a 32-bit cell" (_run: u64) {
   expect_same_as_model(moved_by(random_axes<5>(), random_distances<5>()))
 }
 
-test "so may any index of a band" (_run: u64) {
+test "any index of a band may be near or past the ends of a 32-bit cell" (_run: u64) {
   expect_same_as_model(moved_by(random_band<2>(), random_distances<2>()))
   expect_same_as_model(moved_by(random_band<3>(), random_distances<3>()))
 }
 
-test "and any index that has a step" (_run: u64) {
+test "any index that has a step may be near or past the ends of a 32-bit cell" (_run: u64) {
   expect_same_as_model(moved_by(with_random_steps(random_axes<2>()), random_distances<2>()))
   expect_same_as_model(moved_by(with_random_steps(random_axes<4>()), random_distances<4>()))
   expect_same_as_model(moved_by(with_random_steps(random_band<2>()), random_distances<2>()))
@@ -156,14 +156,14 @@ test "bounds at the ends of Int are refused just if a sum overflows" (_run: u64)
   expect_exact_or_refused(random_band<3>())
 }
 
-test "so are bounds with steps" (_run: u64) {
+test "bounds with steps at the ends of Int are refused just if a sum overflows" (_run: u64) {
   expect_exact_or_refused(with_random_steps(random_axes<2>()))
   expect_exact_or_refused(with_random_steps(random_axes<3>()))
   expect_exact_or_refused(with_random_steps(random_axes<4>()))
   expect_exact_or_refused(with_random_steps(random_band<2>()))
 }
 
-test "and so are huge steps, and sums that are far from their index" (_run: u64) {
+test "huge steps, and sums far from their index, are refused just if a sum overflows" (_run: u64) {
   for _ in 0..10 {
     expect_same_unless_overflow(random_extreme_steps<1>())
     expect_same_unless_overflow(random_extreme_steps<2>())

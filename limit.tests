@@ -112,7 +112,7 @@ test "a long band is accepted when no limit is passed" {
   expect Layout.parse(["0 <= i < 10000000000", "0 <= j <= min(i, 4)"]).size == 49_999_999_990
 }
 
-test "so is a band with a step in either index" {
+test "a band with a step in either index is let through by a small limit" {
   inner = with_least_limit(["0 <= i < 1000000000", "i - 4 <= j <= i + 4, j = i mod 2"], 1)
   expect inner.size == 5_000_000_000
   expect inner.offset([999_999_999, 1_000_000_003]) == 4_999_999_999
