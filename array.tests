@@ -47,7 +47,7 @@ test "values can be edited in place" {
 test "each run comes with its first tuple" {
   var array = Array.filled(harmonics(2), 0), seen = List<Text>()
   array.edit_runs(([l, first_m], edit values) => {
-    for step in 0..values.size { values[step] = 10 * l + first_m + step }
+    for at in 0..values.size { values[at] = 10 * l + first_m + at }
   })
 
   array.each_run((first, values) => seen.push("{first} {values}"))
@@ -59,9 +59,9 @@ fn expect_visits<rank>(axes: [Axis; rank]) {
   for layout in both_forms(axes) {
     var array = Array.filled(layout, [0; rank]), seen = List<[Int; rank]>(), count = 0
     array.edit_runs((first, edit values) => {
-      for step, edit value in values {
+      for at, edit value in values {
         value = first
-        value[rank - 1] += step * layout.steps()[rank - 1]
+        value[rank - 1] += at * layout.steps()[rank - 1]
       }
     })
 

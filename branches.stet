@@ -39,12 +39,12 @@ pub spec fn Draft.branch(self, prefix: [Int]) -> Branch {
 pub spec fn Draft.child(self, level: Int, parent: Branch, index: Int) -> Branch {
   opaque
 
-  step = index - parent.low
+  position = index - parent.low
   if level >= @levels.size {
     return Branch {
       at: 0,
-      start: parent.start + step,
-      end: parent.start + step + 1,
+      start: parent.start + position,
+      end: parent.start + position + 1,
       low: 0,
       high: -1,
     }
@@ -52,11 +52,11 @@ pub spec fn Draft.child(self, level: Int, parent: Branch, index: Int) -> Branch 
 
   Node { first, stride, .. } = @node(level, parent.at)
   if stride > 0 {
-    return @branch_at(level + 1, first, parent.start + step * stride)
+    return @branch_at(level + 1, first, parent.start + position * stride)
   }
 
-  passed = @start(level + 1, first + step) - @start(level + 1, first)
-  @branch_at(level + 1, first + step, parent.start + passed)
+  passed = @start(level + 1, first + position) - @start(level + 1, first)
+  @branch_at(level + 1, first + position, parent.start + passed)
 }
 
 pub spec fn Draft.branch_at(self, level: Int, at: Int, start: Int) -> Branch {
@@ -138,7 +138,7 @@ pub spec fn Draft.has_row_place(self, prefix: [Int], place: RowPlace) -> Bool {
   sheet = @branch(prefix[..prefix.size - 1])
   @leads(prefix)
     and place.at == @branch(prefix).at
-    and place.step == (if @node(prefix.size - 1, sheet.at).stride == 0 { 1 } else { 0 })
+    and place.rows_apart == (if @node(prefix.size - 1, sheet.at).stride == 0 { 1 } else { 0 })
     and place.siblings == sheet.high - index
 }
 

@@ -263,12 +263,12 @@ fn make_nodes(
     invariant nodes.size == points(stretches[..at]).size
 
     proof points_join(stretches[..at + 1], stretches[at + 1..])
-    for step in 0..Int(stretch.size()) {
-      invariant nodes.size == points(stretches[..at]).size + step
+    for position in 0..Int(stretch.size()) {
+      invariant nodes.size == points(stretches[..at]).size + position
       invariant has_nodes_for(nodes, axis, states, nodes.size)
       invariant has_windows_for(windows, axis, states, nodes.size, next)
 
-      lines.write_state(stretch.line, stretch.from + step, edit state)
+      lines.write_state(stretch.line, stretch.from + position, edit state)
       prove state == states.get(nodes.size)
       (low, high) = range_of(axis, state)
       if low <= high {
@@ -420,15 +420,15 @@ fn list_rows(
     invariant lists(listed, axis, lines, earlier + points(stretches[..at]))
 
     spec done = earlier + points(stretches[..at])
-    for step in 0..Int(stretch.size()) {
-      invariant step == 0 or state == lines.state(stretch.points()[step - 1])
-      invariant lists(listed, axis, lines, done + stretch.points()[..step])
+    for position in 0..Int(stretch.size()) {
+      invariant position == 0 or state == lines.state(stretch.points()[position - 1])
+      invariant lists(listed, axis, lines, done + stretch.points()[..position])
 
-      if step == 0 {
+      if position == 0 {
         lines.write_state(stretch.line, stretch.from, edit state)
       } else {
         lines.advance(edit state)
-        proof moves_along(lines, stretch.points()[step - 1], 1)
+        proof moves_along(lines, stretch.points()[position - 1], 1)
       }
 
       (low, high) = range_of(axis, state)
@@ -494,8 +494,8 @@ fn longest_steady(axis: Axis, state: [Int], slopes: [i128], size: i128) -> Stead
   (low, high) = tightest_at(axis, state, slopes, from)
   if slopes[low] != slopes[high] or state[low] > state[high] { return Steady {} }
 
-  // A lookup multiplies the slope by a step, and that has to fit in an Int.
-  (first, last) = steps_where_tightest(axis, state, slopes, low, high, size)
+  // A lookup multiplies the slope by a number of rows, and that has to fit in an Int.
+  (first, last) = positions_where_tightest(axis, state, slopes, low, high, size)
   if last < first or Int.of((last - first) * slopes[low]) is none { return Steady {} }
 
   slope = Int.of(slopes[low]) else return Steady {}
@@ -504,20 +504,21 @@ fn longest_steady(axis: Axis, state: [Int], slopes: [i128], size: i128) -> Stead
   steady
 }
 
-// Returns the numbers of the greatest lower bound and the least upper one, some steps along. A tie
+// Returns the numbers of the greatest lower bound and the least upper one, at some position. A tie
 // goes to the bound that will be tighter after that.
-fn tightest_at(axis: Axis, state: [Int], slopes: [i128], step: i128) -> (Size, Size) {
+fn tightest_at(axis: Axis, state: [Int], slopes: [i128], position: i128) -> (Size, Size) {
   require state.size == slopes.size
 
-  sums = List.filled_by(state.size, at => (state[at] + step * slopes[at], slopes[at]))
+  sums = List.filled_by(state.size, at => (state[at] + position * slopes[at], slopes[at]))
   lows_end = axis.lows.size
   low = sums[..lows_end].find_max_by(sum => sum) else panic("an axis has a lower bound")
   high = sums[lows_end..].find_min_by(sum => sum) else panic("an axis has an upper bound")
   (low, lows_end + high)
 }
 
-// Returns the first and the last step at which no bound is tighter than numbers `low` and `high`.
-fn steps_where_tightest(
+// Returns the first and the last position at which no bound is tighter than numbers `low` and
+// `high`.
+fn positions_where_tightest(
   axis: Axis,
   state: [Int],
   slopes: [i128],
@@ -527,15 +528,15 @@ fn steps_where_tightest(
 ) -> (i128, i128) {
   require low < state.size, high < state.size, state.size == slopes.size
   claim 0 <= result.0 and result.1 < max(size, 0)
-  claim every step in result.0..=result.1 {
-    are_tightest(axis, advanced(state, slopes, step), low, high, state.size)
+  claim every position in result.0..=result.1 {
+    are_tightest(axis, advanced(state, slopes, position), low, high, state.size)
   }
 
-  // Each other bound's `slack + step * gain` can't be negative.
+  // Each other bound's `slack + position * gain` can't be negative.
   var first: i128 = 0, last = size - 1
   for other in 0..state.size {
-    invariant every step in first..=last {
-      are_tightest(axis, advanced(state, slopes, step), low, high, other)
+    invariant every position in first..=last {
+      are_tightest(axis, advanced(state, slopes, position), low, high, other)
     }
 
     (lesser, greater) = if other < axis.lows.size { (other, low) } else { (high, other) }
@@ -544,7 +545,7 @@ fn steps_where_tightest(
     if gain > 0 { first = max(first, -slack.floor_div(gain)) }
     if gain < 0 { last = min(last, slack.floor_div(-gain)) }
     if gain == 0 and slack < 0 { last = -1 }
-    prove every step in first..=last { slack + step * gain >= 0 }
+    prove every position in first..=last { slack + position * gain >= 0 }
   }
 
   (first, last)
@@ -582,7 +583,7 @@ fn Lines.place(
   claim (old @origins).is_prefix_of(@origins)
   claim @has_children(result, sums, base, low, high)
 
-  // Every state on a line has to give the same origin, so step back until one chosen sum is less
+  // Every state on a line has to give the same origin, so go back until one chosen sum is less
   // than a step from 0. Choosing the one that moves fastest keeps the others small.
   var back: i128 = 0, from: i128 = 0, to: i128 = 0
   if @direction.find_max_by(multiple => i128(multiple).abs()) is some(at) and @direction[at] != 0 {

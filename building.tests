@@ -11,8 +11,8 @@ test "the search for a band finds all the steady rows" (_run: u64) {
   count = axis.lows.size + axis.highs.size
   state = List.filled_by(count, at => Sim.below(30) - if at < axis.lows.size { 25 } else { 5 })
   slopes = List.filled_by(count, _ => Sim.below(5) - 2)
-  sizes = List.filled_by(1 + Sim.below(40), step => {
-    sums = List.filled_by(count, at => state[at] + step * slopes[at])
+  sizes = List.filled_by(1 + Sim.below(40), position => {
+    sums = List.filled_by(count, at => state[at] + position * slopes[at])
     (low, high) = range_of(axis, sums)
     high - low + 1
   })

@@ -26,11 +26,11 @@ pub data Node {
 // its running count.
 pub data Place { at: Int = 0, shifts: Int = 0 }
 
-// Returns where the index `low + step` leads, given the `shifts` of the node's own place.
-pub inline fn Node.child(self, shifts: Int, step: Int) -> Place {
+// Returns where the index `low + position` leads, given the `shifts` of the node's own place.
+pub inline fn Node.child(self, shifts: Int, position: Int) -> Place {
   Place {
-    at: @first + if @stride == 0 { step } else { 0 },
-    shifts: shifts + (@shift + step * @stride),
+    at: @first + if @stride == 0 { position } else { 0 },
+    shifts: shifts + (@shift + position * @stride),
   }
 }
 

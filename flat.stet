@@ -249,9 +249,9 @@ pub inline fn Flat.with_row_after<rank, R>(self, prefix: [Int], use: fn(Row) -> 
   proof row_in_sheet(@draft, entry, @repeats_rows, prefix)
   at = try sheet.fork.child(prefix[rank - 2])
   if @repeats_rows {
-    step = prefix[rank - 2] - sheet.fork.low
-    row = @rows.row(at - step)
-    return use(row.shifted(sheet.shift + step * row.size))
+    position = prefix[rank - 2] - sheet.fork.low
+    row = @rows.row(at - position)
+    return use(row.shifted(sheet.shift + position * row.size))
   }
 
   @rows.with_row(at, row => use(row.shifted(sheet.shift)))
@@ -332,7 +332,7 @@ pub inline fn Flat.find(
     tuple[rank - 1] = row.low + (Int(offset) - start) % row.size
     prove tuple[..rank - 2] == prefix
     proof if is_in_range { found_in_repeats(@draft, entry, offset, tuple) }
-    return RowPlace { at: Int(base) + low, step: 0, siblings: high - tuple[rank - 2] }
+    return RowPlace { at: Int(base) + low, rows_apart: 0, siblings: high - tuple[rank - 2] }
   }
 
   (at, index) = @rows.find(Int(offset) - sheet.shift)
@@ -340,7 +340,7 @@ pub inline fn Flat.find(
   tuple[rank - 1] = index
   prove tuple[..rank - 2] == prefix
   proof if is_in_range { found_in_rows(@draft, entry, offset, tuple) }
-  RowPlace { at, step: 1, siblings: high - tuple[rank - 2] }
+  RowPlace { at, rows_apart: 1, siblings: high - tuple[rank - 2] }
 }
 
 // Moves a tuple on to the first row of the next sheet, or returns none if that sheet is empty.
@@ -368,5 +368,5 @@ pub inline fn Flat.next_sheet(self, edit tuple: [Int; rank], edit sheet_at: Int)
     node_adds_up(@draft, rank - 2, @draft.branch(prefix).at)
   }
 
-  RowPlace { at: Int(base) + low, step: Int(not @repeats_rows), siblings: Int(high) - low }
+  RowPlace { at: Int(base) + low, rows_apart: Int(not @repeats_rows), siblings: Int(high) - low }
 }

@@ -192,11 +192,11 @@ fn expect_same_ranges_as_model<rank>(axes: [Axis; rank]) {
   for layout in both_forms(axes) {
     expect layout.size == size and layout.runs().list() == runs
     for run in runs {
-      for step in [-1, 0, seed % run.size, run.size - 1, run.size] {
+      for position in [-1, 0, seed % run.size, run.size - 1, run.size] {
         var tuple = copy run.first
-        tuple[rank - 1] += step
-        if 0 <= step < run.size {
-          offset = run.offset + step
+        tuple[rank - 1] += position
+        if 0 <= position < run.size {
+          offset = run.offset + position
           expect layout.offset(tuple) == offset and layout.tuple(offset) == tuple
         } else {
           expect layout.offset(tuple) is none

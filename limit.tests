@@ -300,9 +300,9 @@ test "a band that's cut into blocks is still one band" {
 test "a band takes little memory, however the outer indexes divide it up" (_run: u64) {
   // Blocks are cut into pieces. Each kind may run backward, and a piece may overlap the next.
   (blocks, pieces, length) = (1 + Sim.below(5), 1 + Sim.below(5), 1_000_000 + Sim.below(1000))
-  block_step = sim.one_of([1, -1]) * pieces * length
-  piece_step = sim.one_of([1, -1]) * length
-  start = "{block_step}*block + {piece_step}*piece + {Sim.below(2001) - 1000}"
+  block_stride = sim.one_of([1, -1]) * pieces * length
+  piece_stride = sim.one_of([1, -1]) * length
+  start = "{block_stride}*block + {piece_stride}*piece + {Sim.below(2001) - 1000}"
   rows = length + sim.one_of([0, 0, 1, 500])
   (slope, width) = (Sim.below(5) - 2, 1 + Sim.below(3))
   expect size_in_little_memory([

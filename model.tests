@@ -160,9 +160,9 @@ fn longest_in_line(axis: Axis, slopes: [i128], rows: Set<List<i128>>) -> Int {
   var longest = 0
   for row, values in allowed {
     first = values.first() else continue
-    next = allowed.get(stepped(row, slopes, 1))?.first() else continue
+    next = allowed.get(row_along(row, slopes, 1))?.first() else continue
     var count = 1
-    while allowed.get(stepped(row, slopes, count))
+    while allowed.get(row_along(row, slopes, count))
         == values.map(value => value + count * (next - first)) {
       count += 1
     }
@@ -190,10 +190,10 @@ fn longest_parallel(axis: Axis, slopes: [i128], rows: Set<List<i128>>) -> Int {
       })
 
       for first in steady {
-        if steady.has(stepped(first, slopes, -1)) { continue }
+        if steady.has(row_along(first, slopes, -1)) { continue }
 
         var count = 1
-        while steady.has(stepped(first, slopes, count)) { count += 1 }
+        while steady.has(row_along(first, slopes, count)) { count += 1 }
         if Int.of(slopes[low] * (count - 1)) is not none { longest = max(longest, count) }
       }
     }
@@ -202,6 +202,6 @@ fn longest_parallel(axis: Axis, slopes: [i128], rows: Set<List<i128>>) -> Int {
   longest
 }
 
-fn stepped(row: [i128], slopes: [i128], steps: Int) -> List<i128> {
-  List.filled_by(row.size, at => row[at] + i128(steps) * slopes[at])
+fn row_along(row: [i128], slopes: [i128], count: Int) -> List<i128> {
+  List.filled_by(row.size, at => row[at] + i128(count) * slopes[at])
 }

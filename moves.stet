@@ -10,19 +10,19 @@ import ./layout { Layout, Run, Strips, position_in_run, slot_in_run, slot_is_ins
 import ./rows { Strip, fits }
 
 // `count` pieces of `size` values. The first goes from the old offset `from` to the new one `to`,
-// and each of the others is `from_step` and `to_step` further on.
+// and each of the others is `from_stride` and `to_stride` further on.
 pub data Move {
   from: Int = 0,
   to: Int = 0,
   size: Int = 0,
   count: Int = 1,
-  from_step: Int = 0,
-  to_step: Int = 0,
+  from_stride: Int = 0,
+  to_stride: Int = 0,
 }
 
 // Returns the old offset and the new one of a piece.
 pub inline fn Move.piece(self, piece: Int) -> (Int, Int) {
-  (@from + piece * @from_step, @to + piece * @to_step)
+  (@from + piece * @from_stride, @to + piece * @to_stride)
 }
 
 // Cuts a layout's offsets, between runs, into parts of about `part_size`. Part k is
@@ -44,13 +44,13 @@ pub fn cuts_of<rank>(layout: Layout<rank>, part_size: Int) -> List<Int> {
 }
 
 // Gives moves, in order, that cover each tuple that both layouts allow, among some of the target's
-// runs. It has looked at `step` runs of `strip`, and is holding back the `pending` move.
+// runs. It has looked at `runs_seen` of `strip`'s, and is holding back the `pending` move.
 internal type Moves<rank> {
   source: read Layout<rank>,
   strips: Strips<rank>,
   shares_rungs: Bool,
   strip: Strip = Strip {},
-  step: Int = 0,
+  runs_seen: Int = 0,
   pending: Move = Move {},
   // The moves that it has given account for the target's offsets up to here.
   pub readonly done: ProofOnly<Int>,
@@ -77,7 +77,7 @@ internal spec fn Moves.carry(self) -> Carry { carry_between(@source, @strips.lay
 
 // Where the next run to look at starts.
 spec fn Moves.offset(self) -> Int {
-  if @step < @strip.count { @strip.offset + @step * @strip.size } else { @strips.offset }
+  if @runs_seen < @strip.count { @strip.offset + @runs_seen * @strip.size } else { @strips.offset }
 }
 
 // Whether the pending move has all that the source has for the runs seen since `done`.
@@ -87,7 +87,7 @@ internal spec fn Moves.is_on_track(self, carry: Carry, end: Int) -> Bool {
     and @strips.is_on_track()
     and @strips.end == end
     and @offset() <= end
-    and (@step >= @strip.count or (@step >= 0 and @strips.has_latest(@strip)))
+    and (@runs_seen >= @strip.count or (@runs_seen >= 0 and @strips.has_latest(@strip)))
     and carry.is_covered(@pending, @done, @offset())
 }
 
@@ -107,24 +107,24 @@ internal inline fn Moves.next(edit self) -> Move? {
     invariant @done == old @done and (not was_on_track or @is_on_track(carry, end))
 
     spec start = @offset()
-    if @step >= @strip.count {
+    if @runs_seen >= @strip.count {
       @strip = @strips.next() else break
-      @step = 0
+      @runs_seen = 0
     }
 
-    run = @strips.run(@strip, @step)
+    run = @strips.run(@strip, @runs_seen)
     (move, runs) = if @shares_rungs {
-      overlap(@source, run, @strip.count - @step, @strip.slope, proof_only(carry))
+      overlap(@source, run, @strip.count - @runs_seen, @strip.slope, proof_only(carry))
     } else {
       (overlap_by_index(@source, @strips.layout, run), 1)
     }
 
     proof if was_on_track {
-      rest_of_strip(carry.target, @strips.prefix(), @strip, @step)
+      rest_of_strip(carry.target, @strips.prefix(), @strip, @runs_seen)
       prove run.offset == start
     }
 
-    @step += runs
+    @runs_seen += runs
     prove if was_on_track { @offset() == start + runs * run.size <= end }
     proof if was_on_track { moves_follow(carry, @pending, move, @done, start, @offset()) }
     if move.size == 0 { continue }
@@ -188,7 +188,7 @@ inline fn overlap<rank>(
   if other.slope != slope { return (move, 1) }
 
   runs = min(count, other.count)
-  pieces = Move { ..move, count: runs, from_step: row.size, to_step: run.size }
+  pieces = Move { ..move, count: runs, from_stride: row.size, to_stride: run.size }
   proof if is_true {
     row_is_between_cuts(carry.source, prefix, 0)
     strips_overlap(carry, prefix, other, strip, pieces)
@@ -223,11 +223,11 @@ fn overlap_by_index<rank>(source: Layout<rank>, target: Layout<rank>, rungs: Run
   first = Move { from: other.offset + from, to: run.offset + to, size: 1 }
 
   (next_from, next_to) = next_in_common(other, run, to + 1) else return first
-  (from_step, to_step) = (next_from - from, next_to - to)
-  count = 1 + min((other.size - 1 - from) / from_step, (run.size - 1 - to) / to_step)
-  pieces = Move { ..first, count, from_step, to_step }
+  (from_stride, to_stride) = (next_from - from, next_to - to)
+  count = 1 + min((other.size - 1 - from) / from_stride, (run.size - 1 - to) / to_stride)
+  pieces = Move { ..first, count, from_stride, to_stride }
   proof if is_true { pieces_are_common(carry, pair, pieces) }
-  if from_step != 1 or to_step != 1 { return pieces }
+  if from_stride != 1 or to_stride != 1 { return pieces }
 
   // Values that are side by side in both make one long piece.
   proof if is_true { pieces_join(carry, pieces, count) }

@@ -44,10 +44,10 @@ spec fn Band.holds(self, band: Band<Int>) -> Bool {
     and @size.int() == band.size
 }
 
-inline fn Band.row(self, step: Int) -> Row {
+inline fn Band.row(self, position: Int) -> Row {
   Row {
-    low: @low.int() + step * @slope.int(),
-    start: @start.int() + step * @size.int(),
+    low: @low.int() + position * @slope.int(),
+    start: @start.int() + position * @size.int(),
     size: @size.int(),
   }
 }
@@ -181,9 +181,9 @@ pub inline fn Rows.find(self, count: Int) -> (Int, Int) {
   if count < @band.start.int() { return @find_listed(count) }
   if count >= @band.end.int() { return @find_after_band(count) }
 
-  step = (count - @band.start.int()) / @band.size.int()
-  row = @band.row(step)
-  (@band.from.int() + step, row.low + (count - row.start))
+  position = (count - @band.start.int()) / @band.size.int()
+  row = @band.row(position)
+  (@band.from.int() + position, row.low + (count - row.start))
 }
 
 inline fn Rows.find_listed(self, count: Int) -> (Int, Int) {
@@ -198,39 +198,42 @@ fn Rows.find_after_band(self, count: Int) -> (Int, Int) {
 }
 
 // Where a tuple's row is. After it come `siblings` more that differ only in the last index but one,
-// and they're `step` rows apart.
-pub data RowPlace { at: Int = 0, step: Int = 0, siblings: Int = 0 }
+// and they're `rows_apart` from one another. That's 1, or 0 if they all repeat this row.
+pub data RowPlace { at: Int = 0, rows_apart: Int = 0, siblings: Int = 0 }
 
 // `count` runs of one size, side by side. Each one's last index but one is 1 more than that of the
 // run before it, and its last index starts `slope` later.
 pub data Strip { low: Int = 0, offset: Int = 0, size: Int = 0, count: Int = 0, slope: Int = 0 }
 
-pub spec fn DraftRows.is_in_strip(self, at: Int, strip: Strip, step: Int) -> Bool {
-  @size_of(at) == strip.size and @low_of(at) == strip.low + step * strip.slope
+pub spec fn DraftRows.is_in_strip(self, at: Int, strip: Strip, position: Int) -> Bool {
+  @size_of(at) == strip.size and @low_of(at) == strip.low + position * strip.slope
 }
 
 // A strip has more than one row only if they're the same row, or in the band.
 pub spec fn DraftRows.may_have_strip(self, place: RowPlace, count: Int) -> Bool {
-  1 <= count <= place.siblings + 1 and (count == 1 or place.step == 0 or place.at >= @band.from)
+  1 <= count <= place.siblings + 1
+    and (count == 1 or place.rows_apart == 0 or place.at >= @band.from)
 }
 
 // Whether the strip has the row at this place, and some of its siblings.
 pub spec fn DraftRows.has_strip(self, place: RowPlace, strip: Strip) -> Bool {
   @may_have_strip(place, strip.count)
     and @is_in_strip(place.at, strip, 0)
-    and every step in 0..strip.count { @is_in_strip(place.at + step * place.step, strip, step) }
+    and every position in 0..strip.count {
+      @is_in_strip(place.at + position * place.rows_apart, strip, position)
+    }
 }
 
 // The longest strip that's known to start at a row, which is at this offset.
 pub inline fn Rows.strip(self, place: RowPlace, offset: Int) -> Strip {
   claim result.offset == offset
-  claim if @draft.is_sound() and 0 <= place.step <= 1 and place.siblings >= 0 {
+  claim if @draft.is_sound() and 0 <= place.rows_apart <= 1 and place.siblings >= 0 {
     @draft.has_strip(place, result)
   }
 
   row = @row(place.at)
   strip = Strip { low: row.low, offset, size: row.size, count: 1 }
-  if place.step == 0 { return Strip { ..strip, count: place.siblings + 1 } }
+  if place.rows_apart == 0 { return Strip { ..strip, count: place.siblings + 1 } }
   if place.at < @band.from.int() or place.at >= @band.to.int() { return strip }
   count = min(place.siblings + 1, @band.to.int() - place.at)
   Strip { ..strip, count, slope: @band.slope.int() }
@@ -242,11 +245,14 @@ pub inline fn Rows.next_listed(self, place: RowPlace) -> Row? {
     @draft.has_row(place.at + 1, row, 0)
       and row.size > 0
       and place.siblings != 0
-      and place.step != 0
+      and place.rows_apart != 0
       and place.at + 1 < @draft.band.from
   }
 
-  if place.siblings == 0 or place.step == 0 or place.at >= @band.from.int() - 1 { return none }
+  if place.siblings == 0 or place.rows_apart == 0 or place.at >= @band.from.int() - 1 {
+    return none
+  }
+
   row = @listed_row(place.at + 1)
   if row.size > 0 { row } else { none }
 }

@@ -10,23 +10,27 @@ pub fn Layout.runs(self) -> Runs<rank> {
   Runs { strips: @strips(0, @size) }
 }
 
-// `strip` is the latest one that had several runs, and `step` of them have been returned.
+// `strip` is the latest one that had several runs, and `runs_given` of them have been returned.
 // `latest` is only used if the layout has ladders.
 pub type Runs<rank> {
   strips: Strips<rank>,
   strip: Strip = Strip {},
-  step: Int = 0,
+  runs_given: Int = 0,
   latest: SheetSums<rank>? = none,
 } where rank >= 1
   claim @strips.is_on_track() and @strips.end == @strips.layout.size
-  claim @step >= @strip.count or (@step > 0 and @strips.has_latest(@strip))
+  claim @runs_given >= @strip.count or (@runs_given > 0 and @strips.has_latest(@strip))
   claim is_right_sheet(@strips.layout.axes, @latest)
 
 pub spec fn Runs.layout(self) -> Layout<rank> { @strips.layout }
 
 // Where the next run starts.
 pub spec fn Runs.offset(self) -> Int {
-  if @step < @strip.count { @strip.offset + @step * @strip.size } else { @strips.offset }
+  if @runs_given < @strip.count {
+    @strip.offset + @runs_given * @strip.size
+  } else {
+    @strips.offset
+  }
 }
 
 pub Runs<rank> is Iterator {
@@ -57,13 +61,13 @@ inline fn Runs.next_of_rungs(edit self) -> Run<rank>? {
     (old self).offset() == @offset() == @layout().size
   }
 
-  if @step < @strip.count {
-    @step += 1
-    return @strips.run(@strip, @step - 1)
+  if @runs_given < @strip.count {
+    @runs_given += 1
+    return @strips.run(@strip, @runs_given - 1)
   }
 
   strip = try @strips.next()
-  if strip.count > 1 { (@strip, @step) = (strip, 1) }
+  if strip.count > 1 { (@strip, @runs_given) = (strip, 1) }
   @strips.run(strip, 0)
 }
 
@@ -85,10 +89,10 @@ inline fn Layout.visit_runs<rank, E>(self, has_steps: Bool, visit: fn(Run<rank>)
     invariant strips.is_on_track() and identical(strips.layout, self) and strips.end == @size
     invariant strips.offset == done and is_right_sheet(@axes, latest)
 
-    for step in 0..strip.count {
-      invariant done == strip.offset + step * strip.size and is_right_sheet(@axes, latest)
+    for position in 0..strip.count {
+      invariant done == strip.offset + position * strip.size and is_right_sheet(@axes, latest)
 
-      var run = strips.run(strip, step)
+      var run = strips.run(strip, position)
       if has_steps and @ladders is some(ladders) {
         proof run_has_indexes(self, run)
         run = run.in_indexes(ladders, edit latest)
@@ -195,7 +199,7 @@ internal inline fn Strips.next(edit self) -> Strip? {
   var strip = Strip {}
   if 0 < @count <= @place.siblings {
     @index += @count
-    @place.at += @count * @place.step
+    @place.at += @count * @place.rows_apart
     @place.siblings -= @count
     strip = @layout.strip(@place, @offset)
     proof if was_on_track {
@@ -253,17 +257,17 @@ spec fn Strips.starts_next(self, strip: Strip) -> Bool {
 }
 
 // Returns a run of the latest strip, in rungs.
-internal inline fn Strips.run(self, strip: Strip, step: Int) -> Run<rank> {
-  claim result.first[..rank - 1] == sibling(@prefix(), step)
-  claim result.offset == strip.offset + step * strip.size and result.size == strip.size
+internal inline fn Strips.run(self, strip: Strip, position: Int) -> Run<rank> {
+  claim result.first[..rank - 1] == sibling(@prefix(), position)
+  claim result.offset == strip.offset + position * strip.size and result.size == strip.size
   claim result.step == 1
-  claim if @has_latest(strip) and 0 <= step < strip.count { @layout.has_run_of_rungs(result) }
+  claim if @has_latest(strip) and 0 <= position < strip.count { @layout.has_run_of_rungs(result) }
 
-  var first = [strip.low + step * strip.slope; rank]
+  var first = [strip.low + position * strip.slope; rank]
   for axis in 0..rank - 2 { first[axis] = @cursor.tuple[axis] }
-  if rank >= 2 { first[rank - 2] = @index + step }
-  run = Run { first, offset: strip.offset + step * strip.size, size: strip.size }
-  proof if @has_latest(strip) and 0 <= step < strip.count and @layout.ladders is none {
+  if rank >= 2 { first[rank - 2] = @index + position }
+  run = Run { first, offset: strip.offset + position * strip.size, size: strip.size }
+  proof if @has_latest(strip) and 0 <= position < strip.count and @layout.ladders is none {
     indexes_are_rungs(@layout.axes, first)
   }
 
@@ -324,7 +328,9 @@ internal fn Layout.strip_at(self, offset: Int) -> Strip {
 
 inline fn Layout.strip(self, place: RowPlace, offset: Int) -> Strip {
   claim result.offset == offset
-  claim if 0 <= place.step <= 1 and place.siblings >= 0 { @draft().rows.has_strip(place, result) }
+  claim if 0 <= place.rows_apart <= 1 and place.siblings >= 0 {
+    @draft().rows.has_strip(place, result)
+  }
 
   match @tables {
     :flat(flat) | :flat_with_steps(flat) => flat.rows.strip(place, offset)

@@ -139,9 +139,9 @@ pub inline fn Tables.find(
 inline fn descend(entry: Entry<Node, Int>, edit count: Int, find: fn(Int) -> Int) -> (Int, Int) {
   Entry { start, item: node } = entry
   if node.stride > 0 {
-    step = (count - start) / node.stride
-    count -= step * node.stride + node.shift
-    return (node.low + step, node.first)
+    position = (count - start) / node.stride
+    count -= position * node.stride + node.shift
+    return (node.low + position, node.first)
   }
 
   count -= node.shift
@@ -150,7 +150,7 @@ inline fn descend(entry: Entry<Node, Int>, edit count: Int, find: fn(Int) -> Int
 }
 
 inline fn row_place(node: Node, at: Int, index: Int) -> RowPlace {
-  RowPlace { at, step: Int(node.stride == 0), siblings: node.high - index }
+  RowPlace { at, rows_apart: Int(node.stride == 0), siblings: node.high - index }
 }
 
 // Moves a tuple and its path on to the first row of the next sheet, which there has to be. Returns

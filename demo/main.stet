@@ -20,7 +20,7 @@ fn main() {
 
   // The Earth's rotation splits each degree's frequency by order. A run is a plain slice.
   millihertz.edit_runs(([_, _, first_m], edit values) => {
-    for step in 0..values.size { values[step] += 0.005 * F64(first_m + step) }
+    for at in 0..values.size { values[at] += 0.005 * F64(first_m + at) }
   })
 
   print_degree_two("After splitting", millihertz)

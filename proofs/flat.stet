@@ -219,7 +219,7 @@ proof fn found_in_repeats<rank>(
   claim draft.slot(tuple) == offset
   claim draft.has_row_place(tuple[..rank - 1], RowPlace {
     at: base + low,
-    step: 0,
+    rows_apart: 0,
     siblings: high - tuple[rank - 2],
   })
 
@@ -252,7 +252,7 @@ proof fn found_in_rows<rank>(
   claim draft.slot(tuple) == offset
   claim draft.has_row_place(tuple[..rank - 1], RowPlace {
     at,
-    step: 1,
+    rows_apart: 1,
     siblings: high - tuple[rank - 2],
   })
 

@@ -15,7 +15,7 @@ spec fn Lines.are_still(self) -> Bool {
 }
 
 // Where a rung's child is, after that of the range's first rung.
-spec fn Lines.step_to(self, low: Int, index: Int) -> Int {
+spec fn Lines.child_position(self, low: Int, index: Int) -> Int {
   if @are_still() { 0 } else { index - low }
 }
 
@@ -29,7 +29,7 @@ spec fn Lines.has_children(
   high: Int,
 ) -> Bool {
   stretch.line < @origins.size
-    and stretch.to == stretch.from + @step_to(low, high)
+    and stretch.to == stretch.from + @child_position(low, high)
     and advanced(@origins[stretch.line], @direction, stretch.from * @step)
       == advanced(sums, @direction, base + low * @step)
 }
@@ -112,7 +112,7 @@ spec fn links(nodes: [Entry<Node, Int>], axis: Axis, states: States, next: State
 }
 
 spec fn leads_to(node: Node, rung: Int, axis: Axis, state: [Int], next: States) -> Bool {
-  child = node.first + next.lines.step_to(node.low, rung)
+  child = node.first + next.lines.child_position(node.low, rung)
   index = base_in(axis, state) + rung * next.lines.step
   child < next.points.size
     and next.get(child) == advanced(later_sums(axis, state), next.lines.direction, index)
@@ -136,7 +136,7 @@ proof fn window_leads(
 
   claim leads_to(node, rung, axis, state, next)
 
-  count = next.lines.step_to(node.low, rung)
+  count = next.lines.child_position(node.low, rung)
   moves_along(
     next.lines,
     Point { line: window.children.line, position: window.children.from },

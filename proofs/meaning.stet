@@ -176,8 +176,8 @@ proof fn allowed_is_counted(
   if level < found.size {
     node = found[level][at].item
     next = states[level + 1]
-    child = node.first + next.lines.step_to(node.low, rungs[level])
-    end = node.first + next.lines.step_to(node.low, node.high) + 1
+    child = node.first + next.lines.child_position(node.low, rungs[level])
+    end = node.first + next.lines.child_position(node.low, node.high) + 1
     prove leads_to(node, rungs[level], axes[level], states[level].get(at), next)
     prove leads_to(node, node.high, axes[level], states[level].get(at), next)
     allowed_is_counted(draft, axes, found, states, rungs, level + 1, child)
@@ -234,7 +234,7 @@ proof fn path_is_allowed(
         starts_in(draft.levels, draft.rows, level + 1),
       )
       prove leads_to(node, rung, axes[level], states[level].get(at), next)
-      prove draft.branch(rungs).at == node.first + next.lines.step_to(node.low, rung)
+      prove draft.branch(rungs).at == node.first + next.lines.child_position(node.low, rung)
     }
 
     prove axes[level].admits(earlier, index)

@@ -33,14 +33,14 @@ internal spec fn Carry.is_piece(self, from: Int, to: Int, size: Int) -> Bool {
 
 // Where the first `count` pieces end in the target, or `start` if there are none.
 internal spec fn Move.end_of(self, count: Int, start: Int) -> Int {
-  if count == 0 { start } else { @to + (count - 1) * @to_step + @size }
+  if count == 0 { start } else { @to + (count - 1) * @to_stride + @size }
 }
 
-internal spec fn Move.end(self) -> Int { @to + (@count - 1) * @to_step + @size }
+internal spec fn Move.end(self) -> Int { @to + (@count - 1) * @to_stride + @size }
 
 // Whether a piece is right, and has nothing but a gap between it and the one before.
 internal spec fn Carry.has_piece(self, move: Move, start: Int, piece: Int) -> Bool {
-  (from, to) = (move.from + piece * move.from_step, move.to + piece * move.to_step)
+  (from, to) = (move.from + piece * move.from_stride, move.to + piece * move.to_stride)
   @is_gap(move.end_of(piece, start), to) and @is_piece(from, to, move.size)
 }
 
@@ -62,42 +62,42 @@ spec fn Carry.is_covered(self, move: Move, start: Int, end: Int) -> Bool {
   }
 }
 
-// The runs of a strip, from some step on.
+// The runs of a strip, from some position on.
 spec data Rest { low: Int, offset: Int, size: Int, count: Int, slope: Int }
 
-spec fn Rest.has_row(self, draft: Draft, prefix: [Int], step: Int) -> Bool {
+spec fn Rest.has_row(self, draft: Draft, prefix: [Int], position: Int) -> Bool {
   row = draft.branch(prefix)
   prefix.size == draft.levels.size
     and draft.leads(prefix)
-    and row.start == @offset + step * @size
+    and row.start == @offset + position * @size
     and row.end == row.start + @size
-    and row.low == @low + step * @slope
+    and row.low == @low + position * @slope
 }
 
 spec fn Rest.is_in(self, draft: Draft, prefix: [Int]) -> Bool {
   @size > 0
     and @count > 0
     and @has_row(draft, prefix, 0)
-    and every step in 0..@count { @has_row(draft, sibling(prefix, step), step) }
+    and every position in 0..@count { @has_row(draft, sibling(prefix, position), position) }
 }
 
-proof fn rest_of_strip(draft: Draft, prefix: [Int], strip: Strip, step: Int) {
+proof fn rest_of_strip(draft: Draft, prefix: [Int], strip: Strip, position: Int) {
   spec rest = Rest {
-    low: strip.low + step * strip.slope,
-    offset: strip.offset + step * strip.size,
+    low: strip.low + position * strip.slope,
+    offset: strip.offset + position * strip.size,
     size: strip.size,
-    count: strip.count - step,
+    count: strip.count - position,
     slope: strip.slope,
   }
 
-  require draft.has_strip(prefix, strip), strip.size > 0, 0 <= step < strip.count
+  require draft.has_strip(prefix, strip), strip.size > 0, 0 <= position < strip.count
 
-  claim rest.is_in(draft, sibling(prefix, step))
+  claim rest.is_in(draft, sibling(prefix, position))
 
   prove every more in 0..rest.count {
-    rest.has_row(draft, sibling(sibling(prefix, step), more), more)
+    rest.has_row(draft, sibling(sibling(prefix, position), more), more)
   } by {
-    prove sibling(sibling(prefix, step), more) == sibling(prefix, step + more)
+    prove sibling(sibling(prefix, position), more) == sibling(prefix, position + more)
   }
 }
 
@@ -110,9 +110,9 @@ proof fn row_sources(carry: Carry, prefix: [Int]) {
     prefix.size == carry.source.levels.size == carry.target.levels.size
 
   claim every at in to.start..to.end {
-    step = to.low + (at - to.start) - from.low
-    if carry.source.leads(prefix) and 0 <= step < from.end - from.start {
-      carry.source_of(at) == from.start + step
+    position = to.low + (at - to.start) - from.low
+    if carry.source.leads(prefix) and 0 <= position < from.end - from.start {
+      carry.source_of(at) == from.start + position
     } else {
       carry.source_of(at) is none
     }
@@ -132,9 +132,9 @@ spec fn is_overlap(source: Strip, target: Rest, move: Move) -> Bool {
     and move.size > 0
     and move.size == min(source.low + source.size, target.low + target.size) - low
     and move.from == source.offset + (low - source.low)
-    and move.from_step == source.size
+    and move.from_stride == source.size
     and move.to == target.offset + (low - target.low)
-    and move.to_step == target.size
+    and move.to_stride == target.size
 }
 
 proof fn run_overlaps(
@@ -145,13 +145,13 @@ proof fn run_overlaps(
   move: Move,
   piece: Int,
 ) {
-  spec (start, to) = (target.offset + piece * target.size, move.to + piece * move.to_step)
+  spec (start, to) = (target.offset + piece * target.size, move.to + piece * move.to_stride)
 
   require carry.source.has_strip(prefix, source), target.is_in(carry.target, prefix)
   require carry.shares_rungs(), is_overlap(source, target, move), 0 <= piece < move.count
 
   claim carry.is_gap(start, to) and carry.is_gap(to + move.size, start + target.size)
-  claim carry.is_piece(move.from + piece * move.from_step, to, move.size)
+  claim carry.is_piece(move.from + piece * move.from_stride, to, move.size)
 
   row_sources(carry, sibling(prefix, piece))
 }
@@ -171,7 +171,7 @@ proof fn strips_overlap(carry: Carry, prefix: [Int], source: Strip, target: Rest
 }
 
 proof fn pieces_join(carry: Carry, move: Move, count: Int) {
-  require carry.has_move(move, move.to), move.size == move.from_step == move.to_step
+  require carry.has_move(move, move.to), move.size == move.from_stride == move.to_stride
   require 0 <= count <= move.count
   claim carry.is_piece(move.from, move.to, count * move.size)
 
@@ -273,26 +273,29 @@ spec fn Pair.begins(self, move: Move) -> Bool {
   (from, to) = (move.from - @source.offset, move.to - @target.offset)
   @source.step >= 1
     and @target.step >= 1
-    and 0 <= to < to + move.to_step < @target.size
+    and 0 <= to < to + move.to_stride < @target.size
     and @source_position(to) == from
-    and @source_position(to + move.to_step) == from + move.from_step
+    and @source_position(to + move.to_stride) == from + move.from_stride
     and @has_none(0, to)
-    and @has_none(to + 1, to + move.to_step)
+    and @has_none(to + 1, to + move.to_stride)
     and move.size == 1
-    and move.from_step != 0
+    and move.from_stride != 0
     and move.count
-      == 1 + min((@source.size - 1 - from) / move.from_step, (@target.size - 1 - to) / move.to_step)
+      == 1 + min(
+        (@source.size - 1 - from) / move.from_stride,
+        (@target.size - 1 - to) / move.to_stride,
+      )
 }
 
 // What's in common repeats with each piece. This is for the position `extra` past one.
 proof fn common_repeats(pair: Pair, move: Move, piece: Int, extra: Int) {
   spec (from, to) = (move.from - pair.source.offset, move.to - pair.target.offset)
-  spec position = to + piece * move.to_step + extra
+  spec position = to + piece * move.to_stride + extra
 
-  require pair.begins(move), piece >= 0, 0 <= extra < move.to_step
+  require pair.begins(move), piece >= 0, 0 <= extra < move.to_stride
 
-  claim if extra == 0 and from + piece * move.from_step < pair.source.size {
-    pair.source_position(position) == from + piece * move.from_step
+  claim if extra == 0 and from + piece * move.from_stride < pair.source.size {
+    pair.source_position(position) == from + piece * move.from_stride
   } else {
     pair.source_position(position) is none
   }
@@ -300,12 +303,12 @@ proof fn common_repeats(pair: Pair, move: Move, piece: Int, extra: Int) {
   step = pair.source.step
   start = pair.target.low + to * pair.target.step - pair.source.low
   prove start == from * step
-  prove start + move.to_step * pair.target.step == (from + move.from_step) * step
+  prove start + move.to_stride * pair.target.step == (from + move.from_stride) * step
   apart = pair.target.low + position * pair.target.step - pair.source.low
-  whole_steps(from + piece * move.from_step, step)
+  whole_steps(from + piece * move.from_stride, step)
   if extra > 0 and apart % step == 0 {
-    earlier = apart / step - piece * move.from_step
-    prove from * step <= earlier * step <= (from + move.from_step) * step
+    earlier = apart / step - piece * move.from_stride
+    prove from * step <= earlier * step <= (from + move.from_stride) * step
     whole_steps(earlier, step)
     prove pair.source_position(to + extra) == earlier
   }
@@ -319,20 +322,20 @@ proof fn pieces_are_common(carry: Carry, pair: Pair, move: Move) {
   claim carry.is_covered(move, start, end) and carry.has_move(move, move.to)
 
   (from, to) = (move.from - pair.source.offset, move.to - start)
-  prove move.to_step * pair.target.step == move.from_step * pair.source.step
+  prove move.to_stride * pair.target.step == move.from_stride * pair.source.step
   prove every piece in 0..move.count { carry.has_piece(move, start, piece) } by {
-    prove from + piece * move.from_step < pair.source.size
+    prove from + piece * move.from_stride < pair.source.size
     common_repeats(pair, move, piece, 0)
     if piece > 0 {
-      before = move.to + (piece - 1) * move.to_step
-      prove every at in before + 1..before + move.to_step { carry.source_of(at) is none } by {
+      before = move.to + (piece - 1) * move.to_stride
+      prove every at in before + 1..before + move.to_stride { carry.source_of(at) is none } by {
         common_repeats(pair, move, piece - 1, at - before)
       }
     }
   }
 
   prove every at in move.end()..end { carry.source_of(at) is none } by {
-    (piece, extra) = ((at - move.to) / move.to_step, (at - move.to) % move.to_step)
+    (piece, extra) = ((at - move.to) / move.to_stride, (at - move.to) % move.to_stride)
     common_repeats(pair, move, piece, extra)
   }
 }

@@ -121,7 +121,7 @@ pub proof fn branches_are_in_order(draft: Draft, a: [Int], b: [Int]) {
   }
 }
 
-// `Node.child` takes the same step as a path does.
+// `Node.child` leads where a path does.
 pub proof fn child_place(draft: Draft, prefix: [Int], place: Place, index: Int) {
   spec node = draft.node(prefix.size, place.at)
   spec child = draft.branch(prefix + [index])
@@ -130,29 +130,29 @@ pub proof fn child_place(draft: Draft, prefix: [Int], place: Place, index: Int) 
 
   claim draft.leads(prefix + [index]) == (node.low <= index <= node.high)
   claim if node.low <= index <= node.high {
-    step = index - node.low
-    child.at == node.first + (if node.stride == 0 { step } else { 0 })
+    position = index - node.low
+    child.at == node.first + (if node.stride == 0 { position } else { 0 })
       and child.start - draft.start(prefix.size + 1, child.at)
-        == place.shifts + node.shift + step * node.stride
+        == place.shifts + node.shift + position * node.stride
   }
 
   branch_is_sound(draft, prefix)
 }
 
-// None of the numbers in that step overflows.
+// None of the numbers in `Node.child` overflows.
 pub proof fn child_fits(draft: Draft, prefix: [Int], place: Place, index: Int) {
   spec node = draft.node(prefix.size, place.at)
-  spec step = index - node.low
+  spec position = index - node.low
 
   require prefix.size < draft.levels.size, draft.has_place(prefix, place)
 
   claim 0 <= place.at < draft.count(prefix.size)
   claim if node.low <= index <= node.high {
-    fits(step)
-      and fits(step * node.stride)
-      and fits(node.shift + step * node.stride)
-      and fits(place.shifts + node.shift + step * node.stride)
-      and (node.stride > 0 or fits(node.first + step))
+    fits(position)
+      and fits(position * node.stride)
+      and fits(node.shift + position * node.stride)
+      and fits(place.shifts + node.shift + position * node.stride)
+      and (node.stride > 0 or fits(node.first + position))
   }
 
   branch_is_sound(draft, prefix)
@@ -206,7 +206,7 @@ pub spec fn is_under(draft: Draft, prefix: [Int], offset: Int, at: Int, count: I
     and count - draft.start(prefix.size, at) == offset - branch.start
 }
 
-// One step of the search by offset, which takes `index` to the entry `child`.
+// One level of the search by offset, which takes `index` to the entry `child`.
 pub proof fn descends(
   draft: Draft,
   prefix: [Int],
@@ -219,15 +219,15 @@ pub proof fn descends(
 ) {
   spec level = prefix.size
   spec node = draft.node(level, at)
-  spec step = index - node.low
+  spec position = index - node.low
 
   require level < draft.levels.size, is_under(draft, prefix, offset, at, count)
   require if node.stride > 0 {
-    step == (count - draft.start(level, at)) / node.stride
+    position == (count - draft.start(level, at)) / node.stride
       and child == node.first
-      and child_count == count - step * node.stride - node.shift
+      and child_count == count - position * node.stride - node.shift
   } else {
-    child == node.first + step
+    child == node.first + position
       and child_count == count - node.shift
       and if 0 <= child_count < draft.start(level + 1, draft.count(level + 1)) {
         0 <= child < draft.count(level + 1)

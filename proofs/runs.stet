@@ -1,35 +1,35 @@
 // How rows follow one another, for the proofs of the walk over the runs.
 part of building
 
-// The prefix whose last index is `step` more.
-pub spec fn sibling(prefix: [Int], step: Int) -> [Int] {
+// The prefix whose last index is `position` more.
+pub spec fn sibling(prefix: [Int], position: Int) -> [Int] {
   opaque
 
-  claim result.size == prefix.size and (step != 0 or result == prefix)
+  claim result.size == prefix.size and (position != 0 or result == prefix)
   claim if prefix.last() is some(index) {
     result[..prefix.size - 1] == prefix[..prefix.size - 1]
-      and result[prefix.size - 1] == index + step
+      and result[prefix.size - 1] == index + position
   }
 
   index = prefix.last() else return prefix
-  prefix[..prefix.size - 1] + [index + step]
+  prefix[..prefix.size - 1] + [index + position]
 }
 
-// Whether the row after this prefix is number `step` of the strip.
-pub spec fn Draft.is_in_strip(self, prefix: [Int], strip: Strip, step: Int) -> Bool {
+// Whether the row after this prefix is number `position` of the strip.
+pub spec fn Draft.is_in_strip(self, prefix: [Int], strip: Strip, position: Int) -> Bool {
   row = @branch(prefix)
   prefix.size == @levels.size
     and @leads(prefix)
-    and row.start == strip.offset + step * strip.size
+    and row.start == strip.offset + position * strip.size
     and row.end == row.start + strip.size
-    and row.low == strip.low + step * strip.slope
+    and row.low == strip.low + position * strip.slope
 }
 
 // Whether the strip's rows are those after this prefix and its next siblings.
 pub spec fn Draft.has_strip(self, prefix: [Int], strip: Strip) -> Bool {
-  strip.count >= 1
-    and @is_in_strip(prefix, strip, 0)
-    and every step in 0..strip.count { @is_in_strip(sibling(prefix, step), strip, step) }
+  strip.count >= 1 and @is_in_strip(prefix, strip, 0) and every position in 0..strip.count {
+    @is_in_strip(sibling(prefix, position), strip, position)
+  }
 }
 
 // Whether an offset is between runs, or at either end.
@@ -102,17 +102,17 @@ pub proof fn row_is_between_cuts(draft: Draft, prefix: [Int], offset: Int) {
 }
 
 // Where a later sibling's row is. It starts where the one before it ends.
-pub proof fn sibling_place(draft: Draft, prefix: [Int], place: RowPlace, step: Int) {
-  spec row = draft.branch(sibling(prefix, step))
+pub proof fn sibling_place(draft: Draft, prefix: [Int], place: RowPlace, position: Int) {
+  spec row = draft.branch(sibling(prefix, position))
 
   require prefix.size == draft.levels.size,
     draft.has_row_place(prefix, place),
-    0 <= step <= place.siblings
+    0 <= position <= place.siblings
 
-  claim draft.leads(sibling(prefix, step)) and draft.is_branch(prefix.size, row)
-  claim row.at == place.at + step * place.step
-  claim step == 0 or row.start == draft.branch(sibling(prefix, step - 1)).end
-  claim if step == place.siblings {
+  claim draft.leads(sibling(prefix, position)) and draft.is_branch(prefix.size, row)
+  claim row.at == place.at + position * place.rows_apart
+  claim position == 0 or row.start == draft.branch(sibling(prefix, position - 1)).end
+  claim if position == place.siblings {
     row.end == draft.branch(prefix[..max(prefix.size - 1, 0)]).end
   }
 
@@ -122,8 +122,8 @@ pub proof fn sibling_place(draft: Draft, prefix: [Int], place: RowPlace, step: I
     sheet = draft.branch(prefix[..level])
     branch_is_sound(draft, prefix[..level])
     node_adds_up(draft, level, sheet.at)
-    child_is_inside(draft, level, sheet, index + step)
-    if step > 0 { child_is_inside(draft, level, sheet, index + step - 1) }
+    child_is_inside(draft, level, sheet, index + position)
+    if position > 0 { child_is_inside(draft, level, sheet, index + position - 1) }
   }
 }
 
@@ -131,30 +131,37 @@ pub proof fn next_sibling(
   draft: Draft,
   prefix: [Int],
   place: RowPlace,
-  step: Int,
+  position: Int,
   next: [Int],
   next_place: RowPlace,
 ) {
   require prefix.size == draft.levels.size,
     draft.has_row_place(prefix, place),
-    0 < step <= place.siblings
-  require next == sibling(prefix, step), next_place.at == place.at + step * place.step
-  require next_place.step == place.step, next_place.siblings == place.siblings - step
+    0 < position <= place.siblings
+  require next == sibling(prefix, position), next_place.at == place.at + position * place.rows_apart
+  require next_place.rows_apart == place.rows_apart,
+    next_place.siblings == place.siblings - position
   claim draft.has_row_place(next, next_place)
-  claim draft.branch(next).start == draft.branch(sibling(prefix, step - 1)).end
+  claim draft.branch(next).start == draft.branch(sibling(prefix, position - 1)).end
 
-  sibling_place(draft, prefix, place, step)
+  sibling_place(draft, prefix, place, position)
 }
 
-proof fn row_is_in_strip(draft: Draft, prefix: [Int], place: RowPlace, strip: Strip, step: Int) {
+proof fn row_is_in_strip(
+  draft: Draft,
+  prefix: [Int],
+  place: RowPlace,
+  strip: Strip,
+  position: Int,
+) {
   require prefix.size == draft.levels.size, draft.has_row_place(prefix, place)
   require draft.rows.has_strip(place, strip), strip.offset == draft.branch(prefix).start
-  require 0 <= step < strip.count
-  claim draft.is_in_strip(sibling(prefix, step), strip, step)
+  require 0 <= position < strip.count
+  claim draft.is_in_strip(sibling(prefix, position), strip, position)
 
-  sibling_place(draft, prefix, place, step)
-  prove draft.rows.is_in_strip(place.at + step * place.step, strip, step)
-  if step > 0 { row_is_in_strip(draft, prefix, place, strip, step - 1) }
+  sibling_place(draft, prefix, place, position)
+  prove draft.rows.is_in_strip(place.at + position * place.rows_apart, strip, position)
+  if position > 0 { row_is_in_strip(draft, prefix, place, strip, position - 1) }
 }
 
 // What the rows say of a strip is true of the prefixes that lead to them.

@@ -56,23 +56,21 @@ spec fn are_tightest(axis: Axis, state: [Int], low: Int, high: Int, count: Int) 
   }
 }
 
-// The state that's some steps further along a line.
-spec fn advanced(state: [Int], direction: [Int], steps: Int) -> [Int] {
+// The state that's further along a line by `times` its direction.
+spec fn advanced(state: [Int], direction: [Int], times: Int) -> [Int] {
   claim result.size == state.size
   claim every at in 0..min(state.size, direction.size) {
-    result[at] == state[at] + steps * direction[at]
+    result[at] == state[at] + times * direction[at]
   }
 
-  range_list(0, state.size).map(at => state[at] + steps * (direction.get(at) else 0))
+  range_list(0, state.size).map(at => state[at] + times * (direction.get(at) else 0))
 }
 
 spec data Point { line: Int, position: Int }
 
 spec fn Stretch.points(self) -> [Point] {
   claim result.size == max(@to - @from + 1, 0)
-  claim every step in 0..result.size {
-    result[step] == Point { line: @line, position: @from + step }
-  }
+  claim every at in 0..result.size { result[at] == Point { line: @line, position: @from + at } }
 
   range_list(@from, @to + 1).map(position => Point { line: @line, position })
 }
@@ -166,8 +164,8 @@ proof fn band_fits_in(
 
   require rows.is_sound(), lists(rows.listed, axis, lines, earlier + later)
   require band.from == earlier.size, band.to == band.from + banded.size
-  require every step, point in banded {
-    low = band.low + step * band.slope
+  require every row, point in banded {
+    low = band.low + row * band.slope
     has_range(axis, lines.state(point), low, low + band.size - 1)
   }
 
@@ -201,9 +199,9 @@ proof fn steady_from(
   require has_range(axis, lines.state(Point { line: stretch.line, position: from }), low, high)
 
   claim low <= high
-  claim every step in 0..steady.count {
-    state = lines.state(Point { line: stretch.line, position: from + step })
-    has_range(axis, state, low + step * steady.slope, high + step * steady.slope)
+  claim every row in 0..steady.count {
+    state = lines.state(Point { line: stretch.line, position: from + row })
+    has_range(axis, state, low + row * steady.slope, high + row * steady.slope)
   }
 
   spec start = Point { line: stretch.line, position: stretch.from }
@@ -216,9 +214,9 @@ spec fn is_steady(axis: Axis, state: [Int], slopes: [Int], size: Int, steady: St
   (low, high) = (low_in(axis, first), high_in(axis, first))
   0 <= steady.first < steady.first + steady.count <= size
     and low <= high
-    and every step in 0..steady.count {
-      moved = advanced(state, slopes, steady.first + step)
-      has_range(axis, moved, low + step * steady.slope, high + step * steady.slope)
+    and every row in 0..steady.count {
+      moved = advanced(state, slopes, steady.first + row)
+      has_range(axis, moved, low + row * steady.slope, high + row * steady.slope)
     }
 }
 
@@ -236,8 +234,8 @@ proof fn tightest_is_steady(
     0 <= low < axis.lows.size <= high < state.size
   require slopes[low] == slopes[high] == steady.slope, state[low] <= state[high]
   require 0 <= steady.first, steady.count > 0, steady.first + steady.count <= size
-  require every step in steady.first..steady.first + steady.count {
-    are_tightest(axis, advanced(state, slopes, step), low, high, state.size)
+  require every row in steady.first..steady.first + steady.count {
+    are_tightest(axis, advanced(state, slopes, row), low, high, state.size)
   }
 
   claim is_steady(axis, state, slopes, size, steady)
@@ -252,11 +250,10 @@ proof fn steady_with_sum(axis: Axis, state: [Int], slopes: [Int], size: Int, ste
 
   claim is_steady(axis, state, slopes, size, steady)
 
-  prove every step in steady.first..steady.first + steady.count {
-    (short, whole) =
-      (advanced(state[..count], slopes[..count], step), advanced(state, slopes, step))
+  prove every row in steady.first..steady.first + steady.count {
+    (short, whole) = (advanced(state[..count], slopes[..count], row), advanced(state, slopes, row))
     low_in(axis, short) == low_in(axis, whole) and high_in(axis, short) == high_in(axis, whole)
   } by {
-    prove advanced(state[..count], slopes[..count], step) == advanced(state, slopes, step)[..count]
+    prove advanced(state[..count], slopes[..count], row) == advanced(state, slopes, row)[..count]
   }
 }

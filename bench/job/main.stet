@@ -104,8 +104,8 @@ fn random_tuple<rank>(layout: Layout<rank>, edit rng: random.Rng) -> [Int; rank]
   var tuple = tuple_at(layout, rng.below(layout.size))
   if rng.below(20) == 0 {
     axis = rng.below(rank)
-    step = 2 * rng.below(2) - 1
-    while layout.offset(tuple) is not none { tuple[axis] += step }
+    direction = 2 * rng.below(2) - 1
+    while layout.offset(tuple) is not none { tuple[axis] += direction }
   }
 
   tuple
