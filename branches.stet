@@ -2,7 +2,7 @@
 // as in the tables, a tuple or a prefix is its rungs.
 part of building
 
-// The tuples that begin with one prefix. They have the offsets `start..end`, and their next index
+// The tuples that begin with one prefix. They have the offsets `start..end`, and their next rung
 // is in `low..=high`. The prefix leads to entry `at` of its level.
 pub spec data Branch { at: Int, start: Int, end: Int, low: Int, high: Int }
 
@@ -22,24 +22,24 @@ pub spec fn Draft.reaches(self, axes: [Axis], prefix: [Int]) -> Bool {
   is_on_rungs(axes, prefix) and @leads(rungs_of(axes, prefix))
 }
 
-// Whether each index of the prefix is in the range that those before it lead to.
+// Whether each rung of the prefix is in the range that those before it lead to.
 pub spec fn Draft.leads(self, prefix: [Int]) -> Bool {
-  index = prefix.last() else return true
+  rung = prefix.last() else return true
   earlier = prefix[..prefix.size - 1]
   earlier.size <= @levels.size
     and @leads(earlier)
-    and @branch(earlier).low <= index <= @branch(earlier).high
+    and @branch(earlier).low <= rung <= @branch(earlier).high
 }
 
 pub spec fn Draft.branch(self, prefix: [Int]) -> Branch {
-  index = prefix.last() else return @branch_at(0, 0, 0)
-  @child(prefix.size - 1, @branch(prefix[..prefix.size - 1]), index)
+  rung = prefix.last() else return @branch_at(0, 0, 0)
+  @child(prefix.size - 1, @branch(prefix[..prefix.size - 1]), rung)
 }
 
-pub spec fn Draft.child(self, level: Int, parent: Branch, index: Int) -> Branch {
+pub spec fn Draft.child(self, level: Int, parent: Branch, rung: Int) -> Branch {
   opaque
 
-  position = index - parent.low
+  position = rung - parent.low
   if level >= @levels.size {
     return Branch {
       at: 0,
@@ -103,7 +103,7 @@ pub spec fn Draft.slot_of(self, axes: [Axis], tuple: [Int]) -> Int? {
   if is_on_rungs(axes, tuple) { @slot(rungs_of(axes, tuple)) } else { none }
 }
 
-// Whether this is the row that follows all but the last index, with its offset as its `start`.
+// Whether this is the row that follows all but the last rung, with its offset as its `start`.
 pub spec fn Draft.has_row(self, prefix: [Int], found: Row?) -> Bool {
   row = found else return not @leads(prefix)
   Branch { start, end, low, .. } = @branch(prefix)
@@ -132,14 +132,14 @@ pub spec fn Draft.has_place(self, prefix: [Int], place: Place) -> Bool {
     and place.shifts == @branch(prefix).start - @start(prefix.size, place.at)
 }
 
-// Whether the row that follows all but the last index is at this place.
+// Whether the row that follows all but the last rung is at this place.
 pub spec fn Draft.has_row_place(self, prefix: [Int], place: RowPlace) -> Bool {
-  index = prefix.last() else return place == RowPlace {}
+  rung = prefix.last() else return place == RowPlace {}
   sheet = @branch(prefix[..prefix.size - 1])
   @leads(prefix)
     and place.at == @branch(prefix).at
     and place.rows_apart == (if @node(prefix.size - 1, sheet.at).stride == 0 { 1 } else { 0 })
-    and place.siblings == sheet.high - index
+    and place.siblings == sheet.high - rung
 }
 
 // Whether a tuple's row is at this place, and starts where an earlier tuple's sheet ends.

@@ -64,18 +64,18 @@ pub fn build(axes: [Axis], max_entries: Size) -> Draft fails LayoutError {
   spec found = levels
 
   // Going outward counts the tuples.
-  for index in reverse 0..levels.size {
-    invariant are_counted(found, states, levels, rows, index)
+  for level in reverse 0..levels.size {
+    invariant are_counted(found, states, levels, rows, level)
 
     // The outer levels are still as they were found.
-    invariant every level in 0..index { levels[level] == found[level] }
+    invariant every outer in 0..level { levels[outer] == found[outer] }
 
     spec before = levels
-    is_strided = direction_of(axes, index).all(multiple => multiple == 0)
-    count_tuples(edit levels[index], is_strided, levels[index + 1..], rows)
-    prove starts_in(before[index + 1..], rows, 0) == starts_in(levels, rows, index + 1)
-    prove every level in index + 1..=levels.size {
-      starts_in(levels, rows, level) == starts_in(before, rows, level)
+    is_strided = direction_of(axes, level).all(multiple => multiple == 0)
+    count_tuples(edit levels[level], is_strided, levels[level + 1..], rows)
+    prove starts_in(before[level + 1..], rows, 0) == starts_in(levels, rows, level + 1)
+    prove every inner in level + 1..=levels.size {
+      starts_in(levels, rows, inner) == starts_in(before, rows, inner)
     }
   }
 
@@ -101,14 +101,14 @@ fn find_entries(
   var stretches: List<Stretch> = [Stretch { line: 0, from: 0, to: 0 }]
   var levels = List<Nodes>(), budget = Budget { limit: max_entries }
   spec var states: [States] = [States { lines, points: points(stretches) }]
-  for index in 0..axes.size - 1 {
-    invariant levels.size == index and are_linked(axes, levels, states)
-    invariant identical(states[index], States { lines, points: points(stretches) })
+  for level in 0..axes.size - 1 {
+    invariant levels.size == level and are_linked(axes, levels, states)
+    invariant identical(states[level], States { lines, points: points(stretches) })
 
     node_count = count_states(stretches)
     budget.spend(node_count)
-    var next = Lines { direction: direction_of(axes, index), step: axes[index].step() }
-    (nodes, below) = make_level(axes[index], lines, stretches, Int(node_count), budget, edit next)
+    var next = Lines { direction: direction_of(axes, level), step: axes[level].step() }
+    (nodes, below) = make_level(axes[level], lines, stretches, Int(node_count), budget, edit next)
     levels.push(nodes)
     (lines, stretches) = (next, below)
     spec states = states + [States { lines, points: points(stretches) }]
@@ -137,36 +137,36 @@ fn count_states(stretches: [Stretch]) -> i128 { stretches.sum(stretch => stretch
 fn check_axes(axes: [Axis]) fails LayoutError {
   claim succeeds == are_well_formed(axes)
 
-  for index, axis in axes {
-    if axis.lows.is_empty() or axis.highs.is_empty() { fail :unbounded(index) }
+  for at, axis in axes {
+    if axis.lows.is_empty() or axis.highs.is_empty() { fail :unbounded(at) }
     for bound in axis.lows + axis.highs {
-      if uses_later(bound, index) { fail :not_earlier(index) }
+      if uses_later(bound, at) { fail :not_earlier(at) }
     }
 
     if axis.condition is some(condition) {
-      if condition.step < 1 { fail :bad_step(index) }
-      if uses_later(condition.sum, index) { fail :condition_not_earlier(index) }
+      if condition.step < 1 { fail :bad_step(at) }
+      if uses_later(condition.sum, at) { fail :condition_not_earlier(at) }
     }
   }
 }
 
-// Whether the bound uses this index, or one after it.
-fn uses_later(bound: Bound, index: Size) -> Bool {
-  claim result == not bound.only_uses(index)
+// Whether the bound uses the index of axis `at`, or one after it.
+fn uses_later(bound: Bound, at: Size) -> Bool {
+  claim result == not bound.only_uses(at)
 
   for used, multiple in bound.multiples {
-    if used >= index and multiple != 0 { return true }
+    if used >= at and multiple != 0 { return true }
   }
 
   false
 }
 
-// What each bound of the later axes gains when this index goes up by one.
-fn direction_of(axes: [Axis], index: Size) -> List<Int> {
-  require index < axes.size
-  claim result == slopes_of(axes, index)
+// What each bound of the later axes gains when this level's index goes up by one.
+fn direction_of(axes: [Axis], level: Size) -> List<Int> {
+  require level < axes.size
+  claim result == slopes_of(axes, level)
 
-  bounds_of(axes[index + 1..]).map(bound => bound.multiple_of(index))
+  bounds_of(axes[level + 1..]).map(bound => bound.multiple_of(level))
 }
 
 // A state has a sum for each of these.
@@ -195,7 +195,7 @@ type Stretch { line: Size, from: i128, to: i128 }
 
 fn Stretch.size(self) -> i128 { @to - @from + 1 }
 
-// The states that a node's indexes lead to.
+// The states that a node's rungs lead to.
 type Window { children: Stretch, parent: Size }
 
 // Returns a node for each state in the stretches, and the stretches of the next level.
@@ -224,11 +224,11 @@ fn make_level(
   spec states = States { lines, points: points(stretches) }
   spec next_states = States { lines: next, points: points(below) }
   prove every window in unmerged {
-    every index in nodes[window.parent].item.low..=nodes[window.parent].item.high {
-      leads_to(nodes[window.parent].item, index, axis, states.get(window.parent), next_states)
+    every rung in nodes[window.parent].item.low..=nodes[window.parent].item.high {
+      leads_to(nodes[window.parent].item, rung, axis, states.get(window.parent), next_states)
     }
   } by {
-    window_leads(window, nodes, axis, states.get(window.parent), next_states, index)
+    window_leads(window, nodes, axis, states.get(window.parent), next_states, rung)
   }
 
   (nodes, below)

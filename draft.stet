@@ -2,7 +2,7 @@
 //
 // Each axis has a level. The last level's entries are rows, and those of the others are nodes,
 // whose children are in the next level. A level's running count numbers the tuples under its
-// entries, and the first level's count is the offset.
+// entries, and the first level's count is the offset. Every range is in rungs.
 part of building
 
 // Where a node or a row is in its level. A band can have more rows than a list has room for.
@@ -14,7 +14,7 @@ pub data Node {
   high: Int = -1,
   // Where the child for `low` is, in the next level.
   first: Position = 0,
-  // If no later bound uses this axis, all of its indexes have the same child, and this is that
+  // If no later bound uses this axis, all of its rungs have the same child, and this is that
   // child's size. Otherwise each has a child of its own, and this is 0.
   stride: Int = 0,
   // The running count at this node, less that at its first child. Along a path from the root these
@@ -26,7 +26,7 @@ pub data Node {
 // its running count.
 pub data Place { at: Int = 0, shifts: Int = 0 }
 
-// Returns where the index `low + position` leads, given the `shifts` of the node's own place.
+// Returns where the rung `low + position` leads, given the `shifts` of the node's own place.
 pub inline fn Node.child(self, shifts: Int, position: Int) -> Place {
   Place {
     at: @first + if @stride == 0 { position } else { 0 },
@@ -46,7 +46,7 @@ pub type Draft {
   claim starts_in(@levels, @rows, 0) == [0, @size]
   claim @levels.is_empty() or @levels[0][0].item.first == 0
 
-// One index, whose range is empty. Nothing calls this, but a project that imports the package can't
+// One axis, whose range is empty. Nothing calls this, but a project that imports the package can't
 // prove its claims unless Stet finds some value of each type that a `ProofOnly` holds. See
 // `stet doc 18.8`.
 pub spec fn Draft.empty() -> Draft {

@@ -1,8 +1,10 @@
 // A faster form of the tables, for a layout whose numbers fit in 32 bits, and that has few sheets.
 //
-// A sheet is all the tuples that agree in all but their last two indexes. Here each sheet has an
+// A sheet is all the tuples that agree in all but their last two rungs. Here each sheet has an
 // entry of its own, and so does each shorter prefix, while the rows are still shared. So a lookup
 // adds nothing up until it reaches its sheet, and a reverse lookup goes straight there.
+//
+// Here a tuple or a prefix is its rungs, and not its indexes, as ladders.stet explains.
 part proofs/flat
 
 import ./building {
@@ -12,12 +14,12 @@ import ./building {
 import ./counted { Counted, Entry }
 import ./rows { Row, RowPlace, Rows, free_rows }
 
-// An axis's range after one prefix. An index leads to the next level's entry `base + index`.
+// An axis's range after one prefix. A rung leads to the next level's entry `base + rung`.
 type Fork { low: i32 = 0, high: i32 = -1, base: i32 = 0 }
 
-inline fn Fork.child(self, index: Int) -> Int? {
-  if index < @low or index > @high { return none }
-  Int(@base) + index
+inline fn Fork.child(self, rung: Int) -> Int? {
+  if rung < @low or rung > @high { return none }
+  Int(@base) + rung
 }
 
 // `fork` leads to the sheet's rows, and `shift` turns their running count into an offset.
@@ -29,7 +31,7 @@ pub type Flat<rank> {
   forks: [List<Fork>; max(rank - 3, 0)],
   // Their running count is the offset.
   sheets: Counted<Sheet<rank>, i32>,
-  // If the last axis's bounds don't use the index before it, a sheet repeats its first row.
+  // If the last axis's bounds don't use the axis before it, a sheet repeats its first row.
   repeats_rows: Bool,
   pub readonly rows: Rows<i32>,
   // The draft that it was made from, and the prefix of each fork and each sheet.
@@ -95,7 +97,7 @@ pub fn Flat.of(draft: Draft) -> Flat<rank>? {
   }
 }
 
-// Returns a fork for each path, and the paths that are one index longer. They use up `room`.
+// Returns a fork for each path, and the paths that are one rung longer. They use up `room`.
 fn extend<rank>(
   draft: Draft,
   axis: Size,
@@ -134,7 +136,7 @@ fn extend<rank>(
   (forks, longer)
 }
 
-// Adds a path for each index that can follow the prefix.
+// Adds a path for each rung that can follow the prefix.
 inline fn extend_path<rank>(
   draft: Draft,
   axis: Size,
@@ -144,31 +146,31 @@ inline fn extend_path<rank>(
 ) {
   require axis < rank - 2
   proved require draft.levels.size == rank - 1
-  proved require draft.has_place(indexes(prefix, axis), place), are_placed(draft, longer, axis + 1)
+  proved require draft.has_place(widened(prefix, axis), place), are_placed(draft, longer, axis + 1)
   claim are_placed(draft, longer, axis + 1)
   claim adds_children(
     prefixes_of(old longer, axis + 1),
     prefixes_of(longer, axis + 1),
-    indexes(prefix, axis),
+    widened(prefix, axis),
     draft.node(axis, place.at).low,
     draft.node(axis, place.at).high + 1,
   )
 
   node = draft.levels[axis][place.at].item
   longer.reserve(node.high - node.low + 1)
-  for index in node.low..node.high + 1 {
+  for rung in node.low..node.high + 1 {
     invariant are_placed(draft, longer, axis + 1)
     invariant adds_children(
       prefixes_of(old longer, axis + 1),
       prefixes_of(longer, axis + 1),
-      indexes(prefix, axis),
+      widened(prefix, axis),
       node.low,
-      index,
+      rung,
     )
 
-    var path = Path<rank> { prefix, place: node.child(place.shifts, index - node.low) }
-    path.prefix[axis] = i32(index)
-    proof child_place(draft, indexes(prefix, axis), place, index)
+    var path = Path<rank> { prefix, place: node.child(place.shifts, rung - node.low) }
+    path.prefix[axis] = i32(rung)
+    proof child_place(draft, widened(prefix, axis), place, rung)
     longer.push(path)
   }
 }
@@ -181,7 +183,7 @@ fn sheets_of<rank>(draft: Draft, paths: [Path<rank>], size: i32) -> List<Entry<S
     sheets.size == paths.size + 1
       and sheets[paths.size].start == size
       and sheets[paths.size].item.fork == Fork {}
-      and every at, path in paths { is_sheet(draft, sheets[at], indexes(path.prefix, rank - 2)) }
+      and every at, path in paths { is_sheet(draft, sheets[at], widened(path.prefix, rank - 2)) }
   }
 
   var sheets = List<Entry<Sheet<rank>, i32>>()
@@ -223,16 +225,16 @@ inline fn Flat.follow(self, prefix: [Int]) -> Int? {
   }
 
   var at = 0
-  for axis, index in prefix {
+  for axis, rung in prefix {
     invariant @prefixes[axis].has(at, prefix[..axis])
 
-    at = try @fork(axis, at).child(index)
+    at = try @fork(axis, at).child(rung)
   }
 
   at
 }
 
-// Calls `use` with the row that follows all but the last index, with its offset as its `start`.
+// Calls `use` with the row that follows all but the last rung, with its offset as its `start`.
 pub inline fn Flat.with_row_after<rank, R>(self, prefix: [Int], use: fn(Row) -> R?) -> R? {
   require prefix.size == max(rank - 1, 0)
   claim if not @draft.leads(prefix) { result is none }
@@ -257,7 +259,7 @@ pub inline fn Flat.with_row_after<rank, R>(self, prefix: [Int], use: fn(Row) -> 
   @rows.with_row(at, row => use(row.shifted(sheet.shift)))
 }
 
-// With two indexes, the root is the only sheet.
+// With two axes, the root is the only sheet.
 inline fn Flat.sheet(self, at: Int) -> Entry<Sheet<rank>, i32> {
   claim if rank > 2 or (rank == 2 and at == 0) { @sheets.entries.get(at) == result }
 
@@ -268,7 +270,7 @@ inline fn Flat.sheet(self, at: Int) -> Entry<Sheet<rank>, i32> {
   }
 }
 
-// Returns the offsets at which a prefix's tuples start and end. It leaves out two indexes or more.
+// Returns the offsets at which a prefix's tuples start and end. It leaves out two rungs or more.
 pub fn Flat.under(self, prefix: [Int]) -> (Int, Int)? {
   require prefix.size <= rank - 2
   claim @draft.has_span(prefix, result)
@@ -316,7 +318,7 @@ pub inline fn Flat.find(
   entry = @sheet(sheet_at)
   Entry { start, item: sheet } = entry
   for axis in 0..rank - 2 { tuple[axis] = sheet.prefix[axis] }
-  spec prefix = indexes(sheet.prefix, rank - 2)
+  spec prefix = widened(sheet.prefix, rank - 2)
   prove tuple[..rank - 2] == prefix
   prove if is_in_range {
     @prefixes[rank - 2].has(sheet_at, prefix)
@@ -335,9 +337,9 @@ pub inline fn Flat.find(
     return RowPlace { at: Int(base) + low, rows_apart: 0, siblings: high - tuple[rank - 2] }
   }
 
-  (at, index) = @rows.find(Int(offset) - sheet.shift)
+  (at, rung) = @rows.find(Int(offset) - sheet.shift)
   tuple[rank - 2] = at - base
-  tuple[rank - 1] = index
+  tuple[rank - 1] = rung
   prove tuple[..rank - 2] == prefix
   proof if is_in_range { found_in_rows(@draft, entry, offset, tuple) }
   RowPlace { at, rows_apart: 1, siblings: high - tuple[rank - 2] }
@@ -359,7 +361,7 @@ pub inline fn Flat.next_sheet(self, edit tuple: [Int; rank], edit sheet_at: Int)
 
   for axis in 0..rank - 2 { tuple[axis] = sheet.prefix[axis] }
   tuple[rank - 2] = low
-  spec prefix = indexes(sheet.prefix, rank - 2)
+  spec prefix = widened(sheet.prefix, rank - 2)
   prove tuple[..rank - 2] == prefix and tuple[..rank - 1] == prefix + [low]
   proof if is_in_sheet {
     prove @prefixes[rank - 2].has(sheet_at, prefix) and is_sheet(@draft, entry, prefix)

@@ -333,7 +333,7 @@ fn parse_terms(text: Str, margin: Margin, names: [Str]) -> (Sum, Abs?) {
     term = take_term(edit rest, names) else fail Mistake.not_a_sum(text.trim())
     match term.unit {
       :one => constant = add_to_constant(constant, term.multiple, margin)
-      :index(index) => multiples[index] = to_number(i128(multiples[index]) + term.multiple)
+      :index(at) => multiples[at] = to_number(i128(multiples[at]) + term.multiple)
       :abs(_) if abs is not none => fail Mistake.second_abs
       :abs(sum) => abs = Abs { multiple: term.multiple, sum }
     }
@@ -352,7 +352,7 @@ type Unit = one | index(Size) | abs(Text)
 // Takes a term off the front of `rest`. Signs may repeat, so that a negative number can be
 // interpolated anywhere, as in "l - {shift}".
 fn take_term(edit rest: Str, names: [Str]) -> Term? {
-  claim if succeeds and result is some(term) and term.unit is :index(index) { index < names.size }
+  claim if succeeds and result is some(term) and term.unit is :index(at) { at < names.size }
 
   var term = Term { multiple: 1, unit: :one }
   loop {

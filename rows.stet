@@ -1,19 +1,21 @@
 // The last level of the tables, which has the last axis's range after each kind of prefix.
+//
+// That range is a row. It's in rungs, and not in indexes, as ladders.stet explains.
 import ./counted { Cell, Counted, Entry, is_rising }
 
-// The indexes `low..low + size`, and the running count at the first. An empty row's `low` is 0.
+// The rungs `low..low + size`, and the running count at the first. An empty row's `low` is 0.
 pub data Row { low: Int, start: Int, size: Int }
 
 pub inline fn Row.shifted(self, shift: Int) -> Row { Row { ..self, start: @start + shift } }
 
-// Returns the running count at one of the row's indexes, or none for any other index.
-pub inline fn Row.count_at(self, index: Int) -> Int? {
-  if index < @low or index > @low + (@size - 1) { return none }
-  @start + (index - @low)
+// Returns the running count at one of the row's rungs, or none for any other rung.
+pub inline fn Row.count_at(self, rung: Int) -> Int? {
+  if rung < @low or rung > @low + (@size - 1) { return none }
+  @start + (rung - @low)
 }
 
 // A stretch of rows that need no entries, since they all have one size, and each starts `slope`
-// indexes after the one before. They're the rows `from..to`, and the counts `start..end`.
+// rungs after the one before. They're the rows `from..to`, and the counts `start..end`.
 pub data Band<N: Cell> { from: N, to: N, start: N, end: N, low: N, slope: N, size: N }
 
 // How many of a band's rows don't count as entries. A level's only row may be kept as a band of
@@ -68,7 +70,7 @@ pub spec fn DraftRows.is_sound(self) -> Bool {
 
 pub spec fn fits(number: Int) -> Bool { Int.min_value() <= number <= Int.max_value() }
 
-// Whether each row's last index fits in an Int, even if the row is empty.
+// Whether each row's last rung fits in an Int, even if the row is empty.
 pub spec fn ends_fit(listed: [Entry<Int, Int>]) -> Bool {
   every at in 0..listed.size - 1 {
     fits(listed[at].item + (listed[at + 1].start - listed[at].start) - 1)
@@ -169,13 +171,13 @@ inline fn Rows.listed_row(self, at: Int) -> Row {
   Row { low: low.int(), start: start.int(), size: @listed.start(at + 1) - start.int() }
 }
 
-// Returns the row that has tuple number `count`, and that tuple's last index.
+// Returns the row that has tuple number `count`, and that tuple's last rung.
 pub inline fn Rows.find(self, count: Int) -> (Int, Int) {
   claim if @draft.is_sound() and 0 <= count < @draft.start_of(@draft.count()) {
-    (at, index) = result
+    (at, rung) = result
     0 <= at < @draft.count()
       and @draft.start_of(at) <= count < @draft.start_of(at + 1)
-      and index == @draft.low_of(at) + (count - @draft.start_of(at))
+      and rung == @draft.low_of(at) + (count - @draft.start_of(at))
   }
 
   if count < @band.start.int() { return @find_listed(count) }
@@ -193,16 +195,16 @@ inline fn Rows.find_listed(self, count: Int) -> (Int, Int) {
 }
 
 fn Rows.find_after_band(self, count: Int) -> (Int, Int) {
-  (at, index) = @find_listed(count - (@band.end.int() - @band.start.int()))
-  (at + (@band.to.int() - @band.from.int()), index)
+  (at, rung) = @find_listed(count - (@band.end.int() - @band.start.int()))
+  (at + (@band.to.int() - @band.from.int()), rung)
 }
 
-// Where a tuple's row is. After it come `siblings` more that differ only in the last index but one,
+// Where a tuple's row is. After it come `siblings` more that differ only in the last rung but one,
 // and they're `rows_apart` from one another. That's 1, or 0 if they all repeat this row.
 pub data RowPlace { at: Int = 0, rows_apart: Int = 0, siblings: Int = 0 }
 
-// `count` runs of one size, side by side. Each one's last index but one is 1 more than that of the
-// run before it, and its last index starts `slope` later.
+// `count` runs of one size, side by side. Each one's last rung but one is 1 more than that of the
+// run before it, and its last rung starts `slope` later.
 pub data Strip { low: Int = 0, offset: Int = 0, size: Int = 0, count: Int = 0, slope: Int = 0 }
 
 pub spec fn DraftRows.is_in_strip(self, at: Int, strip: Strip, position: Int) -> Bool {

@@ -116,24 +116,24 @@ internal inline fn Layout.strips(self, start: Int, end: Int) -> Strips<rank> {
   Strips { layout: self, cursor: Cursor { tuple: [0; rank], path: [0; rank] }, offset: start, end }
 }
 
-// A tuple, and its node in each level. Flat tables only need its sheet, which is `path[0]`.
+// A tuple's rungs, and its node in each level. Flat tables only need its sheet, which is `path[0]`.
 type Cursor<rank> { tuple: [Int; rank], path: [Int; rank] }
 
 // The cursor is in the latest strip's sheet. That strip has `count` runs and ends at `offset`, and
-// its first run has the row `place`, and `index` as its last index but one.
+// its first run has the row `place`, and `rung` as its last rung but one.
 internal type Strips<rank> {
   pub readonly layout: read Layout<rank>,
   cursor: Cursor<rank>,
   place: RowPlace = RowPlace {},
-  index: Int = 0,
+  rung: Int = 0,
   count: Int = 0,
   pub readonly offset: Int,
   pub readonly end: Int,
 } where rank >= 1
 
-// All but the last index of the latest strip's first run.
+// All but the last rung of the latest strip's first run.
 internal spec fn Strips.prefix(self) -> [Int] {
-  if rank >= 2 { @cursor.tuple[..rank - 2] + [@index] } else { [] }
+  if rank >= 2 { @cursor.tuple[..rank - 2] + [@rung] } else { [] }
 }
 
 // Whether the fields are as the type's comment says, and both offsets are between runs.
@@ -181,7 +181,7 @@ internal inline fn Strips.next(edit self) -> Strip? {
   if @layout.tables is :flat(flat) | :flat_with_steps(flat)
       and flat.rows.next_listed(@place) is some(row) {
     strip = Strip { low: row.low, offset: @offset, size: row.size, count: 1 }
-    @index += 1
+    @rung += 1
     @place.at += 1
     @place.siblings -= 1
     @offset += row.size
@@ -198,7 +198,7 @@ internal inline fn Strips.next(edit self) -> Strip? {
   // Otherwise the next run is nearly always some other sibling, or the first of the next sheet.
   var strip = Strip {}
   if 0 < @count <= @place.siblings {
-    @index += @count
+    @rung += @count
     @place.at += @count * @place.rows_apart
     @place.siblings -= @count
     strip = @layout.strip(@place, @offset)
@@ -207,7 +207,7 @@ internal inline fn Strips.next(edit self) -> Strip? {
     }
   } else if rank >= 3 and @count > 0 and @layout.next_sheet(edit @cursor) is some(place) {
     proof if was_on_track { sibling_place(draft, earlier, earlier_place, @count - 1) }
-    (@place, @index) = (place, @cursor.tuple[rank - 2])
+    (@place, @rung) = (place, @cursor.tuple[rank - 2])
     prove @prefix() == @cursor.tuple[..rank - 1]
     strip = @layout.strip(@place, @offset)
   }
@@ -217,7 +217,7 @@ internal inline fn Strips.next(edit self) -> Strip? {
   // If that's empty, a search by offset skips all the empty ones.
   if strip.size == 0 {
     (@place, strip) = @layout.seek(@offset, edit @cursor)
-    if rank >= 2 { @index = @cursor.tuple[rank - 2] }
+    if rank >= 2 { @rung = @cursor.tuple[rank - 2] }
     prove @prefix() == @cursor.tuple[..rank - 1]
     proof if was_on_track { strip_at_offset(draft, @cursor.tuple, @place, strip) }
   }
@@ -265,7 +265,7 @@ internal inline fn Strips.run(self, strip: Strip, position: Int) -> Run<rank> {
 
   var first = [strip.low + position * strip.slope; rank]
   for axis in 0..rank - 2 { first[axis] = @cursor.tuple[axis] }
-  if rank >= 2 { first[rank - 2] = @index + position }
+  if rank >= 2 { first[rank - 2] = @rung + position }
   run = Run { first, offset: strip.offset + position * strip.size, size: strip.size }
   proof if @has_latest(strip) and 0 <= position < strip.count and @layout.ladders is none {
     indexes_are_rungs(@layout.axes, first)

@@ -1,5 +1,7 @@
 // Counting tables that suit any bounds, and the lookups in them. building.stet says how they're
 // made, and flat.stet has a faster form that suits most.
+//
+// Here a tuple or a prefix is its rungs, and not its indexes, as ladders.stet explains.
 import ./building {
   Draft, Node, Place, branch_is_sound, child_fits, child_follows, child_place, descends, is_under,
   slot_in_row,
@@ -41,19 +43,19 @@ inline fn Tables.follow(self, prefix: [Int]) -> Place? {
   }
 
   var place = Place {}
-  for axis, index in prefix {
-    proof child_fits(@draft, prefix[..axis], place, index)
+  for axis, rung in prefix {
+    proof child_fits(@draft, prefix[..axis], place, rung)
     node = @levels[axis].entries[place.at].item
-    proof { child_place(@draft, prefix[..axis], place, index) }
+    proof { child_place(@draft, prefix[..axis], place, rung) }
 
-    if index < node.low or index > node.high { return none }
-    place = node.child(place.shifts, index - node.low)
+    if rung < node.low or rung > node.high { return none }
+    place = node.child(place.shifts, rung - node.low)
   }
 
   place
 }
 
-// Returns the row that follows all but the last index, with its offset as its `start`.
+// Returns the row that follows all but the last rung, with its offset as its `start`.
 pub inline fn Tables.row_after(self, prefix: [Int]) -> Row? {
   require prefix.size == @levels.size
   claim never panics
@@ -64,7 +66,7 @@ pub inline fn Tables.row_after(self, prefix: [Int]) -> Row? {
   @rows.row(at).shifted(shifts)
 }
 
-// Returns the offsets at which a prefix's tuples start and end. It leaves out two indexes or more.
+// Returns the offsets at which a prefix's tuples start and end. It leaves out two rungs or more.
 pub fn Tables.under(self, prefix: [Int]) -> (Int, Int)? {
   require prefix.size <= rank - 2
   claim @draft.has_span(prefix, result)
@@ -134,7 +136,7 @@ pub inline fn Tables.find(
   place
 }
 
-// Returns the index and the child under which a node has the level's tuple number `count`, and
+// Returns the rung and the child under which a node has the level's tuple number `count`, and
 // turns `count` into the next level's number for it. `find` searches that level.
 inline fn descend(entry: Entry<Node, Int>, edit count: Int, find: fn(Int) -> Int) -> (Int, Int) {
   Entry { start, item: node } = entry
@@ -149,8 +151,8 @@ inline fn descend(entry: Entry<Node, Int>, edit count: Int, find: fn(Int) -> Int
   (node.low + (child - node.first), child)
 }
 
-inline fn row_place(node: Node, at: Int, index: Int) -> RowPlace {
-  RowPlace { at, rows_apart: Int(node.stride == 0), siblings: node.high - index }
+inline fn row_place(node: Node, at: Int, rung: Int) -> RowPlace {
+  RowPlace { at, rows_apart: Int(node.stride == 0), siblings: node.high - rung }
 }
 
 // Moves a tuple and its path on to the first row of the next sheet, which there has to be. Returns
@@ -168,7 +170,7 @@ pub inline fn Tables.next_sheet(
     is_path(@draft, tuple, path, rank - 1) and @draft.follows_sheet(old tuple, tuple, place)
   }
 
-  // As in an odometer, the innermost index that can go up does so, and the later ones start over.
+  // As in an odometer, the innermost rung that can go up does so, and the later ones start over.
   var raised = rank - 3
   while tuple[raised] == @levels[raised].entries[path[raised]].item.high {
     invariant if is_in_sheet {

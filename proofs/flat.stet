@@ -21,7 +21,8 @@ spec fn Prefixes.cover(self, draft: Draft, end: Int) -> Bool {
   }
 }
 
-spec fn indexes(prefix: [i32], size: Int) -> [Int] {
+// The first `size` rungs of a stored prefix, as Ints.
+spec fn widened(prefix: [i32], size: Int) -> [Int] {
   opaque
 
   claim result.size == size.clamp(0, prefix.size)
@@ -34,16 +35,16 @@ spec fn prefixes_of<rank>(paths: [Path<rank>], size: Int) -> Prefixes {
   opaque
 
   claim result.items.size == paths.size
-  claim every at in 0..paths.size { result.items[at] == indexes(paths[at].prefix, size) }
+  claim every at in 0..paths.size { result.items[at] == widened(paths[at].prefix, size) }
 
-  Prefixes { items: paths.map(path => indexes(path.prefix, size)) }
+  Prefixes { items: paths.map(path => widened(path.prefix, size)) }
 }
 
 spec fn are_placed<rank>(draft: Draft, paths: [Path<rank>], size: Int) -> Bool {
-  every path in paths { draft.has_place(indexes(path.prefix, size), path.place) }
+  every path in paths { draft.has_place(widened(path.prefix, size), path.place) }
 }
 
-// Whether `after` is `before`, and then the prefix with each index in `low..end`.
+// Whether `after` is `before`, and then the prefix with each rung in `low..end`.
 spec fn adds_children(
   before: Prefixes,
   after: Prefixes,
@@ -61,7 +62,7 @@ spec fn adds_children(
   }
 }
 
-// Whether each of the fork's indexes leads to the prefix that has it added.
+// Whether each of the fork's rungs leads to the prefix that has it added.
 spec fn Fork.leads_on(self, draft: Draft, prefix: [Int], after: Prefixes) -> Bool {
   branch = draft.branch(prefix)
   (from, to) = (@base + @low, @base + @high + 1)
@@ -128,7 +129,7 @@ spec fn is_sheet<rank>(draft: Draft, entry: Entry<Sheet<rank>, i32>, prefix: [In
   branch = draft.branch(prefix)
   node = draft.node(prefix.size, branch.at)
   Sheet { fork, shift, .. } = entry.item
-  indexes(entry.item.prefix, rank - 2) == prefix
+  widened(entry.item.prefix, rank - 2) == prefix
     and entry.start == branch.start
     and fork.low == node.low
     and fork.high == node.high
@@ -155,7 +156,7 @@ spec fn repeats(draft: Draft, repeats_rows: Bool) -> Bool {
   has_strides(nodes, nodes.size - 1, repeats_rows)
 }
 
-// Where a sheet has the row that follows all but the last index.
+// Where a sheet has the row that follows all but the last rung.
 proof fn row_in_sheet<rank>(
   draft: Draft,
   entry: Entry<Sheet<rank>, i32>,
@@ -164,21 +165,21 @@ proof fn row_in_sheet<rank>(
 ) {
   require rank >= 2, prefix.size == draft.levels.size == rank - 1
 
-  spec (earlier, index) = (prefix[..rank - 2], prefix[rank - 2])
+  spec (earlier, rung) = (prefix[..rank - 2], prefix[rank - 2])
   spec (fork, shift) = (entry.item.fork, entry.item.shift)
   spec row = draft.branch(prefix)
 
   require draft.leads(earlier), is_sheet(draft, entry, earlier), repeats(draft, repeats_rows)
 
-  claim draft.leads(prefix) == (fork.low <= index <= fork.high)
+  claim draft.leads(prefix) == (fork.low <= rung <= fork.high)
   claim if draft.leads(prefix) {
     size = draft.rows.size_of(row.at)
-    row.at == fork.base + (if repeats_rows { Int(fork.low) } else { index })
+    row.at == fork.base + (if repeats_rows { Int(fork.low) } else { rung })
       and 0 <= row.at < draft.rows.count()
       and row.start
         == draft.rows.start_of(row.at)
           + shift
-          + (if repeats_rows { (index - fork.low) * size } else { 0 })
+          + (if repeats_rows { (rung - fork.low) * size } else { 0 })
       and row.end == row.start + size
       and row.low == draft.rows.low_of(row.at)
       and (draft.node(rank - 2, draft.branch(earlier).at).stride > 0) == repeats_rows
@@ -231,7 +232,7 @@ proof fn found_in_repeats<rank>(
   slot_in_row(draft, tuple)
 }
 
-// The same, in a sheet that has a row for each index.
+// The same, in a sheet that has a row for each rung.
 proof fn found_in_rows<rank>(
   draft: Draft,
   entry: Entry<Sheet<rank>, i32>,

@@ -15,8 +15,8 @@ spec fn Lines.are_still(self) -> Bool {
 }
 
 // Where a rung's child is, after that of the range's first rung.
-spec fn Lines.child_position(self, low: Int, index: Int) -> Int {
-  if @are_still() { 0 } else { index - low }
+spec fn Lines.child_position(self, low: Int, rung: Int) -> Int {
+  if @are_still() { 0 } else { rung - low }
 }
 
 // Whether the stretch has `sums + (base + rung * step) * direction` for each rung in `low..=high`.
@@ -99,14 +99,14 @@ spec fn differ_only_in_first(before: [Entry<Node, Int>], after: [Entry<Node, Int
   }
 }
 
-// Whether each index in a state's range leads to the state that it should.
+// Whether each rung in a state's range leads to the state that it should.
 spec fn links(nodes: [Entry<Node, Int>], axis: Axis, states: States, next: States) -> Bool {
   nodes.size == states.points.size + 1
     and has_nodes_for(nodes, axis, states, states.points.size)
     and (nodes.size != 2 or nodes[0].item.low > nodes[0].item.high or nodes[0].item.first == 0)
     and every at in 0..states.points.size {
-      every index in nodes[at].item.low..=nodes[at].item.high {
-        leads_to(nodes[at].item, index, axis, states.get(at), next)
+      every rung in nodes[at].item.low..=nodes[at].item.high {
+        leads_to(nodes[at].item, rung, axis, states.get(at), next)
       }
     }
 }

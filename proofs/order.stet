@@ -1,4 +1,5 @@
 // A branch's children share out its offsets in order, so no two tuples have the same one.
+// As in branches.stet, a tuple or a prefix is its rungs.
 part of building
 
 pub proof fn counts_rise(draft: Draft, level: Int, before: Int, after: Int) {
@@ -15,16 +16,16 @@ pub proof fn node_adds_up(draft: Draft, level: Int, at: Int) {
   )
 }
 
-pub proof fn child_is_inside(draft: Draft, level: Int, parent: Branch, index: Int) {
-  spec child = draft.child(level, parent, index)
+pub proof fn child_is_inside(draft: Draft, level: Int, parent: Branch, rung: Int) {
+  spec child = draft.child(level, parent, rung)
 
-  require draft.is_branch(level, parent), parent.low <= index <= parent.high
+  require draft.is_branch(level, parent), parent.low <= rung <= parent.high
 
   claim level == draft.levels.size or draft.is_branch(level + 1, child)
   claim parent.start <= child.start <= child.end <= parent.end
-  claim index > parent.low or child.start == parent.start
+  claim rung > parent.low or child.start == parent.start
   claim child.end
-    == if index == parent.high { parent.end } else { draft.child(level, parent, index + 1).start }
+    == if rung == parent.high { parent.end } else { draft.child(level, parent, rung + 1).start }
 
   if level < draft.levels.size {
     node_adds_up(draft, level, parent.at)
@@ -68,10 +69,10 @@ pub proof fn branch_is_sound(draft: Draft, prefix: [Int]) {
     (branch.start == branch.end) == (branch.low > branch.high)
   }
 
-  if prefix.last() is some(index) {
+  if prefix.last() is some(rung) {
     earlier = prefix[..prefix.size - 1]
     branch_is_sound(draft, earlier)
-    child_is_inside(draft, earlier.size, draft.branch(earlier), index)
+    child_is_inside(draft, earlier.size, draft.branch(earlier), rung)
   }
 }
 
@@ -122,15 +123,15 @@ pub proof fn branches_are_in_order(draft: Draft, a: [Int], b: [Int]) {
 }
 
 // `Node.child` leads where a path does.
-pub proof fn child_place(draft: Draft, prefix: [Int], place: Place, index: Int) {
+pub proof fn child_place(draft: Draft, prefix: [Int], place: Place, rung: Int) {
   spec node = draft.node(prefix.size, place.at)
-  spec child = draft.branch(prefix + [index])
+  spec child = draft.branch(prefix + [rung])
 
   require prefix.size < draft.levels.size, draft.has_place(prefix, place)
 
-  claim draft.leads(prefix + [index]) == (node.low <= index <= node.high)
-  claim if node.low <= index <= node.high {
-    position = index - node.low
+  claim draft.leads(prefix + [rung]) == (node.low <= rung <= node.high)
+  claim if node.low <= rung <= node.high {
+    position = rung - node.low
     child.at == node.first + (if node.stride == 0 { position } else { 0 })
       and child.start - draft.start(prefix.size + 1, child.at)
         == place.shifts + node.shift + position * node.stride
@@ -140,14 +141,14 @@ pub proof fn child_place(draft: Draft, prefix: [Int], place: Place, index: Int) 
 }
 
 // None of the numbers in `Node.child` overflows.
-pub proof fn child_fits(draft: Draft, prefix: [Int], place: Place, index: Int) {
+pub proof fn child_fits(draft: Draft, prefix: [Int], place: Place, rung: Int) {
   spec node = draft.node(prefix.size, place.at)
-  spec position = index - node.low
+  spec position = rung - node.low
 
   require prefix.size < draft.levels.size, draft.has_place(prefix, place)
 
   claim 0 <= place.at < draft.count(prefix.size)
-  claim if node.low <= index <= node.high {
+  claim if node.low <= rung <= node.high {
     fits(position)
       and fits(position * node.stride)
       and fits(node.shift + position * node.stride)
@@ -156,7 +157,7 @@ pub proof fn child_fits(draft: Draft, prefix: [Int], place: Place, index: Int) {
   }
 
   branch_is_sound(draft, prefix)
-  if node.low <= index <= node.high {
+  if node.low <= rung <= node.high {
     level = prefix.size + 1
     counts_fit(draft, level, node.first)
   }
@@ -177,14 +178,14 @@ pub proof fn dead_end(draft: Draft, prefix: [Int], size: Int) {
 pub proof fn slot_in_row(draft: Draft, tuple: [Int]) {
   require tuple.size == draft.levels.size + 1
 
-  spec (prefix, index) = (tuple[..tuple.size - 1], tuple[tuple.size - 1])
+  spec (prefix, rung) = (tuple[..tuple.size - 1], tuple[tuple.size - 1])
   spec row = draft.branch(prefix)
   claim if draft.leads(prefix) {
     draft.is_branch(prefix.size, row) and row.high - row.low + 1 == row.end - row.start
   }
 
-  claim draft.leads(tuple) == (draft.leads(prefix) and row.low <= index <= row.high)
-  claim draft.branch(tuple).start == row.start + (index - row.low)
+  claim draft.leads(tuple) == (draft.leads(prefix) and row.low <= rung <= row.high)
+  claim draft.branch(tuple).start == row.start + (rung - row.low)
   claim if draft.leads(tuple) { 0 <= draft.branch(tuple).start < draft.size }
   claim if draft.leads(prefix) {
     fits(row.low) and fits(row.high) and 0 <= row.start <= row.end <= draft.size
@@ -206,20 +207,20 @@ pub spec fn is_under(draft: Draft, prefix: [Int], offset: Int, at: Int, count: I
     and count - draft.start(prefix.size, at) == offset - branch.start
 }
 
-// One level of the search by offset, which takes `index` to the entry `child`.
+// One level of the search by offset, which takes `rung` to the entry `child`.
 pub proof fn descends(
   draft: Draft,
   prefix: [Int],
   offset: Int,
   at: Int,
   count: Int,
-  index: Int,
+  rung: Int,
   child: Int,
   child_count: Int,
 ) {
   spec level = prefix.size
   spec node = draft.node(level, at)
-  spec position = index - node.low
+  spec position = rung - node.low
 
   require level < draft.levels.size, is_under(draft, prefix, offset, at, count)
   require if node.stride > 0 {
@@ -235,7 +236,7 @@ pub proof fn descends(
       }
   }
 
-  claim is_under(draft, prefix + [index], offset, child, child_count)
+  claim is_under(draft, prefix + [rung], offset, child, child_count)
 
   branch_is_sound(draft, prefix)
   node_adds_up(draft, level, at)
@@ -246,7 +247,7 @@ pub proof fn descends(
     if child < node.first { counts_rise(draft, level + 1, child + 1, node.first) }
   }
 
-  prove node.low <= index <= node.high
+  prove node.low <= rung <= node.high
 }
 
 pub proof fn slots_differ(draft: Draft, a: [Int], b: [Int]) {
@@ -272,37 +273,37 @@ pub proof fn slot_is_under(draft: Draft, tuple: [Int], prefix: [Int]) {
   }
 }
 
-// The first `size` indexes of the tuple at an offset, found by trying each index in turn.
+// The first `size` rungs of the tuple at an offset, found by trying each rung in turn.
 pub spec fn Draft.prefix_at(self, offset: Int, size: Int) -> [Int] {
   if size <= 0 { return [] }
 
   earlier = @prefix_at(offset, size - 1)
-  earlier + [@index_at(size - 1, @branch(earlier), offset, @branch(earlier).high)]
+  earlier + [@rung_at(size - 1, @branch(earlier), offset, @branch(earlier).high)]
 }
 
-spec fn Draft.index_at(self, level: Int, parent: Branch, offset: Int, most: Int) -> Int {
+spec fn Draft.rung_at(self, level: Int, parent: Branch, offset: Int, most: Int) -> Int {
   decreases most - parent.low
 
   if most <= parent.low or @child(level, parent, most).start <= offset { return most }
-  @index_at(level, parent, offset, most - 1)
+  @rung_at(level, parent, offset, most - 1)
 }
 
-proof fn index_is_found(
+proof fn rung_is_found(
   draft: Draft,
   level: Int,
   parent: Branch,
   offset: Int,
-  index: Int,
+  rung: Int,
   most: Int,
 ) {
-  require draft.is_branch(level, parent), parent.low <= index <= most <= parent.high
-  require draft.child(level, parent, index).start <= offset < draft.child(level, parent, index).end
-  decreases most - index
-  claim draft.index_at(level, parent, offset, most) == index
+  require draft.is_branch(level, parent), parent.low <= rung <= most <= parent.high
+  require draft.child(level, parent, rung).start <= offset < draft.child(level, parent, rung).end
+  decreases most - rung
+  claim draft.rung_at(level, parent, offset, most) == rung
 
-  if index < most {
-    children_are_in_order(draft, level, parent, index, most)
-    index_is_found(draft, level, parent, offset, index, most - 1)
+  if rung < most {
+    children_are_in_order(draft, level, parent, rung, most)
+    rung_is_found(draft, level, parent, offset, rung, most - 1)
   }
 }
 
@@ -318,6 +319,6 @@ pub proof fn tuple_at_slot(draft: Draft, tuple: [Int], size: Int) {
     tuple_at_slot(draft, tuple, size - 1)
     branch_is_inside(draft, tuple, size)
     branch_is_sound(draft, tuple[..size - 1])
-    index_is_found(draft, size - 1, parent, slot, tuple[size - 1], parent.high)
+    rung_is_found(draft, size - 1, parent, slot, tuple[size - 1], parent.high)
   }
 }

@@ -1,18 +1,19 @@
-// How rows follow one another, for the proofs of the walk over the runs.
+// How rows follow one another, for the proofs of the walk over the runs. As in branches.stet,
+// a tuple or a prefix is its rungs.
 part of building
 
-// The prefix whose last index is `position` more.
+// The prefix whose last rung is `position` more.
 pub spec fn sibling(prefix: [Int], position: Int) -> [Int] {
   opaque
 
   claim result.size == prefix.size and (position != 0 or result == prefix)
-  claim if prefix.last() is some(index) {
+  claim if prefix.last() is some(rung) {
     result[..prefix.size - 1] == prefix[..prefix.size - 1]
-      and result[prefix.size - 1] == index + position
+      and result[prefix.size - 1] == rung + position
   }
 
-  index = prefix.last() else return prefix
-  prefix[..prefix.size - 1] + [index + position]
+  rung = prefix.last() else return prefix
+  prefix[..prefix.size - 1] + [rung + position]
 }
 
 // Whether the row after this prefix is number `position` of the strip.
@@ -57,11 +58,11 @@ pub proof fn ends_are_cuts(draft: Draft) {
   }
 }
 
-proof fn indexes_fit(draft: Draft, prefix: [Int]) {
+proof fn prefix_fits(draft: Draft, prefix: [Int]) {
   require draft.leads(prefix), prefix.size <= draft.levels.size
-  claim every index in prefix { Int.min_value() <= index <= Int.max_value() }
+  claim every rung in prefix { Int.min_value() <= rung <= Int.max_value() }
 
-  if prefix.size > 0 { indexes_fit(draft, prefix[..prefix.size - 1]) }
+  if prefix.size > 0 { prefix_fits(draft, prefix[..prefix.size - 1]) }
 }
 
 // The same, for a whole tuple too.
@@ -70,9 +71,9 @@ pub proof fn rungs_fit(draft: Draft, rungs: [Int]) {
   claim rungs.size <= draft.levels.size + 1 and every rung in rungs { fits(rung) }
 
   if rungs.size <= draft.levels.size {
-    indexes_fit(draft, rungs)
+    prefix_fits(draft, rungs)
   } else {
-    indexes_fit(draft, rungs[..rungs.size - 1])
+    prefix_fits(draft, rungs[..rungs.size - 1])
     slot_in_row(draft, rungs)
   }
 }
@@ -88,7 +89,7 @@ pub proof fn row_is_between_cuts(draft: Draft, prefix: [Int], offset: Int) {
     and 0 <= row.start <= row.end <= draft.size
   claim if draft.is_cut(offset) { offset <= row.start or row.end <= offset }
 
-  indexes_fit(draft, prefix)
+  prefix_fits(draft, prefix)
   branch_is_sound(draft, prefix)
   prove every other: List<Int> {
     if other.size == prefix.size and draft.leads(other) {
@@ -117,13 +118,13 @@ pub proof fn sibling_place(draft: Draft, prefix: [Int], place: RowPlace, positio
   }
 
   branch_is_sound(draft, prefix)
-  if prefix.last() is some(index) {
+  if prefix.last() is some(rung) {
     level = prefix.size - 1
     sheet = draft.branch(prefix[..level])
     branch_is_sound(draft, prefix[..level])
     node_adds_up(draft, level, sheet.at)
-    child_is_inside(draft, level, sheet, index + position)
-    if position > 0 { child_is_inside(draft, level, sheet, index + position - 1) }
+    child_is_inside(draft, level, sheet, rung + position)
+    if position > 0 { child_is_inside(draft, level, sheet, rung + position - 1) }
   }
 }
 
@@ -234,8 +235,8 @@ pub proof fn strip_has_offset(draft: Draft, prefix: [Int], strip: Strip, offset:
 }
 
 // The first child starts where its parent does, and the last one ends where it does.
-pub proof fn child_follows(draft: Draft, prefix: [Int], index: Int) {
-  spec (parent, child) = (draft.branch(prefix), draft.branch(prefix + [index]))
+pub proof fn child_follows(draft: Draft, prefix: [Int], rung: Int) {
+  spec (parent, child) = (draft.branch(prefix), draft.branch(prefix + [rung]))
   spec node = draft.node(prefix.size, parent.at)
 
   require draft.leads(prefix), prefix.size < draft.levels.size
@@ -243,15 +244,15 @@ pub proof fn child_follows(draft: Draft, prefix: [Int], index: Int) {
   claim parent.low == node.low
     and parent.high == node.high
     and 0 <= parent.at < draft.count(prefix.size)
-  claim if node.low <= index <= node.high {
-    draft.leads(prefix + [index])
-      and child.at == node.first + (if node.stride == 0 { index - node.low } else { 0 })
+  claim if node.low <= rung <= node.high {
+    draft.leads(prefix + [rung])
+      and child.at == node.first + (if node.stride == 0 { rung - node.low } else { 0 })
       and child.start
-        == (if index == node.low { parent.start } else { draft.branch(prefix + [index - 1]).end })
-      and (index < node.high or child.end == parent.end)
+        == (if rung == node.low { parent.start } else { draft.branch(prefix + [rung - 1]).end })
+      and (rung < node.high or child.end == parent.end)
   }
 
   branch_is_sound(draft, prefix)
-  if node.low <= index <= node.high { child_is_inside(draft, prefix.size, parent, index) }
-  if node.low < index <= node.high { child_is_inside(draft, prefix.size, parent, index - 1) }
+  if node.low <= rung <= node.high { child_is_inside(draft, prefix.size, parent, rung) }
+  if node.low < rung <= node.high { child_is_inside(draft, prefix.size, parent, rung - 1) }
 }
