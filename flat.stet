@@ -45,14 +45,14 @@ pub type Flat<rank> {
       and (rank > 2 or @root == @sheets.entries[0].item.fork)
   }
 
-// The forks and sheets may outnumber the entries of the shared tables by this many.
+// The forks and sheets may outnumber the entries of the general tables by this many.
 const spare_entries = 1024
 
 // A band's rows aren't stored, so only this many count as entries here. That's still a sheet for
 // each copy of a band, if it has more rows than copies and the layout's size fits in 32 bits.
 const counted_band_rows = 1 << 16
 
-// A prefix, and where it leads in the shared tables.
+// A prefix, and where it leads in the general tables.
 type Path<rank> { prefix: [i32; max(rank - 2, 0)], place: Place }
 
 // Returns none if the layout doesn't suit this form.

@@ -5,7 +5,7 @@ import ./layout { Layout }
 import ./notation { Mistake, parse_axes }
 
 // Lays out the same bounds in each form of table. The first is what a caller gets, which is flat if
-// it can be. The second has the shared tables.
+// it can be. The second has the general tables.
 pub fn both_forms<rank>(axes: [Axis; rank]) -> List<Layout<rank>> {
   require rank >= 1
 

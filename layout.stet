@@ -16,7 +16,7 @@ import ./ladders {
   whole_steps,
 }
 import ./rows { Row, RowPlace, Strip, fits }
-import ./tables { Tables, is_path }
+import ./general { General, is_path }
 
 // Building this many can take many gigabytes. README.md has the rule.
 const default_max_entries = 25_000_000
@@ -40,12 +40,12 @@ pub type Layout<rank> {
 
 // Flat tables have a second case for when there are ladders. Testing for those separately made
 // some loops of lookups a quarter slower.
-type AnyTables<rank> = flat(Flat<rank>) | flat_with_steps(Flat<rank>) | general(Tables<rank>)
+type AnyTables<rank> = flat(Flat<rank>) | flat_with_steps(Flat<rank>) | general(General<rank>)
 
 spec fn AnyTables.draft(self) -> Draft {
   match self {
     :flat(flat) | :flat_with_steps(flat) => flat.draft
-    :general(tables) => tables.draft
+    :general(general) => general.draft
   }
 }
 
@@ -81,7 +81,7 @@ pub fn Layout.new(axes: [Axis; rank], max_table_entries: Size = default_max_entr
   Layout.built(axes, max_table_entries, may_be_flat: true)
 }
 
-// Tests turn `may_be_flat` off, to try the shared tables on small bounds too.
+// Tests turn `may_be_flat` off, to try the general tables on small bounds too.
 internal fn Layout.built(axes: [Axis; rank], max_entries: Size, may_be_flat: Bool) -> Layout<rank>
     fails LayoutError {
   require rank >= 1
@@ -93,7 +93,7 @@ internal fn Layout.built(axes: [Axis; rank], max_entries: Size, may_be_flat: Boo
   tables: AnyTables<rank> = if may_be_flat and Flat<rank>.of(draft) is some(flat) {
     if ladders is none { :flat(flat) } else { :flat_with_steps(flat) }
   } else {
-    :general(Tables.new(draft))
+    :general(General.new(draft))
   }
 
   Layout { tables, ladders, entries: draft.entries, size: draft.size, axes: proof_only(axes) }
@@ -174,7 +174,7 @@ pub inline fn Layout.offset(self, tuple: [Int; rank]) -> Int? {
   match @tables {
     :flat(flat) => flat_offset(flat, tuple)
     :flat_with_steps(flat) => @stepped_offset(flat, try @ladders, tuple)
-    :general(tables) => @general_offset(tables, tuple)
+    :general(general) => @general_offset(general, tuple)
   }
 }
 
@@ -204,15 +204,15 @@ fn Layout.stepped_offset(
   flat_offset(flat, try found)
 }
 
-fn Layout.general_offset(self, tables: Tables<rank>, tuple: [Int; rank]) -> Int? {
+fn Layout.general_offset(self, general: General<rank>, tuple: [Int; rank]) -> Int? {
   require rank >= 1
-  proved require identical(tables.draft, @draft())
+  proved require identical(general.draft, @draft())
   claim never panics
   claim result == @slot(tuple)
 
   rungs = try @to_rungs(tuple)
-  proof slot_in_row(tables.draft, rungs)
-  (try tables.row_after(rungs[..rank - 1])).count_at(rungs[rank - 1])
+  proof slot_in_row(general.draft, rungs)
+  (try general.row_after(rungs[..rank - 1])).count_at(rungs[rank - 1])
 }
 
 // Returns the tuple at an offset, or none if the offset isn't in `0..size`.
@@ -237,7 +237,7 @@ fn Layout.other_tuple(self, offset: Int) -> [Int; rank] {
   var rungs = [0; rank], path = [0; rank]
   _ = match @tables {
     :flat(flat) | :flat_with_steps(flat) => flat.find(i32(offset), edit rungs, edit path[0])
-    :general(tables) => tables.find(offset, edit rungs, edit path)
+    :general(general) => general.find(offset, edit rungs, edit path)
   }
 
   proof {
@@ -255,7 +255,7 @@ internal inline fn Layout.row_after(self, prefix: [Int]) -> Row? {
 
   match @tables {
     :flat(flat) | :flat_with_steps(flat) => flat.with_row_after(prefix, row => some(row))
-    :general(tables) => tables.row_after(prefix)
+    :general(general) => general.row_after(prefix)
   }
 }
 
@@ -292,7 +292,7 @@ fn Layout.block_of_rungs(self, prefix: [Int]) -> Block? {
   if rank >= 2 and prefix.size <= rank - 2 {
     (start, end) = try match @tables {
       :flat(flat) | :flat_with_steps(flat) => flat.under(prefix)
-      :general(tables) => tables.under(prefix)
+      :general(general) => general.under(prefix)
     }
 
     return if start == end { none } else { Block { offset: start, size: end - start } }

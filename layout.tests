@@ -219,7 +219,7 @@ test "a band may cross more than half of Int" {
   expect_same_as_model(parse_axes(["-3 <= i <= 3", "{1 << 61}*i <= j <= {1 << 61}*i + 1"]))
 }
 
-test "the flat form is only used while it's nearly as small as the shared one" {
+test "the flat form is only used while it's nearly as small as the general one" {
   small = Layout.parse(["0 <= n < 1000", "0 <= l <= 1", "-l <= m <= l"])
   large = Layout.parse(["0 <= n < 1100", "0 <= l <= 1", "-l <= m <= l"])
   expect small.tables is :flat(_) and large.tables is :general(_)

@@ -160,7 +160,7 @@ spec fn Layout.has_cursor(self, cursor: Cursor<rank>) -> Bool {
 
   match @tables {
     :flat(flat) | :flat_with_steps(flat) => flat.is_sheet_of(cursor.tuple, cursor.path[0])
-    :general(tables) => is_path(tables.draft, cursor.tuple, cursor.path, rank - 1)
+    :general(general) => is_path(general.draft, cursor.tuple, cursor.path, rank - 1)
   }
 }
 
@@ -284,7 +284,7 @@ inline fn Layout.next_sheet(self, edit cursor: Cursor<rank>) -> RowPlace? {
 
   match @tables {
     :flat(flat) | :flat_with_steps(flat) => flat.next_sheet(edit cursor.tuple, edit cursor.path[0])
-    :general(tables) => tables.next_sheet(edit cursor.tuple, edit cursor.path)
+    :general(general) => general.next_sheet(edit cursor.tuple, edit cursor.path)
   }
 }
 
@@ -303,7 +303,7 @@ fn Layout.seek(self, offset: Int, edit cursor: Cursor<rank>) -> (RowPlace, Strip
   place = match @tables {
     :flat(flat) | :flat_with_steps(flat) =>
       flat.find(i32(offset), edit cursor.tuple, edit cursor.path[0])
-    :general(tables) => tables.find(offset, edit cursor.tuple, edit cursor.path)
+    :general(general) => general.find(offset, edit cursor.tuple, edit cursor.path)
   }
 
   (place, @strip(place, offset))
@@ -334,6 +334,6 @@ inline fn Layout.strip(self, place: RowPlace, offset: Int) -> Strip {
 
   match @tables {
     :flat(flat) | :flat_with_steps(flat) => flat.rows.strip(place, offset)
-    :general(tables) => tables.rows.strip(place, offset)
+    :general(general) => general.rows.strip(place, offset)
   }
 }

@@ -1,5 +1,5 @@
 // Carries large arrays on several cores, between the two forms of table, and checks every value.
-// With more than about a thousand values of n, these bounds get the shared tables. Some go in
+// With more than about a thousand values of n, these bounds get the general tables. Some go in
 // steps.
 import ragged { Array, Layout }
 

@@ -1,5 +1,5 @@
-// Counting tables that suit any bounds, and the lookups in them. building.stet says how they're
-// made, and flat.stet has a faster form that suits most.
+// The general form of the tables, which suits any bounds, and the lookups in it. building.stet says
+// how the tables are made, and flat.stet has a faster form that suits most.
 //
 // Here a tuple or a prefix is its rungs, and not its indexes, as ladders.stet explains.
 import ./building {
@@ -10,7 +10,7 @@ import ./counted { Counted, Entry }
 import ./rows { Row, RowPlace, Rows }
 
 // The lookups' claims say that they give the answers of `draft`, which is only kept in proofs.
-pub type Tables<rank> {
+pub type General<rank> {
   levels: [Counted<Node, Int>; max(rank - 1, 0)],
   pub readonly rows: Rows<Int>,
   pub readonly draft: ProofOnly<Draft>,
@@ -18,7 +18,7 @@ pub type Tables<rank> {
   claim @draft.levels.size == @levels.size and identical(@rows.draft, @draft.rows)
   claim every axis, level in @levels { level.entries == @draft.levels[axis] }
 
-pub fn Tables.new(draft: Draft) -> Tables<rank> {
+pub fn General.new(draft: Draft) -> General<rank> {
   require draft.levels.size == max(rank - 1, 0)
   claim identical(result.draft, draft)
 
@@ -30,10 +30,10 @@ pub fn Tables.new(draft: Draft) -> Tables<rank> {
   }
 
   rows = Rows<Int>.of(draft.rows) else panic("an Int holds any row")
-  Tables { levels, rows, draft: proof_only(draft) }
+  General { levels, rows, draft: proof_only(draft) }
 }
 
-inline fn Tables.follow(self, prefix: [Int]) -> Place? {
+inline fn General.follow(self, prefix: [Int]) -> Place? {
   require prefix.size <= @levels.size
   claim never panics
   claim if result is some(place) {
@@ -56,7 +56,7 @@ inline fn Tables.follow(self, prefix: [Int]) -> Place? {
 }
 
 // Returns the row that follows all but the last rung, with its offset as its `start`.
-pub inline fn Tables.row_after(self, prefix: [Int]) -> Row? {
+pub inline fn General.row_after(self, prefix: [Int]) -> Row? {
   require prefix.size == @levels.size
   claim never panics
   claim @draft.has_row(prefix, result)
@@ -67,7 +67,7 @@ pub inline fn Tables.row_after(self, prefix: [Int]) -> Row? {
 }
 
 // Returns the offsets at which a prefix's tuples start and end. It leaves out two rungs or more.
-pub fn Tables.under(self, prefix: [Int]) -> (Int, Int)? {
+pub fn General.under(self, prefix: [Int]) -> (Int, Int)? {
   require prefix.size <= rank - 2
   claim @draft.has_span(prefix, result)
 
@@ -84,7 +84,7 @@ pub spec fn is_path(draft: Draft, tuple: [Int], path: [Int], count: Int) -> Bool
 }
 
 // Writes the tuple at an offset that's in range, and the node that it passes in each level.
-pub inline fn Tables.find(
+pub inline fn General.find(
   self,
   offset: Int,
   edit tuple: [Int; rank],
@@ -157,7 +157,7 @@ inline fn row_place(node: Node, at: Int, rung: Int) -> RowPlace {
 
 // Moves a tuple and its path on to the first row of the next sheet, which there has to be. Returns
 // none if the next prefix leads nowhere.
-pub inline fn Tables.next_sheet(
+pub inline fn General.next_sheet(
   self,
   edit tuple: [Int; rank],
   edit path: [Int; rank],
