@@ -1,5 +1,5 @@
 // A branch's children share out its offsets in order, so no two tuples have the same one.
-// As in branches.stet, a tuple or a prefix is its rungs.
+// As in building/branches.stet, a tuple or a prefix is its rungs.
 part of building
 
 pub proof fn counts_rise(draft: Draft, level: Int, before: Int, after: Int) {

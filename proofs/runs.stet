@@ -1,5 +1,5 @@
-// How rows follow one another, for the proofs of the walk over the runs. As in branches.stet,
-// a tuple or a prefix is its rungs.
+// How rows follow one another, for the proofs of the walk over the runs. As in
+// building/branches.stet, a tuple or a prefix is its rungs.
 part of building
 
 // The prefix whose last rung is `position` more.

@@ -49,13 +49,6 @@ spec fn has_range(axis: Axis, state: [Int], low: Int, high: Int) -> Bool {
   low == low_in(axis, state) and high == high_in(axis, state)
 }
 
-// Whether none of the first `count` bounds is tighter than `low` or `high`, on its side.
-spec fn are_tightest(axis: Axis, state: [Int], low: Int, high: Int, count: Int) -> Bool {
-  0 <= low < state.size and 0 <= high < state.size and every other in 0..min(count, state.size) {
-    if other < axis.lows.size { state[other] <= state[low] } else { state[high] <= state[other] }
-  }
-}
-
 // The state that's further along a line by `times` its direction.
 spec fn advanced(state: [Int], direction: [Int], times: Int) -> [Int] {
   claim result.size == state.size
@@ -170,90 +163,4 @@ proof fn band_fits_in(
   }
 
   claim has_rows_for(rows, axis, lines, earlier + banded + later)
-}
-
-spec fn may_be_band(
-  axis: Axis,
-  lines: Lines,
-  stretches: [Stretch],
-  at: Int,
-  steady: Steady,
-) -> Bool {
-  if steady.count == 0 { return true }
-  Stretch { line, from, to } = stretches.get(at) else return false
-  is_steady(axis, lines.state(Point { line, position: from }), lines.gains(), to - from + 1, steady)
-}
-
-// The range of the first steady state gives those of the others.
-proof fn steady_from(
-  axis: Axis,
-  lines: Lines,
-  stretch: Stretch,
-  steady: Steady,
-  low: Int,
-  high: Int,
-) {
-  spec from = stretch.from + steady.first
-
-  require steady.count != 0, may_be_band(axis, lines, [stretch], 0, steady)
-  require has_range(axis, lines.state(Point { line: stretch.line, position: from }), low, high)
-
-  claim low <= high
-  claim every row in 0..steady.count {
-    state = lines.state(Point { line: stretch.line, position: from + row })
-    has_range(axis, state, low + row * steady.slope, high + row * steady.slope)
-  }
-
-  spec start = Point { line: stretch.line, position: stretch.from }
-  moves_along(lines, start, steady.first)
-}
-
-// Whether the ranges of the steady states are as a band would have them.
-spec fn is_steady(axis: Axis, state: [Int], slopes: [Int], size: Int, steady: Steady) -> Bool {
-  first = advanced(state, slopes, steady.first)
-  (low, high) = (low_in(axis, first), high_in(axis, first))
-  0 <= steady.first < steady.first + steady.count <= size
-    and low <= high
-    and every row in 0..steady.count {
-      moved = advanced(state, slopes, steady.first + row)
-      has_range(axis, moved, low + row * steady.slope, high + row * steady.slope)
-    }
-}
-
-proof fn tightest_is_steady(
-  axis: Axis,
-  state: [Int],
-  slopes: [Int],
-  low: Int,
-  high: Int,
-  size: Int,
-  steady: Steady,
-) {
-  require state.size == slopes.size == bound_count(axis),
-    axis.step() == 1,
-    0 <= low < axis.lows.size <= high < state.size
-  require slopes[low] == slopes[high] == steady.slope, state[low] <= state[high]
-  require 0 <= steady.first, steady.count > 0, steady.first + steady.count <= size
-  require every row in steady.first..steady.first + steady.count {
-    are_tightest(axis, advanced(state, slopes, row), low, high, state.size)
-  }
-
-  claim is_steady(axis, state, slopes, size, steady)
-}
-
-// With a step of 1, a condition's sum makes no difference.
-proof fn steady_with_sum(axis: Axis, state: [Int], slopes: [Int], size: Int, steady: Steady) {
-  spec count = bound_count(axis)
-
-  require axis.step() == 1, count <= state.size == slopes.size
-  require is_steady(axis, state[..count], slopes[..count], size, steady)
-
-  claim is_steady(axis, state, slopes, size, steady)
-
-  prove every row in steady.first..steady.first + steady.count {
-    (short, whole) = (advanced(state[..count], slopes[..count], row), advanced(state, slopes, row))
-    low_in(axis, short) == low_in(axis, whole) and high_in(axis, short) == high_in(axis, whole)
-  } by {
-    prove advanced(state[..count], slopes[..count], row) == advanced(state, slopes, row)[..count]
-  }
 }
