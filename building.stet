@@ -26,7 +26,7 @@ pub fn build(axes: [Axis], max_entries: Size) -> Draft fails LayoutError {
   claim if succeeds { result.entries <= max_entries }
 
   check_axes(axes)
-  var (levels, rows, entries, states) = find_entries(axes, max_entries)
+  var Uncounted { levels, rows, entries, states } = find_entries(axes, max_entries)
   spec found = levels
 
   // Going outward counts the tuples.
@@ -51,14 +51,20 @@ pub fn build(axes: [Axis], max_entries: Size) -> Draft fails LayoutError {
   draft
 }
 
-// Going inward finds the nodes and the rows. It also returns the count of entries, and the states.
-fn find_entries(
-  axes: [Axis],
-  max_entries: Size,
-) -> (List<Nodes>, DraftRows, Int, ProofOnly<List<States>>) fails LayoutError {
+// The tables before their nodes are counted. `entries` is how many count toward the limit, and
+// `states` has each level's states.
+type Uncounted {
+  levels: List<Nodes>,
+  rows: DraftRows,
+  entries: Int,
+  states: ProofOnly<List<States>>,
+}
+
+// Going inward finds the nodes and the rows.
+fn find_entries(axes: [Axis], max_entries: Size) -> Uncounted fails LayoutError {
   require axes.size >= 1
   claim if succeeds {
-    is_found(axes, result.0, result.1, result.3) and result.2 <= max_entries
+    is_found(axes, result.levels, result.rows, result.states) and result.entries <= max_entries
   }
 
   // The root's state is the constants alone.
@@ -81,5 +87,5 @@ fn find_entries(
   }
 
   rows = make_rows(axes[axes.size - 1], lines, stretches, edit budget)
-  (levels, rows, budget.spent, proof_only(states))
+  Uncounted { levels, rows, entries: budget.spent, states: proof_only(states) }
 }
