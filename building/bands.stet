@@ -1,5 +1,4 @@
-// Looks for a band among the last axis's rows: a long stretch that have one size, and move
-// steadily.
+// Looks for a band: a long stretch of the last axis's rows that have one size, and move steadily.
 part of building
 
 // The `count` states from number `first` of a stretch, along which both ends of a range that isn't
@@ -19,7 +18,6 @@ fn find_band(axis: Axis, lines: Lines, stretches: [Stretch], least_rows: i128) -
   // A sum that overflows does so at an end of its stretch, and is reported before any total is.
   var state = List.filled(lines.direction.size, 0), steady = Steady {}, band_at: Size = 0
   slopes = lines.slopes()
-  bounds = axis.lows.size + axis.highs.size
   for at, stretch in stretches {
     invariant state.size == lines.direction.size and lines.fit_at(points(stretches[..at]))
 
@@ -29,13 +27,9 @@ fn find_band(axis: Axis, lines: Lines, stretches: [Stretch], least_rows: i128) -
     needed = max(least_rows, steady.count + 1)
     if stretch.size() >= needed {
       found = if axis.step() == 1 {
-        longest_steady(axis, state[..bounds], slopes[..bounds], stretch.size())
+        longest_steady(axis, state, slopes, stretch.size())
       } else {
         longest_probed(axis, state, slopes, stretch.size(), needed)
-      }
-
-      proof if axis.step() == 1 and found.count != 0 {
-        steady_with_sum(axis, state, slopes, stretch.size(), found)
       }
 
       if found.count >= needed { (steady, band_at) = (found, at) }
@@ -45,78 +39,55 @@ fn find_band(axis: Axis, lines: Lines, stretches: [Stretch], least_rows: i128) -
   (band_at, steady)
 }
 
-// Looks in the `size` states that begin with `state`. The rows are steady where the greatest lower
-// bound and the least upper one have the same slope. Along a line the first's slope only rises and
-// the second's only falls, so that can only be where the range stops growing.
+// Looks in the `size` states that begin with `state`, for an axis with no step. The rows are steady
+// where the greatest lower bound and the least upper one have the same slope. Along a line the
+// first's slope only rises and the second's only falls, so that can only be where the range stops
+// growing.
 fn longest_steady(axis: Axis, state: [Int], slopes: [i128], size: i128) -> Steady {
-  require state.size == slopes.size == axis.lows.size + axis.highs.size, axis.step() == 1
+  require state.size == slopes.size, axis.step() == 1
   claim result.count == 0 or is_steady(axis, state, slopes, size, result)
 
   var from: i128 = 0, to = size - 1
   while from < to {
     middle = from + (to - from) / 2
     (lower, upper) = tightest_at(axis, state, slopes, middle)
-    if slopes[lower] < slopes[upper] { from = middle + 1 } else { to = middle }
+    if lower.slope < upper.slope { from = middle + 1 } else { to = middle }
   }
 
   (low, high) = tightest_at(axis, state, slopes, from)
-  if slopes[low] != slopes[high] or state[low] > state[high] { return Steady {} }
+  if low.slope != high.slope or low.start > high.start { return Steady {} }
+
+  // They stay the tightest while neither is outside any other bound on its side.
+  below = margins_below(axis, state, slopes, low)
+  above = margins_above(axis, state, slopes, high)
+  (first, last) = with_margins_of(0, above, with_margins_of(0, below, (0, size - 1)))
 
   // A lookup multiplies the slope by a number of rows, and that has to fit in an Int.
-  (first, last) = positions_where_tightest(axis, state, slopes, low, high, size)
-  if last < first or Int.of((last - first) * slopes[low]) is none { return Steady {} }
+  if last < first or Int.of((last - first) * low.slope) is none { return Steady {} }
 
-  slope = Int.of(slopes[low]) else return Steady {}
-  steady = Steady { first, count: last - first + 1, slope }
-  proof tightest_is_steady(axis, state, slopes, low, high, size, steady)
-  steady
+  slope = Int.of(low.slope) else return Steady {}
+  prove every row in first..=last {
+    has_range(axis, advanced(state, slopes, row), low.start + row * slope, high.start + row * slope)
+  } by {
+    tightest_give_range(axis, state, slopes, low, high, below, above, row)
+  }
+
+  Steady { first, count: last - first + 1, slope }
 }
 
-// Returns the numbers of the greatest lower bound and the least upper one, at some position. A tie
-// goes to the bound that will be tighter after that.
-fn tightest_at(axis: Axis, state: [Int], slopes: [i128], position: i128) -> (Size, Size) {
+// Returns the lower bound that's greatest at some row, and the upper one that's least. A tie goes
+// to the bound that will be tighter after that.
+fn tightest_at(axis: Axis, state: [Int], slopes: [i128], row: i128) -> (Edge, Edge) {
   require state.size == slopes.size
+  claim are_bounds(axis, state, slopes, result.0, result.1)
 
-  sums = List.filled_by(state.size, at => (state[at] + position * slopes[at], slopes[at]))
-  lows_end = axis.lows.size
-  low = sums[..lows_end].find_max_by(sum => sum) else panic("an axis has a lower bound")
-  high = sums[lows_end..].find_min_by(sum => sum) else panic("an axis has an upper bound")
-  (low, lows_end + high)
-}
-
-// Returns the first and the last position at which no bound is tighter than numbers `low` and
-// `high`.
-fn positions_where_tightest(
-  axis: Axis,
-  state: [Int],
-  slopes: [i128],
-  low: Size,
-  high: Size,
-  size: i128,
-) -> (i128, i128) {
-  require low < state.size, high < state.size, state.size == slopes.size
-  claim 0 <= result.0 and result.1 < max(size, 0)
-  claim every position in result.0..=result.1 {
-    are_tightest(axis, advanced(state, slopes, position), low, high, state.size)
-  }
-
-  // Each other bound's `slack + position * gain` can't be negative.
-  var first: i128 = 0, last = size - 1
-  for other in 0..state.size {
-    invariant every position in first..=last {
-      are_tightest(axis, advanced(state, slopes, position), low, high, other)
-    }
-
-    (lesser, greater) = if other < axis.lows.size { (other, low) } else { (high, other) }
-    slack = i128(state[greater]) - state[lesser]
-    gain = slopes[greater] - slopes[lesser]
-    if gain > 0 { first = max(first, -slack.floor_div(gain)) }
-    if gain < 0 { last = min(last, slack.floor_div(-gain)) }
-    if gain == 0 and slack < 0 { last = -1 }
-    prove every position in first..=last { slack + position * gain >= 0 }
-  }
-
-  (first, last)
+  sums = List.filled_by(state.size, at => (state[at] + row * slopes[at], slopes[at]))
+  low = lows_of(axis, sums).find_max_by(sum => sum) else panic("an axis has a lower bound")
+  high = highs_of(axis, sums).find_min_by(sum => sum) else panic("an axis has an upper bound")
+  (
+    Edge { start: lows_of(axis, state)[low], slope: lows_of(axis, slopes)[low] },
+    Edge { start: highs_of(axis, state)[high], slope: highs_of(axis, slopes)[high] },
+  )
 }
 
 // Returns the longest steady rows in the `size` states that begin with `state`, if there are at
@@ -152,17 +123,10 @@ fn steady_around(axis: Axis, state: [Int], slopes: [i128], size: i128, probe: i1
   slope = next_low.checked_sub(low) else return Steady {}
 
   // These are in indexes, and not in rungs.
-  (lows_end, highs_end, step) = (axis.lows.size, axis.lows.size + axis.highs.size, axis.step())
-  least = here[highs_end] + i128(low) * step
-  greatest = here[highs_end] + i128(high) * step
-  drift = slopes[highs_end] + i128(slope) * step
-
-  below =
-    List.filled_by(lows_end, at => Margin { size: least - here[at], gain: drift - slopes[at] })
-  above = List.filled_by(axis.highs.size, at => Margin {
-    size: here[lows_end + at] - greatest,
-    gain: slopes[lows_end + at] - drift,
-  })
+  (base, step) = (condition_sum_of(axis, here), axis.step())
+  drift = condition_sum_of(axis, slopes) + i128(slope) * step
+  below = margins_below(axis, here, slopes, Edge { start: base + i128(low) * step, slope: drift })
+  above = margins_above(axis, here, slopes, Edge { start: base + i128(high) * step, slope: drift })
 
   (back, on) =
     while_outermost(above, step, while_outermost(below, step, (-probe, size - 1 - probe)))
@@ -186,14 +150,8 @@ fn state_along(state: [Int], slopes: [i128], rows: i128) -> List<Int> {
   List.filled_by(state.size, at => Int(state[at] + rows * slopes[at]))
 }
 
-// How far inside a bound a value is at the probe, and what that gains with each row.
-type Margin { size: i128, gain: i128 }
-
-// The first and the last of some rows, counting from the probe.
-type Reach = (i128, i128)
-
-// Narrows a reach to the rows around the probe in which the value is inside each of these bounds,
-// and the one a step further out isn't.
+// Narrows a reach to the rows around the probe in which an edge is inside each of these bounds,
+// and the index a step further out isn't.
 fn while_outermost(margins: [Margin], step: Step, reach: Reach) -> Reach {
   claim reach.0 <= result.0 and result.1 <= reach.1
   claim every row in result.0..=result.1 { is_outermost(margins, step, row) }
@@ -202,6 +160,39 @@ fn while_outermost(margins: [Margin], step: Step, reach: Reach) -> Reach {
   (roomy_first, roomy_last) = with_margins_of(step, margins, (first, last))
   if roomy_first > roomy_last { return (first, last) }
   if roomy_first > 0 { (first, roomy_first - 1) } else { (roomy_last + 1, last) }
+}
+
+// The rest of this file is what both searches use. Rows count from the one whose state is given.
+
+// One end of the rows' ranges. It's the index `start` in row 0, and gains `slope` with each row.
+type Edge { start: i128, slope: i128 }
+
+// How far inside a bound an edge is in row 0, and what that gains with each row.
+type Margin { size: i128, gain: i128 }
+
+// The first and the last of some rows.
+type Reach = (i128, i128)
+
+// The margin between an edge and each lower bound.
+fn margins_below(axis: Axis, state: [Int], slopes: [i128], edge: Edge) -> List<Margin> {
+  claim are_margins_below(result, axis, state, slopes, edge)
+
+  (lows, low_slopes) = (lows_of(axis, state), lows_of(axis, slopes))
+  List.filled_by(lows.size, at => Margin {
+    size: edge.start - lows[at],
+    gain: edge.slope - low_slopes[at],
+  })
+}
+
+// The margin between an edge and each upper bound.
+fn margins_above(axis: Axis, state: [Int], slopes: [i128], edge: Edge) -> List<Margin> {
+  claim are_margins_above(result, axis, state, slopes, edge)
+
+  (highs, high_slopes) = (highs_of(axis, state), highs_of(axis, slopes))
+  List.filled_by(highs.size, at => Margin {
+    size: highs[at] - edge.start,
+    gain: high_slopes[at] - edge.slope,
+  })
 }
 
 // Narrows a reach to just the rows in which each margin is at least `least`.

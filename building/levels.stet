@@ -67,7 +67,6 @@ fn make_nodes(
   nodes.reserve_exact(node_count + 1)
   windows.reserve_exact(node_count)
 
-  own_sums = bounds_of([axis]).size
   var state = List.filled(lines.direction.size, 0)
   var origin = List.filled(next.direction.size, i128(0))
   for at, stretch in stretches {
@@ -83,7 +82,8 @@ fn make_nodes(
       prove state == states.get(nodes.size)
       (low, high) = range_of(axis, state)
       if low <= high {
-        children = next.place(state[own_sums..], base_of(axis, state), low, high, edit origin)
+        sums = later_sums_of(axis, state)
+        children = next.place(sums, base_of(axis, state), low, high, edit origin)
         budget.check_pieces(next.origins.size)
         windows.push(Window { children, parent: nodes.size })
       }

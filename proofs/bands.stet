@@ -49,52 +49,7 @@ proof fn steady_from(
   moves_along(lines, start, steady.first)
 }
 
-// Whether none of the first `count` bounds is tighter than `low` or `high`, on its side.
-spec fn are_tightest(axis: Axis, state: [Int], low: Int, high: Int, count: Int) -> Bool {
-  0 <= low < state.size and 0 <= high < state.size and every other in 0..min(count, state.size) {
-    if other < axis.lows.size { state[other] <= state[low] } else { state[high] <= state[other] }
-  }
-}
-
-proof fn tightest_is_steady(
-  axis: Axis,
-  state: [Int],
-  slopes: [Int],
-  low: Int,
-  high: Int,
-  size: Int,
-  steady: Steady,
-) {
-  require state.size == slopes.size == bound_count(axis),
-    axis.step() == 1,
-    0 <= low < axis.lows.size <= high < state.size
-  require slopes[low] == slopes[high] == steady.slope, state[low] <= state[high]
-  require 0 <= steady.first, steady.count > 0, steady.first + steady.count <= size
-  require every row in steady.first..steady.first + steady.count {
-    are_tightest(axis, advanced(state, slopes, row), low, high, state.size)
-  }
-
-  claim is_steady(axis, state, slopes, size, steady)
-}
-
-// With a step of 1, a condition's sum makes no difference.
-proof fn steady_with_sum(axis: Axis, state: [Int], slopes: [Int], size: Int, steady: Steady) {
-  spec count = bound_count(axis)
-
-  require axis.step() == 1, count <= state.size == slopes.size
-  require is_steady(axis, state[..count], slopes[..count], size, steady)
-
-  claim is_steady(axis, state, slopes, size, steady)
-
-  prove every row in steady.first..steady.first + steady.count {
-    (short, whole) = (advanced(state[..count], slopes[..count], row), advanced(state, slopes, row))
-    low_in(axis, short) == low_in(axis, whole) and high_in(axis, short) == high_in(axis, whole)
-  } by {
-    prove advanced(state[..count], slopes[..count], row) == advanced(state, slopes, row)[..count]
-  }
-}
-
-// Whether each of the first `count` margins is at least `least`, some rows from the probe.
+// Whether each of the first `count` margins is at least `least`, in this row.
 spec fn are_at_least(margins: [Margin], count: Int, least: Int, row: Int) -> Bool {
   if count <= 0 or count > margins.size { return true }
   Margin { size, gain } = margins[count - 1]
@@ -113,7 +68,74 @@ proof fn each_is_at_least(margins: [Margin], count: Int, least: Int, row: Int) {
   if count > 0 { each_is_at_least(margins, count - 1, least, row) }
 }
 
-// Values that are outermost on both sides are the ends of the row's range.
+spec fn are_margins_below(
+  margins: [Margin],
+  axis: Axis,
+  state: [Int],
+  slopes: [Int],
+  edge: Edge,
+) -> Bool {
+  margins.size == axis.lows.size <= min(state.size, slopes.size) and every at, margin in margins {
+    margin.size == edge.start - state[at] and margin.gain == edge.slope - slopes[at]
+  }
+}
+
+spec fn are_margins_above(
+  margins: [Margin],
+  axis: Axis,
+  state: [Int],
+  slopes: [Int],
+  edge: Edge,
+) -> Bool {
+  lows_end = axis.lows.size
+  margins.size == axis.highs.size
+    and bound_count(axis) <= min(state.size, slopes.size)
+    and every at, margin in margins {
+      margin.size == state[lows_end + at] - edge.start
+        and margin.gain == slopes[lows_end + at] - edge.slope
+    }
+}
+
+// Whether `low` is one of the axis's lower bounds, and `high` is one of its upper ones.
+spec fn are_bounds(axis: Axis, state: [Int], slopes: [Int], low: Edge, high: Edge) -> Bool {
+  bound_count(axis) <= state.size == slopes.size
+    and (any at in 0..axis.lows.size { low.start == state[at] and low.slope == slopes[at] })
+    and any at in axis.lows.size..bound_count(axis) {
+      high.start == state[at] and high.slope == slopes[at]
+    }
+}
+
+// With no step, bounds that are inside all the others are the ends of the row's range.
+proof fn tightest_give_range(
+  axis: Axis,
+  state: [Int],
+  slopes: [Int],
+  low: Edge,
+  high: Edge,
+  below: [Margin],
+  above: [Margin],
+  row: Int,
+) {
+  require axis.step() == 1, are_bounds(axis, state, slopes, low, high)
+  require are_margins_below(below, axis, state, slopes, low),
+    are_at_least(below, below.size, 0, row)
+  require are_margins_above(above, axis, state, slopes, high),
+    are_at_least(above, above.size, 0, row)
+
+  spec moved = advanced(state, slopes, row)
+  spec (first, last) = (low.start + row * low.slope, high.start + row * high.slope)
+  claim low_in(axis, moved) == first and high_in(axis, moved) == last
+
+  (lows, highs) = (moved[..axis.lows.size], moved[axis.lows.size..bound_count(axis)])
+  each_is_at_least(below, below.size, 0, row)
+  each_is_at_least(above, above.size, 0, row)
+  prove every at, margin in below { margin.size + row * margin.gain == first - lows[at] }
+  prove every at, margin in above { margin.size + row * margin.gain == highs[at] - last }
+  prove greatest(lows) == first
+  prove least(highs) == last
+}
+
+// With a step, indexes that are outermost on both sides are the ends of the row's range.
 proof fn margins_give_range(
   axis: Axis,
   here: [Int],
@@ -128,19 +150,13 @@ proof fn margins_give_range(
   spec (lows_end, sum_at, step) = (axis.lows.size, bound_count(axis), axis.step())
 
   require step > 1, sum_at < here.size == slopes.size, low <= high
-  require below.size == lows_end, above.size == axis.highs.size
 
   spec drift = slopes[sum_at] + slope * step
+  spec lower = Edge { start: here[sum_at] + low * step, slope: drift }
+  spec upper = Edge { start: here[sum_at] + high * step, slope: drift }
 
-  require every at, margin in below {
-    margin.size == here[sum_at] + low * step - here[at] and margin.gain == drift - slopes[at]
-  }
-
-  require every at, margin in above {
-    margin.size == here[lows_end + at] - (here[sum_at] + high * step)
-      and margin.gain == slopes[lows_end + at] - drift
-  }
-
+  require are_margins_below(below, axis, here, slopes, lower)
+  require are_margins_above(above, axis, here, slopes, upper)
   require is_outermost(below, step, row), is_outermost(above, step, row)
 
   claim has_range(axis, advanced(here, slopes, row), low + row * slope, high + row * slope)
