@@ -81,33 +81,55 @@ spec fn Side.admits(self, limit: Int, index: Int) -> Bool {
 pub fn parse_axes<rank>(lines: [Str; rank]) -> [Axis; rank] fails NotationError {
   var names = List<Str>(), axes = [Axis { lows: [], highs: [] }; rank]
   for at, line in lines {
-    (name, axis) = parse_line(line, names) catch mistake {
+    parts = cut_line(line) else fail NotationError { line, mistake: :not_a_range }
+    axes[at] = parse_parts(parts, names) catch mistake {
       // A misplaced call trips the reading up in many ways, most of which would mislead.
-      if has_misplaced_call(line) { fail NotationError { line, mistake: :misplaced_max_or_min } }
+      if parts.have_misplaced_call() { fail NotationError { line, mistake: :misplaced_max_or_min } }
       fail NotationError { line, mistake }
     }
 
-    names.push(name)
-    axes[at] = axis
+    names.push(parts.name)
   }
 
   axes
 }
 
-fn parse_line(line: Str, names: [Str]) -> (Str, Axis) {
+// A line that's been cut up, but not yet read.
+type Parts { lows: WrittenSide, name: Str, highs: WrittenSide, condition: Str? }
+
+// If the whole side is a call of its own function, `bounds` is the list between the parentheses.
+type WrittenSide { side: Side, bounds: Str, is_list: Bool, is_strict: Bool }
+
+fn cut_line(line: Str) -> Parts? {
   from line
 
-  [left, middle, right] = line.split('<').list() else fail Mistake.not_a_range
-  name = middle.trim_prefix("=").trim()
-  if not is_name(name) { fail Mistake.bad_name(name) }
-  if names.has(name) { fail Mistake.repeated_name(name) }
+  (left, after_left) = line.cut('<')
+  (middle, after_middle) = (try after_left).cut('<')
+  right = try after_middle
+  if right.has('<') { return none }
 
-  (high_side, ending) = cut_condition(right.trim_prefix("="))
+  (high_side, condition) = cut_condition(right.trim_prefix("="))
+  Parts {
+    lows: WrittenSide.of(left, :lower, is_strict: not middle.starts_with("=")),
+    name: middle.trim_prefix("=").trim(),
+    highs: WrittenSide.of(high_side, :upper, is_strict: not right.starts_with("=")),
+    condition,
+  }
+}
 
-  lows = parse_side(left, :lower, not middle.starts_with("="), names)
-  highs = parse_side(high_side, :upper, not right.starts_with("="), names)
-  condition = ending else return (name, Axis { lows, highs })
-  (name, Axis { lows, highs, condition: parse_condition(condition, name, names) })
+fn WrittenSide.of(text: Str, side: Side, is_strict: Bool) -> WrittenSide {
+  from text
+
+  arguments = arguments_of(text, side.function)
+  WrittenSide { side, bounds: arguments else text, is_list: arguments is not none, is_strict }
+}
+
+// Returns what's between the parentheses, if the whole text is one call of that function.
+fn arguments_of(text: Str, function: Str) -> Str? {
+  from text
+
+  (arguments, after) = try cut_parentheses((try text.trim().strip_prefix(function)).trim_start())
+  if after.is_empty() { arguments } else { none }
 }
 
 // Cuts the end of a line at the comma that follows its upper bounds, if what comes next is meant as
@@ -121,6 +143,36 @@ fn cut_condition(text: Str) -> (Str, Str?) {
   }
 
   (text, none)
+}
+
+// Whether the line calls `max` or `min` anywhere but as the whole of its proper side.
+fn Parts.have_misplaced_call(self) -> Bool {
+  [@lows.bounds, @name, @highs.bounds, @condition else ""].any(calls_max_or_min)
+}
+
+// An index may have either name, but no parenthesis follows an index.
+fn calls_max_or_min(text: Str) -> Bool {
+  for at, byte in text.bytes {
+    if byte == '(' and last_word(text.bytes[..at]) is "max" | "min" { return true }
+  }
+
+  false
+}
+
+fn last_word(text: [u8]) -> [u8] {
+  trimmed = text.trim_end()
+  before = trimmed.find_last_where(c => not name_bytes.has(c)) else return trimmed
+  trimmed[before + 1..]
+}
+
+fn parse_parts(parts: Parts, names: [Str]) -> Axis {
+  name = parts.name
+  if not is_name(name) { fail Mistake.bad_name(name) }
+  if names.has(name) { fail Mistake.repeated_name(name) }
+
+  (lows, highs) = (parse_side(parts.lows, names), parse_side(parts.highs, names))
+  condition = parts.condition else return Axis { lows, highs }
+  Axis { lows, highs, condition: parse_condition(condition, name, names) }
 }
 
 fn parse_condition(text: Str, name: Str, names: [Str]) -> Condition {
@@ -163,76 +215,20 @@ fn is_name(word: Str) -> Bool {
   word.get(0) is some(first) and first.is_letter() and word.bytes.all(c => name_bytes.has(c))
 }
 
-fn parse_side(text: Str, side: Side, is_strict: Bool, names: [Str]) -> List<Bound> {
+fn parse_side(written: WrittenSide, names: [Str]) -> List<Bound> {
+  side = written.side
+
   // Indexes are whole numbers, so `<` is `<=` with the bound moved in by one.
-  margin = if is_strict { side.inward } else { 0 }
-  var rest = arguments_of(text, side.function) else return parse_bound(text, side, margin, names)
-  var bounds = List<Bound>()
+  margin = if written.is_strict { side.inward } else { 0 }
+  if not written.is_list { return parse_bound(written.bounds, side, margin, names) }
+
+  var bounds = List<Bound>(), rest = written.bounds
   while cut_outside(rest, ',') is some((bound, after)) {
     bounds.append(parse_bound(bound, side, margin, names))
     rest = after
   }
 
   bounds + parse_bound(rest, side, margin, names)
-}
-
-// Returns what's between the parentheses, if the text is a call of that function. They may not be a
-// pair, as in `min(a) - abs(b)`, but then what's between them is refused.
-fn arguments_of(text: Str, function: Str) -> Str? {
-  from text
-
-  rest = try text.trim().strip_prefix(function)
-  (try rest.trim().strip_prefix("(")).strip_suffix(")")
-}
-
-// Whether the line calls `max` or `min` anywhere but as the whole of its proper side.
-fn has_misplaced_call(line: Str) -> Bool {
-  [left, middle, right] = line.split('<').list() else return false
-  (high_side, ending) = cut_condition(right.trim_prefix("="))
-  calls_max_or_min(inside_of(left, :lower))
-    or calls_max_or_min(middle)
-    or calls_max_or_min(inside_of(high_side, :upper))
-    or calls_max_or_min(ending else "")
-}
-
-// Takes off a side's own function, if its parentheses are a pair that encloses all the rest.
-fn inside_of(text: Str, side: Side) -> Str {
-  from text
-
-  arguments = arguments_of(text, side.function) else return text
-  is_pair = cut_outside(arguments, ')') is none and arguments.count("(") == arguments.count(")")
-  if is_pair { arguments } else { text }
-}
-
-// An index may have either name, but no parenthesis follows an index.
-fn calls_max_or_min(text: Str) -> Bool {
-  for at, byte in text.bytes {
-    if byte == '(' and last_word(text.bytes[..at]) is "max" | "min" { return true }
-  }
-
-  false
-}
-
-fn last_word(text: [u8]) -> [u8] {
-  trimmed = text.trim_end()
-  before = trimmed.find_last_where(c => not name_bytes.has(c)) else return trimmed
-  trimmed[before + 1..]
-}
-
-// Cuts at the first `mark` that isn't between parentheses.
-fn cut_outside(text: Str, mark: u8) -> (Str, Str)? {
-  from text
-
-  var depth = 0
-  for at, byte in text.bytes {
-    if byte == mark and depth <= 0 {
-      return (try text.slice(0, at), try text.slice(at + 1, text.size))
-    }
-
-    if byte == '(' { depth += 1 } else if byte == ')' { depth -= 1 }
-  }
-
-  none
 }
 
 // Reads a bound, and adds `margin` to it. One that has an `abs` may come out as two.
@@ -391,8 +387,31 @@ fn take_term(edit rest: Str, names: [Str]) -> Term? {
 
 // Takes a pair of parentheses off the front of `rest`, if there's just one argument between them.
 fn take_argument(edit rest: Str) -> Text? {
-  (argument, after) = try cut_outside(try rest.strip_prefix("("), ')')
+  (argument, after) = try cut_parentheses(rest)
   if argument.is_blank() or cut_outside(argument, ',') is not none { return none }
   rest = after.trim_start()
   argument
+}
+
+// If the text begins with a pair of parentheses, returns what's between them and what follows.
+fn cut_parentheses(text: Str) -> (Str, Str)? {
+  from text
+
+  cut_outside(try text.strip_prefix("("), ')')
+}
+
+// Cuts at the first `mark` that isn't between parentheses.
+fn cut_outside(text: Str, mark: u8) -> (Str, Str)? {
+  from text
+
+  var depth = 0
+  for at, byte in text.bytes {
+    if byte == mark and depth <= 0 {
+      return (try text.slice(0, at), try text.slice(at + 1, text.size))
+    }
+
+    if byte == '(' { depth += 1 } else if byte == ')' { depth -= 1 }
+  }
+
+  none
 }
