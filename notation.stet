@@ -345,48 +345,73 @@ type Term { multiple: Int, unit: Unit }
 // What a term is a multiple of.
 type Unit = one | index(Size) | abs(Text)
 
-// Takes a term off the front of `rest`. Signs may repeat, so that a negative number can be
-// interpolated anywhere, as in "l - {shift}".
+// Takes a term off the front of `rest`.
 fn take_term(edit rest: Str, names: [Str]) -> Term? {
   claim if succeeds and result is some(term) and term.unit is :index(at) { at < names.size }
 
   var term = Term { multiple: 1, unit: :one }
   loop {
-    var is_negative = false
-    while rest.get(0) is some(sign) and sign is '+' | '-' {
-      if sign == '-' { is_negative = not is_negative }
-      rest = rest[1..].trim_start()
-    }
-
-    end = rest.skip(0, name_bytes)
-    word = try rest.slice(0, end)
-    rest = (try rest.slice(end, rest.size)).trim_start()
-
-    // An index may be called `abs` too, but no parenthesis follows an index.
-    var number: u64 = 1
-    if word == "abs" and (rest.starts_with("(") or not names.has(word)) {
-      sum = take_argument(edit rest) else fail Mistake.bad_abs
-      if term.unit is :index(_) { fail Mistake.abs_times_index }
-      if term.unit is :abs(_) { fail Mistake.second_abs }
-      term.unit = :abs(sum)
-    } else if is_name(word) and term.unit is :abs(_) {
-      fail Mistake.abs_times_index
-    } else if is_name(word) and term.unit is :one {
-      term.unit = :index(names.find(word) else fail Mistake.unknown_name(word))
-    } else if not word.is_empty() and word.bytes.all(c => c.is_digit()) {
-      number = word.to_u64() else fail Mistake.number_too_large
-    } else {
-      return none
-    }
-
-    product = i128(term.multiple) * number
+    is_negative = take_signs(edit rest)
+    factor = try take_factor(edit rest, names)
+    term.unit = try unit_of_product(term.unit, factor, names)
+    product = i128(term.multiple) * if factor is :number(number) { number } else { 1 }
     term.multiple = to_number(if is_negative { -product } else { product })
     rest = (rest.strip_prefix("*") else return term).trim_start()
   }
 }
 
+// Judges a product, which may have one index or one `abs`. It's none for two indexes.
+fn unit_of_product(take unit: Unit, factor: Factor, names: [Str]) -> Unit? {
+  claim if succeeds and result is some(product) and product is :index(at) {
+    at < names.size or product == unit
+  }
+
+  match (unit, factor) {
+    (_, :number(_)) => unit
+    (:one, :name(name)) => :index(names.find(name) else fail Mistake.unknown_name(name))
+    (:one, :abs(sum)) => :abs(sum)
+    (:index(_), :name(_)) => none
+    (:index(_), :abs(_)) | (:abs(_), :name(_)) => fail Mistake.abs_times_index
+    (:abs(_), :abs(_)) => fail Mistake.second_abs
+  }
+}
+
+// Returns whether the signs make a minus. They may repeat, so that a negative number can be
+// interpolated anywhere, as in "l - {shift}".
+fn take_signs(edit rest: Str) -> Bool {
+  var is_negative = false
+  while rest.get(0) is some(sign) and sign is '+' | '-' {
+    if sign == '-' { is_negative = not is_negative }
+    rest = rest[1..].trim_start()
+  }
+
+  is_negative
+}
+
+// A factor without its signs.
+type Factor = number(u64) | name(Str) | abs(Str)
+
+fn take_factor(edit rest: Str, names: [Str]) -> Factor? {
+  from rest
+
+  end = rest.skip(0, name_bytes)
+  word = try rest.slice(0, end)
+  rest = (try rest.slice(end, rest.size)).trim_start()
+
+  // An index may be called `abs` too, but no parenthesis follows an index.
+  if word == "abs" and (rest.starts_with("(") or not names.has(word)) {
+    return :abs(take_argument(edit rest) else fail Mistake.bad_abs)
+  }
+
+  if is_name(word) { return :name(word) }
+  if word.is_empty() or not word.bytes.all(c => c.is_digit()) { return none }
+  :number(word.to_u64() else fail Mistake.number_too_large)
+}
+
 // Takes a pair of parentheses off the front of `rest`, if there's just one argument between them.
-fn take_argument(edit rest: Str) -> Text? {
+fn take_argument(edit rest: Str) -> Str? {
+  from rest
+
   (argument, after) = try cut_parentheses(rest)
   if argument.is_blank() or cut_outside(argument, ',') is not none { return none }
   rest = after.trim_start()
