@@ -217,23 +217,21 @@ fn is_name(word: Str) -> Bool {
 
 fn parse_side(written: WrittenSide, names: [Str]) -> List<Bound> {
   side = written.side
-
-  // Indexes are whole numbers, so `<` is `<=` with the bound moved in by one.
-  margin = if written.is_strict { side.inward } else { 0 }
-  if not written.is_list { return parse_bound(written.bounds, side, margin, names) }
+  inset = if written.is_strict { side.inward } else { 0 }
+  if not written.is_list { return parse_bound(written.bounds, side, inset, names) }
 
   var bounds = List<Bound>(), rest = written.bounds
   while cut_outside(rest, ',') is some((bound, after)) {
-    bounds.append(parse_bound(bound, side, margin, names))
+    bounds.append(parse_bound(bound, side, inset, names))
     rest = after
   }
 
-  bounds + parse_bound(rest, side, margin, names)
+  bounds + parse_bound(rest, side, inset, names)
 }
 
-// Reads a bound, and adds `margin` to it. One that has an `abs` may come out as two.
-fn parse_bound(text: Str, side: Side, margin: Margin, names: [Str]) -> List<Bound> {
-  (outside, abs) = parse_terms(text, margin, names)
+// Reads a bound, and moves it by `inset`. One that has an `abs` may come out as two.
+fn parse_bound(text: Str, side: Side, inset: Inset, names: [Str]) -> List<Bound> {
+  (outside, abs) = parse_terms(text, inset, names)
   Abs { multiple, sum } = abs else return [outside.to_bound()]
   (inside, nested) = parse_terms(sum, 0, names)
   if nested is not none { fail Mistake.nested_abs }
@@ -274,7 +272,7 @@ fn plus_multiple(bound: Sum, multiple: i128, other: Bound) -> Bound {
   }
 
   sum = Bound {
-    constant: to_number(bound.constant + multiple * other.constant),
+    constant: bound.constant.finish(multiple * other.constant),
     multiples: List.filled_by(
       max(bound.multiples.size, other.multiples.size),
       at => to_number((bound.multiples.get(at) else 0) + multiple * other.multiple_of(at)),
@@ -292,43 +290,55 @@ fn plus_multiple(bound: Sum, multiple: i128, other: Bound) -> Bound {
 
 fn to_number(exact: i128) -> Int { Int.of(exact) else fail Mistake.number_too_large }
 
-// How far a bound is moved, to turn a `<` into a `<=`.
-type Margin = Int where -1 <= it <= 1
+// Indexes are whole numbers, so `<` is `<=` with the bound moved in by one. This is that move.
+type Inset = Int where -1 <= it <= 1
 
-// An Int, give or take a margin.
-type NearInt = i128 where -(1 << 63) - 1 <= it <= 1 << 63
+// A bound's constant while its terms are added up. `written` leaves out the inset, and may be just
+// past an end of Int, if the inset brings it back.
+type Constant { inset: Inset, written: i128 = 0 } where -(1 << 63) - 1 <= written <= 1 << 63
 
-// The terms of a bound that's still being read. A margin may take its constant past an end of Int,
-// and a later term or an `abs` may bring it back.
-type Sum { constant: NearInt, multiples: List<Int> }
+// The total so far has to fit in an Int, either as it's written or moved in. So both `most - 5 < i`
+// and `i < most + 1` are read, where `most` is the greatest Int.
+fn Constant.add(edit self, term: Int) {
+  total = @written + term
+  moved_in = total + @inset
+  if max(total, moved_in) < Int.min_value() or min(total, moved_in) > Int.max_value() {
+    fail Mistake.number_too_large
+  }
+
+  @written = total
+}
+
+// A finished constant has to fit once it's moved in. `from_abs` is what the bound's `abs` adds to
+// it, which may bring it back within Int.
+fn Constant.finish(self, from_abs: i128 = 0) -> Int {
+  require -(1 << 126) <= from_abs <= 1 << 126
+
+  to_number(@written + @inset + from_abs)
+}
+
+// The terms of a bound, apart from any `abs`.
+type Sum { constant: Constant, multiples: List<Int> }
 
 spec fn Sum.value_after(self, earlier: [Int]) -> Int {
-  @constant + Bound { multiples: @multiples }.value_after(earlier)
+  @constant.written + @constant.inset + Bound { multiples: @multiples }.value_after(earlier)
 }
 
 fn Sum.to_bound(take self) -> Bound {
-  Bound { constant: to_number(@constant), multiples: @multiples }
-}
-
-// The total has to fit in an Int either with the margin that it includes, or without it. So both
-// `most - 5 < i` and `i < most + 1` are read, where `most` is the greatest Int.
-fn add_to_constant(constant: NearInt, term: Int, margin: Margin) -> NearInt {
-  total = constant + term
-  if Int.of(total) is some(number) { return number }
-  i128(to_number(total - margin)) + margin
+  Bound { constant: @constant.finish(), multiples: @multiples }
 }
 
 // The term `multiple * abs(sum)`, whose sum is still to be read.
 type Abs { multiple: Int, sum: Text }
 
-// Adds up `margin` and the terms, apart from any `abs`, which it returns beside them.
-fn parse_terms(text: Str, margin: Margin, names: [Str]) -> (Sum, Abs?) {
-  var constant: NearInt = margin, multiples = List.filled(names.size, 0), rest = text.trim()
+// Adds up the terms, apart from any `abs`, which it returns beside them.
+fn parse_terms(text: Str, inset: Inset, names: [Str]) -> (Sum, Abs?) {
+  var constant = Constant { inset }, multiples = List.filled(names.size, 0), rest = text.trim()
   var abs: Abs? = none
   loop {
     term = take_term(edit rest, names) else fail Mistake.not_a_sum(text.trim())
     match term.unit {
-      :one => constant = add_to_constant(constant, term.multiple, margin)
+      :one => constant.add(term.multiple)
       :index(at) => multiples[at] = to_number(i128(multiples[at]) + term.multiple)
       :abs(_) if abs is not none => fail Mistake.second_abs
       :abs(sum) => abs = Abs { multiple: term.multiple, sum }

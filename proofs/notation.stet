@@ -2,7 +2,7 @@
 part of notation
 
 proof fn values_add_up(sum: Bound, bound: Sum, multiple: Int, other: Bound, earlier: [Int]) {
-  require sum.constant == bound.constant + multiple * other.constant
+  require sum.constant == bound.constant.written + bound.constant.inset + multiple * other.constant
   require every at in 0..earlier.size {
     (sum.multiples.get(at) else 0)
       == (bound.multiples.get(at) else 0) + multiple * (other.multiples.get(at) else 0)
