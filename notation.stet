@@ -218,24 +218,24 @@ fn is_name(word: Str) -> Bool {
 fn parse_side(written: WrittenSide, names: [Str]) -> List<Bound> {
   side = written.side
   inset = if written.is_strict { side.inward } else { 0 }
-  if not written.is_list { return parse_bound(written.bounds, side, inset, names) }
-
   var bounds = List<Bound>(), rest = written.bounds
-  while cut_outside(rest, ',') is some((bound, after)) {
-    bounds.append(parse_bound(bound, side, inset, names))
+  while written.is_list and cut_outside(rest, ',') is some((bound, after)) {
+    parse_bound(bound, side, inset, names, edit bounds)
     rest = after
   }
 
-  bounds + parse_bound(rest, side, inset, names)
+  parse_bound(rest, side, inset, names, edit bounds)
+  bounds
 }
 
-// Reads a bound, and moves it by `inset`. One that has an `abs` may come out as two.
-fn parse_bound(text: Str, side: Side, inset: Inset, names: [Str]) -> List<Bound> {
+// Reads a bound, and adds it to `bounds`. One that has an `abs` may come out as two.
+fn parse_bound(text: Str, side: Side, inset: Inset, names: [Str], edit bounds: List<Bound>) {
   (outside, abs) = parse_terms(text, inset, names)
-  Abs { multiple, sum } = abs else return [outside.to_bound()]
+  Abs { multiple, sum } = abs else return bounds.push(outside.to_bound())
   (inside, nested) = parse_terms(sum, 0, names)
   if nested is not none { fail Mistake.nested_abs }
-  spell_out(outside, multiple, inside.to_bound(), side) else fail Mistake.abs_widens(text.trim())
+  plain = spell_out(outside, multiple, inside.to_bound(), side)
+  bounds.append(plain else fail Mistake.abs_widens(text.trim()))
 }
 
 // Returns plain bounds that together say what `outside + multiple * abs(inside)` does. That's none
@@ -301,11 +301,9 @@ type Constant { inset: Inset, written: i128 = 0 } where -(1 << 63) - 1 <= writte
 // and `i < most + 1` are read, where `most` is the greatest Int.
 fn Constant.add(edit self, term: Int) {
   total = @written + term
-  moved_in = total + @inset
-  if max(total, moved_in) < Int.min_value() or min(total, moved_in) > Int.max_value() {
-    fail Mistake.number_too_large
-  }
-
+  (least, most) = (Int.min_value(), Int.max_value())
+  if total < least and total + @inset < least { fail Mistake.number_too_large }
+  if total > most and total + @inset > most { fail Mistake.number_too_large }
   @written = total
 }
 
@@ -329,10 +327,12 @@ fn Sum.to_bound(take self) -> Bound {
 }
 
 // The term `multiple * abs(sum)`, whose sum is still to be read.
-type Abs { multiple: Int, sum: Text }
+type Abs { multiple: Int, sum: Str }
 
 // Adds up the terms, apart from any `abs`, which it returns beside them.
 fn parse_terms(text: Str, inset: Inset, names: [Str]) -> (Sum, Abs?) {
+  from text
+
   var constant = Constant { inset }, multiples = List.filled(names.size, 0), rest = text.trim()
   var abs: Abs? = none
   loop {
@@ -353,10 +353,11 @@ fn parse_terms(text: Str, inset: Inset, names: [Str]) -> (Sum, Abs?) {
 type Term { multiple: Int, unit: Unit }
 
 // What a term is a multiple of.
-type Unit = one | index(Size) | abs(Text)
+type Unit = one | index(Size) | abs(Str)
 
 // Takes a term off the front of `rest`.
 fn take_term(edit rest: Str, names: [Str]) -> Term? {
+  from rest
   claim if succeeds and result is some(term) and term.unit is :index(at) { at < names.size }
 
   var term = Term { multiple: 1, unit: :one }
@@ -371,7 +372,8 @@ fn take_term(edit rest: Str, names: [Str]) -> Term? {
 }
 
 // Judges a product, which may have one index or one `abs`. It's none for two indexes.
-fn unit_of_product(take unit: Unit, factor: Factor, names: [Str]) -> Unit? {
+fn unit_of_product(unit: Unit, factor: Factor, names: [Str]) -> Unit? {
+  from unit, factor
   claim if succeeds and result is some(product) and product is :index(at) {
     at < names.size or product == unit
   }
@@ -413,8 +415,8 @@ fn take_factor(edit rest: Str, names: [Str]) -> Factor? {
     return :abs(take_argument(edit rest) else fail Mistake.bad_abs)
   }
 
-  if is_name(word) { return :name(word) }
-  if word.is_empty() or not word.bytes.all(c => c.is_digit()) { return none }
+  if (try word.get(0)).is_letter() { return :name(word) }
+  if not word.bytes.all(c => c.is_digit()) { return none }
   :number(word.to_u64() else fail Mistake.number_too_large)
 }
 
