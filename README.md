@@ -105,7 +105,7 @@ A Layout holds no values, so it can also locate records in a file or in lists of
 | `layout` | The array's Layout. |
 
 ## Speed and memory
-These times are from bench/job/main.stet, with F64 values, on a shared x86-64 machine with four cores. They vary by up to 2x. bench/main.stet times single calls.
+These times are from bench/job/main.stet, with F64 values, on a shared x86-64 machine with four cores. They vary by up to 2x.
 
 | | Modes: 3 indexes, 10 million tuples | Couplings: 5 indexes, 14 million | Band: 2 million rows of 5 |
 |-|-|-|-|

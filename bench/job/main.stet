@@ -3,6 +3,7 @@
 import io
 import ragged { Array, Layout }
 import random
+import ../measuring { Part, Times, table_row, tuple_at }
 
 const accesses = 10_000_000
 const reverse_lookups = 10_000_000
@@ -95,10 +96,6 @@ fn loop_over_band(edit array: Array<F64, 2>) -> Tally {
   tally
 }
 
-fn tuple_at<rank>(layout: Layout<rank>, offset: Int) -> [Int; rank] {
-  layout.tuple(offset) else panic("the offset is in range")
-}
-
 // Every allowed tuple is as likely. One in twenty then has an index moved until it's outside.
 fn random_tuple<rank>(layout: Layout<rank>, edit rng: random.Rng) -> [Int; rank] {
   var tuple = tuple_at(layout, rng.below(layout.size))
@@ -139,26 +136,6 @@ fn scale_and_sum<rank>(edit array: Array<F64, rank>) -> F64 {
   total
 }
 
-table Part | title: Str {
-  build    | "build"
-  fill     | "fill"
-  random   | "random"
-  nested   | "nested"
-  tuples   | "tuples"
-  sweep    | "sweeps"
-  widen    | "wider"
-  tighten  | "tighter"
-}
-
-type Times { spent: [Duration; 8] = [0s; 8] }
-
-fn Times.time<R: Owned, E>(edit self, part: Part, work: fn() -> R fails E) -> R fails E {
-  start = Clock.monotonic()
-  answer = work()
-  @spent[Int(part)] += Clock.monotonic() - start
-  answer
-}
-
 // Runs the job on one array. `layout_of` is given 0, then 1 for bounds with about a fifth more
 // tuples, and then -1 for about a fifth fewer.
 fn run_job<rank, E>(
@@ -180,7 +157,7 @@ fn run_job<rank, E>(
   var indexes = 0
   for _ in 0..reverse_lookups / batch_size {
     offsets = List.filled_by(batch_size, _ => rng.below(array.layout.size))
-    indexes += times.time(:tuples, () => sum_tuples(array.layout, offsets))
+    indexes += times.time(:tuple, () => sum_tuples(array.layout, offsets))
   }
 
   var swept = 0.0
@@ -203,17 +180,13 @@ fn checksum(values: [F64]) -> F64 {
   sum
 }
 
-fn row(name: Str, cells: [Text]) -> Text {
-  name.pad_end(10) + cells.map(cell => cell.pad_start(9)).join("")
-}
-
 fn in_ms(duration: Duration) -> Text { (duration.float_seconds() * 1000.0).to_fixed(1) }
 
 // The argument is the number of rounds.
 fn main() {
   rounds = if Env.args() is [arg] { arg.to_int() else panic("give a number") } else { 5 }
   names = ["modes", "couplings", "band"]
-  var best = [[24h; 8]; 3]
+  var best = [Times {}; 3]
   for round in 0..rounds {
     results = [
       run_job(change => modes(500 + 50 * change), loop_over_modes),
@@ -223,14 +196,15 @@ fn main() {
 
     for at, (answers, times) in results {
       if round == 0 { Console.print("{names[at]} {answers}") }
-      for part, spent in times.spent { best[at][part] = min(best[at][part], spent) }
+      best[at].keep_best(times)
     }
   }
 
-  io.print_error(row("ms", Part.all.map(part => copy part.title) + ["all"]))
+  io.print_error(table_row("ms", best[0].spent.keys().map(part => copy part.title) + ["all"]))
   for at, times in best {
-    io.print_error(row(names[at], (times[..] + [times.sum()]).map(in_ms)))
+    spent = times.spent.values()
+    io.print_error(table_row(names[at], (spent + [spent.sum()]).map(in_ms)))
   }
 
-  io.print_error("A round takes {in_ms(best.sum(times => times.sum()))} ms")
+  io.print_error("A round takes {in_ms(best.sum(times => times.spent.values().sum()))} ms")
 }

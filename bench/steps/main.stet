@@ -2,34 +2,13 @@
 // The times are in nanoseconds, for each value or each call.
 import ragged { Array, Layout }
 import random
+import ../measuring { Part, Times, table_row, tuple_at }
 
 const rounds = 5
 const batch_size = 10_000
 const batches = 200
 
-table Part | title: Str {
-  fill     | "fill"
-  random   | "random"
-  in_order | "in order"
-  offset   | "offset"
-  tuple    | "tuple"
-  sweep    | "sweep"
-  runs     | "runs"
-  carry    | "carry"
-}
-
-// The answers are added up, so that the work can't be dropped.
-type Times { spent: [Duration; 8] = [0s; 8], answers: F64 = 0.0 }
-
-fn Times.time(edit self, part: Part, work: fn() -> F64) {
-  start = Clock.monotonic()
-  @answers += work()
-  @spent[Int(part)] += Clock.monotonic() - start
-}
-
-fn tuple_at<rank>(layout: Layout<rank>, offset: Int) -> [Int; rank] {
-  layout.tuple(offset) else panic("the offset is in range")
-}
+const parts: List<Part> = [:fill, :random, :in_order, :offset, :tuple, :sweep, :runs, :carry]
 
 fn sum_values<rank>(array: Array<F64, rank>, tuples: [[Int; rank]]) -> F64 {
   tuples.sum(tuple => array.get(tuple) else panic("the tuple is allowed"))
@@ -58,54 +37,45 @@ fn scale<rank>(edit array: Array<F64, rank>) -> F64 {
   array.values()[0]
 }
 
-// Does each part once, and returns its time for each item.
-fn time_round<rank>(layout: Layout<rank>, other: Layout<rank>) -> [F64; 8] {
-  var times = Times {}, rng = random.new(1)
-  start = Clock.monotonic()
-  var array = Array.filled_by(layout, tuple => F64(tuple.sum()))
-  times.spent[Int(Part.fill)] = Clock.monotonic() - start
+// Does each part once. The answers are added up, so that the work can't be dropped.
+fn time_round<rank>(layout: Layout<rank>, other: Layout<rank>) -> Times {
+  var times = Times {}, rng = random.new(1), answers = 0.0
+  var array = times.time(:fill, () => Array.filled_by(layout, tuple => F64(tuple.sum())))
 
   for batch in 0..batches {
     offsets = List.filled_by(batch_size, _ => rng.below(layout.size))
     tuples = offsets.map(offset => tuple_at(layout, offset))
     in_order = List.filled_by(batch_size, at => tuple_at(layout, batch * batch_size + at))
-    times.time(:random, () => sum_values(array, tuples))
-    times.time(:in_order, () => sum_values(array, in_order))
-    times.time(:offset, () => sum_offsets(layout, tuples))
-    times.time(:tuple, () => sum_tuples(layout, offsets))
+    answers += times.time(:random, () => sum_values(array, tuples))
+    answers += times.time(:in_order, () => sum_values(array, in_order))
+    answers += times.time(:offset, () => sum_offsets(layout, tuples))
+    answers += times.time(:tuple, () => sum_tuples(layout, offsets))
   }
 
-  times.time(:sweep, () => scale(edit array))
-  times.time(:runs, () => sum_runs(layout))
-  times.time(:carry, () => array.with_layout(other, 0.0).values()[0])
-  if times.answers.is_nan() { panic("the answers are numbers") }
-
-  var nanoseconds = [0.0; 8]
-  for part in Part.all {
-    count = match part {
-      :fill | :sweep | :runs => layout.size
-      :carry => other.size
-      :random | :in_order | :offset | :tuple => batches * batch_size
-    }
-
-    nanoseconds[Int(part)] = times.spent[Int(part)].float_seconds() * 1e9 / F64(count)
-  }
-
-  nanoseconds
-}
-
-fn print_row(name: Str, cells: [Text]) {
-  Console.print(name.pad_end(28) + cells.map(cell => cell.pad_start(10)).join(""))
+  answers += times.time(:sweep, () => scale(edit array))
+  answers += times.time(:runs, () => sum_runs(layout))
+  answers += times.time(:carry, () => array.with_layout(other, 0.0).values()[0])
+  if answers.is_nan() { panic("the answers are numbers") }
+  times
 }
 
 // Values are carried from `layout` to `other`.
 fn print_times<rank>(name: Str, layout: Layout<rank>, other: Layout<rank>) {
-  var best = [F64.infinity(); 8]
-  for _ in 0..rounds {
-    for at, time in time_round(layout, other) { best[at] = min(best[at], time) }
-  }
+  var best = Times {}
+  for _ in 0..rounds { best.keep_best(time_round(layout, other)) }
 
-  print_row(name, [layout.size.with_commas()] + best.map(time => time.to_fixed(2)))
+  cells = parts.map(part => {
+    count = match part {
+      :fill | :sweep | :runs => layout.size
+      :carry => other.size
+      else => batches * batch_size
+    }
+
+    spent = best.spent.get(part) else panic("each part is timed")
+    (spent.float_seconds() * 1e9 / F64(count)).to_fixed(2)
+  })
+
+  Console.print(table_row(name, [layout.size.with_commas()] + cells))
 }
 
 // The plain layout is carried to itself, and the one with steps to itself and then to the plain
@@ -118,7 +88,7 @@ fn compare<rank>(name: Str, plain_lines: [Str; rank], stepped_lines: [Str; rank]
 }
 
 fn main() {
-  print_row("", ["tuples"] + Part.all.map(part => copy part.title))
+  Console.print(table_row("", ["tuples"] + parts.map(part => copy part.title)))
   compare(
     "splitting",
     ["0 <= l < 240", "0 <= s <= l", "-2*s <= t <= 2*s"],
