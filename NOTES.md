@@ -15,10 +15,6 @@ None.
 9. The package can be added to a new project as README.md says, with an exit status of 0 and nothing reported as not proved. That project's own claims can rest on the package's.
 
 ## Other rules that a user would notice
-- When data is carried over, the values at tuples that are no longer allowed are dropped.
-- An `abs` that widens a range is refused by the line alone, even if the earlier ranges keep its sum from changing sign.
-- A range whose low end is above its high end, or in which no value meets the condition, is empty, and isn't an error. Its prefix gets no slots and no run, and a whole layout may have a size of 0.
-- `block` and `run` return none for a prefix that no allowed tuple begins with, so they never return anything empty.
 - `table_entries()`, and the limit on it, are the same for flat tables as for general ones. Flat tables have at most 1,024 more entries for the earlier indexes than that count, and up to 65,536 more again for a band's rows.
 - If the last index has a step, a band's limit of 2^63 on how far it moves is counted in steps from the condition's sum.
 - A single row is never a band, so a rectangular layout has one entry for each index.
