@@ -75,8 +75,6 @@ fn list_rows(
 
   var state = List.filled(lines.direction.size, 0)
   for at, stretch in stretches {
-    invariant lists(listed, axis, lines, earlier + points(stretches[..at]))
-
     spec done = earlier + points(stretches[..at])
     for position in 0..Int(stretch.size()) {
       invariant position == 0 or state == lines.state(stretch.points()[position - 1])

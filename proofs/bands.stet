@@ -131,8 +131,9 @@ proof fn tightest_give_range(
   each_is_at_least(above, above.size, 0, row)
   prove every at, margin in below { margin.size + row * margin.gain == first - lows[at] }
   prove every at, margin in above { margin.size + row * margin.gain == highs[at] - last }
-  prove greatest(lows) == first
-  prove least(highs) == last
+
+  // No margin is negative, and each edge is itself a bound.
+  prove greatest(lows) == first and least(highs) == last
 }
 
 // With a step, indexes that are outermost on both sides are the ends of the row's range.

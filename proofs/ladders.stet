@@ -157,6 +157,8 @@ proof fn reciprocal_is_close(step: Int, rung: Int) {
   claim 0 <= product + (1 << 63) + rung * (1 << 64) < 1 << 64
 
   error = (1 << 64) % step
+
+  // Apart from the rung, the product has just that error for each step.
   prove product + rung * (1 << 64) == rung * error
 
   // What's left over is nearer to 0 than the distance is, and on the same side.

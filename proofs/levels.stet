@@ -137,6 +137,8 @@ proof fn window_leads(
   claim leads_to(node, rung, axis, state, next)
 
   count = next.lines.child_position(node.low, rung)
+
+  // The child is that far along the line from the first of its window.
   moves_along(
     next.lines,
     Point { line: window.children.line, position: window.children.from },

@@ -70,8 +70,6 @@ proof fn allowed_is_on_rungs(axes: [Axis], prefix: [Int]) {
   if prefix.last() is some(index) {
     earlier = prefix[..prefix.size - 1]
     allowed_is_on_rungs(axes, earlier)
-    (distance, step) = (index - base_after(axes, earlier), step_at(axes, earlier.size))
-    prove distance % step == 0
   }
 }
 

@@ -321,10 +321,8 @@ proof fn pieces_are_common(carry: Carry, pair: Pair, move: Move) {
 
   claim carry.is_covered(move, start, end) and carry.has_move(move, move.to)
 
-  (from, to) = (move.from - pair.source.offset, move.to - start)
   prove move.to_stride * pair.target.step == move.from_stride * pair.source.step
   prove every piece in 0..move.count { carry.has_piece(move, start, piece) } by {
-    prove from + piece * move.from_stride < pair.source.size
     common_repeats(pair, move, piece, 0)
     if piece > 0 {
       before = move.to + (piece - 1) * move.to_stride

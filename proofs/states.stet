@@ -111,11 +111,6 @@ proof fn stretch_fits(lines: Lines, stretch: Stretch) {
   require all_fit(lines.state(Point { line: stretch.line, position: stretch.to }))
   claim lines.fit_at(stretch.points())
 
-  moves_along(
-    lines,
-    Point { line: stretch.line, position: stretch.from },
-    stretch.to - stretch.from,
-  )
   prove every count in 0..=stretch.to - stretch.from {
     all_fit(lines.state(stretch.points()[count]))
   } by {
