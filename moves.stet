@@ -44,7 +44,8 @@ pub fn cuts_of<rank>(layout: Layout<rank>, part_size: Int) -> List<Int> {
 }
 
 // Gives moves, in order, that cover each tuple that both layouts allow, among some of the target's
-// runs. It has looked at `runs_seen` of `strip`'s, and is holding back the `pending` move.
+// runs. `runs_seen` is how many of `strip`'s runs it has looked at, and it's holding back the
+// `pending` move.
 internal type Moves<rank> {
   source: read Layout<rank>,
   strips: Strips<rank>,

@@ -5,7 +5,7 @@
 part of building
 
 // A state has a sum for each of these: its axis's lower bounds, its upper ones, any condition's
-// sum, and then those of the later axes. Only this file knows that order.
+// sum, and then those of the later axes. No code outside this file relies on that order.
 fn bounds_of(axes: [Axis]) -> List<Bound> {
   claim result == all_bounds(axes)
 
